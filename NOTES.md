@@ -1,0 +1,26 @@
+# Notes
+
+## Open questions
+- **Does a task "change position" when the whole list moves up?** We read it strictly: a position is the number on the screen. So when a task is finished or withdrawn, the swaps behind it lapse, and their proposers can ask again. If that's too often, a swap could instead last while nothing overtakes either task.
+- **May the assistant skip a task, or work on two?** We read "works down one list" as no. Only number 1 can be started, and a start can't be undone.
+- **Who is in charge?** We chose the assistant, who makes the queue and lets managers in. A queue can't be handed to another assistant, or deleted.
+- **May a manager change a task after trading for its place?** We allow it, since estimates do change, and everyone sees it under Activity.
+
+## Rules that always hold
+Who may see and do what:
+- **The assistant** sees their whole queue. Only they start and finish tasks, set their working hours, and let managers in or remove them. They can't add a task or change the order.
+- **A manager** sees the whole queue. They add, edit, withdraw and rearrange only their own tasks. They propose swaps, answer those that ask for their place, and can leave.
+- **Anyone else** who is signed in and has a queue's link sees only its name and its assistant's, and can ask to join. That goes for the site's staff and admins too.
+
+The list:
+- A new task takes the last place.
+- Rearranging moves my tasks only among the places that I already hold.
+- Nobody overtakes my task by taking my place unless I accept their swap, and then just those two tasks change places.
+- Rearranging or swapping never changes the position of an uninvolved manager's task, and never loses or repeats a task.
+- A started task can't move, be edited or be withdrawn. It's number 1 until it's finished.
+- A swap is refused if either task has changed position since it was proposed, even if it has moved back.
+- Nobody proposes a swap in my name.
+- Nobody accepts a swap whose effect has changed since they saw it.
+- What has happened is never rewritten.
+
+## Other rules
