@@ -1,0 +1,125 @@
+// A queue's numbered list, and what managers and the assistant can do to it. In the code a place
+// counts from 0, and people see it as a number that counts from 1.
+import calls
+import ./work { Details, Hours, Task }
+
+// Each change saves the whole list, so it has to stay small.
+pub const max_tasks = 200
+
+// The started task needed `hours_left` more at the time `as_of`.
+pub data Progress { started_at: Moment, hours_left: Hours, as_of: Moment }
+
+// Only the first task can be started, so `progress` is always about that one.
+pub data Lineup { tasks: List<Task> = [], progress: Progress? = none }
+
+pub fn Lineup.started(self) -> Task? {
+  if @progress is none { none } else { @tasks.first() }
+}
+
+pub fn Lineup.is_started(self, place: Int) -> Bool { place == 0 and @progress is not none }
+
+pub fn Lineup.place_of(self, task_id: Str) -> Size {
+  @tasks.find_where(it => it.id == task_id)
+    else fail calls.invalid("That task is no longer in the queue.")
+}
+
+// The place of a task that this manager is free to change or move.
+pub fn Lineup.own_place(self, manager_id: Str, task_id: Str) -> Size {
+  place = @place_of(task_id)
+  if @tasks[place].owner_id != manager_id { fail calls.forbidden("That isn't your task.") }
+  if @is_started(place) {
+    fail calls.invalid("That task has been started, so it stays as it is.")
+  }
+
+  place
+}
+
+pub fn Lineup.may_move(self, manager_id: Str, place: Size) -> Bool {
+  @tasks.get(place)?.owner_id == manager_id and not @is_started(place)
+}
+
+// ## What a manager does
+
+pub fn Lineup.add(edit self, added: Task) {
+  claim succeeds == (old @tasks.size < max_tasks)
+  claim if succeeds { @tasks == old @tasks + [added] }
+
+  if @tasks.size >= max_tasks {
+    fail calls.invalid("The queue is full, at {max_tasks} tasks.")
+  }
+
+  @tasks.push(added)
+}
+
+pub fn Lineup.revise(edit self, manager_id: Str, task_id: Str, details: Details) {
+  place = @own_place(manager_id, task_id)
+  @tasks[place].details = details
+}
+
+pub fn Lineup.withdraw(edit self, manager_id: Str, task_id: Str) -> Task {
+  place = @own_place(manager_id, task_id)
+  @tasks.remove(place)
+}
+
+// Puts a manager's waiting tasks in the given order, in the places that they already hold.
+pub fn Lineup.rearrange(edit self, manager_id: Str, order: [Text]) {
+  claim is_permutation(@tasks, old @tasks)
+  claim every i, was in old @tasks { @tasks[i].owner_id == was.owner_id }
+  claim every i, was in old @tasks { was.owner_id == manager_id or @tasks[i] == was }
+  claim @progress == old @progress and @started() == old @started()
+
+  var placed = 0
+  for place in 0..@tasks.size {
+    if not @may_move(manager_id, place) { continue }
+    task_id = order.get(placed) else fail outdated_order()
+    from = @own_place(manager_id, task_id)
+
+    // An earlier place is already settled, so the order names this task twice.
+    if from < place { fail outdated_order() }
+    @tasks.swap(place, from)
+    placed += 1
+  }
+
+  if placed != order.size { fail outdated_order() }
+}
+
+fn outdated_order() -> calls.CallError {
+  calls.invalid("Your tasks have changed since you saw them. Have a look, and try again.")
+}
+
+// ## What the assistant does
+// Each of these names its task, so that a screen that's out of date can't act on another.
+
+pub fn Lineup.start(edit self, task_id: Str, now: Moment) {
+  claim @tasks == old @tasks
+  claim succeeds == (old @progress is none and @tasks.first()?.id == task_id)
+  claim if succeeds { @started()?.id == task_id }
+
+  if @started() is some(current) {
+    fail calls.invalid("You're already working on “{current.details.title}”.")
+  }
+
+  if @place_of(task_id) != 0 {
+    fail calls.invalid("That task isn't first in the queue now.")
+  }
+
+  @progress = Progress { started_at: now, hours_left: @tasks[0].details.hours, as_of: now }
+}
+
+pub fn Lineup.set_hours_left(edit self, task_id: Str, hours_left: Hours, now: Moment) {
+  @progress = Progress { ..@progress_of(task_id), hours_left, as_of: now }
+}
+
+pub fn Lineup.finish(edit self, task_id: Str) -> Task {
+  claim succeeds == ((old @started())?.id == task_id)
+  claim if succeeds { [result] + @tasks == old @tasks and @progress is none }
+
+  _ = @progress_of(task_id)
+  @progress = none
+  @tasks.remove(0)
+}
+
+pub fn Lineup.progress_of(self, task_id: Str) -> Progress {
+  if @progress is some(progress) and @started()?.id == task_id { return progress }
+  fail calls.invalid("You aren't working on that task now.")
+}

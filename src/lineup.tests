@@ -1,0 +1,54 @@
+// A task's id begins with its manager's, so "a2" is a task of the manager "a".
+pub fn task_named(id: Str) -> Task {
+  Task { id, owner_id: id.first_bytes(1), details: Details { title: "Work", hours: 1 } }
+}
+
+pub fn lineup_of(ids: Str) -> Lineup { Lineup { tasks: ids_in(ids).map(id => task_named(id)) } }
+
+pub fn ids_in(text: Str) -> List<Text> { text.words().list().map(word => Text(word)) }
+
+pub fn order_of(lineup: Lineup) -> Text { lineup.tasks.map(it => copy it.id).join(" ") }
+
+test "a manager's tasks take the order that they ask for, in the places that they hold" {
+  var lineup = lineup_of("a1 b1 a2 c1 b2 a3")
+  lineup.rearrange("a", ids_in("a3 a1 a2"))
+  expect order_of(lineup) == "a3 b1 a1 c1 b2 a2"
+}
+
+test "any shuffle of your own tasks is obeyed" (rows: List<(Bool, u8)>) {
+  var lineup = Lineup {}, ranked = List<(u8, Text)>()
+  for i, (is_mine, rank) in rows {
+    id = if is_mine { "a{i}" } else { "b{i}" }
+    lineup.tasks.push(task_named(id))
+    if is_mine { ranked.push((rank, id)) }
+  }
+
+  order = ranked.sorted().map(((_, id)) => copy id)
+  lineup.rearrange("a", order)
+  expect lineup.tasks.filter(it => it.owner_id == "a").map(it => copy it.id) == order
+}
+
+test "an order has to name each of your waiting tasks once, and no others" {
+  var lineup = lineup_of("a1 b1 a2")
+  order = ids_in(each("", "a2", "a2 a2", "a2 b1", "a2 a9", "a2 a1 a1", "a2 a1 b1"))
+  expect lineup.rearrange("a", order) fails _
+}
+
+test "a started task can't be moved, edited or withdrawn, but those behind it can" {
+  var lineup = lineup_of("a1 a2 b1 a3")
+  lineup.start("a1", Moment.epoch())
+  expect lineup.withdraw("a", "a1") fails e and e.message.contains("has been started")
+  expect lineup.revise("a", "a1", Details { title: "More", hours: 9 }) fails _
+
+  lineup.rearrange("a", ids_in("a3 a2"))
+  expect order_of(lineup) == "a1 a3 b1 a2"
+  expect lineup.rearrange("a", ids_in("a2 a1 a3")) fails e
+    and e.message.contains("has been started")
+}
+
+test "a withdrawn task gives up its place, and only its manager can withdraw it" {
+  var lineup = lineup_of("a1 b1 a2")
+  expect lineup.withdraw("b", "a1") fails e and e.kind is :forbidden
+  _ = lineup.withdraw("a", "a1")
+  expect order_of(lineup) == "b1 a2"
+}

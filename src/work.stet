@@ -1,0 +1,14 @@
+// One piece of work that a manager has asked for. A form shows the message after each `where`.
+import time
+
+pub type Title = Text
+  where not it.is_blank() and it.char_count() <= 120, "Name the task in up to 120 characters."
+
+pub type Note = Text where it.char_count() <= 1_000, "Keep it to 1,000 characters."
+
+pub type Hours = Decimal(2) where 0.25 <= it <= 200, "Enter from 0.25 to 200 hours."
+
+// The part of a task that its manager writes.
+pub data Details { title: Title, hours: Hours, needed_by: time.Date? = none, note: Note = "" }
+
+pub data Task { id: Text, owner_id: Text, details: Details }
