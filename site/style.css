@@ -12,3 +12,23 @@ fieldset[name=code] { display: contents }
 
 .queue-card { display: flex; align-items: center; gap: 1rem; color: inherit; text-decoration: none }
 .queue-card:hover { border-color: var(--primary) }
+
+/* Each manager has a color, which marks their name and their places. */
+.color-0 { --own: light-dark(#6b6660, #aaa49c) }
+.color-1 { --own: light-dark(#0f766e, #4fd1c0) }
+.color-2 { --own: light-dark(#b4530a, #f6a95b) }
+.color-3 { --own: light-dark(#7c3fb8, #c5a0f2) }
+.color-4 { --own: light-dark(#1d66c2, #86b8fa) }
+.color-5 { --own: light-dark(#b82a6b, #f591bd) }
+.color-6 { --own: light-dark(#55770f, #b1d45e) }
+.color-7 { --own: light-dark(#7a5236, #d3ad8f) }
+.color-8 { --own: light-dark(#34506b, #9fc3d6) }
+.person::before {
+  content: ""; display: inline-block; width: .6em; height: .6em; margin-inline-end: .4em;
+  border-radius: 50%; background: var(--own);
+}
+.count {
+  min-width: 1.25rem; padding-inline: .3rem; border-radius: 1rem; text-align: center;
+  font-size: .75rem; font-weight: 600; line-height: 1.25rem;
+  background: var(--primary); color: var(--primary-foreground);
+}

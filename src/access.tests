@@ -1,9 +1,11 @@
 import server/access_test { Customer }
-import server/scenarios { anonymous }
+import server/scenarios { TestClient, anonymous }
 import server/two_worlds
 import ./account { joined, signed_in }
 import ./main { play }
 import ./people { invited }
+import ./office { let_in }
+import ./queues
 
 // This fails if a user can see or change what's another's, or use what's only for staff. It finds
 // each export by itself. If the app is meant to share
@@ -13,6 +15,10 @@ test "each route keeps users apart" with scenarios {
   access_test.run(play, set_up_users, [
     :shared("/_calls/account/join"),
     :shared("/_calls/reset/*"),
+
+    // Whoever has a queue's link may read its name and ask to join.
+    :shared("/_calls/queues/one"),
+    :shared("/_calls/team/ask_to_join"),
   ])
 }
 
@@ -46,10 +52,17 @@ fn set_up_users(name: Str) -> Customer {
   ((clerk, _), (leaver, leaver_id)) =
     (invited("clerk-{name}", :staff), invited("left-{name}", :staff))
   Customer {
-    people: [user],
-    staff: [copy admin, copy clerk],  // They may see every user's data.
+    people: set_up_queue(user, name),
+    staff: [copy admin, copy clerk],
     staff_only: ["/_calls/people/*"],
     refused: [(signed_out, "/_calls/account/my_name"), (clerk, only_for_admins)],
     leavers: [(leaver, admin.new_call(Server.people.set_disabled(leaver_id, true)))],
   }
+}
+
+// Returns an assistant and their managers.
+fn set_up_queue(assistant: TestClient, name: Str) -> List<TestClient> {
+  id = assistant.send(Server.queues.create("Queue of {name}"))
+  (first, second) = (let_in(assistant, id, "first-{name}"), let_in(assistant, id, "second-{name}"))
+  [assistant, first, second]
 }

@@ -1,16 +1,40 @@
 // Making a queue, and finding your own.
 import server/backend { Tx, User }
-import ./access
+import ./access { Part }
 import ./account
 import ./state { Queue, QueueName, State }
+import ./team
 
-pub data QueueCard { key id: Text, name: Text, assistant: Text }
+// A queue, with the user's part in it and what's waiting for them there.
+pub data QueueCard {
+  key id: Text,
+  name: Text,
+  assistant: Text,
+  part: Part,
+  people_waiting: Int = 0,
+}
+
+fn card_of(db: State, user_id: Str, id: Str) -> QueueCard {
+  (queue, part) = (access.queue(db, id), access.part_of(db, id, user_id))
+  card = QueueCard {
+    id,
+    name: queue.name,
+    assistant: account.name_of(db, queue.assistant_id),
+    part,
+  }
+
+  if part is :waiting | :stranger { return card }
+
+  viewer = access.viewer(db, user_id, id, :see)
+  QueueCard { ..card, people_waiting: team.team_of(db, viewer).waiting.size }
+}
 
 export query mine(user: User, db: State) -> List<QueueCard> {
-  access.queues_of(db, user.id).map(id => {
-    queue = db.queues.get(id) else panic("a queue is never deleted")
-    QueueCard { id, name: queue.name, assistant: account.name_of(db, queue.assistant_id) }
-  })
+  access.queues_of(db, user.id).map(id => card_of(db, user.id, id))
+}
+
+export query one(user: User, db: State, queue_id: Text) -> QueueCard {
+  card_of(db, user.id, queue_id)
 }
 
 // Whoever makes a queue is its assistant.

@@ -4,6 +4,7 @@ import server/members
 import server/saved_state
 import server/store
 import ./roles { Role }
+import ./access { part_of }
 
 // A form shows the message that follows each `where`.
 pub type UserName = Text
@@ -19,10 +20,22 @@ pub QueueIndexes is store.Indexes<Text, Queue> {
   fn add_keys(edit self, _id: Text, queue: Queue) { @assistant.add(queue.assistant_id) }
 }
 
+// Someone who has asked to join a queue. They get a color when they're let in.
+pub data Manager { email: Text, is_let_in: Bool = false, color: Int = 0 }
+pub data ManagerIndexes { user: store.Index<Text> }
+
+pub ManagerIndexes is store.Indexes<InQueue, Manager> {
+  fn add_keys(edit self, key: InQueue, _manager: Manager) { @user.add(key.1) }
+}
+
+// A queue's id, and then the id of something in it.
+pub type InQueue = (Text, Text)
+
 pub type State {
   // By user id. Show these to others, and not email addresses.
   pub names: store.Table<Text, UserName> = store.Table(),
   pub queues: store.Table<Text, Queue, store.InMemory, QueueIndexes> = store.Table(),
+  pub managers: store.Table<InQueue, Manager, store.InMemory, ManagerIndexes> = store.Table(),
 }
 
 pub State is store.Tables
@@ -48,7 +61,7 @@ pub State is saved_state.Stored {
   // This runs after every change, whichever mutation, job or sign-up made it. If a rule is broken,
   // nothing is saved.
   fn rules(before: State, after: State, edit tx: saved_state.Tx) {
-    State { names, queues } = after
+    State { names, queues, managers } = after
 
     only_own_name = names.all_changes(before.names, (member_id, _, _) => member_id == tx.user_id)
     tx.guard_rule(
@@ -62,5 +75,13 @@ pub State is saved_state.Stored {
 
     kept_queues = tx.keeps_rule("only its assistant can change a queue's settings", only_own_queue)
     proved require kept_queues
+
+    only_invited = managers.all_changes(before.managers, (key, _, now) => {
+      part_of(before, key.0, tx.user_id) is :assistant
+        or (key.1 == tx.user_id and now?.is_let_in != true)
+    })
+
+    kept_team = tx.keeps_rule("only the assistant lets a manager in or removes one", only_invited)
+    proved require kept_team
   }
 }

@@ -35,5 +35,15 @@ view HomeScreen() at "/" in Page {
 view QueueLink(card: QueueCard) {
   <a class="card queue-card" href="/queues/{card.id}">
     <hgroup><h2>{card.name}</h2><p>"{card.assistant}'s queue"</p></hgroup>
+    <div class="row end">
+      if card.people_waiting > 0 {
+        <span class="badge warning">"{card.people_waiting} asking to join"</span>
+      }
+      match card.part {
+        :assistant => <span class="badge">"You're the assistant"</span>
+        :manager => <span class="badge">"You're a manager"</span>
+        else => <span class="badge">"Waiting to be let in"</span>
+      }
+    </div>
   </a>
 }

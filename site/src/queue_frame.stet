@@ -1,0 +1,34 @@
+// What goes around each of a queue's screens.
+import icons { Icon }
+import router
+import ../../src/queues
+import ./layout { AccountMenu, Layout }
+import ../../src/account
+
+pub view QueueFrame(queue_id: Text, children: view()) at "/queues/{queue_id}" in Layout {
+  live my_name = await Server.account.my_name()
+  live queue = await Server.queues.one(queue_id)
+  live section = router.segments().get(2) else ""
+
+  task live { await Server.follow_changes() }
+
+  <title>{@queue.name}</title>
+  <div class="shell">
+    <header>
+      <a class="brand" href="/"><Icon name={icons.list_ordered}/>{@queue.name}</a>
+      <nav>
+        <a href="/queues/{queue_id}/team" aria-current={if @section == "team" { "page" }}>
+          <Icon name={icons.users}/>"Team"<Count count={@queue.people_waiting}/>
+        </a>
+      </nav>
+      <AccountMenu name={@my_name}/>
+    </header>
+    children()
+  </div>
+}
+
+view Count(count: Int) {
+  if count > 0 {
+    <span class="count">"{count}"<span class="sr-only">" waiting"</span></span>
+  }
+}
