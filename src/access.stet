@@ -1,6 +1,8 @@
 // Who may see and do what. Queries and mutations begin by asking for a Viewer, and don't test the
 // user themselves.
 import calls
+import server/private_rows { Reader }
+import ./lineup { Lineup }
 import ./state { Queue, State }
 
 pub type Part = assistant | manager | waiting | stranger
@@ -28,12 +30,12 @@ pub fn part_of(db: State, queue_id: Str, user_id: Str) -> Part {
 }
 
 // Someone who belongs to a queue. Only this module can make one.
-pub check Viewer { pub readonly id: Text, pub readonly queue_id: Text, part: Part }
+pub check Viewer { pub readonly id: Text, pub readonly queue_id: Text, part: Part, reader: Reader }
 
 // Fails unless the user may do `action` in this queue.
 pub fn viewer(db: State, user_id: Str, queue_id: Str, action: Action) -> Viewer {
   claim if succeeds {
-    part_of(db, result.queue_id, user_id) is :assistant | :manager
+    part_of(db, result.reader.owner, user_id) is :assistant | :manager
   }
 
   part = part_of(db, queue_id, user_id)
@@ -42,12 +44,16 @@ pub fn viewer(db: State, user_id: Str, queue_id: Str, action: Action) -> Viewer 
   }
 
   if refusal(part, action) is some(reason) { fail calls.forbidden(reason) }
-  Viewer { id: user_id, queue_id, part }
+  Viewer { id: user_id, queue_id, part, reader: private_rows.read_as(queue_id) }
 }
 
 pub fn Viewer.may(self, action: Action) -> Bool { refusal(@part, action) is none }
 
 pub fn Viewer.may_remove(self, manager_id: Str) -> Bool { @may(:run_queue) or manager_id == @id }
+
+pub fn Viewer.lineup(self, db: State) -> Lineup {
+  state.lineup_in(db.lineups.get(@queue_id), @reader)
+}
 
 // Anyone who has a queue's id may learn its name and its assistant's, so that they can ask to join.
 pub fn queue(db: State, queue_id: Str) -> Queue {

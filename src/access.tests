@@ -1,3 +1,4 @@
+import calls { Edit, Seen }
 import server/access_test { Customer }
 import server/scenarios { TestClient, anonymous }
 import server/two_worlds
@@ -6,6 +7,9 @@ import ./main { play }
 import ./people { invited }
 import ./office { let_in }
 import ./queues
+import ./work { Details }
+import ./places
+import ./desk
 
 // This fails if a user can see or change what's another's, or use what's only for staff. It finds
 // each export by itself. If the app is meant to share
@@ -64,5 +68,16 @@ fn set_up_users(name: Str) -> Customer {
 fn set_up_queue(assistant: TestClient, name: Str) -> List<TestClient> {
   id = assistant.send(Server.queues.create("Queue of {name}"))
   (first, second) = (let_in(assistant, id, "first-{name}"), let_in(assistant, id, "second-{name}"))
+  details = Details { title: "Task of {name}", hours: 2 }
+  task_ids = [copy first, copy first, copy second, copy first, copy second].map(
+    it => it.send(Server.places.add(id, details))
+  )
+  spare_id = first.send(Server.places.add(id, details))
+  first.send(Server.places.withdraw(id, spare_id, Seen.of(details)))
+  _ = first.send(Server.places.revise(id, task_ids[3], Edit.of(details, details)))
+  second.send(Server.places.rearrange(id, [copy task_ids[2], copy task_ids[4]]))
+  assistant.send(Server.desk.start(id, task_ids[0]))
+  assistant.send(Server.desk.finish(id, task_ids[0]))
+  assistant.send(Server.desk.start(id, task_ids[1]))
   [assistant, first, second]
 }

@@ -61,6 +61,13 @@ pub fn Lineup.withdraw(edit self, manager_id: Str, task_id: Str) -> Task {
   @tasks.remove(place)
 }
 
+// For a manager who is leaving. A task of theirs that's been started is still finished.
+pub fn Lineup.withdraw_all(edit self, manager_id: Str) {
+  for place in reverse 0..@tasks.size {
+    if @may_move(manager_id, place) { _ = @tasks.remove(place) }
+  }
+}
+
 // Puts a manager's waiting tasks in the given order, in the places that they already hold.
 pub fn Lineup.rearrange(edit self, manager_id: Str, order: [Text]) {
   claim is_permutation(@tasks, old @tasks)

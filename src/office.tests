@@ -3,6 +3,10 @@ import server/scenarios { TestClient }
 import ./account { joined }
 import ./queues
 import ./team
+import ./board { Entry }
+import ./work { Details, Hours }
+import ./places
+import ./desk
 
 // Sam is the assistant, the others are managers, and `id` is their queue's.
 pub data Office { id: Text, sam: TestClient, ann: TestClient, bo: TestClient, cy: TestClient }
@@ -26,3 +30,28 @@ pub fn member_id(assistant: TestClient, id: Str, name: Str) -> Text {
   everyone = listed.managers + listed.waiting
   everyone.first_where(it => it.badge.name == name)?.id else panic("they aren't listed")
 }
+
+pub fn busy_office() -> Office {
+  office = open_office()
+  office.add(office.ann, "Report", 6)
+  office.add(office.bo, "Flights", 12)
+  office.add(office.cy, "Survey", 3)
+  office.add(office.ann, "Minutes", 1.5)
+  office.add(office.bo, "Venue", 20)
+  office
+}
+
+pub fn Office.add(self, manager: TestClient, title: Str, hours: Hours) {
+  _ = manager.send(Server.places.add(@id, Details { title, hours }))
+}
+
+pub fn Office.entries(self) -> List<Entry> { @sam.send(Server.board.show(@id)).entries }
+
+pub fn Office.entry(self, title: Str) -> Entry {
+  @entries().first_where(it => it.details.title == title) else panic("it isn't listed")
+}
+
+pub fn Office.id_of(self, title: Str) -> Text { @entry(title).id }
+pub fn Office.order(self) -> Text { @entries().map(it => "{it.details.title}").join(" ") }
+pub fn Office.start(self, title: Str) { @sam.send(Server.desk.start(@id, @id_of(title))) }
+pub fn Office.finish(self, title: Str) { @sam.send(Server.desk.finish(@id, @id_of(title))) }

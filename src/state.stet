@@ -1,10 +1,13 @@
 // What the server saves, and the rules that it follows. Rows are held in memory, and each change is
 // synced to a log on disk before the reply is sent.
 import server/members
+import server/private_rows { Private, Reader }
 import server/saved_state
 import server/store
 import ./roles { Role }
 import ./access { part_of }
+import ./fairness
+import ./lineup { Lineup }
 
 // A form shows the message that follows each `where`.
 pub type UserName = Text
@@ -36,9 +39,18 @@ pub type State {
   pub names: store.Table<Text, UserName> = store.Table(),
   pub queues: store.Table<Text, Queue, store.InMemory, QueueIndexes> = store.Table(),
   pub managers: store.Table<InQueue, Manager, store.InMemory, ManagerIndexes> = store.Table(),
+
+  // Each private row belongs to its queue.
+  pub lineups: store.Table<Text, Private<Lineup>> = store.Table(),
 }
 
 pub State is store.Tables
+
+// A queue has no row in `lineups` until its list is first changed.
+pub fn lineup_in(row: Private<Lineup>?, reader: Reader) -> Lineup {
+  stored = row else return Lineup {}
+  stored.read(reader) else Lineup {}
+}
 
 pub const database = saved_state.Database<State>.new()
 
@@ -61,7 +73,7 @@ pub State is saved_state.Stored {
   // This runs after every change, whichever mutation, job or sign-up made it. If a rule is broken,
   // nothing is saved.
   fn rules(before: State, after: State, edit tx: saved_state.Tx) {
-    State { names, queues, managers } = after
+    State { names, queues, managers, lineups } = after
 
     only_own_name = names.all_changes(before.names, (member_id, _, _) => member_id == tx.user_id)
     tx.guard_rule(
@@ -83,5 +95,48 @@ pub State is saved_state.Stored {
 
     kept_team = tx.keeps_rule("only the assistant lets a manager in or removes one", only_invited)
     proved require kept_team
+
+    only_members = lineups.all_changes(before.lineups, (id, _, now) => {
+      now?.owner == id and part_of(before, id, tx.user_id) is :assistant | :manager
+    })
+
+    kept_members = tx.keeps_rule("only a queue's own people can change its list", only_members)
+    proved require kept_members
+
+    started_stays = lineups.all_changes(before.lineups, (id, was, now) => {
+      (reader, is_assistant) =
+        (private_rows.read_as(id), part_of(before, id, tx.user_id) is :assistant)
+      fairness.keeps_started_task(lineup_in(was, reader), lineup_in(now, reader), is_assistant)
+    })
+
+    kept_started = tx.keeps_rule("a started task can't move", started_stays)
+    proved require kept_started
+
+    others_stay = lineups.all_changes(before.lineups, (id, was, now) => {
+      reader = private_rows.read_as(id)
+      fairness.keeps_others_in_place(lineup_in(was, reader), lineup_in(now, reader), tx.user_id)
+    })
+
+    kept_others = tx.keeps_rule("nobody moves an uninvolved manager's task", others_stay)
+    proved require kept_others
+
+    closes_up = lineups.all_changes(before.lineups, (id, was, now) => {
+      (reader, is_assistant) =
+        (private_rows.read_as(id), part_of(before, id, tx.user_id) is :assistant)
+      fairness.closes_up_in_order(
+        lineup_in(was, reader),
+        lineup_in(now, reader),
+        tx.user_id,
+        is_assistant,
+      )
+    })
+
+    tx.guard_rule("when tasks leave, the others keep their order", closes_up)
+
+    no_repeats = lineups.all_changes(before.lineups, (id, _, now) => {
+      fairness.has_each_task_once(lineup_in(now, private_rows.read_as(id)))
+    })
+
+    tx.guard_rule("no task is listed twice", no_repeats)
   }
 }

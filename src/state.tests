@@ -1,19 +1,38 @@
 // These tests break each rule in `State.rules` on purpose. The mutations never do, so nothing else
 // would notice if a rule were weakened or removed.
+import ./lineup { Progress, lineup_of }
 
-// Returns whether the rules let `user_id` make this edit, starting from a State in which Sam has
-// a queue, with the managers "a" and "b".
-fn is_allowed(user_id: Str, role: Int = 0, make_edit: fn(edit State)) -> Bool {
-  var before = State {}
-  before.queues.insert("q", Queue { name: "Office", assistant_id: "sam" })
-  for id in ["a", "b"] {
-    before.managers.insert(("q", id), Manager { email: "", is_let_in: true })
+// Sam has a queue, with the managers "a", "b" and "c".
+fn sample_state() -> State {
+  var db = State {}
+  db.queues.insert("q", Queue { name: "Office", assistant_id: "sam" })
+  for id in ["a", "b", "c"] {
+    db.managers.insert(("q", id), Manager { email: "", is_let_in: true })
   }
 
+  db
+}
+
+fn passes(before: State, user_id: Str, role: Int = 0, make_edit: fn(edit State)) -> Bool {
   var after = copy before, tx = saved_state.fake_tx(user_id, Moment.epoch(), role)
   make_edit(edit after)
   saved_state.run_rules(before, after, edit tx)
-  tx.broken_rule is none  // It's an Error, whose text() is the rule's message, or else its name.
+  tx.broken_rule is none
+}
+
+fn is_allowed(user_id: Str, role: Int = 0, make_edit: fn(edit State)) -> Bool {
+  passes(sample_state(), user_id, role, make_edit)
+}
+
+fn may_change(user_id: Str, was: Lineup, now: Lineup) -> Bool {
+  var before = sample_state()
+  before.lineups.put("q", Private("q", was))
+  passes(before, user_id, db => db.lineups.put("q", Private("q", now)))
+}
+
+fn started(ids: Str) -> Lineup {
+  progress = Progress { started_at: Moment.epoch(), hours_left: 1, as_of: Moment.epoch() }
+  Lineup { ..lineup_of(ids), progress }
 }
 
 test "only staff can set someone else's name" {
@@ -39,4 +58,35 @@ test "only the assistant lets a manager in or removes one" {
   expect not is_allowed(each("d", "a"), db => db.managers.put(("q", "d"), let_in))
   expect is_allowed(each("sam", "a"), db => db.managers.remove(("q", "a")))
   expect not is_allowed("b", db => db.managers.remove(("q", "a")))
+}
+
+test "only a queue's own people can change its list" {
+  expect may_change("c", lineup_of("a1"), lineup_of("a1 c1"))
+  expect not may_change("d", lineup_of("a1"), lineup_of("a1 d1"))
+}
+
+test "a started task can't move" {
+  expect may_change("sam", lineup_of("a1 a2"), started("a1 a2"))
+  expect not may_change("a", lineup_of("a1 a2"), started("a1 a2"))
+  expect may_change("sam", started("a1 a2"), lineup_of("a2"))
+  expect not may_change("a", started("a1 a2"), lineup_of("a2"))
+  expect not may_change(each("a", "sam"), started("a1 a2"), started(each("a2 a1", "a2")))
+  expect not may_change("sam", started("a1 a2"), lineup_of("a1 a2"))
+}
+
+test "nobody moves an uninvolved manager's task" {
+  was = lineup_of("a1 b1 a2")
+  expect may_change("a", was, lineup_of("a2 b1 a1"))
+  expect not may_change(each("b", "sam"), was, lineup_of("a2 b1 a1"))
+  expect not may_change("a", was, lineup_of(each("a1 a2 b1", "a3 a1 b1 a2", "a1 b1 a2 b2")))
+}
+
+test "when tasks leave, the others keep their order" {
+  was = lineup_of("a1 b1 a2")
+  expect may_change("a", was, lineup_of("b1 a2"))
+  expect not may_change("a", was, lineup_of(each("a2 b1", "a1 a2")))
+}
+
+test "no task is listed twice" {
+  expect not may_change("a", lineup_of("a1 a2"), lineup_of("a1 a1"))
 }

@@ -4,6 +4,7 @@ import server/backend { Tx, User }
 import ./access { Viewer }
 import ./account
 import ./state { Manager, State }
+import ./saving { save }
 
 // How someone is shown. Each manager has a color from 1 up, and anyone else has 0.
 pub data Badge { name: Text, color: Int, is_me: Bool }
@@ -73,5 +74,8 @@ export mutation remove(edit db: State, edit tx: Tx, queue_id: Text, manager_id: 
     fail calls.forbidden("Only the assistant can remove another manager.")
   }
 
+  var lineup = viewer.lineup(db)
+  lineup.withdraw_all(manager_id)
+  save(edit db, viewer, lineup)
   db.managers.remove((queue_id, manager_id))
 }

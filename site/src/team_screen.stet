@@ -83,7 +83,10 @@ view MemberName(member: Member) {
 }
 
 view Invitation(queue_id: Text, assistant: Str) {
-  var link = "{window.origin}/join/{queue_id}"
+  var link = ""
+
+  // The server draws this view too, and only a browser knows the site's address.
+  task find_link { @link = "{window.origin}/join/{queue_id}" }
 
   fn copy_link() {
     is_copied = await Clipboard.write(@link)

@@ -1,0 +1,37 @@
+// What any change to a list has to respect. `State.rules` asks these about each list that's saved.
+// They judge only the list before and after, and don't share the code that changed it.
+import ./lineup { Lineup }
+
+// Only the assistant starts a task, and it then stays as it is until they take it off the top.
+pub fn keeps_started_task(before: Lineup, after: Lineup, is_assistant: Bool) -> Bool {
+  if after.progress != before.progress and not is_assistant { return false }
+  if before.progress is none or before.tasks.is_empty() { return true }
+  if after.progress is none { return after.tasks == before.tasks[1..] }
+  after.tasks.first() == before.tasks[0]
+}
+
+// Unless the list gets shorter, a place only changes if the user holds it before and after.
+pub fn keeps_others_in_place(before: Lineup, after: Lineup, user_id: Str) -> Bool {
+  if after.tasks.size < before.tasks.size { return true }
+  for place, now in after.tasks {
+    is_fair = match before.tasks.get(place) {
+      none => now.owner_id == user_id
+      some(was) => now == was or (was.owner_id == user_id and now.owner_id == user_id)
+    }
+
+    if not is_fair { return false }
+  }
+
+  true
+}
+
+// When the list gets shorter, the rest keep their order, and a manager removes only their own.
+pub fn closes_up_in_order(before: Lineup, after: Lineup, user_id: Str, is_assistant: Bool) -> Bool {
+  if after.tasks.size >= before.tasks.size { return true }
+  after.tasks == before.tasks.filter(it => after.tasks.has(it))
+    and (is_assistant or before.tasks.all(it => it.owner_id == user_id or after.tasks.has(it)))
+}
+
+pub fn has_each_task_once(lineup: Lineup) -> Bool {
+  Set.of(lineup.tasks.map(it => copy it.id)).size == lineup.tasks.size
+}

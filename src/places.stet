@@ -1,0 +1,54 @@
+// What a manager does with their own tasks and places.
+import calls { Edit, Seen }
+import server/backend { Tx }
+import ./access
+import ./saving { save }
+import ./state { State }
+import ./work { Details, Task }
+
+export mutation add(edit db: State, edit tx: Tx, queue_id: Text, details: Details) -> Text {
+  viewer = access.viewer(db, tx.user_id, queue_id, :hold_places)
+  var lineup = viewer.lineup(db)
+  id = tx.new_id()
+  lineup.add(Task { id, owner_id: viewer.id, details })
+  save(edit db, viewer, lineup)
+  id
+}
+
+export mutation revise(
+  edit db: State,
+  edit tx: Tx,
+  queue_id: Text,
+  task_id: Text,
+  change: Edit<Details>,
+) -> Details {
+  viewer = access.viewer(db, tx.user_id, queue_id, :hold_places)
+  var lineup = viewer.lineup(db)
+  was = copy lineup.tasks[lineup.own_place(viewer.id, task_id)].details
+  details = change.over(was)
+  lineup.revise(viewer.id, task_id, details)
+  save(edit db, viewer, lineup)
+  details
+}
+
+export mutation withdraw(
+  edit db: State,
+  edit tx: Tx,
+  queue_id: Text,
+  task_id: Text,
+  seen: Seen<Details>,
+) {
+  viewer = access.viewer(db, tx.user_id, queue_id, :hold_places)
+  var lineup = viewer.lineup(db)
+  withdrawn = lineup.withdraw(viewer.id, task_id)
+  seen.check_unchanged(withdrawn.details)
+  save(edit db, viewer, lineup)
+}
+
+// `order` has the id of each of the manager's waiting tasks.
+export mutation rearrange(edit db: State, edit tx: Tx, queue_id: Text, order: List<Text>) {
+  viewer = access.viewer(db, tx.user_id, queue_id, :hold_places)
+  var lineup = viewer.lineup(db)
+  lineup.rearrange(viewer.id, order)
+  save(edit db, viewer, lineup)
+}
