@@ -24,3 +24,6 @@ The list:
 - What has happened is never rewritten.
 
 ## Other rules
+- A queue holds up to 200 tasks, and each takes from 0.25 to 200 hours.
+- Finishing days assume that all the assistant's working hours, from this minute on, go to the list. They're in the assistant's time zone.
+- A started task is used up as working hours pass, going by the hours as they're now set. One that has run over is taken to need another quarter of an hour, until the assistant says how much is left.

@@ -1,0 +1,89 @@
+import ./lineup { max_tasks, task_named }
+import ./schedule { TimeOff, Weekdays, nine_to_five }
+import ./work { Details, Task }
+
+fn lineup_taking(estimates: [Hours]) -> Lineup {
+  Lineup {
+    tasks: estimates.map(hours => Task {
+      ..task_named("a"),
+      details: Details { title: "Work", hours },
+    }),
+  }
+}
+
+// March 1, 2027 is a Monday.
+fn march(day: Int) -> Date { Date.of(2027, 3, day) else panic("no such day") }
+fn march_at(day: Int, hour: Int) -> Moment { march(day).start_of_day() + 1h * hour }
+
+fn days_of(lineup: Lineup, now: Moment, hours: Schedule = nine_to_five("UTC")) -> List<Int> {
+  Forecast(hours, lineup, now).finishing_days(lineup).map(date => Int(date.day))
+}
+
+test "a task that just fills a day is finished on that day" {
+  expect days_of(lineup_taking([8, 0.25, 7.75, 24, 1]), march_at(1, 9)) == [1, 2, 2, 5, 8]
+  expect days_of(Lineup {}, march_at(1, each(0, 12, 20))).is_empty()
+}
+
+test "only what's left of today counts" {
+  lineup = lineup_taking([2, 1])
+  expect days_of(lineup, march_at(5, 6)) == [5, 5]
+  expect days_of(lineup, march_at(5, 15)) == [5, 8]
+  expect days_of(lineup, march_at(5, 18)) == [8, 8]
+}
+
+test "the day is the assistant's, and not the server's" {
+  expect days_of(lineup_taking([1]), march_at(1, 9), hours: nine_to_five("Asia/Tokyo")) == [2]
+  expect days_of(lineup_taking([1]), march_at(2, 0), hours: nine_to_five("America/Los_Angeles"))
+    == [1]
+}
+
+test "a started task is used up only in working hours, and may run over" {
+  var lineup = lineup_taking([10, 7])
+  lineup.start("a", march_at(5, 14))
+  usual = nine_to_five("UTC")
+  expect Forecast(usual, lineup, march_at(8, 10)).minutes_needed(lineup) == [360, 420]
+  expect not Forecast(usual, lineup, march_at(8, 15)).is_running_over
+  expect Forecast(usual, lineup, march_at(10, 10)).is_running_over
+  expect days_of(lineup, march_at(10, 10)) == [10, 11]
+}
+
+type Quarters = Int where 1 <= it <= 60
+
+test "it agrees with working through the list a quarter of an hour at a time" (
+  sizes: List<Quarters>,
+  days: Weekdays,
+  start_hour: u8,
+  off_from: u8,
+  off_for: u8,
+) {
+  var hours = nine_to_five("UTC")
+  off = TimeOff { first: march(1 + off_from % 20), last: march(1 + off_from % 20 + off_for % 10) }
+  hours.week.days = days
+  hours.time_off = [copy off]
+
+  now = march_at(1, start_hour)
+  var clock = now, expected = List<Date>()
+  for size in sizes {
+    var left = Int(size)
+    while left > 0 {
+      (day, hour) = (time.date(clock), time.time_of_day(clock).hour)
+      is_away = off.first <= day <= off.last or not days.has(day.weekday())
+      if 9 <= hour < 17 and not is_away { left -= 1 }
+      clock += 15m
+    }
+
+    expected.push(time.date(clock))
+  }
+
+  lineup = lineup_taking(sizes.map(size => Hours.units(size * 25)))
+  expect Forecast(hours, lineup, now).finishing_days(lineup) == expected
+}
+
+test "the longest list has a forecast, even at an hour a week" {
+  var hours = nine_to_five("UTC")
+  hours.week.days = [1]
+  hours.week.ends_at.hour = 10
+  longest = lineup_taking(List<Hours>.filled(max_tasks, 200))
+  expect Forecast(hours, longest, march_at(1, 9)).finishing_days(longest).last()
+    == march(1).plus_days(39_999 * 7)
+}
