@@ -1,6 +1,7 @@
 @import "stet/look";
 
 @palette { color: #3b4a9e; gray: warm }
+:root { --font-heading: Charter, "Bitstream Charter", Georgia, serif }
 
 .sign-in { width: 100%; max-width: 24rem; margin-inline: auto }
 .signed-out { visibility: hidden }
@@ -31,4 +32,36 @@ fieldset[name=code] { display: contents }
   min-width: 1.25rem; padding-inline: .3rem; border-radius: 1rem; text-align: center;
   font-size: .75rem; font-weight: 600; line-height: 1.25rem;
   background: var(--primary); color: var(--primary-foreground);
+}
+.ticket {
+  flex: none; display: inline-grid; place-items: center; min-width: 2.25rem; height: 2.25rem;
+  border-radius: .5rem; font-weight: 700; font-variant-numeric: tabular-nums;
+  color: var(--own); background: color-mix(in srgb, var(--own) 11%, var(--card));
+}
+.ticket.mine { color: var(--card); background: var(--own) }
+
+/* The queue's main screen */
+.board { display: grid; grid-template-columns: minmax(0, 1fr) 21rem; gap: 1.5rem; align-items: start }
+.entries {
+  margin: 0; padding: 0; list-style: none; overflow: hidden;
+  border: 1px solid var(--border); border-radius: var(--radius); background: var(--card);
+}
+.entries:not(:has(li)) { display: none }
+.entry { display: flex; align-items: start; gap: .875rem; margin: 0; padding: .75rem 1rem }
+.entry + .entry { border-top: 1px solid var(--border) }
+.entry.started { background: color-mix(in srgb, var(--primary) 6%, var(--card)) }
+.what { flex: 1; min-width: 0; overflow-wrap: anywhere }
+.title { font-weight: 600 }
+.note { margin-top: .25rem; font-size: .875rem; white-space: pre-line; color: var(--muted-foreground) }
+.when { flex: none; text-align: end }
+.eyebrow {
+  margin-bottom: .25rem; font: 600 .75rem/1.5 var(--font-sans); letter-spacing: .06em;
+  text-transform: uppercase; color: var(--muted-foreground);
+}
+.headline { font: 600 1.25rem/1.3 var(--font-heading); overflow-wrap: anywhere }
+.desk { border-top: 3px solid var(--primary) }
+@media (width < 56rem) {
+  .board { grid-template-columns: minmax(0, 1fr) }
+  .board > aside { display: contents }
+  .own-desk { order: -1 }
 }

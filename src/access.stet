@@ -4,6 +4,7 @@ import calls
 import server/private_rows { Reader }
 import ./lineup { Lineup }
 import ./state { Queue, State }
+import ./schedule { Schedule }
 
 pub type Part = assistant | manager | waiting | stranger
 
@@ -54,6 +55,8 @@ pub fn Viewer.may_remove(self, manager_id: Str) -> Bool { @may(:run_queue) or ma
 pub fn Viewer.lineup(self, db: State) -> Lineup {
   state.lineup_in(db.lineups.get(@queue_id), @reader)
 }
+
+pub fn Viewer.schedule(self, db: State) -> Schedule { queue(db, @queue_id).schedule }
 
 // Anyone who has a queue's id may learn its name and its assistant's, so that they can ask to join.
 pub fn queue(db: State, queue_id: Str) -> Queue {

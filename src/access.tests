@@ -66,7 +66,7 @@ fn set_up_users(name: Str) -> Customer {
 
 // Returns an assistant and their managers.
 fn set_up_queue(assistant: TestClient, name: Str) -> List<TestClient> {
-  id = assistant.send(Server.queues.create("Queue of {name}"))
+  id = assistant.send(Server.queues.create("UTC", "Queue of {name}"))
   (first, second) = (let_in(assistant, id, "first-{name}"), let_in(assistant, id, "second-{name}"))
   details = Details { title: "Task of {name}", hours: 2 }
   task_ids = [copy first, copy first, copy second, copy first, copy second].map(

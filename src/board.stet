@@ -1,10 +1,12 @@
 // The numbered list, as the page shows it.
-import server/backend { User }
+import time { Date }
+import server/backend { Now, User }
 import ./access { Viewer }
 import ./lineup { Lineup }
 import ./state { State }
 import ./team { Badge, badge_of }
 import ./work { Details }
+import ./forecast { Forecast }
 
 pub data Entry {
   key id: Text,
@@ -12,26 +14,50 @@ pub data Entry {
   details: Details,
   owner: Badge,
   is_started: Bool,
+  minutes_left: Int,
+  finishes: Date,
+  is_late: Bool,
   may_change: Bool,
 }
 
-pub data Board { entries: List<Entry>, may_add: Bool, may_work: Bool }
-
-pub fn entries_of(db: State, viewer: Viewer, lineup: Lineup) -> List<Entry> {
-  List.filled_by(lineup.tasks.size, place => Entry {
-    id: lineup.tasks[place].id,
-    number: place + 1,
-    details: lineup.tasks[place].details,
-    owner: badge_of(db, viewer, lineup.tasks[place].owner_id),
-    is_started: lineup.is_started(place),
-    may_change: lineup.may_move(viewer.id, place),
-  })
+pub data Board {
+  entries: List<Entry>,
+  today: Date,
+  started_at: Moment?,
+  is_running_over: Bool,
+  may_add: Bool,
+  may_work: Bool,
 }
 
-export query show(user: User, db: State, queue_id: Text) -> Board {
+pub fn entries_of(db: State, viewer: Viewer, lineup: Lineup, forecast: Forecast) -> List<Entry> {
+  (minutes, days) = (forecast.minutes_needed(lineup), forecast.finishing_days(lineup))
+  var entries = List<Entry>()
+  for place, listed in lineup.tasks {
+    entries.push(Entry {
+      id: listed.id,
+      number: place + 1,
+      details: listed.details,
+      owner: badge_of(db, viewer, listed.owner_id),
+      is_started: lineup.is_started(place),
+      minutes_left: minutes[place],
+      finishes: days[place],
+      is_late: listed.details.needed_by is some(needed_by) and needed_by < days[place],
+      may_change: lineup.may_move(viewer.id, place),
+    })
+  }
+
+  entries
+}
+
+export query show(user: User, db: State, now: Now, queue_id: Text) -> Board {
   viewer = access.viewer(db, user.id, queue_id, :see)
+  lineup = viewer.lineup(db)
+  forecast = Forecast(viewer.schedule(db), lineup, now)
   Board {
-    entries: entries_of(db, viewer, viewer.lineup(db)),
+    entries: entries_of(db, viewer, lineup, forecast),
+    today: forecast.today,
+    started_at: lineup.progress?.started_at,
+    is_running_over: forecast.is_running_over,
     may_add: viewer.may(:hold_places),
     may_work: viewer.may(:do_work),
   }

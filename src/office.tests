@@ -13,7 +13,7 @@ pub data Office { id: Text, sam: TestClient, ann: TestClient, bo: TestClient, cy
 
 pub fn open_office() -> Office {
   sam = joined("Sam")
-  id = sam.send(Server.queues.create("Front office"))
+  id = sam.send(Server.queues.create("UTC", "Front office"))
   (ann, bo, cy) = (let_in(sam, id, "Ann"), let_in(sam, id, "Bo"), let_in(sam, id, "Cy"))
   Office { id, sam, ann, bo, cy }
 }

@@ -1,9 +1,11 @@
 // Making a queue, and finding your own.
+import tzdata
 import server/backend { Tx, User }
 import ./access { Part }
 import ./account
 import ./state { Queue, QueueName, State }
 import ./team
+import ./schedule { nine_to_five }
 
 // A queue, with the user's part in it and what's waiting for them there.
 pub data QueueCard {
@@ -37,9 +39,10 @@ export query one(user: User, db: State, queue_id: Text) -> QueueCard {
   card_of(db, user.id, queue_id)
 }
 
-// Whoever makes a queue is its assistant.
-export mutation create(edit db: State, edit tx: Tx, name: QueueName) -> Text {
+// Whoever makes a queue is its assistant. `zone` is their browser's guess, which they can correct.
+export mutation create(edit db: State, edit tx: Tx, zone: Text, name: QueueName) -> Text {
+  hours = nine_to_five(if tzdata.load(zone) is none { "UTC" } else { zone })
   id = tx.new_id()
-  db.queues.insert(id, Queue { name, assistant_id: tx.user_id })
+  db.queues.insert(id, Queue { name, assistant_id: tx.user_id, schedule: hours })
   id
 }

@@ -8,6 +8,7 @@ import ./roles { Role }
 import ./access { part_of }
 import ./fairness
 import ./lineup { Lineup }
+import ./schedule { Schedule }
 
 // A form shows the message that follows each `where`.
 pub type UserName = Text
@@ -16,7 +17,7 @@ pub type UserName = Text
 pub type QueueName = Text
   where not it.is_blank() and it.char_count() <= 60, "Enter a name of up to 60 characters."
 
-pub data Queue { name: QueueName, assistant_id: Text }
+pub data Queue { name: QueueName, assistant_id: Text, schedule: Schedule }
 pub data QueueIndexes { assistant: store.Index<Text> }
 
 pub QueueIndexes is store.Indexes<Text, Queue> {

@@ -1,11 +1,17 @@
 // These tests break each rule in `State.rules` on purpose. The mutations never do, so nothing else
 // would notice if a rule were weakened or removed.
 import ./lineup { Progress, lineup_of }
+import ./schedule { nine_to_five }
 
 // Sam has a queue, with the managers "a", "b" and "c".
 fn sample_state() -> State {
   var db = State {}
-  db.queues.insert("q", Queue { name: "Office", assistant_id: "sam" })
+  db.queues.insert("q", Queue {
+    name: "Office",
+    assistant_id: "sam",
+    schedule: nine_to_five("UTC"),
+  })
+
   for id in ["a", "b", "c"] {
     db.managers.insert(("q", id), Manager { email: "", is_let_in: true })
   }
@@ -42,7 +48,7 @@ test "only staff can set someone else's name" {
 }
 
 test "only its assistant can change a queue's settings" {
-  renamed = Queue { name: "Desk", assistant_id: "sam" }
+  renamed = Queue { name: "Desk", assistant_id: "sam", schedule: nine_to_five("UTC") }
   expect is_allowed("sam", db => db.queues.put("q", renamed))
   expect not is_allowed("ann", db => db.queues.put("q", renamed))
 

@@ -10,6 +10,7 @@ import ./reset_screens
 import ./sign_in { SignInForm }
 import ./join_screen
 import ./team_screen
+import ./board_screen
 
 // The page's settings, which an ordinary app leaves as they are.
 const config = site.Config {}

@@ -1,4 +1,5 @@
 // The first screen lists the queues that someone has a part in, and lets them make their own.
+import locale
 import router
 import ../../src/queues { QueueCard }
 import ./layout { Field, Page }
@@ -18,7 +19,7 @@ view HomeScreen() at "/" in Page {
     </p>
     <form
       on.submit={
-        id = await Server.queues.create(form)
+        id = await Server.queues.create(locale.zone_name() else "UTC", form)
         router.push("/queues/{id}")
       }
     >

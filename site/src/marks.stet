@@ -7,3 +7,8 @@ pub view Person(badge: Badge) {
     if badge.is_me { " (you)" }
   </span>
 }
+
+// A place's number, in its holder's color. Your own are filled in.
+pub view Ticket(number: Int, holder: Badge) {
+  <span class="ticket color-{holder.color}" class.mine={holder.is_me}>"{number}"</span>
+}

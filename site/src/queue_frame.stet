@@ -12,11 +12,22 @@ pub view QueueFrame(queue_id: Text, children: view()) at "/queues/{queue_id}" in
 
   task live { await Server.follow_changes() }
 
+  // Finishing days move as time passes, even while nobody changes anything.
+  task follow_clock {
+    loop {
+      await sleep(1m)
+      Server.refresh()
+    }
+  }
+
   <title>{@queue.name}</title>
   <div class="shell">
     <header>
       <a class="brand" href="/"><Icon name={icons.list_ordered}/>{@queue.name}</a>
       <nav>
+        <a href="/queues/{queue_id}" aria-current={if @section == "" { "page" }}>
+          <Icon name={icons.rows_3}/>"Queue"
+        </a>
         <a href="/queues/{queue_id}/team" aria-current={if @section == "team" { "page" }}>
           <Icon name={icons.users}/>"Team"<Count count={@queue.people_waiting}/>
         </a>

@@ -1,0 +1,49 @@
+// A queue's main screen: the numbered list, and when each task should be finished.
+import ../../src/board { Board }
+import ../../src/queues
+import ./desk_card { DeskCard }
+import ./entry_row { EntryRow }
+import ./queue_frame { QueueFrame }
+import ./wording
+
+view BoardScreen(queue_id: Text) at "/queues/{queue_id}" in QueueFrame {
+  live queue = await Server.queues.one(queue_id)
+  live shown = await Server.board.show(queue_id)
+
+  <main class="flow">
+    <header>
+      <hgroup><h1>"{@queue.assistant}'s queue"</h1><p class="summary">{summary(@shown)}</p></hgroup>
+    </header>
+    <div class="board">
+      <div class="stack">
+        if @shown.entries.is_empty() { <NoTasks queue_id={queue_id} may_add={@shown.may_add}/> }
+        <ol class="entries" aria-label="The queue">
+          for entry in @shown.entries { <EntryRow entry={entry} today={@shown.today}/> }
+        </ol>
+      </div>
+      <aside class="stack">
+        if @shown.entries.first() is some(first) {
+          <DeskCard key={first.id} queue={@queue} shown={@shown} first={first}/>
+        }
+      </aside>
+    </div>
+  </main>
+}
+
+fn summary(shown: Board) -> Text {
+  last = shown.entries.last() else return "Nothing is waiting."
+  work = wording.minutes_as_hours(shown.entries.sum(it => it.minutes_left))
+  tasks = shown.entries.size.with_noun("task", "tasks")
+  "{tasks} · {work} to go · all done by {wording.short_date(last.finishes, shown.today)}"
+}
+
+view NoTasks(queue_id: Str, may_add: Bool) {
+  <div class="empty card">
+    if may_add {
+      <p>"The queue is empty, so the next task that's added will be number 1."</p>
+    } else {
+      <p>"The tasks that your managers add will line up here."</p>
+      <a class="button" href="/queues/{queue_id}/team">"Invite a manager"</a>
+    }
+  </div>
+}
