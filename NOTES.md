@@ -27,3 +27,5 @@ The list:
 - A queue holds up to 200 tasks, and each takes from 0.25 to 200 hours.
 - Finishing days assume that all the assistant's working hours, from this minute on, go to the list. They're in the assistant's time zone.
 - A started task is used up as working hours pass, going by the hours as they're now set. One that has run over is taken to need another quarter of an hour, until the assistant says how much is left.
+- A task may have a day that it's needed by, which can't be set in the past. It only marks the task as late, and never moves it.
+- Withdrawing a task gives up its place. A manager who leaves or is removed has their waiting tasks withdrawn.

@@ -54,6 +54,9 @@ fieldset[name=code] { display: contents }
 .title { font-weight: 600 }
 .note { margin-top: .25rem; font-size: .875rem; white-space: pre-line; color: var(--muted-foreground) }
 .when { flex: none; text-align: end }
+.entries:has(.actions > *) .actions { flex: none; width: 2.25rem }
+.place { display: flex; align-items: center; gap: .625rem }
+.pair { display: grid; grid-template-columns: repeat(auto-fit, minmax(9rem, 1fr)); gap: 1rem }
 .eyebrow {
   margin-bottom: .25rem; font: 600 .75rem/1.5 var(--font-sans); letter-spacing: .06em;
   text-transform: uppercase; color: var(--muted-foreground);

@@ -1,7 +1,8 @@
 // What a manager does with their own tasks and places.
 import calls { Edit, Seen }
 import server/backend { Tx }
-import ./access
+import ./access { Viewer }
+import ./forecast
 import ./saving { save }
 import ./state { State }
 import ./work { Details, Task }
@@ -9,6 +10,7 @@ import ./work { Details, Task }
 export mutation add(edit db: State, edit tx: Tx, queue_id: Text, details: Details) -> Text {
   viewer = access.viewer(db, tx.user_id, queue_id, :hold_places)
   var lineup = viewer.lineup(db)
+  check_needed_by(db, viewer, details, tx.now)
   id = tx.new_id()
   lineup.add(Task { id, owner_id: viewer.id, details })
   save(edit db, viewer, lineup)
@@ -26,6 +28,7 @@ export mutation revise(
   var lineup = viewer.lineup(db)
   was = copy lineup.tasks[lineup.own_place(viewer.id, task_id)].details
   details = change.over(was)
+  if details.needed_by != was.needed_by { check_needed_by(db, viewer, details, tx.now) }
   lineup.revise(viewer.id, task_id, details)
   save(edit db, viewer, lineup)
   details
@@ -51,4 +54,10 @@ export mutation rearrange(edit db: State, edit tx: Tx, queue_id: Text, order: Li
   var lineup = viewer.lineup(db)
   lineup.rearrange(viewer.id, order)
   save(edit db, viewer, lineup)
+}
+
+fn check_needed_by(db: State, viewer: Viewer, details: Details, now: Moment) {
+  if details.needed_by is some(day) and day < forecast.local_time(viewer.schedule(db), now).date {
+    fail calls.invalid("That day has already passed.", field: "needed_by")
+  }
 }

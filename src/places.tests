@@ -1,6 +1,7 @@
 import calls { Edit, Seen }
 import tasks
-import server/scenarios { anonymous, kill, start }
+import test_tabs { BrowserTab, css }
+import server/scenarios { anonymous, becomes_true, kill, start, wait }
 import ./account { joined, signed_in }
 import ./main { play }
 import ./office { Office, busy_office, member_id }
@@ -74,4 +75,81 @@ test "removing a manager withdraws their waiting tasks, but not one that's start
     office.sam.send(Server.team.remove(office.id, member_id(office.sam, office.id, "Ann")))
     expect office.order() == "Report Flights Survey Venue"
   })
+}
+
+// ## Through the page
+
+test "a manager adds a task, has their mistakes explained, and sees that it will be late"
+    with test_tabs {
+  play(() => {
+    office = busy_office()
+    tab = office.cy.open_tab("/queues/{office.id}")
+    tab.click("Add a task")
+    tab.type("Task", "Badges")
+    tab.type("Estimated hours", "0")
+    tab.click("Add to the queue")
+    expect tab.is_visible("Enter from 0.25 to 200 hours.")
+
+    tab.type("Estimated hours", "7.5")
+    tab.type("Needed by (optional)", "2027-02-28")
+    tab.click("Add to the queue")
+    expect tab.is_visible("That day has already passed.")
+
+    tab.type("Needed by (optional)", "2027-03-08")
+    tab.set_network(:lost_reply(1))
+    tab.click("Add to the queue")
+    wait(45s)
+    expect office.order() == "Report Flights Survey Minutes Venue Badges"
+    expect tab.texts(css(".entry .day")).last() == "Tue, Mar 9"
+    expect tab.is_visible("Late for Mon, Mar 8")
+  })
+}
+
+test "a manager edits a task, and withdraws another" with test_tabs {
+  play(() => {
+    office = busy_office()
+    tab = office.ann.open_tab("/queues/{office.id}")
+    tab.click("Options for Minutes")
+    tab.click("Edit")
+    tab.type("Needed by (optional)", "2027-03-03")
+    tab.type("Notes (optional)", "Keep them short.")
+    tab.click("Save")
+    expect tab.is_visible("Keep them short.") and tab.is_visible("Needed by Wed, Mar 3")
+
+    tab.click("Options for Report")
+    tab.click("Withdraw")
+    tab.click("Withdraw it")
+    expect tab.texts(css(".entry .title")) == ["Flights", "Survey", "Minutes", "Venue"]
+  })
+}
+
+test "a manager moves a task up among their own places" with test_tabs {
+  play(() => {
+    office = busy_office()
+    tab = office.ann.open_tab("/queues/{office.id}")
+    move_last_up(tab)
+    expect tab.texts(css(".own-places .ticket")) == ["1", "4"]
+    expect tab.texts(css(".entry .title")) == ["Minutes", "Flights", "Survey", "Report", "Venue"]
+  })
+}
+
+test "a move goes back if the assistant starts the task while it's on its way" with test_tabs {
+  play(() => {
+    office = busy_office()
+    tab = office.ann.open_tab("/queues/{office.id}")
+    tab.set_network(:late_request(2s))
+    move_last_up(tab)
+    expect tab.texts(css(".own-places .what")) == ["Minutes", "Report"]
+    expect tab.texts(css(".own-places .ticket")) == ["1", "4"]
+
+    office.start("Report")
+    expect becomes_true(10s, () => tab.has_text(css("body"), "Your tasks have changed"))
+    expect office.order() == "Report Flights Survey Minutes Venue"
+  })
+}
+
+fn move_last_up(tab: BrowserTab) {
+  tab.press_in(css(".own-places li:last-child button"), "enter")
+  tab.press("up")
+  tab.press("enter")
 }

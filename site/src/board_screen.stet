@@ -1,33 +1,50 @@
 // A queue's main screen: the numbered list, and when each task should be finished.
+import icons { Icon }
 import ../../src/board { Board }
 import ../../src/queues
 import ./desk_card { DeskCard }
 import ./entry_row { EntryRow }
+import ./own_places { OwnPlaces }
 import ./queue_frame { QueueFrame }
+import ./task_forms { NewTaskDialog }
 import ./wording
 
 view BoardScreen(queue_id: Text) at "/queues/{queue_id}" in QueueFrame {
   live queue = await Server.queues.one(queue_id)
   live shown = await Server.board.show(queue_id)
+  var is_adding = false
 
   <main class="flow">
     <header>
       <hgroup><h1>"{@queue.assistant}'s queue"</h1><p class="summary">{summary(@shown)}</p></hgroup>
+      if @shown.may_add {
+        <button class="primary" on.click={@is_adding = true}>
+          <Icon name={icons.plus}/>"Add a task"
+        </button>
+      }
     </header>
     <div class="board">
       <div class="stack">
         if @shown.entries.is_empty() { <NoTasks queue_id={queue_id} may_add={@shown.may_add}/> }
         <ol class="entries" aria-label="The queue">
-          for entry in @shown.entries { <EntryRow entry={entry} today={@shown.today}/> }
+          for entry in @shown.entries {
+            <EntryRow queue_id={queue_id} entry={entry} today={@shown.today}/>
+          }
         </ol>
       </div>
       <aside class="stack">
         if @shown.entries.first() is some(first) {
           <DeskCard key={first.id} queue={@queue} shown={@shown} first={first}/>
         }
+        if @shown.may_add {
+          <OwnPlaces queue_id={queue_id} entries={@shown.entries}/>
+        }
       </aside>
     </div>
   </main>
+  if @is_adding {
+    <NewTaskDialog queue_id={queue_id} on.close={@is_adding = false}/>
+  }
 }
 
 fn summary(shown: Board) -> Text {

@@ -1,10 +1,18 @@
 // One task in the numbered list.
+import calls
+import icons { Icon }
 import time { Date }
+import widgets/dialog
+import widgets/menus
 import ../../src/board { Entry }
+import ../../src/places
 import ./marks { Person, Ticket }
+import ./task_forms { EditTaskDialog }
 import ./wording
 
-pub view EntryRow(entry: Entry, today: Date) {
+pub view EntryRow(queue_id: Text, entry: Entry, today: Date) {
+  var is_editing = false
+
   <li class="entry" class.started={entry.is_started}>
     <Ticket number={entry.number} holder={entry.owner}/>
     <div class="what">
@@ -25,5 +33,39 @@ pub view EntryRow(entry: Entry, today: Date) {
         </small>
       }
     </div>
+    <div class="actions">
+      if entry.may_change {
+        <OwnMenu queue_id={queue_id} entry={entry} on.change={@is_editing = true}/>
+      }
+    </div>
+    if @is_editing {
+      <EditTaskDialog queue_id={queue_id} entry={entry} on.close={@is_editing = false}/>
+    }
   </li>
+}
+
+view OwnMenu(queue_id: Text, entry: Entry, on.change) {
+  live title = entry.details.title
+  live decision = calls.deciding_on(entry.details)
+
+  action withdraw() {
+    skip if running
+
+    detail =
+      "You'll give up place {entry.number}. To keep it, move this task to your last place first."
+    if await dialog.confirm(
+      "Withdraw “{@title}”?",
+      detail: detail,
+      accept: "Withdraw it",
+      is_destructive: true,
+    ) {
+      await Server.places.withdraw(queue_id, entry.id, @decision.seen)
+    }
+  }
+
+  <menus.Menu aria-label="Options for {@title}" class="ghost icon">
+    view label() { <Icon name={icons.ellipsis}/> }
+    <menus.MenuItem on.click={on.change()}>"Edit"</menus.MenuItem>
+    <menus.MenuItem on.click={withdraw()}>"Withdraw"</menus.MenuItem>
+  </menus.Menu>
 }

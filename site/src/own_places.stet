@@ -1,0 +1,54 @@
+// Where a manager shuffles their tasks. Only their own places are here, so every drop is allowed.
+import extra/sortable { Sortable }
+import ../../src/board { Entry }
+import ../../src/places
+import ./marks { Ticket }
+
+pub view OwnPlaces(queue_id: Text, entries: List<Entry>) {
+  live saved = entries.filter(it => it.may_change)
+
+  // A move shows at once, and goes back if it's refused.
+  live shown = in_order(@saved, Server.places.rearrange.pending_for(queue_id)?.order else [])
+
+  fn rearrange(move: sortable.Move<Text>) {
+    var order = @shown.map(it => copy it.id)
+    move.apply(edit order, id => id)
+    Server.places.rearrange(queue_id, order)
+  }
+
+  <div class="card stack own-places">
+    <div>
+      <h2 class="eyebrow">"Your places"</h2>
+      <p class="muted">
+        match @saved.size {
+          0 => "You have no tasks waiting. Each one that you add gets you a place."
+          1 => "You hold one place. To move higher, ask for a swap."
+          else => "Drag your tasks into any order. The numbers stay yours, and nobody else moves."
+        }
+      </p>
+    </div>
+    if not @shown.is_empty() {
+      <Sortable
+        items={@shown}
+        id={it => it.id}
+        name={it => it.details.title}
+        label="Your places"
+        on.move={rearrange(value)}
+      >
+        view row(entry) {
+          <span class="place">
+            <Ticket number={entry.number} holder={entry.owner}/>
+            <span class="what">{entry.details.title}</span>
+          </span>
+        }
+      </Sortable>
+    }
+  </div>
+}
+
+// The tasks change their order, and the numbers stay where they were.
+fn in_order(entries: List<Entry>, order: [Text]) -> List<Entry> {
+  var moved = entries.sorted_by(it => order.find(it.id) else order.size)
+  for i, entry in entries { moved[i].number = entry.number }
+  moved
+}
