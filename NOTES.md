@@ -29,3 +29,4 @@ The list:
 - A started task is used up as working hours pass, going by the hours as they're now set. One that has run over is taken to need another quarter of an hour, until the assistant says how much is left.
 - A task may have a day that it's needed by, which can't be set in the past. It only marks the task as late, and never moves it.
 - Withdrawing a task gives up its place. A manager who leaves or is removed has their waiting tasks withdrawn.
+- A swap asks for a higher place, and a task is offered in one swap at a time. Several managers may ask for the same place.

@@ -1,6 +1,7 @@
 // What any change to a list has to respect. `State.rules` asks these about each list that's saved.
 // They judge only the list before and after, and don't share the code that changed it.
 import ./lineup { Lineup }
+import ./trading { Proposal, Spot }
 
 // Only the assistant starts a task, and it then stays as it is until they take it off the top.
 pub fn keeps_started_task(before: Lineup, after: Lineup, is_assistant: Bool) -> Bool {
@@ -10,7 +11,8 @@ pub fn keeps_started_task(before: Lineup, after: Lineup, is_assistant: Bool) -> 
   after.tasks.first() == before.tasks[0]
 }
 
-// Unless the list gets shorter, a place only changes if the user holds it before and after.
+// Unless the list gets shorter, a place only changes if the user holds it before and after, or
+// has accepted a swap for it.
 pub fn keeps_others_in_place(before: Lineup, after: Lineup, user_id: Str) -> Bool {
   if after.tasks.size < before.tasks.size { return true }
   for place, now in after.tasks {
@@ -19,10 +21,41 @@ pub fn keeps_others_in_place(before: Lineup, after: Lineup, user_id: Str) -> Boo
       some(was) => now == was or (was.owner_id == user_id and now.owner_id == user_id)
     }
 
-    if not is_fair { return false }
+    if not is_fair and not is_traded(before, after, user_id, place) { return false }
   }
 
   true
+}
+
+fn is_traded(before: Lineup, after: Lineup, user_id: Str, place: Int) -> Bool {
+  before.proposals.any(it => {
+    (high, low) = (it.falling.place, it.rising.place)
+    (place == high or place == low)
+      and it.falling.owner_id == user_id
+      and is_current(it, before)
+      and after.tasks.get(high) == before.tasks.get(low)
+      and after.tasks.get(low) == before.tasks.get(high)
+  })
+}
+
+// A swap is only open while both of its tasks are waiting where they were.
+pub fn has_no_stale_swap(lineup: Lineup) -> Bool {
+  lineup.proposals.all(it => is_current(it, lineup))
+}
+
+pub fn proposes_only_own(before: Lineup, after: Lineup, user_id: Str) -> Bool {
+  after.proposals.all(it => it.rising.owner_id == user_id or before.proposals.has(it))
+}
+
+fn is_current(proposal: Proposal, lineup: Lineup) -> Bool {
+  is_waiting_at(proposal.rising, lineup) and is_waiting_at(proposal.falling, lineup)
+}
+
+fn is_waiting_at(spot: Spot, lineup: Lineup) -> Bool {
+  found = lineup.tasks.get(spot.place) else return false
+  found.id == spot.task_id
+    and found.owner_id == spot.owner_id
+    and (spot.place > 0 or lineup.progress is none)
 }
 
 // When the list gets shorter, the rest keep their order, and a manager removes only their own.

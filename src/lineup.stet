@@ -1,6 +1,7 @@
 // A queue's numbered list, and what managers and the assistant can do to it. In the code a place
 // counts from 0, and people see it as a number that counts from 1.
 import calls
+import ./trading { Proposal }
 import ./work { Details, Hours, Task }
 
 // Each change saves the whole list, so it has to stay small.
@@ -9,8 +10,13 @@ pub const max_tasks = 200
 // The started task needed `hours_left` more at the time `as_of`.
 pub data Progress { started_at: Moment, hours_left: Hours, as_of: Moment }
 
-// Only the first task can be started, so `progress` is always about that one.
-pub data Lineup { tasks: List<Task> = [], progress: Progress? = none }
+// Only the first task can be started, so `progress` is always about that one. `proposals` has the
+// swaps that are waiting for an answer.
+pub data Lineup {
+  tasks: List<Task> = [],
+  progress: Progress? = none,
+  proposals: List<Proposal> = [],
+}
 
 pub fn Lineup.started(self) -> Task? {
   if @progress is none { none } else { @tasks.first() }

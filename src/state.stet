@@ -121,6 +121,21 @@ pub State is saved_state.Stored {
     kept_others = tx.keeps_rule("nobody moves an uninvolved manager's task", others_stay)
     proved require kept_others
 
+    none_stale = lineups.all_changes(before.lineups, (id, _, now) => {
+      fairness.has_no_stale_swap(lineup_in(now, private_rows.read_as(id)))
+    })
+
+    kept_fresh = tx.keeps_rule("a swap closes as soon as either task changes position", none_stale)
+    proved require kept_fresh
+
+    own_swaps = lineups.all_changes(before.lineups, (id, was, now) => {
+      reader = private_rows.read_as(id)
+      fairness.proposes_only_own(lineup_in(was, reader), lineup_in(now, reader), tx.user_id)
+    })
+
+    kept_proposers = tx.keeps_rule("nobody proposes a swap in another's name", own_swaps)
+    proved require kept_proposers
+
     closes_up = lineups.all_changes(before.lineups, (id, was, now) => {
       (reader, is_assistant) =
         (private_rows.read_as(id), part_of(before, id, tx.user_id) is :assistant)

@@ -2,6 +2,7 @@
 // would notice if a rule were weakened or removed.
 import ./lineup { Progress, lineup_of }
 import ./schedule { nine_to_five }
+import ./trading { asking }
 
 // Sam has a queue, with the managers "a", "b" and "c".
 fn sample_state() -> State {
@@ -95,4 +96,26 @@ test "when tasks leave, the others keep their order" {
 
 test "no task is listed twice" {
   expect not may_change("a", lineup_of("a1 a2"), lineup_of("a1 a1"))
+}
+
+test "a place only changes hands when its holder accepts, and as was proposed" {
+  was = asking("a1 c1 b1 b2", 2, 0)
+  expect may_change("a", was, lineup_of("b1 c1 a1 b2"))
+  expect not may_change(each("b", "c", "sam"), was, lineup_of("b1 c1 a1 b2"))
+  expect not may_change("a", was, lineup_of(each("b1 a1 c1 b2", "b2 c1 b1 a1")))
+
+  stale = Lineup { ..was, tasks: lineup_of("a1 c1 b2 b1").tasks }
+  expect not may_change("a", stale, lineup_of("b2 c1 a1 b1"))
+}
+
+test "a swap closes as soon as either task changes position" {
+  was = asking("a1 a2 b1", 2, 0)
+  expect may_change("a", was, lineup_of("a2 a1 b1"))
+  expect not may_change("a", was, Lineup { ..lineup_of("a2 a1 b1"), proposals: was.proposals })
+  expect not may_change("sam", was, Lineup { ..started("a1 a2 b1"), proposals: was.proposals })
+}
+
+test "nobody proposes a swap in another's name" {
+  expect may_change("b", lineup_of("a1 b1"), asking("a1 b1", 1, 0))
+  expect not may_change(each("a", "sam"), lineup_of("a1 b1"), asking("a1 b1", 1, 0))
 }

@@ -1,0 +1,126 @@
+// How a manager gets a higher place: they propose a swap, and the place's holder answers.
+import calls
+import ./lineup { Lineup }
+import ./work { Note }
+
+// A task, and where it was when a swap was proposed.
+pub data Spot { place: Size, task_id: Text, owner_id: Text, title: Text }
+
+// The proposer's task would rise, and the holder's would fall.
+pub data Proposal { id: Text, rising: Spot, falling: Spot, reason: Note, made_at: Moment }
+
+fn Spot.new(lineup: Lineup, place: Size) -> Spot {
+  held = lineup.tasks[place]
+  Spot { place, task_id: held.id, owner_id: held.owner_id, title: held.details.title }
+}
+
+fn Spot.holds_in(self, lineup: Lineup) -> Bool {
+  lineup.may_move(@owner_id, @place) and lineup.tasks[@place].id == @task_id
+}
+
+fn Proposal.stands_in(self, lineup: Lineup) -> Bool {
+  @rising.holds_in(lineup) and @falling.holds_in(lineup)
+}
+
+// Returns why a manager can't offer the place `from` for the place `to`, or none if they can.
+pub fn objection(lineup: Lineup, manager_id: Str, from: Size, to: Size) -> Str? {
+  if not lineup.may_move(manager_id, from) {
+    return "You can only offer a waiting task of your own."
+  }
+
+  if lineup.is_started(to) { return "That task has been started, so it can't move." }
+  if to >= from { return "Your task is already ahead of that one." }
+  if lineup.tasks[to].owner_id == manager_id {
+    return "You hold both places, so just rearrange them."
+  }
+
+  if lineup.proposals.any(it => it.rising.place == from) {
+    return "You've already asked for a swap for that task. Take that one back first."
+  }
+
+  none
+}
+
+pub fn propose(
+  edit lineup: Lineup,
+  id: Str,
+  manager_id: Str,
+  from: Size,
+  to: Size,
+  reason: Note,
+  now: Moment,
+) -> Proposal {
+  claim lineup.tasks == old lineup.tasks
+
+  if objection(lineup, manager_id, from, to) is some(why) { fail calls.invalid(why) }
+  proposal = Proposal {
+    id,
+    rising: Spot(lineup, from),
+    falling: Spot(lineup, to),
+    reason,
+    made_at: now,
+  }
+
+  lineup.proposals.push(proposal)
+  proposal
+}
+
+pub fn accept(edit lineup: Lineup, manager_id: Str, id: Str) -> Proposal {
+  claim is_permutation(lineup.tasks, old lineup.tasks)
+  claim lineup.started() == old lineup.started()
+  claim if fails { lineup.tasks == old lineup.tasks }
+
+  // It's the holder who accepts, and each task was still where it had been when they were asked.
+  claim if succeeds {
+    (old lineup.tasks)[result.falling.place].owner_id == manager_id
+      and (old lineup.tasks)[result.falling.place].id == result.falling.task_id
+      and (old lineup.tasks)[result.rising.place].id == result.rising.task_id
+  }
+
+  // Those two change places, and no other task moves.
+  claim if succeeds {
+    lineup.tasks[result.falling.place].id == result.rising.task_id
+      and lineup.tasks[result.rising.place].id == result.falling.task_id
+      and every i, was in old lineup.tasks {
+        i == result.rising.place or i == result.falling.place or lineup.tasks[i] == was
+      }
+  }
+
+  proposal = answer(edit lineup, manager_id, id)
+  if not proposal.stands_in(lineup) { fail calls.invalid(has_lapsed) }
+  lineup.tasks.swap(proposal.rising.place, proposal.falling.place)
+  proposal
+}
+
+pub const has_lapsed =
+  "That swap has lapsed, since one of its tasks has changed position or been started."
+
+// Closes a proposal for its holder. By itself, this declines it.
+pub fn answer(edit lineup: Lineup, manager_id: Str, id: Str) -> Proposal {
+  at = find(lineup, id)
+  if lineup.proposals[at].falling.owner_id != manager_id {
+    fail calls.forbidden("Only the manager who holds that place can answer.")
+  }
+
+  lineup.proposals.remove(at)
+}
+
+pub fn take_back(edit lineup: Lineup, manager_id: Str, id: Str) -> Proposal {
+  at = find(lineup, id)
+  if lineup.proposals[at].rising.owner_id != manager_id {
+    fail calls.forbidden("Only the manager who proposed a swap can take it back.")
+  }
+
+  lineup.proposals.remove(at)
+}
+
+fn find(lineup: Lineup, id: Str) -> Size {
+  lineup.proposals.find_where(it => it.id == id) else fail calls.not_found("There's no such swap.")
+}
+
+// This follows every change, so a swap stays closed even if its task later moves back.
+pub fn remove_lapsed(edit lineup: Lineup) -> List<Proposal> {
+  lapsed = lineup.proposals.filter(it => not it.stands_in(lineup))
+  lineup.proposals = lineup.proposals.filter(it => it.stands_in(lineup))
+  lapsed
+}
