@@ -1,7 +1,7 @@
 // Who may see and do what. Queries and mutations begin by asking for a Viewer, and don't test the
 // user themselves.
 import calls
-import server/private_rows { Reader }
+import server/private_rows { Private, Reader }
 import ./lineup { Lineup }
 import ./state { Queue, State }
 import ./schedule { Schedule }
@@ -51,6 +51,10 @@ pub fn viewer(db: State, user_id: Str, queue_id: Str, action: Action) -> Viewer 
 pub fn Viewer.may(self, action: Action) -> Bool { refusal(@part, action) is none }
 
 pub fn Viewer.may_remove(self, manager_id: Str) -> Bool { @may(:run_queue) or manager_id == @id }
+
+pub fn Viewer.open<T: Copy + Owned>(self, stored: Private<T>) -> T {
+  stored.read(@reader) else fail calls.not_found()
+}
 
 pub fn Viewer.lineup(self, db: State) -> Lineup {
   state.lineup_in(db.lineups.get(@queue_id), @reader)

@@ -5,11 +5,10 @@ import server/two_worlds
 import ./account { joined, signed_in }
 import ./main { play }
 import ./people { invited }
-import ./office { let_in }
+import ./office { Office, let_in }
 import ./queues
-import ./work { Details }
 import ./places
-import ./desk
+import ./swaps
 
 // This fails if a user can see or change what's another's, or use what's only for staff. It finds
 // each export by itself. If the app is meant to share
@@ -64,20 +63,27 @@ fn set_up_users(name: Str) -> Customer {
   }
 }
 
-// Returns an assistant and their managers.
-fn set_up_queue(assistant: TestClient, name: Str) -> List<TestClient> {
-  id = assistant.send(Server.queues.create("UTC", "Queue of {name}"))
-  (first, second) = (let_in(assistant, id, "first-{name}"), let_in(assistant, id, "second-{name}"))
-  details = Details { title: "Task of {name}", hours: 2 }
-  task_ids = [copy first, copy first, copy second, copy first, copy second].map(
-    it => it.send(Server.places.add(id, details))
-  )
-  spare_id = first.send(Server.places.add(id, details))
-  first.send(Server.places.withdraw(id, spare_id, Seen.of(details)))
-  _ = first.send(Server.places.revise(id, task_ids[3], Edit.of(details, details)))
-  second.send(Server.places.rearrange(id, [copy task_ids[2], copy task_ids[4]]))
-  assistant.send(Server.desk.start(id, task_ids[0]))
-  assistant.send(Server.desk.finish(id, task_ids[0]))
-  assistant.send(Server.desk.start(id, task_ids[1]))
-  [assistant, first, second]
+// Takes a queue through each kind of change, and returns its assistant and its managers.
+fn set_up_queue(sam: TestClient, name: Str) -> List<TestClient> {
+  id = sam.send(Server.queues.create("UTC", "Queue of {name}"))
+  [ann, bo, cy] = ["ann", "bo", "cy"].map(it => let_in(sam, id, "{it}-{name}")) else never
+  office = Office { id, sam, ann, bo, cy }
+  titles = List.filled_by(6, i => "Task {i} of {name}")
+  for i, title in titles {
+    office.add(if i < 4 { ann } else { bo }, title, 2)
+  }
+
+  spare = office.entry(titles[3])
+  _ = ann.send(Server.places.revise(id, spare.id, Edit.of(spare.details, spare.details)))
+  ann.send(Server.places.withdraw(id, spare.id, Seen.of(spare.details)))
+  bo.send(Server.places.rearrange(id, [office.id_of(titles[4]), office.id_of(titles[5])]))
+  office.start(titles[0])
+  office.finish(titles[0])
+  office.start(titles[1])
+
+  ann.send(Server.swaps.decline(id, office.propose(bo, titles[4], titles[2]), "No, says {name}"))
+  bo.send(Server.swaps.take_back(id, office.propose(bo, titles[4], titles[2])))
+  ann.send(office.accepting(ann, office.propose(bo, titles[4], titles[2])))
+  _ = office.propose(bo, titles[5], titles[2])
+  [sam, ann, bo]
 }

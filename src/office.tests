@@ -1,4 +1,5 @@
 // The people whom most scenes begin with.
+import calls { ExportCall, Seen }
 import server/scenarios { TestClient }
 import ./account { joined }
 import ./queues
@@ -7,6 +8,8 @@ import ./board { Entry }
 import ./work { Details, Hours }
 import ./places
 import ./desk
+import ./swap_lists
+import ./swaps
 
 // Sam is the assistant, the others are managers, and `id` is their queue's.
 pub data Office { id: Text, sam: TestClient, ann: TestClient, bo: TestClient, cy: TestClient }
@@ -55,3 +58,19 @@ pub fn Office.id_of(self, title: Str) -> Text { @entry(title).id }
 pub fn Office.order(self) -> Text { @entries().map(it => "{it.details.title}").join(" ") }
 pub fn Office.start(self, title: Str) { @sam.send(Server.desk.start(@id, @id_of(title))) }
 pub fn Office.finish(self, title: Str) { @sam.send(Server.desk.finish(@id, @id_of(title))) }
+
+// These two make the call that the manager's screen would as it is now, to send later.
+pub fn Office.proposing(self, manager: TestClient, offered: Str, wanted: Str) -> ExportCall<Text> {
+  preview = manager.send(Server.swap_lists.preview(@id, @id_of(wanted), @id_of(offered)))
+  Server.swaps.propose(@id, Seen.of(preview.effect), "")
+}
+
+pub fn Office.accepting(self, manager: TestClient, swap_id: Str) -> ExportCall<()> {
+  listed = manager.send(Server.swap_lists.open(@id)).open
+  swap = listed.first_where(it => it.id == swap_id) else panic("it isn't open")
+  Server.swaps.accept(@id, swap_id, Seen.of(swap.effect))
+}
+
+pub fn Office.propose(self, manager: TestClient, offered: Str, wanted: Str) -> Text {
+  manager.send(@proposing(manager, offered, wanted))
+}

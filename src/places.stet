@@ -13,7 +13,7 @@ export mutation add(edit db: State, edit tx: Tx, queue_id: Text, details: Detail
   check_needed_by(db, viewer, details, tx.now)
   id = tx.new_id()
   lineup.add(Task { id, owner_id: viewer.id, details })
-  save(edit db, viewer, lineup)
+  save(edit db, viewer, lineup, tx.now)
   id
 }
 
@@ -30,7 +30,7 @@ export mutation revise(
   details = change.over(was)
   if details.needed_by != was.needed_by { check_needed_by(db, viewer, details, tx.now) }
   lineup.revise(viewer.id, task_id, details)
-  save(edit db, viewer, lineup)
+  save(edit db, viewer, lineup, tx.now)
   details
 }
 
@@ -45,7 +45,7 @@ export mutation withdraw(
   var lineup = viewer.lineup(db)
   withdrawn = lineup.withdraw(viewer.id, task_id)
   seen.check_unchanged(withdrawn.details)
-  save(edit db, viewer, lineup)
+  save(edit db, viewer, lineup, tx.now)
 }
 
 // `order` has the id of each of the manager's waiting tasks.
@@ -53,7 +53,7 @@ export mutation rearrange(edit db: State, edit tx: Tx, queue_id: Text, order: Li
   viewer = access.viewer(db, tx.user_id, queue_id, :hold_places)
   var lineup = viewer.lineup(db)
   lineup.rearrange(viewer.id, order)
-  save(edit db, viewer, lineup)
+  save(edit db, viewer, lineup, tx.now)
 }
 
 fn check_needed_by(db: State, viewer: Viewer, details: Details, now: Moment) {

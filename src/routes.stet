@@ -11,6 +11,8 @@ import ./team
 import ./board
 import ./desk
 import ./places
+import ./swap_lists
+import ./swaps
 
 // To keep one user from filling the server, add `calls_per_tenant` (`stet doc OVERLOAD`).
 pub fn config() -> http.Config {
@@ -29,6 +31,8 @@ pub fn add(edit router: backend.Router) {
   board.add_routes(edit router)
   desk.add_routes(edit router)
   places.add_routes(edit router)
+  swap_lists.add_routes(edit router)
+  swaps.add_routes(edit router)
   backend.add_sign_out(edit router, database)
   router.background(() => account_mail.send_codes(database))
   router.background(() => account_mail.send_links(database))

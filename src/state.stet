@@ -9,6 +9,7 @@ import ./access { part_of }
 import ./fairness
 import ./lineup { Lineup }
 import ./schedule { Schedule }
+import ./trading { ClosedSwap }
 
 // A form shows the message that follows each `where`.
 pub type UserName = Text
@@ -43,6 +44,7 @@ pub type State {
 
   // Each private row belongs to its queue.
   pub lineups: store.Table<Text, Private<Lineup>> = store.Table(),
+  pub closed_swaps: store.Table<InQueue, Private<ClosedSwap>> = store.Table(),
 }
 
 pub State is store.Tables
@@ -74,7 +76,7 @@ pub State is saved_state.Stored {
   // This runs after every change, whichever mutation, job or sign-up made it. If a rule is broken,
   // nothing is saved.
   fn rules(before: State, after: State, edit tx: saved_state.Tx) {
-    State { names, queues, managers, lineups } = after
+    State { names, queues, managers, lineups, closed_swaps } = after
 
     only_own_name = names.all_changes(before.names, (member_id, _, _) => member_id == tx.user_id)
     tx.guard_rule(
@@ -135,6 +137,9 @@ pub State is saved_state.Stored {
 
     kept_proposers = tx.keeps_rule("nobody proposes a swap in another's name", own_swaps)
     proved require kept_proposers
+
+    past_is_fixed = closed_swaps.all_old_rows(before.closed_swaps, _ => false)
+    tx.guard_rule("what has happened is never rewritten", past_is_fixed)
 
     closes_up = lineups.all_changes(before.lineups, (id, was, now) => {
       (reader, is_assistant) =

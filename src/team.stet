@@ -7,7 +7,7 @@ import ./state { Manager, State }
 import ./saving { save }
 
 // How someone is shown. Each manager has a color from 1 up, and anyone else has 0.
-pub data Badge { name: Text, color: Int, is_me: Bool }
+pub data Badge { id: Text, name: Text, color: Int, is_me: Bool }
 
 // Only the assistant is sent an `email`, by which they can tell who is really asking.
 pub data Member { key id: Text, badge: Badge, email: Text?, may_remove: Bool }
@@ -17,6 +17,7 @@ const color_count = 8
 
 pub fn badge_of(db: State, viewer: Viewer, user_id: Str) -> Badge {
   Badge {
+    id: user_id,
     name: account.name_of(db, user_id),
     color: db.managers.get((viewer.queue_id, user_id))?.color else 0,
     is_me: user_id == viewer.id,
@@ -76,6 +77,6 @@ export mutation remove(edit db: State, edit tx: Tx, queue_id: Text, manager_id: 
 
   var lineup = viewer.lineup(db)
   lineup.withdraw_all(manager_id)
-  save(edit db, viewer, lineup)
+  save(edit db, viewer, lineup, tx.now)
   db.managers.remove((queue_id, manager_id))
 }

@@ -9,6 +9,9 @@ pub data Spot { place: Size, task_id: Text, owner_id: Text, title: Text }
 // The proposer's task would rise, and the holder's would fall.
 pub data Proposal { id: Text, rising: Spot, falling: Spot, reason: Note, made_at: Moment }
 
+pub type Outcome = accepted | declined(reply: Note) | taken_back | lapsed
+pub data ClosedSwap { proposal: Proposal, outcome: Outcome, closed_at: Moment }
+
 fn Spot.new(lineup: Lineup, place: Size) -> Spot {
   held = lineup.tasks[place]
   Spot { place, task_id: held.id, owner_id: held.owner_id, title: held.details.title }
@@ -39,6 +42,15 @@ pub fn objection(lineup: Lineup, manager_id: Str, from: Size, to: Size) -> Str? 
   }
 
   none
+}
+
+pub fn places_to_offer(lineup: Lineup, manager_id: Str, to: Size) -> List<Size> {
+  var places = List<Size>()
+  for from in to..lineup.tasks.size {
+    if objection(lineup, manager_id, from, to) is none { places.push(from) }
+  }
+
+  places
 }
 
 pub fn propose(

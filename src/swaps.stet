@@ -1,0 +1,84 @@
+// Proposing a swap, and answering one.
+import calls { Seen }
+import server/backend { Tx }
+import ./access { Viewer }
+import ./effect { Effect, effect_of }
+import ./forecast { Forecast }
+import ./saving { close, save }
+import ./state { State }
+import ./trading { Outcome, Proposal }
+import ./work { Note }
+
+// The two tasks are those in the effect that the proposer was shown.
+export mutation propose(
+  edit db: State,
+  edit tx: Tx,
+  queue_id: Text,
+  seen: Seen<Effect>,
+  reason: Note,
+) -> Text {
+  viewer = access.viewer(db, tx.user_id, queue_id, :hold_places)
+  var lineup = viewer.lineup(db)
+  (from, to) = (lineup.place_of(seen.value.rising.id), lineup.place_of(seen.value.falling.id))
+  id = tx.new_id()
+  proposal = trading.propose(edit lineup, id, viewer.id, from, to, reason, tx.now)
+  check_effect(db, viewer, proposal, seen, tx.now)
+  save(edit db, viewer, lineup, tx.now)
+  id
+}
+
+export mutation accept(
+  edit db: State,
+  edit tx: Tx,
+  queue_id: Text,
+  swap_id: Text,
+  seen: Seen<Effect>,
+) {
+  viewer = access.viewer(db, tx.user_id, queue_id, :hold_places)
+  check_open(db, viewer, swap_id)
+  var lineup = viewer.lineup(db)
+  proposal = trading.accept(edit lineup, viewer.id, swap_id)
+  check_effect(db, viewer, proposal, seen, tx.now)
+  close(edit db, viewer, proposal, :accepted, tx.now)
+  save(edit db, viewer, lineup, tx.now)
+}
+
+export mutation decline(edit db: State, edit tx: Tx, queue_id: Text, swap_id: Text, reply: Note) {
+  viewer = access.viewer(db, tx.user_id, queue_id, :hold_places)
+  check_open(db, viewer, swap_id)
+  var lineup = viewer.lineup(db)
+  proposal = trading.answer(edit lineup, viewer.id, swap_id)
+  close(edit db, viewer, proposal, :declined(reply), tx.now)
+  save(edit db, viewer, lineup, tx.now)
+}
+
+export mutation take_back(edit db: State, edit tx: Tx, queue_id: Text, swap_id: Text) {
+  viewer = access.viewer(db, tx.user_id, queue_id, :hold_places)
+  check_open(db, viewer, swap_id)
+  var lineup = viewer.lineup(db)
+  proposal = trading.take_back(edit lineup, viewer.id, swap_id)
+  close(edit db, viewer, proposal, :taken_back, tx.now)
+  save(edit db, viewer, lineup, tx.now)
+}
+
+// This compares with the saved list, so it has to come before the change is saved.
+fn check_effect(db: State, viewer: Viewer, proposal: Proposal, seen: Seen<Effect>, now: Moment) {
+  lineup = viewer.lineup(db)
+  forecast = Forecast(viewer.schedule(db), lineup, now)
+  seen.check_unchanged(
+    effect_of(db, viewer, lineup, forecast, proposal.rising.place, proposal.falling.place),
+    message: "What this swap would do has changed since you saw it. Have another look.",
+  )
+}
+
+fn check_open(db: State, viewer: Viewer, swap_id: Str) {
+  stored = db.closed_swaps.get((viewer.queue_id, swap_id)) else return
+  fail calls.invalid(why_closed(viewer.open(stored).outcome))
+}
+
+table why_closed(outcome: Outcome) -> Str {
+  :accepted    => "That swap has already been accepted."
+  :declined(_) => "That swap has already been declined."
+  :taken_back  => "That swap has been taken back."
+  :lapsed      => trading.has_lapsed
+}
