@@ -54,7 +54,7 @@ fieldset[name=code] { display: contents }
 .title { font-weight: 600 }
 .note { margin-top: .25rem; font-size: .875rem; white-space: pre-line; color: var(--muted-foreground) }
 .when { flex: none; text-align: end }
-.entries:has(.actions > *) .actions { flex: none; width: 2.25rem }
+.entries:has(.actions > *) .actions { flex: none; width: 4.5rem; text-align: end }
 .place { display: flex; align-items: center; gap: .625rem }
 .pair { display: grid; grid-template-columns: repeat(auto-fit, minmax(9rem, 1fr)); gap: 1rem }
 .eyebrow {
@@ -68,3 +68,14 @@ fieldset[name=code] { display: contents }
   .board > aside { display: contents }
   .own-desk { order: -1 }
 }
+
+/* Swaps */
+main.medium { max-width: 58rem }
+.impacts { display: flex; flex-wrap: wrap; gap: .5rem; margin: 0; padding: 0; list-style: none }
+.impacts li {
+  flex: 1 1 8rem; display: grid; align-content: start; margin: 0; padding: .5rem .75rem;
+  border-radius: var(--radius); background: var(--muted);
+}
+.impacts .person { font-weight: 600 }
+.shifts { max-height: 36rem }
+.swap blockquote { overflow-wrap: anywhere }

@@ -7,6 +7,7 @@ import ./state { State }
 import ./team { Badge, badge_of }
 import ./work { Details }
 import ./forecast { Forecast }
+import ./trading
 
 pub data Entry {
   key id: Text,
@@ -17,7 +18,9 @@ pub data Entry {
   minutes_left: Int,
   finishes: Date,
   is_late: Bool,
+  is_in_swap: Bool,
   may_change: Bool,
+  may_ask_for: Bool,
 }
 
 pub data Board {
@@ -42,7 +45,9 @@ pub fn entries_of(db: State, viewer: Viewer, lineup: Lineup, forecast: Forecast)
       minutes_left: minutes[place],
       finishes: days[place],
       is_late: listed.details.needed_by is some(needed_by) and needed_by < days[place],
+      is_in_swap: lineup.proposals.any(it => it.rising.place == place or it.falling.place == place),
       may_change: lineup.may_move(viewer.id, place),
+      may_ask_for: not trading.places_to_offer(lineup, viewer.id, place).is_empty(),
     })
   }
 

@@ -14,6 +14,7 @@ pub data QueueCard {
   assistant: Text,
   part: Part,
   people_waiting: Int = 0,
+  swaps_to_answer: Int = 0,
 }
 
 fn card_of(db: State, user_id: Str, id: Str) -> QueueCard {
@@ -28,7 +29,11 @@ fn card_of(db: State, user_id: Str, id: Str) -> QueueCard {
   if part is :waiting | :stranger { return card }
 
   viewer = access.viewer(db, user_id, id, :see)
-  QueueCard { ..card, people_waiting: team.team_of(db, viewer).waiting.size }
+  QueueCard {
+    ..card,
+    people_waiting: team.team_of(db, viewer).waiting.size,
+    swaps_to_answer: viewer.lineup(db).proposals.count(it => it.falling.owner_id == user_id),
+  }
 }
 
 export query mine(user: User, db: State) -> List<QueueCard> {

@@ -11,6 +11,8 @@ import ./sign_in { SignInForm }
 import ./join_screen
 import ./team_screen
 import ./board_screen
+import ./ask_screen
+import ./swaps_screen
 
 // The page's settings, which an ordinary app leaves as they are.
 const config = site.Config {}

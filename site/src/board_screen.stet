@@ -23,6 +23,14 @@ view BoardScreen(queue_id: Text) at "/queues/{queue_id}" in QueueFrame {
         </button>
       }
     </header>
+    if @queue.swaps_to_answer > 0 {
+      <p class="alert primary">
+        <span>
+          "You have {@queue.swaps_to_answer.with_noun("swap", "swaps")} to answer. "
+          <a href="/queues/{queue_id}/swaps">"Have a look"</a>
+        </span>
+      </p>
+    }
     <div class="board">
       <div class="stack">
         if @shown.entries.is_empty() { <NoTasks queue_id={queue_id} may_add={@shown.may_add}/> }

@@ -19,6 +19,7 @@ pub view EntryRow(queue_id: Text, entry: Entry, today: Date) {
       <p>
         <span class="title">{entry.details.title}</span>
         if entry.is_started { " " <span class="badge primary">"In progress"</span> }
+        if entry.is_in_swap { " " <span class="badge">"Swap proposed"</span> }
       </p>
       <small><Person badge={entry.owner}/>" · {wording.hours(entry.details.hours)}"</small>
       if not entry.details.note.is_blank() { <p class="note">{entry.details.note}</p> }
@@ -34,6 +35,15 @@ pub view EntryRow(queue_id: Text, entry: Entry, today: Date) {
       }
     </div>
     <div class="actions">
+      if entry.may_ask_for {
+        <a
+          class="button small"
+          href="/queues/{queue_id}/swaps/for/{entry.id}"
+          aria-label="Ask for place {entry.number}"
+        >
+          <Icon name={icons.arrow_up_down}/><span class="wide-only">"Ask"</span>
+        </a>
+      }
       if entry.may_change {
         <OwnMenu queue_id={queue_id} entry={entry} on.change={@is_editing = true}/>
       }

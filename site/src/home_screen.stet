@@ -40,6 +40,11 @@ view QueueLink(card: QueueCard) {
       if card.people_waiting > 0 {
         <span class="badge warning">"{card.people_waiting} asking to join"</span>
       }
+      if card.swaps_to_answer > 0 {
+        <span class="badge warning">
+          "{card.swaps_to_answer.with_noun("swap", "swaps")} to answer"
+        </span>
+      }
       match card.part {
         :assistant => <span class="badge">"You're the assistant"</span>
         :manager => <span class="badge">"You're a manager"</span>

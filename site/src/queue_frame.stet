@@ -28,6 +28,9 @@ pub view QueueFrame(queue_id: Text, children: view()) at "/queues/{queue_id}" in
         <a href="/queues/{queue_id}" aria-current={if @section == "" { "page" }}>
           <Icon name={icons.rows_3}/>"Queue"
         </a>
+        <a href="/queues/{queue_id}/swaps" aria-current={if @section == "swaps" { "page" }}>
+          <Icon name={icons.arrow_up_down}/>"Swaps"<Count count={@queue.swaps_to_answer}/>
+        </a>
         <a href="/queues/{queue_id}/team" aria-current={if @section == "team" { "page" }}>
           <Icon name={icons.users}/>"Team"<Count count={@queue.people_waiting}/>
         </a>

@@ -1,0 +1,98 @@
+import calls { Edit }
+import test_tabs { css }
+import server/scenarios { becomes_true, wait }
+import ./main { play }
+import ./office { busy_office }
+import ./work { Details }
+import ./places
+
+with scenarios, test_tabs
+
+// The tasks end after 6, 18, 21, 22.5 and 42.5 hours. With Venue first and Report last, they'd end
+// after 20, 32, 35, 36.5 and 42.5. It's ten o'clock, so Monday has 7 hours left.
+test "a manager previews a swap and proposes it, and its holder sees the same and accepts" {
+  play(() => {
+    office = busy_office()
+    survey = office.entry("Survey")
+    dated = Details { ..survey.details, needed_by: Date.of(2027, 3, 4) }
+    _ = office.cy.send(Server.places.revise(office.id, survey.id, Edit.of(survey.details, dated)))
+    wait(1h)
+
+    asker = office.bo.open_tab("/queues/{office.id}")
+    asker.click("Ask for place 1")
+    expect asker.texts(css(".shifts .title")) == ["Flights", "Report"]
+    expect asker.texts(css(".impacts li")).sorted()
+      == ["Ann 1 task later", "Bo (you) 1 task sooner", "Cy no change"]
+    asker.type("Your task to move up", "5. Venue")
+    asker.type("Why do you need it? (optional)", "They want a deposit.")
+    asker.click("Propose swap")
+    expect asker.is_visible("You ask Ann for place 1, and offer place 5")
+
+    holder = office.ann.open_tab("/queues/{office.id}")
+    expect holder.texts(css("nav .count")) == ["1 waiting"]
+    expect holder.texts(css(".entry:has(.badge) .title")) == ["Report", "Venue"]
+    holder.click("Have a look")
+    expect holder.is_visible("They want a deposit.")
+    expect holder.texts(css(".impacts li")).sorted()
+      == ["Ann (you) 2 tasks later", "Bo 1 task sooner 1 task later", "Cy 1 task later"]
+    for tab in [copy asker, copy holder] {
+      expect tab.texts(css(".shifts .ticket")) == ["1", "2", "3", "4", "5"]
+      expect tab.texts(css(".shifts .title")) == ["Venue", "Flights", "Survey", "Minutes", "Report"]
+      expect tab.texts(css(".before"))
+        == ["Mon, Mar 8", "Wed, Mar 3", "Wed, Mar 3", "Wed, Mar 3", "Today"]
+      expect tab.texts(css(".after"))
+        == ["Wed, Mar 3", "Fri, Mar 5", "Fri, Mar 5", "Fri, Mar 5", "Mon, Mar 8"]
+      expect tab.texts(css(".change")) == [
+        "5 days sooner",
+        "2 days later",
+        "2 days later Becomes late",
+        "2 days later",
+        "7 days later",
+      ]
+    }
+
+    promised = holder.texts(css(".after"))
+    holder.click("Accept swap")
+    holder.click("Queue")
+    expect office.order() == "Venue Flights Survey Minutes Report"
+    expect holder.texts(css(".entry .day")) == promised
+  })
+}
+
+test "a manager is offered only the places that they could get" {
+  play(() => {
+    office = busy_office()
+    office.start("Report")
+    tab = office.cy.open_tab("/queues/{office.id}")
+    expect tab.texts(css(".entry:has(.actions a) .title")) == ["Flights"]
+  })
+}
+
+test "declining a swap or taking it back moves nothing, and an onlooker can do neither" {
+  play(() => {
+    office = busy_office()
+    _ = office.propose(office.ann, "Minutes", "Flights")
+    _ = office.propose(office.bo, "Venue", "Report")
+    expect office.cy.open_tab("/queues/{office.id}/swaps").count(css(".swap button")) == 0
+
+    tab = office.bo.open_tab("/queues/{office.id}/swaps")
+    tab.click("Decline")
+    tab.type("Your reply (optional)", "Fares go up tonight.")
+    tab.click("Decline swap")
+    tab.click("Take it back")
+    expect tab.is_visible("No swap is waiting for an answer.")
+    expect office.order() == "Report Flights Survey Minutes Venue"
+  })
+}
+
+test "a holder whose answer is overtaken is told that the swap has lapsed" {
+  play(() => {
+    office = busy_office()
+    _ = office.propose(office.bo, "Venue", "Report")
+    tab = office.ann.open_tab("/queues/{office.id}/swaps")
+    tab.set_network(:late_request(2s))
+    tab.click("Accept swap")
+    office.start("Report")
+    expect becomes_true(10s, () => tab.has_text(css("body"), trading.has_lapsed))
+  })
+}
