@@ -30,3 +30,5 @@ The list:
 - A task may have a day that it's needed by, which can't be set in the past. It only marks the task as late, and never moves it.
 - Withdrawing a task gives up its place. A manager who leaves or is removed has their waiting tasks withdrawn.
 - A swap asks for a higher place, and a task is offered in one swap at a time. Several managers may ask for the same place.
+- A swap's effect is given in calendar days. It can move the days of the tasks between the two, whose managers see that but have no vote.
+- Everyone in a queue sees its swaps, with their reasons and replies. The last 20 that closed are listed.

@@ -33,6 +33,15 @@ pub ManagerIndexes is store.Indexes<InQueue, Manager> {
   fn add_keys(edit self, key: InQueue, _manager: Manager) { @user.add(key.1) }
 }
 
+pub data SwapIndexes { closing: store.Index<(Text, Moment)> }
+
+pub SwapIndexes is store.Indexes<InQueue, Private<ClosedSwap>> {
+  fn add_keys(edit self, key: InQueue, stored: Private<ClosedSwap>) {
+    closed_at = stored.read_for_index(@closing).closed_at
+    @closing.add((key.0, closed_at))
+  }
+}
+
 // A queue's id, and then the id of something in it.
 pub type InQueue = (Text, Text)
 
@@ -44,7 +53,8 @@ pub type State {
 
   // Each private row belongs to its queue.
   pub lineups: store.Table<Text, Private<Lineup>> = store.Table(),
-  pub closed_swaps: store.Table<InQueue, Private<ClosedSwap>> = store.Table(),
+  pub closed_swaps: store.Table<InQueue, Private<ClosedSwap>, store.InMemory, SwapIndexes> =
+    store.Table(),
 }
 
 pub State is store.Tables

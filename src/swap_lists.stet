@@ -3,11 +3,13 @@ import calls
 import time { Date }
 import server/backend { Now, User }
 import ./access
+import ./account { name_of }
 import ./board { Entry, entries_of }
 import ./effect { Effect, effect_of }
 import ./forecast { Forecast }
 import ./state { State }
-import ./trading
+import ./lineup { Lineup }
+import ./trading { Outcome, Proposal }
 
 pub data OpenSwap { key id: Text, reason: Text, made_at: Moment, effect: Effect }
 pub data Swaps { open: List<OpenSwap>, today: Date }
@@ -24,6 +26,49 @@ export query open(user: User, db: State, now: Now, queue_id: Text) -> Swaps {
   })
 
   Swaps { open: waiting, today: forecast.today }
+}
+
+pub data PastSwap {
+  key id: Text,
+  proposer: Text,
+  holder: Text,
+  offered: Text,
+  offered_id: Text,
+  wanted: Text,
+  wanted_id: Text,
+  outcome: Outcome,
+  closed_at: Moment,
+  may_ask_again: Bool,
+}
+
+const past_swaps_shown = 20
+
+export query past(user: User, db: State, queue_id: Text) -> List<PastSwap> {
+  viewer = access.viewer(db, user.id, queue_id, :see)
+  lineup = viewer.lineup(db)
+  latest = db.closed_swaps.all_by(it => it.closing).under(queue_id).reversed()
+  latest.limit(past_swaps_shown).values().map(stored => {
+    closed = viewer.open(stored)
+    Proposal { id, rising, falling, .. } = closed.proposal
+    PastSwap {
+      id,
+      proposer: name_of(db, rising.owner_id),
+      holder: name_of(db, falling.owner_id),
+      offered: rising.title,
+      offered_id: rising.task_id,
+      wanted: falling.title,
+      wanted_id: falling.task_id,
+      outcome: closed.outcome,
+      closed_at: closed.closed_at,
+      may_ask_again: closed.outcome is :lapsed and can_repeat(lineup, viewer.id, closed.proposal),
+    }
+  })
+}
+
+fn can_repeat(lineup: Lineup, manager_id: Str, proposal: Proposal) -> Bool {
+  from = lineup.tasks.find_where(it => it.id == proposal.rising.task_id) else return false
+  to = lineup.tasks.find_where(it => it.id == proposal.falling.task_id) else return false
+  trading.objection(lineup, manager_id, from, to) is none
 }
 
 // `offers` has each task that the manager could put in the wanted task's place.

@@ -81,6 +81,8 @@ test "declining a swap or taking it back moves nothing, and an onlooker can do n
     tab.click("Decline swap")
     tab.click("Take it back")
     expect tab.is_visible("No swap is waiting for an answer.")
+    expect tab.texts(css(".past-swaps .badge")) == ["Taken back", "Declined"]
+    expect tab.has_text(css(".past-swaps"), "Bo replied: Fares go up tonight.")
     expect office.order() == "Report Flights Survey Minutes Venue"
   })
 }
@@ -94,5 +96,22 @@ test "a holder whose answer is overtaken is told that the swap has lapsed" {
     tab.click("Accept swap")
     office.start("Report")
     expect becomes_true(10s, () => tab.has_text(css("body"), trading.has_lapsed))
+  })
+}
+
+test "a swap lapses when the list moves up, and its proposer can ask again" {
+  play(() => {
+    office = busy_office()
+    _ = office.propose(office.bo, "Venue", "Survey")
+    office.start("Report")
+    office.finish("Report")
+    expect not office.cy.send(Server.swap_lists.past(office.id))[0].may_ask_again
+
+    tab = office.bo.open_tab("/queues/{office.id}/swaps")
+    expect tab.is_visible("Bo asked Cy to swap “Venue” with “Survey”") and tab.is_visible("Lapsed")
+    tab.click("Ask again")
+    tab.click("Propose swap")
+    expect tab.is_visible("You ask Cy for place 2, and offer place 4")
+    expect not tab.is_visible("Ask again")
   })
 }

@@ -8,10 +8,12 @@ import ../../src/swap_lists { OpenSwap }
 import ../../src/swaps
 import ./effect_view { EffectView }
 import ./layout { Field }
+import ./past_swaps { PastSwaps }
 import ./queue_frame { QueueFrame }
 
 view SwapsScreen(queue_id: Text) at "/queues/{queue_id}/swaps" in QueueFrame {
   live listed = await Server.swap_lists.open(queue_id)
+  live past = await Server.swap_lists.past(queue_id)
 
   <main class="flow medium">
     <hgroup>
@@ -24,6 +26,7 @@ view SwapsScreen(queue_id: Text) at "/queues/{queue_id}/swaps" in QueueFrame {
     for swap in @listed.open.sorted_by(it => not it.effect.falling.owner.is_me) {
       <SwapCard queue_id={queue_id} swap={swap} today={@listed.today}/>
     }
+    if not @past.is_empty() { <PastSwaps queue_id={queue_id} past={@past}/> }
   </main>
 }
 
