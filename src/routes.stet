@@ -13,6 +13,7 @@ import ./desk
 import ./places
 import ./swap_lists
 import ./swaps
+import ./hours
 
 // To keep one user from filling the server, add `calls_per_tenant` (`stet doc OVERLOAD`).
 pub fn config() -> http.Config {
@@ -33,6 +34,7 @@ pub fn add(edit router: backend.Router) {
   places.add_routes(edit router)
   swap_lists.add_routes(edit router)
   swaps.add_routes(edit router)
+  hours.add_routes(edit router)
   backend.add_sign_out(edit router, database)
   router.background(() => account_mail.send_codes(database))
   router.background(() => account_mail.send_links(database))

@@ -13,6 +13,7 @@ import ./team_screen
 import ./board_screen
 import ./ask_screen
 import ./swaps_screen
+import ./hours_screen
 
 // The page's settings, which an ordinary app leaves as they are.
 const config = site.Config {}

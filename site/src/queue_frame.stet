@@ -34,6 +34,9 @@ pub view QueueFrame(queue_id: Text, children: view()) at "/queues/{queue_id}" in
         <a href="/queues/{queue_id}/team" aria-current={if @section == "team" { "page" }}>
           <Icon name={icons.users}/>"Team"<Count count={@queue.people_waiting}/>
         </a>
+        <a href="/queues/{queue_id}/hours" aria-current={if @section == "hours" { "page" }}>
+          <Icon name={icons.calendar_clock}/>"Hours"
+        </a>
       </nav>
       <AccountMenu name={@my_name}/>
     </header>

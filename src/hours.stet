@@ -1,0 +1,76 @@
+// The assistant's working week and days off, which every finishing day rests on.
+import calls { Edit }
+import time { Date }
+import tzdata
+import server/backend { Now, Tx, User }
+import ./access { Viewer }
+import ./forecast
+import ./schedule { Schedule, TimeOff, Week }
+import ./state { Queue, State }
+
+// These keep a forecast quick to work out.
+const max_time_off = 100
+const max_days_away = 366
+
+pub data WorkingHours { week: Week, time_off: List<TimeOff>, today: Date, may_change: Bool }
+
+export query show(user: User, db: State, now: Now, queue_id: Text) -> WorkingHours {
+  viewer = access.viewer(db, user.id, queue_id, :see)
+  schedule = viewer.schedule(db)
+  today = forecast.local_time(schedule, now).date
+  WorkingHours {
+    week: schedule.week,
+    time_off: schedule.time_off.filter(off => off.last >= today),
+    today,
+    may_change: viewer.may(:run_queue),
+  }
+}
+
+export query zones(_user: User) -> List<Text> { tzdata.names() }
+
+export mutation set_week(edit db: State, edit tx: Tx, queue_id: Text, change: Edit<Week>) -> Week {
+  viewer = access.viewer(db, tx.user_id, queue_id, :run_queue)
+  schedule = viewer.schedule(db)
+  week = change.over(schedule.week)
+  if tzdata.load(week.zone) is none {
+    fail calls.invalid("Choose a time zone from the list, such as Europe/Berlin.", field: "zone")
+  }
+
+  save_schedule(edit db, viewer, Schedule { ..schedule, week })
+  week
+}
+
+export mutation add_time_off(edit db: State, edit tx: Tx, queue_id: Text, off: TimeOff) {
+  viewer = access.viewer(db, tx.user_id, queue_id, :run_queue)
+  var schedule = viewer.schedule(db)
+  today = forecast.local_time(schedule, tx.now).date
+  if off.last < today {
+    fail calls.invalid("That day has already passed.", field: "last")
+  }
+
+  if time.days_between(off.first, off.last) >= max_days_away {
+    fail calls.invalid("Add at most a year at a time.", field: "last")
+  }
+
+  // Recent days off are kept, since the started task wasn't worked on then.
+  schedule.time_off.retain(it => it != off and time.days_between(it.last, today) <= max_days_away)
+  if schedule.time_off.size >= max_time_off {
+    fail calls.invalid("There's only room for {max_time_off} stretches of days off.")
+  }
+
+  schedule.time_off.push(off)
+  schedule.time_off.sort_by(it => it.first)
+  save_schedule(edit db, viewer, schedule)
+}
+
+export mutation remove_time_off(edit db: State, edit tx: Tx, queue_id: Text, off: TimeOff) {
+  viewer = access.viewer(db, tx.user_id, queue_id, :run_queue)
+  var schedule = viewer.schedule(db)
+  if not schedule.time_off.has(off) { return }
+  schedule.time_off.retain(it => it != off)
+  save_schedule(edit db, viewer, schedule)
+}
+
+fn save_schedule(edit db: State, viewer: Viewer, schedule: Schedule) {
+  db.queues.put(viewer.queue_id, Queue { ..access.queue(db, viewer.queue_id), schedule })
+}
