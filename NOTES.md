@@ -33,3 +33,4 @@ The list:
 - A swap's effect is given in calendar days. It can move the days of the tasks between the two, whose managers see that but have no vote.
 - Everyone in a queue sees its swaps, with their reasons and replies. The last 20 that closed are listed.
 - A new queue works Monday to Friday, 9 to 5. Every working day has the same hours, and at least one. Days off are added up to a year at a time, and a queue holds 100 such stretches, counting the past year's.
+- History lists the last 500 finished tasks, and all of the activity.

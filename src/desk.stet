@@ -1,14 +1,17 @@
 // What the assistant does with the task at the top of the list.
 import server/backend { Tx }
+import server/private_rows { Private }
 import ./access
 import ./saving { save }
-import ./state { State }
-import ./work { Hours }
+import ./state { Finished, State }
+import ./work { Hours, hours_text }
+import ./history { record }
 
 export mutation start(edit db: State, edit tx: Tx, queue_id: Text, task_id: Text) {
   viewer = access.viewer(db, tx.user_id, queue_id, :do_work)
   var lineup = viewer.lineup(db)
   lineup.start(task_id, tx.now)
+  record(edit db, edit tx, viewer, "started “{lineup.tasks[0].details.title}”")
   save(edit db, viewer, lineup, tx.now)
 }
 
@@ -22,12 +25,16 @@ export mutation set_hours_left(
   viewer = access.viewer(db, tx.user_id, queue_id, :do_work)
   var lineup = viewer.lineup(db)
   lineup.set_hours_left(task_id, hours, tx.now)
+  title = lineup.tasks[0].details.title
+  record(edit db, edit tx, viewer, "said that “{title}” needs {hours_text(hours)} more")
   save(edit db, viewer, lineup, tx.now)
 }
 
 export mutation finish(edit db: State, edit tx: Tx, queue_id: Text, task_id: Text) {
   viewer = access.viewer(db, tx.user_id, queue_id, :do_work)
   var lineup = viewer.lineup(db)
-  _ = lineup.finish(task_id)
+  done = Finished { task: lineup.finish(task_id), at: tx.now }
+  db.finished.insert((queue_id, tx.new_id()), Private(queue_id, done))
+  record(edit db, edit tx, viewer, "finished “{done.task.details.title}”")
   save(edit db, viewer, lineup, tx.now)
 }

@@ -2,7 +2,7 @@
 // working time that lies ahead.
 import time { Date }
 import tzdata
-import zone { LocalTime }
+import zone { LocalTime, Zone }
 import ./lineup { Lineup, Progress }
 import ./schedule { Schedule }
 import ./work { Hours }
@@ -57,10 +57,11 @@ pub fn Forecast.finishing_days(self, lineup: Lineup) -> List<Date> {
   finishing
 }
 
-pub fn local_time(schedule: Schedule, moment: Moment) -> LocalTime {
-  tzdata.load(schedule.week.zone)?.to_local(moment)
-    else panic("a zone is checked before it's saved")
+pub fn zone_of(schedule: Schedule) -> Zone {
+  tzdata.load(schedule.week.zone) else panic("a zone is checked before it's saved")
 }
+
+pub fn local_time(schedule: Schedule, at: Moment) -> LocalTime { zone_of(schedule).to_local(at) }
 
 fn days_for(schedule: Schedule, now: LocalTime, minutes: Int) -> List<WorkDay> {
   var days = List<WorkDay>(), date = now.date
@@ -87,4 +88,4 @@ fn minutes_left(schedule: Schedule, progress: Progress, now: LocalTime) -> Int {
 }
 
 // Hours are kept in hundredths, so this rounds to the nearest minute.
-fn in_minutes(hours: Hours) -> Int { (hours.units * 60 + 50) / 100 }
+pub fn in_minutes(hours: Hours) -> Int { (hours.units * 60 + 50) / 100 }

@@ -5,7 +5,8 @@ import ./access { Viewer }
 import ./forecast
 import ./saving { save }
 import ./state { State }
-import ./work { Details, Task }
+import ./work { Details, Task, hours_text }
+import ./history { record }
 
 export mutation add(edit db: State, edit tx: Tx, queue_id: Text, details: Details) -> Text {
   viewer = access.viewer(db, tx.user_id, queue_id, :hold_places)
@@ -13,6 +14,7 @@ export mutation add(edit db: State, edit tx: Tx, queue_id: Text, details: Detail
   check_needed_by(db, viewer, details, tx.now)
   id = tx.new_id()
   lineup.add(Task { id, owner_id: viewer.id, details })
+  record(edit db, edit tx, viewer, "added “{details.title}”, of {hours_text(details.hours)}")
   save(edit db, viewer, lineup, tx.now)
   id
 }
@@ -30,6 +32,10 @@ export mutation revise(
   details = change.over(was)
   if details.needed_by != was.needed_by { check_needed_by(db, viewer, details, tx.now) }
   lineup.revise(viewer.id, task_id, details)
+  if details != was {
+    record(edit db, edit tx, viewer, describe_edit(was, details))
+  }
+
   save(edit db, viewer, lineup, tx.now)
   details
 }
@@ -45,6 +51,7 @@ export mutation withdraw(
   var lineup = viewer.lineup(db)
   withdrawn = lineup.withdraw(viewer.id, task_id)
   seen.check_unchanged(withdrawn.details)
+  record(edit db, edit tx, viewer, "withdrew “{withdrawn.details.title}”")
   save(edit db, viewer, lineup, tx.now)
 }
 
@@ -53,6 +60,7 @@ export mutation rearrange(edit db: State, edit tx: Tx, queue_id: Text, order: Li
   viewer = access.viewer(db, tx.user_id, queue_id, :hold_places)
   var lineup = viewer.lineup(db)
   lineup.rearrange(viewer.id, order)
+  record(edit db, edit tx, viewer, "rearranged their own places")
   save(edit db, viewer, lineup, tx.now)
 }
 
@@ -60,4 +68,10 @@ fn check_needed_by(db: State, viewer: Viewer, details: Details, now: Moment) {
   if details.needed_by is some(day) and day < forecast.local_time(viewer.schedule(db), now).date {
     fail calls.invalid("That day has already passed.", field: "needed_by")
   }
+}
+
+fn describe_edit(was: Details, now: Details) -> Text {
+  renamed = if now.title == was.title { "" } else { " (which was “{was.title}”)" }
+  if now.hours == was.hours { return "edited “{now.title}”{renamed}" }
+  "changed “{now.title}”{renamed} from {hours_text(was.hours)} to {hours_text(now.hours)}"
 }

@@ -14,6 +14,7 @@ import ./places
 import ./swap_lists
 import ./swaps
 import ./hours
+import ./history
 
 // To keep one user from filling the server, add `calls_per_tenant` (`stet doc OVERLOAD`).
 pub fn config() -> http.Config {
@@ -35,6 +36,7 @@ pub fn add(edit router: backend.Router) {
   swap_lists.add_routes(edit router)
   swaps.add_routes(edit router)
   hours.add_routes(edit router)
+  history.add_routes(edit router)
   backend.add_sign_out(edit router, database)
   router.background(() => account_mail.send_codes(database))
   router.background(() => account_mail.send_links(database))

@@ -10,6 +10,7 @@ import ./fairness
 import ./lineup { Lineup }
 import ./schedule { Schedule }
 import ./trading { ClosedSwap }
+import ./work { Task }
 
 // A form shows the message that follows each `where`.
 pub type UserName = Text
@@ -42,6 +43,9 @@ pub SwapIndexes is store.Indexes<InQueue, Private<ClosedSwap>> {
   }
 }
 
+pub data Finished { task: Task, at: Moment }
+pub data Event { actor_id: Text, text: Text, at: Moment }
+
 // A queue's id, and then the id of something in it.
 pub type InQueue = (Text, Text)
 
@@ -55,6 +59,8 @@ pub type State {
   pub lineups: store.Table<Text, Private<Lineup>> = store.Table(),
   pub closed_swaps: store.Table<InQueue, Private<ClosedSwap>, store.InMemory, SwapIndexes> =
     store.Table(),
+  pub finished: store.Table<InQueue, Private<Finished>> = store.Table(),
+  pub events: store.Table<InQueue, Private<Event>> = store.Table(),
 }
 
 pub State is store.Tables
@@ -86,7 +92,7 @@ pub State is saved_state.Stored {
   // This runs after every change, whichever mutation, job or sign-up made it. If a rule is broken,
   // nothing is saved.
   fn rules(before: State, after: State, edit tx: saved_state.Tx) {
-    State { names, queues, managers, lineups, closed_swaps } = after
+    State { names, queues, managers, lineups, closed_swaps, finished, events } = after
 
     only_own_name = names.all_changes(before.names, (member_id, _, _) => member_id == tx.user_id)
     tx.guard_rule(
@@ -149,6 +155,8 @@ pub State is saved_state.Stored {
     proved require kept_proposers
 
     past_is_fixed = closed_swaps.all_old_rows(before.closed_swaps, _ => false)
+      and finished.all_old_rows(before.finished, _ => false)
+      and events.all_old_rows(before.events, _ => false)
     tx.guard_rule("what has happened is never rewritten", past_is_fixed)
 
     closes_up = lineups.all_changes(before.lineups, (id, was, now) => {

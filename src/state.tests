@@ -119,3 +119,17 @@ test "nobody proposes a swap in another's name" {
   expect may_change("b", lineup_of("a1 b1"), asking("a1 b1", 1, 0))
   expect not may_change(each("a", "sam"), lineup_of("a1 b1"), asking("a1 b1", 1, 0))
 }
+
+test "what has happened is never rewritten" {
+  var before = sample_state()
+  key: InQueue = ("q", "1")
+  (at, lineup) = (Moment.epoch(), asking("a1 b1", 1, 0))
+  closed = ClosedSwap { proposal: lineup.proposals[0], outcome: :lapsed, closed_at: at }
+  before.closed_swaps.insert(key, Private("q", closed))
+  before.finished.insert(key, Private("q", Finished { task: lineup.tasks[0], at }))
+  before.events.insert(key, Private("q", Event { actor_id: "a", text: "left", at }))
+
+  expect not passes(before, "sam", db => db.closed_swaps.remove(key))
+  expect not passes(before, "sam", db => db.finished.remove(key))
+  expect not passes(before, "sam", db => db.events.remove(key))
+}

@@ -8,6 +8,7 @@ import ./saving { close, save }
 import ./state { State }
 import ./trading { Outcome, Proposal }
 import ./work { Note }
+import ./history { record }
 
 // The two tasks are those in the effect that the proposer was shown.
 export mutation propose(
@@ -23,6 +24,7 @@ export mutation propose(
   id = tx.new_id()
   proposal = trading.propose(edit lineup, id, viewer.id, from, to, reason, tx.now)
   check_effect(db, viewer, proposal, seen, tx.now)
+  record(edit db, edit tx, viewer, "asked to {proposal.describe()}")
   save(edit db, viewer, lineup, tx.now)
   id
 }
@@ -40,6 +42,7 @@ export mutation accept(
   proposal = trading.accept(edit lineup, viewer.id, swap_id)
   check_effect(db, viewer, proposal, seen, tx.now)
   close(edit db, viewer, proposal, :accepted, tx.now)
+  record(edit db, edit tx, viewer, "agreed to {proposal.describe()}")
   save(edit db, viewer, lineup, tx.now)
 }
 
@@ -49,6 +52,7 @@ export mutation decline(edit db: State, edit tx: Tx, queue_id: Text, swap_id: Te
   var lineup = viewer.lineup(db)
   proposal = trading.answer(edit lineup, viewer.id, swap_id)
   close(edit db, viewer, proposal, :declined(reply), tx.now)
+  record(edit db, edit tx, viewer, "declined to {proposal.describe()}")
   save(edit db, viewer, lineup, tx.now)
 }
 
@@ -58,6 +62,7 @@ export mutation take_back(edit db: State, edit tx: Tx, queue_id: Text, swap_id: 
   var lineup = viewer.lineup(db)
   proposal = trading.take_back(edit lineup, viewer.id, swap_id)
   close(edit db, viewer, proposal, :taken_back, tx.now)
+  record(edit db, edit tx, viewer, "took back their request to {proposal.describe()}")
   save(edit db, viewer, lineup, tx.now)
 }
 

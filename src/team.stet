@@ -5,6 +5,7 @@ import ./access { Viewer }
 import ./account
 import ./state { Manager, State }
 import ./saving { save }
+import ./history { record }
 
 // How someone is shown. Each manager has a color from 1 up, and anyone else has 0.
 pub data Badge { id: Text, name: Text, color: Int, is_me: Bool }
@@ -42,6 +43,7 @@ pub fn team_of(db: State, viewer: Viewer) -> Team {
     }
   }
 
+  team.managers.sort_by(member => copy member.badge.name)
   team
 }
 
@@ -57,7 +59,7 @@ export mutation ask_to_join(edit db: State, edit tx: Tx, queue_id: Text) {
 }
 
 export mutation let_in(edit db: State, edit tx: Tx, queue_id: Text, manager_id: Text) {
-  _ = access.viewer(db, tx.user_id, queue_id, :run_queue)
+  viewer = access.viewer(db, tx.user_id, queue_id, :run_queue)
   manager = db.managers.get((queue_id, manager_id))
     else fail calls.invalid("They're no longer asking to join.")
   if manager.is_let_in { return }
@@ -66,6 +68,7 @@ export mutation let_in(edit db: State, edit tx: Tx, queue_id: Text, manager_id: 
   colors = List.filled_by(color_count, i => i + 1)
   color = colors.min_by(it => taken.count(other => other == it)) else panic("there are colors")
   db.managers.put((queue_id, manager_id), Manager { ..manager, is_let_in: true, color })
+  record(edit db, edit tx, viewer, "let {account.name_of(db, manager_id)} in")
 }
 
 // The assistant turns someone away or removes them, or a manager leaves.
@@ -75,8 +78,13 @@ export mutation remove(edit db: State, edit tx: Tx, queue_id: Text, manager_id: 
     fail calls.forbidden("Only the assistant can remove another manager.")
   }
 
+  manager = db.managers.get((queue_id, manager_id)) else return
+  db.managers.remove((queue_id, manager_id))
+  if not manager.is_let_in { return }
+
   var lineup = viewer.lineup(db)
   lineup.withdraw_all(manager_id)
+  name = account.name_of(db, manager_id)
+  record(edit db, edit tx, viewer, if manager_id == viewer.id { "left" } else { "removed {name}" })
   save(edit db, viewer, lineup, tx.now)
-  db.managers.remove((queue_id, manager_id))
 }

@@ -12,6 +12,10 @@ pub data Proposal { id: Text, rising: Spot, falling: Spot, reason: Note, made_at
 pub type Outcome = accepted | declined(reply: Note) | taken_back | lapsed
 pub data ClosedSwap { proposal: Proposal, outcome: Outcome, closed_at: Moment }
 
+pub fn Proposal.describe(self) -> Text {
+  "swap “{@rising.title}” ({@rising.place + 1}) with “{@falling.title}” ({@falling.place + 1})"
+}
+
 fn Spot.new(lineup: Lineup, place: Size) -> Spot {
   held = lineup.tasks[place]
   Spot { place, task_id: held.id, owner_id: held.owner_id, title: held.details.title }

@@ -12,3 +12,12 @@ pub type Hours = Decimal(2) where 0.25 <= it <= 200, "Enter from 0.25 to 200 hou
 pub data Details { title: Title, hours: Hours, needed_by: time.Date? = none, note: Note = "" }
 
 pub data Task { id: Text, owner_id: Text, details: Details }
+
+// Writes an amount with no zeros at its end, as in "1.5 h".
+pub fn hours_text(hours: Hours) -> Text {
+  (whole, hundredths) = (hours.units / 100, hours.units % 100)
+  if hundredths == 0 { return "{whole} h" }
+  if hundredths % 10 == 0 { "{whole}.{hundredths / 10} h" } else { "{hours} h" }
+}
+
+expect hours_text(20) == "20 h" and hours_text(1.5) == "1.5 h" and hours_text(1.05) == "1.05 h"

@@ -14,6 +14,7 @@ import ./board_screen
 import ./ask_screen
 import ./swaps_screen
 import ./hours_screen
+import ./history_screen
 
 // The page's settings, which an ordinary app leaves as they are.
 const config = site.Config {}

@@ -31,6 +31,9 @@ pub view QueueFrame(queue_id: Text, children: view()) at "/queues/{queue_id}" in
         <a href="/queues/{queue_id}/swaps" aria-current={if @section == "swaps" { "page" }}>
           <Icon name={icons.arrow_up_down}/>"Swaps"<Count count={@queue.swaps_to_answer}/>
         </a>
+        <a href="/queues/{queue_id}/history" aria-current={if @section == "history" { "page" }}>
+          <Icon name={icons.list_checks}/>"History"
+        </a>
         <a href="/queues/{queue_id}/team" aria-current={if @section == "team" { "page" }}>
           <Icon name={icons.users}/>"Team"<Count count={@queue.people_waiting}/>
         </a>
