@@ -79,3 +79,18 @@ main.medium { max-width: 58rem }
 .impacts .person { font-weight: 600 }
 .shifts { max-height: 36rem }
 .swap blockquote { overflow-wrap: anywhere }
+
+/* The days ahead */
+.agenda { display: flex; gap: .5rem; margin-bottom: .5rem; padding: 0; list-style: none; overflow-x: auto }
+.agenda li { flex: 1 0 6.25rem; max-width: 16rem; margin: 0 }
+.agenda small { color: var(--muted-foreground) }
+.stints { display: flex; height: 2.5rem; margin-top: .25rem; border-radius: .5rem; overflow: hidden; background: var(--muted) }
+.stint {
+  container-type: inline-size; display: grid; place-items: center; font-weight: 700;
+  color: var(--own); background: color-mix(in srgb, var(--own) 16%, var(--card));
+  box-shadow: inset 0 -3px var(--own);
+}
+.stint + .stint { border-inline-start: 1px solid var(--background) }
+.stint.mine { color: var(--card); background: var(--own) }
+@container (width < .875rem) { .stint span { display: none } }
+.gone { background: repeating-linear-gradient(135deg, var(--border) 0 2px, transparent 2px 6px) }

@@ -2,6 +2,7 @@
 import time { Date }
 import server/backend { Now, User }
 import ./access { Viewer }
+import ./agenda { PlannedDay }
 import ./lineup { Lineup }
 import ./state { State }
 import ./team { Badge, badge_of }
@@ -25,6 +26,7 @@ pub data Entry {
 
 pub data Board {
   entries: List<Entry>,
+  agenda: List<PlannedDay>,
   today: Date,
   started_at: Moment?,
   is_running_over: Bool,
@@ -56,10 +58,11 @@ pub fn entries_of(db: State, viewer: Viewer, lineup: Lineup, forecast: Forecast)
 
 export query show(user: User, db: State, now: Now, queue_id: Text) -> Board {
   viewer = access.viewer(db, user.id, queue_id, :see)
-  lineup = viewer.lineup(db)
-  forecast = Forecast(viewer.schedule(db), lineup, now)
+  (lineup, schedule) = (viewer.lineup(db), viewer.schedule(db))
+  forecast = Forecast(schedule, lineup, now)
   Board {
     entries: entries_of(db, viewer, lineup, forecast),
+    agenda: agenda.plan(schedule, lineup, forecast),
     today: forecast.today,
     started_at: lineup.progress?.started_at,
     is_running_over: forecast.is_running_over,

@@ -2,6 +2,7 @@
 import icons { Icon }
 import ../../src/board { Board }
 import ../../src/queues
+import ./agenda_strip { AgendaStrip }
 import ./desk_card { DeskCard }
 import ./entry_row { EntryRow }
 import ./own_places { OwnPlaces }
@@ -31,6 +32,7 @@ view BoardScreen(queue_id: Text) at "/queues/{queue_id}" in QueueFrame {
         </span>
       </p>
     }
+    if not @shown.agenda.is_empty() { <AgendaStrip shown={@shown}/> }
     <div class="board">
       <div class="stack">
         if @shown.entries.is_empty() { <NoTasks queue_id={queue_id} may_add={@shown.may_add}/> }
