@@ -3,6 +3,7 @@
 @palette { color: #3b4a9e; gray: warm }
 :root { --font-heading: Charter, "Bitstream Charter", Georgia, serif }
 
+.welcome { display: grid; justify-items: center; gap: .75rem; max-width: 26rem; margin: 6vh auto 1rem; text-align: center }
 .sign-in { width: 100%; max-width: 24rem; margin-inline: auto }
 .signed-out { visibility: hidden }
 .sign-in-again { width: 26rem; border: 0; background: none; box-shadow: none }
@@ -11,7 +12,11 @@
 .sign-in-again::backdrop { background: var(--background) }
 fieldset[name=code] { display: contents }
 
-.queue-card { display: flex; align-items: center; gap: 1rem; color: inherit; text-decoration: none }
+.welcome > * { margin: 0 }
+.flow > section { border-top: 1px solid var(--border) }
+.stats + .board { margin-top: 2.5rem }
+fieldset > .row { --gap: .5rem 1.25rem }
+.queue-card { display: flex; flex-wrap: wrap; align-items: center; gap: 1rem; color: inherit; text-decoration: none }
 .queue-card:hover { border-color: var(--primary) }
 
 /* Each manager has a color, which marks their name and their places. */
@@ -51,6 +56,13 @@ fieldset[name=code] { display: contents }
 .entry + .entry { border-top: 1px solid var(--border) }
 .entry.started { background: color-mix(in srgb, var(--primary) 6%, var(--card)) }
 .what { flex: 1; min-width: 0; overflow-wrap: anywhere }
+:is(.what, .when, .desk, .own-places) p { margin-bottom: 0 }
+.what small { color: var(--muted-foreground) }
+.entries-heading { display: flex; justify-content: space-between; padding-inline: 1rem }
+.entries-heading:has(+ .entries .actions > *) { padding-inline-end: 6.375rem }
+.board:has(.entries-heading) > aside { margin-top: 1.375rem }
+.own-places .ticket { min-width: 1.75rem; height: 1.75rem }
+main > .alert { max-width: none }
 .title { font-weight: 600 }
 .note { margin-top: .25rem; font-size: .875rem; white-space: pre-line; color: var(--muted-foreground) }
 .when { flex: none; text-align: end }
@@ -66,7 +78,16 @@ fieldset[name=code] { display: contents }
 @media (width < 56rem) {
   .board { grid-template-columns: minmax(0, 1fr) }
   .board > aside { display: contents }
-  .own-desk { order: -1 }
+  .desk { display: none }
+  .desk.own-desk { display: flex; order: -1 }
+}
+@media (width < 40rem) {
+  .entry { display: grid; grid-template-columns: auto minmax(0, 1fr) auto; gap: .25rem .75rem; padding: .75rem }
+  .when { grid-area: 2 / 2; display: flex; flex-wrap: wrap; align-items: baseline; column-gap: .5rem }
+  .entries:has(.actions > *) .actions { width: auto }
+  .entries-heading { display: none }
+  nav a:has(.count) { position: relative }
+  .count { position: absolute; top: .125rem; inset-inline-start: calc(50% + .5rem) }
 }
 
 /* Swaps */
@@ -81,7 +102,7 @@ main.medium { max-width: 58rem }
 .swap blockquote { overflow-wrap: anywhere }
 
 /* The days ahead */
-.agenda { display: flex; gap: .5rem; margin-bottom: .5rem; padding: 0; list-style: none; overflow-x: auto }
+.agenda { display: flex; gap: .5rem; margin-bottom: 1.5rem; padding: 0; list-style: none; overflow-x: auto }
 .agenda li { flex: 1 0 6.25rem; max-width: 16rem; margin: 0 }
 .agenda small { color: var(--muted-foreground) }
 .stints { display: flex; height: 2.5rem; margin-top: .25rem; border-radius: .5rem; overflow: hidden; background: var(--muted) }

@@ -101,7 +101,7 @@ test "a manager adds a task, has their mistakes explained, and sees that it will
     wait(45s)
     expect office.order() == "Report Flights Survey Minutes Venue Badges"
     expect tab.texts(css(".entry .day")).last() == "Tue, Mar 9"
-    expect tab.is_visible("Late for Mon, Mar 8")
+    expect tab.is_visible("Misses Mon, Mar 8")
   })
 }
 

@@ -54,3 +54,12 @@ test "a manager who leaves or is removed can no longer see the queue" with test_
     expect bo.send(Server.team.list(id)) fails e and e.kind is :not_found
   })
 }
+
+test "someone who is sent the queue's own address is shown the way in" with test_tabs {
+  play(() => {
+    Office { id, .. } = open_office()
+    tab = joined("Di").open_tab("/queues/{id}")
+    tab.click("Join this queue")
+    expect tab.is_visible("Ask to join")
+  })
+}

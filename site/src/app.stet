@@ -1,13 +1,14 @@
 // The page. Each screen is a view with an address. To add one, write it in a file of its own and
 // import that file here.
 import calls { CallError }
+import router
 import site
 import ./layout { VisitorPage }
 import ./account_screen
 import ./home_screen
 import ./people_screen
 import ./reset_screens
-import ./sign_in { SignInForm }
+import ./welcome { Welcome }
 import ./join_screen
 import ./team_screen
 import ./board_screen
@@ -24,9 +25,18 @@ const config = site.Config {}
 view ErrorPage(error: CallError) at else in VisitorPage {
   // If a session has just ended, the layout is already offering a sign-in.
   if error.kind is :signed_out and not Server.session_ended {
-    <SignInForm/>
+    <Welcome/>
   } else {
     <h1>{error.message}</h1>
-    <a href="/">"Go to your queues"</a>
+    <div class="row">
+      if router.segments() is ["queues", queue_id, ..] {
+        if error.code == "not_in_queue" {
+          <a class="button primary" href="/join/{queue_id}">"Join this queue"</a>
+        } else if error.kind is :invalid {
+          <a class="button primary" href="/queues/{queue_id}">"Back to the queue"</a>
+        }
+      }
+      <a class="button" href="/">"Go to your queues"</a>
+    </div>
   }
 }

@@ -34,8 +34,14 @@ view BoardScreen(queue_id: Text) at "/queues/{queue_id}" in QueueFrame {
     }
     if not @shown.agenda.is_empty() { <AgendaStrip shown={@shown}/> }
     <div class="board">
-      <div class="stack">
-        if @shown.entries.is_empty() { <NoTasks queue_id={queue_id} may_add={@shown.may_add}/> }
+      <div>
+        if @shown.entries.is_empty() {
+          <NoTasks queue_id={queue_id} may_add={@shown.may_add}/>
+        } else {
+          <div class="entries-heading eyebrow" aria-hidden="true">
+            <span>"In order"</span><span>"Expected to finish"</span>
+          </div>
+        }
         <ol class="entries" aria-label="The queue">
           for entry in @shown.entries {
             <EntryRow queue_id={queue_id} entry={entry} today={@shown.today}/>

@@ -14,9 +14,9 @@ pub view EffectView(effect: Effect, today: Date) {
   live rows = rows_of(effect)
   live columns = [
     data_table.column("task", "After the swap", cell_class: "wrap", has_data: false),
-    data_table.column("before", "Expected now", has_data: false),
-    data_table.column("after", "Would finish", has_data: false),
-    data_table.column("change", "Change", has_data: false),
+    data_table.column("before", "Expected now", width: 130, has_data: false),
+    data_table.column("after", "Would finish", width: 130, has_data: false),
+    data_table.column("change", "Change", width: 215, has_data: false),
   ]
   live table = data_table.table(@rows, row => row.shift.id, @columns, is_paged: false)
 
@@ -35,7 +35,7 @@ pub view EffectView(effect: Effect, today: Date) {
       }
     }
   </data_table.Table>
-  <p class="muted"><small>"Every other task keeps its place and its finishing day."</small></p>
+  <small class="muted">"Every other task keeps its place and its finishing day."</small>
 }
 
 fn rows_of(effect: Effect) -> List<Row> {

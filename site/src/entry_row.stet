@@ -28,8 +28,8 @@ pub view EntryRow(queue_id: Text, entry: Entry, today: Date) {
       <span class="sr-only">"Expected "</span>
       <p class="day">{wording.day_name(entry.finishes, today)}</p>
       if entry.details.needed_by is some(needed_by) {
-        <small class.danger={entry.is_late}>
-          if entry.is_late { "Late for " } else { "Needed by " }
+        <small class={if entry.is_late { "danger" } else { "muted" }}>
+          if entry.is_late { "Misses " } else { "Needed by " }
           {wording.short_date(needed_by, today)}
         </small>
       }
