@@ -44,6 +44,7 @@ test "the days follow as the assistant starts, re-estimates and finishes a task"
       == ["Tomorrow", "Thu, Mar 4", "Thu, Mar 4", "Thu, Mar 4", "Tue, Mar 9"]
 
     desk.click("Finish")
+    desk.click("It's done")
     expect becomes_true(15s, () => watcher.count(css(".entry")) == 4)
     expect watcher.texts(css(".entry .day")) == ["Tomorrow", "Tomorrow", "Wed, Mar 3", "Fri, Mar 5"]
   })

@@ -71,16 +71,23 @@ export mutation let_in(edit db: State, edit tx: Tx, queue_id: Text, manager_id: 
   record(edit db, edit tx, viewer, "let {account.name_of(db, manager_id)} in")
 }
 
-// The assistant turns someone away or removes them, or a manager leaves.
+// This is apart from `remove`, so that a screen that's out of date can't withdraw anyone's tasks.
+export mutation turn_away(edit db: State, edit tx: Tx, queue_id: Text, manager_id: Text) {
+  _ = access.viewer(db, tx.user_id, queue_id, :run_queue)
+  manager = db.managers.get((queue_id, manager_id)) else return
+  if manager.is_let_in { fail calls.invalid("They've already been let in.") }
+  db.managers.remove((queue_id, manager_id))
+}
+
+// The assistant removes a manager, or a manager leaves.
 export mutation remove(edit db: State, edit tx: Tx, queue_id: Text, manager_id: Text) {
   viewer = access.viewer(db, tx.user_id, queue_id, :see)
   if not viewer.may_remove(manager_id) {
     fail calls.forbidden("Only the assistant can remove another manager.")
   }
 
-  manager = db.managers.get((queue_id, manager_id)) else return
+  if access.part_of(db, queue_id, manager_id) is not :manager { return }
   db.managers.remove((queue_id, manager_id))
-  if not manager.is_let_in { return }
 
   var lineup = viewer.lineup(db)
   lineup.withdraw_all(manager_id)

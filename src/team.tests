@@ -3,6 +3,7 @@ import server/scenarios { becomes_true }
 import ./account { joined }
 import ./main { play }
 import ./office { Office, member_id, open_office }
+import ./queues
 
 with scenarios
 
@@ -35,6 +36,7 @@ test "only the assistant sees who is waiting, lets people in, or removes others"
     (di_id, bo_id) = (member_id(sam, id, "Di"), member_id(sam, id, "Bo"))
     for person in [ann, di] {
       expect person.send(Server.team.let_in(id, di_id)) fails e and e.kind is :forbidden
+      expect person.send(Server.team.turn_away(id, di_id)) fails e and e.kind is :forbidden
       expect person.send(Server.team.remove(id, bo_id)) fails e and e.kind is :forbidden
     }
   })
@@ -61,5 +63,16 @@ test "someone who is sent the queue's own address is shown the way in" with test
     tab = joined("Di").open_tab("/queues/{id}")
     tab.click("Join this queue")
     expect tab.is_visible("Ask to join")
+  })
+}
+
+test "a newcomer can be turned away, but not once they've been let in" with test_tabs {
+  play(() => {
+    (Office { id, sam, .. }, di) = (open_office(), joined("Di"))
+    di.send(Server.team.ask_to_join(id))
+    sam.open_tab("/queues/{id}/team").click("Turn Di away")
+    expect di.send(Server.queues.mine()).is_empty()
+    expect sam.send(Server.team.turn_away(id, member_id(sam, id, "Bo"))) fails e
+      and e.message == "They've already been let in."
   })
 }

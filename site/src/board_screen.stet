@@ -50,7 +50,7 @@ view BoardScreen(queue_id: Text) at "/queues/{queue_id}" in QueueFrame {
       </div>
       <aside class="stack">
         if @shown.entries.first() is some(first) {
-          <DeskCard key={first.id} queue={@queue} shown={@shown} first={first}/>
+          <DeskCard key={first.id} queue_id={queue_id} shown={@shown} first={first}/>
         }
         if @shown.may_add {
           <OwnPlaces queue_id={queue_id} entries={@shown.entries}/>

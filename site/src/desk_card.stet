@@ -4,13 +4,21 @@ import widgets/dialog
 import widgets/relative_time { RelativeTime }
 import ../../src/board { Board, Entry }
 import ../../src/desk
-import ../../src/queues { QueueCard }
 import ./layout { Field }
 import ./marks { Person }
 import ./wording
 
-pub view DeskCard(queue: QueueCard, shown: Board, first: Entry) {
+pub view DeskCard(queue_id: Text, shown: Board, first: Entry) {
   var is_estimating = false
+
+  fn finish() {
+    has_swaps = shown.entries.any(it => it.is_in_swap)
+    lapses = if has_swaps { ", and the swaps that are waiting will lapse" } else { "" }
+    detail = "Every other task will move up one place{lapses}."
+    if await dialog.confirm("Finish “{first.details.title}”?", detail: detail, accept: "It's done") {
+      await Server.desk.finish(queue_id, first.id)
+    }
+  }
 
   <div class="card stack desk" class.own-desk={shown.may_work}>
     <div>
@@ -35,20 +43,20 @@ pub view DeskCard(queue: QueueCard, shown: Board, first: Entry) {
     if shown.may_work and first.is_started {
       <div class="row">
         <button on.click={@is_estimating = true}>"Update time left"</button>
-        <button class="primary" on.click={await Server.desk.finish(queue.id, first.id)}>
+        <button class="primary" on.click={await finish()}>
           <Icon name={icons.check}/>"Finish"
         </button>
       </div>
     } else if shown.may_work {
       <div class="row">
-        <button class="primary" on.click={await Server.desk.start(queue.id, first.id)}>
+        <button class="primary" on.click={await Server.desk.start(queue_id, first.id)}>
           <Icon name={icons.play}/>"Start"
         </button>
       </div>
     }
   </div>
   if @is_estimating {
-    <TimeLeftDialog queue_id={queue.id} task_id={first.id} on.close={@is_estimating = false}/>
+    <TimeLeftDialog queue_id={queue_id} task_id={first.id} on.close={@is_estimating = false}/>
   }
 }
 

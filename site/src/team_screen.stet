@@ -41,8 +41,9 @@ view ManagerRow(queue_id: Text, member: Member) {
       return
     }
 
-    if member.badge.is_me { router.push("/") }
+    is_leaving = member.badge.is_me
     await Server.team.remove(queue_id, member.id)
+    if is_leaving { router.push("/") }
   }
 
   <li>
@@ -62,7 +63,7 @@ view NewcomerRow(queue_id: Text, member: Member) {
 
   <li>
     <MemberName member={member}/>
-    <button aria-label="Turn {@name} away" on.click={await Server.team.remove(queue_id, member.id)}>
+    <button aria-label="Turn {@name} away" on.click={await Server.team.turn_away(queue_id, member.id)}>
       "Turn away"
     </button>
     <button
