@@ -34,3 +34,4 @@ The list:
 - Everyone in a queue sees its swaps, with their reasons and replies. The last 20 that closed are listed.
 - A new queue works Monday to Friday, 9 to 5. Every working day has the same hours, and at least one. Days off are added up to a year at a time, and a queue holds 100 such stretches, counting the past year's.
 - History lists the last 500 finished tasks, and all of the activity.
+- A holder is mailed when they're asked for a place, and a proposer when someone else ends their swap. The mail names no task.

@@ -12,7 +12,7 @@ export mutation start(edit db: State, edit tx: Tx, queue_id: Text, task_id: Text
   var lineup = viewer.lineup(db)
   lineup.start(task_id, tx.now)
   record(edit db, edit tx, viewer, "started “{lineup.tasks[0].details.title}”")
-  save(edit db, viewer, lineup, tx.now)
+  save(edit db, edit tx, viewer, lineup)
 }
 
 export mutation set_hours_left(
@@ -27,7 +27,7 @@ export mutation set_hours_left(
   lineup.set_hours_left(task_id, hours, tx.now)
   title = lineup.tasks[0].details.title
   record(edit db, edit tx, viewer, "said that “{title}” needs {hours_text(hours)} more")
-  save(edit db, viewer, lineup, tx.now)
+  save(edit db, edit tx, viewer, lineup)
 }
 
 export mutation finish(edit db: State, edit tx: Tx, queue_id: Text, task_id: Text) {
@@ -36,5 +36,5 @@ export mutation finish(edit db: State, edit tx: Tx, queue_id: Text, task_id: Tex
   done = Finished { task: lineup.finish(task_id), at: tx.now }
   db.finished.insert((queue_id, tx.new_id()), Private(queue_id, done))
   record(edit db, edit tx, viewer, "finished “{done.task.details.title}”")
-  save(edit db, viewer, lineup, tx.now)
+  save(edit db, edit tx, viewer, lineup)
 }

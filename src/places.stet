@@ -15,7 +15,7 @@ export mutation add(edit db: State, edit tx: Tx, queue_id: Text, details: Detail
   id = tx.new_id()
   lineup.add(Task { id, owner_id: viewer.id, details })
   record(edit db, edit tx, viewer, "added “{details.title}”, of {hours_text(details.hours)}")
-  save(edit db, viewer, lineup, tx.now)
+  save(edit db, edit tx, viewer, lineup)
   id
 }
 
@@ -36,7 +36,7 @@ export mutation revise(
     record(edit db, edit tx, viewer, describe_edit(was, details))
   }
 
-  save(edit db, viewer, lineup, tx.now)
+  save(edit db, edit tx, viewer, lineup)
   details
 }
 
@@ -52,7 +52,7 @@ export mutation withdraw(
   withdrawn = lineup.withdraw(viewer.id, task_id)
   seen.check_unchanged(withdrawn.details)
   record(edit db, edit tx, viewer, "withdrew “{withdrawn.details.title}”")
-  save(edit db, viewer, lineup, tx.now)
+  save(edit db, edit tx, viewer, lineup)
 }
 
 // `order` has the id of each of the manager's waiting tasks.
@@ -61,7 +61,7 @@ export mutation rearrange(edit db: State, edit tx: Tx, queue_id: Text, order: Li
   var lineup = viewer.lineup(db)
   lineup.rearrange(viewer.id, order)
   record(edit db, edit tx, viewer, "rearranged their own places")
-  save(edit db, viewer, lineup, tx.now)
+  save(edit db, edit tx, viewer, lineup)
 }
 
 fn check_needed_by(db: State, viewer: Viewer, details: Details, now: Moment) {

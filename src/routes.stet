@@ -15,6 +15,7 @@ import ./swap_lists
 import ./swaps
 import ./hours
 import ./history
+import ./swap_mail
 
 // To keep one user from filling the server, add `calls_per_tenant` (`stet doc OVERLOAD`).
 pub fn config() -> http.Config {
@@ -40,6 +41,7 @@ pub fn add(edit router: backend.Router) {
   backend.add_sign_out(edit router, database)
   router.background(() => account_mail.send_codes(database))
   router.background(() => account_mail.send_links(database))
+  router.background(() => swap_mail.send_letters())
 }
 
 // Says who sent each request.

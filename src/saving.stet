@@ -1,16 +1,19 @@
 // The one way that a mutation saves a queue's list.
+import server/backend { Tx }
 import server/private_rows { Private }
 import ./access { Viewer }
 import ./lineup { Lineup }
 import ./state { State }
+import ./swap_mail
 import ./trading { ClosedSwap, Outcome, Proposal }
 
-pub fn save(edit db: State, viewer: Viewer, take lineup: Lineup, now: Moment) {
-  for lapsed in trading.remove_lapsed(edit lineup) { close(edit db, viewer, lapsed, :lapsed, now) }
+pub fn save(edit db: State, edit tx: Tx, viewer: Viewer, take lineup: Lineup) {
+  for lapsed in trading.remove_lapsed(edit lineup) { close(edit db, edit tx, viewer, lapsed, :lapsed) }
   db.lineups.put(viewer.queue_id, Private(viewer.queue_id, lineup))
 }
 
-pub fn close(edit db: State, viewer: Viewer, proposal: Proposal, outcome: Outcome, now: Moment) {
-  closed = ClosedSwap { proposal, outcome, closed_at: now }
+pub fn close(edit db: State, edit tx: Tx, viewer: Viewer, proposal: Proposal, outcome: Outcome) {
+  closed = ClosedSwap { proposal, outcome, closed_at: tx.now }
   db.closed_swaps.insert((viewer.queue_id, proposal.id), Private(viewer.queue_id, closed))
+  swap_mail.tell_proposer(db, edit tx, viewer.queue_id, proposal, outcome)
 }

@@ -9,6 +9,7 @@ import ./state { State }
 import ./trading { Outcome, Proposal }
 import ./work { Note }
 import ./history { record }
+import ./swap_mail
 
 // The two tasks are those in the effect that the proposer was shown.
 export mutation propose(
@@ -24,8 +25,9 @@ export mutation propose(
   id = tx.new_id()
   proposal = trading.propose(edit lineup, id, viewer.id, from, to, reason, tx.now)
   check_effect(db, viewer, proposal, seen, tx.now)
+  swap_mail.tell_holder(db, edit tx, queue_id, proposal)
   record(edit db, edit tx, viewer, "asked to {proposal.describe()}")
-  save(edit db, viewer, lineup, tx.now)
+  save(edit db, edit tx, viewer, lineup)
   id
 }
 
@@ -41,9 +43,9 @@ export mutation accept(
   var lineup = viewer.lineup(db)
   proposal = trading.accept(edit lineup, viewer.id, swap_id)
   check_effect(db, viewer, proposal, seen, tx.now)
-  close(edit db, viewer, proposal, :accepted, tx.now)
+  close(edit db, edit tx, viewer, proposal, :accepted)
   record(edit db, edit tx, viewer, "agreed to {proposal.describe()}")
-  save(edit db, viewer, lineup, tx.now)
+  save(edit db, edit tx, viewer, lineup)
 }
 
 export mutation decline(edit db: State, edit tx: Tx, queue_id: Text, swap_id: Text, reply: Note) {
@@ -51,9 +53,9 @@ export mutation decline(edit db: State, edit tx: Tx, queue_id: Text, swap_id: Te
   check_open(db, viewer, swap_id)
   var lineup = viewer.lineup(db)
   proposal = trading.answer(edit lineup, viewer.id, swap_id)
-  close(edit db, viewer, proposal, :declined(reply), tx.now)
+  close(edit db, edit tx, viewer, proposal, :declined(reply))
   record(edit db, edit tx, viewer, "declined to {proposal.describe()}")
-  save(edit db, viewer, lineup, tx.now)
+  save(edit db, edit tx, viewer, lineup)
 }
 
 export mutation take_back(edit db: State, edit tx: Tx, queue_id: Text, swap_id: Text) {
@@ -61,9 +63,9 @@ export mutation take_back(edit db: State, edit tx: Tx, queue_id: Text, swap_id: 
   check_open(db, viewer, swap_id)
   var lineup = viewer.lineup(db)
   proposal = trading.take_back(edit lineup, viewer.id, swap_id)
-  close(edit db, viewer, proposal, :taken_back, tx.now)
+  close(edit db, edit tx, viewer, proposal, :taken_back)
   record(edit db, edit tx, viewer, "took back their request to {proposal.describe()}")
-  save(edit db, viewer, lineup, tx.now)
+  save(edit db, edit tx, viewer, lineup)
 }
 
 // This compares with the saved list, so it has to come before the change is saved.

@@ -93,5 +93,5 @@ export mutation remove(edit db: State, edit tx: Tx, queue_id: Text, manager_id: 
   lineup.withdraw_all(manager_id)
   name = account.name_of(db, manager_id)
   record(edit db, edit tx, viewer, if manager_id == viewer.id { "left" } else { "removed {name}" })
-  save(edit db, viewer, lineup, tx.now)
+  save(edit db, edit tx, viewer, lineup)
 }
