@@ -1,0 +1,91 @@
+"""Fills a queue with 200 tasks and 199 swaps for its first place, and then accepts one."""
+import json
+import os
+import re
+import socket
+import subprocess
+import tempfile
+import time
+import urllib.request
+import uuid
+
+
+def wait_for(find):
+    for _ in range(300):
+        if found := find():
+            return found
+        time.sleep(0.1)
+    raise TimeoutError
+
+
+class Person:
+    def __init__(self, port, log, name):
+        self.site = f"http://127.0.0.1:{port}"
+        self.opener = urllib.request.build_opener(
+            urllib.request.ProxyHandler({}), urllib.request.HTTPCookieProcessor()
+        )
+        details = dict(name=name, email=f"{name}@example.com", password="a-long-password")
+        log.read()
+        self.call("account/join", **details, code=None)
+        code = wait_for(lambda: re.search(r"mail: +(\w{4}-\w{4}-\w{4})", log.read()))
+        self.call("account/join", **details, code=code[1])
+
+    def call(self, export, **arguments):
+        headers = {
+            "content-type": "application/json",
+            "origin": self.site,
+            "idempotency-key": str(uuid.uuid4()),
+        }
+        body = json.dumps(arguments).encode()
+        request = urllib.request.Request(f"{self.site}/_calls/{export}", body, headers)
+        try:
+            return json.load(self.opener.open(request, timeout=30))
+        except urllib.error.HTTPError as refusal:
+            raise AssertionError(f"{export}: {refusal.code} {refusal.read()}") from None
+
+
+def fill_queue(sam, ann, bo):
+    queue = dict(queue_id=sam.call("queues/create", zone="Europe/Berlin", name="Office"))
+    for manager in (ann, bo):
+        manager.call("team/ask_to_join", **queue)
+    for member in sam.call("team/list", **queue)["waiting"]:
+        sam.call("team/let_in", **queue, manager_id=member["id"])
+
+    details = dict(title="t" * 120, hours=200, note="n" * 1000)
+    first, *rest = [it.call("places/add", **queue, details=details) for it in [ann] + [bo] * 199]
+    for task in rest:
+        preview = bo.call("swap_lists/preview", **queue, wanted_id=first, offered_id=task)
+        bo.call("swaps/propose", **queue, seen=preview["effect"], reason="")
+
+    began = time.monotonic()
+    swaps = ann.call("swap_lists/open", **queue)["open"]
+    print(f"Listing {len(swaps)} swaps took {time.monotonic() - began:.2f} s.")
+    assert len(swaps) == 199
+
+    ann.call("swaps/accept", **queue, swap_id=swaps[-1]["id"], seen=swaps[-1]["effect"])
+    order = [entry["id"] for entry in sam.call("board/show", **queue)["entries"]]
+    assert order == [rest[-1], *rest[:-1], first]
+    assert ann.call("swap_lists/open", **queue)["open"] == []
+
+
+def is_listening(port):
+    with socket.socket() as probe:
+        return probe.connect_ex(("127.0.0.1", port)) == 0
+
+
+def main():
+    with socket.create_server(("127.0.0.1", 0)) as spare:
+        port = spare.getsockname()[1]
+    with tempfile.TemporaryDirectory() as folder, open(f"{folder}/log", "w") as output:
+        settings = {**os.environ, "PORT": str(port), "DATA": f"{folder}/data", "SMTP": "log"}
+        server = subprocess.Popen(os.environ["PROGRAM"], env=settings, stdout=output, stderr=output)
+        try:
+            wait_for(lambda: is_listening(port))
+            with open(output.name) as log:
+                fill_queue(*[Person(port, log, name) for name in ("sam", "ann", "bo")])
+        finally:
+            server.kill()
+            server.wait()
+
+
+main()
