@@ -41,7 +41,10 @@ pub fn viewer(db: State, user_id: Str, queue_id: Str, action: Action) -> Viewer 
 
   part = part_of(db, queue_id, user_id)
   if part is :stranger {
-    fail calls.CallError { ..calls.not_found("You aren't in a queue at this address."), code: "not_in_queue" }
+    fail calls.CallError {
+      ..calls.not_found("You aren't in a queue at this address."),
+      code: "not_in_queue",
+    }
   }
 
   if refusal(part, action) is some(reason) { fail calls.forbidden(reason) }

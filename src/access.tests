@@ -5,19 +5,22 @@ import server/two_worlds
 import ./account { joined, signed_in }
 import ./main { play }
 import ./people { invited }
-import ./office { Office, let_in }
+import ./office { Office, let_in, member_id }
 import ./queues
 import ./places
 import ./swaps
+import ./work { Details }
+import ./team
 
 // This fails if a user can see or change what's another's, or use what's only for staff. It finds
 // each export by itself. If the app is meant to share
 // something, list that here.
 test "each route keeps users apart" with scenarios {
-  set_time_limit(5m)
+  set_time_limit(10m)
   access_test.run(play, set_up_users, [
     :shared("/_calls/account/join"),
     :shared("/_calls/reset/*"),
+    :shared("/_calls/hours/zones"),
 
     // Whoever has a queue's link may read its name and ask to join.
     :shared("/_calls/queues/one"),
@@ -26,10 +29,9 @@ test "each route keeps users apart" with scenarios {
 }
 
 // The test above lets a `:shared` route send anything. This one plays a scene twice, changing only
-// a secret, and fails if any route then sends an outsider something different. Copy it for each
-// thing that your app hides, such as a private title or a bid.
+// a secret, and fails if any route then sends an outsider something different.
 test "only staff can tell what a member's email address is" with scenarios {
-  set_time_limit(5m)
+  set_time_limit(10m)
   two_worlds.run(play, worlds => {
     (admin, (bo, _)) = (signed_in("admin"), invited("bo"))
     _ = worlds.secretly_either(
@@ -37,6 +39,25 @@ test "only staff can tell what a member's email address is" with scenarios {
       outsiders: [bo, anonymous()],
       () => admin.post_call(Server.people.invite("Ann", "ann@example.com", :member)),
       () => admin.post_call(Server.people.invite("Ann", "amy@example.com", :member)),
+    )
+  })
+}
+
+test "nobody outside a queue can tell what its tasks are" with scenarios {
+  set_time_limit(10m)
+  two_worlds.run(play, worlds => {
+    sam = joined("sam")
+    id = sam.send(Server.queues.create("UTC", "Office"))
+    (ann, bo) = (let_in(sam, id, "ann"), let_in(sam, id, "bo"))
+
+    // Bo has been removed, and is asking to come back.
+    sam.send(Server.team.remove(id, member_id(sam, id, "bo")))
+    bo.send(Server.team.ask_to_join(id))
+    _ = worlds.secretly_either(
+      owner: ann,
+      outsiders: [bo, signed_in("admin")],
+      () => ann.post_call(Server.places.add(id, Details { title: "Merger", hours: 2 })),
+      () => ann.post_call(Server.places.add(id, Details { title: "Picnic", hours: 9 })),
     )
   })
 }

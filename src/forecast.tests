@@ -79,6 +79,21 @@ test "it agrees with working through the list a quarter of an hour at a time" (
   expect Forecast(hours, lineup, now).finishing_days(lineup) == expected
 }
 
+test "a swap changes no finishing day above or below its two places" (
+  sizes: List<Quarters>,
+  a: u8,
+  b: u8,
+) {
+  if sizes.is_empty() { return }
+  (high, low) =
+    (min(Int(a) % sizes.size, Int(b) % sizes.size), max(Int(a) % sizes.size, Int(b) % sizes.size))
+  var lineup = lineup_taking(sizes.map(size => Hours.units(size * 25)))
+  before = days_of(lineup, march_at(1, 10))
+  lineup.tasks.swap(high, low)
+  after = days_of(lineup, march_at(1, 10))
+  expect after[..high] == before[..high] and after[low + 1..] == before[low + 1..]
+}
+
 test "the longest list has a forecast, even at an hour a week" {
   var hours = nine_to_five("UTC")
   hours.week.days = [1]
