@@ -32,6 +32,7 @@ pub fn part_of(db: State, queue_id: Str, user_id: Str) -> Part {
 
 // Someone who belongs to a queue. Only this module can make one.
 pub check Viewer { pub readonly id: Text, pub readonly queue_id: Text, part: Part, reader: Reader }
+  where reader.owner == queue_id
 
 // Fails unless the user may do `action` in this queue.
 pub fn viewer(db: State, user_id: Str, queue_id: Str, action: Action) -> Viewer {

@@ -3,6 +3,13 @@
 import ./lineup { Lineup }
 import ./trading { Proposal, Spot }
 
+// Each kind of change claims this, so that the proof of the rules needn't look inside it.
+pub fn is_fair(before: Lineup, after: Lineup, user_id: Str, is_assistant: Bool = false) -> Bool {
+  keeps_started_task(before, after, is_assistant)
+    and keeps_others_in_place(before, after, user_id)
+    and proposes_only_own(before, after, user_id)
+}
+
 // Only the assistant starts a task, and it then stays as it is until they take it off the top.
 pub fn keeps_started_task(before: Lineup, after: Lineup, is_assistant: Bool) -> Bool {
   if after.progress != before.progress and not is_assistant { return false }
@@ -15,16 +22,19 @@ pub fn keeps_started_task(before: Lineup, after: Lineup, is_assistant: Bool) -> 
 // has accepted a swap for it.
 pub fn keeps_others_in_place(before: Lineup, after: Lineup, user_id: Str) -> Bool {
   if after.tasks.size < before.tasks.size { return true }
-  for place, now in after.tasks {
-    is_fair = match before.tasks.get(place) {
-      none => now.owner_id == user_id
-      some(was) => now == was or (was.owner_id == user_id and now.owner_id == user_id)
-    }
-
-    if not is_fair and not is_traded(before, after, user_id, place) { return false }
+  for place in 0..after.tasks.size {
+    if not is_fairly_filled(before, after, user_id, place) { return false }
   }
 
   true
+}
+
+fn is_fairly_filled(before: Lineup, after: Lineup, user_id: Str, place: Int) -> Bool {
+  now = after.tasks.get(place) else return false
+  was = before.tasks.get(place) else return now.owner_id == user_id
+  now == was
+    or (was.owner_id == user_id and now.owner_id == user_id)
+    or is_traded(before, after, user_id, place)
 }
 
 fn is_traded(before: Lineup, after: Lineup, user_id: Str, place: Int) -> Bool {

@@ -1,6 +1,7 @@
 // A queue's numbered list, and what managers and the assistant can do to it. In the code a place
 // counts from 0, and people see it as a number that counts from 1.
 import calls
+import ./fairness { is_fair }
 import ./trading { Proposal }
 import ./work { Details, Hours, Task }
 
@@ -47,6 +48,7 @@ pub fn Lineup.may_move(self, manager_id: Str, place: Size) -> Bool {
 // ## What a manager does
 
 pub fn Lineup.add(edit self, added: Task) {
+  claim if succeeds { is_fair(old self, self, added.owner_id) }
   claim succeeds == (old @tasks.size < max_tasks)
   claim if succeeds { @tasks == old @tasks + [added] }
 
@@ -58,17 +60,24 @@ pub fn Lineup.add(edit self, added: Task) {
 }
 
 pub fn Lineup.revise(edit self, manager_id: Str, task_id: Str, details: Details) {
+  claim if succeeds { is_fair(old self, self, manager_id) }
+
   place = @own_place(manager_id, task_id)
   @tasks[place].details = details
 }
 
 pub fn Lineup.withdraw(edit self, manager_id: Str, task_id: Str) -> Task {
+  claim if succeeds { is_fair(old self, self, manager_id) }
+
   place = @own_place(manager_id, task_id)
   @tasks.remove(place)
 }
 
 // For a manager who is leaving. A task of theirs that's been started is still finished.
 pub fn Lineup.withdraw_all(edit self, manager_id: Str) {
+  claim @progress == old @progress and @started() == old @started() and @proposals == old @proposals
+  claim @tasks.size < old @tasks.size or @tasks == old @tasks
+
   for place in reverse 0..@tasks.size {
     if @may_move(manager_id, place) { _ = @tasks.remove(place) }
   }
@@ -76,6 +85,7 @@ pub fn Lineup.withdraw_all(edit self, manager_id: Str) {
 
 // Puts a manager's waiting tasks in the given order, in the places that they already hold.
 pub fn Lineup.rearrange(edit self, manager_id: Str, order: [Text]) {
+  claim if succeeds { is_fair(old self, self, manager_id) }
   claim is_permutation(@tasks, old @tasks)
   claim every i, was in old @tasks { @tasks[i].owner_id == was.owner_id }
   claim every i, was in old @tasks { was.owner_id == manager_id or @tasks[i] == was }

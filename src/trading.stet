@@ -1,5 +1,6 @@
 // How a manager gets a higher place: they propose a swap, and the place's holder answers.
 import calls
+import ./fairness { is_fair }
 import ./lineup { Lineup }
 import ./work { Note }
 
@@ -66,6 +67,7 @@ pub fn propose(
   reason: Note,
   now: Moment,
 ) -> Proposal {
+  claim if succeeds { is_fair(old lineup, lineup, manager_id) }
   claim lineup.tasks == old lineup.tasks
 
   if objection(lineup, manager_id, from, to) is some(why) { fail calls.invalid(why) }
@@ -82,6 +84,7 @@ pub fn propose(
 }
 
 pub fn accept(edit lineup: Lineup, manager_id: Str, id: Str) -> Proposal {
+  claim if succeeds { is_fair(old lineup, lineup, manager_id) }
   claim is_permutation(lineup.tasks, old lineup.tasks)
   claim lineup.started() == old lineup.started()
   claim if fails { lineup.tasks == old lineup.tasks }
@@ -113,6 +116,8 @@ pub const has_lapsed =
 
 // Closes a proposal for its holder. By itself, this declines it.
 pub fn answer(edit lineup: Lineup, manager_id: Str, id: Str) -> Proposal {
+  claim if succeeds { is_fair(old lineup, lineup, manager_id) }
+
   at = find(lineup, id)
   if lineup.proposals[at].falling.owner_id != manager_id {
     fail calls.forbidden("Only the manager who holds that place can answer.")
@@ -122,6 +127,8 @@ pub fn answer(edit lineup: Lineup, manager_id: Str, id: Str) -> Proposal {
 }
 
 pub fn take_back(edit lineup: Lineup, manager_id: Str, id: Str) -> Proposal {
+  claim if succeeds { is_fair(old lineup, lineup, manager_id) }
+
   at = find(lineup, id)
   if lineup.proposals[at].rising.owner_id != manager_id {
     fail calls.forbidden("Only the manager who proposed a swap can take it back.")
@@ -136,6 +143,10 @@ fn find(lineup: Lineup, id: Str) -> Size {
 
 // This follows every change, so a swap stays closed even if its task later moves back.
 pub fn remove_lapsed(edit lineup: Lineup) -> List<Proposal> {
+  claim fairness.has_no_stale_swap(lineup)
+  claim identical(lineup, Lineup { ..old lineup, proposals: lineup.proposals })
+  claim every kept in lineup.proposals { (old lineup.proposals).has(kept) }
+
   lapsed = lineup.proposals.filter(it => not it.stands_in(lineup))
   lineup.proposals = lineup.proposals.filter(it => it.stands_in(lineup))
   lapsed

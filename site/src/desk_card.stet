@@ -15,7 +15,11 @@ pub view DeskCard(queue_id: Text, shown: Board, first: Entry) {
     has_swaps = shown.entries.any(it => it.is_in_swap)
     lapses = if has_swaps { ", and the swaps that are waiting will lapse" } else { "" }
     detail = "Every other task will move up one place{lapses}."
-    if await dialog.confirm("Finish “{first.details.title}”?", detail: detail, accept: "It's done") {
+    if await dialog.confirm(
+      "Finish “{first.details.title}”?",
+      detail: detail,
+      accept: "It's done",
+    ) {
       await Server.desk.finish(queue_id, first.id)
     }
   }

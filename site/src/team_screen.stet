@@ -63,7 +63,10 @@ view NewcomerRow(queue_id: Text, member: Member) {
 
   <li>
     <MemberName member={member}/>
-    <button aria-label="Turn {@name} away" on.click={await Server.team.turn_away(queue_id, member.id)}>
+    <button
+      aria-label="Turn {@name} away"
+      on.click={await Server.team.turn_away(queue_id, member.id)}
+    >
       "Turn away"
     </button>
     <button
