@@ -15,7 +15,7 @@ Who may see and do what:
 The list:
 - A new task takes the last place.
 - Rearranging moves my tasks only among the places that I already hold.
-- Nobody overtakes my task by taking my place unless I accept their swap, and then just those two tasks change places.
+- Nobody gets my place unless I accept their swap, and then just those two tasks change places.
 - Rearranging or swapping never changes the position of an uninvolved manager's task, and never loses or repeats a task.
 - A started task can't move, be edited or be withdrawn. It's number 1 until it's finished.
 - A swap is refused if either task has changed position since it was proposed, even if it has moved back.
