@@ -106,5 +106,6 @@ fn set_up_queue(sam: TestClient, name: Str) -> List<TestClient> {
   bo.send(Server.swaps.take_back(id, office.propose(bo, titles[4], titles[2])))
   ann.send(office.accepting(ann, office.propose(bo, titles[4], titles[2])))
   _ = office.propose(bo, titles[5], titles[2])
+  cy.send(Server.account.change_password("a-password", "another-password"))
   [sam, ann, bo]
 }

@@ -40,6 +40,7 @@ test "the days follow as the assistant starts, re-estimates and finishes a task"
     desk.type("Hours left", "14")
     desk.click("Save")
     expect desk.has_text(css(".progress"), "about 14 h left")
+    expect desk.is_visible("5 tasks · 50.5 h to go · all done by Tue, Mar 9")
     expect desk.texts(css(".entry .day"))
       == ["Tomorrow", "Thu, Mar 4", "Thu, Mar 4", "Thu, Mar 4", "Tue, Mar 9"]
 

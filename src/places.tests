@@ -1,12 +1,14 @@
 import calls { Edit, Seen }
 import tasks
 import test_tabs { BrowserTab, css }
+import time
 import server/scenarios { anonymous, becomes_true, kill, start, wait }
 import ./account { joined, signed_in }
 import ./main { play }
 import ./office { Office, busy_office, member_id }
 import ./board
 import ./team
+import ./swap_lists
 
 with scenarios
 
@@ -48,6 +50,8 @@ test "a stranger can't see the list or add to it, and nor can the site's admin" 
     Office { id, .. } = busy_office()
     expect anonymous().send(Server.board.show(id)) fails e and e.kind is :signed_out
     for outsider in [joined("mal"), signed_in("admin")] {
+      expect outsider.send(Server.history.activity(id, "")) fails e and e.kind is :not_found
+      expect outsider.send(Server.swap_lists.preview(id, "", "")) fails e and e.kind is :not_found
       expect outsider.send(Server.board.show(id)) fails e and e.kind is :not_found
       expect outsider.send(Server.places.add(id, Details { title: "Mine", hours: 1 })) fails e
         and e.kind is :not_found
@@ -74,6 +78,22 @@ test "removing a manager withdraws their waiting tasks, but not one that's start
     office.start("Report")
     office.sam.send(Server.team.remove(office.id, member_id(office.sam, office.id, "Ann")))
     expect office.order() == "Report Flights Survey Venue"
+  })
+}
+
+test "an overdue task can still be edited, but not from a screen that's out of date" {
+  play(() => {
+    Office { id, ann, .. } = busy_office()
+    first = Details { title: "Badges", hours: 1, needed_by: time.Date.of(2027, 3, 1) }
+    task_id = ann.send(Server.places.add(id, first))
+    wait(48h)
+    _ = ann.send(Server.places.revise(id, task_id, Edit.of(first, Details { ..first, hours: 2 })))
+
+    stale = Edit.of(first, Details { ..first, hours: 3 })
+    expect ann.send(Server.places.revise(id, task_id, stale)) fails e
+      and e.code == "changed_elsewhere"
+    expect ann.send(Server.places.withdraw(id, task_id, Seen.of(first))) fails e
+      and e.code == "changed_elsewhere"
   })
 }
 

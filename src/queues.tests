@@ -2,6 +2,7 @@ import test_tabs { css, open_tab }
 import server/scenarios
 import ./account { join_by_form, joined }
 import ./main { play }
+import ./office { busy_office }
 
 with scenarios
 
@@ -14,5 +15,18 @@ test "someone joins and makes a queue, which nobody else is shown" with test_tab
     tab.visit("/")
     expect tab.texts(css(".queue-card h2")) == ["Front office"]
     expect joined("ann").send(Server.queues.mine()).is_empty()
+  })
+}
+
+test "each person's first screen says what's waiting for them" with test_tabs {
+  play(() => {
+    (office, di) = (busy_office(), joined("Di"))
+    di.send(Server.team.ask_to_join(office.id))
+    _ = office.propose(office.bo, "Venue", "Report")
+    expect office.sam.open_tab("/").texts(css(".badge"))
+      == ["1 asking to join", "You're the assistant"]
+    expect office.ann.open_tab("/").texts(css(".badge")) == ["1 swap to answer", "You're a manager"]
+    expect office.bo.open_tab("/").texts(css(".badge")) == ["You're a manager"]
+    expect di.open_tab("/").texts(css(".badge")) == ["Waiting to be let in"]
   })
 }

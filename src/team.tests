@@ -16,6 +16,7 @@ test "a newcomer opens the link, asks, and is in once the assistant agrees" with
 
     desk = sam.open_tab("/queues/{id}/team")
     expect desk.value("Link for managers").ends_with("/join/{id}")
+    expect desk.texts(css("nav .count")) == ["1 waiting"]
     desk.click("Let Di in")
     expect desk.texts(css(".managers .name")).sorted() == ["Ann", "Bo", "Cy", "Di"]
     expect becomes_true(15s, () => newcomer.is_visible("Open the queue"))
