@@ -47,6 +47,7 @@ fieldset > .row { --gap: .5rem 1.25rem }
 
 /* The queue's main screen */
 .board { display: grid; grid-template-columns: minmax(0, 1fr) 21rem; gap: 1.5rem; align-items: start }
+.board:not(:has(> aside > *, > section)) { display: block }
 .entries {
   margin: 0; padding: 0; list-style: none; overflow: hidden;
   border: 1px solid var(--border); border-radius: var(--radius); background: var(--card);
@@ -67,6 +68,7 @@ main > .alert { max-width: none }
 .note { margin-top: .25rem; font-size: .875rem; white-space: pre-line; color: var(--muted-foreground) }
 .when { flex: none; text-align: end }
 .entries:has(.actions > *) .actions { flex: none; width: 4.5rem; text-align: end }
+.entries:not(:has(.actions > *)) .actions { display: none }
 .place { display: flex; align-items: center; gap: .625rem }
 .pair { display: grid; grid-template-columns: repeat(auto-fit, minmax(9rem, 1fr)); gap: 1rem }
 .eyebrow {

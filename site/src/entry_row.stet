@@ -61,8 +61,7 @@ view OwnMenu(queue_id: Text, entry: Entry, on.change) {
   action withdraw() {
     skip if running
 
-    detail =
-      "You'll give up place {entry.number}. To keep it, move this task to your last place first."
+    detail = "You'll give up place {entry.number}, and the tasks behind it will move up."
     if await dialog.confirm(
       "Withdraw “{@title}”?",
       detail: detail,
