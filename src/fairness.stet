@@ -8,6 +8,7 @@ pub fn is_fair(before: Lineup, after: Lineup, user_id: Str, is_assistant: Bool =
   keeps_started_task(before, after, is_assistant)
     and keeps_others_in_place(before, after, user_id)
     and proposes_only_own(before, after, user_id)
+    and (not is_assistant or fills_no_place(before, after))
 }
 
 // Only the assistant starts a task, and it then stays as it is until they take it off the top.
@@ -46,6 +47,11 @@ fn is_traded(before: Lineup, after: Lineup, user_id: Str, place: Int) -> Bool {
       and after.tasks.get(high) == before.tasks.get(low)
       and after.tasks.get(low) == before.tasks.get(high)
   })
+}
+
+// No task is added, edited or moved. `closes_up_in_order` sees to that if the list gets shorter.
+pub fn fills_no_place(before: Lineup, after: Lineup) -> Bool {
+  after.tasks == before.tasks or after.tasks.size < before.tasks.size
 }
 
 // A swap is only open while both of its tasks are waiting where they were.

@@ -139,6 +139,15 @@ pub State is saved_state.Stored {
     kept_others = tx.keeps_rule("nobody moves an uninvolved manager's task", others_stay)
     proved require kept_others
 
+    only_managers = lineups.all_changes(before.lineups, (id, was, now) => {
+      reader = private_rows.read_as(id)
+      part_of(before, id, tx.user_id) is :manager
+        or fairness.fills_no_place(lineup_in(was, reader), lineup_in(now, reader))
+    })
+
+    kept_places = tx.keeps_rule("only a manager adds, edits or moves a task", only_managers)
+    proved require kept_places
+
     none_stale = lineups.all_changes(before.lineups, (id, _, now) => {
       fairness.has_no_stale_swap(lineup_in(now, private_rows.read_as(id)))
     })

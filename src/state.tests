@@ -1,6 +1,6 @@
 // These tests break each rule in `State.rules` on purpose. The mutations never do, so nothing else
 // would notice if a rule were weakened or removed.
-import ./lineup { Progress, lineup_of }
+import ./lineup { Progress, lineup_of, task_named }
 import ./schedule { nine_to_five }
 import ./trading { asking }
 
@@ -86,6 +86,15 @@ test "nobody moves an uninvolved manager's task" {
   expect may_change("a", was, lineup_of("a2 b1 a1"))
   expect not may_change(each("b", "sam"), was, lineup_of("a2 b1 a1"))
   expect not may_change("a", was, lineup_of(each("a1 a2 b1", "a3 a1 b1 a2", "a1 b1 a2 b2")))
+}
+
+test "the assistant can't add, edit or move a task, even in their own name" {
+  own = Task { ..task_named("s1"), owner_id: "sam" }
+  (other, others) = (Task { ..own, id: "s2" }, lineup_of("a1 b1"))
+  expect not may_change("sam", others, Lineup { tasks: others.tasks + [copy own] })
+  expect not may_change("sam", Lineup {}, Lineup { tasks: [copy own] })
+  expect not may_change("sam", Lineup { tasks: [copy own] }, Lineup { tasks: [copy other] })
+  expect not may_change("sam", Lineup { tasks: [own, other] }, Lineup { tasks: [other, own] })
 }
 
 test "when tasks leave, the others keep their order" {
