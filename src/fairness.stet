@@ -2,12 +2,14 @@
 // They judge only the list before and after, and don't share the code that changed it.
 import ./lineup { Lineup }
 import ./trading { Proposal, Spot }
+import ./work { Task }
 
 // Each kind of change claims this, so that the proof of the rules needn't look inside it.
 pub fn is_fair(before: Lineup, after: Lineup, user_id: Str, is_assistant: Bool = false) -> Bool {
   keeps_started_task(before, after, is_assistant)
     and keeps_others_in_place(before, after, user_id)
     and proposes_only_own(before, after, user_id)
+    and closes_up_in_order(before, after)
     and (not is_assistant or fills_no_place(before, after))
 }
 
@@ -20,7 +22,7 @@ pub fn keeps_started_task(before: Lineup, after: Lineup, is_assistant: Bool) -> 
 }
 
 // Unless the list gets shorter, a place only changes if the user holds it before and after, or
-// has accepted a swap for it.
+// has accepted a swap for it. A shorter list is for `closes_up_in_order` and `loses_only` to judge.
 pub fn keeps_others_in_place(before: Lineup, after: Lineup, user_id: Str) -> Bool {
   if after.tasks.size < before.tasks.size { return true }
   for place in 0..after.tasks.size {
@@ -74,11 +76,21 @@ fn is_waiting_at(spot: Spot, lineup: Lineup) -> Bool {
     and (spot.place > 0 or lineup.progress is none)
 }
 
-// When the list gets shorter, the rest keep their order, and a manager removes only their own.
-pub fn closes_up_in_order(before: Lineup, after: Lineup, user_id: Str, is_assistant: Bool) -> Bool {
-  if after.tasks.size >= before.tasks.size { return true }
-  after.tasks == before.tasks.filter(it => after.tasks.has(it))
-    and (is_assistant or before.tasks.all(it => it.owner_id == user_id or after.tasks.has(it)))
+// When the list gets shorter, the rest are unchanged and keep their order.
+pub fn closes_up_in_order(before: Lineup, after: Lineup) -> Bool {
+  after.tasks.size >= before.tasks.size
+    or after.tasks == before.tasks[1..]
+    or after.tasks == before.tasks.filter(it => after.tasks.has(it))
+}
+
+// When the list gets shorter, each waiting task that has gone belongs to someone who `may_lose` it.
+pub fn loses_only(before: Lineup, after: Lineup, may_lose: fn(Str) -> Bool) -> Bool {
+  after.tasks.size >= before.tasks.size
+    or waiting_in(before).all(it => after.tasks.has(it) or may_lose(it.owner_id))
+}
+
+pub fn waiting_in(lineup: Lineup) -> [Task] {
+  if lineup.progress is none or lineup.tasks.is_empty() { lineup.tasks } else { lineup.tasks[1..] }
 }
 
 pub fn has_each_task_once(lineup: Lineup) -> Bool {

@@ -68,19 +68,29 @@ pub fn Lineup.revise(edit self, manager_id: Str, task_id: Str, details: Details)
 
 pub fn Lineup.withdraw(edit self, manager_id: Str, task_id: Str) -> Task {
   claim if succeeds { is_fair(old self, self, manager_id) }
+  claim if succeeds { result.id == task_id and result.owner_id == manager_id }
+  claim if succeeds {
+    every was in old @tasks { @tasks.has(was) == (was != result) }
+  }
 
-  place = @own_place(manager_id, task_id)
-  @tasks.remove(place)
+  withdrawn = copy @tasks[@own_place(manager_id, task_id)]
+  @tasks.retain(it => it != withdrawn)
+  withdrawn
 }
 
 // For a manager who is leaving. A task of theirs that's been started is still finished.
 pub fn Lineup.withdraw_all(edit self, manager_id: Str) {
   claim @progress == old @progress and @started() == old @started() and @proposals == old @proposals
   claim @tasks.size < old @tasks.size or @tasks == old @tasks
+  claim fairness.closes_up_in_order(old self, self)
 
-  for place in reverse 0..@tasks.size {
-    if @may_move(manager_id, place) { _ = @tasks.remove(place) }
+  // All of their waiting tasks go, and nobody else's.
+  claim every was in old @tasks {
+    @tasks.has(was) == (was.owner_id != manager_id or old @started() == was)
   }
+
+  current = @started()
+  @tasks.retain(it => it.owner_id != manager_id or current == it)
 }
 
 // Puts a manager's waiting tasks in the given order, in the places that they already hold.

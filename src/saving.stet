@@ -16,6 +16,9 @@ pub fn save(edit db: State, edit tx: Tx, viewer: Viewer, take lineup: Lineup) {
   }
 
   claim if succeeds { has_no_stale_swap(viewer.lineup(db)) }
+  claim if succeeds {
+    viewer.lineup(db).tasks == old lineup.tasks and viewer.lineup(db).progress == old lineup.progress
+  }
 
   for lapsed in trading.remove_lapsed(edit lineup) {
     close(edit db, edit tx, viewer, lapsed, :lapsed)

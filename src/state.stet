@@ -148,6 +148,27 @@ pub State is saved_state.Stored {
     kept_places = tx.keeps_rule("only a manager adds, edits or moves a task", only_managers)
     proved require kept_places
 
+    closes_up = lineups.all_changes(before.lineups, (id, was, now) => {
+      reader = private_rows.read_as(id)
+      fairness.closes_up_in_order(lineup_in(was, reader), lineup_in(now, reader))
+    })
+
+    kept_order = tx.keeps_rule("when tasks leave, the others keep their order", closes_up)
+    proved require kept_order
+
+    none_lost = lineups.all_changes(before.lineups, (id, was, now) => {
+      reader = private_rows.read_as(id)
+      fairness.loses_only(lineup_in(was, reader), lineup_in(now, reader), owner_id => {
+        owner_id == tx.user_id
+          or (part_of(before, id, owner_id) is :manager
+            and part_of(after, id, owner_id) is not :manager)
+      })
+    })
+
+    kept_tasks =
+      tx.keeps_rule("a waiting task only goes by its manager's wish, or with them", none_lost)
+    proved require kept_tasks
+
     none_stale = lineups.all_changes(before.lineups, (id, _, now) => {
       fairness.has_no_stale_swap(lineup_in(now, private_rows.read_as(id)))
     })
@@ -167,19 +188,6 @@ pub State is saved_state.Stored {
       and finished.all_old_rows(before.finished, _ => false)
       and events.all_old_rows(before.events, _ => false)
     tx.guard_rule("what has happened is never rewritten", past_is_fixed)
-
-    closes_up = lineups.all_changes(before.lineups, (id, was, now) => {
-      (reader, is_assistant) =
-        (private_rows.read_as(id), part_of(before, id, tx.user_id) is :assistant)
-      fairness.closes_up_in_order(
-        lineup_in(was, reader),
-        lineup_in(now, reader),
-        tx.user_id,
-        is_assistant,
-      )
-    })
-
-    tx.guard_rule("when tasks leave, the others keep their order", closes_up)
 
     no_repeats = lineups.all_changes(before.lineups, (id, _, now) => {
       fairness.has_each_task_once(lineup_in(now, private_rows.read_as(id)))

@@ -31,10 +31,24 @@ fn is_allowed(user_id: Str, role: Int = 0, make_edit: fn(edit State)) -> Bool {
   passes(sample_state(), user_id, role, make_edit)
 }
 
+fn put_lineup(edit db: State, lineup: Lineup) { db.lineups.put("q", Private("q", lineup)) }
+
+fn state_with(lineup: Lineup) -> State {
+  var db = sample_state()
+  put_lineup(edit db, lineup)
+  db
+}
+
 fn may_change(user_id: Str, was: Lineup, now: Lineup) -> Bool {
-  var before = sample_state()
-  before.lineups.put("q", Private("q", was))
-  passes(before, user_id, db => db.lineups.put("q", Private("q", now)))
+  passes(state_with(was), user_id, db => put_lineup(edit db, now))
+}
+
+// The user changes the list as the manager "a" goes.
+fn may_change_as_a_goes(user_id: Str, was: Lineup, now: Lineup) -> Bool {
+  passes(state_with(was), user_id, db => {
+    db.managers.remove(("q", "a"))
+    put_lineup(edit db, now)
+  })
 }
 
 fn started(ids: Str) -> Lineup {
@@ -101,6 +115,14 @@ test "when tasks leave, the others keep their order" {
   was = lineup_of("a1 b1 a2")
   expect may_change("a", was, lineup_of("b1 a2"))
   expect not may_change("a", was, lineup_of(each("a2 b1", "a1 a2")))
+}
+
+test "a waiting task only goes by its manager's wish, or with them" {
+  was = lineup_of("a1 b1 a2")
+  expect not may_change(each("sam", "c"), was, lineup_of(each("b1 a2", "a1 a2", "b1", "")))
+  expect may_change_as_a_goes(each("sam", "a"), was, lineup_of("b1"))
+  expect not may_change_as_a_goes(each("sam", "a"), was, Lineup {})
+  expect not may_change("sam", started("a1 b1 a2"), started("a1 a2"))
 }
 
 test "no task is listed twice" {
