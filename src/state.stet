@@ -11,6 +11,7 @@ import ./lineup { Lineup }
 import ./schedule { Schedule }
 import ./trading { ClosedSwap }
 import ./work { Task }
+import ./records
 
 // A form shows the message that follows each `where`.
 pub type UserName = Text
@@ -69,6 +70,11 @@ pub State is store.Tables
 pub fn lineup_in(row: Private<Lineup>?, reader: Reader) -> Lineup {
   stored = row else return Lineup {}
   stored.read(reader) else Lineup {}
+}
+
+// The list of the queue that `reader` is for.
+pub fn State.lineup(self, reader: Reader) -> Lineup {
+  lineup_in(@lineups.get(reader.owner), reader)
 }
 
 pub const database = saved_state.Database<State>.new()
@@ -184,10 +190,33 @@ pub State is saved_state.Stored {
     kept_proposers = tx.keeps_rule("nobody proposes a swap in another's name", own_swaps)
     proved require kept_proposers
 
+    all_in_history = lineups.all_changes(before.lineups, (id, was, now) => {
+      reader = private_rows.read_as(id)
+      records.just_finished(lineup_in(was, reader), lineup_in(now, reader)) is none
+        or finished.count_under(id) == before.finished.count_under(id) + 1
+    })
+
+    kept_history = tx.keeps_rule("finishing a task adds one row to the history", all_in_history)
+    proved require kept_history
+
+    only_finished = finished.all_changes(before.finished, (key, _, now) => {
+      reader = private_rows.read_as(key.0)
+      done = records.just_finished(before.lineup(reader), after.lineup(reader))
+      now is some(stored)
+        and stored.read(reader) is some(row)
+        and done == row.task
+        and row.at == tx.now
+    })
+
+    kept_finished =
+      tx.keeps_rule("the history only gets the task that was just finished", only_finished)
+    proved require kept_finished
+
     past_is_fixed = closed_swaps.all_old_rows(before.closed_swaps, _ => false)
       and finished.all_old_rows(before.finished, _ => false)
       and events.all_old_rows(before.events, _ => false)
-    tx.guard_rule("what has happened is never rewritten", past_is_fixed)
+    kept_past = tx.keeps_rule("what has happened is never rewritten", past_is_fixed)
+    proved require kept_past
 
     no_repeats = lineups.all_changes(before.lineups, (id, _, now) => {
       fairness.has_each_task_once(lineup_in(now, private_rows.read_as(id)))

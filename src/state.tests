@@ -51,6 +51,16 @@ fn may_change_as_a_goes(user_id: Str, was: Lineup, now: Lineup) -> Bool {
   })
 }
 
+// The user changes the list, and adds the tasks in `recording` to the history.
+fn may_finish(user_id: Str, was: Lineup, now: Lineup, recording: Str = "") -> Bool {
+  passes(state_with(was), user_id, db => {
+    put_lineup(edit db, now)
+    for i, done in lineup_of(recording).tasks {
+      db.finished.insert(("q", "{i}"), Private("q", Finished { task: done, at: Moment.epoch() }))
+    }
+  })
+}
+
 fn started(ids: Str) -> Lineup {
   progress = Progress { started_at: Moment.epoch(), hours_left: 1, as_of: Moment.epoch() }
   Lineup { ..lineup_of(ids), progress }
@@ -89,10 +99,24 @@ test "only a queue's own people can change its list" {
 test "a started task can't move" {
   expect may_change("sam", lineup_of("a1 a2"), started("a1 a2"))
   expect not may_change("a", lineup_of("a1 a2"), started("a1 a2"))
-  expect may_change("sam", started("a1 a2"), lineup_of("a2"))
-  expect not may_change("a", started("a1 a2"), lineup_of("a2"))
+  expect may_finish("sam", started("a1 a2"), lineup_of("a2"), recording: "a1")
+  expect not may_finish("a", started("a1 a2"), lineup_of("a2"), recording: "a1")
   expect not may_change(each("a", "sam"), started("a1 a2"), started(each("a2 a1", "a2")))
-  expect not may_change("sam", started("a1 a2"), lineup_of("a1 a2"))
+  expect not may_finish("sam", started("a1 a2"), lineup_of("a1 a2"), recording: each("", "a1"))
+}
+
+test "a finished task reaches the history, once, and nothing else does" {
+  (was, now) = (started("a1 a2"), lineup_of("a2"))
+  expect not may_finish("sam", was, now, recording: each("", "a2", "a1 a1", "a1 a2"))
+  expect not may_finish("sam", was, was, recording: "a1")
+  expect not may_finish("a", lineup_of("a1 a2"), now, recording: "a1")
+
+  // The row has to be readable in its queue, and can't be dated to another time.
+  (owner, at) = each(("other", Moment.epoch()), ("q", Moment.epoch() + 24h))
+  expect not passes(state_with(was), "sam", db => {
+    put_lineup(edit db, now)
+    db.finished.insert(("q", "1"), Private(owner, Finished { task: was.tasks[0], at }))
+  })
 }
 
 test "nobody moves an uninvolved manager's task" {
