@@ -1,7 +1,7 @@
 // What any change to a list has to respect. `State.rules` asks these about each list that's saved.
 // They judge only the list before and after, and don't share the code that changed it.
 import ./lineup { Lineup }
-import ./trading { Proposal, Spot }
+import ./trading { Outcome, Proposal, Spot }
 import ./work { Task }
 
 // Each kind of change claims this, so that the proof of the rules needn't look inside it.
@@ -42,13 +42,34 @@ fn is_fairly_filled(before: Lineup, after: Lineup, user_id: Str, place: Int) -> 
 
 fn is_traded(before: Lineup, after: Lineup, user_id: Str, place: Int) -> Bool {
   before.proposals.any(it => {
-    (high, low) = (it.falling.place, it.rising.place)
-    (place == high or place == low)
-      and it.falling.owner_id == user_id
-      and is_current(it, before)
-      and after.tasks.get(high) == before.tasks.get(low)
-      and after.tasks.get(low) == before.tasks.get(high)
+    (place == it.falling.place or place == it.rising.place)
+      and is_accepted(before, after, user_id, it)
   })
+}
+
+fn is_accepted(before: Lineup, after: Lineup, user_id: Str, swap: Proposal) -> Bool {
+  (high, low) = (swap.falling.place, swap.rising.place)
+  swap.falling.owner_id == user_id
+    and is_current(swap, before)
+    and after.tasks.get(high) == before.tasks.get(low)
+    and after.tasks.get(low) == before.tasks.get(high)
+}
+
+// Whether this user's change gives an open swap grounds to close with this outcome.
+pub fn may_close(
+  before: Lineup,
+  after: Lineup,
+  user_id: Str,
+  swap: Proposal,
+  outcome: Outcome,
+) -> Bool {
+  if not before.proposals.has(swap) { return false }
+  match outcome {
+    :accepted => is_accepted(before, after, user_id, swap)
+    :declined(_) => swap.falling.owner_id == user_id and after.tasks == before.tasks
+    :taken_back => swap.rising.owner_id == user_id and after.tasks == before.tasks
+    :lapsed => not is_current(swap, after)
+  }
 }
 
 // No task is added, edited or moved. `closes_up_in_order` sees to that if the list gets shorter.
@@ -65,7 +86,7 @@ pub fn proposes_only_own(before: Lineup, after: Lineup, user_id: Str) -> Bool {
   after.proposals.all(it => it.rising.owner_id == user_id or before.proposals.has(it))
 }
 
-fn is_current(proposal: Proposal, lineup: Lineup) -> Bool {
+pub fn is_current(proposal: Proposal, lineup: Lineup) -> Bool {
   is_waiting_at(proposal.rising, lineup) and is_waiting_at(proposal.falling, lineup)
 }
 

@@ -1,9 +1,41 @@
 // What any change has to leave on record. `State.rules` asks these about each queue that changes.
 // Like fairness.stet, they don't share the code that made the change.
+import server/private_rows { Reader }
 import ./lineup { Lineup }
+import ./state { State }
+import ./trading { ClosedSwap, Proposal }
 import ./work { Task }
+import ./fairness
 
 // The task that this change finished, if it finished one.
 pub fn just_finished(before: Lineup, after: Lineup) -> Task? {
   if before.progress is not none and after.progress is none { before.tasks.first() } else { none }
+}
+
+pub fn is_accounted_for(before: State, after: State, reader: Reader, swap: Proposal) -> Bool {
+  after.lineup(reader).proposals.has(swap)
+    or new_record(before, after, reader, swap.id)?.proposal == swap
+}
+
+// Whether this change closed the swap in the way that its new record says.
+pub fn is_true_record(
+  before: State,
+  after: State,
+  reader: Reader,
+  swap_id: Str,
+  user_id: Str,
+  now: Moment,
+) -> Bool {
+  ClosedSwap { proposal, outcome, closed_at } =
+    new_record(before, after, reader, swap_id) else return false
+  proposal.id == swap_id
+    and closed_at == now
+    and fairness.may_close(before.lineup(reader), after.lineup(reader), user_id, proposal, outcome)
+}
+
+// The record that this change added for a swap. One that already had a record can't get another.
+fn new_record(before: State, after: State, reader: Reader, swap_id: Str) -> ClosedSwap? {
+  if before.closed_swaps.has((reader.owner, swap_id)) { return none }
+  stored = try after.closed_swaps.get((reader.owner, swap_id))
+  stored.read(reader)
 }

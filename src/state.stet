@@ -190,6 +190,23 @@ pub State is saved_state.Stored {
     kept_proposers = tx.keeps_rule("nobody proposes a swap in another's name", own_swaps)
     proved require kept_proposers
 
+    none_dropped = lineups.all_changes(before.lineups, (id, was, _) => {
+      reader = private_rows.read_as(id)
+      lineup_in(was, reader).proposals
+        .all(it => records.is_accounted_for(before, after, reader, it))
+    })
+
+    kept_swaps = tx.keeps_rule("a swap stays open until its outcome is recorded", none_dropped)
+    proved require kept_swaps
+
+    true_outcomes = closed_swaps.all_changes(before.closed_swaps, (key, _, _) => {
+      records.is_true_record(before, after, private_rows.read_as(key.0), key.1, tx.user_id, tx.now)
+    })
+
+    kept_outcomes =
+      tx.keeps_rule("a swap only closes if it's answered, taken back or has lapsed", true_outcomes)
+    proved require kept_outcomes
+
     all_in_history = lineups.all_changes(before.lineups, (id, was, now) => {
       reader = private_rows.read_as(id)
       records.just_finished(lineup_in(was, reader), lineup_in(now, reader)) is none

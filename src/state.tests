@@ -2,7 +2,7 @@
 // would notice if a rule were weakened or removed.
 import ./lineup { Progress, lineup_of, task_named }
 import ./schedule { nine_to_five }
-import ./trading { asking }
+import ./trading { Outcome, Proposal, asking }
 
 // Sam has a queue, with the managers "a", "b" and "c".
 fn sample_state() -> State {
@@ -59,6 +59,19 @@ fn may_finish(user_id: Str, was: Lineup, now: Lineup, recording: Str = "") -> Bo
       db.finished.insert(("q", "{i}"), Private("q", Finished { task: done, at: Moment.epoch() }))
     }
   })
+}
+
+// The user changes the list, and records that its one swap had this outcome.
+fn may_close(user_id: Str, was: Lineup, now: Lineup, outcome: Outcome) -> Bool {
+  passes(state_with(was), user_id, db => {
+    put_lineup(edit db, now)
+    put_record(edit db, was.proposals[0], outcome)
+  })
+}
+
+fn put_record(edit db: State, proposal: Proposal, outcome: Outcome) {
+  closed = ClosedSwap { proposal, outcome, closed_at: Moment.epoch() }
+  db.closed_swaps.put(("q", proposal.id), Private("q", closed))
 }
 
 fn started(ids: Str) -> Lineup {
@@ -155,19 +168,55 @@ test "no task is listed twice" {
 
 test "a place only changes hands when its holder accepts, and as was proposed" {
   was = asking("a1 c1 b1 b2", 2, 0)
-  expect may_change("a", was, lineup_of("b1 c1 a1 b2"))
-  expect not may_change(each("b", "c", "sam"), was, lineup_of("b1 c1 a1 b2"))
-  expect not may_change("a", was, lineup_of(each("b1 a1 c1 b2", "b2 c1 b1 a1")))
+  expect may_close("a", was, lineup_of("b1 c1 a1 b2"), :accepted)
+
+  outcome = each(Outcome.accepted, :lapsed)
+  expect not may_close(each("b", "c", "sam"), was, lineup_of("b1 c1 a1 b2"), outcome)
+  expect not may_close(
+    "a",
+    was,
+    lineup_of(each("b1 a1 c1 b2", "b2 c1 b1 a1", "b1 b2 a1 c1")),
+    outcome,
+  )
 
   stale = Lineup { ..was, tasks: lineup_of("a1 c1 b2 b1").tasks }
-  expect not may_change("a", stale, lineup_of("b2 c1 a1 b1"))
+  expect not may_close("a", stale, lineup_of("b2 c1 a1 b1"), outcome)
 }
 
 test "a swap closes as soon as either task changes position" {
   was = asking("a1 a2 b1", 2, 0)
-  expect may_change("a", was, lineup_of("a2 a1 b1"))
+  expect may_close("a", was, lineup_of("a2 a1 b1"), :lapsed)
   expect not may_change("a", was, Lineup { ..lineup_of("a2 a1 b1"), proposals: was.proposals })
   expect not may_change("sam", was, Lineup { ..started("a1 a2 b1"), proposals: was.proposals })
+}
+
+test "a swap stays open, as it was proposed, until its outcome is recorded" {
+  was = asking("a1 a2 b1", 2, 0)
+  expect not may_change(each("a", "b", "c", "sam"), was, lineup_of("a1 a2 b1"))
+  expect not may_change("a", was, lineup_of(each("a2 a1 b1", "b1 a2 a1")))
+  expect not may_change("b", was, asking("a1 a2 b1", 2, 1))
+}
+
+test "a swap only closes if it's answered, taken back or has lapsed" {
+  (was, same, user_id) =
+    (asking("a1 a2 b1", 2, 0), lineup_of("a1 a2 b1"), each("a", "b", "c", "sam"))
+  expect may_close(user_id, was, same, :declined("No.")) == (user_id == "a")
+  expect may_close(user_id, was, same, :taken_back) == (user_id == "b")
+  expect not may_close(user_id, was, same, each(:accepted, :lapsed))
+  expect not may_close("a", was, lineup_of("b1 a2 a1"), :declined("No."))
+}
+
+test "a swap's record can't be made up, misfiled or misdated" {
+  (was, now) = (asking("a1 b1", 1, 0), lineup_of("a1 b1"))
+  expect not passes(state_with(now), "b", db => put_record(edit db, was.proposals[0], :taken_back))
+
+  (swap_id, closed_at) = each(("other", Moment.epoch()), ("p", Moment.epoch() + 24h))
+  closed = ClosedSwap { proposal: was.proposals[0], outcome: :taken_back, closed_at }
+  expect not passes(state_with(was), "b", db => {
+    put_lineup(edit db, now)
+    put_record(edit db, was.proposals[0], :taken_back)
+    db.closed_swaps.put(("q", swap_id), Private("q", closed))
+  })
 }
 
 test "nobody proposes a swap in another's name" {

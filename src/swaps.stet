@@ -4,7 +4,7 @@ import server/backend { Tx }
 import ./access { Viewer }
 import ./effect { Effect, effect_of }
 import ./forecast { Forecast }
-import ./saving { close, save }
+import ./saving { Ending, save }
 import ./state { State }
 import ./trading { Outcome, Proposal }
 import ./work { Note }
@@ -43,9 +43,8 @@ export mutation accept(
   var lineup = viewer.lineup(db)
   proposal = trading.accept(edit lineup, viewer.id, swap_id)
   check_effect(db, viewer, proposal, seen, tx.now)
-  close(edit db, edit tx, viewer, proposal, :accepted)
   record(edit db, edit tx, viewer, "agreed to {proposal.describe()}")
-  save(edit db, edit tx, viewer, lineup)
+  save(edit db, edit tx, viewer, lineup, Ending { swap: proposal, outcome: :accepted })
 }
 
 export mutation decline(edit db: State, edit tx: Tx, queue_id: Text, swap_id: Text, reply: Note) {
@@ -53,9 +52,8 @@ export mutation decline(edit db: State, edit tx: Tx, queue_id: Text, swap_id: Te
   check_open(db, viewer, swap_id)
   var lineup = viewer.lineup(db)
   proposal = trading.answer(edit lineup, viewer.id, swap_id)
-  close(edit db, edit tx, viewer, proposal, :declined(reply))
   record(edit db, edit tx, viewer, "declined to {proposal.describe()}")
-  save(edit db, edit tx, viewer, lineup)
+  save(edit db, edit tx, viewer, lineup, Ending { swap: proposal, outcome: :declined(reply) })
 }
 
 export mutation take_back(edit db: State, edit tx: Tx, queue_id: Text, swap_id: Text) {
@@ -63,9 +61,8 @@ export mutation take_back(edit db: State, edit tx: Tx, queue_id: Text, swap_id: 
   check_open(db, viewer, swap_id)
   var lineup = viewer.lineup(db)
   proposal = trading.take_back(edit lineup, viewer.id, swap_id)
-  close(edit db, edit tx, viewer, proposal, :taken_back)
   record(edit db, edit tx, viewer, "took back their request to {proposal.describe()}")
-  save(edit db, edit tx, viewer, lineup)
+  save(edit db, edit tx, viewer, lineup, Ending { swap: proposal, outcome: :taken_back })
 }
 
 // This compares with the saved list, so it has to come before the change is saved.

@@ -88,6 +88,13 @@ pub fn accept(edit lineup: Lineup, manager_id: Str, id: Str) -> Proposal {
   claim is_permutation(lineup.tasks, old lineup.tasks)
   claim lineup.started() == old lineup.started()
   claim if fails { lineup.tasks == old lineup.tasks }
+  claim if succeeds {
+    result.id == id and fairness.may_close(old lineup, lineup, manager_id, result, :accepted)
+  }
+
+  claim if succeeds {
+    every swap in old lineup.proposals { swap == result or lineup.proposals.has(swap) }
+  }
 
   // It's the holder who accepts, and each task was still where it had been when they were asked.
   claim if succeeds {
@@ -146,6 +153,10 @@ pub fn remove_lapsed(edit lineup: Lineup) -> List<Proposal> {
   claim fairness.has_no_stale_swap(lineup)
   claim identical(lineup, Lineup { ..old lineup, proposals: lineup.proposals })
   claim every kept in lineup.proposals { (old lineup.proposals).has(kept) }
+  claim every swap in old lineup.proposals { lineup.proposals.has(swap) or result.has(swap) }
+  claim every swap in result {
+    (old lineup.proposals).has(swap) and not fairness.is_current(swap, lineup)
+  }
 
   lapsed = lineup.proposals.filter(it => not it.stands_in(lineup))
   lineup.proposals = lineup.proposals.filter(it => it.stands_in(lineup))
