@@ -55,6 +55,16 @@ fn is_accepted(before: Lineup, after: Lineup, user_id: Str, swap: Proposal) -> B
     and after.tasks.get(low) == before.tasks.get(high)
 }
 
+// Whether a place has gone from one manager to another, other than by the list closing up.
+pub fn changes_hands(before: Lineup, after: Lineup) -> Bool {
+  if after.tasks.size < before.tasks.size { return false }
+  for place, was in before.tasks {
+    if after.tasks[place].owner_id != was.owner_id { return true }
+  }
+
+  false
+}
+
 // Whether this user's change gives an open swap grounds to close with this outcome.
 pub fn may_close(
   before: Lineup,

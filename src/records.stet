@@ -33,6 +33,14 @@ pub fn is_true_record(
     and fairness.may_close(before.lineup(reader), after.lineup(reader), user_id, proposal, outcome)
 }
 
+pub fn has_new_acceptance(before: State, after: State, reader: Reader) -> Bool {
+  before.lineup(reader).proposals.any(it => new_record(before, after, reader, it.id)?.outcome == :accepted)
+}
+
+pub fn lists_no_closed_swap(db: State, reader: Reader) -> Bool {
+  not db.lineup(reader).proposals.any(it => db.closed_swaps.has((reader.owner, it.id)))
+}
+
 // The record that this change added for a swap. One that already had a record can't get another.
 fn new_record(before: State, after: State, reader: Reader, swap_id: Str) -> ClosedSwap? {
   if before.closed_swaps.has((reader.owner, swap_id)) { return none }

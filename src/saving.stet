@@ -2,7 +2,7 @@
 import server/backend { Tx }
 import server/private_rows { Private }
 import ./access { Viewer }
-import ./fairness { has_no_stale_swap, is_current, is_fair, may_close }
+import ./fairness { changes_hands, has_no_stale_swap, is_current, is_fair, may_close }
 import ./lineup { Lineup }
 import ./records
 import ./state { InQueue, State }
@@ -21,6 +21,7 @@ pub fn save(
 ) {
   proved require is_fair(viewer.lineup(db), lineup, viewer.id, is_assistant: viewer.may(:do_work))
   proved require explains_swaps(viewer.lineup(db), lineup, viewer.id, ending)
+  proved require if changes_hands(viewer.lineup(db), lineup) { ending?.outcome == :accepted }
   spec was = old viewer.lineup(db)
   claim if succeeds {
     is_fair(was, viewer.lineup(db), viewer.id, is_assistant: viewer.may(:do_work))
@@ -44,6 +45,10 @@ pub fn save(
         or (key.0 == viewer.queue_id
           and records.is_true_record(old db, db, reader, key.1, viewer.id, old tx.now))
     }
+  }
+
+  claim if succeeds and changes_hands(was, viewer.lineup(db)) {
+    records.has_new_acceptance(old db, db, reader)
   }
 
   if ending is some(Ending { swap, outcome }) { close(edit db, edit tx, viewer, swap, outcome) }

@@ -207,6 +207,16 @@ pub State is saved_state.Stored {
       tx.keeps_rule("a swap only closes if it's answered, taken back or has lapsed", true_outcomes)
     proved require kept_outcomes
 
+    trades_recorded = lineups.all_changes(before.lineups, (id, was, now) => {
+      reader = private_rows.read_as(id)
+      not fairness.changes_hands(lineup_in(was, reader), lineup_in(now, reader))
+        or records.has_new_acceptance(before, after, reader)
+    })
+
+    kept_trades =
+      tx.keeps_rule("a place only changes hands as a swap closes as accepted", trades_recorded)
+    proved require kept_trades
+
     all_in_history = lineups.all_changes(before.lineups, (id, was, now) => {
       reader = private_rows.read_as(id)
       records.just_finished(lineup_in(was, reader), lineup_in(now, reader)) is none
@@ -234,6 +244,17 @@ pub State is saved_state.Stored {
       and events.all_old_rows(before.events, _ => false)
     kept_past = tx.keeps_rule("what has happened is never rewritten", past_is_fixed)
     proved require kept_past
+
+    // These two rest on each new id being unlike any other, which a proof doesn't know.
+    stays_closed = lineups.all_changes(before.lineups, (id, _, _) => {
+      records.lists_no_closed_swap(after, private_rows.read_as(id))
+    })
+
+    leaves_list = closed_swaps.all_changes(before.closed_swaps, (key, _, _) => {
+      not after.lineup(private_rows.read_as(key.0)).proposals.any(it => it.id == key.1)
+    })
+
+    tx.guard_rule("a closed swap stays closed", stays_closed and leaves_list)
 
     no_repeats = lineups.all_changes(before.lineups, (id, _, now) => {
       fairness.has_each_task_once(lineup_in(now, private_rows.read_as(id)))

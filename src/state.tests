@@ -203,7 +203,27 @@ test "a swap only closes if it's answered, taken back or has lapsed" {
   expect may_close(user_id, was, same, :declined("No.")) == (user_id == "a")
   expect may_close(user_id, was, same, :taken_back) == (user_id == "b")
   expect not may_close(user_id, was, same, each(:accepted, :lapsed))
-  expect not may_close("a", was, lineup_of("b1 a2 a1"), :declined("No."))
+  expect not may_close("a", was, lineup_of("b1 a2 a1"), each(:declined("No."), :lapsed))
+}
+
+test "a closed swap stays closed" {
+  (open, closed) = (asking("a1 b1", 1, 0), lineup_of("a1 b1"))
+  expect not may_close("b", open, open, :taken_back)
+
+  var before = state_with(closed)
+  put_record(edit before, open.proposals[0], each(:lapsed, :declined(""), :taken_back, :accepted))
+  expect not passes(before, "b", db => put_lineup(edit db, open))
+}
+
+test "a closed swap couldn't be accepted even if it were still listed" {
+  open = asking("a1 b1", 1, 0)
+  var before = state_with(open)
+  put_record(edit before, open.proposals[0], :lapsed)
+  is_rewritten = each(true, false)
+  expect not passes(before, "a", db => {
+    put_lineup(edit db, lineup_of("b1 a1"))
+    if is_rewritten { put_record(edit db, open.proposals[0], :accepted) }
+  })
 }
 
 test "a swap's record can't be made up, misfiled or misdated" {
