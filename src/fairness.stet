@@ -120,7 +120,12 @@ pub fn loses_only(before: Lineup, after: Lineup, may_lose: fn(Str) -> Bool) -> B
     or waiting_in(before).all(it => after.tasks.has(it) or may_lose(it.owner_id))
 }
 
-pub fn waiting_in(lineup: Lineup) -> [Task] {
+pub fn has_waiting_task(lineup: Lineup, manager_id: Str) -> Bool {
+  started = if lineup.progress is none { none } else { lineup.tasks.first() }
+  lineup.tasks.any(it => it.owner_id == manager_id and started != it)
+}
+
+fn waiting_in(lineup: Lineup) -> [Task] {
   if lineup.progress is none or lineup.tasks.is_empty() { lineup.tasks } else { lineup.tasks[1..] }
 }
 

@@ -7,6 +7,10 @@ import ./trading { ClosedSwap, Proposal }
 import ./work { Task }
 import ./fairness
 
+pub fn changes_work(before: Lineup, after: Lineup) -> Bool {
+  after.tasks != before.tasks or after.progress != before.progress
+}
+
 // The task that this change finished, if it finished one.
 pub fn just_finished(before: Lineup, after: Lineup) -> Task? {
   if before.progress is not none and after.progress is none { before.tasks.first() } else { none }

@@ -175,6 +175,15 @@ pub State is saved_state.Stored {
       tx.keeps_rule("a waiting task only goes by its manager's wish, or with them", none_lost)
     proved require kept_tasks
 
+    none_left_behind = managers.all_changes(before.managers, ((id, manager_id), _, _) => {
+      part_of(before, id, manager_id) is not :manager
+        or part_of(after, id, manager_id) is :manager
+        or not fairness.has_waiting_task(after.lineup(private_rows.read_as(id)), manager_id)
+    })
+
+    kept_leavers = tx.keeps_rule("a manager who goes leaves no waiting task", none_left_behind)
+    proved require kept_leavers
+
     none_stale = lineups.all_changes(before.lineups, (id, _, now) => {
       fairness.has_no_stale_swap(lineup_in(now, private_rows.read_as(id)))
     })
@@ -238,6 +247,24 @@ pub State is saved_state.Stored {
     kept_finished =
       tx.keeps_rule("the history only gets the task that was just finished", only_finished)
     proved require kept_finished
+
+    all_in_activity = lineups.all_changes(before.lineups, (id, was, now) => {
+      reader = private_rows.read_as(id)
+      not records.changes_work(lineup_in(was, reader), lineup_in(now, reader))
+        or events.count_under(id) > before.events.count_under(id)
+    })
+
+    kept_activity = tx.keeps_rule("each change to the tasks shows under Activity", all_in_activity)
+    proved require kept_activity
+
+    own_activity = events.all_changes(before.events, (key, _, now) => {
+      stored = now else return false
+      row = stored.read(private_rows.read_as(key.0)) else return false
+      row.actor_id == tx.user_id and row.at == tx.now
+    })
+
+    kept_actors = tx.keeps_rule("Activity says truly who acted, and when", own_activity)
+    proved require kept_actors
 
     past_is_fixed = closed_swaps.all_old_rows(before.closed_swaps, _ => false)
       and finished.all_old_rows(before.finished, _ => false)

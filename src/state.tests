@@ -20,7 +20,19 @@ fn sample_state() -> State {
   db
 }
 
+// This adds a line under Activity, so that the lack of one isn't what gets a change refused.
 fn passes(before: State, user_id: Str, role: Int = 0, make_edit: fn(edit State)) -> Bool {
+  passes_as_it_is(before, user_id, role, db => {
+    make_edit(edit db)
+    put_event(edit db, user_id, Moment.epoch())
+  })
+}
+
+fn put_event(edit db: State, actor_id: Str, at: Moment) {
+  db.events.insert(("q", "new"), Private("q", Event { actor_id, text: "acted", at }))
+}
+
+fn passes_as_it_is(before: State, user_id: Str, role: Int = 0, make_edit: fn(edit State)) -> Bool {
   var after = copy before, tx = saved_state.fake_tx(user_id, Moment.epoch(), role)
   make_edit(edit after)
   saved_state.run_rules(before, after, edit tx)
@@ -162,6 +174,12 @@ test "a waiting task only goes by its manager's wish, or with them" {
   expect not may_change("sam", started("a1 b1 a2"), started("a1 a2"))
 }
 
+test "a manager who goes leaves no waiting task" {
+  (was, user_id) = (lineup_of("a1 b1 a2"), each("sam", "a"))
+  expect not may_change_as_a_goes(user_id, was, lineup_of(each("a1 b1 a2", "a1 b1", "b1 a2")))
+  expect may_change_as_a_goes(user_id, started("a1 b1 a2"), started("a1 b1"))
+}
+
 test "no task is listed twice" {
   expect not may_change("a", lineup_of("a1 a2"), lineup_of("a1 a1"))
 }
@@ -242,6 +260,19 @@ test "a swap's record can't be made up, misfiled or misdated" {
 test "nobody proposes a swap in another's name" {
   expect may_change("b", lineup_of("a1 b1"), asking("a1 b1", 1, 0))
   expect not may_change(each("a", "sam"), lineup_of("a1 b1"), asking("a1 b1", 1, 0))
+}
+
+test "each change to the tasks shows under Activity, with who really made it and when" {
+  before = state_with(lineup_of("a1 a2"))
+  (user_id, now) = each(("a", lineup_of("a2 a1")), ("sam", started("a1 a2")))
+  expect not passes_as_it_is(before, user_id, db => put_lineup(edit db, now))
+
+  (actor_id, at) = (each("a", "b", "sam"), Moment.epoch() + each(0h, 24h))
+  is_true = actor_id == user_id and at == Moment.epoch()
+  expect is_true == passes_as_it_is(before, user_id, db => {
+    put_lineup(edit db, now)
+    put_event(edit db, actor_id, at)
+  })
 }
 
 test "what has happened is never rewritten" {
