@@ -1,13 +1,14 @@
 // The numbered list, as the page shows it.
 import time { Date }
 import server/backend { Now, User }
+import server/private_rows
 import ./access { Viewer }
 import ./agenda { PlannedDay }
 import ./lineup { Lineup }
 import ./state { State }
 import ./team { Badge, badge_of }
 import ./work { Details }
-import ./forecast { Forecast }
+import ./forecast { Forecast, days_at }
 import ./trading
 
 pub data Entry {
@@ -35,6 +36,8 @@ pub data Board {
 }
 
 pub fn entries_of(db: State, viewer: Viewer, lineup: Lineup, forecast: Forecast) -> List<Entry> {
+  claim shows(result, lineup, forecast.finishing_days(lineup))
+
   (minutes, days) = (forecast.minutes_needed(lineup), forecast.finishing_days(lineup))
   var entries = List<Entry>()
   for place, listed in lineup.tasks {
@@ -57,6 +60,11 @@ pub fn entries_of(db: State, viewer: Viewer, lineup: Lineup, forecast: Forecast)
 }
 
 export query show(user: User, db: State, now: Now, queue_id: Text) -> Board {
+  spec saved = db.lineup(private_rows.read_as(queue_id))
+  claim if succeeds {
+    shows(result.entries, saved, days_at(access.queue(db, queue_id).schedule, saved, now))
+  }
+
   viewer = access.viewer(db, user.id, queue_id, :see)
   (lineup, schedule) = (viewer.lineup(db), viewer.schedule(db))
   forecast = Forecast(schedule, lineup, now)
@@ -69,4 +77,19 @@ export query show(user: User, db: State, now: Now, queue_id: Text) -> Board {
     may_add: viewer.may(:hold_places),
     may_work: viewer.may(:do_work),
   }
+}
+
+// Each task is shown at its place and with its day, and is marked if that day is too late.
+spec fn shows(entries: [Entry], lineup: Lineup, days: [Date]) -> Bool {
+  entries.size == lineup.tasks.size
+    and entries.size == days.size
+    and every place, entry in entries {
+      listed = lineup.tasks[place]
+      entry.id == listed.id
+        and entry.details == listed.details
+        and entry.owner.id == listed.owner_id
+        and entry.number == place + 1
+        and entry.finishes == days[place]
+        and entry.is_late == (listed.details.needed_by is some(day) and days[place] > day)
+    }
 }

@@ -38,7 +38,8 @@ pub fn is_true_record(
 }
 
 pub fn has_new_acceptance(before: State, after: State, reader: Reader) -> Bool {
-  before.lineup(reader).proposals.any(it => new_record(before, after, reader, it.id)?.outcome == :accepted)
+  before.lineup(reader).proposals
+    .any(it => new_record(before, after, reader, it.id)?.outcome == :accepted)
 }
 
 pub fn lists_no_closed_swap(db: State, reader: Reader) -> Bool {

@@ -22,16 +22,33 @@ pub fn nine_to_five(zone: Str) -> Schedule {
 }
 
 pub fn Schedule.works_on(self, day: Date) -> Bool {
+  claim result
+    == (@week.days.has(day.weekday())
+      and every off in @time_off { day < off.first or day > off.last })
+
   @week.days.has(day.weekday()) and not @time_off.any(off => off.first <= day <= off.last)
 }
 
-pub fn Schedule.minutes_on(self, day: Date) -> Int { @minutes_until(day, @week.ends_at) }
+pub fn Schedule.minutes_on(self, day: Date) -> Int {
+  spec length = minutes_between(@week.starts_at, @week.ends_at)
+  claim result == if @works_on(day) { length } else { 0 }
+
+  @minutes_until(day, @week.ends_at)
+}
 
 // How many of a day's working minutes have passed when the clock shows `clock`.
 pub fn Schedule.minutes_until(self, day: Date, clock: TimeOfDay) -> Int {
+  spec length = minutes_between(@week.starts_at, @week.ends_at)
+  claim result
+    == if @works_on(day) { min(max(minutes_between(@week.starts_at, clock), 0), length) } else { 0 }
+
   if not @works_on(day) { return 0 }
   (start, end) = (minute_of(@week.starts_at), minute_of(@week.ends_at))
   minute_of(clock).clamp(start, end) - start
 }
 
 fn minute_of(clock: TimeOfDay) -> Int { clock.hour * 60 + clock.minute }
+
+spec fn minutes_between(from: TimeOfDay, to: TimeOfDay) -> Int {
+  (to.hour - from.hour) * 60 + to.minute - from.minute
+}
