@@ -26,6 +26,17 @@ pub fn Forecast.new(schedule: Schedule, lineup: Lineup, now: Moment) -> Forecast
   claim result.today == local_time(schedule, now).date
   claim are_days_ahead(result.days, schedule, local_time(schedule, now))
 
+  // A started task is used up by the working time since its estimate, and by nothing else.
+  claim match lineup.progress {
+    none => not result.is_running_over
+    some(progress) => {
+      (since, until) = (local_time(schedule, progress.as_of), local_time(schedule, now))
+      unspent = in_minutes(progress.hours_left) - worked_between(schedule, since, until)
+      result.is_running_over == (unspent <= 0)
+        and result.started_minutes == if unspent > 0 { unspent } else { 15 }
+    }
+  }
+
   local_now = local_time(schedule, now)
   left = lineup.progress.map(progress => minutes_left(schedule, progress, local_now)) else 0
   var forecast = Forecast {
@@ -109,14 +120,25 @@ fn days_for(schedule: Schedule, now: LocalTime, minutes: Int) -> List<WorkDay> {
 
 // This is negative for a task that's running over.
 fn minutes_left(schedule: Schedule, progress: Progress, now: LocalTime) -> Int {
+  claim result
+    == in_minutes(progress.hours_left)
+      - worked_between(schedule, local_time(schedule, progress.as_of), now)
+
   since = local_time(schedule, progress.as_of)
-  whole_days = since.date.through(now.date).filter(day => day != now.date)
-  worked = whole_days.sum(day => schedule.minutes_on(day))
-    + schedule.minutes_until(now.date, now.time)
-    - schedule.minutes_until(since.date, since.time)
 
   // The clocks may have gone back meanwhile.
-  in_minutes(progress.hours_left) - max(worked, 0)
+  if now.date < since.date { return in_minutes(progress.hours_left) }
+
+  var worked = -schedule.minutes_until(since.date, since.time)
+  dates = since.date.through(now.date)
+  for done, day in dates[..dates.size - 1] {
+    invariant worked == minutes_before(schedule, since, since.date.day_number() + done)
+
+    proof time.epoch_day_round_trip(day)
+    worked += schedule.minutes_on(day)
+  }
+
+  in_minutes(progress.hours_left) - max(worked + schedule.minutes_until(now.date, now.time), 0)
 }
 
 // Hours are kept in hundredths, so this rounds to the nearest minute.
@@ -160,6 +182,15 @@ spec fn minutes_before(schedule: Schedule, now: LocalTime, day_number: Int) -> I
   if day_number <= now.date.day_number() { return -schedule.minutes_until(now.date, now.time) }
   minutes_before(schedule, now, day_number - 1)
     + schedule.minutes_on(time.date_of_epoch_day(day_number - 1))
+}
+
+spec fn worked_between(schedule: Schedule, since: LocalTime, until: LocalTime) -> Int {
+  if until.date < since.date { return 0 }
+  max(
+    minutes_before(schedule, since, until.date.day_number())
+      + schedule.minutes_until(until.date, until.time),
+    0,
+  )
 }
 
 // These are the next working days, in order, and none that has time left in it is skipped.

@@ -47,6 +47,13 @@ test "a started task is used up only in working hours, and may run over" {
   expect days_of(lineup, march_at(10, 10)) == [10, 11]
 }
 
+test "a started task isn't used up by the clock going back, even past midnight" {
+  var lineup = lineup_taking([10])
+  started_at = march_at(2, each(0, 12))
+  lineup.start("a", started_at)
+  expect Forecast(nine_to_five("UTC"), lineup, started_at - 1m).minutes_needed(lineup) == [600]
+}
+
 type Quarters = Int where 1 <= it <= 60
 
 test "it agrees with working through the list a quarter of an hour at a time" (
