@@ -8,7 +8,9 @@ import ./lineup { Lineup }
 import ./state { State }
 import ./team { Badge, badge_of }
 import ./work { Details }
-import ./forecast { Forecast, days_at }
+import ./finishing { finishes_on }
+import ./schedule { Schedule }
+import ./forecast { Forecast }
 import ./trading
 
 pub data Entry {
@@ -36,7 +38,9 @@ pub data Board {
 }
 
 pub fn entries_of(db: State, viewer: Viewer, lineup: Lineup, forecast: Forecast) -> List<Entry> {
-  claim shows(result, lineup, forecast.finishing_days(lineup))
+  claim every schedule: Schedule, now: Moment {
+    if forecast.suits(lineup, schedule, now) { shows(result, lineup, schedule, now) }
+  }
 
   (minutes, days) = (forecast.minutes_needed(lineup), forecast.finishing_days(lineup))
   var entries = List<Entry>()
@@ -62,7 +66,7 @@ pub fn entries_of(db: State, viewer: Viewer, lineup: Lineup, forecast: Forecast)
 export query show(user: User, db: State, now: Now, queue_id: Text) -> Board {
   spec saved = db.lineup(private_rows.read_as(queue_id))
   claim if succeeds {
-    shows(result.entries, saved, days_at(access.queue(db, queue_id).schedule, saved, now))
+    shows(result.entries, saved, access.queue(db, queue_id).schedule, now)
   }
 
   viewer = access.viewer(db, user.id, queue_id, :see)
@@ -80,16 +84,14 @@ export query show(user: User, db: State, now: Now, queue_id: Text) -> Board {
 }
 
 // Each task is shown at its place and with its day, and is marked if that day is too late.
-spec fn shows(entries: [Entry], lineup: Lineup, days: [Date]) -> Bool {
-  entries.size == lineup.tasks.size
-    and entries.size == days.size
-    and every place, entry in entries {
-      listed = lineup.tasks[place]
-      entry.id == listed.id
-        and entry.details == listed.details
-        and entry.owner.id == listed.owner_id
-        and entry.number == place + 1
-        and entry.finishes == days[place]
-        and entry.is_late == (listed.details.needed_by is some(day) and days[place] > day)
-    }
+spec fn shows(entries: [Entry], lineup: Lineup, schedule: Schedule, now: Moment) -> Bool {
+  entries.size == lineup.tasks.size and every place, entry in entries {
+    listed = lineup.tasks[place]
+    entry.id == listed.id
+      and entry.details == listed.details
+      and entry.owner.id == listed.owner_id
+      and entry.number == place + 1
+      and finishes_on(entry.finishes, place, lineup, schedule, now)
+      and entry.is_late == (listed.details.needed_by is some(day) and entry.finishes > day)
+  }
 }

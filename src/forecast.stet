@@ -3,6 +3,7 @@
 import time { Date }
 import tzdata
 import zone { LocalTime, Zone }
+import ./finishing { clock_at, finishes_on, minutes_before, unspent, work_in, worked_between }
 import ./lineup { Lineup, Progress }
 import ./schedule { Schedule }
 import ./work { Hours }
@@ -23,19 +24,10 @@ pub type Forecast {
   claim @started_minutes > 0
 
 pub fn Forecast.new(schedule: Schedule, lineup: Lineup, now: Moment) -> Forecast {
-  claim result.today == local_time(schedule, now).date
-  claim are_days_ahead(result.days, schedule, local_time(schedule, now))
-
-  // A started task is used up by the working time since its estimate, and by nothing else.
-  claim match lineup.progress {
-    none => not result.is_running_over
-    some(progress) => {
-      (since, until) = (local_time(schedule, progress.as_of), local_time(schedule, now))
-      unspent = in_minutes(progress.hours_left) - worked_between(schedule, since, until)
-      result.is_running_over == (unspent <= 0)
-        and result.started_minutes == if unspent > 0 { unspent } else { 15 }
-    }
-  }
+  claim result.today == clock_at(schedule, now).date
+  claim result.suits(lineup, schedule, now)
+  claim result.is_running_over
+    == (lineup.progress is some(progress) and unspent(progress, schedule, now) <= 0)
 
   local_now = local_time(schedule, now)
   left = lineup.progress.map(progress => minutes_left(schedule, progress, local_now)) else 0
@@ -53,9 +45,8 @@ pub fn Forecast.new(schedule: Schedule, lineup: Lineup, now: Moment) -> Forecast
 // How much work each task still needs.
 pub fn Forecast.minutes_needed(self, lineup: Lineup) -> List<Int> {
   claim result.size == lineup.tasks.size and result.all(it => it > 0)
-  claim every place, listed in lineup.tasks {
-    is_started = place == 0 and lineup.progress is not none
-    result[place] == if is_started { @started_minutes } else { in_minutes(listed.details.hours) }
+  claim every schedule: Schedule, now: Moment {
+    if @suits(lineup, schedule, now) { result == work_in(lineup, schedule, now) }
   }
 
   List.filled_by(lineup.tasks.size, place => {
@@ -70,28 +61,36 @@ pub fn Forecast.minutes_needed(self, lineup: Lineup) -> List<Int> {
 // `lineup` has the tasks that this forecast was made for, in any order.
 pub fn Forecast.finishing_days(self, lineup: Lineup) -> List<Date> {
   claim result.size == lineup.tasks.size
-  claim every place, day in result {
-    is_reached_on(@days, @minutes_needed(lineup)[..place + 1].sum(), day)
+  claim every schedule: Schedule, now: Moment {
+    if @suits(lineup, schedule, now) {
+      every place, day in result { finishes_on(day, place, lineup, schedule, now) }
+    }
   }
 
-  var finishing = List<Date>(), total = 0
+  var dates = List<Date>(), total = 0
   needed = @minutes_needed(lineup)
   for done, minutes in needed {
-    invariant finishing.size == done and total == needed[..done].sum()
-    invariant every place, day in finishing { is_reached_on(@days, needed[..place + 1].sum(), day) }
+    invariant dates.size == done and total == needed[..done].sum()
+    invariant every place, day in dates { is_reached_on(@days, needed[..place + 1].sum(), day) }
 
     total += minutes
-    finishing.push(@days[@days.partition_point(day => day.ends_after < total)].date)
+    dates.push(@days[@days.partition_point(day => day.ends_after < total)].date)
   }
 
-  finishing
+  dates
 }
 
 pub fn zone_of(schedule: Schedule) -> Zone {
   tzdata.load(schedule.week.zone) else panic("a zone is checked before it's saved")
 }
 
-pub fn local_time(schedule: Schedule, at: Moment) -> LocalTime { zone_of(schedule).to_local(at) }
+pub fn local_time(schedule: Schedule, at: Moment) -> LocalTime {
+  claim result == clock_at(schedule, at)
+
+  time_in(schedule.week.zone, at) else panic("a zone is checked before it's saved")
+}
+
+pub fn time_in(zone_name: Str, at: Moment) -> LocalTime? { tzdata.load(zone_name)?.to_local(at) }
 
 fn days_for(schedule: Schedule, now: LocalTime, minutes: Int) -> List<WorkDay> {
   claim are_days_ahead(result, schedule, now)
@@ -122,7 +121,7 @@ fn days_for(schedule: Schedule, now: LocalTime, minutes: Int) -> List<WorkDay> {
 fn minutes_left(schedule: Schedule, progress: Progress, now: LocalTime) -> Int {
   claim result
     == in_minutes(progress.hours_left)
-      - worked_between(schedule, local_time(schedule, progress.as_of), now)
+      - worked_between(schedule, clock_at(schedule, progress.as_of), now)
 
   since = local_time(schedule, progress.as_of)
 
@@ -148,49 +147,15 @@ pub fn in_minutes(hours: Hours) -> Int {
   (hours.units * 60 + 50) / 100
 }
 
-// ## What a finishing day means
+// ## What the proofs know of a forecast
 
-// The finishing days that a list has at this moment. The queries claim to show just these.
-pub fn days_at(schedule: Schedule, lineup: Lineup, now: Moment) -> List<Date> {
-  claim result.size == lineup.tasks.size
-
-  // Nothing is promised for a day that has passed, or on which the assistant doesn't work.
-  claim every day in result {
-    day >= local_time(schedule, now).date
-      and schedule.week.days.has(day.weekday())
-      and every off in schedule.time_off { day < off.first or day > off.last }
-  }
-
-  // The days never go backwards down the list.
-  claim every place in 1..result.size { result[place - 1] <= result[place] }
-
-  // A task's day is the one in which the working time from now comes to enough for it and those
-  // above.
-  claim every place, day in result {
-    needed = Forecast(schedule, lineup, now).minutes_needed(lineup)[..place + 1].sum()
-    minutes_before(schedule, local_time(schedule, now), day.day_number()) < needed
-      and needed <= minutes_before(schedule, local_time(schedule, now), day.day_number() + 1)
-  }
-
-  Forecast(schedule, lineup, now).finishing_days(lineup)
-}
-
-// The working minutes from now until the day with this number begins. For today that's 0 or less.
-spec fn minutes_before(schedule: Schedule, now: LocalTime, day_number: Int) -> Int {
-  decreases day_number - now.date.day_number()
-
-  if day_number <= now.date.day_number() { return -schedule.minutes_until(now.date, now.time) }
-  minutes_before(schedule, now, day_number - 1)
-    + schedule.minutes_on(time.date_of_epoch_day(day_number - 1))
-}
-
-spec fn worked_between(schedule: Schedule, since: LocalTime, until: LocalTime) -> Int {
-  if until.date < since.date { return 0 }
-  max(
-    minutes_before(schedule, since, until.date.day_number())
-      + schedule.minutes_until(until.date, until.time),
-    0,
-  )
+// It was made at this time, from these hours, for a list whose started task is the same.
+pub spec fn Forecast.suits(self, lineup: Lineup, schedule: Schedule, now: Moment) -> Bool {
+  are_days_ahead(@days, schedule, clock_at(schedule, now))
+    and if lineup.progress is some(progress) {
+      left = unspent(progress, schedule, now)
+      @started_minutes == if left > 0 { left } else { overrun_minutes }
+    }
 }
 
 // These are the next working days, in order, and none that has time left in it is skipped.

@@ -1,0 +1,150 @@
+// What a finishing day means, and what follows from that. Only proofs use this file. It says when a
+// day is right, and forecast.stet works the days out.
+import time { Date }
+import zone { LocalTime }
+import ./forecast { in_minutes, time_in }
+import ./lineup { Lineup, Progress }
+import ./schedule { Schedule }
+
+// The task at `place` should be finished on `day` if that's when the working time from now comes
+// to enough for it and all those above it.
+pub spec fn finishes_on(
+  day: Date,
+  place: Int,
+  lineup: Lineup,
+  schedule: Schedule,
+  now: Moment,
+) -> Bool {
+  0 <= place < lineup.tasks.size
+    and is_day_for(
+      work_in(lineup, schedule, now)[..place + 1].sum(),
+      day,
+      schedule,
+      clock_at(schedule, now),
+    )
+}
+
+// The minutes that each task still needs.
+pub spec fn work_in(lineup: Lineup, schedule: Schedule, now: Moment) -> [Int] {
+  claim result.size == lineup.tasks.size and result.all(it => it > 0)
+
+  estimates = lineup.tasks.map(it => in_minutes(it.details.hours))
+  progress = lineup.progress else return estimates
+  if estimates.size == 0 { return estimates }
+  left = unspent(progress, schedule, now)
+  estimates.with_item_at(0, if left > 0 { left } else { 15 })
+}
+
+// A started task is used up by the working time since its estimate, and by nothing else.
+pub spec fn unspent(progress: Progress, schedule: Schedule, now: Moment) -> Int {
+  (since, until) = (clock_at(schedule, progress.as_of), clock_at(schedule, now))
+  in_minutes(progress.hours_left) - worked_between(schedule, since, until)
+}
+
+pub spec fn worked_between(schedule: Schedule, since: LocalTime, until: LocalTime) -> Int {
+  if until.date < since.date { return 0 }
+  earlier = minutes_before(schedule, since, until.date.day_number())
+  max(earlier + schedule.minutes_until(until.date, until.time), 0)
+}
+
+// The working time from now falls short of `minutes` when this day begins, but not when it ends.
+pub spec fn is_day_for(minutes: Int, day: Date, schedule: Schedule, now: LocalTime) -> Bool {
+  minutes_before(schedule, now, day.day_number()) < minutes
+    and minutes <= minutes_before(schedule, now, day.day_number() + 1)
+}
+
+// The working minutes from now until the day with this number begins. For today that's 0 or less.
+pub spec fn minutes_before(schedule: Schedule, now: LocalTime, day_number: Int) -> Int {
+  decreases day_number - now.date.day_number()
+
+  if day_number <= now.date.day_number() { return -schedule.minutes_until(now.date, now.time) }
+  minutes_before(schedule, now, day_number - 1)
+    + schedule.minutes_on(time.date_of_epoch_day(day_number - 1))
+}
+
+// The assistant's date and time. UTC only stands in for a zone that can't be saved.
+pub spec fn clock_at(schedule: Schedule, at: Moment) -> LocalTime {
+  time_in(schedule.week.zone, at) else LocalTime { date: time.date(at), time: time.time_of_day(at) }
+}
+
+// ## What people rely on
+
+// Nothing is promised for a day that has passed, or on which the assistant doesn't work.
+pub proof fn days_are_working_days(
+  day: Date,
+  place: Int,
+  lineup: Lineup,
+  schedule: Schedule,
+  now: Moment,
+) {
+  require finishes_on(day, place, lineup, schedule, now)
+  claim day >= clock_at(schedule, now).date
+  claim schedule.week.days.has(day.weekday())
+  claim every off in schedule.time_off { day < off.first or day > off.last }
+
+  time.epoch_day_round_trip(day)
+  prove work_in(lineup, schedule, now)[..place + 1].sum() > 0
+}
+
+// The days never go backwards down the list, and so a task has only one.
+pub proof fn days_are_in_order(
+  days: (Date, Date),
+  places: (Int, Int),
+  lineup: Lineup,
+  schedule: Schedule,
+  now: Moment,
+) {
+  require finishes_on(days.0, places.0, lineup, schedule, now)
+  require finishes_on(days.1, places.1, lineup, schedule, now)
+  require places.0 <= places.1
+  claim days.0 <= days.1
+
+  work = work_in(lineup, schedule, now)
+  prove work[..places.0 + 1].sum() <= work[..places.1 + 1].sum()
+  time_adds_up(schedule, clock_at(schedule, now), days.1.day_number() + 1, days.0.day_number())
+}
+
+// When two waiting tasks change places, those above and below them keep their days.
+pub proof fn swap_is_local(
+  before: Lineup,
+  after: Lineup,
+  from: Int,
+  to: Int,
+  schedule: Schedule,
+  now: Moment,
+  place: Int,
+  day: Date,
+) {
+  require 0 <= to < from < before.tasks.size and not before.is_started(to)
+  require after.progress == before.progress and after.tasks == traded(before.tasks, from, to)
+  require place < to or place > from
+  require finishes_on(day, place, before, schedule, now)
+  claim finishes_on(day, place, after, schedule, now)
+
+  work = work_in(before, schedule, now)
+  prove work_in(after, schedule, now) == traded(work, from, to)
+  swap_keeps_total(work, from, to, place + 1)
+}
+
+pub spec fn traded<T: Exact>(items: [T], a: Int, b: Int) -> [T] {
+  require 0 <= a < items.size and 0 <= b < items.size
+
+  items.with_item_at(a, items[b]).with_item_at(b, items[a])
+}
+
+proof fn swap_keeps_total(work: [Int], from: Int, to: Int, count: Int) {
+  require 0 <= to < from < work.size and (0 <= count <= to or from < count <= work.size)
+  claim traded(work, from, to)[..count].sum() == work[..count].sum()
+
+  prove traded(work, from, to)[..count]
+    == if count <= to { work[..count] } else { traded(work[..count], from, to) }
+}
+
+proof fn time_adds_up(schedule: Schedule, now: LocalTime, earlier: Int, later: Int) {
+  decreases later - earlier
+  claim if earlier <= later {
+    minutes_before(schedule, now, earlier) <= minutes_before(schedule, now, later)
+  }
+
+  if earlier < later { time_adds_up(schedule, now, earlier, later - 1) }
+}
