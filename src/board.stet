@@ -38,6 +38,7 @@ pub data Board {
 }
 
 pub fn entries_of(db: State, viewer: Viewer, lineup: Lineup, forecast: Forecast) -> List<Entry> {
+  claim every place, entry in result { entry.number == place + 1 }
   claim every schedule: Schedule, now: Moment {
     if forecast.suits(lineup, schedule, now) { shows(result, lineup, schedule, now) }
   }

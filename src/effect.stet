@@ -2,6 +2,8 @@
 import time { Date }
 import ./access { Viewer }
 import ./board { Entry, entries_of }
+import ./finishing { finishes_on, traded }
+import ./schedule { Schedule }
 import ./forecast { Forecast }
 import ./lineup { Lineup }
 import ./state { State }
@@ -35,6 +37,11 @@ pub fn effect_of(
   from: Size,
   to: Size,
 ) -> Effect {
+  claim result.rising.before.number == from + 1 and result.falling.before.number == to + 1
+  claim every schedule: Schedule, now: Moment {
+    if forecast.suits(lineup, schedule, now) { foretells(result, lineup, from, to, schedule, now) }
+  }
+
   var swapped = copy lineup
   swapped.tasks.swap(from, to)
   before = entries_of(db, viewer, lineup, forecast)
@@ -42,7 +49,12 @@ pub fn effect_of(
 
   (rising, falling) = (Shift(before[from], after[to]), Shift(before[to], after[from]))
   var between = List<Shift>()
-  for place in to + 1..from { between.push(Shift(before[place], after[place])) }
+  for place in to + 1..from {
+    invariant between.size == place - to - 1
+    invariant every i, shift in between { shift == Shift(before[to + 1 + i], after[to + 1 + i]) }
+
+    between.push(Shift(before[place], after[place]))
+  }
 
   shifts = between + [rising, falling]
   impacts = team_of(db, viewer).managers.map(member => Impact(member.badge, shifts))
@@ -65,10 +77,87 @@ fn Outlook.new(entry: Entry) -> Outlook {
 }
 
 fn Impact.new(manager: Badge, shifts: [Shift]) -> Impact {
+  claim result.manager == manager and counts(result, shifts)
+
   own = shifts.filter(it => it.owner.id == manager.id)
   Impact {
     manager,
     sooner: own.count(it => it.after.finishes < it.before.finishes),
     later: own.count(it => it.after.finishes > it.before.finishes),
   }
+}
+
+// ## What makes an effect true
+
+// It's true of whichever list comes of trading these two places.
+pub spec fn foretells(
+  effect: Effect,
+  before: Lineup,
+  from: Int,
+  to: Int,
+  schedule: Schedule,
+  now: Moment,
+) -> Bool {
+  0 <= from < before.tasks.size and 0 <= to < before.tasks.size and every after: Lineup {
+    if after.tasks == traded(before.tasks, from, to) and after.progress == before.progress {
+      describes(effect, before, after, from, to, schedule, now)
+    }
+  }
+}
+
+// It has the two tasks and each one between them, as they stand in each list.
+pub spec fn describes(
+  effect: Effect,
+  before: Lineup,
+  after: Lineup,
+  from: Int,
+  to: Int,
+  schedule: Schedule,
+  now: Moment,
+) -> Bool {
+  is_shift(effect.rising, before, after, from, to, schedule, now)
+    and is_shift(effect.falling, before, after, to, from, schedule, now)
+    and effect.between.size == max(from - to - 1, 0)
+    and effect.impacts.all(it => counts(it, effect.between + [effect.rising, effect.falling]))
+    and every i, shift in effect.between {
+      is_shift(shift, before, after, to + 1 + i, to + 1 + i, schedule, now)
+    }
+}
+
+spec fn is_shift(
+  shift: Shift,
+  before: Lineup,
+  after: Lineup,
+  from: Int,
+  to: Int,
+  schedule: Schedule,
+  now: Moment,
+) -> Bool {
+  listed = before.tasks.get(from) else return false
+  after.tasks.get(to) == listed
+    and shift.id == listed.id
+    and shift.owner.id == listed.owner_id
+    and shift.title == listed.details.title
+    and shift.hours == listed.details.hours
+    and is_outlook(shift.before, from, before, schedule, now)
+    and is_outlook(shift.after, to, after, schedule, now)
+}
+
+spec fn is_outlook(
+  outlook: Outlook,
+  place: Int,
+  lineup: Lineup,
+  schedule: Schedule,
+  now: Moment,
+) -> Bool {
+  outlook.number == place + 1
+    and finishes_on(outlook.finishes, place, lineup, schedule, now)
+    and outlook.is_late
+      == (lineup.tasks[place].details.needed_by is some(day) and outlook.finishes > day)
+}
+
+spec fn counts(impact: Impact, shifts: [Shift]) -> Bool {
+  id = impact.manager.id
+  impact.sooner == shifts.count(it => it.owner.id == id and it.before.finishes > it.after.finishes)
+    and impact.later == shifts.count(it => it.owner.id == id and it.before.finishes < it.after.finishes)
 }

@@ -87,7 +87,7 @@ pub fn fills_no_place(before: Lineup, after: Lineup) -> Bool {
   after.tasks == before.tasks or after.tasks.size < before.tasks.size
 }
 
-// A swap is only open while both of its tasks are waiting where they were.
+// An open swap asks for a higher place, and both of its tasks are waiting where they were.
 pub fn has_no_stale_swap(lineup: Lineup) -> Bool {
   lineup.proposals.all(it => is_current(it, lineup))
 }
@@ -97,7 +97,9 @@ pub fn proposes_only_own(before: Lineup, after: Lineup, user_id: Str) -> Bool {
 }
 
 pub fn is_current(proposal: Proposal, lineup: Lineup) -> Bool {
-  is_waiting_at(proposal.rising, lineup) and is_waiting_at(proposal.falling, lineup)
+  proposal.falling.place < proposal.rising.place
+    and is_waiting_at(proposal.rising, lineup)
+    and is_waiting_at(proposal.falling, lineup)
 }
 
 fn is_waiting_at(spot: Spot, lineup: Lineup) -> Bool {

@@ -115,8 +115,7 @@ pub proof fn swap_is_local(
   place: Int,
   day: Date,
 ) {
-  require 0 <= to < from < before.tasks.size and not before.is_started(to)
-  require after.progress == before.progress and after.tasks == traded(before.tasks, from, to)
+  require is_trade(before, after, from, to)
   require place < to or place > from
   require finishes_on(day, place, before, schedule, now)
   claim finishes_on(day, place, after, schedule, now)
@@ -124,6 +123,14 @@ pub proof fn swap_is_local(
   work = work_in(before, schedule, now)
   prove work_in(after, schedule, now) == traded(work, from, to)
   swap_keeps_total(work, from, to, place + 1)
+}
+
+// Two waiting tasks have changed places, and nothing else has changed.
+pub spec fn is_trade(before: Lineup, after: Lineup, from: Int, to: Int) -> Bool {
+  0 <= to < from < before.tasks.size
+    and not before.is_started(to)
+    and after.progress == before.progress
+    and after.tasks == traded(before.tasks, from, to)
 }
 
 pub spec fn traded<T: Exact>(items: [T], a: Int, b: Int) -> [T] {

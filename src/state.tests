@@ -208,6 +208,13 @@ test "a swap closes as soon as either task changes position" {
   expect not may_change("sam", was, Lineup { ..started("a1 a2 b1"), proposals: was.proposals })
 }
 
+test "a swap asks for a higher place" {
+  var now = asking("a1 b1", 1, 0)
+  upward = copy now.proposals[0]
+  now.proposals[0] = Proposal { ..upward, rising: upward.falling, falling: upward.rising }
+  expect not may_change("a", lineup_of("a1 b1"), now)
+}
+
 test "a swap stays open, as it was proposed, until its outcome is recorded" {
   was = asking("a1 a2 b1", 2, 0)
   expect not may_change(each("a", "b", "c", "sam"), was, lineup_of("a1 a2 b1"))

@@ -2,10 +2,11 @@
 import calls
 import time { Date }
 import server/backend { Now, User }
+import server/private_rows
 import ./access
 import ./account { name_of }
 import ./board { Entry, entries_of }
-import ./effect { Effect, effect_of }
+import ./effect { Effect, effect_of, foretells }
 import ./forecast { Forecast }
 import ./state { State }
 import ./lineup { Lineup }
@@ -15,6 +16,15 @@ pub data OpenSwap { key id: Text, reason: Text, made_at: Moment, effect: Effect 
 pub data Swaps { open: List<OpenSwap>, today: Date }
 
 export query open(user: User, db: State, now: Now, queue_id: Text) -> Swaps {
+  spec saved = db.lineup(private_rows.read_as(queue_id))
+  claim if succeeds {
+    result.open.size == saved.proposals.size and every i, swap in saved.proposals {
+      (listed, schedule) = (result.open[i], access.queue(db, queue_id).schedule)
+      listed.id == swap.id
+        and foretells(listed.effect, saved, swap.rising.place, swap.falling.place, schedule, now)
+    }
+  }
+
   viewer = access.viewer(db, user.id, queue_id, :see)
   lineup = viewer.lineup(db)
   forecast = Forecast(viewer.schedule(db), lineup, now)
@@ -83,6 +93,12 @@ export query preview(
   wanted_id: Text,
   offered_id: Text,
 ) -> Preview {
+  spec saved = db.lineup(private_rows.read_as(queue_id))
+  claim if succeeds {
+    (low, high) = (result.effect.rising.before.number - 1, result.effect.falling.before.number - 1)
+    foretells(result.effect, saved, low, high, access.queue(db, queue_id).schedule, now)
+  }
+
   viewer = access.viewer(db, user.id, queue_id, :hold_places)
   lineup = viewer.lineup(db)
   forecast = Forecast(viewer.schedule(db), lineup, now)

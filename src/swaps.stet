@@ -1,8 +1,9 @@
 // Proposing a swap, and answering one.
 import calls { Seen }
 import server/backend { Tx }
+import server/private_rows
 import ./access { Viewer }
-import ./effect { Effect, effect_of }
+import ./effect { Effect, describes, effect_of, foretells }
 import ./forecast { Forecast }
 import ./saving { Ending, save }
 import ./state { State }
@@ -10,6 +11,7 @@ import ./trading { Outcome, Proposal }
 import ./work { Note }
 import ./history { record }
 import ./swap_mail
+import ./finishing
 
 // The two tasks are those in the effect that the proposer was shown.
 export mutation propose(
@@ -38,6 +40,16 @@ export mutation accept(
   swap_id: Text,
   seen: Seen<Effect>,
 ) {
+  // What the holder saw is true, at this moment, of the list as it was and as it's now saved.
+  spec reader = private_rows.read_as(queue_id)
+  claim if succeeds {
+    (before, after) = ((old db).lineup(reader), db.lineup(reader))
+    (from, to) = (seen.value.rising.before.number - 1, seen.value.falling.before.number - 1)
+    schedule = access.queue(db, queue_id).schedule
+    finishing.is_trade(before, after, from, to)
+      and describes(seen.value, before, after, from, to, schedule, old tx.now)
+  }
+
   viewer = access.viewer(db, tx.user_id, queue_id, :hold_places)
   check_open(db, viewer, swap_id)
   var lineup = viewer.lineup(db)
@@ -67,6 +79,11 @@ export mutation take_back(edit db: State, edit tx: Tx, queue_id: Text, swap_id: 
 
 // This compares with the saved list, so it has to come before the change is saved.
 fn check_effect(db: State, viewer: Viewer, proposal: Proposal, seen: Seen<Effect>, now: Moment) {
+  claim if succeeds {
+    (from, to) = (proposal.rising.place, proposal.falling.place)
+    foretells(seen.value, viewer.lineup(db), from, to, viewer.schedule(db), now)
+  }
+
   lineup = viewer.lineup(db)
   forecast = Forecast(viewer.schedule(db), lineup, now)
   seen.check_unchanged(

@@ -1,9 +1,12 @@
 import calls { Edit }
 import tasks
-import server/scenarios { kill, start }
+import server/scenarios { kill, start, wait }
 import ./main { play }
-import ./office { busy_office }
-import ./work { Details }
+import ./office { Office, busy_office }
+import ./hours
+import ./schedule { TimeOff }
+import ./swap_lists
+import ./work { Details, Hours }
 import ./places
 import ./desk
 
@@ -76,6 +79,106 @@ test "a swap isn't accepted if the offered task has grown since the holder looke
     _ = office.ann.send(Server.places.revise(office.id, minutes.id, growing))
     expect office.bo.send(accepting) fails e and e.message.contains("Have another look")
     office.bo.send(office.accepting(office.bo, swap))
+  })
+}
+
+// Something that happens while Bo is deciding whether to swap Flights with Minutes.
+type Meanwhile =
+  | resized(title: Text, hours: Hours)
+  | due_today(title: Text)
+  | needs_longer
+  | shorter_days
+  | other_zone
+  | day_off
+  | waited(Duration)
+
+fn happen(office: Office, meanwhile: Meanwhile) {
+  (id, sam) = (copy office.id, copy office.sam)
+  shown = sam.send(Server.hours.show(id))
+  match meanwhile {
+    :resized(title, size) => revise(office, title, details => { details.hours = size })
+    :due_today(title) => revise(office, title, details => { details.needed_by = shown.today })
+    :needs_longer => {
+      office.start("Report")
+      sam.send(Server.desk.set_hours_left(id, office.id_of("Report"), 14))
+    }
+    :shorter_days | :other_zone => {
+      var week = copy shown.week
+      if meanwhile is :shorter_days { week.ends_at.hour = 13 } else { week.zone = "Asia/Tokyo" }
+      _ = sam.send(Server.hours.set_week(id, Edit.of(shown.week, week)))
+    }
+    :day_off =>
+      sam.send(Server.hours.add_time_off(id, TimeOff { first: shown.today, last: shown.today }))
+    :waited(duration) => wait(duration)
+  }
+}
+
+fn revise(office: Office, title: Str, change: fn(edit Details)) {
+  entry = office.entry(title)
+  var details = copy entry.details
+  change(edit details)
+  owner = match entry.owner.name {
+    "Ann" => office.ann
+    "Bo" => office.bo
+    else => office.cy
+  }
+
+  _ = owner.send(Server.places.revise(office.id, entry.id, Edit.of(entry.details, details)))
+}
+
+fn each_change_of_effect() -> Meanwhile {
+  each(
+    Meanwhile.resized("Report", 14),  // above the two
+    :resized("Flights", 20),
+    :resized("Survey", 11),  // between them
+    :due_today("Survey"),
+    :needs_longer,
+    :shorter_days,
+    :other_zone,
+    :day_off,
+    :waited(3h),
+  )
+}
+
+test "whatever has changed a swap's effect, its holder has to look again, and gets the days they see" {
+  play(() => {
+    office = busy_office()
+    swap = office.propose(office.ann, "Minutes", "Flights")
+    accepting = office.accepting(office.bo, swap)
+    happen(office, each_change_of_effect())
+    expect office.bo.send(accepting) fails e and e.message.contains("Have another look")
+    expect office.order() == "Report Flights Survey Minutes Venue"
+
+    (before, seen) =
+      (office.entries(), office.bo.send(Server.swap_lists.open(office.id)).open[0].effect)
+    office.bo.send(Server.swaps.accept(office.id, swap, Seen.of(seen)))
+    expect office.entries().map(it => it.finishes) == [
+      before[0].finishes,
+      seen.rising.after.finishes,
+      seen.between[0].after.finishes,
+      seen.falling.after.finishes,
+      before[4].finishes,
+    ]
+  })
+}
+
+test "a swap isn't proposed if its effect has changed since the preview" {
+  play(() => {
+    office = busy_office()
+    proposing = office.proposing(office.ann, "Minutes", "Flights")
+    happen(office, each_change_of_effect())
+    expect office.ann.send(proposing) fails e and e.message.contains("Have another look")
+    expect office.ann.send(Server.swap_lists.open(office.id)).open.is_empty()
+  })
+}
+
+test "a change that leaves a swap's effect as it was doesn't get in the way" {
+  play(() => {
+    office = busy_office()
+    accepting = office.accepting(office.bo, office.propose(office.ann, "Minutes", "Flights"))
+    happen(office, each(Meanwhile.resized("Venue", 40), :resized("Report", 5.5), :waited(10m)))
+    office.bo.send(accepting)
+    expect office.order() == "Report Minutes Survey Flights Venue"
   })
 }
 

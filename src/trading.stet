@@ -27,7 +27,7 @@ fn Spot.holds_in(self, lineup: Lineup) -> Bool {
 }
 
 fn Proposal.stands_in(self, lineup: Lineup) -> Bool {
-  @rising.holds_in(lineup) and @falling.holds_in(lineup)
+  @falling.place < @rising.place and @rising.holds_in(lineup) and @falling.holds_in(lineup)
 }
 
 // Returns why a manager can't offer the place `from` for the place `to`, or none if they can.
