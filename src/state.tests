@@ -5,7 +5,7 @@ import ./schedule { nine_to_five }
 import ./trading { Outcome, Proposal, asking }
 
 // Sam has a queue, with the managers "a", "b" and "c".
-fn sample_state() -> State {
+pub fn sample_state() -> State {
   var db = State {}
   db.queues.insert("q", Queue {
     name: "Office",
