@@ -30,6 +30,12 @@ pub fn part_of(db: State, queue_id: Str, user_id: Str) -> Part {
   if manager.is_let_in { :manager } else { :waiting }
 }
 
+// Each query about a queue claims that it only answers such a caller.
+pub spec fn is_member(db: State, queue_id: Text, user_id: Text) -> Bool {
+  db.queues.row(queue_id)?.assistant_id == user_id
+    or db.managers.row((queue_id, user_id))?.is_let_in == true
+}
+
 // Someone who belongs to a queue. Only this module can make one.
 pub check Viewer { pub readonly id: Text, pub readonly queue_id: Text, part: Part, reader: Reader }
   where reader.owner == queue_id

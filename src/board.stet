@@ -65,6 +65,7 @@ pub fn entries_of(db: State, viewer: Viewer, lineup: Lineup, forecast: Forecast)
 }
 
 export query show(user: User, db: State, now: Now, queue_id: Text) -> Board {
+  claim if succeeds { access.is_member(db, queue_id, user.id) }
   spec saved = db.lineup(private_rows.read_as(queue_id))
   claim if succeeds {
     shows(result.entries, saved, access.queue(db, queue_id).schedule, now)

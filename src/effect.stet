@@ -159,5 +159,6 @@ spec fn is_outlook(
 spec fn counts(impact: Impact, shifts: [Shift]) -> Bool {
   id = impact.manager.id
   impact.sooner == shifts.count(it => it.owner.id == id and it.before.finishes > it.after.finishes)
-    and impact.later == shifts.count(it => it.owner.id == id and it.before.finishes < it.after.finishes)
+    and impact.later
+      == shifts.count(it => it.owner.id == id and it.before.finishes < it.after.finishes)
 }

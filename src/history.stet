@@ -25,6 +25,8 @@ pub DoneTask is fields.Fields
 
 // The latest come first.
 export query finished(user: User, db: State, queue_id: Text) -> List<DoneTask> {
+  claim if succeeds { access.is_member(db, queue_id, user.id) }
+
   viewer = access.viewer(db, user.id, queue_id, :see)
   zone = forecast.zone_of(viewer.schedule(db))
   db.finished.all().under(queue_id).reversed().limit(finished_shown).values().map(stored => {
@@ -43,6 +45,8 @@ export query finished(user: User, db: State, queue_id: Text) -> List<DoneTask> {
 pub data Share { manager: Badge, tasks: Int = 0, minutes: Int = 0 }
 
 export query shares(user: User, db: State, now: Now, queue_id: Text) -> List<Share> {
+  claim if succeeds { access.is_member(db, queue_id, user.id) }
+
   viewer = access.viewer(db, user.id, queue_id, :see)
   var totals = team_of(db, viewer).managers.map(member => Share { manager: member.badge })
   for row in db.finished.all().under(queue_id).reversed() {
@@ -63,6 +67,8 @@ pub data Happening { key id: Text, actor: Badge, text: Text, at: Moment }
 pub data Activity { happenings: List<Happening>, next: Text? }
 
 export query activity(user: User, db: State, queue_id: Text, before: Text) -> Activity {
+  claim if succeeds { access.is_member(db, queue_id, user.id) }
+
   viewer = access.viewer(db, user.id, queue_id, :see)
   latest = db.events.all().under(queue_id).reversed()
   page = latest.page(before, events_per_page, (key, stored) => {

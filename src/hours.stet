@@ -15,6 +15,8 @@ const max_days_away = 366
 pub data WorkingHours { week: Week, time_off: List<TimeOff>, today: Date, may_change: Bool }
 
 export query show(user: User, db: State, now: Now, queue_id: Text) -> WorkingHours {
+  claim if succeeds { access.is_member(db, queue_id, user.id) }
+
   viewer = access.viewer(db, user.id, queue_id, :see)
   schedule = viewer.schedule(db)
   today = forecast.local_time(schedule, now).date

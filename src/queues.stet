@@ -41,6 +41,17 @@ export query mine(user: User, db: State) -> List<QueueCard> {
 }
 
 export query one(user: User, db: State, queue_id: Text) -> QueueCard {
+  // An outsider is told two names, and whether they've asked to join.
+  claim if succeeds and not access.is_member(db, queue_id, user.id) {
+    queue = access.queue(db, queue_id)
+    result == QueueCard {
+      id: queue_id,
+      name: queue.name,
+      assistant: account.name_of(db, queue.assistant_id),
+      part: if db.managers.has((queue_id, user.id)) { :waiting } else { :stranger },
+    }
+  }
+
   card_of(db, user.id, queue_id)
 }
 

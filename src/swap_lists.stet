@@ -16,6 +16,7 @@ pub data OpenSwap { key id: Text, reason: Text, made_at: Moment, effect: Effect 
 pub data Swaps { open: List<OpenSwap>, today: Date }
 
 export query open(user: User, db: State, now: Now, queue_id: Text) -> Swaps {
+  claim if succeeds { access.is_member(db, queue_id, user.id) }
   spec saved = db.lineup(private_rows.read_as(queue_id))
   claim if succeeds {
     result.open.size == saved.proposals.size and every i, swap in saved.proposals {
@@ -54,6 +55,8 @@ pub data PastSwap {
 const past_swaps_shown = 20
 
 export query past(user: User, db: State, queue_id: Text) -> List<PastSwap> {
+  claim if succeeds { access.is_member(db, queue_id, user.id) }
+
   viewer = access.viewer(db, user.id, queue_id, :see)
   lineup = viewer.lineup(db)
   latest = db.closed_swaps.all_by(it => it.closing).under(queue_id).reversed()
@@ -93,6 +96,7 @@ export query preview(
   wanted_id: Text,
   offered_id: Text,
 ) -> Preview {
+  claim if succeeds { access.is_member(db, queue_id, user.id) }
   spec saved = db.lineup(private_rows.read_as(queue_id))
   claim if succeeds {
     (low, high) = (result.effect.rising.before.number - 1, result.effect.falling.before.number - 1)

@@ -48,6 +48,8 @@ pub fn team_of(db: State, viewer: Viewer) -> Team {
 }
 
 export query list(user: User, db: State, queue_id: Text) -> Team {
+  claim if succeeds { access.is_member(db, queue_id, user.id) }
+
   team_of(db, access.viewer(db, user.id, queue_id, :see))
 }
 
