@@ -119,6 +119,8 @@ test "only the assistant lets a manager in or removes one" {
 test "only a queue's own people can change its list" {
   expect may_change("c", lineup_of("a1"), lineup_of("a1 c1"))
   expect not may_change("d", lineup_of("a1"), lineup_of("a1 d1"))
+  expect not may_change("d", lineup_of("a1 d1"), lineup_of("a1"))
+  expect not is_allowed("a", db => db.lineups.put("q", Private("other", lineup_of("b1"))))
 }
 
 test "a started task can't move" {
@@ -294,4 +296,7 @@ test "what has happened is never rewritten" {
   expect not passes(before, "sam", db => db.closed_swaps.remove(key))
   expect not passes(before, "sam", db => db.finished.remove(key))
   expect not passes(before, "sam", db => db.events.remove(key))
+
+  reworded = Event { actor_id: "a", text: "stayed", at }
+  expect not passes(before, "a", db => db.events.put(key, Private("q", reworded)))
 }
