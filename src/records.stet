@@ -16,9 +16,12 @@ pub fn just_finished(before: Lineup, after: Lineup) -> Task? {
   if before.progress is not none and after.progress is none { before.tasks.first() } else { none }
 }
 
-pub fn is_accounted_for(before: State, after: State, reader: Reader, swap: Proposal) -> Bool {
-  after.lineup(reader).proposals.has(swap)
-    or new_record(before, after, reader, swap.id)?.proposal == swap
+// Each swap that was open still is, or has just got a record.
+pub fn accounts_for_swaps(before: State, after: State, reader: Reader) -> Bool {
+  still_open = after.lineup(reader).proposals
+  before.lineup(reader).proposals.all(swap => {
+    still_open.has(swap) or new_record(before, after, reader, swap.id)?.proposal == swap
+  })
 }
 
 // Whether this change closed the swap in the way that its new record says.
@@ -34,7 +37,9 @@ pub fn is_true_record(
     new_record(before, after, reader, swap_id) else return false
   proposal.id == swap_id
     and closed_at == now
-    and fairness.may_close(before.lineup(reader), after.lineup(reader), user_id, proposal, outcome)
+    and has_lineup(before, reader, was => {
+      has_lineup(after, reader, saved => fairness.may_close(was, saved, user_id, proposal, outcome))
+    })
 }
 
 pub fn has_new_acceptance(before: State, after: State, reader: Reader) -> Bool {
@@ -44,6 +49,15 @@ pub fn has_new_acceptance(before: State, after: State, reader: Reader) -> Bool {
 
 pub fn lists_no_closed_swap(db: State, reader: Reader) -> Bool {
   not db.lineup(reader).proposals.any(it => db.closed_swaps.has((reader.owner, it.id)))
+}
+
+pub fn is_listed(db: State, reader: Reader, swap_id: Str) -> Bool {
+  has_lineup(db, reader, lineup => lineup.proposals.any(it => it.id == swap_id))
+}
+
+// This doesn't copy the list, since it's asked once for each swap that a change closes.
+fn has_lineup(db: State, reader: Reader, such_that: fn(Lineup) -> Bool) -> Bool {
+  db.lineups.read(reader.owner, row => row.read(reader) is some(lineup) and such_that(lineup)) else false
 }
 
 // The record that this change added for a swap. One that already had a record can't get another.

@@ -35,10 +35,7 @@ pub fn save(
 
   // Each swap stays open or gets a record, and each record that's added is true.
   spec reader = private_rows.read_as(viewer.queue_id)
-  claim if succeeds {
-    every swap in was.proposals { records.is_accounted_for(old db, db, reader, swap) }
-  }
-
+  claim if succeeds { records.accounts_for_swaps(old db, db, reader) }
   claim if succeeds {
     every key: InQueue {
       identical(db.closed_swaps.row(key), (old db).closed_swaps.row(key))

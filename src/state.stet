@@ -199,10 +199,8 @@ pub State is saved_state.Stored {
     kept_proposers = tx.keeps_rule("nobody proposes a swap in another's name", own_swaps)
     proved require kept_proposers
 
-    none_dropped = lineups.all_changes(before.lineups, (id, was, _) => {
-      reader = private_rows.read_as(id)
-      lineup_in(was, reader).proposals
-        .all(it => records.is_accounted_for(before, after, reader, it))
+    none_dropped = lineups.all_changes(before.lineups, (id, _, _) => {
+      records.accounts_for_swaps(before, after, private_rows.read_as(id))
     })
 
     kept_swaps = tx.keeps_rule("a swap stays open until its outcome is recorded", none_dropped)
@@ -278,7 +276,7 @@ pub State is saved_state.Stored {
     })
 
     leaves_list = closed_swaps.all_changes(before.closed_swaps, (key, _, _) => {
-      not after.lineup(private_rows.read_as(key.0)).proposals.any(it => it.id == key.1)
+      not records.is_listed(after, private_rows.read_as(key.0), key.1)
     })
 
     tx.guard_rule("a closed swap stays closed", stays_closed and leaves_list)
