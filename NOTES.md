@@ -18,15 +18,23 @@ The list:
 - Nobody gets my place unless I accept their swap, and then just those two tasks change places.
 - Rearranging or swapping never changes the position of an uninvolved manager's task, and never loses or repeats a task.
 - A started task can't move, be edited or be withdrawn. It's number 1 until it's finished.
+- A waiting task only leaves the list when its manager withdraws it, leaves or is removed. The rest keep their order.
+- A finished task goes into the history, once.
+- A swap only closes when its holder answers, its proposer takes it back or it lapses. How it closed is recorded, and it stays closed.
 - A swap is refused if either task has changed position since it was proposed, even if it has moved back.
 - Nobody proposes a swap in my name.
 - Nobody accepts a swap whose effect has changed since they saw it.
+- Each change to the tasks shows under Activity, in the name of whoever made it.
 - What has happened is never rewritten.
+
+Finishing days:
+- Each is a working day, from today on, and they never go backwards down the list.
+- The days shown for a swap are the days that the list has once it's accepted.
 
 ## Other rules
 - A queue holds up to 200 tasks, and each takes from 0.25 to 200 hours.
 - Finishing days assume that all the assistant's working hours, from this minute on, go to the list. They're in the assistant's time zone.
-- A started task is used up as working hours pass, going by the hours as they're now set. One that has run over is taken to need another quarter of an hour, until the assistant says how much is left.
+- A started task is used up as working hours pass, going by the hours as they're now set, and never by the clock being set back. One that has run over is taken to need another quarter of an hour, until the assistant says how much is left.
 - A task may have a day that it's needed by, which can't be set in the past. It only marks the task as late, and never moves it.
 - Withdrawing a task gives up its place. A manager who leaves or is removed has their waiting tasks withdrawn.
 - A swap asks for a higher place, and a task is offered in one swap at a time. Several managers may ask for the same place.
