@@ -81,9 +81,6 @@ pub proof fn days_are_working_days(
   claim day >= clock_at(schedule, now).date
   claim schedule.week.days.has(day.weekday())
   claim every off in schedule.time_off { day < off.first or day > off.last }
-
-  time.epoch_day_round_trip(day)
-  prove work_in(lineup, schedule, now)[..place + 1].sum() > 0
 }
 
 // The days never go backwards down the list, and so a task has only one.
@@ -101,7 +98,6 @@ pub proof fn days_are_in_order(
 
   work = work_in(lineup, schedule, now)
   prove work[..places.0 + 1].sum() <= work[..places.1 + 1].sum()
-  time_adds_up(schedule, clock_at(schedule, now), days.1.day_number() + 1, days.0.day_number())
 }
 
 // When two waiting tasks change places, those above and below them keep their days.
@@ -142,16 +138,4 @@ pub spec fn traded<T: Exact>(items: [T], a: Int, b: Int) -> [T] {
 proof fn swap_keeps_total(work: [Int], from: Int, to: Int, count: Int) {
   require 0 <= to < from < work.size and (0 <= count <= to or from < count <= work.size)
   claim traded(work, from, to)[..count].sum() == work[..count].sum()
-
-  prove traded(work, from, to)[..count]
-    == if count <= to { work[..count] } else { traded(work[..count], from, to) }
-}
-
-proof fn time_adds_up(schedule: Schedule, now: LocalTime, earlier: Int, later: Int) {
-  decreases later - earlier
-  claim if earlier <= later {
-    minutes_before(schedule, now, earlier) <= minutes_before(schedule, now, later)
-  }
-
-  if earlier < later { time_adds_up(schedule, now, earlier, later - 1) }
 }

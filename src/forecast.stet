@@ -71,7 +71,6 @@ pub fn Forecast.finishing_days(self, lineup: Lineup) -> List<Date> {
   needed = @minutes_needed(lineup)
   for done, minutes in needed {
     invariant dates.size == done and total == needed[..done].sum()
-    invariant every place, day in dates { is_reached_on(@days, needed[..place + 1].sum(), day) }
 
     total += minutes
     dates.push(@days[@days.partition_point(day => day.ends_after < total)].date)
@@ -107,8 +106,6 @@ fn days_for(schedule: Schedule, now: LocalTime, minutes: Int) -> List<WorkDay> {
       ends_after <= 0
     }
 
-    proof time.epoch_day_round_trip(date)
-    proof time.date_round_trip_from_day(date.day_number() + 1)
     ends_after += schedule.minutes_on(date)
     if schedule.works_on(date) and ends_after > 0 { days.push(WorkDay { date, ends_after }) }
     date = date.plus_days(1) else panic("the longest list is done within a thousand years")
@@ -169,11 +166,5 @@ spec fn are_days_ahead(days: [WorkDay], schedule: Schedule, now: LocalTime) -> B
       and every j in 0..i {
         days[j].date < day.date and days[j].ends_after <= day.ends_after
       }
-  }
-}
-
-spec fn is_reached_on(days: [WorkDay], minutes: Int, date: Date) -> Bool {
-  any i, day in days {
-    day.date == date and minutes <= day.ends_after and (i == 0 or days[i - 1].ends_after < minutes)
   }
 }

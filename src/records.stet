@@ -35,11 +35,9 @@ pub fn is_true_record(
 ) -> Bool {
   ClosedSwap { proposal, outcome, closed_at } =
     new_record(before, after, reader, swap_id) else return false
-  proposal.id == swap_id
-    and closed_at == now
-    and has_lineup(before, reader, was => {
-      has_lineup(after, reader, saved => fairness.may_close(was, saved, user_id, proposal, outcome))
-    })
+  proposal.id == swap_id and closed_at == now and has_lineup(before, reader, was => {
+    has_lineup(after, reader, saved => fairness.may_close(was, saved, user_id, proposal, outcome))
+  })
 }
 
 pub fn has_new_acceptance(before: State, after: State, reader: Reader) -> Bool {
@@ -57,7 +55,8 @@ pub fn is_listed(db: State, reader: Reader, swap_id: Str) -> Bool {
 
 // This doesn't copy the list, since it's asked once for each swap that a change closes.
 fn has_lineup(db: State, reader: Reader, such_that: fn(Lineup) -> Bool) -> Bool {
-  db.lineups.read(reader.owner, row => row.read(reader) is some(lineup) and such_that(lineup)) else false
+  db.lineups.read(reader.owner, row => row.read(reader) is some(lineup) and such_that(lineup))
+    else false
 }
 
 // The record that this change added for a swap. One that already had a record can't get another.
