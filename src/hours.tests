@@ -1,5 +1,5 @@
 import test_tabs { css }
-import server/scenarios
+import server/scenarios { wait }
 import ./main { play }
 import ./office { Office, busy_office, open_office }
 
@@ -24,6 +24,42 @@ test "the finishing days follow the assistant's week and days off" with test_tab
     expect finishing_days(office) == [2, 9, 11, 11, 18]
     tab.click("Remove Fri, Mar 5 to Mon, Mar 8")
     expect finishing_days(office) == [2, 5, 8, 8, 15]
+  })
+}
+
+// It's Monday morning, and Sam has just started on 40 hours of work.
+fn working_office() -> Office {
+  office = open_office()
+  office.add(office.ann, "Audit", 40)
+  office.start("Audit")
+  office
+}
+
+fn march(first: Int, last: Int) -> TimeOff {
+  TimeOff { first: Date.of(2027, 3, first) else never, last: Date.of(2027, 3, last) else never }
+}
+
+test "going over to half days doesn't undo work that's been done" {
+  play(() => {
+    office = working_office()
+    wait(70h)
+    was = office.sam.send(Server.hours.show(office.id)).week
+    var half_days = copy was
+    half_days.ends_at.hour = 13
+    _ = office.sam.send(Server.hours.set_week(office.id, Edit.of(was, half_days)))
+    expect office.entry("Audit").minutes_left == 16 * 60
+    expect finishing_days(office) == [9]
+  })
+}
+
+test "coming back early doesn't count the days away as work" {
+  play(() => {
+    office = working_office()
+    office.sam.send(Server.hours.add_time_off(office.id, march(2, 12)))
+    wait(94h)
+    office.sam.send(Server.hours.remove_time_off(office.id, march(2, 12)))
+    expect office.entry("Audit").minutes_left == 32 * 60
+    expect finishing_days(office) == [10]
   })
 }
 
