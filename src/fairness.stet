@@ -1,6 +1,8 @@
 // What any change to a list has to respect. `State.rules` asks these about each list that's saved.
 // They judge only the list before and after, and don't share the code that changed it.
+import ./forecast { local_time, minutes_left }
 import ./lineup { Lineup }
+import ./schedule { Schedule }
 import ./trading { Outcome, Proposal, Spot }
 import ./work { Task }
 
@@ -19,6 +21,21 @@ pub fn keeps_started_task(before: Lineup, after: Lineup, is_assistant: Bool) -> 
   if before.progress is none or before.tasks.is_empty() { return true }
   if after.progress is none { return after.tasks == before.tasks[1..] }
   after.tasks.first() == before.tasks[0]
+}
+
+// New hours only count from `now`. The time before that was worked by the week as it was, apart
+// from any day that's off before the change or after it.
+pub fn keeps_work_done(
+  before: Lineup,
+  after: Lineup,
+  old_hours: Schedule,
+  new_hours: Schedule,
+  now: Moment,
+) -> Bool {
+  (some(was), some(saved)) = (before.progress, after.progress) else return true
+  worked = Schedule { week: old_hours.week, time_off: old_hours.time_off + new_hours.time_off }
+  minutes_left(new_hours, saved, local_time(new_hours, now))
+    == minutes_left(worked, was, local_time(worked, now))
 }
 
 // Unless the list gets shorter, a place only changes if the user holds it before and after, or

@@ -115,7 +115,7 @@ fn days_for(schedule: Schedule, now: LocalTime, minutes: Int) -> List<WorkDay> {
 }
 
 // This is negative for a task that's running over.
-fn minutes_left(schedule: Schedule, progress: Progress, now: LocalTime) -> Int {
+pub fn minutes_left(schedule: Schedule, progress: Progress, now: LocalTime) -> Int {
   claim result
     == in_minutes(progress.hours_left)
       - worked_between(schedule, clock_at(schedule, progress.as_of), now)

@@ -1,5 +1,12 @@
 import test_tabs { css }
+import server/saved_state
 import server/scenarios { wait }
+import ./desk
+import ./forecast { Forecast }
+import ./places
+import ./schedule { Weekdays }
+import ./state { sample_state }
+import ./work { Details }
 import ./main { play }
 import ./office { Office, busy_office, open_office }
 
@@ -100,4 +107,69 @@ test "a manager can see the hours, but not change them" with test_tabs {
     expect ann.send(Server.hours.add_time_off(id, off)) fails e and e.kind is :forbidden
     expect ann.send(Server.hours.remove_time_off(id, off)) fails e and e.kind is :forbidden
   })
+}
+
+// ## Against a stopwatch
+
+type Few = Int where 0 <= it <= 11
+
+type Step =
+  | pass_time(quarter_days: Few)
+  | new_week(days: Weekdays, first_hour: Few, length: Few, is_in_tokyo: Bool)
+  | plan_days_off(notice: Few, length: Few)
+  | cancel_days_off
+
+fn take_step(edit db: State, edit tx: Tx, step: Step) {
+  schedule = access.queue(db, "q").schedule
+  match step {
+    :pass_time(_) => {}
+    :new_week(days, hour, length, is_in_tokyo) => {
+      starts_at = time.TimeOfDay { ..schedule.week.starts_at, hour }
+      ends_at = time.TimeOfDay { ..starts_at, hour: hour + length + 1 }
+      week = Week { days, starts_at, ends_at, zone: if is_in_tokyo { "Asia/Tokyo" } else { "UTC" } }
+      _ = set_week(edit db, edit tx, "q", Edit.of(schedule.week, week))
+    }
+    :plan_days_off(notice, length) => {
+      first = forecast.local_time(schedule, tx.now).date.plus_days(notice + 1) else never
+      add_time_off(edit db, edit tx, "q", TimeOff {
+        first,
+        last: first.plus_days(length) else never,
+      })
+    }
+    :cancel_days_off => for off in schedule.time_off { remove_time_off(edit db, edit tx, "q", off) }
+  }
+}
+
+fn is_at_work(schedule: Schedule, at: Moment) -> Bool {
+  clock = forecast.local_time(schedule, at)
+  schedule.works_on(clock.date)
+    and schedule.week.starts_at.hour <= clock.time.hour < schedule.week.ends_at.hour
+}
+
+test "however the hours change, a started task is used up by those that were worked" (
+  steps: List<Step>,
+) {
+  var db = sample_state(), now = march(1, 1).first.start_of_day(), hours_left = 30
+  var tx = saved_state.fake_tx("a", now - 1m)
+  task_id = places.add(edit db, edit tx, "q", Details { title: "Audit", hours: 30 })
+  tx = saved_state.fake_tx("sam", now)
+  desk.start(edit db, edit tx, "q", task_id)
+
+  for step in steps {
+    for _ in 0..if step is :pass_time(quarter_days) { 6 * quarter_days + 1 } else { 1 } {
+      if is_at_work(access.queue(db, "q").schedule, now) { hours_left -= 1 }
+      now += 1h
+    }
+
+    before = copy db
+    tx = saved_state.fake_tx("sam", now)
+    take_step(edit db, edit tx, step)
+    viewer = access.viewer(db, "sam", "q", :see)
+    shown = Forecast(viewer.schedule(db), viewer.lineup(db), now)
+    expect shown.minutes_needed(viewer.lineup(db)) == [max(hours_left * 60, 15)]
+    expect shown.is_running_over == (hours_left <= 0)
+
+    saved_state.run_rules(before, db, edit tx)
+    expect tx.broken_rule is none
+  }
 }

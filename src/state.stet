@@ -113,6 +113,16 @@ pub State is saved_state.Stored {
     kept_queues = tx.keeps_rule("only its assistant can change a queue's settings", only_own_queue)
     proved require kept_queues
 
+    work_stays_done = queues.all_changes(before.queues, (id, was, now) => {
+      (some(old_queue), some(new_queue)) = (was, now) else return true
+      reader = private_rows.read_as(id)
+      (old_list, new_list) = (before.lineup(reader), after.lineup(reader))
+      fairness.keeps_work_done(old_list, new_list, old_queue.schedule, new_queue.schedule, tx.now)
+    })
+
+    kept_work = tx.keeps_rule("new hours don't change the work that's been done", work_stays_done)
+    proved require kept_work
+
     only_invited = managers.all_changes(before.managers, (key, _, now) => {
       part_of(before, key.0, tx.user_id) is :assistant
         or (key.1 == tx.user_id and now?.is_let_in != true)
