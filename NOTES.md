@@ -30,16 +30,18 @@ The list:
 Finishing days:
 - Each is a working day, from today on, and they never go backwards down the list.
 - The days shown for a swap are the days that the list has once it's accepted.
+- New hours only count from now on, so they don't change the work that's been done. Only days off that are added after they've begun give time back to the started task.
 
 ## Other rules
 - A queue holds up to 200 tasks, and each takes from 0.25 to 200 hours.
 - Finishing days assume that all the assistant's working hours, from this minute on, go to the list. They're in the assistant's time zone.
-- A started task is used up as working hours pass, going by the hours as they're now set, and never by the clock being set back. One that has run over is taken to need another quarter of an hour, until the assistant says how much is left.
+- A started task is used up as working hours pass, and never by the clock being set back. One that has run over is taken to need another quarter of an hour, until the assistant says how much is left.
 - A task may have a day that it's needed by, which can't be set in the past. It only marks the task as late, and never moves it.
 - Withdrawing a task gives up its place. A manager who leaves or is removed has their waiting tasks withdrawn.
 - A swap asks for a higher place, and a task is offered in one swap at a time. Several managers may ask for the same place.
 - A swap's effect is given in calendar days. It can move the days of the tasks between the two, whose managers see that but have no vote.
 - Everyone in a queue sees its swaps, with their reasons and replies. The last 20 that closed are listed.
-- A new queue works Monday to Friday, 9 to 5. Every working day has the same hours, and at least one. Days off are added up to a year at a time, and a queue holds 100 such stretches, counting the past year's.
+- A new queue works Monday to Friday, 9 to 5. Every working day has the same hours, and at least one. Days off are added up to a year at a time, and a queue holds 100 such stretches that aren't over yet. Each change to the hours shows under Activity.
+- Days off that are added late give nothing back from before the assistant last changed their hours or said how much is left.
 - History lists the last 500 finished tasks, and all of the activity.
 - A holder is mailed when they're asked for a place, and a proposer when someone else ends their swap. The mail names no task.

@@ -38,7 +38,7 @@ pub spec fn work_in(lineup: Lineup, schedule: Schedule, now: Moment) -> [Int] {
 // A started task is used up by the working time since its estimate, and by nothing else.
 pub spec fn unspent(progress: Progress, schedule: Schedule, now: Moment) -> Int {
   (since, until) = (clock_at(schedule, progress.as_of), clock_at(schedule, now))
-  in_minutes(progress.hours_left) - worked_between(schedule, since, until)
+  in_minutes(progress.hours_left) - progress.minutes_used - worked_between(schedule, since, until)
 }
 
 pub spec fn worked_between(schedule: Schedule, since: LocalTime, until: LocalTime) -> Int {

@@ -118,12 +118,14 @@ fn days_for(schedule: Schedule, now: LocalTime, minutes: Int) -> List<WorkDay> {
 pub fn minutes_left(schedule: Schedule, progress: Progress, now: LocalTime) -> Int {
   claim result
     == in_minutes(progress.hours_left)
+      - progress.minutes_used
       - worked_between(schedule, clock_at(schedule, progress.as_of), now)
 
   since = local_time(schedule, progress.as_of)
+  needed = in_minutes(progress.hours_left) - progress.minutes_used
 
   // The clocks may have gone back meanwhile.
-  if now.date < since.date { return in_minutes(progress.hours_left) }
+  if now.date < since.date { return needed }
 
   var worked = -schedule.minutes_until(since.date, since.time)
   dates = since.date.through(now.date)
@@ -134,7 +136,17 @@ pub fn minutes_left(schedule: Schedule, progress: Progress, now: LocalTime) -> I
     worked += schedule.minutes_on(day)
   }
 
-  in_minutes(progress.hours_left) - max(worked + schedule.minutes_until(now.date, now.time), 0)
+  needed - max(worked + schedule.minutes_until(now.date, now.time), 0)
+}
+
+// Writes down the time that's been worked so far, so that it no longer rests on these hours.
+pub fn settled(schedule: Schedule, progress: Progress, now: Moment) -> Progress {
+  claim every later: Schedule {
+    unspent(result, later, now) == unspent(progress, schedule, now)
+  }
+
+  left = minutes_left(schedule, progress, local_time(schedule, now))
+  Progress { ..progress, as_of: now, minutes_used: u32(in_minutes(progress.hours_left) - left) }
 }
 
 // Hours are kept in hundredths, so this rounds to the nearest minute.

@@ -5,6 +5,8 @@ import tzdata
 import server/backend { Now, Tx, User }
 import ./access { Viewer }
 import ./forecast
+import ./history { record }
+import ./saving { save }
 import ./schedule { Schedule, TimeOff, Week }
 import ./state { Queue, State }
 
@@ -38,7 +40,7 @@ export mutation set_week(edit db: State, edit tx: Tx, queue_id: Text, change: Ed
     fail calls.invalid("Choose a time zone from the list, such as Europe/Berlin.", field: "zone")
   }
 
-  save_schedule(edit db, viewer, Schedule { ..schedule, week })
+  save_schedule(edit db, edit tx, viewer, Schedule { ..schedule, week }, "changed their hours")
   week
 }
 
@@ -54,25 +56,37 @@ export mutation add_time_off(edit db: State, edit tx: Tx, queue_id: Text, off: T
     fail calls.invalid("Add at most a year at a time.", field: "last")
   }
 
-  // Recent days off are kept, since the started task wasn't worked on then.
-  schedule.time_off.retain(it => it != off and time.days_between(it.last, today) <= max_days_away)
+  schedule.time_off.retain(it => it != off and it.last >= today)
   if schedule.time_off.size >= max_time_off {
     fail calls.invalid("There's only room for {max_time_off} stretches of days off.")
   }
 
   schedule.time_off.push(off)
   schedule.time_off.sort_by(it => it.first)
-  save_schedule(edit db, viewer, schedule)
+  save_schedule(edit db, edit tx, viewer, schedule, "added days off")
 }
 
 export mutation remove_time_off(edit db: State, edit tx: Tx, queue_id: Text, off: TimeOff) {
   viewer = access.viewer(db, tx.user_id, queue_id, :run_queue)
   var schedule = viewer.schedule(db)
-  if not schedule.time_off.has(off) { return }
   schedule.time_off.retain(it => it != off)
-  save_schedule(edit db, viewer, schedule)
+  save_schedule(edit db, edit tx, viewer, schedule, "removed days off")
 }
 
-fn save_schedule(edit db: State, viewer: Viewer, schedule: Schedule) {
-  db.queues.put(viewer.queue_id, Queue { ..access.queue(db, viewer.queue_id), schedule })
+fn save_schedule(edit db: State, edit tx: Tx, viewer: Viewer, schedule: Schedule, activity: Str) {
+  proved require viewer.may(:do_work)
+
+  queue = access.queue(db, viewer.queue_id)
+  if schedule == queue.schedule { return }
+  record(edit db, edit tx, viewer, activity)
+
+  var lineup = viewer.lineup(db)
+  if lineup.progress is some(progress) {
+    // Days off may be added after they've begun, as for an illness.
+    worked = Schedule { ..queue.schedule, time_off: queue.schedule.time_off + schedule.time_off }
+    lineup.progress = forecast.settled(worked, progress, tx.now)
+    save(edit db, edit tx, viewer, lineup)
+  }
+
+  db.queues.put(viewer.queue_id, Queue { ..queue, schedule })
 }

@@ -70,6 +70,30 @@ test "coming back early doesn't count the days away as work" {
   })
 }
 
+test "days off that are added after they've begun weren't worked" {
+  play(() => {
+    office = working_office()
+    wait(70h)
+    office.sam.send(Server.hours.add_time_off(office.id, march(2, 5)))
+    expect office.entry("Audit").minutes_left == 32 * 60
+    expect office.ann.send(Server.history.activity(office.id, "")).happenings[0].text
+      == "added days off"
+
+    office.sam.send(Server.desk.set_hours_left(office.id, office.id_of("Audit"), 10))
+    expect office.entry("Audit").minutes_left == 10 * 60
+  })
+}
+
+test "days off that are over leave room for more" {
+  var db = sample_state()
+  for days in 0..=max_time_off {
+    day = march(1, 1).first.plus_days(days) else never
+    var tx = saved_state.fake_tx("sam", day.start_of_day())
+    add_time_off(edit db, edit tx, "q", TimeOff { first: day, last: day })
+    expect access.queue(db, "q").schedule.time_off.size == 1
+  }
+}
+
 test "hours that make no sense are explained" with test_tabs {
   play(() => {
     office = open_office()

@@ -8,8 +8,9 @@ import ./work { Details, Hours, Task }
 // Each change saves the whole list, so it has to stay small.
 pub const max_tasks = 200
 
-// The started task needed `hours_left` more at the time `as_of`.
-pub data Progress { started_at: Moment, hours_left: Hours, as_of: Moment }
+// The started task was last said to need `hours_left`, and `minutes_used` of that had gone by the
+// time `as_of`.
+pub data Progress { started_at: Moment, hours_left: Hours, as_of: Moment, minutes_used: u32 = 0 }
 
 // Only the first task can be started, so `progress` is always about that one. `proposals` has the
 // swaps that are waiting for an answer.
@@ -140,7 +141,7 @@ pub fn Lineup.start(edit self, task_id: Str, now: Moment) {
 }
 
 pub fn Lineup.set_hours_left(edit self, task_id: Str, hours_left: Hours, now: Moment) {
-  @progress = Progress { ..@progress_of(task_id), hours_left, as_of: now }
+  @progress = Progress { ..@progress_of(task_id), hours_left, as_of: now, minutes_used: 0 }
 }
 
 pub fn Lineup.finish(edit self, task_id: Str) -> Task {

@@ -132,6 +132,29 @@ test "a started task can't move" {
   expect not may_finish("sam", started("a1 a2"), lineup_of("a1 a2"), recording: each("", "a1"))
 }
 
+test "new hours don't change the work that's been done" {
+  // The task was started a day ago, so eight hours have gone into it, and not four.
+  var lineup = started("a1"), queue = sample_state().queues.get("q") else never
+  progress = Progress {
+    started_at: Moment.epoch() - 24h,
+    hours_left: 20,
+    as_of: Moment.epoch() - 24h,
+  }
+
+  lineup.progress = progress
+  queue.schedule.week.ends_at.hour = 13
+  expect not passes(state_with(lineup), "sam", db => db.queues.put("q", queue))
+
+  minutes_used: u32 = each(0, 240, 480)
+  expect (minutes_used == 480) == passes(state_with(lineup), "sam", db => {
+    db.queues.put("q", queue)
+    put_lineup(edit db, Lineup {
+      ..lineup,
+      progress: Progress { ..progress, as_of: Moment.epoch(), minutes_used },
+    })
+  })
+}
+
 test "a finished task reaches the history, once, and nothing else does" {
   (was, now) = (started("a1 a2"), lineup_of("a2"))
   expect not may_finish("sam", was, now, recording: each("", "a2", "a1 a1", "a1 a2"))
