@@ -168,6 +168,54 @@ test "a move goes back if the assistant starts the task while it's on its way" w
   })
 }
 
+test "a drag that crosses an accepted swap doesn't undo it" with test_tabs {
+  play(() => {
+    office = busy_office()
+    office.add(office.bo, "Badges", 1)
+    accepting = office.accepting(office.ann, office.propose(office.bo, "Badges", "Report"))
+    tab = office.bo.open_tab("/queues/{office.id}")
+    tab.set_network(:late_request(2s))
+    move_last_up(tab)
+    office.ann.send(accepting)
+    wait(10s)
+    expect office.order() == "Badges Flights Survey Minutes Venue Report"
+  })
+}
+
+test "a manager who agrees to give up place 5 doesn't lose place 1" with test_tabs {
+  play(() => {
+    office = busy_office()
+    accepting = office.accepting(office.ann, office.propose(office.bo, "Venue", "Report"))
+    tab = office.bo.open_tab("/queues/{office.id}")
+    tab.click("Options for Venue")
+    tab.click("Withdraw")
+    office.ann.send(accepting)
+    wait(10s)
+    expect tab.has_text(css("dialog"), "You'll give up place 5")
+    tab.click("Withdraw it")
+    expect office.order() == "Venue Flights Survey Minutes Report"
+
+    tab.click("Options for Venue")
+    tab.click("Withdraw")
+    expect tab.has_text(css("dialog"), "You'll give up place 1")
+    tab.click("Withdraw it")
+    expect office.order() == "Flights Survey Minutes Report"
+  })
+}
+
+test "the assistant doesn't start a task that has just been rewritten" with test_tabs {
+  play(() => {
+    office = busy_office()
+    (tab, report) = (office.sam.open_tab("/queues/{office.id}"), office.entry("Report"))
+    tab.set_network(:late_request(2s))
+    tab.click("Start")
+    rewriting = Edit.of(report.details, Details { title: "Audit", hours: 200 })
+    _ = office.ann.send(Server.places.revise(office.id, report.id, rewriting))
+    wait(10s)
+    expect not office.entry("Audit").is_started
+  })
+}
+
 fn move_last_up(tab: BrowserTab) {
   tab.press_in(css(".own-places li:last-child button"), "enter")
   tab.press("up")
