@@ -59,7 +59,16 @@ pub fn Office.order(self) -> Text { @entries().map(it => "{it.details.title}").j
 pub fn Office.start(self, title: Str) { @sam.send(Server.desk.start(@id, @id_of(title))) }
 pub fn Office.finish(self, title: Str) { @sam.send(Server.desk.finish(@id, @id_of(title))) }
 
-// These two make the call that the manager's screen would as it is now, to send later.
+// Each of these makes the call that a screen would as it is now, to send later.
+pub fn Office.rearranging(self, titles: [Str]) -> ExportCall<()> {
+  Server.places.rearrange(@id, titles.map(title => @id_of(title)))
+}
+
+pub fn Office.withdrawing(self, title: Str) -> ExportCall<()> {
+  entry = @entry(title)
+  Server.places.withdraw(@id, entry.id, Seen.of(entry.details))
+}
+
 pub fn Office.proposing(self, manager: TestClient, offered: Str, wanted: Str) -> ExportCall<Text> {
   preview = manager.send(Server.swap_lists.preview(@id, @id_of(wanted), @id_of(offered)))
   Server.swaps.propose(@id, Seen.of(preview.effect), "")

@@ -216,7 +216,7 @@ test "the assistant doesn't start a task that has just been rewritten" with test
   })
 }
 
-fn move_last_up(tab: BrowserTab) {
+pub fn move_last_up(tab: BrowserTab) {
   tab.press_in(css(".own-places li:last-child button"), "enter")
   tab.press("up")
   tab.press("enter")

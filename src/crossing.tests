@@ -1,0 +1,92 @@
+// A press on the page crosses another change on its way to the server. It should take effect just
+// if what it was about is still as the screen showed it. swaps.tests does the same for swaps.
+import calls { Edit }
+import test_tabs { BrowserTab }
+import server/scenarios { TestClient, wait }
+import ./board { Entry }
+import ./history
+import ./main { play }
+import ./office { Office, busy_office }
+import ./places { move_last_up }
+import ./work { Details }
+
+type Press = drag | withdraw | save_edit | start
+
+// What the person goes by when they press.
+fn grounds(press: Press, entries: [Entry]) -> Text {
+  venue = entries.first_where(it => it.details.title == "Venue") else never
+  match press {
+    :drag => entries.filter(it => it.owner.name == "Bo").map(it => copy it.id).join(" ")
+    :withdraw => "{venue.number} {venue.details.hours}"
+    :save_edit => "{venue.details.hours}"
+    :start => "{entries[0].id} {entries[0].details.hours}"
+  }
+}
+
+fn make(press: Press, tab: BrowserTab) {
+  match press {
+    :drag => move_last_up(tab)
+    :withdraw => for label in ["Options for Venue", "Withdraw", "Withdraw it"] { tab.click(label) }
+    :save_edit => {
+      for label in ["Options for Venue", "Edit"] { tab.click(label) }
+      tab.type("Notes (optional)", "By the river.")
+      tab.click("Save")
+    }
+    :start => tab.click("Start")
+  }
+}
+
+type Meanwhile =
+  | badges_wins_first
+  | venue_wins_third
+  | ann_rearranges
+  | bo_rearranges
+  | report_grows
+  | venue_grows
+  | survey_goes
+  | bo_adds
+  | cy_adds
+
+fn happen(office: Office, meanwhile: Meanwhile) {
+  Office { ann, bo, cy, .. } = office
+  match meanwhile {
+    :badges_wins_first => ann.send(office.accepting(ann, office.propose(bo, "Badges", "Report")))
+    :venue_wins_third => cy.send(office.accepting(cy, office.propose(bo, "Venue", "Survey")))
+    :ann_rearranges => ann.send(office.rearranging(["Minutes", "Report"]))
+    :bo_rearranges => bo.send(office.rearranging(["Venue", "Flights", "Badges"]))
+    :report_grows => grow(office, ann, "Report")
+    :venue_grows => grow(office, bo, "Venue")
+    :survey_goes => cy.send(office.withdrawing("Survey"))
+    :bo_adds => office.add(bo, "Cake", 1)
+    :cy_adds => office.add(cy, "Cake", 1)
+  }
+}
+
+fn grow(office: Office, manager: TestClient, title: Str) {
+  entry = office.entry(title)
+  change = Edit.of(entry.details, Details { ..entry.details, hours: 99 })
+  _ = manager.send(Server.places.revise(office.id, entry.id, change))
+}
+
+fn changes_made(office: Office) -> Int {
+  office.sam.send(Server.history.activity(office.id, "")).happenings.size
+}
+
+test "a press takes effect just if its grounds are unchanged" with scenarios, test_tabs {
+  set_time_limit(10m)
+  (press, meanwhile) =
+    (Press.all[each(0..Press.all.size)], Meanwhile.all[each(0..Meanwhile.all.size)])
+  play(() => {
+    office = busy_office()
+    office.add(office.bo, "Badges", 1)
+    person = if press is :start { office.sam } else { office.bo }
+    (tab, seen) = (person.open_tab("/queues/{office.id}"), grounds(press, office.entries()))
+    tab.set_network(:late_request(2s))
+    make(press, tab)
+
+    happen(office, meanwhile)
+    (still_holds, before) = (grounds(press, office.entries()) == seen, changes_made(office))
+    wait(10s)
+    expect changes_made(office) - before == if still_holds { 1 } else { 0 }
+  })
+}
