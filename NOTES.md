@@ -37,6 +37,7 @@ Finishing days:
 - Finishing days assume that all the assistant's working hours, from this minute on, go to the list. They're in the assistant's time zone.
 - A started task is used up as working hours pass, and never by the clock being set back. One that has run over is taken to need another quarter of an hour, until the assistant says how much is left.
 - A task may have a day that it's needed by, which can't be set in the past. It only marks the task as late, and never moves it.
+- A drag is refused if the order of that manager's tasks has changed since they saw it. Starting, editing or withdrawing a task is refused if it's been edited since, and withdrawing also if its number has changed.
 - Withdrawing a task gives up its place. A manager who leaves or is removed has their waiting tasks withdrawn.
 - A swap asks for a higher place, and a task is offered in one swap at a time. Several managers may ask for the same place.
 - A swap's effect is given in calendar days. It can move the days of the tasks between the two, whose managers see that but have no vote.

@@ -96,8 +96,8 @@ fn set_up_queue(sam: TestClient, name: Str) -> List<TestClient> {
 
   spare = office.entry(titles[3])
   _ = ann.send(Server.places.revise(id, spare.id, Edit.of(spare.details, spare.details)))
-  ann.send(Server.places.withdraw(id, spare.id, Seen.of(spare.details)))
-  bo.send(Server.places.rearrange(id, [office.id_of(titles[4]), office.id_of(titles[5])]))
+  ann.send(office.withdrawing(titles[3]))
+  bo.send(office.rearranging([titles[4], titles[5]]))
   office.start(titles[0])
   office.finish(titles[0])
   office.start(titles[1])

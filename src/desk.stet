@@ -1,16 +1,24 @@
 // What the assistant does with the task at the top of the list.
+import calls { Seen }
 import server/backend { Tx }
 import server/private_rows { Private }
 import ./access
 import ./saving { save }
 import ./state { Finished, State }
-import ./work { Hours, hours_text }
+import ./work { Details, Hours, hours_text }
 import ./history { record }
 
-export mutation start(edit db: State, edit tx: Tx, queue_id: Text, task_id: Text) {
+export mutation start(
+  edit db: State,
+  edit tx: Tx,
+  queue_id: Text,
+  task_id: Text,
+  seen: Seen<Details>,
+) {
   viewer = access.viewer(db, tx.user_id, queue_id, :do_work)
   var lineup = viewer.lineup(db)
   lineup.start(task_id, tx.now)
+  seen.check_unchanged(lineup.tasks[0].details)
   record(edit db, edit tx, viewer, "started “{lineup.tasks[0].details.title}”")
   save(edit db, edit tx, viewer, lineup)
 }

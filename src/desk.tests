@@ -21,7 +21,7 @@ test "a manager can't do the assistant's part, even for their own task" {
   play(() => {
     office = busy_office()
     (id, ann, report) = (copy office.id, copy office.ann, office.id_of("Report"))
-    expect ann.send(Server.desk.start(id, report)) fails e and e.kind is :forbidden
+    expect ann.send(office.starting("Report")) fails e and e.kind is :forbidden
     office.start("Report")
     expect ann.send(Server.desk.set_hours_left(id, report, 1)) fails e and e.kind is :forbidden
     expect ann.send(Server.desk.finish(id, report)) fails e and e.kind is :forbidden

@@ -46,8 +46,8 @@ test "everyone can see who changed the list, and how" {
     office.bo.send(office.accepting(office.bo, office.propose(office.cy, "Survey", "Flights")))
     longer = Details { ..survey.details, hours: 10.5 }
     _ = office.cy.send(Server.places.revise(id, survey.id, Edit.of(survey.details, longer)))
-    office.cy.send(Server.places.withdraw(id, survey.id, Seen.of(longer)))
-    office.ann.send(Server.places.rearrange(id, [office.id_of("Minutes"), office.id_of("Report")]))
+    office.cy.send(office.withdrawing("Survey"))
+    office.ann.send(office.rearranging(["Minutes", "Report"]))
     work_through(office, ["Minutes"])
 
     expect office.bo.open_tab("/queues/{id}/history").texts(css(".activity p"))[..8] == [

@@ -175,9 +175,10 @@ test "however the hours change, a started task is used up by those that were wor
 ) {
   var db = sample_state(), now = march(1, 1).first.start_of_day(), hours_left = 30
   var tx = saved_state.fake_tx("a", now - 1m)
-  task_id = places.add(edit db, edit tx, "q", Details { title: "Audit", hours: 30 })
+  details = Details { title: "Audit", hours: 30 }
+  task_id = places.add(edit db, edit tx, "q", details)
   tx = saved_state.fake_tx("sam", now)
-  desk.start(edit db, edit tx, "q", task_id)
+  desk.start(edit db, edit tx, "q", task_id, calls.Seen.of(details))
 
   for step in steps {
     for _ in 0..if step is :pass_time(quarter_days) { 6 * quarter_days + 1 } else { 1 } {

@@ -46,6 +46,16 @@ pub fn Lineup.may_move(self, manager_id: Str, place: Size) -> Bool {
   @tasks.get(place)?.owner_id == manager_id and not @is_started(place)
 }
 
+// The ids of a manager's waiting tasks.
+pub fn Lineup.own_order(self, manager_id: Str) -> List<Text> {
+  var ids = List<Text>()
+  for place, listed in @tasks {
+    if @may_move(manager_id, place) { ids.push(listed.id) }
+  }
+
+  ids
+}
+
 // ## What a manager does
 
 pub fn Lineup.add(edit self, added: Task) {
@@ -117,9 +127,10 @@ pub fn Lineup.rearrange(edit self, manager_id: Str, order: [Text]) {
   if placed != order.size { fail outdated_order() }
 }
 
-fn outdated_order() -> calls.CallError {
-  calls.invalid("Your tasks have changed since you saw them. Have a look, and try again.")
-}
+pub const order_has_changed =
+  "Your tasks have changed since you saw them. Have a look, and try again."
+
+fn outdated_order() -> calls.CallError { calls.invalid(order_has_changed) }
 
 // ## What the assistant does
 // Each of these names its task, so that a screen that's out of date can't act on another.

@@ -56,17 +56,24 @@ pub fn Office.entry(self, title: Str) -> Entry {
 
 pub fn Office.id_of(self, title: Str) -> Text { @entry(title).id }
 pub fn Office.order(self) -> Text { @entries().map(it => "{it.details.title}").join(" ") }
-pub fn Office.start(self, title: Str) { @sam.send(Server.desk.start(@id, @id_of(title))) }
+pub fn Office.start(self, title: Str) { @sam.send(@starting(title)) }
 pub fn Office.finish(self, title: Str) { @sam.send(Server.desk.finish(@id, @id_of(title))) }
 
 // Each of these makes the call that a screen would as it is now, to send later.
 pub fn Office.rearranging(self, titles: [Str]) -> ExportCall<()> {
-  Server.places.rearrange(@id, titles.map(title => @id_of(title)))
+  order = titles.map(title => @id_of(title))
+  seen = @entries().map(it => copy it.id).filter(id => order.has(id))
+  Server.places.rearrange(@id, Seen.of(seen), order)
+}
+
+pub fn Office.starting(self, title: Str) -> ExportCall<()> {
+  entry = @entry(title)
+  Server.desk.start(@id, entry.id, Seen.of(entry.details))
 }
 
 pub fn Office.withdrawing(self, title: Str) -> ExportCall<()> {
   entry = @entry(title)
-  Server.places.withdraw(@id, entry.id, Seen.of(entry.details))
+  Server.places.withdraw(@id, entry.id, entry.number, Seen.of(entry.details))
 }
 
 pub fn Office.proposing(self, manager: TestClient, offered: Str, wanted: Str) -> ExportCall<Text> {

@@ -3,6 +3,7 @@ import calls { Edit, Seen }
 import server/backend { Tx }
 import ./access { Viewer }
 import ./forecast
+import ./lineup { order_has_changed }
 import ./saving { save }
 import ./state { State }
 import ./work { Details, Task, hours_text }
@@ -40,26 +41,40 @@ export mutation revise(
   details
 }
 
+// `number` is the place that the manager agreed to give up.
 export mutation withdraw(
   edit db: State,
   edit tx: Tx,
   queue_id: Text,
   task_id: Text,
+  number: Int,
   seen: Seen<Details>,
 ) {
   viewer = access.viewer(db, tx.user_id, queue_id, :hold_places)
   var lineup = viewer.lineup(db)
+  if lineup.own_place(viewer.id, task_id) + 1 != number {
+    fail calls.invalid("That task has changed place since you saw it. Have a look, and try again.")
+  }
+
   withdrawn = lineup.withdraw(viewer.id, task_id)
   seen.check_unchanged(withdrawn.details)
   record(edit db, edit tx, viewer, "withdrew “{withdrawn.details.title}”")
   save(edit db, edit tx, viewer, lineup)
 }
 
-// `order` has the id of each of the manager's waiting tasks.
-export mutation rearrange(edit db: State, edit tx: Tx, queue_id: Text, order: List<Text>) {
+// `order` has the id of each of the manager's waiting tasks, and `seen` is how they stood before.
+export mutation rearrange(
+  edit db: State,
+  edit tx: Tx,
+  queue_id: Text,
+  seen: Seen<List<Text>>,
+  order: List<Text>,
+) {
   viewer = access.viewer(db, tx.user_id, queue_id, :hold_places)
   var lineup = viewer.lineup(db)
+  was = lineup.own_order(viewer.id)
   lineup.rearrange(viewer.id, order)
+  seen.check_unchanged(was, message: order_has_changed)
   record(edit db, edit tx, viewer, "rearranged their own places")
   save(edit db, edit tx, viewer, lineup)
 }

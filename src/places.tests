@@ -16,12 +16,9 @@ test "managers who rearrange at the same time each get their own order" {
   play(() => {
     office = busy_office()
     wishes = [(copy office.ann, ["Minutes", "Report"]), (copy office.bo, ["Venue", "Flights"])]
-    orders = wishes.map(wish => wish.1.map(title => office.id_of(title)))
+    moves = wishes.map(wish => office.rearranging(wish.1))
     simulate(only: [], () => {
-      _ = tasks.map_index(
-        2,
-        i => wishes[i].0.post_call(Server.places.rearrange(office.id, orders[i])),
-      )
+      _ = tasks.map_index(2, i => wishes[i].0.post_call(moves[i]))
       expect office.order() == "Minutes Venue Survey Report Flights"
     })
   })
@@ -35,10 +32,8 @@ test "nobody else can edit, withdraw or move a manager's task, not even the assi
     for person in [copy office.bo, copy office.sam] {
       expect person.send(Server.places.revise(id, report.id, change)) fails e
         and e.kind is :forbidden
-      expect person.send(Server.places.withdraw(id, report.id, Seen.of(report.details))) fails e
-        and e.kind is :forbidden
-      expect person.send(Server.places.rearrange(id, [copy report.id])) fails e
-        and e.kind is :forbidden
+      expect person.send(office.withdrawing("Report")) fails e and e.kind is :forbidden
+      expect person.send(office.rearranging(["Report"])) fails e and e.kind is :forbidden
     }
 
     expect office.sam.send(Server.places.add(id, report.details)) fails e and e.kind is :forbidden
@@ -92,7 +87,7 @@ test "an overdue task can still be edited, but not from a screen that's out of d
     stale = Edit.of(first, Details { ..first, hours: 3 })
     expect ann.send(Server.places.revise(id, task_id, stale)) fails e
       and e.code == "changed_elsewhere"
-    expect ann.send(Server.places.withdraw(id, task_id, Seen.of(first))) fails e
+    expect ann.send(Server.places.withdraw(id, task_id, 6, Seen.of(first))) fails e
       and e.code == "changed_elsewhere"
   })
 }
@@ -165,6 +160,19 @@ test "a move goes back if the assistant starts the task while it's on its way" w
     office.start("Report")
     expect becomes_true(10s, () => tab.has_text(css("body"), "Your tasks have changed"))
     expect office.order() == "Report Flights Survey Minutes Venue"
+  })
+}
+
+test "drags that follow each other on a bad line are all saved" with test_tabs {
+  play(() => {
+    office = busy_office()
+    tab = office.ann.open_tab("/queues/{office.id}")
+    tab.set_network(each(:late_request(2s), :lost_reply(1)))
+    for _ in 0..3 { move_last_up(tab) }
+    wait(45s)
+    expect office.order() == "Minutes Flights Survey Report Venue"
+    latest = office.ann.send(Server.history.activity(office.id, "")).happenings
+    expect latest.count(it => it.text == "rearranged their own places") == 3
   })
 }
 

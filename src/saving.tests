@@ -114,13 +114,17 @@ fn send(edit db: State, edit tx: Tx, model: Model, request: Request) -> Text {
     }
     :withdraw(place) => {
       was = copy assistant(db).lineup(db).tasks[place]
-      places.withdraw(edit db, edit tx, "q", was.id, Seen.of(was.details))
+      places.withdraw(edit db, edit tx, "q", was.id, place + 1, Seen.of(was.details))
     }
     :rotate_own => {
       order = model.rotated(tx.user_id).map(it => copy it.id)
-      places.rearrange(edit db, edit tx, "q", order)
+      seen = model.own_places(tx.user_id).map(place => copy model.items[place].id)
+      places.rearrange(edit db, edit tx, "q", Seen.of(seen), order)
     }
-    :start(place) => desk.start(edit db, edit tx, "q", model.items[place].id)
+    :start(place) => {
+      was = copy assistant(db).lineup(db).tasks[place]
+      desk.start(edit db, edit tx, "q", was.id, Seen.of(was.details))
+    }
     :finish(place) => desk.finish(edit db, edit tx, "q", model.items[place].id)
     :propose(from, to) => {
       seen = look_at(db, tx, from, to)

@@ -62,9 +62,8 @@ test "a swap is refused if either task has moved, even if it has moved back" {
       (copy office.bo, ["Flights", "Venue"])
     }
 
-    order = titles.map(title => office.id_of(title))
-    mover.send(Server.places.rearrange(office.id, order.reversed()))
-    mover.send(Server.places.rearrange(office.id, order))
+    mover.send(office.rearranging(titles.reversed()))
+    mover.send(office.rearranging(titles))
     expect office.bo.send(accepting) fails e and e.message == trading.has_lapsed
     expect office.order() == "Report Flights Survey Minutes Venue"
   })
@@ -187,7 +186,7 @@ test "of two swaps for the top place, accepted as the assistant starts it, just 
     office = busy_office()
     for_bo = office.accepting(office.ann, office.propose(office.bo, "Venue", "Report"))
     for_cy = office.accepting(office.ann, office.propose(office.cy, "Survey", "Report"))
-    starting = Server.desk.start(office.id, office.id_of("Report"))
+    starting = office.starting("Report")
     race = [
       (copy office.ann, for_bo, "Venue Flights Survey Minutes Report"),
       (copy office.ann, for_cy, "Survey Flights Report Minutes Venue"),

@@ -1,4 +1,5 @@
 // The task at the top of the list, with the assistant's buttons.
+import calls
 import icons { Icon }
 import widgets/dialog
 import widgets/relative_time { RelativeTime }
@@ -9,6 +10,7 @@ import ./marks { Person }
 import ./wording
 
 pub view DeskCard(queue_id: Text, shown: Board, first: Entry) {
+  live decision = calls.deciding_on(first.details)
   var is_estimating = false
 
   fn finish() {
@@ -53,7 +55,10 @@ pub view DeskCard(queue_id: Text, shown: Board, first: Entry) {
       </div>
     } else if shown.may_work {
       <div class="row">
-        <button class="primary" on.click={await Server.desk.start(queue_id, first.id)}>
+        <button
+          class="primary"
+          on.click={await Server.desk.start(queue_id, first.id, @decision.seen)}
+        >
           <Icon name={icons.play}/>"Start"
         </button>
       </div>

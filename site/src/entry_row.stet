@@ -61,14 +61,16 @@ view OwnMenu(queue_id: Text, entry: Entry, on.change) {
   action withdraw() {
     skip if running
 
-    detail = "You'll give up place {entry.number}, and the tasks behind it will move up."
+    // The task may move while the question is open.
+    number = entry.number
+    detail = "You'll give up place {number}, and the tasks behind it will move up."
     if await dialog.confirm(
       "Withdraw “{@title}”?",
       detail: detail,
       accept: "Withdraw it",
       is_destructive: true,
     ) {
-      await Server.places.withdraw(queue_id, entry.id, @decision.seen)
+      await Server.places.withdraw(queue_id, entry.id, number, @decision.seen)
     }
   }
 

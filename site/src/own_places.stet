@@ -1,4 +1,5 @@
 // Where a manager shuffles their tasks. Only their own places are here, so every drop is allowed.
+import calls { Seen }
 import extra/sortable { Sortable }
 import ../../src/board { Entry }
 import ../../src/places
@@ -12,8 +13,11 @@ pub view OwnPlaces(queue_id: Text, entries: List<Entry>) {
 
   fn rearrange(move: sortable.Move<Text>) {
     var order = @shown.map(it => copy it.id)
+
+    // allow(unchecked-edit): a drop moves one task in the list as it's drawn, and undoes nothing.
+    seen = Seen.of(order)
     move.apply(edit order, id => id)
-    Server.places.rearrange(queue_id, order)
+    Server.places.rearrange(queue_id, seen, order)
   }
 
   <div class="card stack own-places">
