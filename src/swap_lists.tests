@@ -5,6 +5,7 @@ import ./main { play }
 import ./office { busy_office }
 import ./work { Details }
 import ./places
+import ./swaps
 
 with scenarios, test_tabs
 
@@ -65,6 +66,63 @@ test "a manager is offered only the places that they could get" {
     office.start("Report")
     tab = office.cy.open_tab("/queues/{office.id}")
     expect tab.texts(css(".entry:has(.actions a) .title")) == ["Flights"]
+  })
+}
+
+test "the task on offer doesn't change while its manager writes their reason" {
+  play(() => {
+    office = busy_office()
+    earlier = office.propose(office.bo, "Flights", "Report")
+    tab = office.bo.open_tab("/queues/{office.id}")
+    tab.click("Ask for place 1")
+    expect tab.texts(css(".shifts .title")).first() == "Venue"
+    tab.type("Why do you need it? (optional)", "They want a deposit.")
+    office.ann.send(Server.swaps.decline(office.id, earlier, ""))
+    wait(10s)
+
+    tab.click("Propose swap")
+    [swap] = office.ann.send(Server.swap_lists.open(office.id)).open else never
+    expect swap.effect.rising.title == "Venue"
+    expect swap.reason == "They want a deposit."
+  })
+}
+
+test "no other task is offered in place of one that can't be" {
+  play(() => {
+    office = busy_office()
+    tab = office.bo.open_tab("/queues/{office.id}")
+    tab.click("Ask for place 1")
+    tab.type("Your task to move up", "5. Venue")
+    _ = office.propose(office.bo, "Venue", "Survey")
+    wait(10s)
+    tab.click("Propose swap")
+    expect office.bo.send(Server.swap_lists.open(office.id)).open.size == 1
+    expect tab.has_text(css("body"), "You've already asked for a swap for that task.")
+  })
+}
+
+test "a reason isn't lost by choosing another task to offer" {
+  play(() => {
+    office = busy_office()
+    tab = office.bo.open_tab("/queues/{office.id}")
+    tab.click("Ask for place 1")
+    tab.type("Why do you need it? (optional)", "They want a deposit.")
+    tab.type("Your task to move up", "5. Venue")
+    tab.click("Propose swap")
+    expect tab.is_visible("You ask Ann for place 1, and offer place 5")
+    expect tab.texts(css(".swap blockquote")) == ["They want a deposit."]
+  })
+}
+
+test "proposing a swap doesn't show an error while the next screen loads" {
+  play(() => {
+    office = busy_office()
+    tab = each(copy office.cy, copy office.bo).open_tab("/queues/{office.id}")
+    tab.click("Ask for place 1")
+    tab.set_network(:late_reply(1s), only: "/_calls/swap_lists/open")
+    tab.click("Propose swap")
+    expect not tab.is_visible("Dismiss")
+    expect becomes_true(5s, () => tab.is_visible("Take it back"))
   })
 }
 
