@@ -99,6 +99,10 @@ export query preview(
   claim if succeeds { access.is_member(db, queue_id, user.id) }
   spec saved = db.lineup(private_rows.read_as(queue_id))
   claim if succeeds {
+    result.effect.rising.id == offered_id and result.effect.falling.id == wanted_id
+  }
+
+  claim if succeeds {
     (low, high) = (result.effect.rising.before.number - 1, result.effect.falling.before.number - 1)
     foretells(result.effect, saved, low, high, access.queue(db, queue_id).schedule, now)
   }
