@@ -39,7 +39,7 @@ Finishing days:
 - A task may have a day that it's needed by, which can't be set in the past. It only marks the task as late, and never moves it.
 - A drag is refused if the order of that manager's tasks has changed since they saw it. Starting, editing or withdrawing a task is refused if it's been edited since, and withdrawing also if its number has changed.
 - Withdrawing a task gives up its place. A manager who leaves or is removed has their waiting tasks withdrawn.
-- A swap asks for a higher place, and a task is offered in one swap at a time. Several managers may ask for the same place.
+- A swap asks for a higher place, and a task is offered in one swap at a time. Several managers may ask for the same place. Ask suggests the manager's nearest task, and only they change that choice.
 - A swap's effect is given in calendar days. It can move the days of the tasks between the two, whose managers see that but have no vote.
 - Everyone in a queue sees its swaps, with their reasons and replies. The last 20 that closed are listed.
 - A new queue works Monday to Friday, 9 to 5. Every working day has the same hours, and at least one. Days off are added up to a year at a time, and a queue holds 100 such stretches that aren't over yet. Each change to the hours shows under Activity.

@@ -24,7 +24,7 @@ pub data Entry {
   is_late: Bool,
   is_in_swap: Bool,
   may_change: Bool,
-  may_ask_for: Bool,
+  offer_id: Text?,  // the viewer's nearest task that could be offered for this place
 }
 
 pub data Board {
@@ -38,7 +38,10 @@ pub data Board {
 }
 
 pub fn entries_of(db: State, viewer: Viewer, lineup: Lineup, forecast: Forecast) -> List<Entry> {
-  claim every place, entry in result { entry.number == place + 1 }
+  claim every place, entry in result {
+    entry.number == place + 1 and lineup.tasks.get(place)?.id == entry.id
+  }
+
   claim every schedule: Schedule, now: Moment {
     if forecast.suits(lineup, schedule, now) { shows(result, lineup, schedule, now) }
   }
@@ -46,6 +49,7 @@ pub fn entries_of(db: State, viewer: Viewer, lineup: Lineup, forecast: Forecast)
   (minutes, days) = (forecast.minutes_needed(lineup), forecast.finishing_days(lineup))
   var entries = List<Entry>()
   for place, listed in lineup.tasks {
+    nearest = trading.places_to_offer(lineup, viewer.id, place).first()
     entries.push(Entry {
       id: listed.id,
       number: place + 1,
@@ -57,7 +61,7 @@ pub fn entries_of(db: State, viewer: Viewer, lineup: Lineup, forecast: Forecast)
       is_late: listed.details.needed_by is some(needed_by) and needed_by < days[place],
       is_in_swap: lineup.proposals.any(it => it.rising.place == place or it.falling.place == place),
       may_change: lineup.may_move(viewer.id, place),
-      may_ask_for: not trading.places_to_offer(lineup, viewer.id, place).is_empty(),
+      offer_id: nearest.map(from => copy lineup.tasks[from].id),
     })
   }
 

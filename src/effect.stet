@@ -38,6 +38,8 @@ pub fn effect_of(
   to: Size,
 ) -> Effect {
   claim result.rising.before.number == from + 1 and result.falling.before.number == to + 1
+  claim lineup.tasks.get(from)?.id == result.rising.id
+  claim lineup.tasks.get(to)?.id == result.falling.id
   claim every schedule: Schedule, now: Moment {
     if forecast.suits(lineup, schedule, now) { foretells(result, lineup, from, to, schedule, now) }
   }

@@ -87,7 +87,7 @@ fn can_repeat(lineup: Lineup, manager_id: Str, proposal: Proposal) -> Bool {
 // `offers` has each task that the manager could put in the wanted task's place.
 pub data Preview { offers: List<Entry>, effect: Effect, today: Date }
 
-// Shows the effect of offering the task `offered_id`, or else the nearest one that can be offered.
+// The page asks again as things change, so this never picks a task for the manager.
 export query preview(
   user: User,
   db: State,
@@ -109,13 +109,17 @@ export query preview(
 
   viewer = access.viewer(db, user.id, queue_id, :hold_places)
   lineup = viewer.lineup(db)
-  forecast = Forecast(viewer.schedule(db), lineup, now)
-  to = lineup.place_of(wanted_id)
-  places = trading.places_to_offer(lineup, viewer.id, to)
-  nearest =
-    places.first() else fail calls.invalid("You have no task that could take that place now.")
-  from = places.first_where(place => lineup.tasks[place].id == offered_id) else nearest
+  (from, to) = (lineup.place_of(offered_id), lineup.place_of(wanted_id))
 
+  // The screen is still there for a moment after its swap is proposed, and that's no error.
+  unasked = Lineup {
+    ..lineup,
+    proposals: lineup.proposals.filter(it => it.rising.place != from or it.falling.place != to),
+  }
+
+  if trading.objection(unasked, viewer.id, from, to) is some(why) { fail calls.invalid(why) }
+  places = trading.places_to_offer(unasked, viewer.id, to)
+  forecast = Forecast(viewer.schedule(db), lineup, now)
   entries = entries_of(db, viewer, lineup, forecast)
   Preview {
     offers: places.map(place => copy entries[place]),

@@ -32,7 +32,7 @@ view AskScreen(
         </select>
       </label>
       <EffectView effect={@preview.effect} today={@preview.today}/>
-      <AskForm key={@offered_id} queue_id={queue_id} effect={@preview.effect}/>
+      <AskForm queue_id={queue_id} effect={@preview.effect}/>
     </div>
   </main>
 }

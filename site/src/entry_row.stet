@@ -35,10 +35,10 @@ pub view EntryRow(queue_id: Text, entry: Entry, today: Date) {
       }
     </div>
     <div class="actions">
-      if entry.may_ask_for {
+      if entry.offer_id is some(offer_id) {
         <a
           class="button small"
-          href="/queues/{queue_id}/swaps/for/{entry.id}"
+          href="/queues/{queue_id}/swaps/for/{entry.id}?offer={offer_id}"
           aria-label="Ask for place {entry.number}"
         >
           <Icon name={icons.arrow_up_down}/><span class="wide-only">"Ask"</span>
