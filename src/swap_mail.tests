@@ -1,9 +1,10 @@
 import server/scenarios { Checkpoint, checkpoint, last_as_reply, wait }
 import ./main { play }
 import ./account { signed_in }
-import ./office { busy_office, member_id }
+import ./office { Office, busy_office, member_id, open_office }
 import ./people
 import ./swaps
+import ./team
 
 fn last_mail_to(name: Str, since: Checkpoint) -> Text? {
   wait(20s)
@@ -59,5 +60,48 @@ test "someone whose account is disabled isn't mailed" with scenarios {
       .send(Server.people.set_disabled(member_id(office.sam, office.id, "Ann"), true))
     _ = office.propose(office.bo, "Venue", "Report")
     expect mails_to("Ann", since) == 0
+  })
+}
+
+// ## Each kind of letter
+
+fn each_answer() -> Outcome { each(Outcome.accepted, :declined(""), :lapsed) }
+
+// Ann and Bo each add a task, and Bo asks for Ann's place.
+fn ask(office: Office, round: Int) -> Text {
+  office.add(office.ann, "Ann {round}", 1)
+  office.add(office.bo, "Bo {round}", 1)
+  office.propose(office.bo, "Bo {round}", "Ann {round}")
+}
+
+fn answer(office: Office, round: Int, swap_id: Str, outcome: Outcome) {
+  office.ann.send(match outcome {
+    :accepted => office.accepting(office.ann, swap_id)
+    :declined(reply) => Server.swaps.decline(office.id, swap_id, reply)
+    else => office.withdrawing("Ann {round}")
+  })
+}
+
+test "one person causes at most 20 mails to another in an hour, of any kind" with scenarios {
+  play(() => {
+    (office, since, outcome) = (open_office(), checkpoint(), each_answer())
+    for round in 0..22 { answer(office, round, ask(office, round), outcome) }
+    expect mails_to("Ann", since) == 20 and mails_to("Bo", since) == 20
+  })
+}
+
+test "a proposer is only mailed while they can open the queue" with scenarios {
+  play(() => {
+    (office, since) = (open_office(), checkpoint())
+    (swap_id, bo_id) = (ask(office, 0), member_id(office.sam, office.id, "Bo"))
+    if each(true, false) {
+      office.sam.send(Server.team.remove(office.id, bo_id))
+    } else {
+      signed_in("admin").send(Server.people.set_disabled(bo_id, each(true, false)))
+      answer(office, 0, swap_id, each_answer())
+    }
+
+    can_open = office.bo.post_call(Server.team.list(office.id)).status() == 200
+    expect mails_to("Bo", since) == if can_open { 1 } else { 0 }
   })
 }
