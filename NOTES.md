@@ -45,4 +45,4 @@ Finishing days:
 - A new queue works Monday to Friday, 9 to 5. Every working day has the same hours, and at least one. Days off are added up to a year at a time, and a queue holds 100 such stretches that aren't over yet. Each change to the hours shows under Activity.
 - Days off that are added late give nothing back from before the assistant last changed their hours or said how much is left.
 - History lists the last 500 finished tasks, and all of the activity.
-- A holder is mailed when they're asked for a place, and a proposer when someone else ends their swap. The mail names no task.
+- A holder is mailed when they're asked for a place, and a proposer when someone else ends their swap. The mail names no task, and isn't written to a disabled account. One person's doings send another at most 20 mails in an hour, and any more only show under Swaps.

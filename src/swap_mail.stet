@@ -6,12 +6,17 @@ import smtp
 import server/backend { Tx }
 import server/jobs
 import server/mail
+import server/rate
 import ./account { name_of }
 import ./mail_settings
 import ./state { State, database }
 import ./trading { Outcome, Proposal }
 
-data Letter { to: Text, queue_id: Text, subject: Text, text: Text }
+// This counts what one person causes to be sent to another, so a flood keeps out nobody else's
+// mail.
+const letters_per_pair = rate.Rate { name: "swap_mail", n: 20, per: 1h }
+
+data Letter { to: Text, queue_id: Text, subject: Text, text: Text, actor_id: Text = "" }
 
 Letter is Json { is_saved = true }
 
@@ -23,20 +28,13 @@ Letters is jobs.Queue {
 }
 
 pub fn tell_holder(db: State, edit tx: Tx, queue_id: Str, proposal: Proposal) {
-  to = db.managers.get((queue_id, proposal.falling.owner_id))?.email else return
   (wanted, offered) = (proposal.falling.place + 1, proposal.rising.place + 1)
   text = "{name_of(db, proposal.rising.owner_id)} asks for your place {wanted}, and offers place {offered}."
-  Letters {}.add(edit tx, queue_id, Letter {
-    to,
-    queue_id,
-    subject: "You have a swap to answer",
-    text,
-  })
+  post(db, edit tx, queue_id, proposal.falling.owner_id, "You have a swap to answer", text)
 }
 
 pub fn tell_proposer(db: State, edit tx: Tx, queue_id: Str, proposal: Proposal, outcome: Outcome) {
   if proposal.rising.owner_id == tx.user_id { return }
-  to = db.managers.get((queue_id, proposal.rising.owner_id))?.email else return
   ending = match outcome {
     :accepted => "was accepted"
     :declined(_) => "was declined"
@@ -46,7 +44,14 @@ pub fn tell_proposer(db: State, edit tx: Tx, queue_id: Str, proposal: Proposal, 
 
   holder = name_of(db, proposal.falling.owner_id)
   text = "Your swap with {holder} for place {proposal.falling.place + 1} {ending}."
-  Letters {}.add(edit tx, queue_id, Letter { to, queue_id, subject: "Your swap {ending}", text })
+  post(db, edit tx, queue_id, proposal.rising.owner_id, "Your swap {ending}", text)
+}
+
+fn post(db: State, edit tx: Tx, queue_id: Str, manager_id: Str, subject: Str, text: Str) {
+  to = db.managers.get((queue_id, manager_id))?.email else return
+  if tx.members.get(manager_id)?.disabled == true { return }
+  letter = Letter { to, queue_id, subject, text, actor_id: tx.user_id }
+  Letters {}.add(edit tx, queue_id, letter)
 }
 
 // Sends the letters until the server stops.
@@ -54,7 +59,11 @@ pub fn send_letters() { Letters {}.run_calls(database, :one_peer, send) }
 
 // If this fails, it's called again later.
 fn send(job: jobs.Job<Letter>) {
-  (letter, mailer) = (job.value, mail_settings.mailer())
+  letter = job.value
+  pair = "{letter.actor_id} {letter.to}"
+  if job.earlier_tries == 0 and not rate.spend(letters_per_pair, pair, 1) { return }
+
+  mailer = mail_settings.mailer()
   address =
     smtp.Address.parse_international(letter.to) else fail jobs.give_up(error.other("bad address"))
   link: Href = "{mail_settings.site_url()}/queues/{letter.queue_id}/swaps"
