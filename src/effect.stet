@@ -37,6 +37,7 @@ pub fn effect_of(
   from: Size,
   to: Size,
 ) -> Effect {
+  proved require not lineup.is_started(from) and not lineup.is_started(to)
   claim result.rising.before.number == from + 1 and result.falling.before.number == to + 1
   claim lineup.tasks.get(from)?.id == result.rising.id
   claim lineup.tasks.get(to)?.id == result.falling.id

@@ -7,6 +7,7 @@ import ./access
 import ./account { name_of }
 import ./board { Entry, entries_of }
 import ./effect { Effect, effect_of, foretells }
+import ./fairness { has_no_stale_swap }
 import ./forecast { Forecast }
 import ./state { State }
 import ./lineup { Lineup }
@@ -28,6 +29,7 @@ export query open(user: User, db: State, now: Now, queue_id: Text) -> Swaps {
 
   viewer = access.viewer(db, user.id, queue_id, :see)
   lineup = viewer.lineup(db)
+  if not has_no_stale_swap(lineup) { panic("a stale swap is never saved") }
   forecast = Forecast(viewer.schedule(db), lineup, now)
   waiting = lineup.proposals.map(it => OpenSwap {
     id: it.id,

@@ -11,6 +11,7 @@ import ./trading { Outcome, Proposal }
 import ./work { Note }
 import ./history { record }
 import ./swap_mail
+import ./fairness
 import ./finishing
 
 // The two tasks are those in the effect that the proposer was shown.
@@ -79,6 +80,7 @@ export mutation take_back(edit db: State, edit tx: Tx, queue_id: Text, swap_id: 
 
 // This compares with the saved list, so it has to come before the change is saved.
 fn check_effect(db: State, viewer: Viewer, proposal: Proposal, seen: Seen<Effect>, now: Moment) {
+  proved require fairness.is_current(proposal, viewer.lineup(db))
   claim if succeeds {
     (from, to) = (proposal.rising.place, proposal.falling.place)
     foretells(seen.value, viewer.lineup(db), from, to, viewer.schedule(db), now)
