@@ -2,6 +2,9 @@
 // counts from 0, and people see it as a number that counts from 1.
 import calls
 import ./fairness { is_fair }
+import ./finishing
+import ./forecast
+import ./schedule { Schedule }
 import ./trading { Proposal }
 import ./work { Details, Hours, Task }
 
@@ -72,6 +75,11 @@ pub fn Lineup.add(edit self, added: Task) {
 
 pub fn Lineup.revise(edit self, manager_id: Str, task_id: Str, details: Details) {
   claim if succeeds { is_fair(old self, self, manager_id) }
+  claim if succeeds {
+    any at, was in old @tasks {
+      was.id == task_id and @tasks == (old @tasks).with_item_at(at, Task { ..was, details })
+    }
+  }
 
   place = @own_place(manager_id, task_id)
   @tasks[place].details = details
@@ -111,9 +119,13 @@ pub fn Lineup.rearrange(edit self, manager_id: Str, order: [Text]) {
   claim every i, was in old @tasks { @tasks[i].owner_id == was.owner_id }
   claim every i, was in old @tasks { was.owner_id == manager_id or @tasks[i] == was }
   claim @progress == old @progress and @started() == old @started()
+  claim if succeeds { follows(self, old self, manager_id, order, @tasks.size) }
 
   var placed = 0
   for place in 0..@tasks.size {
+    invariant placed == held_above(old self, manager_id, place)
+    invariant follows(self, old self, manager_id, order, place)
+
     if not @may_move(manager_id, place) { continue }
     task_id = order.get(placed) else fail outdated_order()
     from = @own_place(manager_id, task_id)
@@ -127,6 +139,21 @@ pub fn Lineup.rearrange(edit self, manager_id: Str, order: [Text]) {
   if placed != order.size { fail outdated_order() }
 }
 
+// Above the place `end`, the manager's first place has the first task in `order`, and so on.
+spec fn follows(after: Lineup, before: Lineup, manager_id: Str, order: [Text], end: Size) -> Bool {
+  every place in 0..end {
+    if before.may_move(manager_id, place) {
+      order.get(held_above(before, manager_id, place)) == after.tasks.get(place)?.id
+    }
+  }
+}
+
+spec fn held_above(lineup: Lineup, manager_id: Str, place: Size) -> Int {
+  if place == 0 { return 0 }
+  held_above(lineup, manager_id, place - 1)
+    + if lineup.may_move(manager_id, place - 1) { 1 } else { 0 }
+}
+
 pub const order_has_changed =
   "Your tasks have changed since you saw them. Have a look, and try again."
 
@@ -138,7 +165,9 @@ fn outdated_order() -> calls.CallError { calls.invalid(order_has_changed) }
 pub fn Lineup.start(edit self, task_id: Str, now: Moment) {
   claim @tasks == old @tasks
   claim succeeds == (old @progress is none and @tasks.first()?.id == task_id)
-  claim if succeeds { @started()?.id == task_id }
+  claim if succeeds {
+    @started()?.id == task_id and needs(self, @tasks[0].details.hours, now)
+  }
 
   if @started() is some(current) {
     fail calls.invalid("You're already working on “{current.details.title}”.")
@@ -152,7 +181,16 @@ pub fn Lineup.start(edit self, task_id: Str, now: Moment) {
 }
 
 pub fn Lineup.set_hours_left(edit self, task_id: Str, hours_left: Hours, now: Moment) {
+  claim if succeeds { @started()?.id == task_id and needs(self, hours_left, now) }
+
   @progress = Progress { ..@progress_of(task_id), hours_left, as_of: now, minutes_used: 0 }
+}
+
+// At this moment the started task needs these hours, whatever the assistant's week is.
+spec fn needs(lineup: Lineup, hours: Hours, now: Moment) -> Bool {
+  lineup.progress is some(progress) and every schedule: Schedule {
+    finishing.unspent(progress, schedule, now) == forecast.in_minutes(hours)
+  }
 }
 
 pub fn Lineup.finish(edit self, task_id: Str) -> Task {

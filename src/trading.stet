@@ -69,6 +69,12 @@ pub fn propose(
 ) -> Proposal {
   claim if succeeds { is_fair(old lineup, lineup, manager_id) }
   claim lineup.tasks == old lineup.tasks
+  claim if succeeds {
+    lineup.proposals == old lineup.proposals + [result]
+      and result.rising.place == from
+      and result.falling.place == to
+      and every swap in old lineup.proposals { swap.rising.place != from }
+  }
 
   if objection(lineup, manager_id, from, to) is some(why) { fail calls.invalid(why) }
   proposal = Proposal {
@@ -124,6 +130,9 @@ pub const has_lapsed =
 // Closes a proposal for its holder. By itself, this declines it.
 pub fn answer(edit lineup: Lineup, manager_id: Str, id: Str) -> Proposal {
   claim if succeeds { is_fair(old lineup, lineup, manager_id) }
+  claim if succeeds {
+    result.id == id and is_permutation(lineup.proposals + [result], old lineup.proposals)
+  }
 
   at = find(lineup, id)
   if lineup.proposals[at].falling.owner_id != manager_id {
@@ -135,6 +144,9 @@ pub fn answer(edit lineup: Lineup, manager_id: Str, id: Str) -> Proposal {
 
 pub fn take_back(edit lineup: Lineup, manager_id: Str, id: Str) -> Proposal {
   claim if succeeds { is_fair(old lineup, lineup, manager_id) }
+  claim if succeeds {
+    result.id == id and is_permutation(lineup.proposals + [result], old lineup.proposals)
+  }
 
   at = find(lineup, id)
   if lineup.proposals[at].rising.owner_id != manager_id {
