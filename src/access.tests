@@ -11,6 +11,9 @@ import ./places
 import ./swaps
 import ./work { Details }
 import ./team
+import ./board
+import ./history
+import ./swap_lists
 
 // This fails if a user can see or change what's another's, or use what's only for staff. It finds
 // each export by itself. If the app is meant to share
@@ -49,16 +52,26 @@ test "nobody outside a queue can tell what its tasks are" with scenarios {
     sam = joined("sam")
     id = sam.send(Server.queues.create("UTC", "Office"))
     (ann, bo) = (let_in(sam, id, "ann"), let_in(sam, id, "bo"))
+    first = ann.send(Server.places.add(id, Details { title: "Report", hours: 1 }))
 
     // Bo has been removed, and is asking to come back.
     sam.send(Server.team.remove(id, member_id(sam, id, "bo")))
     bo.send(Server.team.ask_to_join(id))
+    outsiders = [bo, signed_in("admin")]
     _ = worlds.secretly_either(
       owner: ann,
-      outsiders: [bo, signed_in("admin")],
+      outsiders: outsiders,
       () => ann.post_call(Server.places.add(id, Details { title: "Merger", hours: 2 })),
       () => ann.post_call(Server.places.add(id, Details { title: "Picnic", hours: 9 })),
     )
+
+    // two_worlds can't try every input of these two, so give them the ones that would find it.
+    secret = copy ann.send(Server.board.show(id)).entries[1].id
+    for outsider in outsiders {
+      _ = outsider.post_call(Server.history.activity(id, ""))
+      _ = outsider.post_call(Server.swap_lists.preview(id, first, secret))
+      _ = outsider.post_call(Server.swap_lists.preview(id, secret, first))
+    }
   })
 }
 
