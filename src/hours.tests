@@ -154,11 +154,15 @@ fn take_step(edit db: State, edit tx: Tx, step: Step) {
       _ = set_week(edit db, edit tx, "q", Edit.of(schedule.week, week))
     }
     :plan_days_off(notice, length) => {
-      first = forecast.local_time(schedule, tx.now).date.plus_days(notice + 1) else never
-      add_time_off(edit db, edit tx, "q", TimeOff {
-        first,
-        last: first.plus_days(length) else never,
-      })
+      today = forecast.local_time(schedule, tx.now).date
+      first = today.plus_days(notice + 1) else never
+      off = TimeOff { first, last: first.plus_days(length) else never }
+      if schedule.time_off.count(it => it != off and it.last >= today) < 100 {
+        add_time_off(edit db, edit tx, "q", off)
+      } else {
+        expect add_time_off(edit db, edit tx, "q", off) fails e
+          and "{e}".contains("only room for 100")
+      }
     }
     :cancel_days_off => for off in schedule.time_off { remove_time_off(edit db, edit tx, "q", off) }
   }
