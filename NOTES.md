@@ -1,10 +1,12 @@
 # Notes
 
 ## Open questions
-- **Does a task "change position" when the whole list moves up?** We read it strictly: a position is the number on the screen. So when a task is finished or withdrawn, the swaps behind it lapse, and their proposers can ask again. If that's too often, a swap could instead last while nothing overtakes either task.
-- **May the assistant skip a task, or work on two?** We read "works down one list" as no. Only number 1 can be started, and a start can't be undone.
-- **Who is in charge?** We chose the assistant, who makes the queue and lets managers in. A queue can't be handed to another assistant, or deleted.
-- **May a manager change a task after trading for its place?** We allow it, since estimates do change, and everyone sees it under Activity.
+The first two need the owner's answer before a release.
+- **Should a place that was won by a swap stay tied to what its holder agreed to?** It doesn't. Bo can win Ann's place for a 15-minute call and then make that 200 hours, which puts her back five weeks, or drag a longer task into it. It shows under Activity. The spec allows the drag, and estimates do change. The alternative is that Ann has to agree again, or gets her place back.
+- **Should strangers be able to make queues, with no quota?** Anyone can join, and queues, Activity and closed swaps are kept in memory for good. So two accounts can add about 2 MB a second, until the server is full and refuses everyone's additions. The alternatives are invitations only (share/joining.stet), or quotas and a limit on how long history is kept.
+- **Does a task "change position" when the whole list moves up?** We read it strictly: a position is the number on the screen. So when a task is finished or withdrawn, the swaps behind it lapse, and their proposers can ask again. Each finish thus ends every open swap. If that's too often, a swap could instead last while nothing overtakes either task.
+- **May the assistant skip a task, or work on two?** We read "works down one list" as no. Only number 1 can be started, and a start can't be undone. So a task that's started by mistake, or called off, has to be finished, and counts in History.
+- **Who is in charge?** We chose the assistant, who makes the queue and lets managers in. A queue can't be handed to another assistant, or deleted, so its work stops if its assistant's account is disabled.
 
 ## Rules that always hold
 Who may see and do what:
