@@ -123,7 +123,10 @@ pub fn Lineup.rearrange(edit self, manager_id: Str, order: [Text]) {
 
   var placed = 0
   for place in 0..@tasks.size {
+    // Each of the manager's places so far has used up one id,
     invariant placed == held_above(old self, manager_id, place)
+
+    // and has that id's task.
     invariant follows(self, old self, manager_id, order, place)
 
     if not @may_move(manager_id, place) { continue }
