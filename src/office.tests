@@ -1,6 +1,6 @@
 // The people whom most scenes begin with.
-import calls { ExportCall, Seen }
-import server/scenarios { TestClient }
+import calls { Edit, ExportCall, Seen }
+import server/scenarios { Checkpoint, TestClient, last_as_reply, wait }
 import ./account { joined }
 import ./queues
 import ./team
@@ -10,6 +10,7 @@ import ./places
 import ./desk
 import ./swap_lists
 import ./swaps
+import ./history
 
 // Sam is the assistant, the others are managers, and `id` is their queue's.
 pub data Office { id: Text, sam: TestClient, ann: TestClient, bo: TestClient, cy: TestClient }
@@ -89,4 +90,24 @@ pub fn Office.accepting(self, manager: TestClient, swap_id: Str) -> ExportCall<(
 
 pub fn Office.propose(self, manager: TestClient, offered: Str, wanted: Str) -> Text {
   manager.send(@proposing(manager, offered, wanted))
+}
+
+pub fn Office.resizing(self, title: Str, hours: Hours) -> ExportCall<Details> {
+  entry = @entry(title)
+  Server.places.revise(@id, entry.id, Edit.of(entry.details, Details { ..entry.details, hours }))
+}
+
+// The newest line under Activity.
+pub fn Office.last_line(self) -> Text {
+  newest = copy @sam.send(Server.history.activity(@id, "")).happenings[0]
+  "{newest.actor.name} {newest.text}"
+}
+
+// The text of each mail that someone has been sent, once any that's waiting has gone.
+pub fn inbox(name: Str, since: Checkpoint) -> List<Text> {
+  wait(20s)
+  to_them: Text = "MAIL {name}@example.com"
+  since.outgoing_calls(to_them).map(call => {
+    last_as_reply([copy call]).body.lines().filter(line => not line.is_blank()).join(" ")
+  })
 }

@@ -1,0 +1,130 @@
+import test_tabs { css }
+import time { Date }
+import server/scenarios { checkpoint, wait }
+import ./account { signed_in }
+import ./hours
+import ./main { play }
+import ./office { Office, inbox, member_id, open_office }
+import ./people
+import ./places
+import ./schedule { TimeOff }
+import ./work { Details }
+
+with scenarios
+
+fn march(day: Int) -> Date { Date.of(2027, 3, day) else panic("no such day") }
+
+// What an inbox holds if it has just this mail, which links to the list.
+fn one_mail(office: Office, text: Str) -> List<Text> {
+  ["{text} https://app.example/queues/{office.id}"]
+}
+
+test "a manager is told when a place that she gave up is filled with more work" with test_tabs {
+  play(() => {
+    office = open_office()
+    pack = Details { title: "Board pack", hours: 4, needed_by: march(5) }
+    _ = office.ann.send(Server.places.add(office.id, pack))
+    office.add(office.bo, "Call", 0.25)
+    office.ann.send(office.accepting(office.ann, office.propose(office.bo, "Call", "Board pack")))
+    expect office.last_line() == "Ann agreed to swap “Call” (2) with “Board pack” (1)"
+    wait(20s)  // for the swap's own mail
+
+    since = checkpoint()
+    _ = office.bo.send(office.resizing("Call", 200))
+    expect office.entry("Call").details.hours == 200
+    expect inbox("Ann", since) == one_mail(
+      office,
+      "Bo has put you back. 1 of your tasks finishes later, and 1 has become late. Number 2 has gone from 1 March to 5 April.",
+    )
+    expect since.places_reached("Board pack").is_empty() and since.places_reached("Call").is_empty()
+    expect office.ann.open_tab("/queues/{office.id}/history").texts(css(".activity p")).first()
+      == "Bo changed “Call” from 0.25 h to 200 h, which put back Ann (1 task)"
+  })
+}
+
+test "a task that finishes later on the same day isn't put back" {
+  play(() => {
+    (office, since) = (open_office(), checkpoint())
+    office.add(office.bo, "Call", 1)
+    office.add(office.ann, "Report", 4)
+    _ = office.bo.send(office.resizing("Call", 4))
+    expect office.last_line() == "Bo changed “Call” from 1 h to 4 h"
+
+    _ = office.bo.send(office.resizing("Call", 4.25))
+    expect office.last_line() == "Bo changed “Call” from 4 h to 4.25 h, which put back Ann (1 task)"
+    expect inbox("Ann", since) == one_mail(
+      office,
+      "Bo has put you back. 1 of your tasks finishes later, and none has become late. Number 2 has gone from 1 March to 2 March.",
+    )
+  })
+}
+
+fn office_of_five_tasks() -> Office {
+  office = open_office()
+  office.add(office.bo, "A", 1)
+  office.add(office.ann, "B", 2)
+  office.add(office.cy, "C", 2)
+  office.add(office.ann, "D", 2)
+  office.add(office.bo, "E", 16)
+  office
+}
+
+const line_for_drag = "Bo rearranged their own places, which put back Ann (2 tasks) and Cy (1 task)"
+
+test "a drag tells each manager whom it puts back, once, and dragging back tells nobody" {
+  play(() => {
+    (office, since) = (office_of_five_tasks(), checkpoint())
+    office.bo.send(office.rearranging(["E", "A"]))
+    expect office.last_line() == line_for_drag
+    office.bo.send(office.rearranging(["A", "E"]))
+    expect office.last_line() == "Bo rearranged their own places"
+
+    expect inbox("Ann", since) == one_mail(
+      office,
+      "Bo has put you back. 2 of your tasks finish later, and none has become late. The highest, number 2, has gone from 1 March to 3 March.",
+    )
+    expect inbox("Cy", since) == one_mail(
+      office,
+      "Bo has put you back. 1 of your tasks finishes later, and none has become late. Number 3 has gone from 1 March to 3 March.",
+    )
+    expect inbox("Bo", since).is_empty()
+  })
+}
+
+test "a swap tells those between its tasks once it's accepted, and not its two parties" {
+  play(() => {
+    (office, since) = (open_office(), checkpoint())
+    office.add(office.ann, "A", 1)
+    office.add(office.cy, "B", 2)
+    office.add(office.bo, "C", 16)
+    swap = office.propose(office.bo, "C", "A")
+    expect inbox("Cy", since).is_empty()
+
+    office.ann.send(office.accepting(office.ann, swap))
+    expect office.last_line()
+      == "Ann agreed to swap “C” (3) with “A” (1), which put back Cy (1 task)"
+    expect inbox("Cy", since) == one_mail(
+      office,
+      "A swap between Bo and Ann has put you back. 1 of your tasks finishes later, and none has become late. Number 2 has gone from 1 March to 3 March.",
+    )
+
+    link = "https://app.example/queues/{office.id}/swaps"
+    expect inbox("Ann", since) == ["Bo asks for your place 1, and offers place 3. {link}"]
+    expect inbox("Bo", since) == ["Your swap with Ann for place 1 was accepted. {link}"]
+  })
+}
+
+test "a disabled manager is named but not mailed, and a day off tells nobody" {
+  play(() => {
+    (office, since) = (office_of_five_tasks(), checkpoint())
+    signed_in("admin")
+      .send(Server.people.set_disabled(member_id(office.sam, office.id, "Cy"), true))
+    office.bo.send(office.rearranging(["E", "A"]))
+    expect office.last_line() == line_for_drag
+
+    day_off = TimeOff { first: march(2), last: march(2) }
+    office.sam.send(Server.hours.add_time_off(office.id, day_off))
+    expect office.last_line() == "Sam added days off"
+    expect ["Ann", "Bo", "Cy"].map(name => inbox(name, since).size) == [1, 0, 0]
+  })
+}
