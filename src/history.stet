@@ -72,7 +72,7 @@ export query activity(user: User, db: State, queue_id: Text, before: Text) -> Ac
   viewer = access.viewer(db, user.id, queue_id, :see)
   latest = db.events.all().under(queue_id).reversed()
   page = latest.page(before, events_per_page, (key, stored) => {
-    Event { actor_id, text, at } = viewer.open(stored)
+    Event { actor_id, text, at, put_back: _ } = viewer.open(stored)
     Happening { id: key.1, actor: badge_of(db, viewer, actor_id), text, at }
   })
 

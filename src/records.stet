@@ -1,8 +1,11 @@
 // What any change has to leave on record. `State.rules` asks these about each queue that changes.
 // Like fairness.stet, they don't share the code that made the change.
+import time { Date }
 import server/private_rows { Reader }
+import ./forecast { Forecast }
 import ./lineup { Lineup }
-import ./state { State }
+import ./schedule { Schedule }
+import ./state { PutBack, State }
 import ./trading { ClosedSwap, Proposal }
 import ./work { Task }
 import ./fairness
@@ -14,6 +17,41 @@ pub fn changes_work(before: Lineup, after: Lineup) -> Bool {
 // The task that this change finished, if it finished one.
 pub fn just_finished(before: Lineup, after: Lineup) -> Task? {
   if before.progress is not none and after.progress is none { before.tasks.first() } else { none }
+}
+
+// The line for an edit, a drag or a swap names each bystander who has tasks that now finish later,
+// once, with how many. It names nobody else, and nor does the line for any other change.
+pub fn names_those_put_back(
+  named: [PutBack],
+  before: Lineup,
+  after: Lineup,
+  schedule: Schedule,
+  now: Moment,
+) -> Bool {
+  if after.tasks.size != before.tasks.size or after.tasks == before.tasks {
+    return named.is_empty()
+  }
+
+  (old_days, new_days) = (days_of(before, schedule, now), days_of(after, schedule, now))
+  owners = List.filled_by(before.tasks.size, place => Size(place))
+    .filter(place => new_days[place] > old_days[place])
+    .map(place => copy before.tasks[place].owner_id)
+    .filter(id => is_bystander(before, after, id))
+  owners.all(id => named.count(it => it.manager_id == id) == 1)
+    and named.all(it => it.tasks > 0 and it.tasks == owners.count(id => id == it.manager_id))
+}
+
+// None of this manager's tasks was edited or moved.
+fn is_bystander(before: Lineup, after: Lineup, manager_id: Str) -> Bool {
+  for place, was in before.tasks {
+    if was.owner_id == manager_id and after.tasks.get(place) != was { return false }
+  }
+
+  true
+}
+
+fn days_of(lineup: Lineup, schedule: Schedule, now: Moment) -> List<Date> {
+  Forecast(schedule, lineup, now).finishing_days(lineup)
 }
 
 // Each swap that was open still is, or has just got a record.

@@ -3,20 +3,21 @@
 // was asked.
 import calls { Edit, Seen }
 import random
+import time { Date }
 import server/saved_state
 import ./access
 import ./desk
 import ./effect { Effect, effect_of }
 import ./forecast { Forecast }
 import ./places
-import ./state { Manager, sample_state }
+import ./state { Manager, PutBack, sample_state }
 import ./swaps
 import ./team
-import ./work { Details }
+import ./work { Details, Hours }
 
 type Request =
-  | add
-  | revise(place: Size)
+  | add(hours: Int)
+  | revise(place: Size, hours: Int)
   | withdraw(place: Size)
   | rotate_own
   | start(place: Size)
@@ -34,6 +35,8 @@ data Model {
   is_started: Bool = false,
   swaps: List<Swap> = [],
   done: List<Text> = [],
+  hours_left: Map<Text, Int> = Map(),
+  put_back: List<List<PutBack>> = [],  // for each change that put anyone back
 }
 
 fn Model.holds(self, user: Str, place: Int) -> Bool {
@@ -52,8 +55,8 @@ fn Model.rotated(self, user: Str) -> List<Item> {
 
 fn Model.allows(self, user: Str, request: Request) -> Bool {
   match request {
-    :add | :rotate_own => @managers.has(user)
-    :revise(place) | :withdraw(place) => @holds(user, place)
+    :add(_) | :rotate_own => @managers.has(user)
+    :revise(place, _) | :withdraw(place) => @holds(user, place)
     :start(place) => user == "sam" and place == 0 and not @is_started
     :finish(place) => user == "sam" and place == 0 and @is_started
     :propose(from, to) => to < from
@@ -68,10 +71,51 @@ fn Model.allows(self, user: Str, request: Request) -> Bool {
   }
 }
 
+fn is_working_hour(at: Moment) -> Bool {
+  time.date(at).weekday() <= 5 and 9 <= time.time_of_day(at).hour < 17
+}
+
+// Works through the list an hour at a time. A task that has run over takes part of one more.
+fn Model.days(self, now: Moment) -> Map<Text, Date> {
+  var days = Map<Text, Date>(), clock = now
+  for item in @items {
+    for _ in 0..max(@hours_left[item.id], 1) {
+      while not is_working_hour(clock) { clock += 1h }
+      days[item.id] = time.date(clock)
+      clock += 1h
+    }
+  }
+
+  days
+}
+
+fn Model.note_delays(edit self, before: Model, user: Str, request: Request, now: Moment) {
+  partner: Text = match request {
+    :revise(_, _) | :rotate_own => ""
+    :end(at, :accepted) => @swaps[at].offered.owner
+    else => return
+  }
+
+  (old_days, new_days) = (before.days(now), @days(now))
+  var counts = Map<Text, Int>()
+  for item in @items {
+    if item.owner != user and item.owner != partner and new_days[item.id] > old_days[item.id] {
+      counts.get_or_insert(item.owner, 0) += 1
+    }
+  }
+
+  if counts.size > 0 {
+    @put_back.push(counts.map((manager_id, tasks) => PutBack { manager_id, tasks }))
+  }
+}
+
 fn Model.apply(edit self, user: Str, request: Request, id: Str) {
   match request {
-    :add => @items.push(Item { id, owner: user })
-    :revise(_) => {}
+    :add(hours) => {
+      @items.push(Item { id, owner: user })
+      @hours_left[id] = hours
+    }
+    :revise(place, hours) => @hours_left[@items[place].id] = hours
     :withdraw(place) => { _ = @items.remove(place) }
     :rotate_own => {
       (own, order) = (@own_places(user), @rotated(user))
@@ -104,12 +148,11 @@ fn Model.apply(edit self, user: Str, request: Request, id: Str) {
 
 // Makes the request of the real server, and returns the id of whatever that adds.
 fn send(edit db: State, edit tx: Tx, model: Model, request: Request) -> Text {
-  details = Details { title: "Work", hours: 3 }
   match request {
-    :add => return places.add(edit db, edit tx, "q", details)
-    :revise(place) => {
+    :add(hours) => return places.add(edit db, edit tx, "q", taking(hours))
+    :revise(place, hours) => {
       was = copy assistant(db).lineup(db).tasks[place]
-      change = Edit.of(was.details, Details { ..details, hours: 9 })
+      change = Edit.of(was.details, taking(hours))
       _ = places.revise(edit db, edit tx, "q", was.id, change)
     }
     :withdraw(place) => {
@@ -142,6 +185,8 @@ fn send(edit db: State, edit tx: Tx, model: Model, request: Request) -> Text {
   ""
 }
 
+fn taking(hours: Int) -> Details { Details { title: "Work", hours: Hours.units(hours * 100) } }
+
 fn assistant(db: State) -> Viewer { access.viewer(db, "sam", "q", :see) }
 
 // Where there's no effect for this user to see, this gives some other, so that the server refuses.
@@ -165,12 +210,15 @@ fn expect_agreement(db: State, model: Model) {
   }
 
   expect db.finished.all().values().map(it => viewer.open(it).task.id) == model.done
+  lines = db.events.all().values().map(it => viewer.open(it))
+  expect lines.map(it => copy it.put_back).filter(it => not it.is_empty()) == model.put_back
 }
 
 // Picks a request, and the person who is likeliest to be allowed it.
 fn pick(edit dice: random.Rng, model: Model) -> (Text, Request) {
   manager: Text = ["a", "b", "c"][dice.below(3)]
-  if model.items.size < 4 { return (manager, :add) }
+  hours = 1 + dice.below(12)
+  if model.items.size < 4 { return (manager, :add(hours)) }
   (place, roll) = (Size(dice.below(model.items.size)), dice.below(60))
   owner = copy model.items[place].owner
   if roll < 20 and not model.swaps.is_empty() {
@@ -181,8 +229,8 @@ fn pick(edit dice: random.Rng, model: Model) -> (Text, Request) {
   }
 
   match roll {
-    20..=24 => (manager, :add)
-    25..=26 => (owner, :revise(place))
+    20..=24 => (manager, :add(hours))
+    25..=26 => (owner, :revise(place, hours))
     27..=28 => (owner, :withdraw(place))
     29..=32 => (owner, :rotate_own)
     33..=35 => ("sam", :start(place / 3))
@@ -203,16 +251,21 @@ fn run(seed: u64) -> Model {
       likeliest
     }
 
-    var after = copy db, tx = saved_state.fake_tx(user, Moment.epoch() + 1h * hour)
+    now = Moment.epoch() + 1h * hour
+    var after = copy db, tx = saved_state.fake_tx(user, now)
     id = some(send(edit after, edit tx, model, request)) catch _ { none }
     expect (id is not none) == model.allows(user, request)
     if id is some(new_id) {
       saved_state.run_rules(db, after, edit tx)
       expect tx.broken_rule is none
+      before = copy model
       model.apply(user, request, new_id)
+      model.note_delays(before, user, request, now)
       db = after
       expect_agreement(db, model)
     }
+
+    if model.is_started and is_working_hour(now) { model.hours_left[model.items[0].id] -= 1 }
   }
 
   model
@@ -229,4 +282,6 @@ test "those runs get as far as each way that a swap, a task or a manager can go"
   }
 
   expect models.any(it => it.done.size > 1) and models.any(it => it.managers.size < 3)
+  delays = models.flat_map(it => copy it.put_back)
+  expect delays.any(it => it.size > 1) and delays.any(it => it[0].tasks > 1)
 }

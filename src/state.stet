@@ -45,7 +45,10 @@ pub SwapIndexes is store.Indexes<InQueue, Private<ClosedSwap>> {
 }
 
 pub data Finished { task: Task, at: Moment }
-pub data Event { actor_id: Text, text: Text, at: Moment }
+
+// A change gave this many of a manager's tasks a later finishing day.
+pub data PutBack { manager_id: Text, tasks: Int }
+pub data Event { actor_id: Text, text: Text, at: Moment, put_back: List<PutBack> = [] }
 
 // A queue's id, and then the id of something in it.
 pub type InQueue = (Text, Text)
@@ -273,6 +276,16 @@ pub State is saved_state.Stored {
 
     kept_actors = tx.keeps_rule("Activity says truly who acted, and when", own_activity)
     proved require kept_actors
+
+    true_delays = events.all_changes(before.events, (key, _, now) => {
+      reader = private_rows.read_as(key.0)
+      (some(stored), some(queue)) = (now, queues.get(key.0)) else return false
+      row = stored.read(reader) else return false
+      (old_list, new_list) = (before.lineup(reader), after.lineup(reader))
+      records.names_those_put_back(row.put_back, old_list, new_list, queue.schedule, tx.now)
+    })
+
+    tx.guard_rule("Activity says truly who was put back", true_delays)
 
     past_is_fixed = closed_swaps.all_old_rows(before.closed_swaps, _ => false)
       and finished.all_old_rows(before.finished, _ => false)

@@ -3,6 +3,7 @@
 import ./lineup { Progress, lineup_of, task_named }
 import ./schedule { nine_to_five }
 import ./trading { Outcome, Proposal, asking }
+import ./work
 
 // Sam has a queue, with the managers "a", "b" and "c".
 pub fn sample_state() -> State {
@@ -28,8 +29,8 @@ fn passes(before: State, user_id: Str, role: Int = 0, make_edit: fn(edit State))
   })
 }
 
-fn put_event(edit db: State, actor_id: Str, at: Moment) {
-  db.events.insert(("q", "new"), Private("q", Event { actor_id, text: "acted", at }))
+fn put_event(edit db: State, actor_id: Str, at: Moment, put_back: List<PutBack> = []) {
+  db.events.insert(("q", "new"), Private("q", Event { actor_id, text: "acted", at, put_back }))
 }
 
 fn passes_as_it_is(before: State, user_id: Str, role: Int = 0, make_edit: fn(edit State)) -> Bool {
@@ -305,6 +306,50 @@ test "each change to the tasks shows under Activity, with who really made it and
     put_lineup(edit db, now)
     put_event(edit db, actor_id, at)
   })
+}
+
+// The user changes the list, and the line for that names these managers.
+fn may_name(user_id: Str, was: Lineup, now: Lineup, named: [(Text, Int)]) -> Bool {
+  put_back = named.map(((manager_id, tasks)) => PutBack { manager_id, tasks })
+  passes_as_it_is(state_with(was), user_id, db => {
+    put_lineup(edit db, now)
+    put_event(edit db, user_id, Moment.epoch(), put_back)
+    if was.proposals.first() is some(swap) { put_record(edit db, swap, :accepted) }
+  })
+}
+
+fn with_hours(take lineup: Lineup, place: Size, hours: work.Hours) -> Lineup {
+  lineup.tasks[place].details.hours = hours
+  lineup
+}
+
+test "Activity names just those whom an edit puts back, with how many of their tasks" {
+  was = lineup_of("c1 a1 b1 a2 b2 c2")
+  now = with_hours(was, 1, 8)
+  expect may_name("a", was, now, [("b", 2), ("c", 1)])
+
+  untrue: List<(Text, Int)> = each(
+    [],
+    [("b", 2)],
+    [("b", 2), ("c", 2)],
+    [("b", 1), ("b", 1), ("c", 1)],
+    [("b", 2), ("b", 2), ("c", 1)],
+    [("a", 2), ("b", 2), ("c", 1)],
+    [("b", 2), ("c", 1), ("d", 0)],
+  )
+
+  expect not may_name("a", was, now, untrue)
+}
+
+test "Activity names no party to a swap, and no delay that didn't happen" {
+  was = with_hours(asking("a1 c1 a2 b1", 3, 0), 3, 8)
+  now = with_hours(lineup_of("b1 c1 a2 a1"), 0, 8)
+  expect may_name("a", was, now, [("c", 1)])
+  expect not may_name("a", was, now, [])
+  expect not may_name("a", was, now, [("c", 1), ("a", each(1, 2))])
+
+  harmless = each(with_hours(now, 0, 1), lineup_of("c1 a2 a1"), now)
+  expect may_name("b", now, harmless, []) and not may_name("b", now, harmless, [("c", 1)])
 }
 
 test "what has happened is never rewritten" {
