@@ -1,8 +1,7 @@
 # Notes
 
 ## Open questions
-The first two need the owner's answer before a release.
-- **Should a place that was won by a swap stay tied to what its holder agreed to?** It doesn't. Bo can win Ann's place for a 15-minute call and then make that 200 hours, which puts her back five weeks, or drag a longer task into it. It shows under Activity. The spec allows the drag, and estimates do change. The alternative is that Ann has to agree again, or gets her place back.
+The first needs the owner's answer before a release.
 - **Should strangers be able to make queues, with no quota?** Anyone can join, and queues, Activity and closed swaps are kept in memory for good. So two accounts can add about 2 MB a second, until the server is full and refuses everyone's additions. The alternatives are invitations only (share/joining.stet), or quotas and a limit on how long history is kept.
 - **Does a task "change position" when the whole list moves up?** We read it strictly: a position is the number on the screen. So when a task is finished or withdrawn, the swaps behind it lapse, and their proposers can ask again. Each finish thus ends every open swap. If that's too often, a swap could instead last while nothing overtakes either task.
 - **May the assistant skip a task, or work on two?** We read "works down one list" as no. Only number 1 can be started, and a start can't be undone. So a task that's started by mistake, or called off, has to be finished, and counts in History.
@@ -27,6 +26,7 @@ The list:
 - Nobody proposes a swap in my name.
 - Nobody accepts a swap whose effect has changed since they saw it.
 - Each change to the tasks shows under Activity, in the name of whoever made it.
+- Whenever another manager's edit, drag or swap puts me back, and I wasn't a party to it, Activity says so truly. I'm never told of a delay that didn't happen.
 - What has happened is never rewritten.
 
 Finishing days:
@@ -42,9 +42,12 @@ Finishing days:
 - A drag is refused if the order of that manager's tasks has changed since they saw it. Starting, editing or withdrawing a task is refused if it's been edited since, and withdrawing also if its number has changed.
 - Withdrawing a task gives up its place. A manager who leaves or is removed has their waiting tasks withdrawn.
 - A swap asks for a higher place, and a task is offered in one swap at a time. Several managers may ask for the same place. Ask suggests the manager's nearest task, and only they change that choice.
+- A place that was won by a swap is its winner's like any other. They may edit its task, or drag another into it.
+- An edit, a drag or an accepted swap puts a manager back if any task of theirs has a later finishing day just after it than just before, both worked out at the same moment. That leaves out whoever made it, and both parties to a swap. The assistant's changes put nobody back.
+- Such a change's line under Activity names each manager who was put back, and how many of their tasks. Each gets one mail, which links to the list. It says who did it, how many tasks finish later, how many of those weren't late and now are, and the highest one's number, old day and new day.
 - A swap's effect is given in calendar days. It can move the days of the tasks between the two, whose managers see that but have no vote.
 - Everyone in a queue sees its swaps, with their reasons and replies. The last 20 that closed are listed.
 - A new queue works Monday to Friday, 9 to 5. Every working day has the same hours, and at least one. Days off are added up to a year at a time, and a queue holds 100 such stretches that aren't over yet. Each change to the hours shows under Activity.
 - Days off that are added late give nothing back from before the assistant last changed their hours or said how much is left.
 - History lists the last 500 finished tasks, and all of the activity.
-- A holder is mailed when they're asked for a place, and a proposer when someone else ends their swap. The mail names no task, and isn't written to a disabled account. One person's doings send another at most 20 mails in an hour, and any more only show under Swaps.
+- A holder is mailed when they're asked for a place, and a proposer when someone else ends their swap. No mail about a swap or about being put back names a task, or is written to a disabled account. One person's doings send another at most 20 of them in an hour, and any more only show under Swaps or Activity. An accepted swap is its holder's doing.

@@ -4,8 +4,9 @@ import time { Date }
 import server/backend { Now, Tx, User }
 import server/private_rows { Private }
 import ./access { Viewer }
+import ./account { name_of }
 import ./forecast
-import ./state { Event, State }
+import ./state { Event, PutBack, State }
 import ./team { Badge, badge_of, team_of }
 import ./work { Hours }
 
@@ -14,8 +15,8 @@ const events_per_page = 20
 const recent_period = 24h * 30
 
 // `text` follows the person's name, as in "Ann added …".
-pub fn record(edit db: State, edit tx: Tx, viewer: Viewer, text: Str) {
-  event = Event { actor_id: viewer.id, text, at: tx.now }
+pub fn record(edit db: State, edit tx: Tx, viewer: Viewer, text: Str, put_back: [PutBack] = []) {
+  event = Event { actor_id: viewer.id, text, at: tx.now, put_back }
   db.events.insert((viewer.queue_id, tx.new_id()), Private(viewer.queue_id, event))
 }
 
@@ -72,9 +73,18 @@ export query activity(user: User, db: State, queue_id: Text, before: Text) -> Ac
   viewer = access.viewer(db, user.id, queue_id, :see)
   latest = db.events.all().under(queue_id).reversed()
   page = latest.page(before, events_per_page, (key, stored) => {
-    Event { actor_id, text, at, put_back: _ } = viewer.open(stored)
-    Happening { id: key.1, actor: badge_of(db, viewer, actor_id), text, at }
+    Event { actor_id, text, at, put_back } = viewer.open(stored)
+    actor = badge_of(db, viewer, actor_id)
+    Happening { id: key.1, actor, text: text + describe_put_back(db, put_back), at }
   })
 
   Activity { happenings: page.items, next: page.next }
+}
+
+fn describe_put_back(db: State, put_back: [PutBack]) -> Text {
+  var named =
+    put_back.map(it => "{name_of(db, it.manager_id)} ({it.tasks.with_noun("task", "tasks")})")
+  last = named.pop() else return ""
+  others = if named.is_empty() { "" } else { "{named.join(", ")} and " }
+  ", which put back {others}{last}"
 }

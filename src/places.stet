@@ -5,6 +5,7 @@ import ./access { Viewer }
 import ./forecast
 import ./lineup { order_has_changed }
 import ./saving { save }
+import ./setbacks
 import ./state { State }
 import ./work { Details, Task, hours_text }
 import ./history { record }
@@ -34,7 +35,7 @@ export mutation revise(
   if details.needed_by != was.needed_by { check_needed_by(db, viewer, details, tx.now) }
   lineup.revise(viewer.id, task_id, details)
   if details != was {
-    record(edit db, edit tx, viewer, describe_edit(was, details))
+    setbacks.record(edit db, edit tx, viewer, describe_edit(was, details), lineup)
   }
 
   save(edit db, edit tx, viewer, lineup)
@@ -75,7 +76,7 @@ export mutation rearrange(
   was = lineup.own_order(viewer.id)
   lineup.rearrange(viewer.id, order)
   seen.check_unchanged(was, message: order_has_changed)
-  record(edit db, edit tx, viewer, "rearranged their own places")
+  setbacks.record(edit db, edit tx, viewer, "rearranged their own places", lineup)
   save(edit db, edit tx, viewer, lineup)
 }
 

@@ -172,7 +172,11 @@ test "drags that follow each other on a bad line are all saved" with test_tabs {
     wait(45s)
     expect office.order() == "Minutes Flights Survey Report Venue"
     latest = office.ann.send(Server.history.activity(office.id, "")).happenings
-    expect latest.count(it => it.text == "rearranged their own places") == 3
+    expect latest.map(it => copy it.text).filter(text => text.starts_with("rearranged")) == [
+      "rearranged their own places",
+      "rearranged their own places, which put back Bo (1 task)",
+      "rearranged their own places",
+    ]
   })
 }
 

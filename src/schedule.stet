@@ -52,3 +52,9 @@ fn minute_of(clock: TimeOfDay) -> Int { clock.hour * 60 + clock.minute }
 spec fn minutes_between(from: TimeOfDay, to: TimeOfDay) -> Int {
   (to.hour - from.hour) * 60 + to.minute - from.minute
 }
+
+// Writes a day as in "5 April", with its year if that isn't this one.
+pub fn day_text(day: Date, today: Date) -> Text {
+  year = if day.year == today.year { "" } else { " {day.year}" }
+  "{day.day} {time.month_names[day.month - 1]}{year}"
+}

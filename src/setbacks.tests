@@ -128,3 +128,36 @@ test "a disabled manager is named but not mailed, and a day off tells nobody" {
     expect ["Ann", "Bo", "Cy"].map(name => inbox(name, since).size) == [1, 0, 0]
   })
 }
+
+test "a mail counts only the tasks that this change made later, and late" {
+  play(() => {
+    (office, since) = (open_office(), checkpoint())
+    office.add(office.ann, "Ahead", 7)
+    office.add(office.bo, "Call", 1)
+
+    // They go from 2 March to 3 March, so the first was late already and the last still isn't.
+    for day in [1, 2, 2, 3] {
+      due = Details { title: "Due", hours: 1, needed_by: march(day) }
+      _ = office.ann.send(Server.places.add(office.id, due))
+    }
+
+    _ = office.bo.send(office.resizing("Call", 9))
+    expect inbox("Ann", since) == one_mail(
+      office,
+      "Bo has put you back. 4 of your tasks finish later, and 2 have become late. The highest, number 3, has gone from 2 March to 3 March.",
+    )
+  })
+}
+
+test "nobody is told of a delay that only came of time passing" {
+  play(() => {
+    (office, since) = (office_of_five_tasks(), checkpoint())
+    wait(24h)
+    _ = signed_in("Bo").send(office.resizing("A", 2))
+    expect office.last_line() == "Bo changed “A” from 1 h to 2 h" and inbox("Ann", since).is_empty()
+  })
+}
+
+test "a day in another year is given with its year" {
+  expect schedule.day_text(Date.of(2028, 1, 5) else never, march(1)) == "5 January 2028"
+}

@@ -1,14 +1,17 @@
-// Mail that tells a manager of a swap. A swap can lapse within hours, so it can't wait for them to
+// Mail that tells a manager of a swap, or that they've been put back. Neither can wait for them to
 // open the page. It names no task, since a mail may arrive after its reader has left the queue.
 import error
 import json { Json }
 import smtp
+import time { Date }
 import server/backend { Tx }
 import server/jobs
 import server/mail
 import server/rate
 import ./account { name_of }
 import ./mail_settings
+import ./schedule { day_text }
+import ./setbacks { Setback }
 import ./state { State, database }
 import ./trading { Outcome, Proposal }
 
@@ -16,7 +19,19 @@ import ./trading { Outcome, Proposal }
 // mail.
 const letters_per_pair = rate.Rate { name: "swap_mail", n: 20, per: 1h }
 
-data Letter { to: Text, queue_id: Text, subject: Text, text: Text, actor_id: Text = "" }
+// Where a letter's link leads.
+type Screen = swaps | list
+
+Screen is Json
+
+data Letter {
+  to: Text,
+  queue_id: Text,
+  subject: Text,
+  text: Text,
+  actor_id: Text = "",
+  screen: Screen = :swaps,
+}
 
 Letter is Json { is_saved = true }
 
@@ -47,10 +62,51 @@ pub fn tell_proposer(db: State, edit tx: Tx, queue_id: Str, proposal: Proposal, 
   post(db, edit tx, queue_id, proposal.rising.owner_id, "Your swap {ending}", text)
 }
 
-fn post(db: State, edit tx: Tx, queue_id: Str, manager_id: Str, subject: Str, text: Str) {
+// `parties` has whoever made the change, or both managers if it's a swap.
+pub fn tell_put_back(
+  db: State,
+  edit tx: Tx,
+  queue_id: Str,
+  parties: [Text],
+  setback: Setback,
+  today: Date,
+) {
+  names = parties.map(id => name_of(db, id)).join(" and ")
+  cause = if parties.size > 1 { "A swap between {names}" } else { names }
+  text = "{cause} has put you back. {describe(setback, today)}"
+  post(db, edit tx, queue_id, setback.highest.owner_id, "You've been put back", text, :list)
+}
+
+fn describe(setback: Setback, today: Date) -> Text {
+  Setback { tasks, newly_late, highest } = setback
+  (finish, which) = if tasks == 1 {
+    ("finishes", "Number {highest.number}")
+  } else {
+    ("finish", "The highest, number {highest.number},")
+  }
+
+  late = match newly_late {
+    0 => "none has"
+    1 => "1 has"
+    else => "{newly_late} have"
+  }
+
+  days = "from {day_text(highest.from, today)} to {day_text(highest.to, today)}"
+  "{tasks} of your tasks {finish} later, and {late} become late. {which} has gone {days}."
+}
+
+fn post(
+  db: State,
+  edit tx: Tx,
+  queue_id: Str,
+  manager_id: Str,
+  subject: Str,
+  text: Str,
+  screen: Screen = :swaps,
+) {
   to = db.managers.get((queue_id, manager_id))?.email else return
   if tx.members.get(manager_id)?.disabled == true { return }
-  letter = Letter { to, queue_id, subject, text, actor_id: tx.user_id }
+  letter = Letter { to, queue_id, subject, text, actor_id: tx.user_id, screen }
   Letters {}.add(edit tx, queue_id, letter)
 }
 
@@ -66,7 +122,11 @@ fn send(job: jobs.Job<Letter>) {
   mailer = mail_settings.mailer()
   address =
     smtp.Address.parse_international(letter.to) else fail jobs.give_up(error.other("bad address"))
-  link: Href = "{mail_settings.site_url()}/queues/{letter.queue_id}/swaps"
+  link: Href = match letter.screen {
+    :swaps => "{mail_settings.site_url()}/queues/{letter.queue_id}/swaps"
+    :list => "{mail_settings.site_url()}/queues/{letter.queue_id}"
+  }
+
   message = smtp.Mail {
     sender: smtp.Mailbox { name: "", address: mailer.sender },
     to: [smtp.Mailbox { name: "", address }],

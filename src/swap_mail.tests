@@ -1,10 +1,11 @@
 import server/scenarios { Checkpoint, checkpoint, last_as_reply, wait }
 import ./main { play }
 import ./account { signed_in }
-import ./office { Office, busy_office, member_id, open_office }
+import ./office { Office, busy_office, inbox, member_id, open_office }
 import ./people
 import ./swaps
 import ./team
+import ./work { Hours }
 
 fn last_mail_to(name: Str, since: Checkpoint) -> Text? {
   wait(20s)
@@ -24,7 +25,10 @@ test "the holder is mailed a swap, and the proposer how it ended" with scenarios
     _ = office.propose(office.cy, "Survey", "Report")
     office.ann.send(office.accepting(office.ann, swap))
     expect last_mail_to("Bo", since) == "Your swap with Ann for place 1 was accepted."
-    expect last_mail_to("Cy", since) == "Your swap with Ann for place 1 has lapsed."
+    expect inbox("Cy", since).sorted() == [
+      "A swap between Bo and Ann has put you back. 1 of your tasks finishes later, and none has become late. Number 3 has gone from 3 March to 5 March. https://app.example/queues/{office.id}",
+      "Your swap with Ann for place 1 has lapsed. https://app.example/queues/{office.id}/swaps",
+    ]
   })
 }
 
@@ -103,5 +107,31 @@ test "a proposer is only mailed while they can open the queue" with scenarios {
 
     can_open = office.bo.post_call(Server.team.list(office.id)).status() == 200
     expect mails_to("Bo", since) == if can_open { 1 } else { 0 }
+  })
+}
+
+test "being put back shares that limit, which for a swap is its holder's" with scenarios {
+  play(() => {
+    (office, since) = (open_office(), checkpoint())
+    office.add(office.ann, "A", 1)
+    office.add(office.cy, "B", 1)
+    office.add(office.bo, "C", 200)
+    for _ in 0..10 {
+      office.cy.send(Server.swaps.take_back(office.id, office.propose(office.cy, "B", "A")))
+      office.ann.send(Server.swaps.decline(office.id, office.propose(office.cy, "B", "A"), ""))
+    }
+
+    for day in 1..=11 {
+      _ = office.ann.send(office.resizing("A", Hours.units(day * 800)))
+    }
+
+    expect mails_to("Cy", since) == 20
+
+    office.ann.send(office.accepting(office.ann, office.propose(office.bo, "C", "A")))
+    expect office.last_line().ends_with("which put back Cy (1 task)")
+    expect mails_to("Cy", since) == 20
+
+    for hours in [Hours.units(100), 200] { _ = office.bo.send(office.resizing("C", hours)) }
+    expect mails_to("Cy", since) == 21
   })
 }

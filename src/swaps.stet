@@ -6,6 +6,7 @@ import ./access { Viewer }
 import ./effect { Effect, describes, effect_of, foretells }
 import ./forecast { Forecast }
 import ./saving { Ending, save }
+import ./setbacks
 import ./state { State }
 import ./trading { Outcome, Proposal }
 import ./work { Note }
@@ -56,7 +57,7 @@ export mutation accept(
   var lineup = viewer.lineup(db)
   proposal = trading.accept(edit lineup, viewer.id, swap_id)
   check_effect(db, viewer, proposal, seen, tx.now)
-  record(edit db, edit tx, viewer, "agreed to {proposal.describe()}")
+  setbacks.record(edit db, edit tx, viewer, "agreed to {proposal.describe()}", lineup)
   save(edit db, edit tx, viewer, lineup, Ending { swap: proposal, outcome: :accepted })
 }
 
