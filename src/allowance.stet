@@ -1,0 +1,1 @@
+// How much one account may add to the server in a day.
