@@ -83,6 +83,14 @@ pub fn has_new_acceptance(before: State, after: State, reader: Reader) -> Bool {
     .any(it => new_record(before, after, reader, it.id)?.outcome == :accepted)
 }
 
+// No task is added, edited or dragged, no swap is proposed, and the started task gets no new estimate.
+pub fn asks_nothing_new(before: State, after: State, reader: Reader) -> Bool {
+  (was, now) = (before.lineup(reader), after.lineup(reader))
+  (fairness.fills_no_place(was, now) or has_new_acceptance(before, after, reader))
+    and now.proposals.all(it => was.proposals.has(it))
+    and (was.progress is none or now.progress is none or now.progress == was.progress)
+}
+
 pub fn lists_no_closed_swap(db: State, reader: Reader) -> Bool {
   not db.lineup(reader).proposals.any(it => db.closed_swaps.has((reader.owner, it.id)))
 }

@@ -37,6 +37,7 @@ data Model {
   done: List<Text> = [],
   hours_left: Map<Text, Int> = Map(),
   put_back: List<List<PutBack>> = [],  // for each change that put anyone back
+  tallies: Map<(Text, Date), Int> = Map(),
 }
 
 fn Model.holds(self, user: Str, place: Int) -> Bool {
@@ -53,7 +54,12 @@ fn Model.rotated(self, user: Str) -> List<Item> {
   own
 }
 
-fn Model.allows(self, user: Str, request: Request) -> Bool {
+fn counts(request: Request) -> Bool {
+  request is :add(_) | :revise(_, _) | :rotate_own | :propose(_, _)
+}
+
+fn Model.allows(self, user: Str, request: Request, today: Date) -> Bool {
+  if counts(request) and @tallies.get((user, today)) == 1_000 { return false }
   match request {
     :add(_) | :rotate_own => @managers.has(user)
     :revise(place, _) | :withdraw(place) => @holds(user, place)
@@ -212,6 +218,7 @@ fn expect_agreement(db: State, model: Model) {
   expect db.finished.all().values().map(it => viewer.open(it).task.id) == model.done
   lines = db.events.all().values().map(it => viewer.open(it))
   expect lines.map(it => copy it.put_back).filter(it => not it.is_empty()) == model.put_back
+  expect db.tallies.all().to_map() == model.tallies
 }
 
 // Picks a request, and the person who is likeliest to be allowed it.
@@ -240,9 +247,17 @@ fn pick(edit dice: random.Rng, model: Model) -> (Text, Request) {
   }
 }
 
-// Returns the model, as 120 requests leave it.
-fn run(seed: u64) -> Model {
+// Returns the model, as 120 requests leave it. Everyone begins each day with `changes_left`.
+fn run(seed: u64, changes_left: Int = 1_000) -> Model {
   var db = sample_state(), model = Model {}, dice = random.new(seed)
+  for days in 0..5 {
+    for user in ["sam", "a", "b", "c"] {
+      key: (Text, Date) = (user, time.date(Moment.epoch() + 24h * days))
+      db.tallies.put(key, 1_000 - changes_left)
+      model.tallies[key] = 1_000 - changes_left
+    }
+  }
+
   for hour in 0..120 {
     (likeliest, request) = pick(edit dice, model)
     user: Text = if dice.below(4) == 0 {
@@ -254,13 +269,14 @@ fn run(seed: u64) -> Model {
     now = Moment.epoch() + 1h * hour
     var after = copy db, tx = saved_state.fake_tx(user, now)
     id = some(send(edit after, edit tx, model, request)) catch _ { none }
-    expect (id is not none) == model.allows(user, request)
+    expect (id is not none) == model.allows(user, request, time.date(now))
     if id is some(new_id) {
       saved_state.run_rules(db, after, edit tx)
       expect tx.broken_rule is none
       before = copy model
       model.apply(user, request, new_id)
       model.note_delays(before, user, request, now)
+      if counts(request) { model.tallies[(user, time.date(now))] += 1 }
       db = after
       expect_agreement(db, model)
     }
@@ -273,6 +289,10 @@ fn run(seed: u64) -> Model {
 
 test "a queue agrees with a plain model on what's allowed, and on what comes of it" (seed: u64) {
   _ = run(seed)
+}
+
+test "it also agrees when people keep running out of changes" (seed: u64) {
+  expect run(seed, changes_left: 2).tallies.any((_, made) => made == 1_000)
 }
 
 test "those runs get as far as each way that a swap, a task or a manager can go" {

@@ -1,11 +1,13 @@
 // What the server saves, and the rules that it follows. Rows are held in memory, and each change is
 // synced to a log on disk before the reply is sent.
+import time { Date }
 import server/members
 import server/private_rows { Private, Reader }
 import server/saved_state
 import server/store
 import ./roles { Role }
 import ./access { part_of }
+import ./allowance { changes_per_day }
 import ./fairness
 import ./lineup { Lineup }
 import ./schedule { Schedule }
@@ -59,6 +61,10 @@ pub type State {
   pub queues: store.Table<Text, Queue, store.InMemory, QueueIndexes> = store.Table(),
   pub managers: store.Table<InQueue, Manager, store.InMemory, ManagerIndexes> = store.Table(),
 
+  // How many counted changes each account has made, by its id and the day in UTC. Each day has its
+  // own row, so that setting the clock back can't begin a day again.
+  pub tallies: store.Table<(Text, Date), Int> = store.Table(),
+
   // Each private row belongs to its queue.
   pub lineups: store.Table<Text, Private<Lineup>> = store.Table(),
   pub closed_swaps: store.Table<InQueue, Private<ClosedSwap>, store.InMemory, SwapIndexes> =
@@ -101,7 +107,7 @@ pub State is saved_state.Stored {
   // This runs after every change, whichever mutation, job or sign-up made it. If a rule is broken,
   // nothing is saved.
   fn rules(before: State, after: State, edit tx: saved_state.Tx) {
-    State { names, queues, managers, lineups, closed_swaps, finished, events } = after
+    State { names, queues, managers, tallies, lineups, closed_swaps, finished, events } = after
 
     only_own_name = names.all_changes(before.names, (member_id, _, _) => member_id == tx.user_id)
     tx.guard_rule(
@@ -292,6 +298,22 @@ pub State is saved_state.Stored {
       and events.all_old_rows(before.events, _ => false)
     kept_past = tx.keeps_rule("what has happened is never rewritten", past_is_fixed)
     proved require kept_past
+
+    own_key = (copy tx.user_id, time.date(tx.now))
+    true_tallies = tallies.all_changes(before.tallies, (key, was, now) => {
+      key == own_key and now is some(made) and made <= changes_per_day and (was else 0) == made - 1
+    })
+
+    tx.guard_rule("a change counts once, for its maker, and within the day's limit", true_tallies)
+
+    is_free = queues.all_changes(before.queues, (_, _, _) => false)
+      and managers.all_changes(before.managers, (_, was, _) => was is not none)
+      and lineups.all_changes(before.lineups, (id, _, _) => {
+        records.asks_nothing_new(before, after, private_rows.read_as(id))
+      })
+
+    is_counted = tallies.get(own_key) != before.tallies.get(own_key)
+    tx.guard_rule("each change of a kind that counts is counted", is_free or is_counted)
 
     // These two rest on each new id being unlike any other, which a proof doesn't know.
     stays_closed = lineups.all_changes(before.lineups, (id, _, _) => {

@@ -23,7 +23,7 @@ pub fn sample_state() -> State {
 
 // This adds a line under Activity, so that the lack of one isn't what gets a change refused.
 fn passes(before: State, user_id: Str, role: Int = 0, make_edit: fn(edit State)) -> Bool {
-  passes_as_it_is(before, user_id, role, db => {
+  passes_unlisted(before, user_id, role, db => {
     make_edit(edit db)
     put_event(edit db, user_id, Moment.epoch())
   })
@@ -33,7 +33,15 @@ fn put_event(edit db: State, actor_id: Str, at: Moment, put_back: List<PutBack> 
   db.events.insert(("q", "new"), Private("q", Event { actor_id, text: "acted", at, put_back }))
 }
 
-fn passes_as_it_is(before: State, user_id: Str, role: Int = 0, make_edit: fn(edit State)) -> Bool {
+// This counts the change, for the same reason.
+fn passes_unlisted(before: State, user_id: Str, role: Int = 0, make_edit: fn(edit State)) -> Bool {
+  passes_uncounted(before, user_id, role, db => {
+    make_edit(edit db)
+    db.tallies.put((user_id, time.date(Moment.epoch())), 1)
+  })
+}
+
+fn passes_uncounted(before: State, user_id: Str, role: Int = 0, make_edit: fn(edit State)) -> Bool {
   var after = copy before, tx = saved_state.fake_tx(user_id, Moment.epoch(), role)
   make_edit(edit after)
   saved_state.run_rules(before, after, edit tx)
@@ -298,11 +306,11 @@ test "nobody proposes a swap in another's name" {
 test "each change to the tasks shows under Activity, with who really made it and when" {
   before = state_with(lineup_of("a1 a2"))
   (user_id, now) = each(("a", lineup_of("a2 a1")), ("sam", started("a1 a2")))
-  expect not passes_as_it_is(before, user_id, db => put_lineup(edit db, now))
+  expect not passes_unlisted(before, user_id, db => put_lineup(edit db, now))
 
   (actor_id, at) = (each("a", "b", "sam"), Moment.epoch() + each(0h, 24h))
   is_true = actor_id == user_id and at == Moment.epoch()
-  expect is_true == passes_as_it_is(before, user_id, db => {
+  expect is_true == passes_unlisted(before, user_id, db => {
     put_lineup(edit db, now)
     put_event(edit db, actor_id, at)
   })
@@ -311,7 +319,7 @@ test "each change to the tasks shows under Activity, with who really made it and
 // The user changes the list, and the line for that names these managers.
 fn may_name(user_id: Str, was: Lineup, now: Lineup, named: [(Text, Int)]) -> Bool {
   put_back = named.map(((manager_id, tasks)) => PutBack { manager_id, tasks })
-  passes_as_it_is(state_with(was), user_id, db => {
+  passes_unlisted(state_with(was), user_id, db => {
     put_lineup(edit db, now)
     put_event(edit db, user_id, Moment.epoch(), put_back)
     if was.proposals.first() is some(swap) { put_record(edit db, swap, :accepted) }
@@ -367,4 +375,49 @@ test "what has happened is never rewritten" {
 
   reworded = Event { actor_id: "a", text: "stayed", at }
   expect not passes(before, "a", db => db.events.put(key, Private("q", reworded)))
+}
+
+test "a change counts once, for its maker, and within the day's limit" {
+  (today, yesterday) = (time.date(Moment.epoch()), time.date(Moment.epoch() - 24h))
+  made = each(1, 999, 1_000)
+  var before = sample_state()
+  for key in [("a", today), ("b", today), ("a", yesterday)] { before.tallies.put(key, made) }
+
+  expect passes_uncounted(before, "a", db => db.tallies.put(("a", today), made + 1))
+    == (made < 1_000)
+  expect not passes_uncounted(before, "a", db => db.tallies.put(("a", today), made + each(-1, 2)))
+  expect not passes_uncounted(before, "a", db => db.tallies.remove(("a", today)))
+  expect not passes_uncounted(before, "a", db => db.tallies.put(("b", today), made + 1))
+  expect not passes_uncounted(before, "a", db => db.tallies.put(("a", yesterday), made + 1))
+}
+
+// The change is allowed, but only if it's counted.
+fn has_to_count(before: State, user_id: Str, make_edit: fn(edit State)) -> Bool {
+  passes(before, user_id, make_edit) and not passes_uncounted(before, user_id, db => {
+    make_edit(edit db)
+    put_event(edit db, user_id, Moment.epoch())
+  })
+}
+
+test "making a queue, changing its hours and asking to join are counted" {
+  queue = Queue { name: "Office", assistant_id: "sam", schedule: nine_to_five("Asia/Tokyo") }
+  id = each("q", "another")
+  expect has_to_count(sample_state(), "sam", db => db.queues.put(id, queue))
+  expect has_to_count(sample_state(), "d", db => db.managers.put(("q", "d"), Manager { email: "" }))
+}
+
+test "adding, editing, rearranging, proposing and saying how much is left are counted" {
+  was = lineup_of("b1 a1 a2")
+  now = each(
+    lineup_of("b1 a1 a2 a3"),
+    with_hours(was, 1, 2),
+    lineup_of("b1 a2 a1"),
+    asking("b1 a1 a2", 1, 0),
+  )
+  expect has_to_count(state_with(was), "a", db => put_lineup(edit db, now))
+
+  progress = Progress { started_at: Moment.epoch(), hours_left: 2, as_of: Moment.epoch() }
+  expect has_to_count(state_with(started("a1")), "sam", db => {
+    put_lineup(edit db, Lineup { ..started("a1"), progress })
+  })
 }
