@@ -1,11 +1,7 @@
 # Notes
 
 ## Open questions
-The first needs the owner's answer before a release.
-- **Should strangers be able to make queues, with no quota?** Anyone can join, and queues, Activity and closed swaps are kept in memory for good. So two accounts can add about 2 MB a second, until the server is full and refuses everyone's additions. The alternatives are invitations only (share/joining.stet), or quotas and a limit on how long history is kept.
-- **Does a task "change position" when the whole list moves up?** We read it strictly: a position is the number on the screen. So when a task is finished or withdrawn, the swaps behind it lapse, and their proposers can ask again. Each finish thus ends every open swap. If that's too often, a swap could instead last while nothing overtakes either task.
-- **May the assistant skip a task, or work on two?** We read "works down one list" as no. Only number 1 can be started, and a start can't be undone. So a task that's started by mistake, or called off, has to be finished, and counts in History.
-- **Who is in charge?** We chose the assistant, who makes the queue and lets managers in. A queue can't be handed to another assistant, or deleted, so its work stops if its assistant's account is disabled.
+There are none.
 
 ## Rules that always hold
 Who may see and do what:
@@ -29,12 +25,18 @@ The list:
 - Whenever another manager's edit, drag or swap puts me back, and I wasn't a party to it, Activity says so truly. I'm never told of a delay that didn't happen.
 - What has happened is never rewritten.
 
+The day's limit:
+- No account makes more than 1,000 counted changes in a UTC day, and nobody else's doings use up mine.
+
 Finishing days:
 - Each is a working day, from today on, and they never go backwards down the list.
 - The days shown for a swap are the days that the list has once it's accepted.
 - New hours only count from now on, so they don't change the work that's been done. Only days off that are added after they've begun give time back to the started task.
 
 ## Other rules
+- The assistant is in charge. They make the queue, and it can't be handed over or deleted, so its work stops if their account is disabled.
+- The assistant works on number 1 alone. A start can't be undone, so a task that's started by mistake, or called off, has to be finished, and counts in History.
+- A position is the number on the screen. So when a task is finished or withdrawn, the swaps behind it lapse, and their proposers can ask again.
 - A queue holds up to 200 tasks, and each takes from 0.25 to 200 hours.
 - Finishing days assume that all the assistant's working hours, from this minute on, go to the list. They're in the assistant's time zone.
 - A started task is used up as working hours pass, and never by the clock being set back. One that has run over is taken to need another quarter of an hour, until the assistant says how much is left.
@@ -49,5 +51,8 @@ Finishing days:
 - Everyone in a queue sees its swaps, with their reasons and replies. The last 20 that closed are listed.
 - A new queue works Monday to Friday, 9 to 5. Every working day has the same hours, and at least one. Days off are added up to a year at a time, and a queue holds 100 such stretches that aren't over yet. Each change to the hours shows under Activity.
 - Days off that are added late give nothing back from before the assistant last changed their hours or said how much is left.
-- History lists the last 500 finished tasks, and all of the activity.
+- History is kept for good. It lists the last 500 finished tasks, and all of the activity.
 - A holder is mailed when they're asked for a place, and a proposer when someone else ends their swap. No mail about a swap or about being put back names a task, or is written to a disabled account. One person's doings send another at most 20 of them in an hour, and any more only show under Swaps or Activity. An accepted swap is its holder's doing.
+- These count toward the day's limit, across all queues: making a queue, asking to join, adding, editing, rearranging, proposing, saying how much is left, and changing working hours or days off. Nothing else counts or is refused by it.
+- Past the limit those are refused, and change nothing. The screen says that the limit is reached and when it lifts, and keeps what was typed.
+- A refused request doesn't count, and one that's sent again after a lost reply counts once. One that leaves things as they were, such as saving an unchanged task, does count. A restart keeps the count.

@@ -1,12 +1,15 @@
 import calls { Edit, ExportCall }
 import json
 import tasks
+import test_tabs { BrowserTab, css }
 import time
-import server/scenarios { TestClient, checkpoint, kill, start, wait }
+import server/scenarios { TestClient, checkpoint, kill, move_clock, start, wait }
+import ./account { joined }
+import ./desk
 import ./hours
 import ./main { play }
 import ./office { Office, inbox, member_id, open_office }
-import ./places
+import ./places { move_last_up }
 import ./queues
 import ./schedule { TimeOff }
 import ./swaps
@@ -145,4 +148,81 @@ test "a refusal doesn't count, and of two adds that race for the last change, on
       expect office.order() == "Report Call Survey Venue {titles[refused.find(false) else never]}"
     })
   })
+}
+
+// ## Through the page
+
+test "a manager's last change counts once though its reply is lost, and the next ones keep their typing"
+    with test_tabs {
+  set_time_limit(10m)
+  play(() => {
+    office = small_office()
+    edit_often(office, "Call", 995)
+    tab = office.bo.open_tab("/queues/{office.id}")
+    for title in ["Cake", "Tea"] {
+      tab.click("Add a task")
+      tab.type("Task", title)
+      tab.type("Estimated hours", "1")
+      tab.set_network(:lost_reply(1))
+      tab.click("Add to the queue")
+      wait(45s)
+      expect not tab.is_visible(refusal)
+    }
+
+    move_last_up(tab)
+    expect tab.has_text(css("body"), refusal)
+    expect tab.texts(css(".own-places .what")) == ["Call", "Venue", "Cake", "Tea"]
+
+    tab.visit("/")
+    expect_kept(tab, "Name of your queue", "Mine", "Make my queue")
+    tab.visit("/join/{joined("Di").send(Server.queues.create("UTC", "Annex"))}")
+    tab.click("Ask to join")
+    expect tab.has_text(css("body"), refusal)
+
+    tab.visit("/queues/{office.id}")
+    tab.click("Ask for place 1")
+    expect_kept(tab, "Why do you need it? (optional)", "It's urgent.", "Propose swap")
+    for label in ["Cancel", "Options for Venue", "Edit"] { tab.click(label) }
+    expect_kept(tab, "Task", "Hall", "Save")
+    for label in ["Cancel", "Add a task"] { tab.click(label) }
+    tab.type("Estimated hours", "1")
+    expect_kept(tab, "Task", "Milk", "Add to the queue")
+
+    move_clock(15h)
+    tab.click("Add to the queue")
+    expect office.order() == "Report Call Survey Venue Cake Tea Milk"
+  })
+}
+
+test "the assistant at the limit is told so, and keeps their typing" with test_tabs {
+  set_time_limit(10m)
+  play(() => {
+    office = small_office()
+    office.start("Report")
+    office.sam.send(Server.desk.set_hours_left(office.id, office.id_of("Report"), 2))
+    week = office.sam.send(Server.hours.show(office.id)).week
+    _ = office.sam.send(Server.hours.set_week(office.id, Edit.of(week, week)))
+    dither(office, 997)
+
+    tab = office.sam.open_tab("/queues/{office.id}")
+    tab.click("Update time left")
+    expect_kept(tab, "Hours left", "3", "Save")
+    tab.visit("/queues/{office.id}/hours")
+    expect_kept(tab, "Until", "13:00", "Save hours")
+    tab.type("First day off", "2027-03-04")
+    expect_kept(tab, "Last day off", "2027-03-05", "Add days off")
+    tab.click("Remove Wed, Dec 1")
+
+    shown = office.sam.send(Server.hours.show(office.id))
+    expect shown.week == week and shown.time_off.map(it => Int(it.first.month)) == [12]
+    expect office.entry("Report").minutes_left == 120
+  })
+}
+
+// Sends a form, which has to say why it's refused and keep what was typed.
+fn expect_kept(tab: BrowserTab, field: Str, typed: Str, button: Str) {
+  tab.type(field, typed)
+  tab.click(button)
+  expect tab.texts(css("form")).any(text => text.contains(field) and text.contains(refusal))
+  expect tab.value(field) == typed
 }

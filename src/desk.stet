@@ -3,6 +3,7 @@ import calls { Seen }
 import server/backend { Tx }
 import server/private_rows { Private }
 import ./access
+import ./allowance
 import ./saving { save }
 import ./state { Finished, State }
 import ./work { Details, Hours, hours_text }
@@ -31,6 +32,7 @@ export mutation set_hours_left(
   hours: Hours,
 ) {
   viewer = access.viewer(db, tx.user_id, queue_id, :do_work)
+  allowance.spend(edit db, tx)
   var lineup = viewer.lineup(db)
   lineup.set_hours_left(task_id, hours, tx.now)
   title = lineup.tasks[0].details.title

@@ -4,6 +4,7 @@ import time { Date }
 import tzdata
 import server/backend { Now, Tx, User }
 import ./access { Viewer }
+import ./allowance
 import ./forecast
 import ./history { record }
 import ./saving { save }
@@ -76,6 +77,7 @@ export mutation remove_time_off(edit db: State, edit tx: Tx, queue_id: Text, off
 fn save_schedule(edit db: State, edit tx: Tx, viewer: Viewer, schedule: Schedule, activity: Str) {
   proved require viewer.may(:do_work)
 
+  allowance.spend(edit db, tx)
   queue = access.queue(db, viewer.queue_id)
   if schedule == queue.schedule { return }
   record(edit db, edit tx, viewer, activity)

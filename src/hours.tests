@@ -143,7 +143,16 @@ type Step =
   | plan_days_off(notice: Few, length: Few)
   | cancel_days_off
 
-fn take_step(edit db: State, edit tx: Tx, step: Step) {
+// The rules judge each request by itself, as they do in the server.
+fn send(edit db: State, now: Moment, request: fn(edit State, edit Tx)) {
+  before = copy db
+  var tx = saved_state.fake_tx("sam", now)
+  request(edit db, edit tx)
+  saved_state.run_rules(before, db, edit tx)
+  expect tx.broken_rule is none
+}
+
+fn take_step(edit db: State, now: Moment, step: Step) {
   schedule = access.queue(db, "q").schedule
   match step {
     :pass_time(_) => {}
@@ -151,20 +160,25 @@ fn take_step(edit db: State, edit tx: Tx, step: Step) {
       starts_at = time.TimeOfDay { ..schedule.week.starts_at, hour }
       ends_at = time.TimeOfDay { ..starts_at, hour: hour + length + 1 }
       week = Week { days, starts_at, ends_at, zone: if is_in_tokyo { "Asia/Tokyo" } else { "UTC" } }
-      _ = set_week(edit db, edit tx, "q", Edit.of(schedule.week, week))
+      change = Edit.of(schedule.week, week)
+      send(edit db, now, (draft, tx) => { _ = set_week(edit draft, edit tx, "q", change) })
     }
     :plan_days_off(notice, length) => {
-      today = forecast.local_time(schedule, tx.now).date
+      today = forecast.local_time(schedule, now).date
       first = today.plus_days(notice + 1) else never
       off = TimeOff { first, last: first.plus_days(length) else never }
       if schedule.time_off.count(it => it != off and it.last >= today) < 100 {
-        add_time_off(edit db, edit tx, "q", off)
+        send(edit db, now, (draft, tx) => add_time_off(edit draft, edit tx, "q", off))
       } else {
+        var tx = saved_state.fake_tx("sam", now)
         expect add_time_off(edit db, edit tx, "q", off) fails e
           and "{e}".contains("only room for 100")
       }
     }
-    :cancel_days_off => for off in schedule.time_off { remove_time_off(edit db, edit tx, "q", off) }
+    :cancel_days_off => for i, off in schedule.time_off {
+      // Two fake requests at the very same moment would get the same ids.
+      send(edit db, now + 1ms * i, (draft, tx) => remove_time_off(edit draft, edit tx, "q", off))
+    }
   }
 }
 
@@ -190,15 +204,10 @@ test "however the hours change, a started task is used up by those that were wor
       now += 1h
     }
 
-    before = copy db
-    tx = saved_state.fake_tx("sam", now)
-    take_step(edit db, edit tx, step)
+    take_step(edit db, now, step)
     viewer = access.viewer(db, "sam", "q", :see)
     shown = Forecast(viewer.schedule(db), viewer.lineup(db), now)
     expect shown.minutes_needed(viewer.lineup(db)) == [max(hours_left * 60, 15)]
     expect shown.is_running_over == (hours_left <= 0)
-
-    saved_state.run_rules(before, db, edit tx)
-    expect tx.broken_rule is none
   }
 }

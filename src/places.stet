@@ -2,6 +2,7 @@
 import calls { Edit, Seen }
 import server/backend { Tx }
 import ./access { Viewer }
+import ./allowance
 import ./forecast
 import ./lineup { order_has_changed }
 import ./saving { save }
@@ -12,6 +13,7 @@ import ./history { record }
 
 export mutation add(edit db: State, edit tx: Tx, queue_id: Text, details: Details) -> Text {
   viewer = access.viewer(db, tx.user_id, queue_id, :hold_places)
+  allowance.spend(edit db, tx)
   var lineup = viewer.lineup(db)
   check_needed_by(db, viewer, details, tx.now)
   id = tx.new_id()
@@ -29,6 +31,7 @@ export mutation revise(
   change: Edit<Details>,
 ) -> Details {
   viewer = access.viewer(db, tx.user_id, queue_id, :hold_places)
+  allowance.spend(edit db, tx)
   var lineup = viewer.lineup(db)
   was = copy lineup.tasks[lineup.own_place(viewer.id, task_id)].details
   details = change.over(was)
@@ -72,6 +75,7 @@ export mutation rearrange(
   order: List<Text>,
 ) {
   viewer = access.viewer(db, tx.user_id, queue_id, :hold_places)
+  allowance.spend(edit db, tx)
   var lineup = viewer.lineup(db)
   was = lineup.own_order(viewer.id)
   lineup.rearrange(viewer.id, order)

@@ -3,6 +3,7 @@ import tzdata
 import server/backend { Tx, User }
 import ./access { Part }
 import ./account
+import ./allowance
 import ./state { Queue, QueueName, State }
 import ./team
 import ./schedule { nine_to_five }
@@ -57,6 +58,7 @@ export query one(user: User, db: State, queue_id: Text) -> QueueCard {
 
 // Whoever makes a queue is its assistant. `zone` is their browser's guess, which they can correct.
 export mutation create(edit db: State, edit tx: Tx, zone: Text, name: QueueName) -> Text {
+  allowance.spend(edit db, tx)
   hours = nine_to_five(if tzdata.load(zone) is none { "UTC" } else { zone })
   id = tx.new_id()
   db.queues.insert(id, Queue { name, assistant_id: tx.user_id, schedule: hours })

@@ -3,6 +3,7 @@ import calls { Seen }
 import server/backend { Tx }
 import server/private_rows
 import ./access { Viewer }
+import ./allowance
 import ./effect { Effect, describes, effect_of, foretells }
 import ./forecast { Forecast }
 import ./saving { Ending, save }
@@ -24,6 +25,7 @@ export mutation propose(
   reason: Note,
 ) -> Text {
   viewer = access.viewer(db, tx.user_id, queue_id, :hold_places)
+  allowance.spend(edit db, tx)
   var lineup = viewer.lineup(db)
   (from, to) = (lineup.place_of(seen.value.rising.id), lineup.place_of(seen.value.falling.id))
   id = tx.new_id()

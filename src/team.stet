@@ -3,6 +3,7 @@ import calls
 import server/backend { Tx, User }
 import ./access { Viewer }
 import ./account
+import ./allowance
 import ./state { Manager, State }
 import ./saving { save }
 import ./history { record }
@@ -55,6 +56,7 @@ export query list(user: User, db: State, queue_id: Text) -> Team {
 
 export mutation ask_to_join(edit db: State, edit tx: Tx, queue_id: Text) {
   _ = access.queue(db, queue_id)
+  allowance.spend(edit db, tx)
   if access.part_of(db, queue_id, tx.user_id) is not :stranger { return }
   email = tx.members.get(tx.user_id)?.name else fail calls.forbidden("Sign in to ask.")
   db.managers.put((queue_id, tx.user_id), Manager { email })
