@@ -10,6 +10,8 @@ pub const changes_per_day = 1_000
 // Counts this change, or refuses it. The count is saved with the change, so it's undone if that's
 // refused for some other reason.
 pub fn spend(edit db: State, tx: Tx) {
+  claim fails == (((old db).tallies.row((tx.user_id, time.date(tx.now))) else 0) >= 1_000)
+
   today = time.date(tx.now)
   made = db.tallies.get((tx.user_id, today)) else 0
   if made >= changes_per_day {

@@ -6,7 +6,7 @@ import zone { LocalTime, Zone }
 import ./finishing { clock_at, finishes_on, minutes_before, unspent, work_in, worked_between }
 import ./lineup { Lineup, Progress }
 import ./schedule { Schedule }
-import ./work { Hours }
+import ./work { Hours, Task }
 
 // A task that has used up its estimate is taken to need this much more.
 const overrun_minutes = 15
@@ -77,6 +77,24 @@ pub fn Forecast.finishing_days(self, lineup: Lineup) -> List<Date> {
   }
 
   dates
+}
+
+// The days of any list that has these tasks and this progress.
+pub fn days_for_tasks(
+  tasks: [Task],
+  progress: Progress?,
+  schedule: Schedule,
+  now: Moment,
+) -> List<Date> {
+  claim result.size == tasks.size
+  claim every lineup: Lineup {
+    if lineup.tasks == tasks and lineup.progress == progress {
+      every place, day in result { finishes_on(day, place, lineup, schedule, now) }
+    }
+  }
+
+  bare = Lineup { tasks, progress }
+  Forecast(schedule, bare, now).finishing_days(bare)
 }
 
 pub fn zone_of(schedule: Schedule) -> Zone {

@@ -15,7 +15,13 @@ const events_per_page = 20
 const recent_period = 24h * 30
 
 // `text` follows the person's name, as in "Ann added …".
-pub fn record(edit db: State, edit tx: Tx, viewer: Viewer, text: Str, put_back: [PutBack] = []) {
+pub fn record(
+  edit db: State,
+  edit tx: Tx,
+  viewer: Viewer,
+  text: Str,
+  take put_back: List<PutBack> = [],
+) {
   event = Event { actor_id: viewer.id, text, at: tx.now, put_back }
   db.events.insert((viewer.queue_id, tx.new_id()), Private(viewer.queue_id, event))
 }

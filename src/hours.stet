@@ -47,8 +47,17 @@ export mutation set_week(edit db: State, edit tx: Tx, queue_id: Text, change: Ed
 
 export mutation add_time_off(edit db: State, edit tx: Tx, queue_id: Text, off: TimeOff) {
   viewer = access.viewer(db, tx.user_id, queue_id, :run_queue)
-  var schedule = viewer.schedule(db)
-  today = forecast.local_time(schedule, tx.now).date
+  schedule = with_time_off(viewer.schedule(db), off, tx.now)
+  save_schedule(edit db, edit tx, viewer, schedule, "added days off")
+}
+
+// Its claim spares the proof of the rules from looking inside it.
+fn with_time_off(take schedule: Schedule, off: TimeOff, now: Moment) -> Schedule {
+  claim if succeeds {
+    result.week == old schedule.week and result.time_off.has(off)
+  }
+
+  today = forecast.local_time(schedule, now).date
   if off.last < today {
     fail calls.invalid("That day has already passed.", field: "last")
   }
@@ -64,7 +73,7 @@ export mutation add_time_off(edit db: State, edit tx: Tx, queue_id: Text, off: T
 
   schedule.time_off.push(off)
   schedule.time_off.sort_by(it => it.first)
-  save_schedule(edit db, edit tx, viewer, schedule, "added days off")
+  schedule
 }
 
 export mutation remove_time_off(edit db: State, edit tx: Tx, queue_id: Text, off: TimeOff) {

@@ -23,6 +23,12 @@ pub data Lineup {
   proposals: List<Proposal> = [],
 }
 
+pub fn places_of(tasks: [Task]) -> List<Size> {
+  claim result.size == tasks.size and every i, place in result { place == i }
+
+  List.filled_by(tasks.size, place => Size(place))
+}
+
 pub fn Lineup.started(self) -> Task? {
   if @progress is none { none } else { @tasks.first() }
 }

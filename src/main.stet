@@ -13,12 +13,33 @@ import server/http
 import server/private_rows
 import server/saved_state
 import ./access
+import ./allowance
+import ./desk
+import ./hours
 import ./people
+import ./places
+import ./queues
 import ./routes
 import ./state { database }
+import ./swaps
+import ./team
 
 // Only a Viewer, which only a queue's own people can get, and the rules can look inside its rows.
 claim never uses private_rows.read_as except [access.viewer, state.State.rules]
+
+// Nothing else counts toward the day's limit, or is refused by it.
+claim never uses allowance.spend except [
+  queues.create,
+  team.ask_to_join,
+  places.add,
+  places.revise,
+  places.rearrange,
+  swaps.propose,
+  desk.set_hours_left,
+  hours.set_week,
+  hours.add_time_off,
+  hours.remove_time_off,
+]
 
 fn main() {
   system.private_file_modes()  // so that this machine's other users can't read what it saves

@@ -38,7 +38,8 @@ export mutation revise(
   if details.needed_by != was.needed_by { check_needed_by(db, viewer, details, tx.now) }
   lineup.revise(viewer.id, task_id, details)
   if details != was {
-    setbacks.record(edit db, edit tx, viewer, describe_edit(was, details), lineup)
+    put_back = setbacks.announce(db, edit tx, viewer, lineup)
+    record(edit db, edit tx, viewer, describe_edit(was, details), put_back)
   }
 
   save(edit db, edit tx, viewer, lineup)
@@ -80,7 +81,8 @@ export mutation rearrange(
   was = lineup.own_order(viewer.id)
   lineup.rearrange(viewer.id, order)
   seen.check_unchanged(was, message: order_has_changed)
-  setbacks.record(edit db, edit tx, viewer, "rearranged their own places", lineup)
+  put_back = setbacks.announce(db, edit tx, viewer, lineup)
+  record(edit db, edit tx, viewer, "rearranged their own places", put_back)
   save(edit db, edit tx, viewer, lineup)
 }
 

@@ -2,8 +2,8 @@
 // Like fairness.stet, they don't share the code that made the change.
 import time { Date }
 import server/private_rows { Reader }
-import ./forecast { Forecast }
-import ./lineup { Lineup }
+import ./forecast { days_for_tasks }
+import ./lineup { Lineup, places_of }
 import ./schedule { Schedule }
 import ./state { PutBack, State }
 import ./trading { ClosedSwap, Proposal }
@@ -19,39 +19,63 @@ pub fn just_finished(before: Lineup, after: Lineup) -> Task? {
   if before.progress is not none and after.progress is none { before.tasks.first() } else { none }
 }
 
+pub fn edits_or_moves(before: Lineup, after: Lineup) -> Bool {
+  after.tasks.size == before.tasks.size and after.tasks != before.tasks
+}
+
 // The line for an edit, a drag or a swap names each bystander who has tasks that now finish later,
-// once, with how many. It names nobody else, and nor does the line for any other change.
+// once, with how many. It names nobody else. `tasks` is the list after the change.
 pub fn names_those_put_back(
   named: [PutBack],
   before: Lineup,
-  after: Lineup,
+  tasks: [Task],
   schedule: Schedule,
   now: Moment,
 ) -> Bool {
-  if after.tasks.size != before.tasks.size or after.tasks == before.tasks {
-    return named.is_empty()
-  }
-
-  (old_days, new_days) = (days_of(before, schedule, now), days_of(after, schedule, now))
-  owners = List.filled_by(before.tasks.size, place => Size(place))
-    .filter(place => new_days[place] > old_days[place])
-    .map(place => copy before.tasks[place].owner_id)
-    .filter(id => is_bystander(before, after, id))
-  owners.all(id => named.count(it => it.manager_id == id) == 1)
-    and named.all(it => it.tasks > 0 and it.tasks == owners.count(id => id == it.manager_id))
+  old_days = days_for_tasks(before.tasks, before.progress, schedule, now)
+  new_days = days_for_tasks(tasks, before.progress, schedule, now)
+  is_full_account(named, before.tasks, tasks, old_days, new_days)
 }
 
-// None of this manager's tasks was edited or moved.
-fn is_bystander(before: Lineup, after: Lineup, manager_id: Str) -> Bool {
-  for place, was in before.tasks {
-    if was.owner_id == manager_id and after.tasks.get(place) != was { return false }
-  }
+pub fn is_full_account(
+  named: [PutBack],
+  before: [Task],
+  after: [Task],
+  old_days: [Date],
+  new_days: [Date],
+) -> Bool {
+  require after.size == before.size
+    and old_days.size == before.size
+    and new_days.size == before.size
+  claim never panics
 
-  true
+  is_true = named.all(it => {
+    it.tasks > 0 and it.tasks == tasks_put_back(it.manager_id, before, after, old_days, new_days)
+  })
+
+  is_true and before.all(listed => {
+    named.count(it => it.manager_id == listed.owner_id) == 1
+      or tasks_put_back(listed.owner_id, before, after, old_days, new_days) == 0
+  })
 }
 
-fn days_of(lineup: Lineup, schedule: Schedule, now: Moment) -> List<Date> {
-  Forecast(schedule, lineup, now).finishing_days(lineup)
+// How many of this manager's tasks finish later. That's none if any of them was edited or moved,
+// since they were then a party to the change.
+pub fn tasks_put_back(
+  manager_id: Str,
+  before: [Task],
+  after: [Task],
+  old_days: [Date],
+  new_days: [Date],
+) -> Int {
+  require after.size == before.size
+    and old_days.size == before.size
+    and new_days.size == before.size
+  claim never panics
+
+  places = places_of(before)
+  if places.any(at => before[at].owner_id == manager_id and after[at] != before[at]) { return 0 }
+  places.count(at => before[at].owner_id == manager_id and new_days[at] > old_days[at])
 }
 
 // Each swap that was open still is, or has just got a record.
@@ -83,7 +107,8 @@ pub fn has_new_acceptance(before: State, after: State, reader: Reader) -> Bool {
     .any(it => new_record(before, after, reader, it.id)?.outcome == :accepted)
 }
 
-// No task is added, edited or dragged, no swap is proposed, and the started task gets no new estimate.
+// No task is added, edited or dragged, no swap is proposed, and the started task gets no new
+// estimate.
 pub fn asks_nothing_new(before: State, after: State, reader: Reader) -> Bool {
   (was, now) = (before.lineup(reader), after.lineup(reader))
   (fairness.fills_no_place(was, now) or has_new_acceptance(before, after, reader))

@@ -29,9 +29,17 @@ pub fn save(
 
   claim if succeeds { has_no_stale_swap(viewer.lineup(db)) }
   claim if succeeds {
+    viewer.lineup(db).proposals.all(it => (old lineup.proposals).has(it))
+  }
+
+  claim if succeeds {
     viewer.lineup(db).tasks == old lineup.tasks
       and viewer.lineup(db).progress == old lineup.progress
   }
+
+  // The rules about Activity rest on these being left alone.
+  claim tx.now == old tx.now and tx.user_id == old tx.user_id
+  claim identical(db.events, old db.events) and identical(db.queues, old db.queues)
 
   // Each swap stays open or gets a record, and each record that's added is true.
   spec reader = private_rows.read_as(viewer.queue_id)
@@ -44,7 +52,7 @@ pub fn save(
     }
   }
 
-  claim if succeeds and changes_hands(was, viewer.lineup(db)) {
+  claim if succeeds and ending?.outcome == :accepted {
     records.has_new_acceptance(old db, db, reader)
   }
 

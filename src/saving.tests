@@ -103,13 +103,14 @@ fn Model.note_delays(edit self, before: Model, user: Str, request: Request, now:
   }
 
   (old_days, new_days) = (before.days(now), @days(now))
-  var counts = Map<Text, Int>()
+  var counts = Map.of(@items, item => (copy item.owner, 0))
   for item in @items {
     if item.owner != user and item.owner != partner and new_days[item.id] > old_days[item.id] {
-      counts.get_or_insert(item.owner, 0) += 1
+      counts[item.owner] += 1
     }
   }
 
+  counts.retain((_, tasks) => tasks > 0)
   if counts.size > 0 {
     @put_back.push(counts.map((manager_id, tasks) => PutBack { manager_id, tasks }))
   }

@@ -283,12 +283,24 @@ pub State is saved_state.Stored {
     kept_actors = tx.keeps_rule("Activity says truly who acted, and when", own_activity)
     proved require kept_actors
 
+    only_edits_delay = events.all_changes(before.events, (key, _, now) => {
+      reader = private_rows.read_as(key.0)
+      stored = now else return false
+      row = stored.read(reader) else return false
+      row.put_back.size == 0 or records.edits_or_moves(before.lineup(reader), after.lineup(reader))
+    })
+
+    kept_causes = tx.keeps_rule("only an edit, a drag or a swap puts anyone back", only_edits_delay)
+    proved require kept_causes
+
+    // `setbacks.announce` is proved to give what this asks for, but the search runs out for the rest.
     true_delays = events.all_changes(before.events, (key, _, now) => {
       reader = private_rows.read_as(key.0)
+      (old_list, new_list) = (before.lineup(reader), after.lineup(reader))
+      if not records.edits_or_moves(old_list, new_list) { return true }
       (some(stored), some(queue)) = (now, queues.get(key.0)) else return false
       row = stored.read(reader) else return false
-      (old_list, new_list) = (before.lineup(reader), after.lineup(reader))
-      records.names_those_put_back(row.put_back, old_list, new_list, queue.schedule, tx.now)
+      records.names_those_put_back(row.put_back, old_list, new_list.tasks, queue.schedule, tx.now)
     })
 
     tx.guard_rule("Activity says truly who was put back", true_delays)
@@ -304,7 +316,9 @@ pub State is saved_state.Stored {
       key == own_key and now is some(made) and made <= changes_per_day and (was else 0) == made - 1
     })
 
-    tx.guard_rule("a change counts once, for its maker, and within the day's limit", true_tallies)
+    kept_tallies =
+      tx.keeps_rule("a change counts once, for its maker, and within the day's limit", true_tallies)
+    proved require kept_tallies
 
     is_free = queues.all_changes(before.queues, (_, _, _) => false)
       and managers.all_changes(before.managers, (_, was, _) => was is not none)
@@ -313,7 +327,9 @@ pub State is saved_state.Stored {
       })
 
     is_counted = tallies.get(own_key) != before.tallies.get(own_key)
-    tx.guard_rule("each change of a kind that counts is counted", is_free or is_counted)
+    kept_count =
+      tx.keeps_rule("each change of a kind that counts is counted", is_free or is_counted)
+    proved require kept_count
 
     // These two rest on each new id being unlike any other, which a proof doesn't know.
     stays_closed = lineups.all_changes(before.lineups, (id, _, _) => {

@@ -74,15 +74,15 @@ pub fn tell_put_back(
   names = parties.map(id => name_of(db, id)).join(" and ")
   cause = if parties.size > 1 { "A swap between {names}" } else { names }
   text = "{cause} has put you back. {describe(setback, today)}"
-  post(db, edit tx, queue_id, setback.highest.owner_id, "You've been put back", text, :list)
+  post(db, edit tx, queue_id, setback.manager_id, "You've been put back", text, :list)
 }
 
 fn describe(setback: Setback, today: Date) -> Text {
-  Setback { tasks, newly_late, highest } = setback
+  Setback { manager_id: _, tasks, newly_late, place, from, to } = setback
   (finish, which) = if tasks == 1 {
-    ("finishes", "Number {highest.number}")
+    ("finishes", "Number {place + 1}")
   } else {
-    ("finish", "The highest, number {highest.number},")
+    ("finish", "The highest, number {place + 1},")
   }
 
   late = match newly_late {
@@ -91,7 +91,7 @@ fn describe(setback: Setback, today: Date) -> Text {
     else => "{newly_late} have"
   }
 
-  days = "from {day_text(highest.from, today)} to {day_text(highest.to, today)}"
+  days = "from {day_text(from, today)} to {day_text(to, today)}"
   "{tasks} of your tasks {finish} later, and {late} become late. {which} has gone {days}."
 }
 

@@ -15,6 +15,7 @@ import ./history { record }
 import ./swap_mail
 import ./fairness
 import ./finishing
+import ./records
 
 // The two tasks are those in the effect that the proposer was shown.
 export mutation propose(
@@ -54,12 +55,15 @@ export mutation accept(
       and describes(seen.value, before, after, from, to, schedule, old tx.now)
   }
 
+  claim if succeeds { records.asks_nothing_new(old db, db, reader) }
+
   viewer = access.viewer(db, tx.user_id, queue_id, :hold_places)
   check_open(db, viewer, swap_id)
   var lineup = viewer.lineup(db)
   proposal = trading.accept(edit lineup, viewer.id, swap_id)
   check_effect(db, viewer, proposal, seen, tx.now)
-  setbacks.record(edit db, edit tx, viewer, "agreed to {proposal.describe()}", lineup)
+  put_back = setbacks.announce(db, edit tx, viewer, lineup)
+  record(edit db, edit tx, viewer, "agreed to {proposal.describe()}", put_back)
   save(edit db, edit tx, viewer, lineup, Ending { swap: proposal, outcome: :accepted })
 }
 
