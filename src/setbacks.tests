@@ -1,5 +1,7 @@
+import calls { Edit }
 import test_tabs { css }
 import time { Date }
+import server/saved_state
 import server/scenarios { checkpoint, wait }
 import ./account { signed_in }
 import ./hours
@@ -8,6 +10,7 @@ import ./office { Office, inbox, member_id, open_office }
 import ./people
 import ./places
 import ./schedule { TimeOff }
+import ./state { Manager, sample_state }
 import ./work { Details }
 
 with scenarios
@@ -160,4 +163,23 @@ test "nobody is told of a delay that only came of time passing" {
 
 test "a day in another year is given with its year" {
   expect schedule.day_text(Date.of(2028, 1, 5) else never, march(1)) == "5 January 2028"
+}
+
+test "one edit can put back 199 managers, and each gets a letter" {
+  var db = sample_state(), ids = List<Text>()
+  details = Details { title: "Work", hours: 8 }
+  for i in 0..lineup.max_tasks {
+    db.managers.put(("q", "{i}"), Manager { email: "{i}@example.com", is_let_in: true })
+    var adding = saved_state.fake_tx("{i}", Moment.epoch() + 1ms * i)
+    ids.push(places.add(edit db, edit adding, "q", details))
+  }
+
+  var after = copy db, tx = saved_state.fake_tx("0", Moment.epoch() + 1s)
+  _ = places.revise(edit after, edit tx, "q", ids[0], Edit.of(details, Details {
+    ..details,
+    hours: 9,
+  }))
+
+  saved_state.run_rules(db, after, edit tx)
+  expect tx.broken_rule is none and swap_mail.letters_added(tx, "q") == 199
 }

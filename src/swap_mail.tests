@@ -135,3 +135,5 @@ test "being put back shares that limit, which for a swap is its holder's" with s
     expect mails_to("Cy", since) == 21
   })
 }
+
+pub fn letters_added(tx: Tx, queue_id: Str) -> Int { Letters {}.count_for(tx, queue_id) }

@@ -1,4 +1,7 @@
-"""Fills a queue with 200 tasks and 199 swaps for its first place, and then accepts one."""
+"""Fills a queue with 200 tasks and 199 swaps for its first place, and then accepts one.
+
+Before the swaps, an edit of the first task puts the other 199 back.
+"""
 import json
 import os
 import re
@@ -53,6 +56,12 @@ def fill_queue(sam, ann, bo):
 
     details = dict(title="t" * 120, hours=200, note="n" * 1000)
     first, *rest = [it.call("places/add", **queue, details=details) for it in [ann] + [bo] * 199]
+    short = {**details, "hours": 1}
+    for was, now in [(details, short), (short, details)]:
+        ann.call("places/revise", **queue, task_id=first, change=dict(was=was, now=now))
+    line = sam.call("history/activity", **queue, before="")["happenings"][0]["text"]
+    assert line.endswith("from 1 h to 200 h, which put back bo (199 tasks)")
+
     for task in rest:
         preview = bo.call("swap_lists/preview", **queue, wanted_id=first, offered_id=task)
         bo.call("swaps/propose", **queue, seen=preview["effect"], reason="")
