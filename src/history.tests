@@ -55,7 +55,7 @@ test "everyone can see who changed the list, and how" {
       "Sam started “Minutes”",
       "Ann rearranged their own places",
       "Cy withdrew “Survey”",
-      "Cy changed “Survey” from 3 h to 10.5 h, which put back Bo (2 tasks) and Ann (1 task)",
+      "Cy changed “Survey” from 3 h to 10.5 h, which put back Ann (1 task) and Bo (2 tasks)",
       "Bo (you) agreed to swap “Survey” (3) with “Flights” (2)",
       "Cy asked to swap “Survey” (3) with “Flights” (2)",
       "Bo (you) added “Venue”, of 20 h",
