@@ -293,7 +293,8 @@ pub State is saved_state.Stored {
     kept_causes = tx.keeps_rule("only an edit, a drag or a swap puts anyone back", only_edits_delay)
     proved require kept_causes
 
-    // `setbacks.announce` is proved to give what this asks for, but the search runs out for the rest.
+    // `setbacks.announce` is proved to give what this asks for, but the search runs out for the
+    // rest.
     true_delays = events.all_changes(before.events, (key, _, now) => {
       reader = private_rows.read_as(key.0)
       (old_list, new_list) = (before.lineup(reader), after.lineup(reader))
