@@ -8,7 +8,7 @@ import ./lineup { Lineup }
 import ./state { State }
 import ./team { Badge, badge_of }
 import ./work { Details }
-import ./finishing { finishes_on }
+import ./finishing { has_day, misses_its_day, work_left }
 import ./schedule { Schedule }
 import ./forecast { Forecast }
 import ./trading
@@ -18,9 +18,9 @@ pub data Entry {
   number: Int,
   details: Details,
   owner: Badge,
-  is_started: Bool,
+  is_worked_on: Bool,
   minutes_left: Int,
-  finishes: Date,
+  finishes: Date?,  // none while it's on hold
   is_late: Bool,
   is_in_swap: Bool,
   may_change: Bool,
@@ -55,10 +55,10 @@ pub fn entries_of(db: State, viewer: Viewer, lineup: Lineup, forecast: Forecast)
       number: place + 1,
       details: listed.details,
       owner: badge_of(db, viewer, listed.owner_id),
-      is_started: lineup.is_started(place),
+      is_worked_on: lineup.is_worked_on(place),
       minutes_left: minutes[place],
       finishes: days[place],
-      is_late: listed.details.needed_by is some(needed_by) and needed_by < days[place],
+      is_late: listed.details.needed_by is some(day) and day < (days[place] else forecast.today),
       is_in_swap: lineup.proposals.any(it => it.rising.place == place or it.falling.place == place),
       may_change: lineup.may_move(viewer.id, place),
       offer_id: nearest.map(from => copy lineup.tasks[from].id),
@@ -89,7 +89,8 @@ export query show(user: User, db: State, now: Now, queue_id: Text) -> Board {
   }
 }
 
-// Each task is shown at its place and with its day, and is marked if that day is too late.
+// Each task is shown at its place, with its day and what it still needs, and is marked if it's
+// late.
 spec fn shows(entries: [Entry], lineup: Lineup, schedule: Schedule, now: Moment) -> Bool {
   entries.size == lineup.tasks.size and every place, entry in entries {
     listed = lineup.tasks[place]
@@ -97,7 +98,9 @@ spec fn shows(entries: [Entry], lineup: Lineup, schedule: Schedule, now: Moment)
       and entry.details == listed.details
       and entry.owner.id == listed.owner_id
       and entry.number == place + 1
-      and finishes_on(entry.finishes, place, lineup, schedule, now)
-      and entry.is_late == (listed.details.needed_by is some(day) and entry.finishes > day)
+      and entry.is_worked_on == (lineup.progress?.place == place)
+      and entry.minutes_left == work_left(place, lineup, schedule, now)
+      and has_day(entry.finishes, place, lineup, schedule, now)
+      and entry.is_late == misses_its_day(listed, entry.finishes, schedule, now)
   }
 }

@@ -2,15 +2,16 @@
 import time { Date }
 import ./access { Viewer }
 import ./board { Entry, entries_of }
-import ./finishing { finishes_on, traded }
+import ./finishing { has_day, misses_its_day, traded }
 import ./schedule { Schedule }
-import ./forecast { Forecast }
+import ./forecast { Forecast, is_later }
 import ./lineup { Lineup }
 import ./state { State }
 import ./team { Badge, team_of }
 import ./work { Hours }
 
-pub data Outlook { number: Int, finishes: Date, is_late: Bool }
+// A task on hold, which the swap passes over, has no day.
+pub data Outlook { number: Int, finishes: Date?, is_late: Bool }
 
 // One task, as things stand and as they would after the swap.
 pub data Shift {
@@ -37,7 +38,7 @@ pub fn effect_of(
   from: Size,
   to: Size,
 ) -> Effect {
-  proved require not lineup.is_started(from) and not lineup.is_started(to)
+  proved require not lineup.is_worked_on(from) and not lineup.is_worked_on(to)
   claim result.rising.before.number == from + 1 and result.falling.before.number == to + 1
   claim lineup.tasks.get(from)?.id == result.rising.id
   claim lineup.tasks.get(to)?.id == result.falling.id
@@ -85,8 +86,8 @@ fn Impact.new(manager: Badge, shifts: [Shift]) -> Impact {
   own = shifts.filter(it => it.owner.id == manager.id)
   Impact {
     manager,
-    sooner: own.count(it => it.after.finishes < it.before.finishes),
-    later: own.count(it => it.after.finishes > it.before.finishes),
+    sooner: own.count(it => is_later(it.before.finishes, it.after.finishes)),
+    later: own.count(it => is_later(it.after.finishes, it.before.finishes)),
   }
 }
 
@@ -154,14 +155,16 @@ spec fn is_outlook(
   now: Moment,
 ) -> Bool {
   outlook.number == place + 1
-    and finishes_on(outlook.finishes, place, lineup, schedule, now)
-    and outlook.is_late
-      == (lineup.tasks[place].details.needed_by is some(day) and outlook.finishes > day)
+    and has_day(outlook.finishes, place, lineup, schedule, now)
+    and outlook.is_late == misses_its_day(lineup.tasks[place], outlook.finishes, schedule, now)
 }
 
 spec fn counts(impact: Impact, shifts: [Shift]) -> Bool {
   id = impact.manager.id
-  impact.sooner == shifts.count(it => it.owner.id == id and it.before.finishes > it.after.finishes)
-    and impact.later
-      == shifts.count(it => it.owner.id == id and it.before.finishes < it.after.finishes)
+  impact.sooner == shifts.count(it => it.owner.id == id and precedes(it.after, it.before))
+    and impact.later == shifts.count(it => it.owner.id == id and precedes(it.before, it.after))
+}
+
+spec fn precedes(first: Outlook, second: Outlook) -> Bool {
+  first.finishes is some(earlier) and second.finishes is some(later) and earlier < later
 }

@@ -5,9 +5,24 @@ import zone { LocalTime }
 import ./forecast { in_minutes, time_in }
 import ./lineup { Lineup, Progress }
 import ./schedule { Schedule }
+import ./work { Task }
+
+// A task on hold has no day, and any other has the one on which it should be finished.
+pub spec fn has_day(
+  day: Date?,
+  place: Int,
+  lineup: Lineup,
+  schedule: Schedule,
+  now: Moment,
+) -> Bool {
+  0 <= place < lineup.tasks.size and match day {
+    some(date) => finishes_on(date, place, lineup, schedule, now)
+    none => lineup.tasks[place].hold is not none
+  }
+}
 
 // The task at `place` should be finished on `day` if that's when the working time from now comes
-// to enough for it and all those above it.
+// to enough for it and all those whose turn is earlier.
 pub spec fn finishes_on(
   day: Date,
   place: Int,
@@ -16,26 +31,65 @@ pub spec fn finishes_on(
   now: Moment,
 ) -> Bool {
   0 <= place < lineup.tasks.size
+    and lineup.tasks[place].hold is none
     and is_day_for(
-      work_in(lineup, schedule, now)[..place + 1].sum(),
+      work_through(place, lineup, schedule, now),
       day,
       schedule,
       clock_at(schedule, now),
     )
 }
 
-// The minutes that each task still needs.
-pub spec fn work_in(lineup: Lineup, schedule: Schedule, now: Moment) -> [Int] {
-  claim result.size == lineup.tasks.size and result.all(it => it > 0)
+// The task being worked on comes first, and then the rest by place.
+pub spec fn work_through(place: Int, lineup: Lineup, schedule: Schedule, now: Moment) -> Int {
+  require 0 <= place < lineup.tasks.size
 
-  estimates = lineup.tasks.map(it => in_minutes(it.details.hours))
-  progress = lineup.progress else return estimates
-  if estimates.size == 0 { return estimates }
-  left = unspent(progress, schedule, now)
-  estimates.with_item_at(0, if left > 0 { left } else { 15 })
+  first = work_in_hand(lineup.progress, schedule, now)
+  if lineup.progress?.place == place {
+    first
+  } else {
+    first + work_waiting(lineup)[..place + 1].sum()
+  }
 }
 
-// A started task is used up by the working time since its estimate, and by nothing else.
+// The minutes that the task being worked on still needs, if there is one.
+pub spec fn work_in_hand(progress: Progress?, schedule: Schedule, now: Moment) -> Int {
+  in_hand = progress else return 0
+  left = unspent(in_hand, schedule, now)
+  if left > 0 { left } else { 15 }
+}
+
+// The minutes that wait at each place. A task that's on hold or being worked on has none here.
+pub spec fn work_waiting(lineup: Lineup) -> [Int] {
+  claim result.size == lineup.tasks.size and result.all(it => it >= 0)
+
+  waiting = lineup.tasks.map(it => if it.hold is none { work_at_rest(it) } else { 0 })
+  progress = lineup.progress else return waiting
+  if progress.place < waiting.size { waiting.with_item_at(progress.place, 0) } else { waiting }
+}
+
+// What a task needs while it isn't being worked on. Neither the time nor the hours come into it.
+pub spec fn work_at_rest(listed: Task) -> Int {
+  listed.minutes_kept else in_minutes(listed.details.hours)
+}
+
+pub spec fn work_left(place: Int, lineup: Lineup, schedule: Schedule, now: Moment) -> Int {
+  require 0 <= place < lineup.tasks.size
+
+  if lineup.progress?.place != place { return work_at_rest(lineup.tasks[place]) }
+  work_in_hand(lineup.progress, schedule, now)
+}
+
+// A task is late if its day is after the one that it's needed by. One with no day is late once that
+// has passed.
+pub spec fn misses_its_day(listed: Task, day: Date?, schedule: Schedule, now: Moment) -> Bool {
+  listed.details.needed_by is some(needed_by) and match day {
+    some(date) => date > needed_by
+    none => clock_at(schedule, now).date > needed_by
+  }
+}
+
+// The task being worked on is used up by the working time since its estimate, and by nothing else.
 pub spec fn unspent(progress: Progress, schedule: Schedule, now: Moment) -> Int {
   (since, until) = (clock_at(schedule, progress.as_of), clock_at(schedule, now))
   in_minutes(progress.hours_left) - progress.minutes_used - worked_between(schedule, since, until)
@@ -83,7 +137,8 @@ pub proof fn days_are_working_days(
   claim every off in schedule.time_off { day < off.first or day > off.last }
 }
 
-// The days never go backwards down the list, and so a task has only one.
+// No day is before that of the task being worked on. Otherwise the days never go backwards down the
+// list, and so a task has only one.
 pub proof fn days_are_in_order(
   days: (Date, Date),
   places: (Int, Int),
@@ -93,11 +148,13 @@ pub proof fn days_are_in_order(
 ) {
   require finishes_on(days.0, places.0, lineup, schedule, now)
   require finishes_on(days.1, places.1, lineup, schedule, now)
-  require places.0 <= places.1
+  require places.0 == places.1
+    or lineup.is_worked_on(places.0)
+    or (places.0 < places.1 and not lineup.is_worked_on(places.1))
   claim days.0 <= days.1
 
-  work = work_in(lineup, schedule, now)
-  prove work[..places.0 + 1].sum() <= work[..places.1 + 1].sum()
+  prove work_through(places.0, lineup, schedule, now)
+    <= work_through(places.1, lineup, schedule, now)
 }
 
 // When two waiting tasks change places, those above and below them keep their days.
@@ -116,15 +173,16 @@ pub proof fn swap_is_local(
   require finishes_on(day, place, before, schedule, now)
   claim finishes_on(day, place, after, schedule, now)
 
-  work = work_in(before, schedule, now)
-  prove work_in(after, schedule, now) == traded(work, from, to)
+  work = work_waiting(before)
+  prove work_waiting(after) == traded(work, from, to)
   swap_keeps_total(work, from, to, place + 1)
 }
 
 // Two waiting tasks have changed places, and nothing else has changed.
 pub spec fn is_trade(before: Lineup, after: Lineup, from: Int, to: Int) -> Bool {
   0 <= to < from < before.tasks.size
-    and not before.is_started(to)
+    and not before.is_worked_on(to)
+    and not before.is_worked_on(from)
     and after.progress == before.progress
     and after.tasks == traded(before.tasks, from, to)
 }

@@ -3,10 +3,10 @@
 import time { Date }
 import tzdata
 import zone { LocalTime, Zone }
-import ./finishing { clock_at, finishes_on, minutes_before, unspent, work_in, worked_between }
+import ./finishing { clock_at, has_day, minutes_before, unspent, work_in_hand, worked_between }
 import ./lineup { Lineup, Progress }
 import ./schedule { Schedule }
-import ./work { Hours, Task }
+import ./work { Hours, Minutes, Task }
 
 // A task that has used up its estimate is taken to need this much more.
 const overrun_minutes = 15
@@ -19,12 +19,10 @@ pub type Forecast {
   pub readonly today: Date,
   pub readonly days: List<WorkDay>,  // just enough of them for the whole list
   pub readonly is_running_over: Bool,
-  started_minutes: Int,
+  minutes_in_hand: Size,  // what the task being worked on still needs, or 0 if there's none
 }
-  claim @started_minutes > 0
 
 pub fn Forecast.new(schedule: Schedule, lineup: Lineup, now: Moment) -> Forecast {
-  claim result.today == clock_at(schedule, now).date
   claim result.suits(lineup, schedule, now)
   claim result.is_running_over
     == (lineup.progress is some(progress) and unspent(progress, schedule, now) <= 0)
@@ -35,48 +33,81 @@ pub fn Forecast.new(schedule: Schedule, lineup: Lineup, now: Moment) -> Forecast
     today: local_now.date,
     days: [],
     is_running_over: lineup.progress is not none and left <= 0,
-    started_minutes: if left > 0 { left } else { overrun_minutes },
+    minutes_in_hand: if lineup.progress is none { 0 } else { at_least_some(left) },
   }
 
-  forecast.days = days_for(schedule, local_now, forecast.minutes_needed(lineup).sum())
+  total = forecast.minutes_in_hand + minutes_waiting(lineup).sum()
+  forecast.days = days_for(schedule, local_now, total)
   forecast
 }
 
-// How much work each task still needs.
+fn at_least_some(left: Int) -> Minutes {
+  if left > 0 { left } else { overrun_minutes }
+}
+
+fn minutes_at_rest(listed: Task) -> Int {
+  listed.minutes_kept else in_minutes(listed.details.hours)
+}
+
+fn minutes_waiting(lineup: Lineup) -> List<Int> {
+  claim result == finishing.work_waiting(lineup)
+
+  List.filled_by(lineup.tasks.size, place => {
+    listed = lineup.tasks[place]
+    if listed.hold is none and not lineup.is_worked_on(place) { minutes_at_rest(listed) } else { 0 }
+  })
+}
+
+// How much work each task still needs, whether or not it's on hold.
 pub fn Forecast.minutes_needed(self, lineup: Lineup) -> List<Int> {
-  claim result.size == lineup.tasks.size and result.all(it => it > 0)
+  claim result.size == lineup.tasks.size
   claim every schedule: Schedule, now: Moment {
-    if @suits(lineup, schedule, now) { result == work_in(lineup, schedule, now) }
+    if @suits(lineup, schedule, now) {
+      every place, minutes in result {
+        minutes > 0 and minutes == finishing.work_left(place, lineup, schedule, now)
+      }
+    }
   }
 
   List.filled_by(lineup.tasks.size, place => {
-    if lineup.is_started(place) {
-      @started_minutes
+    if lineup.is_worked_on(place) {
+      Int(@minutes_in_hand)
     } else {
-      in_minutes(lineup.tasks[place].details.hours)
+      minutes_at_rest(lineup.tasks[place])
     }
   })
 }
 
-// `lineup` has the tasks that this forecast was made for, in any order.
-pub fn Forecast.finishing_days(self, lineup: Lineup) -> List<Date> {
+// `lineup` has the tasks that this forecast was made for, in any order. One on hold gets no day.
+pub fn Forecast.finishing_days(self, lineup: Lineup) -> List<Date?> {
   claim result.size == lineup.tasks.size
   claim every schedule: Schedule, now: Moment {
     if @suits(lineup, schedule, now) {
-      every place, day in result { finishes_on(day, place, lineup, schedule, now) }
+      every place, day in result { has_day(day, place, lineup, schedule, now) }
     }
   }
 
-  var dates = List<Date>(), total = 0
-  needed = @minutes_needed(lineup)
-  for done, minutes in needed {
-    invariant dates.size == done and total == needed[..done].sum()
+  var dates = List<Date?>(), total = 0
+  waiting = minutes_waiting(lineup)
+  for place, minutes in waiting {
+    invariant dates.size == place and total == waiting[..place].sum()
 
     total += minutes
-    dates.push(@days[@days.partition_point(day => day.ends_after < total)].date)
+    through = @minutes_in_hand + if lineup.is_worked_on(place) { 0 } else { total }
+    dates.push(if lineup.tasks[place].hold is none { @day_after(through) } else { none })
   }
 
   dates
+}
+
+// The day in which the working time from now comes to this much.
+fn Forecast.day_after(self, minutes: Int) -> Date {
+  @days[@days.partition_point(day => day.ends_after < minutes)].date
+}
+
+// A task on hold has no day, so it's neither sooner nor later.
+pub fn is_later(day: Date?, than: Date?) -> Bool {
+  day is some(later) and than is some(earlier) and later > earlier
 }
 
 // The days of any list that has these tasks and this progress.
@@ -85,11 +116,11 @@ pub fn days_for_tasks(
   progress: Progress?,
   schedule: Schedule,
   now: Moment,
-) -> List<Date> {
+) -> List<Date?> {
   claim result.size == tasks.size
   claim every lineup: Lineup {
     if lineup.tasks == tasks and lineup.progress == progress {
-      every place, day in result { finishes_on(day, place, lineup, schedule, now) }
+      every place, day in result { has_day(day, place, lineup, schedule, now) }
     }
   }
 
@@ -176,13 +207,11 @@ pub fn in_minutes(hours: Hours) -> Int {
 
 // ## What the proofs know of a forecast
 
-// It was made at this time, from these hours, for a list whose started task is the same.
+// It was made at this time, from these hours, for a list whose progress is the same.
 pub spec fn Forecast.suits(self, lineup: Lineup, schedule: Schedule, now: Moment) -> Bool {
   are_days_ahead(@days, schedule, clock_at(schedule, now))
-    and if lineup.progress is some(progress) {
-      left = unspent(progress, schedule, now)
-      @started_minutes == if left > 0 { left } else { overrun_minutes }
-    }
+    and @today == clock_at(schedule, now).date
+    and @minutes_in_hand == work_in_hand(lineup.progress, schedule, now)
 }
 
 // These are the next working days, in order, and none that has time left in it is skipped.

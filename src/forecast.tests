@@ -1,4 +1,4 @@
-import ./lineup { max_tasks, task_named }
+import ./lineup { hold_named, max_tasks, task_named }
 import ./schedule { TimeOff, Weekdays, nine_to_five }
 import ./work { Details, Task }
 
@@ -15,8 +15,9 @@ fn lineup_taking(estimates: [Hours]) -> Lineup {
 fn march(day: Int) -> Date { Date.of(2027, 3, day) else panic("no such day") }
 fn march_at(day: Int, hour: Int) -> Moment { march(day).start_of_day() + 1h * hour }
 
+// A task with no day gets 0.
 fn days_of(lineup: Lineup, now: Moment, hours: Schedule = nine_to_five("UTC")) -> List<Int> {
-  Forecast(hours, lineup, now).finishing_days(lineup).map(date => Int(date.day))
+  Forecast(hours, lineup, now).finishing_days(lineup).map(date => Int(date?.day else 0))
 }
 
 test "a task that just fills a day is finished on that day" {
@@ -54,6 +55,23 @@ test "a started task isn't used up by the clock going back, even past midnight" 
   expect Forecast(nine_to_five("UTC"), lineup, started_at - 1m).minutes_needed(lineup) == [600]
 }
 
+test "a task on hold has no day, and takes no time in the others'" {
+  var lineup = lineup_taking([6, 8, 3])
+  lineup.tasks[0].hold = hold_named("h")
+  expect days_of(lineup, march_at(1, 11)) == [0, 2, 2]
+  for edit listed in lineup.tasks { listed.hold = hold_named("h") }
+  expect days_of(lineup, march_at(1, 11)) == [0, 0, 0]
+}
+
+test "the task being worked on comes first, and one that was stopped isn't used up" {
+  var lineup = lineup_taking([200, 2, 1])
+  now = march_at(1, 9)
+  lineup.tasks[0].minutes_kept = 16 * 60
+  lineup.progress = Progress { started_at: now, hours_left: 2, as_of: now, place: 1 }
+  expect days_of(lineup, now) == [3, 1, 3]
+  expect Forecast(nine_to_five("UTC"), lineup, now + 1h).minutes_needed(lineup) == [960, 60, 60]
+}
+
 type Quarters = Int where 1 <= it <= 60
 
 test "it agrees with working through the list a quarter of an hour at a time" (
@@ -69,7 +87,7 @@ test "it agrees with working through the list a quarter of an hour at a time" (
   hours.time_off = [copy off]
 
   now = march_at(1, start_hour)
-  var clock = now, expected = List<Date>()
+  var clock = now, expected = List<Date?>()
   for size in sizes {
     var left = Int(size)
     while left > 0 {
@@ -106,6 +124,6 @@ test "the longest list has a forecast, even at an hour a week" {
   hours.week.days = [1]
   hours.week.ends_at.hour = 10
   longest = lineup_taking(List<Hours>.filled(max_tasks, 200))
-  expect Forecast(hours, longest, march_at(1, 9)).finishing_days(longest).last()
+  expect Forecast(hours, longest, march_at(1, 9)).finishing_days(longest)[max_tasks - 1]
     == march(1).plus_days(39_999 * 7)
 }

@@ -12,7 +12,9 @@ import ./office { Office, busy_office, open_office }
 
 with scenarios
 
-fn finishing_days(office: Office) -> List<Int> { office.entries().map(it => Int(it.finishes.day)) }
+fn finishing_days(office: Office) -> List<Int> {
+  office.entries().map(it => Int((it.finishes else never).day))
+}
 
 // At five hours a day, the tasks end on working days 2, 4, 5, 5 and 9.
 test "the finishing days follow the assistant's week and days off" with test_tabs {

@@ -11,12 +11,17 @@ import ./work { Details, Hours, Task }
 // Each change saves the whole list, so it has to stay small.
 pub const max_tasks = 200
 
-// The started task was last said to need `hours_left`, and `minutes_used` of that had gone by the
-// time `as_of`.
-pub data Progress { started_at: Moment, hours_left: Hours, as_of: Moment, minutes_used: u32 = 0 }
+// The task at `place` is being worked on. It was last said to need `hours_left`, and `minutes_used`
+// of that had gone by the time `as_of`.
+pub data Progress {
+  started_at: Moment,
+  hours_left: Hours,
+  as_of: Moment,
+  minutes_used: u32 = 0,
+  place: Size = 0,
+}
 
-// Only the first task can be started, so `progress` is always about that one. `proposals` has the
-// swaps that are waiting for an answer.
+// `proposals` has the swaps that are waiting for an answer.
 pub data Lineup {
   tasks: List<Task> = [],
   progress: Progress? = none,
@@ -29,11 +34,11 @@ pub fn places_of(tasks: [Task]) -> List<Size> {
   List.filled_by(tasks.size, place => Size(place))
 }
 
-pub fn Lineup.started(self) -> Task? {
-  if @progress is none { none } else { @tasks.first() }
-}
+pub fn Lineup.worked_on(self) -> Task? { @tasks.get(try @progress?.place) }
 
-pub fn Lineup.is_started(self, place: Int) -> Bool { place == 0 and @progress is not none }
+pub fn Lineup.is_worked_on(self, place: Int) -> Bool {
+  @progress is some(progress) and progress.place == place
+}
 
 pub fn Lineup.place_of(self, task_id: Str) -> Size {
   @tasks.find_where(it => it.id == task_id)
@@ -44,7 +49,7 @@ pub fn Lineup.place_of(self, task_id: Str) -> Size {
 pub fn Lineup.own_place(self, manager_id: Str, task_id: Str) -> Size {
   place = @place_of(task_id)
   if @tasks[place].owner_id != manager_id { fail calls.forbidden("That isn't your task.") }
-  if @is_started(place) {
+  if @is_worked_on(place) {
     fail calls.invalid("That task has been started, so it stays as it is.")
   }
 
@@ -52,7 +57,7 @@ pub fn Lineup.own_place(self, manager_id: Str, task_id: Str) -> Size {
 }
 
 pub fn Lineup.may_move(self, manager_id: Str, place: Size) -> Bool {
-  @tasks.get(place)?.owner_id == manager_id and not @is_started(place)
+  @tasks.get(place)?.owner_id == manager_id and not @is_worked_on(place)
 }
 
 // The ids of a manager's waiting tasks.
@@ -105,16 +110,18 @@ pub fn Lineup.withdraw(edit self, manager_id: Str, task_id: Str) -> Task {
 
 // For a manager who is leaving. A task of theirs that's been started is still finished.
 pub fn Lineup.withdraw_all(edit self, manager_id: Str) {
-  claim @progress == old @progress and @started() == old @started() and @proposals == old @proposals
+  claim @progress == old @progress
+    and @worked_on() == old @worked_on()
+    and @proposals == old @proposals
   claim @tasks.size < old @tasks.size or @tasks == old @tasks
   claim fairness.closes_up_in_order(old self, self)
 
   // All of their waiting tasks go, and nobody else's.
   claim every was in old @tasks {
-    @tasks.has(was) == (was.owner_id != manager_id or old @started() == was)
+    @tasks.has(was) == (was.owner_id != manager_id or old @worked_on() == was)
   }
 
-  current = @started()
+  current = @worked_on()
   @tasks.retain(it => it.owner_id != manager_id or current == it)
 }
 
@@ -124,7 +131,7 @@ pub fn Lineup.rearrange(edit self, manager_id: Str, order: [Text]) {
   claim is_permutation(@tasks, old @tasks)
   claim every i, was in old @tasks { @tasks[i].owner_id == was.owner_id }
   claim every i, was in old @tasks { was.owner_id == manager_id or @tasks[i] == was }
-  claim @progress == old @progress and @started() == old @started()
+  claim @progress == old @progress and @worked_on() == old @worked_on()
   claim if succeeds { follows(self, old self, manager_id, order, @tasks.size) }
 
   var placed = 0
@@ -175,10 +182,10 @@ pub fn Lineup.start(edit self, task_id: Str, now: Moment) {
   claim @tasks == old @tasks
   claim succeeds == (old @progress is none and @tasks.first()?.id == task_id)
   claim if succeeds {
-    @started()?.id == task_id and needs(self, @tasks[0].details.hours, now)
+    @worked_on()?.id == task_id and needs(self, @tasks[0].details.hours, now)
   }
 
-  if @started() is some(current) {
+  if @worked_on() is some(current) {
     fail calls.invalid("You're already working on “{current.details.title}”.")
   }
 
@@ -190,7 +197,7 @@ pub fn Lineup.start(edit self, task_id: Str, now: Moment) {
 }
 
 pub fn Lineup.set_hours_left(edit self, task_id: Str, hours_left: Hours, now: Moment) {
-  claim if succeeds { @started()?.id == task_id and needs(self, hours_left, now) }
+  claim if succeeds { @worked_on()?.id == task_id and needs(self, hours_left, now) }
 
   @progress = Progress { ..@progress_of(task_id), hours_left, as_of: now, minutes_used: 0 }
 }
@@ -203,7 +210,7 @@ spec fn needs(lineup: Lineup, hours: Hours, now: Moment) -> Bool {
 }
 
 pub fn Lineup.finish(edit self, task_id: Str) -> Task {
-  claim succeeds == ((old @started())?.id == task_id)
+  claim succeeds == ((old @worked_on())?.id == task_id)
   claim if succeeds { [result] + @tasks == old @tasks and @progress is none }
 
   _ = @progress_of(task_id)
@@ -212,6 +219,6 @@ pub fn Lineup.finish(edit self, task_id: Str) -> Task {
 }
 
 pub fn Lineup.progress_of(self, task_id: Str) -> Progress {
-  if @progress is some(progress) and @started()?.id == task_id { return progress }
+  if @progress is some(progress) and @worked_on()?.id == task_id { return progress }
   fail calls.invalid("You aren't working on that task now.")
 }

@@ -1,9 +1,13 @@
+import ./work { Hold }
+
 // A task's id begins with its manager's, so "a2" is a task of the manager "a".
 pub fn task_named(id: Str) -> Task {
   Task { id, owner_id: id.first_bytes(1), details: Details { title: "Work", hours: 1 } }
 }
 
 pub fn lineup_of(ids: Str) -> Lineup { Lineup { tasks: ids_in(ids).map(id => task_named(id)) } }
+
+pub fn hold_named(id: Str) -> Hold { Hold { id, reason: "Waiting", since: Moment.epoch() } }
 
 pub fn ids_in(text: Str) -> List<Text> { text.words().list().map(word => Text(word)) }
 

@@ -224,7 +224,7 @@ test "the assistant doesn't start a task that has just been rewritten" with test
     rewriting = Edit.of(report.details, Details { title: "Audit", hours: 200 })
     _ = office.ann.send(Server.places.revise(office.id, report.id, rewriting))
     wait(10s)
-    expect not office.entry("Audit").is_started
+    expect not office.entry("Audit").is_worked_on
   })
 }
 

@@ -41,8 +41,8 @@ pub fn is_full_account(
   named: [PutBack],
   before: [Task],
   after: [Task],
-  old_days: [Date],
-  new_days: [Date],
+  old_days: [Date?],
+  new_days: [Date?],
 ) -> Bool {
   require after.size == before.size
     and old_days.size == before.size
@@ -65,8 +65,8 @@ pub fn tasks_put_back(
   manager_id: Str,
   before: [Task],
   after: [Task],
-  old_days: [Date],
-  new_days: [Date],
+  old_days: [Date?],
+  new_days: [Date?],
 ) -> Int {
   require after.size == before.size
     and old_days.size == before.size
@@ -75,7 +75,12 @@ pub fn tasks_put_back(
 
   places = places_of(before)
   if places.any(at => before[at].owner_id == manager_id and after[at] != before[at]) { return 0 }
-  places.count(at => before[at].owner_id == manager_id and new_days[at] > old_days[at])
+  places.count(at => {
+    before[at].owner_id == manager_id
+      and old_days[at] is some(was)
+      and new_days[at] is some(now)
+      and now > was
+  })
 }
 
 // Each swap that was open still is, or has just got a record.

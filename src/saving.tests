@@ -201,7 +201,7 @@ fn look_at(db: State, tx: Tx, from: Size, to: Size) -> Seen<Effect> {
   viewer = access.viewer(db, tx.user_id, "q", :see) catch _ { assistant(db) }
   var lineup = viewer.lineup(db)
   if from >= lineup.tasks.size { return look_at(db, tx, 1, 0) }
-  if lineup.is_started(to) { lineup.progress = none }
+  if lineup.is_worked_on(to) { lineup.progress = none }
   Seen.of(effect_of(db, viewer, lineup, Forecast(viewer.schedule(db), lineup, tx.now), from, to))
 }
 

@@ -3,7 +3,7 @@ import time { Date }
 import server/backend { Tx }
 import ./access { Viewer }
 import ./finishing { finishes_on }
-import ./forecast { days_for_tasks }
+import ./forecast { days_for_tasks, is_later }
 import ./lineup { Lineup, places_of }
 import ./records
 import ./schedule { Schedule }
@@ -112,7 +112,7 @@ fn parties_to(before: Lineup, after: Lineup) -> List<Text> {
   parties
 }
 
-fn setback_of(manager_id: Str, listed: [Task], old_days: [Date], new_days: [Date]) -> Setback? {
+fn setback_of(manager_id: Str, listed: [Task], old_days: [Date?], new_days: [Date?]) -> Setback? {
   proved require old_days.size == listed.size and new_days.size == listed.size
   claim every after: List<Task> {
     is_bystander = every place, was in listed {
@@ -125,18 +125,21 @@ fn setback_of(manager_id: Str, listed: [Task], old_days: [Date], new_days: [Date
     }
   }
 
-  later = places_of(listed)
-    .filter(place => listed[place].owner_id == manager_id and new_days[place] > old_days[place])
+  later = places_of(listed).filter(
+    place => listed[place].owner_id == manager_id and is_later(new_days[place], old_days[place])
+  )
   highest = try later.first()
+  (some(from), some(to)) = (old_days[highest], new_days[highest]) else never
   Setback {
     manager_id,
     tasks: later.size,
     newly_late: later.count(place => {
-      listed[place].details.needed_by is some(day) and old_days[place] <= day < new_days[place]
+      needed_by = listed[place].details.needed_by
+      is_later(new_days[place], needed_by) and not is_later(old_days[place], needed_by)
     }),
     place: highest,
-    from: old_days[highest],
-    to: new_days[highest],
+    from,
+    to,
   }
 }
 

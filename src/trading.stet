@@ -36,7 +36,7 @@ pub fn objection(lineup: Lineup, manager_id: Str, from: Size, to: Size) -> Str? 
     return "You can only offer a waiting task of your own."
   }
 
-  if lineup.is_started(to) { return "That task has been started, so it can't move." }
+  if lineup.is_worked_on(to) { return "That task has been started, so it can't move." }
   if to >= from { return "Your task is already ahead of that one." }
   if lineup.tasks[to].owner_id == manager_id {
     return "You hold both places, so just rearrange them."
@@ -92,7 +92,7 @@ pub fn propose(
 pub fn accept(edit lineup: Lineup, manager_id: Str, id: Str) -> Proposal {
   claim if succeeds { is_fair(old lineup, lineup, manager_id) }
   claim is_permutation(lineup.tasks, old lineup.tasks)
-  claim lineup.started() == old lineup.started()
+  claim lineup.worked_on() == old lineup.worked_on()
   claim if fails { lineup.tasks == old lineup.tasks }
   claim if succeeds {
     result.id == id and fairness.may_close(old lineup, lineup, manager_id, result, :accepted)

@@ -11,7 +11,22 @@ pub type Hours = Decimal(2) where 0.25 <= it <= 200, "Enter from 0.25 to 200 hou
 // The part of a task that its manager writes.
 pub data Details { title: Title, hours: Hours, needed_by: time.Date? = none, note: Note = "" }
 
-pub data Task { id: Text, owner_id: Text, details: Details }
+pub type Reason = Text
+  where not it.is_blank() and it.char_count() <= 200, "Give a reason of up to 200 characters."
+
+// The id tells this hold from an earlier one of the same task.
+pub data Hold { id: Text, reason: Reason, since: Moment }
+
+pub type Minutes = Int where 1 <= it <= 200 * 60
+
+// `minutes_kept` is what the task had left when a hold last stopped work on it.
+pub data Task {
+  id: Text,
+  owner_id: Text,
+  details: Details,
+  hold: Hold? = none,
+  minutes_kept: Minutes? = none,
+}
 
 // Writes an amount with no zeros at its end, as in "1.5 h".
 pub fn hours_text(hours: Hours) -> Text {

@@ -64,10 +64,14 @@ view BoardScreen(queue_id: Text) at "/queues/{queue_id}" in QueueFrame {
 }
 
 fn summary(shown: Board) -> Text {
-  last = shown.entries.last() else return "Nothing is waiting."
-  work = wording.minutes_as_hours(shown.entries.sum(it => it.minutes_left))
+  if shown.entries.is_empty() { return "Nothing is waiting." }
   tasks = shown.entries.size.with_noun("task", "tasks")
-  "{tasks} · {work} to go · all done by {wording.short_date(last.finishes, shown.today)}"
+  last_day = shown.entries.filter_map(it => it.finishes).max() else return "{tasks} · on hold"
+  to_do = shown.entries.filter(it => it.finishes is not none)
+  work = wording.minutes_as_hours(to_do.sum(it => it.minutes_left))
+  (held, day) = (shown.entries.size - to_do.size, wording.short_date(last_day, shown.today))
+  if held == 0 { return "{tasks} · {work} to go · all done by {day}" }
+  "{tasks} · {held} on hold · {work} to go on the rest, done by {day}"
 }
 
 view NoTasks(queue_id: Str, may_add: Bool) {

@@ -29,7 +29,7 @@ pub view DeskCard(queue_id: Text, shown: Board, first: Entry) {
   <div class="card stack desk" class.own-desk={shown.may_work}>
     <div>
       <h2 class="eyebrow">
-        if first.is_started { "Working on" } else { "Up next" }
+        if first.is_worked_on { "Working on" } else { "Up next" }
       </h2>
       <p class="headline">{first.details.title}</p>
       <small><Person badge={first.owner}/></small>
@@ -46,7 +46,7 @@ pub view DeskCard(queue_id: Text, shown: Board, first: Entry) {
     } else {
       <p class="muted">"Once it's started, it can't move."</p>
     }
-    if shown.may_work and first.is_started {
+    if shown.may_work and first.is_worked_on {
       <div class="row">
         <button on.click={@is_estimating = true}>"Update time left"</button>
         <button class="primary" on.click={await finish()}>

@@ -28,9 +28,11 @@ pub view EffectView(effect: Effect, today: Date) {
       match field {
         "task" => <ShiftedTask shift={row.shift}/>
         "before" => <span class="before muted">
-          {wording.day_name(row.shift.before.finishes, today)}
+          {wording.finishing_day(row.shift.before.finishes, today)}
         </span>
-        "after" => <span class="after">{wording.day_name(row.shift.after.finishes, today)}</span>
+        "after" => <span class="after">
+          {wording.finishing_day(row.shift.after.finishes, today)}
+        </span>
         else => <Change shift={row.shift}/>
       }
     }
@@ -76,14 +78,15 @@ view ShiftedTask(shift: Shift) {
 }
 
 view Change(shift: Shift) {
-  live delay = time.days_between(shift.before.finishes, shift.after.finishes)
-  live days = @delay.abs().with_noun("day", "days")
+  (some(before), some(after)) = (shift.before.finishes, shift.after.finishes) else return
+  delay = time.days_between(before, after)
+  days = delay.abs().with_noun("day", "days")
 
   <span class="change">
-    if @delay < 0 {
-      <span class="success">"{@days} sooner"</span>
-    } else if @delay > 0 {
-      <span class="warning">"{@days} later"</span>
+    if delay < 0 {
+      <span class="success">"{days} sooner"</span>
+    } else if delay > 0 {
+      <span class="warning">"{days} later"</span>
     } else {
       <span class="muted">"Same day"</span>
     }

@@ -13,12 +13,12 @@ import ./wording
 pub view EntryRow(queue_id: Text, entry: Entry, today: Date) {
   var is_editing = false
 
-  <li class="entry" class.started={entry.is_started}>
+  <li class="entry" class.started={entry.is_worked_on}>
     <Ticket number={entry.number} holder={entry.owner}/>
     <div class="what">
       <p>
         <span class="title">{entry.details.title}</span>
-        if entry.is_started { " " <span class="badge primary">"In progress"</span> }
+        if entry.is_worked_on { " " <span class="badge primary">"In progress"</span> }
         if entry.is_in_swap { " " <span class="badge">"Swap proposed"</span> }
       </p>
       <small><Person badge={entry.owner}/>" · {wording.hours(entry.details.hours)}"</small>
@@ -26,7 +26,7 @@ pub view EntryRow(queue_id: Text, entry: Entry, today: Date) {
     </div>
     <div class="when">
       <span class="sr-only">"Expected "</span>
-      <p class="day">{wording.day_name(entry.finishes, today)}</p>
+      <p class="day">{wording.finishing_day(entry.finishes, today)}</p>
       if entry.details.needed_by is some(needed_by) {
         <small class={if entry.is_late { "danger" } else { "muted" }}>
           if entry.is_late { "Misses " } else { "Needed by " }
