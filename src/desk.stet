@@ -1,4 +1,4 @@
-// What the assistant does with the task at the top of the list.
+// What the assistant does with the current task.
 import calls { Seen }
 import server/backend { Tx }
 import server/private_rows { Private }
@@ -18,9 +18,9 @@ export mutation start(
 ) {
   viewer = access.viewer(db, tx.user_id, queue_id, :do_work)
   var lineup = viewer.lineup(db)
-  lineup.start(task_id, tx.now)
-  seen.check_unchanged(lineup.tasks[0].details)
-  record(edit db, edit tx, viewer, "started “{lineup.tasks[0].details.title}”")
+  started = lineup.start(task_id, tx.now)
+  seen.check_unchanged(started.details)
+  record(edit db, edit tx, viewer, "started “{started.details.title}”")
   save(edit db, edit tx, viewer, lineup)
 }
 
@@ -35,7 +35,7 @@ export mutation set_hours_left(
   allowance.spend(edit db, tx)
   var lineup = viewer.lineup(db)
   lineup.set_hours_left(task_id, hours, tx.now)
-  title = lineup.tasks[0].details.title
+  title = lineup.tasks[lineup.progress_of(task_id).place].details.title
   record(edit db, edit tx, viewer, "said that “{title}” needs {hours_text(hours)} more")
   save(edit db, edit tx, viewer, lineup)
 }

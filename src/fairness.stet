@@ -1,7 +1,7 @@
 // What any change to a list has to respect. `State.rules` asks these about each list that's saved.
 // They judge only the list before and after, and don't share the code that changed it.
 import ./forecast { local_time, minutes_left }
-import ./lineup { Lineup }
+import ./lineup { Lineup, Progress, places_of }
 import ./schedule { Schedule }
 import ./trading { Outcome, Proposal, Spot }
 import ./work { Task }
@@ -9,18 +9,66 @@ import ./work { Task }
 // Each kind of change claims this, so that the proof of the rules needn't look inside it.
 pub fn is_fair(before: Lineup, after: Lineup, user_id: Str, is_assistant: Bool = false) -> Bool {
   keeps_started_task(before, after, is_assistant)
+    and starts_in_turn(before, after)
+    and keeps_fixed_tasks(before, after)
     and keeps_others_in_place(before, after, user_id)
     and proposes_only_own(before, after, user_id)
     and closes_up_in_order(before, after)
     and (not is_assistant or fills_no_place(before, after))
 }
 
-// Only the assistant starts a task, and it then stays as it is until they take it off the top.
+// Only the assistant starts a task, and it then stays as it is until they finish it.
 pub fn keeps_started_task(before: Lineup, after: Lineup, is_assistant: Bool) -> Bool {
-  if after.progress != before.progress and not is_assistant { return false }
-  if before.progress is none or before.tasks.is_empty() { return true }
-  if after.progress is none { return after.tasks == before.tasks[1..] }
-  after.tasks.first() == before.tasks[0]
+  if not is_assistant { return has_same_work_in_hand(before, after) }
+  in_hand = task_in_hand(before) else return true
+  if after.progress is not none { return task_in_hand(after) == in_hand }
+  after.tasks == before.tasks.filter(it => it != in_hand)
+}
+
+// The same task is being worked on, if any is, and with the same time left. Its place may differ,
+// since the list can close up.
+pub fn has_same_work_in_hand(before: Lineup, after: Lineup) -> Bool {
+  has_same_time(before.progress, after.progress)
+    and (task_in_hand(before) is none or task_in_hand(after) == task_in_hand(before))
+}
+
+pub fn has_same_time(before: Progress?, after: Progress?) -> Bool {
+  (some(was), some(now)) = (before, after) else return before == after
+  now == Progress { ..was, place: now.place }
+}
+
+pub fn task_in_hand(lineup: Lineup) -> Task? { lineup.tasks.get(try lineup.progress?.place) }
+
+fn has_begun(lineup: Lineup, place: Size) -> Bool {
+  lineup.progress?.place == place or lineup.tasks.get(place)?.minutes_kept is not none
+}
+
+// A task is only started if it isn't on hold, and each one above it is.
+pub fn starts_in_turn(before: Lineup, after: Lineup) -> Bool {
+  (none, some(progress)) = (before.progress, after.progress) else return true
+  after.tasks == before.tasks and is_first_not_held(before.tasks, progress.place)
+}
+
+fn is_first_not_held(tasks: [Task], place: Size) -> Bool {
+  place < tasks.size and tasks[place].hold is none and tasks[..place].all(it => it.hold is not none)
+}
+
+// Unless the list gets shorter, a task that has been started or is on hold stays at its place. One
+// that has been started isn't edited either.
+pub fn keeps_fixed_tasks(before: Lineup, after: Lineup) -> Bool {
+  if after.tasks.size < before.tasks.size { return true }
+  for place, was in before.tasks {
+    now = after.tasks[place]
+    if has_begun(before, place) and not is_same_work(was, now) { return false }
+    if was.hold is not none and now.id != was.id { return false }
+  }
+
+  true
+}
+
+// It's the same task, whatever has become of its hold and its time.
+fn is_same_work(was: Task, now: Task) -> Bool {
+  now.id == was.id and now.owner_id == was.owner_id and now.details == was.details
 }
 
 // New hours only count from `now`. The time before that was worked by the week as it was, apart
@@ -123,29 +171,27 @@ fn is_waiting_at(spot: Spot, lineup: Lineup) -> Bool {
   found = lineup.tasks.get(spot.place) else return false
   found.id == spot.task_id
     and found.owner_id == spot.owner_id
-    and (spot.place > 0 or lineup.progress is none)
+    and found.hold is none
+    and not has_begun(lineup, spot.place)
 }
 
 // When the list gets shorter, the rest are unchanged and keep their order.
 pub fn closes_up_in_order(before: Lineup, after: Lineup) -> Bool {
   after.tasks.size >= before.tasks.size
-    or after.tasks == before.tasks[1..]
     or after.tasks == before.tasks.filter(it => after.tasks.has(it))
 }
 
-// When the list gets shorter, each waiting task that has gone belongs to someone who `may_lose` it.
+// When the list gets shorter, each task that has gone belongs to someone who `may_lose` it. The one
+// being worked on is for `keeps_started_task` to judge.
 pub fn loses_only(before: Lineup, after: Lineup, may_lose: fn(Str) -> Bool) -> Bool {
+  in_hand = task_in_hand(before)
   after.tasks.size >= before.tasks.size
-    or waiting_in(before).all(it => after.tasks.has(it) or may_lose(it.owner_id))
+    or before.tasks.all(it => in_hand == it or after.tasks.has(it) or may_lose(it.owner_id))
 }
 
-pub fn has_waiting_task(lineup: Lineup, manager_id: Str) -> Bool {
-  started = if lineup.progress is none { none } else { lineup.tasks.first() }
-  lineup.tasks.any(it => it.owner_id == manager_id and started != it)
-}
-
-fn waiting_in(lineup: Lineup) -> [Task] {
-  if lineup.progress is none or lineup.tasks.is_empty() { lineup.tasks } else { lineup.tasks[1..] }
+pub fn has_task_not_in_hand(lineup: Lineup, manager_id: Str) -> Bool {
+  in_hand = task_in_hand(lineup)
+  lineup.tasks.any(it => it.owner_id == manager_id and in_hand != it)
 }
 
 pub fn has_each_task_once(lineup: Lineup) -> Bool {

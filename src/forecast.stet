@@ -45,7 +45,8 @@ fn at_least_some(left: Int) -> Minutes {
   if left > 0 { left } else { overrun_minutes }
 }
 
-fn minutes_at_rest(listed: Task) -> Int {
+// What a task needs while it isn't being worked on.
+pub fn minutes_at_rest(listed: Task) -> Int {
   listed.minutes_kept else in_minutes(listed.details.hours)
 }
 

@@ -40,7 +40,7 @@ test "the day is the assistant's, and not the server's" {
 
 test "a started task is used up only in working hours, and may run over" {
   var lineup = lineup_taking([10, 7])
-  lineup.start("a", march_at(5, 14))
+  _ = lineup.start("a", march_at(5, 14))
   usual = nine_to_five("UTC")
   expect Forecast(usual, lineup, march_at(8, 10)).minutes_needed(lineup) == [360, 420]
   expect not Forecast(usual, lineup, march_at(8, 15)).is_running_over
@@ -51,7 +51,7 @@ test "a started task is used up only in working hours, and may run over" {
 test "a started task isn't used up by the clock going back, even past midnight" {
   var lineup = lineup_taking([10])
   started_at = march_at(2, each(0, 12))
-  lineup.start("a", started_at)
+  _ = lineup.start("a", started_at)
   expect Forecast(nine_to_five("UTC"), lineup, started_at - 1m).minutes_needed(lineup) == [600]
 }
 

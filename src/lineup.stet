@@ -45,19 +45,41 @@ pub fn Lineup.place_of(self, task_id: Str) -> Size {
     else fail calls.invalid("That task is no longer in the queue.")
 }
 
-// The place of a task that this manager is free to change or move.
+pub fn Lineup.was_started(self, place: Size) -> Bool {
+  @is_worked_on(place) or @tasks.get(place)?.minutes_kept is not none
+}
+
+pub fn Lineup.is_on_hold(self, place: Size) -> Bool { @tasks.get(place)?.hold is not none }
+
+// The task being worked on or, if there's none, the highest that isn't on hold.
+pub fn Lineup.current_place(self) -> Size? {
+  if @progress is some(progress) {
+    progress.place
+  } else {
+    @tasks.find_where(it => it.hold is none)
+  }
+}
+
 pub fn Lineup.own_place(self, manager_id: Str, task_id: Str) -> Size {
   place = @place_of(task_id)
   if @tasks[place].owner_id != manager_id { fail calls.forbidden("That isn't your task.") }
-  if @is_worked_on(place) {
+  place
+}
+
+pub fn Lineup.editable_place(self, manager_id: Str, task_id: Str) -> Size {
+  place = @own_place(manager_id, task_id)
+  if @was_started(place) {
     fail calls.invalid("That task has been started, so it stays as it is.")
   }
 
   place
 }
 
+pub const held_in_place = "That task is on hold, so it can't move."
+
+// A task is waiting, and so can move, if it has never been started and isn't on hold.
 pub fn Lineup.may_move(self, manager_id: Str, place: Size) -> Bool {
-  @tasks.get(place)?.owner_id == manager_id and not @is_worked_on(place)
+  @tasks.get(place)?.owner_id == manager_id and not @was_started(place) and not @is_on_hold(place)
 }
 
 // The ids of a manager's waiting tasks.
@@ -73,6 +95,7 @@ pub fn Lineup.own_order(self, manager_id: Str) -> List<Text> {
 // ## What a manager does
 
 pub fn Lineup.add(edit self, added: Task) {
+  proved require added.hold is none and added.minutes_kept is none
   claim if succeeds { is_fair(old self, self, added.owner_id) }
   claim succeeds == (old @tasks.size < max_tasks)
   claim if succeeds { @tasks == old @tasks + [added] }
@@ -92,7 +115,7 @@ pub fn Lineup.revise(edit self, manager_id: Str, task_id: Str, details: Details)
     }
   }
 
-  place = @own_place(manager_id, task_id)
+  place = @editable_place(manager_id, task_id)
   @tasks[place].details = details
 }
 
@@ -103,26 +126,37 @@ pub fn Lineup.withdraw(edit self, manager_id: Str, task_id: Str) -> Task {
     every was in old @tasks { @tasks.has(was) == (was != result) }
   }
 
-  withdrawn = copy @tasks[@own_place(manager_id, task_id)]
+  (withdrawn, in_hand) = (copy @tasks[@own_place(manager_id, task_id)], @worked_on())
+  if in_hand == withdrawn {
+    fail calls.invalid("That task has been started, and can't be withdrawn while it's worked on.")
+  }
+
   @tasks.retain(it => it != withdrawn)
+  @follow(in_hand)
   withdrawn
 }
 
-// For a manager who is leaving. A task of theirs that's been started is still finished.
+// For a manager who is leaving. A task of theirs that's being worked on is still finished.
 pub fn Lineup.withdraw_all(edit self, manager_id: Str) {
-  claim @progress == old @progress
-    and @worked_on() == old @worked_on()
-    and @proposals == old @proposals
+  claim fairness.has_same_work_in_hand(old self, self) and @proposals == old @proposals
   claim @tasks.size < old @tasks.size or @tasks == old @tasks
   claim fairness.closes_up_in_order(old self, self)
 
-  // All of their waiting tasks go, and nobody else's.
+  // All of their other tasks go, and nobody else's.
   claim every was in old @tasks {
     @tasks.has(was) == (was.owner_id != manager_id or old @worked_on() == was)
   }
 
-  current = @worked_on()
-  @tasks.retain(it => it.owner_id != manager_id or current == it)
+  in_hand = @worked_on()
+  @tasks.retain(it => it.owner_id != manager_id or in_hand == it)
+  @follow(in_hand)
+}
+
+// Keeps `progress` on the task being worked on, once the list has closed up.
+fn Lineup.follow(edit self, in_hand: Task?) {
+  (some(progress), some(listed)) = (@progress, in_hand) else return
+  place = @tasks.find(listed) else panic("the task being worked on stays in the list")
+  @progress = Progress { ..progress, place }
 }
 
 // Puts a manager's waiting tasks in the given order, in the places that they already hold.
@@ -144,7 +178,8 @@ pub fn Lineup.rearrange(edit self, manager_id: Str, order: [Text]) {
 
     if not @may_move(manager_id, place) { continue }
     task_id = order.get(placed) else fail outdated_order()
-    from = @own_place(manager_id, task_id)
+    from = @editable_place(manager_id, task_id)
+    if @is_on_hold(from) { fail calls.invalid(held_in_place) }
 
     // An earlier place is already settled, so the order names this task twice.
     if from < place { fail outdated_order() }
@@ -178,44 +213,77 @@ fn outdated_order() -> calls.CallError { calls.invalid(order_has_changed) }
 // ## What the assistant does
 // Each of these names its task, so that a screen that's out of date can't act on another.
 
-pub fn Lineup.start(edit self, task_id: Str, now: Moment) {
+// A task that was started before goes on from the time that it kept.
+pub fn Lineup.start(edit self, task_id: Str, now: Moment) -> Task {
+  claim if succeeds { is_fair(old self, self, "", is_assistant: true) }
   claim @tasks == old @tasks
-  claim succeeds == (old @progress is none and @tasks.first()?.id == task_id)
+  claim succeeds
+    == (old @progress is none and @tasks.first_where(it => it.hold is none)?.id == task_id)
   claim if succeeds {
-    @worked_on()?.id == task_id and needs(self, @tasks[0].details.hours, now)
+    result.id == task_id
+      and @worked_on() == result
+      and needs(self, finishing.work_at_rest(result), now)
   }
 
-  if @worked_on() is some(current) {
-    fail calls.invalid("You're already working on “{current.details.title}”.")
+  if @worked_on() is some(busy) {
+    fail calls.invalid("You're already working on “{busy.details.title}”.")
   }
 
-  if @place_of(task_id) != 0 {
-    fail calls.invalid("That task isn't first in the queue now.")
+  place = @place_in_turn(task_id)
+  minutes = forecast.minutes_at_rest(@tasks[place])
+
+  // Hours can't say every number of minutes, so this rounds up and counts the excess as used.
+  hours = minutes.ceil_div(60)
+  @progress = Progress {
+    started_at: now,
+    hours_left: Hours.units(hours * 100),
+    as_of: now,
+    minutes_used: u32(hours * 60 - minutes),
+    place,
   }
 
-  @progress = Progress { started_at: now, hours_left: @tasks[0].details.hours, as_of: now }
+  @tasks[place]
+}
+
+// Fails unless this is the current task.
+fn Lineup.place_in_turn(self, task_id: Str) -> Size {
+  if @current_place() is some(place)
+      and @tasks.get(place)?.id == task_id
+      and not @is_on_hold(place) {
+    return place
+  }
+
+  if @is_on_hold(@place_of(task_id)) { fail calls.invalid("That task is on hold.") }
+  fail calls.invalid("That task isn't first in the queue now.")
 }
 
 pub fn Lineup.set_hours_left(edit self, task_id: Str, hours_left: Hours, now: Moment) {
-  claim if succeeds { @worked_on()?.id == task_id and needs(self, hours_left, now) }
+  claim if succeeds {
+    @worked_on()?.id == task_id and needs(self, forecast.in_minutes(hours_left), now)
+  }
 
   @progress = Progress { ..@progress_of(task_id), hours_left, as_of: now, minutes_used: 0 }
 }
 
-// At this moment the started task needs these hours, whatever the assistant's week is.
-spec fn needs(lineup: Lineup, hours: Hours, now: Moment) -> Bool {
-  lineup.progress is some(progress) and every schedule: Schedule {
-    finishing.unspent(progress, schedule, now) == forecast.in_minutes(hours)
-  }
+// At this moment the task being worked on needs these minutes, whatever the assistant's week is.
+spec fn needs(lineup: Lineup, minutes: Int, now: Moment) -> Bool {
+  lineup.progress is some(progress)
+    and every schedule: Schedule { finishing.unspent(progress, schedule, now) == minutes }
 }
 
 pub fn Lineup.finish(edit self, task_id: Str) -> Task {
   claim succeeds == ((old @worked_on())?.id == task_id)
-  claim if succeeds { [result] + @tasks == old @tasks and @progress is none }
+  claim if succeeds { is_fair(old self, self, "", is_assistant: true) }
+  claim if succeeds {
+    old @worked_on() == result
+      and @tasks == (old @tasks).filter(it => it != result)
+      and @progress is none
+  }
 
-  _ = @progress_of(task_id)
+  done = copy @tasks[@progress_of(task_id).place]
   @progress = none
-  @tasks.remove(0)
+  @tasks.retain(it => it != done)
+  done
 }
 
 pub fn Lineup.progress_of(self, task_id: Str) -> Progress {

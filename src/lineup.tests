@@ -1,8 +1,15 @@
 import ./work { Hold }
 
-// A task's id begins with its manager's, so "a2" is a task of the manager "a".
-pub fn task_named(id: Str) -> Task {
-  Task { id, owner_id: id.first_bytes(1), details: Details { title: "Work", hours: 1 } }
+// A task's id begins with its manager's, so "a2" is a task of the manager "a". "a2?" is that task
+// on hold, and "a2~" is it once it has been started and has kept an hour.
+pub fn task_named(name: Str) -> Task {
+  Task {
+    id: name.replace("?", "").replace("~", ""),
+    owner_id: name.first_bytes(1),
+    details: Details { title: "Work", hours: 1 },
+    hold: if name.has('?') { hold_named("h") } else { none },
+    minutes_kept: if name.has('~') { 60 } else { none },
+  }
 }
 
 pub fn lineup_of(ids: Str) -> Lineup { Lineup { tasks: ids_in(ids).map(id => task_named(id)) } }
@@ -40,7 +47,7 @@ test "an order has to name each of your waiting tasks once, and no others" {
 
 test "a started task can't be moved, edited or withdrawn, but those behind it can" {
   var lineup = lineup_of("a1 a2 b1 a3")
-  lineup.start("a1", Moment.epoch())
+  _ = lineup.start("a1", Moment.epoch())
   expect lineup.withdraw("a", "a1") fails e and e.message.contains("has been started")
   expect lineup.revise("a", "a1", Details { title: "More", hours: 9 }) fails _
 
@@ -55,4 +62,38 @@ test "a withdrawn task gives up its place, and only its manager can withdraw it"
   expect lineup.withdraw("b", "a1") fails e and e.kind is :forbidden
   _ = lineup.withdraw("a", "a1")
   expect order_of(lineup) == "b1 a2"
+}
+
+test "only the highest task that isn't on hold can be started" {
+  var lineup = lineup_of("a1? b1~? c1 a2")
+  expect lineup.start(each("a1", "b1"), Moment.epoch()) fails e
+    and e.message == "That task is on hold."
+  expect lineup.start("a2", Moment.epoch()) fails _
+  _ = lineup.start("c1", Moment.epoch())
+  expect lineup.finish(each("a1", "b1")) fails _
+  expect lineup.finish("c1").id == "c1" and order_of(lineup) == "a1 b1 a2"
+}
+
+test "a drag passes over a task that's on hold or was ever started, and can't take it along" {
+  var lineup = lineup_of("a1 {each("a2?", "a2~", "a2~?")} a3")
+  lineup.rearrange("a", ids_in("a3 a1"))
+  expect order_of(lineup) == "a3 a2 a1"
+  expect lineup.rearrange("a", ids_in(each("a2 a3 a1", "a2 a3", "a3 a2"))) fails _
+}
+
+test "a task on hold can be edited only if it was never started, and stays on hold" {
+  var lineup = lineup_of("a1? a2~? a3~")
+  more = Details { title: "More", hours: 9 }
+  lineup.revise("a", "a1", more)
+  expect lineup.tasks[0] == Task { ..task_named("a1?"), details: more }
+  expect lineup.revise("a", each("a2", "a3"), more) fails _
+}
+
+test "work stays on its task as those above it leave" {
+  var lineup = lineup_of("a1~? b1? c1? b2 b3")
+  _ = lineup.start("b2", Moment.epoch())
+  _ = lineup.withdraw("a", "a1")
+  expect lineup.worked_on()?.id == "b2"
+  lineup.withdraw_all("b")
+  expect order_of(lineup) == "c1 b2" and lineup.worked_on()?.id == "b2"
 }

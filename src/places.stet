@@ -33,7 +33,7 @@ export mutation revise(
   viewer = access.viewer(db, tx.user_id, queue_id, :hold_places)
   allowance.spend(edit db, tx)
   var lineup = viewer.lineup(db)
-  was = copy lineup.tasks[lineup.own_place(viewer.id, task_id)].details
+  was = copy lineup.tasks[lineup.editable_place(viewer.id, task_id)].details
   details = change.over(was)
   if details.needed_by != was.needed_by { check_needed_by(db, viewer, details, tx.now) }
   lineup.revise(viewer.id, task_id, details)

@@ -16,7 +16,11 @@ pub fn changes_work(before: Lineup, after: Lineup) -> Bool {
 
 // The task that this change finished, if it finished one.
 pub fn just_finished(before: Lineup, after: Lineup) -> Task? {
-  if before.progress is not none and after.progress is none { before.tasks.first() } else { none }
+  if before.progress is not none and after.progress is none {
+    fairness.task_in_hand(before)
+  } else {
+    none
+  }
 }
 
 pub fn edits_or_moves(before: Lineup, after: Lineup) -> Bool {
@@ -112,13 +116,15 @@ pub fn has_new_acceptance(before: State, after: State, reader: Reader) -> Bool {
     .any(it => new_record(before, after, reader, it.id)?.outcome == :accepted)
 }
 
-// No task is added, edited or dragged, no swap is proposed, and the started task gets no new
-// estimate.
+// No task is added, edited or dragged, no swap is proposed, and the task being worked on gets no
+// new estimate.
 pub fn asks_nothing_new(before: State, after: State, reader: Reader) -> Bool {
   (was, now) = (before.lineup(reader), after.lineup(reader))
   (fairness.fills_no_place(was, now) or has_new_acceptance(before, after, reader))
     and now.proposals.all(it => was.proposals.has(it))
-    and (was.progress is none or now.progress is none or now.progress == was.progress)
+    and (was.progress is none
+      or now.progress is none
+      or fairness.has_same_time(was.progress, now.progress))
 }
 
 pub fn lists_no_closed_swap(db: State, reader: Reader) -> Bool {

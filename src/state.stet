@@ -153,8 +153,24 @@ pub State is saved_state.Stored {
       fairness.keeps_started_task(lineup_in(was, reader), lineup_in(now, reader), is_assistant)
     })
 
-    kept_started = tx.keeps_rule("a started task can't move", started_stays)
+    kept_started = tx.keeps_rule("only the assistant starts or stops work", started_stays)
     proved require kept_started
+
+    in_turn = lineups.all_changes(before.lineups, (id, was, now) => {
+      reader = private_rows.read_as(id)
+      fairness.starts_in_turn(lineup_in(was, reader), lineup_in(now, reader))
+    })
+
+    kept_turns = tx.keeps_rule("a task is only started while those above are on hold", in_turn)
+    proved require kept_turns
+
+    fixed_stay = lineups.all_changes(before.lineups, (id, was, now) => {
+      reader = private_rows.read_as(id)
+      fairness.keeps_fixed_tasks(lineup_in(was, reader), lineup_in(now, reader))
+    })
+
+    kept_fixed = tx.keeps_rule("a task that's been started or is on hold can't move", fixed_stay)
+    proved require kept_fixed
 
     others_stay = lineups.all_changes(before.lineups, (id, was, now) => {
       reader = private_rows.read_as(id)
@@ -191,16 +207,17 @@ pub State is saved_state.Stored {
     })
 
     kept_tasks =
-      tx.keeps_rule("a waiting task only goes by its manager's wish, or with them", none_lost)
+      tx.keeps_rule("an unfinished task only goes by its manager's wish, or with them", none_lost)
     proved require kept_tasks
 
     none_left_behind = managers.all_changes(before.managers, ((id, manager_id), _, _) => {
       part_of(before, id, manager_id) is not :manager
         or part_of(after, id, manager_id) is :manager
-        or not fairness.has_waiting_task(after.lineup(private_rows.read_as(id)), manager_id)
+        or not fairness.has_task_not_in_hand(after.lineup(private_rows.read_as(id)), manager_id)
     })
 
-    kept_leavers = tx.keeps_rule("a manager who goes leaves no waiting task", none_left_behind)
+    kept_leavers =
+      tx.keeps_rule("a manager who goes leaves only a task being worked on", none_left_behind)
     proved require kept_leavers
 
     none_stale = lineups.all_changes(before.lineups, (id, _, now) => {

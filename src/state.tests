@@ -95,8 +95,8 @@ fn put_record(edit db: State, proposal: Proposal, outcome: Outcome) {
   db.closed_swaps.put(("q", proposal.id), Private("q", closed))
 }
 
-fn started(ids: Str) -> Lineup {
-  progress = Progress { started_at: Moment.epoch(), hours_left: 1, as_of: Moment.epoch() }
+fn started(ids: Str, place: Size = 0) -> Lineup {
+  progress = Progress { started_at: Moment.epoch(), hours_left: 1, as_of: Moment.epoch(), place }
   Lineup { ..lineup_of(ids), progress }
 }
 
@@ -139,6 +139,38 @@ test "a started task can't move" {
   expect not may_finish("a", started("a1 a2"), lineup_of("a2"), recording: "a1")
   expect not may_change(each("a", "sam"), started("a1 a2"), started(each("a2 a1", "a2")))
   expect not may_finish("sam", started("a1 a2"), lineup_of("a1 a2"), recording: each("", "a1"))
+}
+
+test "a task is only started while those above it are on hold" {
+  (ids, place) = ("a1? b1~ c1? a2", Size(each(0..5)))
+  expect may_change("sam", lineup_of(ids), started(ids, place)) == (place == 1)
+  expect not may_change(each("sam", "a"), started(ids, 1), started(ids, 3))
+}
+
+test "no drag or swap moves a task that has been started or is on hold" {
+  fixed = each("a1?", "a1~", "a1~?")
+  was = lineup_of("a2 {fixed} a3")
+  expect may_change("a", was, lineup_of("a3 {fixed} a2"))
+  expect not may_change("a", was, lineup_of("{fixed} a2 a3"))
+  expect not may_change("a", started("a2 a1 a3", 1), started("a1 a2 a3", each(0, 1)))
+
+  open = Lineup { ..asking("a1 b1", 1, 0), tasks: lineup_of("{fixed} b1").tasks }
+  expect not may_close("a", open, lineup_of("b1 {fixed}"), :accepted)
+}
+
+test "a task that has ever been started isn't edited" {
+  name = each("a1?", "a1~", "a1~?")
+  expect may_change("a", lineup_of(name), with_hours(lineup_of(name), 0, 2)) == (name == "a1?")
+}
+
+test "work stays on its task as the list closes up, and only that task is finished" {
+  was = started("a1~? b1 c1", 1)
+  expect may_change("a", was, started("b1 c1")) and not may_change("a", was, started("b1 c1", 1))
+  expect not may_change("b", was, each(started("a1~? c1", 1), lineup_of("a1~? c1")))
+  expect may_finish("sam", was, lineup_of("a1~? c1"), recording: "b1")
+  expect not may_finish("sam", was, lineup_of("b1 c1"), recording: each("a1~?", "b1"))
+  expect not may_change(each("sam", "b"), was, started("b1 c1"))
+  expect not may_change_as_a_goes("sam", was, was)
 }
 
 test "new hours don't change the work that's been done" {

@@ -1,7 +1,7 @@
 // How a manager gets a higher place: they propose a swap, and the place's holder answers.
 import calls
 import ./fairness { is_fair }
-import ./lineup { Lineup }
+import ./lineup { Lineup, held_in_place }
 import ./work { Note }
 
 // A task, and where it was when a swap was proposed.
@@ -36,7 +36,8 @@ pub fn objection(lineup: Lineup, manager_id: Str, from: Size, to: Size) -> Str? 
     return "You can only offer a waiting task of your own."
   }
 
-  if lineup.is_worked_on(to) { return "That task has been started, so it can't move." }
+  if lineup.was_started(to) { return "That task has been started, so it can't move." }
+  if lineup.is_on_hold(to) { return held_in_place }
   if to >= from { return "Your task is already ahead of that one." }
   if lineup.tasks[to].owner_id == manager_id {
     return "You hold both places, so just rearrange them."

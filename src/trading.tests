@@ -18,7 +18,7 @@ test "only its holder can accept a swap, and only once" {
 
 test "a swap offers your own task for someone else's higher, waiting one" {
   var lineup = lineup_of("a1 b1 a2 b2 c1")
-  lineup.start("a1", Moment.epoch())
+  _ = lineup.start("a1", Moment.epoch())
   (from, to) = (each(0..6), each(0..6))
   expect (objection(lineup, "b", from, to) is none) == ((from, to) == (3, 2))
 }
@@ -38,9 +38,17 @@ test "a swap outlasts changes that leave both tasks in place, and lapses when th
   var lineup = asking("c1 a1 c2 b1 c3", 3, 1)
   lineup.rearrange("c", ids_in("c3 c1 c2"))
   _ = lineup.withdraw("c", "c2")
-  lineup.start("c3", Moment.epoch())
+  _ = lineup.start("c3", Moment.epoch())
   expect remove_lapsed(edit lineup).is_empty()
 
   _ = lineup.finish("c3")
   expect remove_lapsed(edit lineup).size == 1 and lineup.proposals.is_empty()
+}
+
+test "a swap passes over a task that's on hold or was ever started, and can't be for one" {
+  var lineup = asking("a1 {each("a2?", "a2~")} b1 b2? b3~", 2, 0)
+  _ = accept(edit lineup, "a", "p")
+  expect order_of(lineup) == "b1 a2 a1 b2 b3"
+  expect objection(lineup, "b", each(3, 4), 2) is not none
+  expect objection(lineup_of("{each("a1?", "a1~")} b1"), "b", 1, 0) is not none
 }
