@@ -14,7 +14,7 @@ pub type Action = see | hold_places | do_work | run_queue
 table refusal(part: Part, action: Action) -> Str? {
   :assistant | :hold_places => "Only a manager can add, change or move tasks."
   :assistant | _            => none
-  :manager   | :do_work     => "Only the assistant can start and finish tasks."
+  :manager   | :do_work     => "Only the assistant can start, hold and finish tasks."
   :manager   | :run_queue   => "Only the assistant can change that."
   :manager   | _            => none
   _          | _            => "You haven't been let into this queue yet."
@@ -61,6 +61,11 @@ pub fn viewer(db: State, user_id: Str, queue_id: Str, action: Action) -> Viewer 
 pub fn Viewer.may(self, action: Action) -> Bool { refusal(@part, action) is none }
 
 pub fn Viewer.may_remove(self, manager_id: Str) -> Bool { @may(:run_queue) or manager_id == @id }
+
+// Once a task's manager has gone, nobody could withdraw it from a hold.
+pub fn Viewer.may_hold(self, db: State, owner_id: Str) -> Bool {
+  @may(:do_work) and part_of(db, @queue_id, owner_id) is :manager
+}
 
 pub fn Viewer.open<T: Copy + Owned>(self, stored: Private<T>) -> T {
   stored.read(@reader) else fail calls.not_found()

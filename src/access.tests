@@ -113,7 +113,7 @@ fn set_up_queue(sam: TestClient, name: Str) -> List<TestClient> {
   bo.send(office.rearranging([titles[4], titles[5]]))
   office.start(titles[0])
   office.finish(titles[0])
-  office.start(titles[1])
+  office.hold(titles[1], "Waiting for {name}")
 
   ann.send(Server.swaps.decline(id, office.propose(bo, titles[4], titles[2]), "No, says {name}"))
   bo.send(Server.swaps.take_back(id, office.propose(bo, titles[4], titles[2])))

@@ -6,7 +6,8 @@ import ./access
 import ./allowance
 import ./saving { save }
 import ./state { Finished, State }
-import ./work { Details, Hours, hours_text }
+import ./swap_mail
+import ./work { Details, Hold, Hours, Reason, hours_text }
 import ./history { record }
 
 export mutation start(
@@ -21,6 +22,21 @@ export mutation start(
   started = lineup.start(task_id, tx.now)
   seen.check_unchanged(started.details)
   record(edit db, edit tx, viewer, "started “{started.details.title}”")
+  save(edit db, edit tx, viewer, lineup)
+}
+
+export mutation hold(edit db: State, edit tx: Tx, queue_id: Text, task_id: Text, reason: Reason) {
+  viewer = access.viewer(db, tx.user_id, queue_id, :do_work)
+  allowance.spend(edit db, tx)
+  var lineup = viewer.lineup(db)
+  place = lineup.hold(task_id, Hold { id: tx.new_id(), reason, since: tx.now }, viewer.schedule(db))
+  held = copy lineup.tasks[place]
+  if not viewer.may_hold(db, held.owner_id) {
+    fail calls.invalid("That task's manager has left, so it can't be put on hold.")
+  }
+
+  swap_mail.tell_held(db, edit tx, queue_id, held.owner_id, place)
+  record(edit db, edit tx, viewer, "put “{held.details.title}” on hold: {reason}")
   save(edit db, edit tx, viewer, lineup)
 }
 

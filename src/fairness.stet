@@ -1,6 +1,6 @@
 // What any change to a list has to respect. `State.rules` asks these about each list that's saved.
 // They judge only the list before and after, and don't share the code that changed it.
-import ./forecast { local_time, minutes_left }
+import ./forecast { in_minutes, local_time, minutes_left }
 import ./lineup { Lineup, Progress, places_of }
 import ./schedule { Schedule }
 import ./trading { Outcome, Proposal, Spot }
@@ -11,17 +11,19 @@ pub fn is_fair(before: Lineup, after: Lineup, user_id: Str, is_assistant: Bool =
   keeps_started_task(before, after, is_assistant)
     and starts_in_turn(before, after)
     and keeps_fixed_tasks(before, after)
+    and holds_fairly(before, after, user_id, is_assistant)
     and keeps_others_in_place(before, after, user_id)
     and proposes_only_own(before, after, user_id)
     and closes_up_in_order(before, after)
     and (not is_assistant or fills_no_place(before, after))
 }
 
-// Only the assistant starts a task, and it then stays as it is until they finish it.
+// Only the assistant starts a task, and it then stays as it is until they hold or finish it.
 pub fn keeps_started_task(before: Lineup, after: Lineup, is_assistant: Bool) -> Bool {
   if not is_assistant { return has_same_work_in_hand(before, after) }
-  in_hand = task_in_hand(before) else return true
+  (some(progress), some(in_hand)) = (before.progress, task_in_hand(before)) else return true
   if after.progress is not none { return task_in_hand(after) == in_hand }
+  if after.tasks.size >= before.tasks.size { return is_held_at(before, after, progress.place) }
   after.tasks == before.tasks.filter(it => it != in_hand)
 }
 
@@ -66,6 +68,69 @@ pub fn keeps_fixed_tasks(before: Lineup, after: Lineup) -> Bool {
   true
 }
 
+// A task's hold, or the time that it keeps, only changes as the assistant puts it on hold.
+pub fn holds_fairly(before: Lineup, after: Lineup, user_id: Str, is_assistant: Bool) -> Bool {
+  if after.tasks.size < before.tasks.size { return true }
+  for place, now in after.tasks {
+    was = before.tasks.get(place)
+    if now.hold == was?.hold and now.minutes_kept == was?.minutes_kept { continue }
+    if not (is_assistant and is_held_at(before, after, place)) { return false }
+  }
+
+  true
+}
+
+// The current task has been put on hold, and any work on it has stopped.
+fn is_held_at(before: Lineup, after: Lineup, place: Size) -> Bool {
+  (some(was), some(now)) = (before.tasks.get(place), after.tasks.get(place)) else return false
+  is_current_task = match before.progress {
+    some(progress) => progress.place == place and now.minutes_kept is not none
+    none => is_first_not_held(before.tasks, place) and now.minutes_kept == was.minutes_kept
+  }
+
+  is_current_task
+    and was.hold is none
+    and now.hold is not none
+    and after.progress is none
+    and changes_only(before.tasks, after.tasks, place)
+}
+
+// Every task keeps its number, and only the one at `place` differs in its hold or its time.
+fn changes_only(before: [Task], after: [Task], place: Size) -> Bool {
+  has_same_work(before, after)
+    and places_of(before).all(at => at == place or after[at] == before[at])
+}
+
+fn has_same_work(before: [Task], after: [Task]) -> Bool {
+  after.size == before.size and places_of(before).all(at => is_same_work(before[at], after[at]))
+}
+
+// Whether a task is put on hold that belongs to someone who is `such_that`.
+pub fn puts_on_hold(before: [Task], after: [Task], such_that: fn(Str) -> Bool) -> Bool {
+  after.size == before.size and places_of(before).any(at => {
+    before[at].hold is none and after[at].hold is not none and such_that(after[at].owner_id)
+  })
+}
+
+// A task that's stopped keeps the time that it had left, and one that's started goes on from the
+// time that it kept, or else from its estimate.
+pub fn carries_time_over(before: Lineup, after: Lineup, schedule: Schedule, now: Moment) -> Bool {
+  if after.tasks.size < before.tasks.size { return true }
+  match (before.progress, after.progress) {
+    (some(progress), none) => {
+      stopped = after.tasks.get(progress.place) else return false
+      left = minutes_left(schedule, progress, local_time(schedule, now))
+      stopped.minutes_kept == if left > 0 { left } else { 15 }
+    }
+    (none, some(progress)) => {
+      started = after.tasks.get(progress.place) else return false
+      minutes_left(schedule, progress, local_time(schedule, now))
+        == (started.minutes_kept else in_minutes(started.details.hours))
+    }
+    else => true
+  }
+}
+
 // It's the same task, whatever has become of its hold and its time.
 fn is_same_work(was: Task, now: Task) -> Bool {
   now.id == was.id and now.owner_id == was.owner_id and now.details == was.details
@@ -100,7 +165,7 @@ pub fn keeps_others_in_place(before: Lineup, after: Lineup, user_id: Str) -> Boo
 fn is_fairly_filled(before: Lineup, after: Lineup, user_id: Str, place: Int) -> Bool {
   now = after.tasks.get(place) else return false
   was = before.tasks.get(place) else return now.owner_id == user_id
-  now == was
+  is_same_work(was, now)
     or (was.owner_id == user_id and now.owner_id == user_id)
     or is_traded(before, after, user_id, place)
 }
@@ -149,7 +214,7 @@ pub fn may_close(
 
 // No task is added, edited or moved. `closes_up_in_order` sees to that if the list gets shorter.
 pub fn fills_no_place(before: Lineup, after: Lineup) -> Bool {
-  after.tasks == before.tasks or after.tasks.size < before.tasks.size
+  after.tasks.size < before.tasks.size or has_same_work(before.tasks, after.tasks)
 }
 
 // An open swap asks for a higher place, and both of its tasks are waiting where they were.

@@ -41,6 +41,13 @@ pub fn Forecast.new(schedule: Schedule, lineup: Lineup, now: Moment) -> Forecast
   forecast
 }
 
+// What the task being worked on is taken to need.
+pub fn minutes_to_go(schedule: Schedule, progress: Progress, now: Moment) -> Minutes {
+  claim result == work_in_hand(progress, schedule, now)
+
+  at_least_some(minutes_left(schedule, progress, local_time(schedule, now)))
+}
+
 fn at_least_some(left: Int) -> Minutes {
   if left > 0 { left } else { overrun_minutes }
 }

@@ -6,7 +6,7 @@ import ./finishing
 import ./forecast
 import ./schedule { Schedule }
 import ./trading { Proposal }
-import ./work { Details, Hours, Task }
+import ./work { Details, Hold, Hours, Task }
 
 // Each change saves the whole list, so it has to stay small.
 pub const max_tasks = 200
@@ -225,9 +225,7 @@ pub fn Lineup.start(edit self, task_id: Str, now: Moment) -> Task {
       and needs(self, finishing.work_at_rest(result), now)
   }
 
-  if @worked_on() is some(busy) {
-    fail calls.invalid("You're already working on “{busy.details.title}”.")
-  }
+  if @worked_on() is some(busy) { fail already_busy(busy) }
 
   place = @place_in_turn(task_id)
   minutes = forecast.minutes_at_rest(@tasks[place])
@@ -245,6 +243,30 @@ pub fn Lineup.start(edit self, task_id: Str, now: Moment) -> Task {
   @tasks[place]
 }
 
+// If the task is being worked on, that stops, and it keeps the time that it has left. Returns its
+// place.
+pub fn Lineup.hold(edit self, task_id: Str, hold: Hold, schedule: Schedule) -> Size {
+  claim if succeeds { is_fair(old self, self, "", is_assistant: true) }
+  claim if succeeds {
+    @tasks.get(result) is some(held)
+      and held.id == task_id
+      and held.hold == hold
+      and finishing.work_at_rest(held)
+        == finishing.work_left(result, old self, schedule, hold.since)
+  }
+
+  claim if succeeds { @progress is none and @proposals == old @proposals }
+
+  place = @place_in_turn(task_id)
+  if @progress is some(progress) {
+    @tasks[place].minutes_kept = forecast.minutes_to_go(schedule, progress, hold.since)
+  }
+
+  @tasks[place].hold = hold
+  @progress = none
+  place
+}
+
 // Fails unless this is the current task.
 fn Lineup.place_in_turn(self, task_id: Str) -> Size {
   if @current_place() is some(place)
@@ -254,7 +276,12 @@ fn Lineup.place_in_turn(self, task_id: Str) -> Size {
   }
 
   if @is_on_hold(@place_of(task_id)) { fail calls.invalid("That task is on hold.") }
+  if @worked_on() is some(busy) { fail already_busy(busy) }
   fail calls.invalid("That task isn't first in the queue now.")
+}
+
+fn already_busy(busy: Task) -> calls.CallError {
+  calls.invalid("You're already working on “{busy.details.title}”.")
 }
 
 pub fn Lineup.set_hours_left(edit self, task_id: Str, hours_left: Hours, now: Moment) {

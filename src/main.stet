@@ -35,6 +35,7 @@ claim never uses allowance.spend except [
   places.revise,
   places.rearrange,
   swaps.propose,
+  desk.hold,
   desk.set_hours_left,
   hours.set_week,
   hours.add_time_off,

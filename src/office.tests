@@ -5,7 +5,7 @@ import ./account { joined }
 import ./queues
 import ./team
 import ./board { Entry }
-import ./work { Details, Hours }
+import ./work { Details, Hours, Reason }
 import ./places
 import ./desk
 import ./swap_lists
@@ -57,7 +57,16 @@ pub fn Office.entry(self, title: Str) -> Entry {
 
 pub fn Office.id_of(self, title: Str) -> Text { @entry(title).id }
 pub fn Office.order(self) -> Text { @entries().map(it => "{it.details.title}").join(" ") }
+
+// Each task's day of the month, or 0 if it has none.
+pub fn Office.days(self) -> List<Int> { @entries().map(it => Int(it.finishes?.day else 0)) }
+
 pub fn Office.start(self, title: Str) { @sam.send(@starting(title)) }
+
+pub fn Office.hold(self, title: Str, reason: Reason = "Waiting") {
+  @sam.send(@holding(title, reason))
+}
+
 pub fn Office.finish(self, title: Str) { @sam.send(Server.desk.finish(@id, @id_of(title))) }
 
 // Each of these makes the call that a screen would as it is now, to send later.
@@ -70,6 +79,10 @@ pub fn Office.rearranging(self, titles: [Str]) -> ExportCall<()> {
 pub fn Office.starting(self, title: Str) -> ExportCall<()> {
   entry = @entry(title)
   Server.desk.start(@id, entry.id, Seen.of(entry.details))
+}
+
+pub fn Office.holding(self, title: Str, reason: Reason = "Waiting") -> ExportCall<()> {
+  Server.desk.hold(@id, @id_of(title), reason)
 }
 
 pub fn Office.withdrawing(self, title: Str) -> ExportCall<()> {

@@ -16,15 +16,18 @@ pub fn changes_work(before: Lineup, after: Lineup) -> Bool {
 
 // The task that this change finished, if it finished one.
 pub fn just_finished(before: Lineup, after: Lineup) -> Task? {
-  if before.progress is not none and after.progress is none {
-    fairness.task_in_hand(before)
-  } else {
-    none
-  }
+  has_left = after.progress is none and after.tasks.size < before.tasks.size
+  if has_left { fairness.task_in_hand(before) } else { none }
 }
 
 pub fn edits_or_moves(before: Lineup, after: Lineup) -> Bool {
-  after.tasks.size == before.tasks.size and after.tasks != before.tasks
+  after.tasks.size == before.tasks.size
+    and after.tasks != before.tasks
+    and not adds_hold(before.tasks, after.tasks)
+}
+
+pub fn adds_hold(before: [Task], after: [Task]) -> Bool {
+  fairness.puts_on_hold(before, after, _ => true)
 }
 
 // The line for an edit, a drag or a swap names each bystander who has tasks that now finish later,
@@ -116,11 +119,12 @@ pub fn has_new_acceptance(before: State, after: State, reader: Reader) -> Bool {
     .any(it => new_record(before, after, reader, it.id)?.outcome == :accepted)
 }
 
-// No task is added, edited or dragged, no swap is proposed, and the task being worked on gets no
-// new estimate.
+// No task is added, edited, dragged or put on hold, no swap is proposed, and the task being worked
+// on gets no new estimate.
 pub fn asks_nothing_new(before: State, after: State, reader: Reader) -> Bool {
   (was, now) = (before.lineup(reader), after.lineup(reader))
   (fairness.fills_no_place(was, now) or has_new_acceptance(before, after, reader))
+    and not adds_hold(was.tasks, now.tasks)
     and now.proposals.all(it => was.proposals.has(it))
     and (was.progress is none
       or now.progress is none

@@ -27,6 +27,7 @@ pub data Setback {
 pub fn announce(db: State, edit tx: Tx, viewer: Viewer, after: Lineup) -> List<PutBack> {
   spec was = viewer.lineup(db)
   proved require after.tasks.size == was.tasks.size and after.progress == was.progress
+  proved require not records.adds_hold(was.tasks, after.tasks)
   claim before swap_mail.tell_put_back(_, _, _, _, setback, _) {
     has_happened(setback, was, after, access.queue(db, viewer.queue_id).schedule, old tx.now)
   }
@@ -54,6 +55,7 @@ fn put_back(setback: Setback) -> PutBack {
 
 fn find(before: Lineup, after: Lineup, schedule: Schedule, now: Moment) -> List<Setback> {
   proved require after.tasks.size == before.tasks.size and after.progress == before.progress
+  proved require not records.adds_hold(before.tasks, after.tasks)
   claim every setback in result { has_happened(setback, before, after, schedule, now) }
   claim records.edits_or_moves(before, after) or result.is_empty()
   claim records.names_those_put_back(result.map(put_back), before, after.tasks, schedule, now)

@@ -172,6 +172,47 @@ pub State is saved_state.Stored {
     kept_fixed = tx.keeps_rule("a task that's been started or is on hold can't move", fixed_stay)
     proved require kept_fixed
 
+    fair_holds = lineups.all_changes(before.lineups, (id, was, now) => {
+      (reader, is_assistant) =
+        (private_rows.read_as(id), part_of(before, id, tx.user_id) is :assistant)
+      fairness.holds_fairly(
+        lineup_in(was, reader),
+        lineup_in(now, reader),
+        tx.user_id,
+        is_assistant,
+      )
+    })
+
+    kept_holds =
+      tx.keeps_rule("only the assistant holds a task, and only the current one", fair_holds)
+    proved require kept_holds
+
+    none_stranded = lineups.all_changes(before.lineups, (id, was, now) => {
+      reader = private_rows.read_as(id)
+      not fairness.puts_on_hold(
+        lineup_in(was, reader).tasks,
+        lineup_in(now, reader).tasks,
+        owner_id => { part_of(before, id, owner_id) is not :manager },
+      )
+    })
+
+    kept_owners = tx.keeps_rule("no task is put on hold once its manager has gone", none_stranded)
+    proved require kept_owners
+
+    time_carries = lineups.all_changes(before.lineups, (id, was, now) => {
+      reader = private_rows.read_as(id)
+      queue = before.queues.get(id) else return true
+      fairness.carries_time_over(
+        lineup_in(was, reader),
+        lineup_in(now, reader),
+        queue.schedule,
+        tx.now,
+      )
+    })
+
+    kept_time = tx.keeps_rule("a task goes on from the time that it had left", time_carries)
+    proved require kept_time
+
     others_stay = lineups.all_changes(before.lineups, (id, was, now) => {
       reader = private_rows.read_as(id)
       fairness.keeps_others_in_place(lineup_in(was, reader), lineup_in(now, reader), tx.user_id)

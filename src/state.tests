@@ -147,6 +147,39 @@ test "a task is only started while those above it are on hold" {
   expect not may_change(each("sam", "a"), started(ids, 1), started(ids, 3))
 }
 
+test "only the assistant holds a task, and only the current one" {
+  (was, user_id) = (lineup_of("a1? b1 a2"), each("sam", "a", "b"))
+  expect may_change(user_id, was, lineup_of("a1? b1? a2")) == (user_id == "sam")
+  expect not may_change(user_id, was, lineup_of(each("a1? b1 a2?", "a1? b1? a2?", "a1? a2 b1?")))
+  expect not may_change("a", was, lineup_of("a1? b1 a2 {each("a3?", "a3~")}"))
+
+  var reworded = copy was
+  reworded.tasks[0].hold = work.Hold { id: "h", reason: "Other", since: Moment.epoch() }
+  expect not may_change(user_id, was, reworded)
+}
+
+test "holding the task being worked on stops it, and it doesn't go into the history" {
+  (was, now) = (started("a1 b1", 1), lineup_of("a1 b1~?"))
+  expect may_change("sam", was, now) and not may_finish("sam", was, now, recording: "b1")
+  expect not may_change("sam", was, lineup_of(each("a1 b1?", "a1 b1~", "a1? b1", "a1? b1~?")))
+  expect not may_change("sam", was, started(each("a1 b1~?", "a1? b1"), 1))
+}
+
+test "no task is put on hold once its manager has gone" {
+  expect not may_change("sam", started("d1"), lineup_of("d1~?"))
+}
+
+test "a task goes on from the time that it had left" {
+  var stopped = lineup_of("a1~?"), released = lineup_of("a1~")
+  kept = each(59, 60, 61)
+  stopped.tasks[0].minutes_kept = kept
+  released.tasks[0].minutes_kept = kept
+  expect may_change("sam", started("a1"), stopped) == (kept == 60)
+  expect may_change("sam", released, Lineup { ..started("a1"), tasks: released.tasks })
+    == (kept == 60)
+  expect not may_change(each("a", "sam"), lineup_of("a1~"), lineup_of("a1"))
+}
+
 test "no drag or swap moves a task that has been started or is on hold" {
   fixed = each("a1?", "a1~", "a1~?")
   was = lineup_of("a2 {fixed} a3")
@@ -438,7 +471,7 @@ test "making a queue, changing its hours and asking to join are counted" {
   expect has_to_count(sample_state(), "d", db => db.managers.put(("q", "d"), Manager { email: "" }))
 }
 
-test "adding, editing, rearranging, proposing and saying how much is left are counted" {
+test "adding, editing, rearranging, proposing, holding and saying how much is left are counted" {
   was = lineup_of("b1 a1 a2")
   now = each(
     lineup_of("b1 a1 a2 a3"),
@@ -447,6 +480,7 @@ test "adding, editing, rearranging, proposing and saying how much is left are co
     asking("b1 a1 a2", 1, 0),
   )
   expect has_to_count(state_with(was), "a", db => put_lineup(edit db, now))
+  expect has_to_count(state_with(was), "sam", db => put_lineup(edit db, lineup_of("b1? a1 a2")))
 
   progress = Progress { started_at: Moment.epoch(), hours_left: 2, as_of: Moment.epoch() }
   expect has_to_count(state_with(started("a1")), "sam", db => {

@@ -1,5 +1,6 @@
-// Mail that tells a manager of a swap, or that they've been put back. Neither can wait for them to
-// open the page. It names no task, since a mail may arrive after its reader has left the queue.
+// Mail that tells a manager of a swap or a hold, or that they've been put back. None can wait for
+// them to open the page. It names no task, since a mail may arrive after its reader has left the
+// queue.
 import error
 import json { Json }
 import smtp
@@ -60,6 +61,11 @@ pub fn tell_proposer(db: State, edit tx: Tx, queue_id: Str, proposal: Proposal, 
   holder = name_of(db, proposal.falling.owner_id)
   text = "Your swap with {holder} for place {proposal.falling.place + 1} {ending}."
   post(db, edit tx, queue_id, proposal.rising.owner_id, "Your swap {ending}", text)
+}
+
+pub fn tell_held(db: State, edit tx: Tx, queue_id: Str, manager_id: Str, place: Size) {
+  text = "{name_of(db, tx.user_id)} has put your task at number {place + 1} on hold."
+  post(db, edit tx, queue_id, manager_id, "A task of yours is on hold", text, :list)
 }
 
 // `parties` has whoever made the change, or both managers if it's a swap.

@@ -125,8 +125,7 @@ pub fn accept(edit lineup: Lineup, manager_id: Str, id: Str) -> Proposal {
   proposal
 }
 
-pub const has_lapsed =
-  "That swap has lapsed, since one of its tasks has changed position or been started."
+pub const has_lapsed = "That swap has lapsed, since one of its tasks has changed position, or been started or put on hold."
 
 // Closes a proposal for its holder. By itself, this declines it.
 pub fn answer(edit lineup: Lineup, manager_id: Str, id: Str) -> Proposal {

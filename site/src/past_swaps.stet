@@ -19,7 +19,7 @@ view PastSwapRow(queue_id: Str, swap: PastSwap) {
         <RelativeTime at={swap.closed_at} is_past={true}/>
         match swap.outcome {
           :declined(reply) if not reply.is_blank() => " · {swap.holder} replied: {reply}"
-          :lapsed => " · One of them changed position or was started before there was an answer."
+          :lapsed => " · One of them changed position, or was started or put on hold, before there was an answer."
           else => {}
         }
       </small>
