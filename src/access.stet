@@ -67,6 +67,8 @@ pub fn Viewer.may_hold(self, db: State, owner_id: Str) -> Bool {
   @may(:do_work) and part_of(db, @queue_id, owner_id) is :manager
 }
 
+pub fn Viewer.may_release(self, owner_id: Str) -> Bool { @may(:do_work) or owner_id == @id }
+
 pub fn Viewer.open<T: Copy + Owned>(self, stored: Private<T>) -> T {
   stored.read(@reader) else fail calls.not_found()
 }

@@ -10,6 +10,7 @@ import ./queues
 import ./places
 import ./swaps
 import ./work { Details }
+import ./desk
 import ./team
 import ./board
 import ./history
@@ -113,6 +114,10 @@ fn set_up_queue(sam: TestClient, name: Str) -> List<TestClient> {
   bo.send(office.rearranging([titles[4], titles[5]]))
   office.start(titles[0])
   office.finish(titles[0])
+  office.start(titles[1])
+  sam.send(Server.desk.set_hours_left(id, office.id_of(titles[1]), 1))
+  office.hold(titles[1])
+  ann.send(office.releasing(titles[1]))
   office.hold(titles[1], "Waiting for {name}")
 
   ann.send(Server.swaps.decline(id, office.propose(bo, titles[4], titles[2]), "No, says {name}"))

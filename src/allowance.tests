@@ -131,6 +131,22 @@ test "someone at the limit can still answer, take back, withdraw, work, admit an
   })
 }
 
+test "a hold counts toward the limit, and a release doesn't and isn't refused by it" {
+  set_time_limit(10m)
+  play(() => {
+    office = open_office()
+    office.add(office.ann, "A", 1)
+    office.add(office.bo, "B", 1)
+    dither(office, 997)
+    office.hold("A")
+    office.sam.send(office.releasing("A"))
+    office.hold("A")
+    expect is_over_limit(office.sam, office.holding("B"))
+    office.sam.send(office.releasing("A"))
+    office.start("A")
+  })
+}
+
 test "a refusal doesn't count, and of two adds that race for the last change, one is saved" {
   set_time_limit(10m)
   play(() => {

@@ -7,7 +7,7 @@ import ./agenda { PlannedDay }
 import ./lineup { Lineup }
 import ./state { State }
 import ./team { Badge, badge_of }
-import ./work { Details }
+import ./work { Details, Hold }
 import ./finishing { has_day, misses_its_day, work_left }
 import ./schedule { Schedule }
 import ./forecast { Forecast }
@@ -19,6 +19,7 @@ pub data Entry {
   details: Details,
   owner: Badge,
   is_worked_on: Bool,
+  hold: Hold?,
   minutes_left: Int,
   finishes: Date?,  // none while it's on hold
   is_late: Bool,
@@ -56,6 +57,7 @@ pub fn entries_of(db: State, viewer: Viewer, lineup: Lineup, forecast: Forecast)
       details: listed.details,
       owner: badge_of(db, viewer, listed.owner_id),
       is_worked_on: lineup.is_worked_on(place),
+      hold: listed.hold,
       minutes_left: minutes[place],
       finishes: days[place],
       is_late: listed.details.needed_by is some(day) and day < (days[place] else forecast.today),
@@ -99,6 +101,7 @@ spec fn shows(entries: [Entry], lineup: Lineup, schedule: Schedule, now: Moment)
       and entry.owner.id == listed.owner_id
       and entry.number == place + 1
       and entry.is_worked_on == (lineup.progress?.place == place)
+      and entry.hold == listed.hold
       and entry.minutes_left == work_left(place, lineup, schedule, now)
       and has_day(entry.finishes, place, lineup, schedule, now)
       and entry.is_late == misses_its_day(listed, entry.finishes, schedule, now)

@@ -1,10 +1,11 @@
-// What the assistant does with the current task.
+// What the assistant does with the current task, and how a task comes off hold.
 import calls { Seen }
 import server/backend { Tx }
 import server/private_rows { Private }
 import ./access
 import ./allowance
 import ./saving { save }
+import ./setbacks
 import ./state { Finished, State }
 import ./swap_mail
 import ./work { Details, Hold, Hours, Reason, hours_text }
@@ -37,6 +38,20 @@ export mutation hold(edit db: State, edit tx: Tx, queue_id: Text, task_id: Text,
 
   swap_mail.tell_held(db, edit tx, queue_id, held.owner_id, place)
   record(edit db, edit tx, viewer, "put “{held.details.title}” on hold: {reason}")
+  save(edit db, edit tx, viewer, lineup)
+}
+
+export mutation release(edit db: State, edit tx: Tx, queue_id: Text, task_id: Text, hold_id: Text) {
+  viewer = access.viewer(db, tx.user_id, queue_id, :see)
+  var lineup = viewer.lineup(db)
+  place = lineup.place_of(task_id)
+  if not viewer.may_release(lineup.tasks[place].owner_id) {
+    fail calls.forbidden("Only the assistant or the task's manager can release it.")
+  }
+
+  lineup.release(place, hold_id)
+  put_back = setbacks.announce(db, edit tx, viewer, lineup)
+  record(edit db, edit tx, viewer, "released “{lineup.tasks[place].details.title}”", put_back)
   save(edit db, edit tx, viewer, lineup)
 }
 

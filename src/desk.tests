@@ -1,6 +1,14 @@
+import calls { Edit }
 import json
-import server/scenarios { checkpoint, move_clock }
+import tasks
+import time { Date }
+import server/scenarios { checkpoint, kill, move_clock, wait }
+import ./account { signed_in }
 import ./history
+import ./hours
+import ./lineup { order_has_changed }
+import ./schedule { TimeOff }
+import ./swap_lists
 import ./team
 import ./main { play }
 import ./office { Office, busy_office, inbox, member_id, open_office }
@@ -77,6 +85,8 @@ test "a hold is the assistant's, is of the current task, and needs a reason" {
     (before, line, since) = (office.entries(), office.last_line(), checkpoint())
     expect office.ann.send(office.holding("A")) fails e and e.kind is :forbidden
     expect office.hold("B") fails e and e.message == "That task isn't first in the queue now."
+    expect office.ann.send(office.releasing("A")) fails e
+      and e.message == "That task isn't on hold."
     for reason in ["", " ", "é".repeat(201)] {
       body =
         json.fill(`{"queue_id": ?, "task_id": ?, "reason": ?}`, office.id, before[0].id, reason)
@@ -114,5 +124,146 @@ test "any task but the one being worked on can go, and that can't be held once i
     expect office.hold("C") fails e and e.message.contains("manager has left")
     office.finish("C")
     expect sam.send(Server.history.finished(id)).map(it => copy it.title) == ["C"]
+  })
+}
+
+// ## Releasing
+
+fn put_back_mail(office: Office, by: Str, days: Str) -> List<Text> {
+  [
+    "{by} has put you back. 1 of your tasks finishes later, and none has become late. Number 3 has gone {days}. https://app.example/queues/{office.id}",
+  ]
+}
+
+test "a released task waits for the one being worked on, and goes on from where it was" {
+  play(() => {
+    office = flights_office()
+    office.hold("Flights")
+    office.start("Report")
+    wait(20s)  // for the hold's own mail
+    move_clock(4h)
+
+    since = checkpoint()
+    expect office.bo.send(office.releasing("Flights")) fails e and e.kind is :forbidden
+    office.ann.send(office.releasing("Flights"))
+    expect office.entry("Report").is_worked_on and office.days() == [2, 2, 3]
+    expect office.last_line() == "Ann released “Flights”, which put back Cy (1 task)"
+    expect inbox("Cy", since) == put_back_mail(office, "Ann", "from 2 March to 3 March")
+    expect ["Ann", "Bo", "Sam"].all(name => inbox(name, since).is_empty())
+    expect office.start("Flights") fails e and e.message == "You're already working on “Report”."
+
+    move_clock(20h)
+    office.finish("Report")
+    expect office.order() == "Flights Survey"
+    expect office.start("Survey") fails _
+    office.start("Flights")
+    expect office.entry("Flights").minutes_left == 4 * 60
+  })
+}
+
+test "the assistant's release puts a manager back, in the assistant's name" {
+  play(() => {
+    office = open_office()
+    office.add(office.ann, "A", 16)
+    office.add(office.bo, "B", 2)
+    office.add(office.cy, "C", 1)
+    since = checkpoint()
+    office.hold("A")
+    office.start("B")
+    office.sam.send(office.releasing("A"))
+    expect office.days() == [3, 1, 3]
+    expect office.last_line() == "Sam released “A”, which put back Cy (1 task)"
+    expect inbox("Cy", since) == put_back_mail(office, "Sam", "from 1 March to 3 March")
+    expect inbox("Ann", since).size == 1 and inbox("Bo", since).is_empty()
+
+    office.ann.send(office.withdrawing("A"))
+    expect office.order() == "B C" and office.entry("B").is_worked_on and office.days() == [1, 1]
+  })
+}
+
+test "a hold lapses its own task's swaps, and drags and other swaps pass over it" {
+  play(() => {
+    office = open_office()
+    Office { id, ann, bo, cy, .. } = office
+    office.add(ann, "A", 4)
+    office.add(bo, "B", 8)
+    office.add(cy, "C", 2)
+    office.add(ann, "D", 1)
+    office.add(ann, "E", 1)
+    office.add(bo, "F", 1)
+    (bos, cys) = (office.propose(bo, "F", "A"), office.propose(cy, "C", "B"))
+    from_old_screen = office.accepting(bo, cys)
+    office.hold("A")
+    expect bo.send(Server.swap_lists.past(id)).map(it => (copy it.id, copy it.outcome))
+      == [(bos, :lapsed)]
+    expect office.propose(bo, "F", "A") fails e and e.message.contains("on hold")
+    expect office.propose(cy, "C", "A") fails e and e.message.contains("on hold")
+
+    [still_open] = bo.send(Server.swap_lists.open(id)).open else never
+    expect [still_open.effect.falling, still_open.effect.rising].map(
+      it => "{it.title} {it.before.finishes?.day else 0} {it.after.finishes?.day else 0}"
+    ) == ["B 1 2", "C 2 1"]
+    expect bo.send(from_old_screen) fails e and e.message.contains("Have another look")
+    bo.send(office.accepting(bo, cys))
+
+    ann.send(office.rearranging(["E", "D"]))
+    expect office.order() == "A C B E D F"
+    expect ann.send(office.rearranging(each(["E", "A", "D"], ["D", "A", "E"]))) fails e
+      and e.message.contains("on hold")
+    ann.send(office.releasing("A"))
+    ann.send(office.rearranging(["E", "A", "D"]))
+    expect office.order() == "E C B A D F"
+  })
+}
+
+fn expect_fixed(office: Office) {
+  expect office.ann.send(office.resizing("A", 2)) fails e and e.message.contains("been started")
+  expect office.ann.send(office.rearranging(["C", "A"])) fails e and e.message == order_has_changed
+  expect office.propose(office.bo, "B", "A") fails e and e.message.contains("been started")
+}
+
+test "a task on hold keeps its time through new hours, days off and a restart, and stays fixed" {
+  (estimate, kept) = each((Hours.units(600), 4 * 60), (Hours.units(100), 15))
+  play(() => {
+    var office = open_office()
+    office.add(office.ann, "A", estimate)
+    office.add(office.bo, "B", 1)
+    office.add(office.ann, "C", 1)
+    office.start("A")
+    move_clock(2h)
+    office.hold("A")
+
+    move_clock(1h)
+    week = office.sam.send(Server.hours.show(office.id)).week
+    var mornings = copy week
+    mornings.ends_at.hour = 13
+    _ = office.sam.send(Server.hours.set_week(office.id, Edit.of(week, mornings)))
+    monday = Date.of(2027, 3, 1) else never
+    office.sam.send(Server.hours.add_time_off(office.id, TimeOff { first: monday, last: monday }))
+    kill()
+    scenarios.start([])
+
+    move_clock(165h)
+    office = Office { ..office, sam: signed_in("Sam"), ann: signed_in("Ann"), bo: signed_in("Bo") }
+    expect_fixed(office)
+    office.ann.send(office.releasing("A"))
+    expect office.entry("A").minutes_left == kept and office.days()[0] == 8
+    expect_fixed(office)
+    office.start("A")
+    expect office.entry("A").minutes_left == kept
+  })
+}
+
+test "when the assistant and its manager release a task at once, it's released once" {
+  play(() => {
+    office = flights_office()
+    office.hold("Flights")
+    (people, releasing) = ([office.sam, office.ann], office.releasing("Flights"))
+    simulate(only: [], () => {
+      are_saved = tasks.map_index(2, i => people[i].post_call(releasing).status() < 300)
+      expect are_saved[0] != are_saved[1]
+      lines = office.sam.send(Server.history.activity(office.id, "")).happenings
+      expect lines.count(it => it.text.starts_with("released")) == 1
+    })
   })
 }

@@ -68,13 +68,16 @@ pub fn keeps_fixed_tasks(before: Lineup, after: Lineup) -> Bool {
   true
 }
 
-// A task's hold, or the time that it keeps, only changes as the assistant puts it on hold.
+// A task's hold, or the time that it keeps, only changes as the assistant puts it on hold, or as
+// they or its manager release it.
 pub fn holds_fairly(before: Lineup, after: Lineup, user_id: Str, is_assistant: Bool) -> Bool {
   if after.tasks.size < before.tasks.size { return true }
   for place, now in after.tasks {
     was = before.tasks.get(place)
     if now.hold == was?.hold and now.minutes_kept == was?.minutes_kept { continue }
-    if not (is_assistant and is_held_at(before, after, place)) { return false }
+    is_held = is_assistant and is_held_at(before, after, place)
+    is_released = (is_assistant or now.owner_id == user_id) and is_released_at(before, after, place)
+    if not is_held and not is_released { return false }
   }
 
   true
@@ -92,6 +95,14 @@ fn is_held_at(before: Lineup, after: Lineup, place: Size) -> Bool {
     and was.hold is none
     and now.hold is not none
     and after.progress is none
+    and changes_only(before.tasks, after.tasks, place)
+}
+
+// The task has come off hold, and any work goes on.
+fn is_released_at(before: Lineup, after: Lineup, place: Size) -> Bool {
+  (some(was), some(now)) = (before.tasks.get(place), after.tasks.get(place)) else return false
+  now == Task { ..was, hold: none }
+    and after.progress == before.progress
     and changes_only(before.tasks, after.tasks, place)
 }
 

@@ -317,3 +317,28 @@ pub fn Lineup.progress_of(self, task_id: Str) -> Progress {
   if @progress is some(progress) and @worked_on()?.id == task_id { return progress }
   fail calls.invalid("You aren't working on that task now.")
 }
+
+// ## What either may do
+
+// `hold_id` is the hold that the user saw. They have to be the task's manager or the assistant.
+pub fn Lineup.release(edit self, place: Size, hold_id: Str) {
+  require place < @tasks.size
+  spec was = old @tasks[place]
+  claim succeeds == (was.hold?.id == hold_id)
+  claim if succeeds {
+    self
+      == Lineup { ..old self, tasks: (old @tasks).with_item_at(place, Task { ..was, hold: none }) }
+  }
+
+  claim if succeeds {
+    is_fair(old self, self, was.owner_id)
+      and every id: Text { is_fair(old self, self, id, is_assistant: true) }
+  }
+
+  present = @tasks[place].hold else fail calls.invalid("That task isn't on hold.")
+  if present.id != hold_id {
+    fail calls.invalid("That task has been put on hold again since you saw it. Have another look.")
+  }
+
+  @tasks[place].hold = none
+}

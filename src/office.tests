@@ -85,6 +85,11 @@ pub fn Office.holding(self, title: Str, reason: Reason = "Waiting") -> ExportCal
   Server.desk.hold(@id, @id_of(title), reason)
 }
 
+pub fn Office.releasing(self, title: Str) -> ExportCall<()> {
+  entry = @entry(title)
+  Server.desk.release(@id, entry.id, entry.hold?.id else "")
+}
+
 pub fn Office.withdrawing(self, title: Str) -> ExportCall<()> {
   entry = @entry(title)
   Server.places.withdraw(@id, entry.id, entry.number, Seen.of(entry.details))

@@ -20,7 +20,8 @@ pub fn just_finished(before: Lineup, after: Lineup) -> Task? {
   if has_left { fairness.task_in_hand(before) } else { none }
 }
 
-pub fn edits_or_moves(before: Lineup, after: Lineup) -> Bool {
+// An edit, a drag, a swap or a release.
+pub fn may_put_back(before: Lineup, after: Lineup) -> Bool {
   after.tasks.size == before.tasks.size
     and after.tasks != before.tasks
     and not adds_hold(before.tasks, after.tasks)
@@ -30,7 +31,7 @@ pub fn adds_hold(before: [Task], after: [Task]) -> Bool {
   fairness.puts_on_hold(before, after, _ => true)
 }
 
-// The line for an edit, a drag or a swap names each bystander who has tasks that now finish later,
+// The line for such a change names each bystander who has tasks that now finish later,
 // once, with how many. It names nobody else. `tasks` is the list after the change.
 pub fn names_those_put_back(
   named: [PutBack],
@@ -66,8 +67,8 @@ pub fn is_full_account(
   })
 }
 
-// How many of this manager's tasks finish later. That's none if any of them was edited or moved,
-// since they were then a party to the change.
+// How many of this manager's tasks finish later. That's none if any of them was edited, moved or
+// released, since they were then a party to the change.
 pub fn tasks_put_back(
   manager_id: Str,
   before: [Task],

@@ -1,4 +1,4 @@
-// Telling the managers whom an edit, a drag or a swap puts back.
+// Telling the managers whom an edit, a drag, a swap or a release puts back.
 import time { Date }
 import server/backend { Tx }
 import ./access { Viewer }
@@ -22,7 +22,7 @@ pub data Setback {
   to: Date,
 }
 
-// Mails those whom an edit, a drag or a swap puts back, and returns them for its line under
+// Mails those whom such a change puts back, and returns them for its line under
 // Activity. This compares with the saved list, so it has to come before `after` is saved.
 pub fn announce(db: State, edit tx: Tx, viewer: Viewer, after: Lineup) -> List<PutBack> {
   spec was = viewer.lineup(db)
@@ -33,7 +33,7 @@ pub fn announce(db: State, edit tx: Tx, viewer: Viewer, after: Lineup) -> List<P
   }
 
   claim tx.now == old tx.now and tx.user_id == old tx.user_id
-  claim if succeeds { records.edits_or_moves(was, after) or result.is_empty() }
+  claim if succeeds { records.may_put_back(was, after) or result.is_empty() }
   claim if succeeds {
     db.queues.row(viewer.queue_id) is some(queue)
       and records.names_those_put_back(result, was, after.tasks, queue.schedule, old tx.now)
@@ -57,7 +57,7 @@ fn find(before: Lineup, after: Lineup, schedule: Schedule, now: Moment) -> List<
   proved require after.tasks.size == before.tasks.size and after.progress == before.progress
   proved require not records.adds_hold(before.tasks, after.tasks)
   claim every setback in result { has_happened(setback, before, after, schedule, now) }
-  claim records.edits_or_moves(before, after) or result.is_empty()
+  claim records.may_put_back(before, after) or result.is_empty()
   claim records.names_those_put_back(result.map(put_back), before, after.tasks, schedule, now)
 
   old_days = days_for_tasks(before.tasks, before.progress, schedule, now)
@@ -99,7 +99,7 @@ fn find(before: Lineup, after: Lineup, schedule: Schedule, now: Moment) -> List<
   setbacks
 }
 
-// Whose tasks were edited or moved. For a swap that's its proposer and then its holder.
+// Whose tasks were edited, moved or released. For a swap that's its proposer and then its holder.
 fn parties_to(before: Lineup, after: Lineup) -> List<Text> {
   claim every id: Text {
     result.has(id)

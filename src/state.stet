@@ -184,7 +184,7 @@ pub State is saved_state.Stored {
     })
 
     kept_holds =
-      tx.keeps_rule("only the assistant holds a task, and only the current one", fair_holds)
+      tx.keeps_rule("the assistant holds a task, and they or its manager release it", fair_holds)
     proved require kept_holds
 
     none_stranded = lineups.all_changes(before.lineups, (id, was, now) => {
@@ -345,10 +345,11 @@ pub State is saved_state.Stored {
       reader = private_rows.read_as(key.0)
       stored = now else return false
       row = stored.read(reader) else return false
-      row.put_back.size == 0 or records.edits_or_moves(before.lineup(reader), after.lineup(reader))
+      row.put_back.size == 0 or records.may_put_back(before.lineup(reader), after.lineup(reader))
     })
 
-    kept_causes = tx.keeps_rule("only an edit, a drag or a swap puts anyone back", only_edits_delay)
+    kept_causes =
+      tx.keeps_rule("only an edit, a drag, a swap or a release puts anyone back", only_edits_delay)
     proved require kept_causes
 
     // `setbacks.announce` is proved to give what this asks for, but the search runs out for the
@@ -356,7 +357,7 @@ pub State is saved_state.Stored {
     true_delays = events.all_changes(before.events, (key, _, now) => {
       reader = private_rows.read_as(key.0)
       (old_list, new_list) = (before.lineup(reader), after.lineup(reader))
-      if not records.edits_or_moves(old_list, new_list) { return true }
+      if not records.may_put_back(old_list, new_list) { return true }
       (some(stored), some(queue)) = (now, queues.get(key.0)) else return false
       row = stored.read(reader) else return false
       records.names_those_put_back(row.put_back, old_list, new_list.tasks, queue.schedule, tx.now)

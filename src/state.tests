@@ -158,6 +158,17 @@ test "only the assistant holds a task, and only the current one" {
   expect not may_change(user_id, was, reworded)
 }
 
+test "only the assistant or its manager releases a task, and nothing else changes with it" {
+  (was, user_id) = (started("a1~? b1 a2? a3 a4", 1), each("sam", "a", "b"))
+  expect may_change(user_id, was, started("a1~ b1 a2? a3 a4", 1)) == (user_id != "b")
+  expect not may_change(user_id, was, started(each("a1 b1 a2? a3 a4", "a1~ b1 a2? a4 a3"), 1))
+  expect not may_change(
+    user_id,
+    was,
+    each(started("a1~ b1 a2? a3 a4"), lineup_of("a1~ b1 a2? a3 a4")),
+  )
+}
+
 test "holding the task being worked on stops it, and it doesn't go into the history" {
   (was, now) = (started("a1 b1", 1), lineup_of("a1 b1~?"))
   expect may_change("sam", was, now) and not may_finish("sam", was, now, recording: "b1")
@@ -423,6 +434,15 @@ test "Activity names no party to a swap, and no delay that didn't happen" {
 
   harmless = each(with_hours(now, 0, 1), lineup_of("c1 a2 a1"), now)
   expect may_name("b", now, harmless, []) and not may_name("b", now, harmless, [("c", 1)])
+}
+
+test "Activity names those whom a release puts back, but not its manager, and nobody for a hold" {
+  (held, free) =
+    (with_hours(lineup_of("a1? a2 b1 c1?"), 0, 8), with_hours(lineup_of("a1 a2 b1 c1?"), 0, 8))
+  expect may_name(each("sam", "a"), held, free, [("b", 1)])
+  untrue: List<(Text, Int)> = each([], [("a", 1), ("b", 1)], [("b", 1), ("c", 1)])
+  expect not may_name("sam", held, free, untrue)
+  expect may_name("sam", free, held, []) and not may_name("sam", free, held, [("b", 1)])
 }
 
 test "what has happened is never rewritten" {

@@ -68,7 +68,7 @@ pub fn tell_held(db: State, edit tx: Tx, queue_id: Str, manager_id: Str, place: 
   post(db, edit tx, queue_id, manager_id, "A task of yours is on hold", text, :list)
 }
 
-// `parties` has whoever made the change, or both managers if it's a swap.
+// `parties` has the manager whose tasks were changed, or both if it's a swap.
 pub fn tell_put_back(
   db: State,
   edit tx: Tx,
@@ -78,7 +78,7 @@ pub fn tell_put_back(
   today: Date,
 ) {
   names = parties.map(id => name_of(db, id)).join(" and ")
-  cause = if parties.size > 1 { "A swap between {names}" } else { names }
+  cause = if parties.size > 1 { "A swap between {names}" } else { name_of(db, tx.user_id) }
   text = "{cause} has put you back. {describe(setback, today)}"
   post(db, edit tx, queue_id, setback.manager_id, "You've been put back", text, :list)
 }

@@ -136,4 +136,19 @@ test "being put back shares that limit, which for a swap is its holder's" with s
   })
 }
 
+test "a hold's mail shares that limit, and isn't written to a disabled account" with scenarios {
+  play(() => {
+    (office, since, is_disabled) = (open_office(), checkpoint(), each(false, true))
+    office.add(office.ann, "A", 1)
+    ann_id = member_id(office.sam, office.id, "Ann")
+    signed_in("admin").send(Server.people.set_disabled(ann_id, is_disabled))
+    for _ in 0..22 {
+      office.hold("A")
+      office.sam.send(office.releasing("A"))
+    }
+
+    expect mails_to("Ann", since) == if is_disabled { 0 } else { 20 }
+  })
+}
+
 pub fn letters_added(tx: Tx, queue_id: Str) -> Int { Letters {}.count_for(tx, queue_id) }
