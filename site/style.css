@@ -55,7 +55,9 @@ fieldset > .row { --gap: .5rem 1.25rem }
 .entries:not(:has(li)) { display: none }
 .entry { display: flex; align-items: start; gap: .875rem; margin: 0; padding: .75rem 1rem }
 .entry + .entry { border-top: 1px solid var(--border) }
-.entry.started { background: color-mix(in srgb, var(--primary) 6%, var(--card)) }
+.entry.started { background: color-mix(in srgb, var(--primary) 6%, var(--card)); box-shadow: inset 3px 0 var(--primary) }
+.entry.held { background: color-mix(in srgb, var(--warning) 6%, var(--card)); box-shadow: inset 3px 0 var(--warning) }
+.hold { display: flex; flex-wrap: wrap; align-items: center; gap: .375rem 1rem; margin-top: .375rem; font-size: .875rem }
 .what { flex: 1; min-width: 0; overflow-wrap: anywhere }
 :is(.what, .when, .desk, .own-places) p { margin-bottom: 0 }
 .what small { color: var(--muted-foreground) }

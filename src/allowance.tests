@@ -223,6 +223,8 @@ test "the assistant at the limit is told so, and keeps their typing" with test_t
     tab = office.sam.open_tab("/queues/{office.id}")
     tab.click("Update time left")
     expect_kept(tab, "Hours left", "3", "Save")
+    for label in ["Cancel", "Put on hold"] { tab.click(label) }
+    expect_kept(tab, "What is it waiting for?", "A signature", "Hold it")
     tab.visit("/queues/{office.id}/hours")
     expect_kept(tab, "Until", "13:00", "Save hours")
     tab.type("First day off", "2027-03-04")

@@ -18,24 +18,30 @@ pub data Entry {
   number: Int,
   details: Details,
   owner: Badge,
+  was_started: Bool,
   is_worked_on: Bool,
   hold: Hold?,
   minutes_left: Int,
   finishes: Date?,  // none while it's on hold
   is_late: Bool,
   is_in_swap: Bool,
-  may_change: Bool,
+  may_move: Bool,
+  may_edit: Bool,
+  may_withdraw: Bool,
+  may_release: Bool,
   offer_id: Text?,  // the viewer's nearest task that could be offered for this place
 }
 
 pub data Board {
   entries: List<Entry>,
+  current: Size?,  // the place of the current task, unless everything is on hold
   agenda: List<PlannedDay>,
   today: Date,
   started_at: Moment?,
   is_running_over: Bool,
   may_add: Bool,
   may_work: Bool,
+  may_hold: Bool,
 }
 
 pub fn entries_of(db: State, viewer: Viewer, lineup: Lineup, forecast: Forecast) -> List<Entry> {
@@ -51,18 +57,23 @@ pub fn entries_of(db: State, viewer: Viewer, lineup: Lineup, forecast: Forecast)
   var entries = List<Entry>()
   for place, listed in lineup.tasks {
     nearest = trading.places_to_offer(lineup, viewer.id, place).first()
+    is_own = listed.owner_id == viewer.id
     entries.push(Entry {
       id: listed.id,
       number: place + 1,
       details: listed.details,
       owner: badge_of(db, viewer, listed.owner_id),
+      was_started: lineup.was_started(place),
       is_worked_on: lineup.is_worked_on(place),
       hold: listed.hold,
       minutes_left: minutes[place],
       finishes: days[place],
       is_late: listed.details.needed_by is some(day) and day < (days[place] else forecast.today),
       is_in_swap: lineup.proposals.any(it => it.rising.place == place or it.falling.place == place),
-      may_change: lineup.may_move(viewer.id, place),
+      may_move: lineup.may_move(viewer.id, place),
+      may_edit: is_own and not lineup.was_started(place),
+      may_withdraw: is_own and not lineup.is_worked_on(place),
+      may_release: lineup.is_on_hold(place) and viewer.may_release(listed.owner_id),
       offer_id: nearest.map(from => copy lineup.tasks[from].id),
     })
   }
@@ -80,14 +91,17 @@ export query show(user: User, db: State, now: Now, queue_id: Text) -> Board {
   viewer = access.viewer(db, user.id, queue_id, :see)
   (lineup, schedule) = (viewer.lineup(db), viewer.schedule(db))
   forecast = Forecast(schedule, lineup, now)
+  current = lineup.current_place()
   Board {
     entries: entries_of(db, viewer, lineup, forecast),
+    current,
     agenda: agenda.plan(schedule, lineup, forecast),
     today: forecast.today,
     started_at: lineup.progress?.started_at,
     is_running_over: forecast.is_running_over,
     may_add: viewer.may(:hold_places),
     may_work: viewer.may(:do_work),
+    may_hold: current is some(place) and viewer.may_hold(db, lineup.tasks[place].owner_id),
   }
 }
 

@@ -10,16 +10,21 @@ import ./office { Office, busy_office }
 import ./places { move_last_up }
 import ./work { Details }
 
-type Press = drag | withdraw | save_edit | start
+type Press = drag | withdraw | save_edit | start | hold
 
 // What the person goes by when they press.
 fn grounds(press: Press, entries: [Entry]) -> Text {
   venue = entries.first_where(it => it.details.title == "Venue") else never
+  current = entries.first_where(it => it.hold is none) else never
   match press {
-    :drag => entries.filter(it => it.owner.name == "Bo").map(it => copy it.id).join(" ")
+    :drag => entries
+      .filter(it => it.owner.name == "Bo" and it.hold is none)
+      .map(it => copy it.id)
+      .join(" ")
     :withdraw => "{venue.number} {venue.details.hours}"
     :save_edit => "{venue.details.hours}"
-    :start => "{entries[0].id} {entries[0].details.hours}"
+    :start => "{current.id} {current.details.hours}"
+    :hold => current.id
   }
 }
 
@@ -33,6 +38,11 @@ fn make(press: Press, tab: BrowserTab) {
       tab.click("Save")
     }
     :start => tab.click("Start")
+    :hold => {
+      tab.click("Put on hold")
+      tab.type("What is it waiting for?", "A signature")
+      tab.click("Hold it")
+    }
   }
 }
 
@@ -46,6 +56,7 @@ type Meanwhile =
   | survey_goes
   | bo_adds
   | cy_adds
+  | sam_holds_two
 
 fn happen(office: Office, meanwhile: Meanwhile) {
   Office { ann, bo, cy, .. } = office
@@ -59,6 +70,7 @@ fn happen(office: Office, meanwhile: Meanwhile) {
     :survey_goes => cy.send(office.withdrawing("Survey"))
     :bo_adds => office.add(bo, "Cake", 1)
     :cy_adds => office.add(cy, "Cake", 1)
+    :sam_holds_two => for title in ["Report", "Flights"] { office.hold(title) }
   }
 }
 
@@ -79,7 +91,7 @@ test "a press takes effect just if its grounds are unchanged" with scenarios, te
   play(() => {
     office = busy_office()
     office.add(office.bo, "Badges", 1)
-    person = if press is :start { office.sam } else { office.bo }
+    person = if press is :start | :hold { office.sam } else { office.bo }
     (tab, seen) = (person.open_tab("/queues/{office.id}"), grounds(press, office.entries()))
     tab.set_network(:late_request(2s))
     make(press, tab)

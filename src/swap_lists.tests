@@ -173,3 +173,20 @@ test "a swap lapses when the list moves up, and its proposer can ask again" {
     expect not tab.is_visible("Ask again")
   })
 }
+
+test "a swap's effect lists a task on hold that it passes over, with no day" {
+  play(() => {
+    office = busy_office()
+    office.hold("Report")
+    office.hold("Flights")
+    office.sam.send(office.releasing("Report"))
+    tab = office.cy.open_tab("/queues/{office.id}")
+    expect not tab.is_visible("Ask for place 2")
+    tab.click("Ask for place 1")
+    expect tab.texts(css(".shifts .title")) == ["Survey", "Flights", "Report"]
+    expect tab.texts(css(".before")) == ["Tomorrow", "On hold", "Today"]
+    expect tab.texts(css(".after")) == ["Today", "On hold", "Tomorrow"]
+    expect tab.texts(css(".impacts li")).sorted()
+      == ["Ann 1 task later", "Bo no change", "Cy (you) 1 task sooner"]
+  })
+}

@@ -3,7 +3,7 @@ import icons { Icon }
 import ../../src/board { Board }
 import ../../src/queues
 import ./agenda_strip { AgendaStrip }
-import ./desk_card { DeskCard }
+import ./desk_card { DeskCard, IdleDeskCard }
 import ./entry_row { EntryRow }
 import ./own_places { OwnPlaces }
 import ./queue_frame { QueueFrame }
@@ -49,8 +49,10 @@ view BoardScreen(queue_id: Text) at "/queues/{queue_id}" in QueueFrame {
         </ol>
       </div>
       <aside class="stack">
-        if @shown.entries.first() is some(first) {
-          <DeskCard key={first.id} queue_id={queue_id} shown={@shown} first={first}/>
+        if @shown.current is some(place) and @shown.entries.get(place) is some(current) {
+          <DeskCard key={current.id} queue_id={queue_id} shown={@shown} current={current}/>
+        } else if not @shown.entries.is_empty() {
+          <IdleDeskCard may_work={@shown.may_work}/>
         }
         if @shown.may_add {
           <OwnPlaces queue_id={queue_id} entries={@shown.entries}/>
@@ -66,12 +68,13 @@ view BoardScreen(queue_id: Text) at "/queues/{queue_id}" in QueueFrame {
 fn summary(shown: Board) -> Text {
   if shown.entries.is_empty() { return "Nothing is waiting." }
   tasks = shown.entries.size.with_noun("task", "tasks")
-  last_day = shown.entries.filter_map(it => it.finishes).max() else return "{tasks} · on hold"
+  last_day = shown.entries.filter_map(it => it.finishes).max()
+    else return "{tasks} · {shown.entries.size} on hold"
   to_do = shown.entries.filter(it => it.finishes is not none)
   work = wording.minutes_as_hours(to_do.sum(it => it.minutes_left))
   (held, day) = (shown.entries.size - to_do.size, wording.short_date(last_day, shown.today))
   if held == 0 { return "{tasks} · {work} to go · all done by {day}" }
-  "{tasks} · {held} on hold · {work} to go on the rest, done by {day}"
+  "{tasks} · {held} on hold · {work} to go · the rest done by {day}"
 }
 
 view NoTasks(queue_id: Str, may_add: Bool) {

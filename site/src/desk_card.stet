@@ -1,4 +1,4 @@
-// The task at the top of the list, with the assistant's buttons.
+// The current task, with the assistant's buttons.
 import calls
 import icons { Icon }
 import widgets/dialog
@@ -9,30 +9,31 @@ import ./layout { Field }
 import ./marks { Person }
 import ./wording
 
-pub view DeskCard(queue_id: Text, shown: Board, first: Entry) {
-  live decision = calls.deciding_on(first.details)
+pub view DeskCard(queue_id: Text, shown: Board, current: Entry) {
+  live decision = calls.deciding_on(current.details)
   var is_estimating = false
+  var is_holding = false
 
   fn finish() {
-    has_swaps = shown.entries.any(it => it.is_in_swap)
-    lapses = if has_swaps { ", and the swaps that are waiting will lapse" } else { "" }
-    detail = "Every other task will move up one place{lapses}."
+    has_swaps = shown.entries.any(it => it.is_in_swap and it.number > current.number)
+    lapses = if has_swaps { ", and their swaps will lapse" } else { "" }
+    detail = "The tasks behind it will move up one place{lapses}."
     if await dialog.confirm(
-      "Finish “{first.details.title}”?",
+      "Finish “{current.details.title}”?",
       detail: detail,
       accept: "It's done",
     ) {
-      await Server.desk.finish(queue_id, first.id)
+      await Server.desk.finish(queue_id, current.id)
     }
   }
 
   <div class="card stack desk" class.own-desk={shown.may_work}>
     <div>
       <h2 class="eyebrow">
-        if first.is_worked_on { "Working on" } else { "Up next" }
+        if current.is_worked_on { "Working on" } else { "Up next" }
       </h2>
-      <p class="headline">{first.details.title}</p>
-      <small><Person badge={first.owner}/></small>
+      <p class="headline">{current.details.title}</p>
+      <small><Person badge={current.owner}/></small>
     </div>
     if shown.started_at is some(started_at) {
       <p class="muted progress">
@@ -40,33 +41,80 @@ pub view DeskCard(queue_id: Text, shown: Board, first: Entry) {
         if shown.is_running_over {
           <span class="warning">"running over"</span>
         } else {
-          "about {wording.minutes_as_hours(first.minutes_left)} left"
+          "about {wording.minutes_as_hours(current.minutes_left)} left"
         }
+      </p>
+    } else if current.was_started {
+      <p class="muted progress">
+        "Partly done · {wording.minutes_as_hours(current.minutes_left)} left"
       </p>
     } else {
       <p class="muted">"Once it's started, it can't move."</p>
     }
-    if shown.may_work and first.is_worked_on {
+    if shown.may_work and current.is_worked_on {
       <div class="row">
         <button on.click={@is_estimating = true}>"Update time left"</button>
         <button class="primary" on.click={await finish()}>
           <Icon name={icons.check}/>"Finish"
         </button>
+        if shown.may_hold { <HoldButton on.press={@is_holding = true}/> }
       </div>
     } else if shown.may_work {
       <div class="row">
         <button
           class="primary"
-          on.click={await Server.desk.start(queue_id, first.id, @decision.seen)}
+          on.click={await Server.desk.start(queue_id, current.id, @decision.seen)}
         >
           <Icon name={icons.play}/>"Start"
         </button>
+        if shown.may_hold { <HoldButton on.press={@is_holding = true}/> }
       </div>
     }
   </div>
   if @is_estimating {
-    <TimeLeftDialog queue_id={queue_id} task_id={first.id} on.close={@is_estimating = false}/>
+    <TimeLeftDialog queue_id={queue_id} task_id={current.id} on.close={@is_estimating = false}/>
   }
+  if @is_holding {
+    <HoldDialog queue_id={queue_id} entry={current} on.close={@is_holding = false}/>
+  }
+}
+
+pub view IdleDeskCard(may_work: Bool) {
+  <div class="card stack desk" class.own-desk={may_work}>
+    <div>
+      <h2 class="eyebrow">"Up next"</h2>
+      <p class="headline">"Everything is on hold"</p>
+    </div>
+    <p class="muted">"Work can go on once a task is released or added."</p>
+  </div>
+}
+
+view HoldButton(on.press) {
+  <button on.click={on.press()}><Icon name={icons.pause}/>"Put on hold"</button>
+}
+
+view HoldDialog(queue_id: Text, entry: Entry, on.close) {
+  live lapses = if entry.is_in_swap { " Its swaps will lapse." } else { "" }
+
+  <dialog.Dialog aria-label="Hold" on.close={on.close()}>
+    <form
+      key={entry.id}
+      on.submit={
+        await Server.desk.hold(queue_id, entry.id, form)
+        on.close()
+      }
+    >
+      <hgroup>
+        <h2>"Put “{entry.details.title}” on hold?"</h2>
+        <p>"It keeps place {entry.number}, and you can carry on with the next task.{@lapses}"</p>
+      </hgroup>
+      <Field label="What is it waiting for?" name="reason" autocomplete="off" required autofocus/>
+      <footer>
+        <button type="button" on.click={on.close()}>"Cancel"</button>
+        <button class="primary">"Hold it"</button>
+      </footer>
+    </form>
+  </dialog.Dialog>
 }
 
 view TimeLeftDialog(queue_id: Text, task_id: Text, on.close) {

@@ -28,16 +28,18 @@ pub view EffectView(effect: Effect, today: Date) {
       match field {
         "task" => <ShiftedTask shift={row.shift}/>
         "before" => <span class="before muted">
-          {wording.finishing_day(row.shift.before.finishes, today)}
+          {finishing_day(row.shift.before.finishes, today)}
         </span>
-        "after" => <span class="after">
-          {wording.finishing_day(row.shift.after.finishes, today)}
-        </span>
+        "after" => <span class="after">{finishing_day(row.shift.after.finishes, today)}</span>
         else => <Change shift={row.shift}/>
       }
     }
   </data_table.Table>
   <small class="muted">"Every other task keeps its place and its finishing day."</small>
+}
+
+fn finishing_day(day: Date?, today: Date) -> Text {
+  if day is some(date) { wording.day_name(date, today) } else { "On hold" }
 }
 
 fn rows_of(effect: Effect) -> List<Row> {

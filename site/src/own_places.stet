@@ -6,7 +6,7 @@ import ../../src/places
 import ./marks { Ticket }
 
 pub view OwnPlaces(queue_id: Text, entries: List<Entry>) {
-  live saved = entries.filter(it => it.may_change)
+  live saved = entries.filter(it => it.may_move)
 
   // A move shows at once, and goes back if it's refused.
   live shown = in_order(@saved, Server.places.rearrange.pending_for(queue_id)?.order else [])
@@ -30,6 +30,9 @@ pub view OwnPlaces(queue_id: Text, entries: List<Entry>) {
           else => "Drag your tasks into any order. The numbers stay yours, and nobody else moves."
         }
       </p>
+      if entries.any(it => it.may_withdraw and not it.may_move) {
+        <p class="muted">"A task that's on hold, or has been started, stays where it is."</p>
+      }
     </div>
     if not @shown.is_empty() {
       <Sortable

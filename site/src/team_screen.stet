@@ -36,7 +36,7 @@ view ManagerRow(queue_id: Text, member: Member) {
   live name = member.badge.name
 
   fn remove(question: Str, verb: Str) {
-    detail = "Waiting tasks will be withdrawn, and their places given up."
+    detail = "Tasks that are waiting or on hold will be withdrawn, and their places given up."
     if not await dialog.confirm(question, detail: detail, accept: verb, is_destructive: true) {
       return
     }

@@ -11,10 +11,6 @@ pub fn day_name(day: Date, today: Date) -> Text {
   }
 }
 
-pub fn finishing_day(day: Date?, today: Date) -> Text {
-  if day is some(date) { day_name(date, today) } else { "On hold" }
-}
-
 pub fn short_date(day: Date, today: Date) -> Text {
   if day.year != today.year { return locale.date(day) }
   "{locale.date(day, :short_weekday)}, {locale.date(day, :month_and_day)}"
