@@ -6,6 +6,7 @@ import random
 import time { Date }
 import server/saved_state
 import ./access
+import ./board { entries_of }
 import ./desk
 import ./effect { Effect, effect_of }
 import ./forecast { Forecast }
@@ -21,6 +22,8 @@ type Request =
   | withdraw(place: Size)
   | rotate_own
   | start(place: Size)
+  | hold(place: Size)
+  | release(place: Size, hold_id: Text)
   | finish(place: Size)
   | propose(from: Size, to: Size)
   | end(swap: Size, outcome: Outcome)
@@ -32,20 +35,34 @@ data Swap { id: Text, from: Size, to: Size, offered: Item, wanted: Item, outcome
 data Model {
   managers: List<Text> = ["a", "b", "c"],
   items: List<Item> = [],
-  is_started: Bool = false,
+  working_on: Text? = none,
+  ever_started: Set<Text> = Set(),
+  on_hold: Map<Text, Text> = Map(),  // the id of each such task's hold
+  hold_ids: List<Text> = ["never used"],
   swaps: List<Swap> = [],
   done: List<Text> = [],
-  hours_left: Map<Text, Int> = Map(),
-  put_back: List<List<PutBack>> = [],  // for each change that put anyone back
+  quarters_left: Map<Text, Int> = Map(),  // of an hour
+  put_back: List<List<PutBack>> = [],     // for each change that put anyone back
   tallies: Map<(Text, Date), Int> = Map(),
+  restarts: Int = 0,
+  delaying_releases: Int = 0,
 }
 
-fn Model.holds(self, user: Str, place: Int) -> Bool {
-  @items[place].owner == user and not (@is_started and place == 0)
+fn Model.is_fixed(self, item: Item) -> Bool { @ever_started.has(item.id) or @on_hold.has(item.id) }
+
+fn Model.may_move(self, user: Str, place: Int) -> Bool {
+  @items[place].owner == user and not @is_fixed(@items[place])
+}
+
+// The ids of the tasks that aren't on hold, in the order that they'll be done.
+fn Model.turns(self) -> List<Text> {
+  var ids = @items.map(it => copy it.id).filter(id => not @on_hold.has(id) and @working_on != id)
+  if @working_on is some(id) { ids.insert(0, id) }
+  ids
 }
 
 fn Model.own_places(self, user: Str) -> List<Int> {
-  List.filled_by(@items.size, place => Int(place)).filter(place => @holds(user, place))
+  List.filled_by(@items.size, place => Int(place)).filter(place => @may_move(user, place))
 }
 
 fn Model.rotated(self, user: Str) -> List<Item> {
@@ -55,20 +72,25 @@ fn Model.rotated(self, user: Str) -> List<Item> {
 }
 
 fn counts(request: Request) -> Bool {
-  request is :add(_) | :revise(_, _) | :rotate_own | :propose(_, _)
+  request is :add(_) | :revise(_, _) | :rotate_own | :propose(_, _) | :hold(_)
 }
 
 fn Model.allows(self, user: Str, request: Request, today: Date) -> Bool {
   if counts(request) and @tallies.get((user, today)) == 1_000 { return false }
   match request {
     :add(_) | :rotate_own => @managers.has(user)
-    :revise(place, _) | :withdraw(place) => @holds(user, place)
-    :start(place) => user == "sam" and place == 0 and not @is_started
-    :finish(place) => user == "sam" and place == 0 and @is_started
+    :revise(place, _) => @items[place].owner == user and not @ever_started.has(@items[place].id)
+    :withdraw(place) => @items[place].owner == user and @working_on != @items[place].id
+    :start(place) => user == "sam" and @turns().first() == @items[place].id and @working_on is none
+    :hold(place) =>
+      user == "sam" and @turns().first() == @items[place].id and @managers.has(@items[place].owner)
+    :release(place, hold_id) =>
+      (user == "sam" or user == @items[place].owner) and @on_hold.get(@items[place].id) == hold_id
+    :finish(place) => user == "sam" and @working_on == @items[place].id
     :propose(from, to) => to < from
-      and @holds(user, from)
+      and @may_move(user, from)
       and @items[to].owner != user
-      and @holds(@items[to].owner, to)
+      and @may_move(@items[to].owner, to)
       and not @swaps.any(it => it.outcome is none and it.from == from)
     :end(at, outcome) => @swaps[at].outcome is none
       and user
@@ -81,14 +103,14 @@ fn is_working_hour(at: Moment) -> Bool {
   time.date(at).weekday() <= 5 and 9 <= time.time_of_day(at).hour < 17
 }
 
-// Works through the list an hour at a time. A task that has run over takes part of one more.
+// Works through the list a quarter of an hour at a time. A task that has run over takes one more.
 fn Model.days(self, now: Moment) -> Map<Text, Date> {
   var days = Map<Text, Date>(), clock = now
-  for item in @items {
-    for _ in 0..max(@hours_left[item.id], 1) {
+  for id in @turns() {
+    for _ in 0..max(@quarters_left[id], 1) {
       while not is_working_hour(clock) { clock += 1h }
-      days[item.id] = time.date(clock)
-      clock += 1h
+      days[id] = time.date(clock)
+      clock += 15m
     }
   }
 
@@ -99,19 +121,20 @@ fn Model.note_delays(edit self, before: Model, user: Str, request: Request, now:
   partner: Text = match request {
     :revise(_, _) | :rotate_own => ""
     :end(at, :accepted) => @swaps[at].offered.owner
+    :release(place, _) => @items[place].owner
     else => return
   }
 
   (old_days, new_days) = (before.days(now), @days(now))
   var counts = Map.of(@items, item => (copy item.owner, 0))
   for item in @items {
-    if item.owner != user and item.owner != partner and new_days[item.id] > old_days[item.id] {
-      counts[item.owner] += 1
-    }
+    if item.owner == user or item.owner == partner or @on_hold.has(item.id) { continue }
+    if new_days[item.id] > old_days[item.id] { counts[item.owner] += 1 }
   }
 
   counts.retain((_, tasks) => tasks > 0)
   if counts.size > 0 {
+    if request is :release(_, _) { @delaying_releases += 1 }
     @put_back.push(counts.map((manager_id, tasks) => PutBack { manager_id, tasks }))
   }
 }
@@ -120,18 +143,30 @@ fn Model.apply(edit self, user: Str, request: Request, id: Str) {
   match request {
     :add(hours) => {
       @items.push(Item { id, owner: user })
-      @hours_left[id] = hours
+      @quarters_left[id] = hours * 4
     }
-    :revise(place, hours) => @hours_left[@items[place].id] = hours
+    :revise(place, hours) => @quarters_left[@items[place].id] = hours * 4
     :withdraw(place) => { _ = @items.remove(place) }
     :rotate_own => {
       (own, order) = (@own_places(user), @rotated(user))
       for i, place in own { @items[place] = order[i] }
     }
-    :start(_) => @is_started = true
-    :finish(_) => {
-      @done.push(@items.remove(0).id)
-      @is_started = false
+    :start(place) => {
+      @working_on = @items[place].id
+      if @ever_started.has(@items[place].id) { @restarts += 1 }
+      _ = @ever_started.add(@items[place].id)
+    }
+    :hold(place) => {
+      held = copy @items[place].id
+      @on_hold[held] = id
+      @hold_ids.push(id)
+      @quarters_left[held] = max(@quarters_left[held], 1)
+      @working_on = none
+    }
+    :release(place, _) => { _ = @on_hold.swap_remove(@items[place].id) }
+    :finish(place) => {
+      @done.push(@items.remove(place).id)
+      @working_on = none
     }
     :propose(from, to) =>
       @swaps.push(Swap { id, from, to, offered: @items[from], wanted: @items[to] })
@@ -140,15 +175,15 @@ fn Model.apply(edit self, user: Str, request: Request, id: Str) {
       if outcome is :accepted { @items.swap(@swaps[at].from, @swaps[at].to) }
     }
     :remove(manager_id) => {
-      for place in @own_places(manager_id).reversed() { _ = @items.remove(place) }
+      @items = @items.filter(it => it.owner != manager_id or @working_on == it.id)
       @managers.retain(it => it != manager_id)
     }
   }
 
-  for edit swap in @swaps {
+  for at, swap in copy @swaps {
     has_moved = @items.get(swap.from) != swap.offered or @items.get(swap.to) != swap.wanted
-    if swap.outcome is none and (has_moved or (@is_started and swap.to == 0)) {
-      swap.outcome = :lapsed
+    if swap.outcome is none and (has_moved or @is_fixed(swap.offered) or @is_fixed(swap.wanted)) {
+      @swaps[at].outcome = :lapsed
     }
   }
 }
@@ -175,6 +210,11 @@ fn send(edit db: State, edit tx: Tx, model: Model, request: Request) -> Text {
       was = copy assistant(db).lineup(db).tasks[place]
       desk.start(edit db, edit tx, "q", was.id, Seen.of(was.details))
     }
+    :hold(place) => {
+      desk.hold(edit db, edit tx, "q", model.items[place].id, "Waiting")
+      return assistant(db).lineup(db).tasks[place].hold?.id else ""
+    }
+    :release(place, hold_id) => desk.release(edit db, edit tx, "q", model.items[place].id, hold_id)
     :finish(place) => desk.finish(edit db, edit tx, "q", model.items[place].id)
     :propose(from, to) => {
       seen = look_at(db, tx, from, to)
@@ -201,15 +241,21 @@ fn look_at(db: State, tx: Tx, from: Size, to: Size) -> Seen<Effect> {
   viewer = access.viewer(db, tx.user_id, "q", :see) catch _ { assistant(db) }
   var lineup = viewer.lineup(db)
   if from >= lineup.tasks.size { return look_at(db, tx, 1, 0) }
-  if lineup.is_worked_on(to) { lineup.progress = none }
+  if lineup.is_worked_on(to) or lineup.is_worked_on(from) { lineup.progress = none }
   Seen.of(effect_of(db, viewer, lineup, Forecast(viewer.schedule(db), lineup, tx.now), from, to))
 }
 
-fn expect_agreement(db: State, model: Model) {
+fn expect_agreement(db: State, model: Model, now: Moment) {
   viewer = assistant(db)
   lineup = viewer.lineup(db)
   expect lineup.tasks.map(it => Item { id: it.id, owner: it.owner_id }) == model.items
-  expect (lineup.progress is not none) == model.is_started
+  expect lineup.worked_on()?.id == model.working_on
+  (forecast, days) = (Forecast(viewer.schedule(db), lineup, now), model.days(now))
+  for entry in entries_of(db, viewer, lineup, forecast) {
+    expect entry.hold?.id == model.on_hold.get(entry.id) and entry.finishes == days.get(entry.id)
+    expect entry.minutes_left == max(model.quarters_left[entry.id], 1) * 15
+  }
+
   expect lineup.proposals.map(it => copy it.id)
     == model.swaps.filter(it => it.outcome is none).map(it => copy it.id)
   for swap in model.swaps {
@@ -226,8 +272,11 @@ fn expect_agreement(db: State, model: Model) {
 fn pick(edit dice: random.Rng, model: Model) -> (Text, Request) {
   manager: Text = ["a", "b", "c"][dice.below(3)]
   hours = 1 + dice.below(12)
-  if model.items.size < 4 { return (manager, :add(hours)) }
-  (place, roll) = (Size(dice.below(model.items.size)), dice.below(60))
+  waiting = List
+    .filled_by(model.items.size, at => Size(at))
+    .filter(at => not model.is_fixed(model.items[at]))
+  if waiting.size < 4 { return (manager, :add(hours)) }
+  (place, roll) = (Size(dice.below(model.items.size)), dice.below(100))
   owner = copy model.items[place].owner
   if roll < 20 and not model.swaps.is_empty() {
     at = Size(model.swaps.size - 1 - dice.below(min(model.swaps.size, 2)))
@@ -236,14 +285,26 @@ fn pick(edit dice: random.Rng, model: Model) -> (Text, Request) {
     return (swap.wanted.owner, :end(at, if roll < 8 { :declined("No.") } else { :accepted }))
   }
 
+  current = model.items.find_where(it => model.turns().first() == it.id) else place
+  near = if dice.below(4) == 0 { place } else { current }
+  held = model.items.find_where(it => model.on_hold.has(it.id)) else place
+  any_hold = copy model.hold_ids[dice.below(model.hold_ids.size)]
   match roll {
     20..=24 => (manager, :add(hours))
     25..=26 => (owner, :revise(place, hours))
     27..=28 => (owner, :withdraw(place))
     29..=32 => (owner, :rotate_own)
-    33..=35 => ("sam", :start(place / 3))
-    36..=38 => ("sam", :finish(place / 3))
+    33..=35 | 60..=67 => ("sam", :start(near))
+    36..=38 => ("sam", :finish(near))
+    68..=75 => ("sam", :hold(near))
+    76..=81 => ("sam", :release(held, model.on_hold.get(model.items[held].id) else any_hold))
+    82..=84 => (owner, :release(place, model.on_hold.get(model.items[place].id) else any_hold))
+    85 => ("sam", :release(held, any_hold))
     39 => (if place == 0 { "sam" } else { "c" }, :remove("c"))
+    86..=99 => {
+      low = 1 + dice.below(waiting.size - 1)
+      (model.items[waiting[low]].owner, :propose(waiting[low], waiting[dice.below(low)]))
+    }
     else => (owner, :propose(place, Size(dice.below(place + 1))))
   }
 }
@@ -279,10 +340,12 @@ fn run(seed: u64, changes_left: Int = 1_000) -> Model {
       model.note_delays(before, user, request, now)
       if counts(request) { model.tallies[(user, time.date(now))] += 1 }
       db = after
-      expect_agreement(db, model)
+      expect_agreement(db, model, now)
     }
 
-    if model.is_started and is_working_hour(now) { model.hours_left[model.items[0].id] -= 1 }
+    if model.working_on is some(in_hand) and is_working_hour(now) {
+      model.quarters_left[in_hand] -= 4
+    }
   }
 
   model
@@ -303,6 +366,7 @@ test "those runs get as far as each way that a swap, a task or a manager can go"
   }
 
   expect models.any(it => it.done.size > 1) and models.any(it => it.managers.size < 3)
+  expect models.sum(it => it.restarts) >= 3 and models.sum(it => it.delaying_releases) >= 3
   delays = models.flat_map(it => copy it.put_back)
   expect delays.any(it => it.size > 1) and delays.any(it => it[0].tasks > 1)
 }
