@@ -1,6 +1,7 @@
 """Fills a queue with 200 tasks and 199 swaps for its first place, and then accepts one.
 
-Before the swaps, an edit of the first task puts the other 199 back.
+Before the swaps, an edit of the first task puts the other 199 back. After them, a hold lapses 199
+swaps, a release puts 199 tasks back, and then all 200 are put on hold.
 """
 import json
 import os
@@ -75,6 +76,39 @@ def fill_queue(sam, ann, bo):
     order = [entry["id"] for entry in sam.call("board/show", **queue)["entries"]]
     assert order == [rest[-1], *rest[:-1], first]
     assert ann.call("swap_lists/open", **queue)["open"] == []
+    hold_full_queue(sam, ann, bo, queue, order)
+
+
+def hold_full_queue(sam, ann, bo, queue, order):
+    # Ann has the last place and Bo the rest, until she wins the first back.
+    def propose(manager, offered, wanted):
+        preview = manager.call("swap_lists/preview", **queue, wanted_id=wanted, offered_id=offered)
+        manager.call("swaps/propose", **queue, seen=preview["effect"], reason="")
+
+    propose(ann, order[-1], order[0])
+    [swap] = bo.call("swap_lists/open", **queue)["open"]
+    bo.call("swaps/accept", **queue, swap_id=swap["id"], seen=swap["effect"])
+    first, *rest = [order[-1], *order[1:-1], order[0]]
+    for task in rest:
+        propose(bo, task, first)
+
+    began = time.monotonic()
+    sam.call("desk/hold", **queue, task_id=first, reason="r" * 200)
+    held_at = time.monotonic()
+    assert ann.call("swap_lists/open", **queue)["open"] == []
+    hold = sam.call("board/show", **queue)["entries"][0]["hold"]
+    releasing_at = time.monotonic()
+    ann.call("desk/release", **queue, task_id=first, hold_id=hold["id"])
+    releasing = time.monotonic() - releasing_at
+    print(f"Holding took {held_at - began:.3f} s, and releasing {releasing:.3f} s.")
+    line = sam.call("history/activity", **queue, before="")["happenings"][0]["text"]
+    assert line.endswith("which put back bo (199 tasks)")
+
+    for task in [first, *rest]:
+        sam.call("desk/hold", **queue, task_id=task, reason="r" * 200)
+    entries = sam.call("board/show", **queue)["entries"]
+    assert [it["id"] for it in entries] == [first, *rest]
+    assert all(it["hold"] and not it.get("finishes") for it in entries)
 
 
 def is_listening(port):
