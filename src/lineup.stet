@@ -170,6 +170,11 @@ pub fn Lineup.rearrange(edit self, manager_id: Str, order: [Text]) {
 
   var placed = 0
   for place in 0..@tasks.size {
+    // Only the manager's waiting tasks move, and only among their places.
+    invariant every i, was in old @tasks {
+      if (old self).may_move(manager_id, i) { @may_move(manager_id, i) } else { @tasks[i] == was }
+    }
+
     // Each of the manager's places so far has used up one id,
     invariant placed == held_above(old self, manager_id, place)
 
@@ -336,6 +341,7 @@ pub fn Lineup.release(edit self, place: Size, hold_id: Str) {
   }
 
   present = @tasks[place].hold else fail calls.invalid("That task isn't on hold.")
+  if @is_worked_on(place) { panic("a hold stops work, and a task on hold isn't started") }
   if present.id != hold_id {
     fail calls.invalid("That task has been put on hold again since you saw it. Have another look.")
   }
