@@ -262,6 +262,15 @@ pub fn Lineup.hold(edit self, task_id: Str, hold: Hold, schedule: Schedule) -> S
 
   claim if succeeds { @progress is none and @proposals == old @proposals }
 
+  // Nobody is told that a hold put them back, so it must never leave more work ahead of a task.
+  claim if succeeds {
+    every other in 0..@tasks.size {
+      finishing.work_through(other, self, schedule, hold.since)
+        <= finishing.work_through(other, old self, schedule, hold.since)
+        or other == result
+    }
+  }
+
   place = @place_in_turn(task_id)
   if @progress is some(progress) {
     @tasks[place].minutes_kept = forecast.minutes_to_go(schedule, progress, hold.since)
