@@ -266,7 +266,7 @@ pub fn Lineup.hold(edit self, task_id: Str, hold: Hold, schedule: Schedule) -> S
   claim if succeeds {
     every other in 0..@tasks.size {
       finishing.work_through(other, self, schedule, hold.since)
-        <= finishing.work_through(other, old self, schedule, hold.since)
+          <= finishing.work_through(other, old self, schedule, hold.since)
         or other == result
     }
   }
