@@ -1,7 +1,7 @@
 # Notes
 
 ## Open questions
-There are none.
+- Should Finish offer to start a released task that waits above the one being worked on? The next task is meant to be the nearest below, but a task below mine is only started while mine is on hold. That rule wins, so today no task is offered then. The assistant presses "It's done", and then starts the released task.
 
 ## Rules that always hold
 Who may see and do what:
@@ -20,6 +20,7 @@ The list:
 - A task that has ever been started can't be edited.
 - The task being worked on only leaves the list when it's finished. Any other only leaves when its manager withdraws it, leaves or is removed. The rest keep their order.
 - A finished task goes into the history, once.
+- A press that finishes one task and starts the next does both or neither, and never finishes two tasks. The task that it starts is the one that the button named, as the assistant saw it.
 - A swap only closes when its holder answers, its proposer takes it back or it lapses. How it closed is recorded, and it stays closed.
 - A swap is refused if either task has changed position since it was proposed, even if it has moved back.
 - Nobody proposes a swap in my name.
@@ -40,6 +41,8 @@ Finishing days:
 ## Other rules
 - The assistant is in charge. They make the queue, and it can't be handed over or deleted, so its work stops if their account is disabled.
 - The current task is the one being worked on or, if there's none, the highest that isn't on hold. Only it can be started or put on hold. Only the task being worked on can be finished, or have its time left changed.
+- The question that Finish asks has a button that also starts the next task, at the same moment. That's the nearest one below that isn't on hold. There's no such button if there's none, or while a task above isn't on hold. The plain "It's done" starts nothing. Activity gets the finish and then the start.
+- That button goes on naming the task that was next when the question opened. If that has since been edited or is no longer next, the press is refused, the question closes and the screen says why.
 - A start can't be undone. A task that's started by mistake, or called off, can be put on hold, and its manager can then withdraw it.
 - A hold needs a reason, of up to 200 characters. The list shows it, and when the hold began. Any number of tasks can be on hold. The task's manager gets one mail, with its number and a link to the list.
 - Holding a started task stops work on it. It keeps the time that it had left, or a quarter of an hour if it had run over, whatever later happens to hours or days off. It goes on from there when it's started again, and the card then gives the time of that start.
@@ -53,6 +56,7 @@ Finishing days:
 - A task may have a day that it's needed by, which can't be set in the past. It only marks the task as late, and never moves it. A task on hold is late once that day has passed.
 - A drag is refused if the order of that manager's tasks has changed since they saw it. Starting, editing or withdrawing a task is refused if it's been edited since, and withdrawing also if its number has changed.
 - A manager can withdraw any task of theirs but the one being worked on. That gives up its place, and it doesn't go into History. Leaving or being removed withdraws all but that one, which then can't be put on hold unless they're let in again.
+- "Your places" only says that a manager holds one place if they have just one task in the list. If they have more, and only one can move, it says that.
 - A swap asks for a higher place, and a task is offered in one swap at a time. Several managers may ask for the same place. Ask suggests the manager's nearest task, and only they change that choice.
 - A place that was won by a swap is its winner's like any other. They may edit its task, or drag another into it.
 - An edit, a drag, an accepted swap or a release puts a manager back if any task of theirs has a later finishing day just after it than just before, both worked out at the same moment. That leaves out whoever made it, both parties to a swap, and the released task's manager. The assistant's other changes put nobody back.
