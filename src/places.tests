@@ -148,6 +148,25 @@ test "a manager moves a task up among their own places" with test_tabs {
   })
 }
 
+test "a manager is only told that they hold one place if they do" with test_tabs {
+  steps = each("start", "hold", "start hold release")
+  play(() => {
+    office = busy_office()
+    if steps.contains("start") { office.start("Report") }
+    if steps.contains("hold") { office.hold("Report") }
+    if steps.contains("release") { office.sam.send(office.releasing("Report")) }
+    advice = [office.ann, office.bo, office.cy].map(manager => {
+      copy manager.open_tab("/queues/{office.id}").texts(css(".own-places p"))[0]
+    })
+
+    expect advice == [
+      "Only one of your tasks can move. To move it higher, ask for a swap.",
+      "Drag your tasks into any order. The numbers stay yours, and nobody else moves.",
+      "You hold one place. To move higher, ask for a swap.",
+    ]
+  })
+}
+
 test "a move goes back if the assistant starts the task while it's on its way" with test_tabs {
   play(() => {
     office = busy_office()

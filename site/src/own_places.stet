@@ -26,6 +26,8 @@ pub view OwnPlaces(queue_id: Text, entries: List<Entry>) {
       <p class="muted">
         match @saved.size {
           0 => "You have no tasks waiting. Each one that you add gets you a place."
+          1 if entries.count(it => it.owner.is_me) > 1 =>
+            "Only one of your tasks can move. To move it higher, ask for a swap."
           1 => "You hold one place. To move higher, ask for a swap."
           else => "Drag your tasks into any order. The numbers stay yours, and nobody else moves."
         }
