@@ -22,7 +22,7 @@ pub fn is_fair(before: Lineup, after: Lineup, user_id: Str, is_assistant: Bool =
 pub fn keeps_started_task(before: Lineup, after: Lineup, is_assistant: Bool) -> Bool {
   if not is_assistant { return has_same_work_in_hand(before, after) }
   (some(progress), some(in_hand)) = (before.progress, task_in_hand(before)) else return true
-  if after.progress is not none { return task_in_hand(after) == in_hand }
+  if task_in_hand(after) == in_hand { return true }
   if after.tasks.size >= before.tasks.size { return is_held_at(before, after, progress.place) }
   after.tasks == before.tasks.filter(it => it != in_hand)
 }
@@ -41,13 +41,23 @@ pub fn has_same_time(before: Progress?, after: Progress?) -> Bool {
 
 pub fn task_in_hand(lineup: Lineup) -> Task? { lineup.tasks.get(try lineup.progress?.place) }
 
+// The task being worked on has left the list, and work has gone straight on to another.
+pub fn moves_on(before: Lineup, after: Lineup) -> Bool {
+  after.tasks.size < before.tasks.size
+    and after.progress is not none
+    and task_in_hand(before) is some(in_hand)
+    and task_in_hand(after) != in_hand
+}
+
 fn has_begun(lineup: Lineup, place: Size) -> Bool {
   lineup.progress?.place == place or lineup.tasks.get(place)?.minutes_kept is not none
 }
 
 // A task is only started if it isn't on hold, and each one above it is.
 pub fn starts_in_turn(before: Lineup, after: Lineup) -> Bool {
-  (none, some(progress)) = (before.progress, after.progress) else return true
+  progress = after.progress else return true
+  if moves_on(before, after) { return is_first_not_held(after.tasks, progress.place) }
+  if before.progress is not none { return true }
   after.tasks == before.tasks and is_first_not_held(before.tasks, progress.place)
 }
 
@@ -126,6 +136,7 @@ pub fn puts_on_hold(before: [Task], after: [Task], such_that: fn(Str) -> Bool) -
 // A task that's stopped keeps the time that it had left, and one that's started goes on from the
 // time that it kept, or else from its estimate.
 pub fn carries_time_over(before: Lineup, after: Lineup, schedule: Schedule, now: Moment) -> Bool {
+  if moves_on(before, after) { return starts_from_its_time(after, schedule, now) }
   if after.tasks.size < before.tasks.size { return true }
   match (before.progress, after.progress) {
     (some(progress), none) => {
@@ -133,13 +144,15 @@ pub fn carries_time_over(before: Lineup, after: Lineup, schedule: Schedule, now:
       left = minutes_left(schedule, progress, local_time(schedule, now))
       stopped.minutes_kept == if left > 0 { left } else { 15 }
     }
-    (none, some(progress)) => {
-      started = after.tasks.get(progress.place) else return false
-      minutes_left(schedule, progress, local_time(schedule, now))
-        == (started.minutes_kept else in_minutes(started.details.hours))
-    }
+    (none, some(_)) => starts_from_its_time(after, schedule, now)
     else => true
   }
+}
+
+fn starts_from_its_time(lineup: Lineup, schedule: Schedule, now: Moment) -> Bool {
+  (some(progress), some(started)) = (lineup.progress, task_in_hand(lineup)) else return false
+  minutes_left(schedule, progress, local_time(schedule, now))
+    == (started.minutes_kept else in_minutes(started.details.hours))
 }
 
 // It's the same task, whatever has become of its hold and its time.

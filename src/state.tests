@@ -254,6 +254,39 @@ test "a finished task reaches the history, once, and nothing else does" {
   })
 }
 
+test "as the assistant finishes a task, they may start the one whose turn it then is" {
+  (user_id, place) = (each("sam", "b"), Size(each(0..5)))
+  (was, now) = (started("a1? b1 c1? a2~ c2", 1), started("a1? c1? a2~ c2", place))
+  expect may_finish(user_id, was, now, recording: "b1") == (user_id == "sam" and place == 2)
+  expect not may_finish(user_id, was, now, recording: each("", "a2~", "b1 b1", "b1 a2~"))
+}
+
+test "finishing a task is no way to start one below a released task" {
+  expect not may_finish("sam", started("a1 b1 c1", 1), started("a1 c1", 1), recording: "b1")
+}
+
+test "nothing else changes as one task is finished and the next is started" {
+  was = started("a1 b1 c1")
+  expect may_finish("sam", was, started("b1 c1"), recording: "a1")
+  now = each(
+    started("c1"),
+    started("c1 b1"),
+    started("b1 c1?"),
+    started("b1? c1", 1),
+    with_hours(started("b1 c1"), 1, 2),
+  )
+
+  expect not may_finish("sam", was, now, recording: each("a1", "a1 b1"))
+}
+
+test "a task that's started as another is finished goes on from the time that it kept" {
+  var was = started("a1 b1~"), now = started("b1~")
+  kept = each(59, 60, 61)
+  was.tasks[1].minutes_kept = kept
+  now.tasks[0].minutes_kept = kept
+  expect may_finish("sam", was, now, recording: "a1") == (kept == 60)
+}
+
 test "nobody moves an uninvolved manager's task" {
   was = lineup_of("a1 b1 a2")
   expect may_change("a", was, lineup_of("a2 b1 a1"))
