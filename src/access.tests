@@ -103,6 +103,11 @@ fn set_up_queue(sam: TestClient, name: Str) -> List<TestClient> {
   id = sam.send(Server.queues.create("UTC", "Queue of {name}"))
   [ann, bo, cy] = ["ann", "bo", "cy"].map(it => let_in(sam, id, "{it}-{name}")) else never
   office = Office { id, sam, ann, bo, cy }
+  for title in ["First of {name}", "Second of {name}"] { office.add(ann, title, 1) }
+  office.start("First of {name}")
+  office.move_on("First of {name}", "Second of {name}")
+  office.finish("Second of {name}")
+
   titles = List.filled_by(6, i => "Task {i} of {name}")
   for i, title in titles {
     office.add(if i < 4 { ann } else { bo }, title, 2)

@@ -2,13 +2,13 @@
 import calls { Seen }
 import server/backend { Tx }
 import server/private_rows { Private }
-import ./access
+import ./access { Viewer }
 import ./allowance
 import ./saving { save }
 import ./setbacks
 import ./state { Finished, State }
 import ./swap_mail
-import ./work { Details, Hold, Hours, Reason, hours_text }
+import ./work { Details, Hold, Hours, Reason, Task, hours_text }
 import ./history { record }
 
 export mutation start(
@@ -22,7 +22,7 @@ export mutation start(
   var lineup = viewer.lineup(db)
   started = lineup.start(task_id, tx.now)
   seen.check_unchanged(started.details)
-  record(edit db, edit tx, viewer, "started “{started.details.title}”")
+  record_start(edit db, edit tx, viewer, started)
   save(edit db, edit tx, viewer, lineup)
 }
 
@@ -74,8 +74,37 @@ export mutation set_hours_left(
 export mutation finish(edit db: State, edit tx: Tx, queue_id: Text, task_id: Text) {
   viewer = access.viewer(db, tx.user_id, queue_id, :do_work)
   var lineup = viewer.lineup(db)
-  done = Finished { task: lineup.finish(task_id), at: tx.now }
-  db.finished.insert((queue_id, tx.new_id()), Private(queue_id, done))
-  record(edit db, edit tx, viewer, "finished “{done.task.details.title}”")
+  record_finish(edit db, edit tx, viewer, lineup.finish(task_id))
   save(edit db, edit tx, viewer, lineup)
+}
+
+// `seen` is the next task, as the assistant saw it.
+export mutation finish_and_start(
+  edit db: State,
+  edit tx: Tx,
+  queue_id: Text,
+  task_id: Text,
+  next_id: Text,
+  seen: Seen<Details>,
+) {
+  viewer = access.viewer(db, tx.user_id, queue_id, :do_work)
+  var lineup = viewer.lineup(db)
+  (done, started) = lineup.finish_and_start(task_id, next_id, tx.now)
+  seen.check_unchanged(started.details, message: next_was_edited)
+  record_finish(edit db, edit tx, viewer, done)
+  record_start(edit db, edit tx, viewer, started)
+  save(edit db, edit tx, viewer, lineup)
+}
+
+const next_was_edited =
+  "The task that you chose to start has been edited, so nothing was finished. Have another look."
+
+fn record_start(edit db: State, edit tx: Tx, viewer: Viewer, started: Task) {
+  record(edit db, edit tx, viewer, "started “{started.details.title}”")
+}
+
+fn record_finish(edit db: State, edit tx: Tx, viewer: Viewer, done: Task) {
+  row = Finished { task: done, at: tx.now }
+  db.finished.insert((viewer.queue_id, tx.new_id()), Private(viewer.queue_id, row))
+  record(edit db, edit tx, viewer, "finished “{done.details.title}”")
 }

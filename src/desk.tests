@@ -6,12 +6,13 @@ import server/scenarios { checkpoint, kill, move_clock, wait }
 import ./account { signed_in }
 import ./history
 import ./hours
-import ./lineup { order_has_changed }
+import ./lineup { no_longer_next, order_has_changed }
 import ./schedule { TimeOff }
 import ./swap_lists
 import ./team
 import ./main { play }
 import ./office { Office, busy_office, inbox, member_id, open_office }
+import ./board
 
 with scenarios
 
@@ -265,5 +266,116 @@ test "when the assistant and its manager release a task at once, it's released o
       lines = office.sam.send(Server.history.activity(office.id, "")).happenings
       expect lines.count(it => it.text.starts_with("released")) == 1
     })
+  })
+}
+
+// ## Finishing one task and starting the next
+
+// Sam is working on A.
+pub fn abc_office() -> Office {
+  office = open_office()
+  office.add(office.ann, "A", 1)
+  office.add(office.bo, "B", 1)
+  office.add(office.cy, "C", 1)
+  office.start("A")
+  office
+}
+
+test "one request finishes a task and starts the next, at the same moment" {
+  play(() => {
+    office = flights_office()
+    move_clock(4h)
+    office.move_on("Flights", "Report")
+    expect office.done() == ["Flights"] and office.worked_on() == "Report"
+    expect office.order() == "Report Survey" and office.days() == [2, 3]
+    expect office.lines()[..2] == ["Sam started “Report”", "Sam finished “Flights”"]
+
+    started_at = office.sam.send(Server.board.show(office.id)).started_at else never
+    expect "{started_at}".starts_with("2027-03-01T15:00")
+    lines = office.sam.send(Server.history.activity(office.id, "")).happenings
+    expect lines[0].at == started_at and lines[1].at == started_at
+    move_clock(2h)
+    expect office.entry("Report").minutes_left == 6 * 60
+  })
+}
+
+test "only the assistant can, and only from the task being worked on to the next" {
+  play(() => {
+    office = abc_office()
+    (entries, lines) = (office.entries(), office.lines())
+    expect office.ann.send(office.moving_on("A", "B")) fails e and e.kind is :forbidden
+    expect office.move_on("A", each("A", "C")) fails e and e.message == no_longer_next
+    expect office.move_on("B", "C") fails e and e.message == "You aren't working on that task now."
+    expect office.entries() == entries and office.lines() == lines and office.done().is_empty()
+  })
+}
+
+test "a released task above keeps its turn, so no task is started with the finish" {
+  play(() => {
+    office = abc_office()
+    office.hold("A")
+    office.start("B")
+    from_old_screen = office.moving_on("B", "C")
+    office.ann.send(office.releasing("A"))
+    expect office.sam.send(from_old_screen) fails e and e.message == no_longer_next
+    expect office.move_on("B", "A") fails e and e.message == no_longer_next
+    expect office.worked_on() == "B" and office.done().is_empty()
+  })
+}
+
+test "the swaps lapse, and each proposer is mailed once" {
+  play(() => {
+    office = abc_office()
+    Office { id, bo, cy, .. } = office
+    swap_id = office.propose(cy, "C", "B")
+    (accepting, since) = (office.accepting(bo, swap_id), checkpoint())
+    office.move_on("A", "B")
+    expect cy.send(Server.swap_lists.past(id)).map(it => (copy it.id, copy it.outcome))
+      == [(swap_id, :lapsed)]
+    expect inbox("Cy", since)
+      == ["Your swap with Bo for place 2 has lapsed. https://app.example/queues/{id}/swaps"]
+    expect bo.send(accepting) fails e and e.message.starts_with("That swap has lapsed")
+    expect office.order() == "B C"
+  })
+}
+
+test "of two such requests at once, one finishes a task" {
+  play(() => {
+    office = abc_office()
+    moving_on = office.moving_on("A", "B")
+    simulate(only: [], () => {
+      are_saved = tasks.map_index(2, _ => office.sam.post_call(moving_on).status() < 300)
+      expect are_saved[0] != are_saved[1]
+      expect office.done() == ["A"] and office.worked_on() == "B"
+    })
+  })
+}
+
+test "when it races an edit of the next task, just one of them is saved" {
+  play(() => {
+    office = abc_office()
+    (moving_on, resizing) = (office.moving_on("A", "B"), office.resizing("B", 5))
+    simulate(only: [], () => {
+      are_saved = tasks.map_index(2, i => {
+        reply = if i == 0 { office.sam.post_call(moving_on) } else { office.bo.post_call(resizing) }
+        reply.status() < 300
+      })
+
+      expect are_saved[0] != are_saved[1]
+      expect (office.done().size, office.worked_on(), office.entry("B").minutes_left)
+        == if are_saved[0] { (1, "B", 60) } else { (0, "A", 300) }
+    })
+  })
+}
+
+test "a crash leaves both things done or neither, and sending it again does them once" {
+  play(() => {
+    office = abc_office()
+    (same_call, moving_on) =
+      (office.sam.with_header("idempotency-key", "k1"), office.moving_on("A", "B"))
+    _ = simulate(() => same_call.post_call(moving_on))
+    expect (office.done().size, office.worked_on()) is (0, some("A")) | (1, some("B"))
+    same_call.send(moving_on)
+    expect office.done() == ["A"] and office.worked_on() == "B"
   })
 }

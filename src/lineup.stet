@@ -60,6 +60,31 @@ pub fn Lineup.current_place(self) -> Size? {
   }
 }
 
+// The task that can be started as the one being worked on is finished. That's the nearest below
+// that isn't on hold, unless a released task waits above, since that one's turn comes first.
+pub fn Lineup.next_place(self) -> Size? {
+  claim every place in 0..@tasks.size { (result == place) == is_next(self, place) }
+  claim if result is some(place) { place < @tasks.size }
+
+  in_hand = try @progress?.place
+  for place, listed in @tasks {
+    if place == in_hand or listed.hold is not none { continue }
+    return if place > in_hand { place } else { none }
+  }
+
+  none
+}
+
+// It's below the task being worked on and isn't on hold, and every other task above it is.
+pub spec fn is_next(lineup: Lineup, place: Int) -> Bool {
+  lineup.progress is some(progress)
+    and progress.place < place < lineup.tasks.size
+    and lineup.tasks[place].hold is none
+    and every above in 0..place {
+      above == progress.place or lineup.tasks[above].hold is not none
+    }
+}
+
 pub fn Lineup.own_place(self, manager_id: Str, task_id: Str) -> Size {
   place = @place_of(task_id)
   if @tasks[place].owner_id != manager_id { fail calls.forbidden("That isn't your task.") }
@@ -326,6 +351,19 @@ pub fn Lineup.finish(edit self, task_id: Str) -> Task {
   @tasks.retain(it => it != done)
   done
 }
+
+// Returns the task that's finished, and the one that's started.
+pub fn Lineup.finish_and_start(edit self, task_id: Str, next_id: Str, now: Moment) -> (Task, Task) {
+  claim if succeeds { is_fair(old self, self, "", is_assistant: true) }
+
+  next = @next_place().map(place => copy @tasks[place])
+  done = @finish(task_id)
+  if next?.id != next_id { fail calls.invalid(no_longer_next) }
+  (done, @start(next_id, now))
+}
+
+pub const no_longer_next =
+  "The task that you chose to start is no longer next, so nothing was finished. Have another look."
 
 pub fn Lineup.progress_of(self, task_id: Str) -> Progress {
   if @progress is some(progress) and @worked_on()?.id == task_id { return progress }

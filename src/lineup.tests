@@ -74,6 +74,28 @@ test "only the highest task that isn't on hold can be started" {
   expect lineup.finish("c1").id == "c1" and order_of(lineup) == "a1 b1 a2"
 }
 
+test "the next task is the nearest below that isn't on hold, unless a released one waits above" {
+  (ids, in_hand, next): (Str, Size, Size?) = each(
+    ("a1 b1 c1", 0, 1),
+    ("a1", 0, none),
+    ("a1 b1? c1~?", 0, none),
+    ("a1? b1 c1? a2~ b2", 1, 3),
+    ("a1~ b1", 1, none),
+    ("a1 b1? c1 a2", 2, none),
+  )
+
+  var lineup = lineup_of(ids)
+  expect lineup.next_place() is none
+  lineup.progress = Progress {
+    started_at: Moment.epoch(),
+    hours_left: 1,
+    as_of: Moment.epoch(),
+    place: in_hand,
+  }
+
+  expect lineup.next_place() == next
+}
+
 test "a drag passes over a task that's on hold or was ever started, and can't take it along" {
   var lineup = lineup_of("a1 {each("a2?", "a2~", "a2~?")} a3")
   lineup.rearrange("a", ids_in("a3 a1"))

@@ -69,6 +69,17 @@ pub fn Office.hold(self, title: Str, reason: Reason = "Waiting") {
 
 pub fn Office.finish(self, title: Str) { @sam.send(Server.desk.finish(@id, @id_of(title))) }
 
+pub fn Office.move_on(self, title: Str, to: Str) { @sam.send(@moving_on(title, to)) }
+
+// The titles in History, with the latest first.
+pub fn Office.done(self) -> List<Text> {
+  @sam.send(Server.history.finished(@id)).map(it => copy it.title)
+}
+
+pub fn Office.worked_on(self) -> Text? {
+  @entries().first_where(it => it.is_worked_on).map(it => "{it.details.title}")
+}
+
 // Each of these makes the call that a screen would as it is now, to send later.
 pub fn Office.rearranging(self, titles: [Str]) -> ExportCall<()> {
   order = titles.map(title => @id_of(title))
@@ -79,6 +90,11 @@ pub fn Office.rearranging(self, titles: [Str]) -> ExportCall<()> {
 pub fn Office.starting(self, title: Str) -> ExportCall<()> {
   entry = @entry(title)
   Server.desk.start(@id, entry.id, Seen.of(entry.details))
+}
+
+pub fn Office.moving_on(self, title: Str, to: Str) -> ExportCall<()> {
+  next = @entry(to)
+  Server.desk.finish_and_start(@id, @id_of(title), next.id, Seen.of(next.details))
 }
 
 pub fn Office.holding(self, title: Str, reason: Reason = "Waiting") -> ExportCall<()> {
@@ -115,11 +131,12 @@ pub fn Office.resizing(self, title: Str, hours: Hours) -> ExportCall<Details> {
   Server.places.revise(@id, entry.id, Edit.of(entry.details, Details { ..entry.details, hours }))
 }
 
-// The newest line under Activity.
-pub fn Office.last_line(self) -> Text {
-  newest = copy @sam.send(Server.history.activity(@id, "")).happenings[0]
-  "{newest.actor.name} {newest.text}"
+// The latest lines under Activity, with the newest first.
+pub fn Office.lines(self) -> List<Text> {
+  @sam.send(Server.history.activity(@id, "")).happenings.map(it => "{it.actor.name} {it.text}")
 }
+
+pub fn Office.last_line(self) -> Text { @lines()[0] }
 
 // The text of each mail that someone has been sent, once any that's waiting has gone.
 pub fn inbox(name: Str, since: Checkpoint) -> List<Text> {
