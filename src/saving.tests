@@ -25,6 +25,7 @@ type Request =
   | hold(place: Size)
   | release(place: Size, hold_id: Text)
   | finish(place: Size)
+  | finish_and_start(place: Size, next: Size)
   | propose(from: Size, to: Size)
   | end(swap: Size, outcome: Outcome)
   | remove(manager_id: Text)
@@ -45,6 +46,7 @@ data Model {
   put_back: List<List<PutBack>> = [],     // for each change that put anyone back
   tallies: Map<(Text, Date), Int> = Map(),
   restarts: Int = 0,
+  moves_on: Int = 0,
   delaying_releases: Int = 0,
 }
 
@@ -87,6 +89,8 @@ fn Model.allows(self, user: Str, request: Request, today: Date) -> Bool {
     :release(place, hold_id) =>
       (user == "sam" or user == @items[place].owner) and @on_hold.get(@items[place].id) == hold_id
     :finish(place) => user == "sam" and @working_on == @items[place].id
+    :finish_and_start(place, next) =>
+      @allows(user, :finish(place), today) and next > place and @turns().get(1) == @items[next].id
     :propose(from, to) => to < from
       and @may_move(user, from)
       and @items[to].owner != user
@@ -168,6 +172,11 @@ fn Model.apply(edit self, user: Str, request: Request, id: Str) {
       @done.push(@items.remove(place).id)
       @working_on = none
     }
+    :finish_and_start(place, next) => {
+      @apply(user, :finish(place), id)
+      @apply(user, :start(next - 1), id)
+      @moves_on += 1
+    }
     :propose(from, to) =>
       @swaps.push(Swap { id, from, to, offered: @items[from], wanted: @items[to] })
     :end(at, outcome) => {
@@ -216,6 +225,11 @@ fn send(edit db: State, edit tx: Tx, model: Model, request: Request) -> Text {
     }
     :release(place, hold_id) => desk.release(edit db, edit tx, "q", model.items[place].id, hold_id)
     :finish(place) => desk.finish(edit db, edit tx, "q", model.items[place].id)
+    :finish_and_start(place, next) => {
+      was = copy assistant(db).lineup(db).tasks[next]
+      task_id = model.items[place].id
+      desk.finish_and_start(edit db, edit tx, "q", task_id, was.id, Seen.of(was.details))
+    }
     :propose(from, to) => {
       seen = look_at(db, tx, from, to)
       return swaps.propose(edit db, edit tx, "q", seen, "")
@@ -289,6 +303,7 @@ fn pick(edit dice: random.Rng, model: Model) -> (Text, Request) {
   near = if dice.below(4) == 0 { place } else { current }
   held = model.items.find_where(it => model.on_hold.has(it.id)) else place
   any_hold = copy model.hold_ids[dice.below(model.hold_ids.size)]
+  below = model.items[near + 1..].find_where(it => not model.on_hold.has(it.id))
   match roll {
     20..=24 => (manager, :add(hours))
     25..=26 => (owner, :revise(place, hours))
@@ -296,6 +311,8 @@ fn pick(edit dice: random.Rng, model: Model) -> (Text, Request) {
     29..=32 => (owner, :rotate_own)
     33..=35 | 60..=67 => ("sam", :start(near))
     36..=38 => ("sam", :finish(near))
+    52..=57 => ("sam", :finish_and_start(near, below.map(at => Size(near + 1 + at)) else place))
+    58..=59 => ("sam", :finish_and_start(near, place))
     68..=75 => ("sam", :hold(near))
     76..=81 => ("sam", :release(held, model.on_hold.get(model.items[held].id) else any_hold))
     82..=84 => (owner, :release(place, model.on_hold.get(model.items[place].id) else any_hold))
@@ -367,6 +384,7 @@ test "those runs get as far as each way that a swap, a task or a manager can go"
 
   expect models.any(it => it.done.size > 1) and models.any(it => it.managers.size < 3)
   expect models.sum(it => it.restarts) >= 3 and models.sum(it => it.delaying_releases) >= 3
+  expect models.sum(it => it.moves_on) >= 5
   delays = models.flat_map(it => copy it.put_back)
   expect delays.any(it => it.size > 1) and delays.any(it => it[0].tasks > 1)
 }
