@@ -79,6 +79,8 @@ main > .alert { max-width: none }
 }
 .headline { font: 600 1.25rem/1.3 var(--font-heading); overflow-wrap: anywhere }
 .desk { border-top: 3px solid var(--primary) }
+.finish { overflow-wrap: anywhere }
+.finish button { max-width: 100%; height: auto; padding-block: .3125rem; white-space: normal }
 @media (width < 56rem) {
   .board { grid-template-columns: minmax(0, 1fr) }
   .board > aside { display: contents }

@@ -35,6 +35,7 @@ pub data Entry {
 pub data Board {
   entries: List<Entry>,
   current: Size?,  // the place of the current task, unless everything is on hold
+  next: Size?,     // the place of the task that can be started as that one is finished
   agenda: List<PlannedDay>,
   today: Date,
   started_at: Moment?,
@@ -95,6 +96,7 @@ export query show(user: User, db: State, now: Now, queue_id: Text) -> Board {
   Board {
     entries: entries_of(db, viewer, lineup, forecast),
     current,
+    next: lineup.next_place(),
     agenda: agenda.plan(schedule, lineup, forecast),
     today: forecast.today,
     started_at: lineup.progress?.started_at,

@@ -1,13 +1,13 @@
-import test_tabs { css }
+import test_tabs { BrowserTab, css }
 import time { Date }
 import server/scenarios { becomes_true, checkpoint, move_clock, wait }
 import ./account { signed_in }
-import ./desk { flights_office }
+import ./desk { abc_office, flights_office }
 import ./places
 import ./team
 import ./work { Details }
 import ./main { play }
-import ./office { busy_office, inbox, member_id, open_office }
+import ./office { Office, busy_office, inbox, member_id, open_office }
 
 with scenarios, test_tabs
 
@@ -168,5 +168,170 @@ test "a release from a screen that shows an earlier hold is refused" {
     wait(10s)
     expect tab.has_text(css("body"), "That task has been put on hold again since you saw it.")
     expect office.entry("A").hold is not none
+  })
+}
+
+// ## Finishing one task and starting the next
+
+// Opens Sam's screen, and the question that Finish asks.
+pub fn ask_to_finish(office: Office) -> BrowserTab {
+  desk = office.sam.open_tab("/queues/{office.id}")
+  desk.click("Finish")
+  desk
+}
+
+fn answers(desk: BrowserTab) -> List<Text> { desk.texts(css("dialog button")) }
+
+test "one press finishes a task and starts the next" {
+  play(() => {
+    office = flights_office()
+    move_clock(4h)
+    desk = ask_to_finish(office)
+    expect desk.texts(css("dialog h2")) == ["Finish “Flights”?"] and desk.is_focused("Cancel")
+    expect answers(desk) == ["Cancel", "It's done", "It's done, start “Report”"]
+    desk.double_click("It's done, start “Report”")
+    expect office.done() == ["Flights"] and desk.count(css("dialog")) == 0
+    expect desk.texts(css(".entry .title")) == ["Report", "Survey"]
+    expect desk.texts(css(".started .ticket")) == ["1"]
+    expect desk.texts(css(".entry .day")) == ["Tomorrow", "Wed, Mar 3"]
+
+    move_clock(2h)
+    desk.reload()
+    expect desk.texts(css(".progress")) == ["Started 2 hours ago · about 6 h left"]
+  })
+}
+
+test "the plain answer starts nothing, and the last task has no other" {
+  play(() => {
+    office = flights_office()
+    move_clock(4h)
+    desk = ask_to_finish(office)
+    desk.click("Cancel")
+    expect office.worked_on() == "Flights" and desk.is_focused("Finish")
+    for label in ["Finish", "It's done"] { desk.click(label) }
+    move_clock(2h)
+    expect office.worked_on() is none and office.entry("Report").minutes_left == 8 * 60
+
+    for label in ["Start", "Finish", "It's done, start “Survey”", "Finish"] { desk.click(label) }
+    expect desk.texts(css("dialog h2")) == ["Finish “Survey”?"]
+    expect answers(desk) == ["Cancel", "It's done"]
+  })
+}
+
+test "the button passes over a task on hold" {
+  play(() => {
+    office = open_office()
+    Office { sam, ann, bo, cy, .. } = office
+    for (manager, title) in [(ann, "A"), (bo, "B"), (cy, "C"), (ann, "D")] {
+      office.add(manager, title, 2)
+    }
+
+    office.hold("A")
+    office.hold("B")
+    sam.send(office.releasing("A"))
+    office.start("A")
+    anns = ann.open_tab("/queues/{office.id}")
+    expect anns.has_text(css(".own-places"), "Only one of your tasks can move.")
+
+    desk = ask_to_finish(office)
+    desk.click("It's done, start “C”")
+    expect desk.texts(css(".entry .title")) == ["B", "C", "D"]
+    expect desk.texts(css(".held .ticket")) == ["1"]
+      and desk.texts(css(".started .ticket")) == ["2"]
+    expect becomes_true(15s, () => anns.has_text(css(".own-places"), "You hold one place."))
+  })
+}
+
+test "a task that the button starts again goes on from the time that it kept" {
+  play(() => {
+    office = open_office()
+    office.add(office.ann, "A", 1)
+    office.add(office.bo, "B", 6)
+    office.hold("A")
+    office.start("B")
+    move_clock(2h)
+    office.hold("B")
+    for title in ["A", "B"] { office.sam.send(office.releasing(title)) }
+    office.start("A")
+    move_clock(1h)
+    ask_to_finish(office).click("It's done, start “B”")
+    expect office.worked_on() == "B" and office.entry("B").minutes_left == 4 * 60
+    expect office.days() == [1]
+  })
+}
+
+test "there's no such button while a released task waits above" {
+  play(() => {
+    office = abc_office()
+    office.hold("A")
+    office.start("B")
+    office.ann.send(office.releasing("A"))
+    desk = ask_to_finish(office)
+    expect answers(desk) == ["Cancel", "It's done"]
+    desk.click("It's done")
+    expect desk.texts(css(".desk .headline")) == ["A"] and desk.is_visible("Start")
+  })
+}
+
+test "a press is refused if its task was edited or is no longer next, and a fresh one works" {
+  (change, why, next) = each(
+    ("edit", "has been edited", "B"),
+    ("drag", "is no longer next", "C"),
+    ("withdraw", "is no longer next", "C"),
+  )
+
+  // The screen behind the question may or may not have had the change.
+  delay = each(0s, 15s)
+  play(() => {
+    office = open_office()
+    office.add(office.ann, "A", 1)
+    for title in ["B", "C"] { office.add(office.bo, title, 1) }
+    office.start("A")
+    desk = ask_to_finish(office)
+    match change {
+      "edit" => { _ = office.bo.send(office.resizing("B", 5)) }
+      "drag" => office.bo.send(office.rearranging(["C", "B"]))
+      else => office.bo.send(office.withdrawing("B"))
+    }
+
+    lines = office.lines()
+    wait(delay)
+    desk.click("It's done, start “B”")
+    expect desk.has_text(css("body"), "you chose to start {why}, so nothing was finished.")
+    expect office.worked_on() == "A" and office.done().is_empty() and office.lines() == lines
+
+    for label in ["Finish", "It's done, start “{next}”"] { desk.click(label) }
+    expect office.worked_on() == next and office.done() == ["A"]
+  })
+}
+
+test "a question that's left open doesn't go on to finish the next task" {
+  play(() => {
+    office = abc_office()
+    desk = ask_to_finish(office)
+    office.move_on("A", "B")
+    expect becomes_true(15s, () => desk.count(css("dialog")) == 0)
+    expect office.done() == ["A"] and desk.texts(css(".desk .headline")) == ["B"]
+  })
+}
+
+test "the question fits on a phone, with the longest titles" {
+  (first, next) =
+    each(("W".repeat(120), "M".repeat(120)), ("Book it ".repeat(15), "Send it ".repeat(15)))
+  play(() => {
+    office = open_office()
+    for title in [first, next] { office.add(office.ann, title, 1) }
+    office.start(first)
+    desk = ask_to_finish(office)
+    desk.resize(320, 568)
+    expect answers(desk).size == 3
+    for part in [css("dialog"), css("dialog h2"), css("dialog .primary")] {
+      expect not desk.overflows_horizontally(part)
+    }
+
+    for box in desk.bounding_boxes(css("dialog, dialog h2, dialog button")) {
+      expect box.x >= 0.0 and box.x + box.width <= 320.0
+      expect box.y >= 0.0 and box.y + box.height <= 568.0
+    }
   })
 }

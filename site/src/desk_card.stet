@@ -1,5 +1,5 @@
 // The current task, with the assistant's buttons.
-import calls
+import calls { Seen }
 import icons { Icon }
 import widgets/dialog
 import widgets/relative_time { RelativeTime }
@@ -13,16 +13,16 @@ pub view DeskCard(queue_id: Text, shown: Board, current: Entry) {
   live decision = calls.deciding_on(current.details)
   var is_estimating = false
   var is_holding = false
+  var is_finishing = false
 
-  fn finish() {
-    has_swaps = shown.entries.any(it => it.is_in_swap and it.number > current.number)
-    lapses = if has_swaps { ", and their swaps will lapse" } else { "" }
-    detail = "The tasks behind it will move up one place{lapses}."
-    if await dialog.confirm(
-      "Finish “{current.details.title}”?",
-      detail: detail,
-      accept: "It's done",
-    ) {
+  action finish(next: Entry?) {
+    skip if running
+
+    @is_finishing = false
+    if next is some(named) {
+      // allow(unchecked-edit): no refresh changes `named`, which is kept from when the question opened.
+      await Server.desk.finish_and_start(queue_id, current.id, named.id, Seen.of(named.details))
+    } else {
       await Server.desk.finish(queue_id, current.id)
     }
   }
@@ -54,7 +54,11 @@ pub view DeskCard(queue_id: Text, shown: Board, current: Entry) {
     if shown.may_work and current.is_worked_on {
       <div class="row">
         <button on.click={@is_estimating = true}>"Update time left"</button>
-        <button class="primary" on.click={await finish()}>
+        <button
+          class="primary"
+          aria-busy={finish.running}
+          on.click={@is_finishing = not finish.running}
+        >
           <Icon name={icons.check}/>"Finish"
         </button>
         if shown.may_hold { <HoldButton on.press={@is_holding = true}/> }
@@ -71,6 +75,14 @@ pub view DeskCard(queue_id: Text, shown: Board, current: Entry) {
       </div>
     }
   </div>
+  if @is_finishing {
+    <FinishDialog
+      shown={shown}
+      entry={current}
+      on.finish={finish(value)}
+      on.close={@is_finishing = false}
+    />
+  }
   if @is_estimating {
     <TimeLeftDialog queue_id={queue_id} task_id={current.id} on.close={@is_estimating = false}/>
   }
@@ -87,6 +99,35 @@ pub view IdleDeskCard(may_work: Bool) {
     </div>
     <p class="muted">"Work can go on once a task is released or added."</p>
   </div>
+}
+
+// `on.finish` gets the task to start as well, if that's what was chosen.
+view FinishDialog(shown: Board, entry: Entry, on.finish: Entry?, on.close) {
+  // This doesn't follow the list, so that the button can't turn into another as it's pressed.
+  var next: Entry? = shown.next.map(place => copy shown.entries[place])
+  live has_swaps = shown.entries.any(it => it.is_in_swap and it.number > entry.number)
+  live lapses = if @has_swaps { ", and their swaps will lapse" } else { "" }
+
+  <dialog.AlertDialog
+    class="finish"
+    aria-labelledby="finish-title"
+    aria-describedby="finish-detail"
+    on.close={on.close()}
+  >
+    <hgroup>
+      <h2 id="finish-title">"Finish “{entry.details.title}”?"</h2>
+      <p id="finish-detail">"The tasks behind it will move up one place{@lapses}."</p>
+    </hgroup>
+    <footer>
+      <button on.click={on.close()}>"Cancel"</button>
+      <button class.primary={@next is none} on.click={on.finish(none)}>"It's done"</button>
+      if @next is some(next) {
+        <button class="primary" on.click={on.finish(next)}>
+          "It's done, start “{next.details.title}”"
+        </button>
+      }
+    </footer>
+  </dialog.AlertDialog>
 }
 
 view HoldButton(on.press) {
