@@ -5,7 +5,8 @@ import test_tabs { BrowserTab, css }
 import time
 import server/scenarios { TestClient, checkpoint, kill, move_clock, start, wait }
 import ./account { joined }
-import ./desk
+import ./board { ask_to_finish }
+import ./desk { abc_office }
 import ./hours
 import ./main { play }
 import ./office { Office, inbox, member_id, open_office }
@@ -234,6 +235,27 @@ test "the assistant at the limit is told so, and keeps their typing" with test_t
     shown = office.sam.send(Server.hours.show(office.id))
     expect shown.week == week and shown.time_off.map(it => Int(it.first.month)) == [12]
     expect office.entry("Report").minutes_left == 120
+  })
+}
+
+test "at the limit, one press still finishes a task and starts the next, once" with test_tabs {
+  set_time_limit(10m)
+  play(() => {
+    office = abc_office()
+    dither(office, 999)
+    expect is_over_limit(office.sam, office.holding("A"))
+    expect office.ann.send(office.moving_on("A", "B")) fails e and e.kind is :forbidden
+
+    tab = ask_to_finish(office)
+    tab.set_network(:lost_reply(1))
+    tab.click("It's done, start “B”")
+    wait(45s)
+    expect tab.texts(css(".desk .headline")) == ["B"] and not tab.has_text(css("body"), "Dismiss")
+    kill()
+    start([])
+    expect office.done() == ["A"]
+      and office.worked_on() == "B"
+      and not office.entry("C").was_started
   })
 }
 

@@ -6,11 +6,11 @@ import server/scenarios { TestClient, wait }
 import ./board { Entry }
 import ./history
 import ./main { play }
-import ./office { Office, busy_office }
+import ./office { Office, open_office }
 import ./places { move_last_up }
 import ./work { Details }
 
-type Press = drag | withdraw | save_edit | start | hold
+type Press = drag | withdraw | save_edit | start | hold | move_on
 
 // What the person goes by when they press.
 fn grounds(press: Press, entries: [Entry]) -> Text {
@@ -25,6 +25,7 @@ fn grounds(press: Press, entries: [Entry]) -> Text {
     :save_edit => "{venue.details.hours}"
     :start => "{current.id} {current.details.hours}"
     :hold => current.id
+    :move_on => "{current.id} {entries[1].id} {entries[1].details.hours}"
   }
 }
 
@@ -43,6 +44,7 @@ fn make(press: Press, tab: BrowserTab) {
       tab.type("What is it waiting for?", "A signature")
       tab.click("Hold it")
     }
+    :move_on => for label in ["Finish", "It's done, start “Report”"] { tab.click(label) }
   }
 }
 
@@ -70,7 +72,7 @@ fn happen(office: Office, meanwhile: Meanwhile) {
     :survey_goes => cy.send(office.withdrawing("Survey"))
     :bo_adds => office.add(bo, "Cake", 1)
     :cy_adds => office.add(cy, "Cake", 1)
-    :sam_holds_two => for title in ["Report", "Flights"] { office.hold(title) }
+    :sam_holds_two => for entry in office.entries()[..2] { office.hold(entry.details.title) }
   }
 }
 
@@ -89,9 +91,15 @@ test "a press takes effect just if its grounds are unchanged" with scenarios, te
   (press, meanwhile) =
     (Press.all[each(0..Press.all.size)], Meanwhile.all[each(0..Meanwhile.all.size)])
   play(() => {
-    office = busy_office()
+    office = open_office()
+    if press is :move_on {
+      office.add(office.cy, "Call", 1)
+      office.start("Call")
+    }
+
+    office.add_five_tasks()
     office.add(office.bo, "Badges", 1)
-    person = if press is :start | :hold { office.sam } else { office.bo }
+    person = if press is :start | :hold | :move_on { office.sam } else { office.bo }
     (tab, seen) = (person.open_tab("/queues/{office.id}"), grounds(press, office.entries()))
     tab.set_network(:late_request(2s))
     make(press, tab)
@@ -99,6 +107,7 @@ test "a press takes effect just if its grounds are unchanged" with scenarios, te
     happen(office, meanwhile)
     (still_holds, before) = (grounds(press, office.entries()) == seen, changes_made(office))
     wait(10s)
-    expect changes_made(office) - before == if still_holds { 1 } else { 0 }
+    lines = if press is :move_on { 2 } else { 1 }
+    expect changes_made(office) - before == if still_holds { lines } else { 0 }
   })
 }

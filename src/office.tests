@@ -37,12 +37,16 @@ pub fn member_id(assistant: TestClient, id: Str, name: Str) -> Text {
 
 pub fn busy_office() -> Office {
   office = open_office()
-  office.add(office.ann, "Report", 6)
-  office.add(office.bo, "Flights", 12)
-  office.add(office.cy, "Survey", 3)
-  office.add(office.ann, "Minutes", 1.5)
-  office.add(office.bo, "Venue", 20)
+  office.add_five_tasks()
   office
+}
+
+pub fn Office.add_five_tasks(self) {
+  @add(@ann, "Report", 6)
+  @add(@bo, "Flights", 12)
+  @add(@cy, "Survey", 3)
+  @add(@ann, "Minutes", 1.5)
+  @add(@bo, "Venue", 20)
 }
 
 pub fn Office.add(self, manager: TestClient, title: Str, hours: Hours) {
