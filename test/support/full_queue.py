@@ -1,7 +1,8 @@
 """Fills a queue with 200 tasks and 199 swaps for its first place, and then accepts one.
 
 Before the swaps, an edit of the first task puts the other 199 back. After them, a hold lapses 199
-swaps, a release puts 199 tasks back, and then all 200 are put on hold.
+swaps, a release puts 199 tasks back, and then all 200 are put on hold. In another such
+queue, finishing the first task and starting the next lapses 198 swaps.
 """
 import json
 import os
@@ -12,6 +13,8 @@ import tempfile
 import time
 import urllib.request
 import uuid
+
+LARGEST = dict(title="t" * 120, hours=200, note="n" * 1000)
 
 
 def wait_for(find):
@@ -48,17 +51,20 @@ class Person:
             raise AssertionError(f"{export}: {refusal.code} {refusal.read()}") from None
 
 
-def fill_queue(sam, ann, bo):
+def open_queue(sam, ann, bo):
     queue = dict(queue_id=sam.call("queues/create", zone="Europe/Berlin", name="Office"))
     for manager in (ann, bo):
         manager.call("team/ask_to_join", **queue)
     for member in sam.call("team/list", **queue)["waiting"]:
         sam.call("team/let_in", **queue, manager_id=member["id"])
+    return queue
 
-    details = dict(title="t" * 120, hours=200, note="n" * 1000)
-    first, *rest = [it.call("places/add", **queue, details=details) for it in [ann] + [bo] * 199]
-    short = {**details, "hours": 1}
-    for was, now in [(details, short), (short, details)]:
+
+def fill_queue(sam, ann, bo):
+    queue = open_queue(sam, ann, bo)
+    first, *rest = [it.call("places/add", **queue, details=LARGEST) for it in [ann] + [bo] * 199]
+    short = {**LARGEST, "hours": 1}
+    for was, now in [(LARGEST, short), (short, LARGEST)]:
         ann.call("places/revise", **queue, task_id=first, change=dict(was=was, now=now))
     line = sam.call("history/activity", **queue, before="")["happenings"][0]["text"]
     assert line.endswith("from 1 h to 200 h, which put back bo (199 tasks)")
@@ -111,6 +117,22 @@ def hold_full_queue(sam, ann, bo, queue, order):
     assert all(it["hold"] and not it.get("finishes") for it in entries)
 
 
+def move_on_in_full_queue(sam, ann, bo):
+    queue = open_queue(sam, ann, bo)
+    first, *rest = [it.call("places/add", **queue, details=LARGEST) for it in [bo] * 2 + [ann] * 198]
+    sam.call("desk/start", **queue, task_id=first, seen=LARGEST)
+    for task in rest[1:]:
+        preview = ann.call("swap_lists/preview", **queue, wanted_id=rest[0], offered_id=task)
+        ann.call("swaps/propose", **queue, seen=preview["effect"], reason="")
+
+    began = time.monotonic()
+    sam.call("desk/finish_and_start", **queue, task_id=first, next_id=rest[0], seen=LARGEST)
+    print(f"Finishing and starting took {time.monotonic() - began:.3f} s.")
+    entries = sam.call("board/show", **queue)["entries"]
+    assert [it["id"] for it in entries] == rest and entries[0]["is_worked_on"]
+    assert bo.call("swap_lists/open", **queue)["open"] == []
+
+
 def is_listening(port):
     with socket.socket() as probe:
         return probe.connect_ex(("127.0.0.1", port)) == 0
@@ -125,7 +147,9 @@ def main():
         try:
             wait_for(lambda: is_listening(port))
             with open(output.name) as log:
-                fill_queue(*[Person(port, log, name) for name in ("sam", "ann", "bo")])
+                people = [Person(port, log, name) for name in ("sam", "ann", "bo")]
+            fill_queue(*people)
+            move_on_in_full_queue(*people)
         finally:
             server.kill()
             server.wait()
