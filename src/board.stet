@@ -4,7 +4,7 @@ import server/backend { Now, User }
 import server/private_rows
 import ./access { Viewer }
 import ./agenda { PlannedDay }
-import ./lineup { Lineup }
+import ./lineup { Lineup, is_next }
 import ./state { State }
 import ./team { Badge, badge_of }
 import ./work { Details, Hold }
@@ -87,6 +87,10 @@ export query show(user: User, db: State, now: Now, queue_id: Text) -> Board {
   spec saved = db.lineup(private_rows.read_as(queue_id))
   claim if succeeds {
     shows(result.entries, saved, access.queue(db, queue_id).schedule, now)
+  }
+
+  claim if succeeds {
+    every place: Size { (result.next == place) == is_next(saved, place) }
   }
 
   viewer = access.viewer(db, user.id, queue_id, :see)

@@ -4,6 +4,7 @@ import server/backend { Tx }
 import server/private_rows { Private }
 import ./access { Viewer }
 import ./allowance
+import ./lineup { goes_on }
 import ./saving { save }
 import ./setbacks
 import ./state { Finished, State }
@@ -87,6 +88,13 @@ export mutation finish_and_start(
   next_id: Text,
   seen: Seen<Details>,
 ) {
+  // Both things are saved, and the task that's started is the one that they saw.
+  spec reader = private_rows.read_as(queue_id)
+  claim if succeeds {
+    goes_on((old db).lineup(reader), db.lineup(reader), task_id, next_id, old tx.now)
+      and db.lineup(reader).worked_on()?.details == seen.value
+  }
+
   viewer = access.viewer(db, tx.user_id, queue_id, :do_work)
   var lineup = viewer.lineup(db)
   (done, started) = lineup.finish_and_start(task_id, next_id, tx.now)

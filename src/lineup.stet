@@ -252,6 +252,7 @@ pub fn Lineup.start(edit self, task_id: Str, now: Moment) -> Task {
   claim if succeeds {
     result.id == task_id
       and @worked_on() == result
+      and @progress?.started_at == now
       and needs(self, finishing.work_at_rest(result), now)
   }
 
@@ -355,11 +356,34 @@ pub fn Lineup.finish(edit self, task_id: Str) -> Task {
 // Returns the task that's finished, and the one that's started.
 pub fn Lineup.finish_and_start(edit self, task_id: Str, next_id: Str, now: Moment) -> (Task, Task) {
   claim if succeeds { is_fair(old self, self, "", is_assistant: true) }
+  claim if succeeds {
+    goes_on(old self, self, task_id, next_id, now)
+      and old @worked_on() == result.0
+      and @worked_on() == result.1
+  }
 
   next = @next_place().map(place => copy @tasks[place])
   done = @finish(task_id)
   if next?.id != next_id { fail calls.invalid(no_longer_next) }
   (done, @start(next_id, now))
+}
+
+// The one task has left the list, and no other has. The one that was next is being worked on from
+// this moment, with the time that it needed.
+pub spec fn goes_on(
+  before: Lineup,
+  after: Lineup,
+  task_id: Str,
+  next_id: Str,
+  now: Moment,
+) -> Bool {
+  (some(done), some(started)) = (before.worked_on(), after.worked_on()) else return false
+  done.id == task_id
+    and after.tasks == before.tasks.filter(it => it != done)
+    and started.id == next_id
+    and (any place, was in before.tasks { is_next(before, place) and was.id == next_id })
+    and after.progress?.started_at == now
+    and needs(after, finishing.work_at_rest(started), now)
 }
 
 pub const no_longer_next =
