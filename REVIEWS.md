@@ -37,3 +37,43 @@ I used the built server, Chromium, and scenes that I didn't commit.
 - Odd hours and titles, German and Arabic browsers in far time zones, old names for zones, and a task needed by the year 9999.
 - 200 tasks and 199 swaps, with every text at its limit in emoji. The server lists them in 0.6 s. With short titles, Chromium takes about 12 s to show that many swaps, and 2 s for 50. A full list at an hour a week, with 100 years off, is forecast in 0.04 s.
 - A kill and a restart, a mail relay that's down for hours, and data from the first version (a4031c8's parent) with a started task and an open swap.
+
+## 8 January 2027, a second review, at 65919b5
+I looked where the first review didn't, and found four more bugs. The code hasn't changed since, so its four are still open. I saw no wrong finishing day, and no task lost or moved against the rules.
+
+### Bugs, worst first
+1. **On a phone, a swap's effect hides the holder's own task, and then says that every other task keeps its day.**
+   - Input: on Friday 8 January at about 16:00, the list is Ann's Board report (4 hours, needed by 12 January), four of other managers' tasks (8 each), and Bo's Venue (4). Bo offers place 6 for place 1. Ann opens Swaps in Chromium, at 390 pixels wide.
+   - Right: before she accepts, she sees that Board report goes from 11 to 15 January and becomes late. SPEC.md has the app show how a swap would change everyone's days.
+   - Seen: the table stops neatly after five rows, which say "4 days sooner" and four times "Same day". Right below are "Every other task keeps its place and its finishing day." and Accept swap. Board report and "Becomes late" aren't shown. She can reach them by scrolling inside the table, but only a thin scroll bar suggests that. A tile above does say "1 task later", but not which, by how much, or that it's late. It's the same from 360 to 430 pixels. The holder's task is always the last row.
+2. **On a slow line, Ask proposes a task other than the one that was chosen.**
+   - Input: the list is Ann's Report, Bo's Flights, Cy's Survey, Ann's Minutes and Bo's Venue. Each request takes a second. Bo presses Ask at place 1, changes "Your task to move up" from Flights to Venue, and presses Propose swap 0.8 s later.
+   - Right: Venue is offered, or the press waits or is refused. NOTES.md says that only the manager changes that choice.
+   - Seen: the box jumps back to Flights until the new preview comes, and the press goes through with no message. Activity says "Bo asked to swap “Flights” (2) with “Report” (1)". Bo can take it back, if he notices before Ann accepts.
+3. **Mail that's within the hourly limit is lost after the relay hangs.** This is minor, since it takes hours of a hung relay.
+   - Input: in a scene, the relay accepts connections and never answers (`:stall`). Sam holds and releases Ann's task every 5 minutes, 48 times. The relay then recovers, and 6 hours pass.
+   - Right: 48 mails. NOTES.md gives one for each hold, and 12 an hour is under the limit of 20. All 48 do arrive if the relay was refusing or dropping connections instead.
+   - Seen: 43. With 100 holds at 15 an hour, 60 arrive.
+4. **A Hebrew or Arabic name or title scrambles the figures beside it.** This is minor.
+   - Input: a manager named שרה כהן has a task of 12 hours. Someone asks for place 3, whose task is called تقرير.
+   - Right: the name and then "12 h", as for anyone else, and under Activity the title and then "(3)".
+   - Seen, from left to right: the list has "12 ·", the name, and then a lone "h", and so does a swap's effect. Activity draws the "(3)" inside the title's quotation marks. A title that ends in U+202E reverses the rest of its line, so that ", of 21 h" reads "h 12 fo ,".
+
+### For the owner to decide
+I saw each of these, and NOTES.md allows or doesn't settle it.
+- **Start can start a task that the assistant hasn't read.** Sam is about to start Report, and Ann drags Minutes into its place. A press a second after the card changes starts Minutes, which can't be undone. One within half a second is stopped, and so is one after a mere edit of Report.
+- **The assistant can make a task late, and nobody is mailed.** Sam changes the time left from 2 hours to 80. Bo's task, needed by 12 January, goes from 11 to 25 January.
+- **Nothing shows that an account is disabled.** With Sam's disabled, managers still add tasks, and see "Working on" and finishing days. With Bo's, Cy can ask him for a swap that he can't answer, and Team lists him as usual.
+- **Removing a manager leaves no word of their tasks.** They get no mail, and Activity only says "Sam removed Bo", though two tasks went with him.
+- **History's search misses older tasks, and doesn't say so.** With 510 finished, the table says "1–25 of 500", and a search for the first gives "No results".
+- **A working day can't reach midnight.** Both 16:00 to 00:00 and 22:00 to 06:00 get "A working day has to end at least an hour after it starts."
+
+### What I tried, and found sound
+I used the built server, Chromium with a mouse and with touch, a mail relay of my own, and scenes that I didn't commit.
+- A drag during which a task is started, added, withdrawn or swapped. An edit whose row moves, a hold's reason whose task changes, and a form that's open through a minute's outage.
+- Double presses on both of Finish's answers, and on removing days off. Half-typed and impossible dates, misspelled zones, markup in a title, and adding a task at 320 to 1,024 pixels wide.
+- Back after being removed or signing out, an account that's disabled with its page open, joining while invited, inviting a member, and addresses with accents.
+- One mailbox that's full or refused among good ones. Accepting one of 199 swaps with every text at its limit, which takes 0.02 s.
+- A full disk and a power cut around Accept, a second server on the same data, and a data file cut short, which the server reports. The clock set back as the hours change, and a task that runs across the change to summer time.
+
+I couldn't try README.md's backup or Dockerfile, since this toolchain lacks the tool that `stet deploy docker` needs.
