@@ -4,6 +4,7 @@ import server/scenarios
 import ./main { play }
 import ./office { Office, open_office }
 import ./places
+import ./swap_lists
 import ./work { Details }
 
 with scenarios, test_tabs
@@ -73,6 +74,29 @@ test "when a swap moves sixteen days, all are seen by scrolling just the page" {
       expect_rows_above(tab, button)
       expect tab.texts(css(".before")) == ["Mon, Mar 22"] + days[..14] + ["Today"]
       expect tab.texts(css(".after")) == days + ["Mon, Mar 22"]
+    })
+  })
+}
+
+// The longest is a full queue. Tasks of a quarter of an hour mostly keep their days.
+test "at any length and width, each task that a swap moves or delays is drawn above the button" {
+  set_time_limit(5m)
+  count = each(0, 11, 40, 198)
+  play(() => {
+    between = List.filled_by(count, i => Hours.units(if i % 3 == 0 { 800 } else { 25 }))
+    office = office_with(between, venue: 9)
+    (wanted, offered) = (office.id_of("Board report"), office.id_of("Venue"))
+    effect = office.bo.send(Server.swap_lists.preview(office.id, wanted, offered)).effect
+    moved = effect.between.filter(it => it.before.finishes != it.after.finishes)
+    needed = [copy effect.rising] + moved + [copy effect.falling]
+    on_both_screens(office, 1440, (tab, button) => {
+      for width in [320, 390, 660, 800, 1440] {
+        tab.resize(width, 800)
+        expect_rows_above(tab, button)
+        titles = tab.texts(css(".shifts .title"))
+        expect needed.all(it => titles.has(it.title))
+        expect not tab.overflows_horizontally(css("html, .shifts, .shifts td"))
+      }
     })
   })
 }
