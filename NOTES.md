@@ -61,6 +61,7 @@ Finishing days:
 - A place that was won by a swap is its winner's like any other. They may edit its task, or drag another into it.
 - An edit, a drag, an accepted swap or a release puts a manager back if any task of theirs has a later finishing day just after it than just before, both worked out at the same moment. That leaves out whoever made it, both parties to a swap, and the released task's manager. The assistant's other changes put nobody back.
 - Such a change's line under Activity names each manager who was put back, in the order of their highest places, and how many of their tasks. Each gets one mail, which links to the list. It says who did it, how many tasks finish later, how many of those weren't late and now are, and the highest one's number, old day and new day.
+- A swap's effect lists both tasks and each one between them, in full and above Accept or Propose, so that only the page scrolls.
 - A swap's effect is given in calendar days. It can move the days of the tasks between the two, whose managers see that but have no vote.
 - Everyone in a queue sees its swaps, with their reasons and replies. The last 20 that closed are listed.
 - A new queue works Monday to Friday, 9 to 5. Every working day has the same hours, and at least one. Days off are added up to a year at a time, and a queue holds 100 such stretches that aren't over yet. Each change to the hours shows under Activity.

@@ -104,7 +104,6 @@ main.medium { max-width: 58rem }
   border-radius: var(--radius); background: var(--muted);
 }
 .impacts .person { font-weight: 600 }
-.shifts { max-height: 36rem }
 .swap blockquote { overflow-wrap: anywhere }
 
 /* The days ahead */

@@ -78,6 +78,21 @@ test "when a swap moves sixteen days, all are seen by scrolling just the page" {
   })
 }
 
+// A long table only draws the rows near the window, so this reads them as the page is scrolled.
+fn titles_on_the_way(tab: BrowserTab, button: Str, window_height: F64) -> Set<Text> {
+  var seen = Set<Text>()
+  loop {
+    expect_rows_above(tab, button)
+    titles = tab.texts(css(".shifts .title"))
+    for i, box in tab.bounding_boxes(css(".shifts .title")) {
+      if 0.0 <= box.y < window_height { _ = seen.add(titles[i]) }
+    }
+
+    if tab.bounding_box(button).y < window_height { return seen }
+    tab.scroll_by(css("header"), 0.0, window_height - 200.0)
+  }
+}
+
 // The longest is a full queue. Tasks of a quarter of an hour mostly keep their days.
 test "at any length and width, each task that a swap moves or delays is drawn above the button" {
   set_time_limit(5m)
@@ -91,9 +106,9 @@ test "at any length and width, each task that a swap moves or delays is drawn ab
     needed = [copy effect.rising] + moved + [copy effect.falling]
     on_both_screens(office, 1440, (tab, button) => {
       for width in [320, 390, 660, 800, 1440] {
-        tab.resize(width, 800)
-        expect_rows_above(tab, button)
-        titles = tab.texts(css(".shifts .title"))
+        tab.resize(width, 2000)
+        tab.scroll_by(css("header"), 0.0, -100_000.0)
+        titles = titles_on_the_way(tab, button, 2000.0)
         expect needed.all(it => titles.has(it.title))
         expect not tab.overflows_horizontally(css("html, .shifts, .shifts td"))
       }

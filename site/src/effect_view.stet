@@ -18,6 +18,8 @@ pub view EffectView(effect: Effect, today: Date) {
     data_table.column("after", "Would finish", width: 130, has_data: false),
     data_table.column("change", "Change", width: 215, has_data: false),
   ]
+
+  // The table has no `max-height`, so that the page's button can't be reached before its last row.
   live table = data_table.table(@rows, row => row.shift.id, @columns, is_paged: false)
 
   <ul class="impacts">
