@@ -72,17 +72,39 @@ test "coming back early doesn't count the days away as work" {
   })
 }
 
-test "days off that are added after they've begun weren't worked" {
-  play(() => {
-    office = working_office()
-    wait(70h)
-    office.sam.send(Server.hours.add_time_off(office.id, march(2, 5)))
-    expect office.entry("Audit").minutes_left == 32 * 60
-    expect office.ann.send(Server.history.activity(office.id, "")).happenings[0].text
-      == "added days off"
+// It's Thursday at three, and Audit has 10 hours left.
+fn thursday_office() -> Office {
+  office = working_office()
+  wait(78h)
+  expect audit(office) == (10 * 60, 5)
+  office
+}
 
-    office.sam.send(Server.desk.set_hours_left(office.id, office.id_of("Audit"), 10))
-    expect office.entry("Audit").minutes_left == 10 * 60
+// The minutes that Audit has left, and the day of the month on which it's expected.
+fn audit(office: Office) -> (Int, Int) { (office.entry("Audit").minutes_left, office.days()[0]) }
+
+test "days off that are added by mistake and removed leave things as they were" {
+  play(() => {
+    office = thursday_office()
+    office.sam.send(Server.hours.add_time_off(office.id, march(1, 12)))
+    expect audit(office) == (10 * 60, 16)
+    expect office.last_line() == "Sam added days off"
+
+    office.sam.send(Server.hours.remove_time_off(office.id, march(1, 12)))
+    expect audit(office) == (10 * 60, 5)
+  })
+}
+
+test "after an illness the time left is as it was, until the assistant says otherwise" {
+  (illness, holiday) = (march(2, 4), march(22, 23))
+  stretches = each([copy illness, copy holiday], [copy holiday, copy illness])
+  play(() => {
+    office = thursday_office()
+    for off in stretches { office.sam.send(Server.hours.add_time_off(office.id, off)) }
+    expect audit(office) == (10 * 60, 8)
+
+    office.sam.send(Server.desk.set_hours_left(office.id, office.id_of("Audit"), 32))
+    expect audit(office) == (32 * 60, 10)
   })
 }
 
