@@ -1,5 +1,6 @@
 // What any change to a list has to respect. `State.rules` asks these about each list that's saved.
 // They judge only the list before and after, and don't share the code that changed it.
+import ./finishing { work_left }
 import ./forecast { in_minutes, local_time, minutes_left }
 import ./lineup { Lineup, Progress, places_of }
 import ./schedule { Schedule }
@@ -160,8 +161,7 @@ fn is_same_work(was: Task, now: Task) -> Bool {
   now.id == was.id and now.owner_id == was.owner_id and now.details == was.details
 }
 
-// New hours only count from `now`. The time before that was worked by the week as it was, apart
-// from any day that's off before the change or after it.
+// New hours and days off only count from `now`, so every task has as much time left as it had.
 pub fn keeps_work_done(
   before: Lineup,
   after: Lineup,
@@ -169,10 +169,17 @@ pub fn keeps_work_done(
   new_hours: Schedule,
   now: Moment,
 ) -> Bool {
+  claim if result {
+    every place in 0..before.tasks.size {
+      place < after.tasks.size
+        and work_left(place, after, new_hours, now) == work_left(place, before, old_hours, now)
+    }
+  }
+
+  if after.tasks != before.tasks or after.progress?.place != before.progress?.place { return false }
   (some(was), some(saved)) = (before.progress, after.progress) else return true
-  worked = Schedule { week: old_hours.week, time_off: old_hours.time_off + new_hours.time_off }
   minutes_left(new_hours, saved, local_time(new_hours, now))
-    == minutes_left(worked, was, local_time(worked, now))
+    == minutes_left(old_hours, was, local_time(old_hours, now))
 }
 
 // Unless the list gets shorter, a place only changes if the user holds it before and after, or

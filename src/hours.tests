@@ -164,7 +164,7 @@ type Few = Int where 0 <= it <= 11
 type Step =
   | pass_time(quarter_days: Few)
   | new_week(days: Weekdays, first_hour: Few, length: Few, is_in_tokyo: Bool)
-  | plan_days_off(notice: Few, length: Few)
+  | add_days_off(days_to_last: Few, length: Few)  // They may have begun.
   | cancel_days_off
 
 // The rules judge each request by itself, as they do in the server.
@@ -187,10 +187,10 @@ fn take_step(edit db: State, now: Moment, step: Step) {
       change = Edit.of(schedule.week, week)
       send(edit db, now, (draft, tx) => { _ = set_week(edit draft, edit tx, "q", change) })
     }
-    :plan_days_off(notice, length) => {
+    :add_days_off(days_to_last, length) => {
       today = forecast.local_time(schedule, now).date
-      first = today.plus_days(notice + 1) else never
-      off = TimeOff { first, last: first.plus_days(length) else never }
+      last = today.plus_days(days_to_last) else never
+      off = TimeOff { first: last.plus_days(-length) else never, last }
       if schedule.time_off.count(it => it != off and it.last >= today) < 100 {
         send(edit db, now, (draft, tx) => add_time_off(edit draft, edit tx, "q", off))
       } else {

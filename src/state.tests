@@ -1,7 +1,7 @@
 // These tests break each rule in `State.rules` on purpose. The mutations never do, so nothing else
 // would notice if a rule were weakened or removed.
 import ./lineup { Progress, lineup_of, task_named }
-import ./schedule { nine_to_five }
+import ./schedule { TimeOff, nine_to_five }
 import ./trading { Outcome, Proposal, asking }
 import ./work
 
@@ -217,8 +217,8 @@ test "work stays on its task as the list closes up, and only that task is finish
   expect not may_change_as_a_goes("sam", was, was)
 }
 
-test "new hours don't change the work that's been done" {
-  // The task was started a day ago, so eight hours have gone into it, and not four.
+test "new hours or days off don't change the work that's been done" {
+  // The task was started a day ago, so eight hours have gone into it, and not four or none.
   var lineup = started("a1"), queue = sample_state().queues.get("q") else never
   progress = Progress {
     started_at: Moment.epoch() - 24h,
@@ -227,7 +227,13 @@ test "new hours don't change the work that's been done" {
   }
 
   lineup.progress = progress
-  queue.schedule.week.ends_at.hour = 13
+  if each(true, false) {
+    queue.schedule.week.ends_at.hour = 13
+  } else {
+    off = TimeOff { first: time.date(progress.as_of), last: time.date(Moment.epoch()) }
+    queue.schedule.time_off.push(off)
+  }
+
   expect not passes(state_with(lineup), "sam", db => db.queues.put("q", queue))
 
   minutes_used: u32 = each(0, 240, 480)
@@ -237,6 +243,17 @@ test "new hours don't change the work that's been done" {
       ..lineup,
       progress: Progress { ..progress, as_of: Moment.epoch(), minutes_used },
     })
+  })
+}
+
+test "new hours come with no other change that could alter a task's time left" {
+  var queue = sample_state().queues.get("q") else never
+  queue.schedule.week.ends_at.hour = 13
+  (was, now) = each((started("a1"), lineup_of("a1~?")), (lineup_of("a1"), started("a1")))
+  expect may_change("sam", was, now)
+  expect not passes(state_with(was), "sam", db => {
+    db.queues.put("q", queue)
+    put_lineup(edit db, now)
   })
 }
 
