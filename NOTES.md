@@ -36,7 +36,7 @@ Finishing days:
 - A task on hold has none, and takes no time in anyone's.
 - Each is a working day, from today on. The task being worked on comes first, and otherwise they never go backwards down the list.
 - The days shown for a swap are the days that the list has once it's accepted.
-- New hours only count from now on, so they don't change the work that's been done. Only days off that are added after they've begun give time back, and only to the task being worked on.
+- Changing working hours or days off never changes, at that moment, the time left on any task. They only count from when they're added or removed, and never give time back.
 
 ## Other rules
 - The assistant is in charge. They make the queue, and it can't be handed over or deleted, so its work stops if their account is disabled.
@@ -65,7 +65,6 @@ Finishing days:
 - A swap's effect is given in calendar days. It can move the days of the tasks between the two, whose managers see that but have no vote.
 - Everyone in a queue sees its swaps, with their reasons and replies. The last 20 that closed are listed.
 - A new queue works Monday to Friday, 9 to 5. Every working day has the same hours, and at least one. Days off are added up to a year at a time, and a queue holds 100 such stretches that aren't over yet. Each change to the hours shows under Activity.
-- Days off that are added late give nothing back from before the assistant last changed their hours or said how much is left.
 - History is kept for good. It lists the last 500 finished tasks, and all of the activity.
 - A holder is mailed when they're asked for a place, and a proposer when someone else ends their swap. No mail about a swap, a hold or being put back names a task, gives a reason, or is written to a disabled account. One person's doings send another at most 20 of them in an hour, and any more only show under Swaps or Activity. An accepted swap is its holder's doing.
 - These count toward the day's limit, across all queues: making a queue, asking to join, adding, editing, rearranging, proposing, putting a task on hold, saying how much is left, and changing working hours or days off. Nothing else counts or is refused by it.

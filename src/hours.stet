@@ -93,9 +93,7 @@ fn save_schedule(edit db: State, edit tx: Tx, viewer: Viewer, schedule: Schedule
 
   var lineup = viewer.lineup(db)
   if lineup.progress is some(progress) {
-    // Days off may be added after they've begun, as for an illness.
-    worked = Schedule { ..queue.schedule, time_off: queue.schedule.time_off + schedule.time_off }
-    lineup.progress = forecast.settled(worked, progress, tx.now)
+    lineup.progress = forecast.settled(queue.schedule, progress, tx.now)
     save(edit db, edit tx, viewer, lineup)
   }
 
