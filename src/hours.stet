@@ -10,12 +10,19 @@ import ./history { record }
 import ./saving { save }
 import ./schedule { Schedule, TimeOff, Week }
 import ./state { Queue, State }
+import ./work { Title }
 
 // These keep a forecast quick to work out.
 const max_time_off = 100
 const max_days_away = 366
 
-pub data WorkingHours { week: Week, time_off: List<TimeOff>, today: Date, may_change: Bool }
+pub data WorkingHours {
+  week: Week,
+  time_off: List<TimeOff>,
+  today: Date,
+  worked_on: Title?,
+  may_change: Bool,
+}
 
 export query show(user: User, db: State, now: Now, queue_id: Text) -> WorkingHours {
   claim if succeeds { access.is_member(db, queue_id, user.id) }
@@ -27,6 +34,7 @@ export query show(user: User, db: State, now: Now, queue_id: Text) -> WorkingHou
     week: schedule.week,
     time_off: schedule.time_off.filter(off => off.last >= today),
     today,
+    worked_on: viewer.lineup(db).worked_on()?.details.title,
     may_change: viewer.may(:run_queue),
   }
 }

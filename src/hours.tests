@@ -1,4 +1,4 @@
-import test_tabs { css }
+import test_tabs { BrowserTab, css, role }
 import server/saved_state
 import server/scenarios { wait }
 import ./desk
@@ -105,6 +105,47 @@ test "after an illness the time left is as it was, until the assistant says othe
 
     office.sam.send(Server.desk.set_hours_left(office.id, office.id_of("Audit"), 32))
     expect audit(office) == (32 * 60, 10)
+  })
+}
+
+const unchanged = "The time left on “Audit” hasn't changed"
+
+fn add_by_form(tab: BrowserTab, off: TimeOff) {
+  tab.type("First day off", "{off.first}")
+  tab.type("Last day off", "{off.last}")
+  tab.click("Add days off")
+}
+
+test "the assistant is told that the time left hasn't changed, and where to change it"
+    with test_tabs {
+  play(() => {
+    office = thursday_office()
+    tab = office.sam.open_tab("/queues/{office.id}/hours")
+    add_by_form(tab, march(1, 12))
+    wait(1m)
+    expect tab.has_text(css("main"), unchanged)
+    add_by_form(tab, march(22, 23))
+    expect not tab.has_text(css("main"), unchanged)
+    tab.click("Remove Mon, Mar 1 to Fri, Mar 12")
+    expect tab.has_text(css("main"), unchanged)
+
+    tab.click("Update time left")
+    tab.click(role(:button, "Update time left"))
+    tab.type("Hours left", "32")
+    tab.click("Save")
+    expect office.entry("Audit").minutes_left == 32 * 60
+  })
+}
+
+test "that's only said of days that have begun, while a task is being worked on" with test_tabs {
+  (first, is_held) = (each(3, 4, 5), each(false, true))
+  play(() => {
+    office = thursday_office()
+    tab = office.sam.open_tab("/queues/{office.id}/hours")
+    if is_held { office.hold("Audit") }
+    add_by_form(tab, march(first, 8))
+    expect tab.count(css(".days-off li")) == 1
+    expect tab.has_text(css("main"), unchanged) == (first <= 4 and not is_held)
   })
 }
 
