@@ -1,8 +1,9 @@
 import calls { Edit }
-import test_tabs { css }
+import test_server
+import test_tabs { BrowserTab, css }
 import server/scenarios { becomes_true, wait }
 import ./main { play }
-import ./office { busy_office }
+import ./office { Office, busy_office }
 import ./work { Details }
 import ./places
 import ./swaps
@@ -111,6 +112,63 @@ test "a reason isn't lost by choosing another task to offer" {
     tab.click("Propose swap")
     expect tab.is_visible("You ask Ann for place 1, and offer place 5")
     expect tab.texts(css(".swap blockquote")) == ["They want a deposit."]
+  })
+}
+
+const offer_box = "Your task to move up"
+const reason_box = "Why do you need it? (optional)"
+const previews = "/_calls/swap_lists/preview"
+
+// Bo has asked for place 1 and given his reason, and the box still says Flights.
+fn asking(office: Office) -> BrowserTab {
+  tab = office.bo.open_tab("/queues/{office.id}")
+  tab.click("Ask for place 1")
+  tab.type(reason_box, "They want a deposit.")
+  tab
+}
+
+fn open_swaps(office: Office) -> List<OpenSwap> {
+  office.ann.send(Server.swap_lists.open(office.id)).open
+}
+
+test "a press before the chosen task's effect has come proposes nothing, and keeps the reason" {
+  play(() => {
+    office = busy_office()
+    (tab, venue) = (asking(office), office.id_of("Venue"))
+    tab.set_network(:late_reply(1s), only: previews)
+    tab.type(offer_box, "5. Venue")
+    always(
+      () => tab.value(offer_box) == venue,
+      () => {
+        wait(800ms)
+        tab.click("Propose swap")
+        expect tab.has_text(css("form"), "Nothing was proposed")
+        expect becomes_true(1s, () => tab.texts(css(".shifts .title")).first() == "Venue")
+      },
+    )
+
+    expect open_swaps(office).is_empty() and tab.value(reason_box) == "They want a deposit."
+    wait(1s)
+    tab.click("Propose swap")
+    [swap] = open_swaps(office) else never
+    expect swap.reason == "They want a deposit."
+    expect office.last_line() == "Bo asked to swap “Venue” (5) with “Report” (1)"
+  })
+}
+
+test "if the chosen task's effect never comes, the earlier task still isn't offered" {
+  play(() => {
+    office = busy_office()
+    tab = asking(office)
+    tab.set_network(:lost_request(test_server.every_time), only: previews)
+    tab.type(offer_box, "5. Venue")
+    for pause in [800ms, 5s, 30s, 2m] {
+      wait(pause)
+      tab.click("Propose swap")
+      expect open_swaps(office).is_empty()
+      expect tab.value(offer_box) == office.id_of("Venue")
+      expect tab.value(reason_box) == "They want a deposit."
+    }
   })
 }
 
