@@ -172,6 +172,38 @@ test "if the chosen task's effect never comes, the earlier task still isn't offe
   })
 }
 
+// Each choice's preview takes its own time, so they can arrive in any order, and around any press.
+type Offer = flights | venue | badges
+type Tenths = Int where 0 <= it <= 30
+data Choice { offer: Offer, delay: Tenths, pause: Tenths, then_presses: Bool }
+
+test "however previews are delayed, a swap offers the last choice, with the effect on the screen" (
+  choices: [Choice; 4],
+) {
+  set_time_limit(10m)
+  play(() => {
+    office = busy_office()
+    office.add(office.bo, "Badges", 1)
+    tab = asking(office)
+    for choice in choices {
+      entry = office.entries().filter(it => it.owner.name == "Bo")[Int(choice.offer)]
+      tab.set_network(:late_reply(100ms * choice.delay + 50ms), only: previews, optional: true)
+      tab.type(offer_box, "{entry.number}. {entry.details.title}")
+      wait(100ms * choice.pause)
+      expect tab.value(offer_box) == entry.id and tab.value(reason_box) == "They want a deposit."
+      shown = tab.texts(css(".shifts .title"))
+      expect shown.is_empty() or shown[0] == entry.details.title
+      expect not shown.is_empty() or choice.pause <= choice.delay
+      if not choice.then_presses { continue }
+
+      tab.click("Propose swap")
+      expect open_swaps(office).map(it => copy it.effect.rising.id)
+        == if shown.is_empty() { [] } else { [copy entry.id] }
+      if not shown.is_empty() { return }
+    }
+  })
+}
+
 test "proposing a swap doesn't show an error while the next screen loads" {
   play(() => {
     office = busy_office()
