@@ -24,6 +24,7 @@ The list:
 - A swap only closes when its holder answers, its proposer takes it back or it lapses. How it closed is recorded, and it stays closed.
 - A swap is refused if either task has changed position since it was proposed, even if it has moved back.
 - Nobody proposes a swap in my name.
+- A proposed swap offers the task that its manager last chose, with the effect that they were shown.
 - Nobody accepts a swap whose effect has changed since they saw it.
 - Each change to the tasks shows under Activity, in the name of whoever made it. That includes holds, with their reasons, and releases.
 - Whenever another manager's edit, drag or swap, or the release of their task, puts me back, and I wasn't a party to it, Activity says so truly. I'm never told of a delay that didn't happen.
@@ -57,7 +58,7 @@ Finishing days:
 - A drag is refused if the order of that manager's tasks has changed since they saw it. Starting, editing or withdrawing a task is refused if it's been edited since, and withdrawing also if its number has changed.
 - A manager can withdraw any task of theirs but the one being worked on. That gives up its place, and it doesn't go into History. Leaving or being removed withdraws all but that one, which then can't be put on hold unless they're let in again.
 - "Your places" only says that a manager holds one place if they have just one task in the list. If they have more, and only one can move, it says that.
-- A swap asks for a higher place, and a task is offered in one swap at a time. Several managers may ask for the same place. Ask suggests the manager's nearest task, and only they change that choice.
+- A swap asks for a higher place, and a task is offered in one swap at a time. Several managers may ask for the same place. Ask suggests the manager's nearest task, and only they change that choice. Until a new choice's effect has come, none is shown, and a press proposes nothing, says so and keeps the reason.
 - A place that was won by a swap is its winner's like any other. They may edit its task, or drag another into it.
 - An edit, a drag, an accepted swap or a release puts a manager back if any task of theirs has a later finishing day just after it than just before, both worked out at the same moment. That leaves out whoever made it, both parties to a swap, and the released task's manager. The assistant's other changes put nobody back.
 - Such a change's line under Activity names each manager who was put back, in the order of their highest places, and how many of their tasks. Each gets one mail, which links to the list. It says who did it, how many tasks finish later, how many of those weren't late and now are, and the highest one's number, old day and new day.

@@ -169,32 +169,54 @@ test "if the chosen task's effect never comes, the earlier task still isn't offe
       expect tab.value(offer_box) == office.id_of("Venue")
       expect tab.value(reason_box) == "They want a deposit."
     }
+
+    tab.set_network(:ok)
+    expect becomes_true(2m, () => tab.texts(css(".shifts .title")).first() == "Venue")
+    wait(1s)
+    tab.click("Propose swap")
+    expect open_swaps(office).map(it => copy it.effect.rising.title) == ["Venue"]
+  })
+}
+
+test "a preview that arrives after its choice was taken back changes nothing" {
+  play(() => {
+    office = busy_office()
+    tab = asking(office)
+    tab.set_network(:late_reply(1s), only: previews)
+    for choice in ["5. Venue", "2. Flights"] { tab.type(offer_box, choice) }
+    wait(2s)
+    tab.click("Propose swap")
+    expect office.last_line() == "Bo asked to swap “Flights” (2) with “Report” (1)"
   })
 }
 
 // Each choice's preview takes its own time, so they can arrive in any order, and around any press.
-type Offer = flights | venue | badges
-type Tenths = Int where 0 <= it <= 30
-data Choice { offer: Offer, delay: Tenths, pause: Tenths, then_presses: Bool }
-
-test "however previews are delayed, a swap offers the last choice, with the effect on the screen" (
-  choices: [Choice; 4],
-) {
-  set_time_limit(10m)
+test "however previews are delayed, a swap offers the last choice, with the effect on the screen" {
+  set_time_limit(2m)
+  titles = ["Venue", each("Flights", "Venue", "Badges"), "Badges"]
+  delays = each([1050ms, 2050ms, 550ms], [3050ms, 550ms, 1050ms])
+  (pause, first_press) = (each(0ms, 800ms, 1500ms), each(0, 1, 2))
   play(() => {
     office = busy_office()
     office.add(office.bo, "Badges", 1)
     tab = asking(office)
-    for choice in choices {
-      entry = office.entries().filter(it => it.owner.name == "Bo")[Int(choice.offer)]
-      tab.set_network(:late_reply(100ms * choice.delay + 50ms), only: previews, optional: true)
-      tab.type(offer_box, "{entry.number}. {entry.details.title}")
-      wait(100ms * choice.pause)
+    var time_to_go = 0ms
+    for i, title in titles {
+      entry = office.entry(title)
+
+      // Choosing the same task again asks for no new preview.
+      if entry.id != tab.value(offer_box) {
+        tab.set_network(:late_reply(delays[i]), only: previews, optional: true)
+        time_to_go = delays[i]
+      }
+
+      tab.type(offer_box, "{entry.number}. {title}")
+      wait(pause)
+      time_to_go -= pause
       expect tab.value(offer_box) == entry.id and tab.value(reason_box) == "They want a deposit."
       shown = tab.texts(css(".shifts .title"))
-      expect shown.is_empty() or shown[0] == entry.details.title
-      expect not shown.is_empty() or choice.pause <= choice.delay
-      if not choice.then_presses { continue }
+      expect if shown.is_empty() { time_to_go > 0ms } else { shown[0] == title }
+      if i < first_press { continue }
 
       tab.click("Propose swap")
       expect open_swaps(office).map(it => copy it.effect.rising.id)

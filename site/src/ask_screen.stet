@@ -15,7 +15,9 @@ view AskScreen(
 ) at "/queues/{queue_id}/swaps/for/{wanted_id}" in QueueFrame {
   live preview = await Server.swap_lists.preview(queue_id, wanted_id, @offer)
   live wanted = @preview.effect.falling
-  live offered_id = @preview.effect.rising.id
+
+  // After a new choice, the preview is of the earlier task until the next one arrives.
+  live is_shown = @preview.effect.rising.id == @offer
 
   <main class="flow medium">
     <hgroup>
@@ -25,23 +27,31 @@ view AskScreen(
     <div class="card stack">
       <label>
         "Your task to move up"
-        <select value={@offered_id} on.change={@offer = value}>
+        <select value={@offer} on.change={@offer = value}>
           for entry in @preview.offers {
             <option value={entry.id}>"{entry.number}. {entry.details.title}"</option>
           }
         </select>
       </label>
-      <EffectView effect={@preview.effect} today={@preview.today}/>
-      <AskForm queue_id={queue_id} effect={@preview.effect}/>
+      if @is_shown {
+        <EffectView effect={@preview.effect} today={@preview.today}/>
+      } else {
+        <p class="muted" role="status">"Working out what this swap would do…"</p>
+      }
+      <AskForm queue_id={queue_id} effect={@preview.effect} is_shown={@is_shown}/>
     </div>
   </main>
 }
 
-view AskForm(queue_id: Text, effect: Effect) {
+view AskForm(queue_id: Text, effect: Effect, is_shown: Bool) {
   live decision = calls.deciding_on(effect)
 
   <form
     on.submit={
+      if not is_shown {
+        fail calls.invalid("Nothing was proposed. Press again once you've seen the swap's effect.")
+      }
+
       _ = await Server.swaps.propose(queue_id, @decision.seen, form)
       router.push("/queues/{queue_id}/swaps")
     }
