@@ -1,11 +1,18 @@
 // Text that people need isn't cut off, and doesn't run off the screen.
+import calls { Seen }
 import test_tabs { BrowserTab, css, in_row }
+import time { Date }
 import server/scenarios
 import ./main { play }
-import ./office { busy_office, open_office }
+import ./office { Office, busy_office, member_id, open_office }
+import ./account { signed_in }
+import ./work { Details }
 import ./people { member_at }
 import ./swaps
 import ./team
+import ./queues
+import ./places
+import ./swap_lists
 
 with scenarios, test_tabs
 
@@ -59,3 +66,103 @@ test "a proposer can read the whole of a reply, and of why a swap lapsed" {
     expect_whole(tab, ".past-swaps small", [320, 390, 1440])
   })
 }
+
+// ## Every screen, with every text at its limit
+
+// These may be cut: a field, whose text scrolls as it's typed or chosen; the picture of the days
+// ahead, which scrolls sideways; the queue's name and your own in the bar; and text for a screen
+// reader.
+const may_be_cut = "input, select, textarea, .agenda, .agenda *, .shortened, .sr-only"
+const has_no_box = "body > div, .board > aside, .table-toolbar-end"
+
+fn expect_all_whole(tab: BrowserTab) {
+  for width in [320, 390, 660, 900, 1440] {
+    tab.resize(width, 800)
+    expect not tab.overflows_horizontally(css("html, body *:not({may_be_cut}, {has_no_box})"))
+  }
+}
+
+// Opens a dialog by these presses, looks at it, and cancels it.
+fn expect_whole_dialog(tab: BrowserTab, presses: [Str]) {
+  for label in presses { tab.click(label) }
+  expect tab.count(css("dialog[open]")) == 1
+  expect_all_whole(tab)
+  tab.click("Cancel")
+}
+
+test "no screen or question cuts off a name, an address, a title, a note, a reason or a reply" {
+  set_time_limit(5m)
+  filler = each("W", "Wide words ")
+  play(() => {
+    (sam_name, ann_name, bo_name) =
+      (longest("Sam", filler, 100), longest("Ann", filler, 100), longest("Bo", filler, 100))
+    (sam, ann, bo, cy) = (
+      member_at(long_address("sam"), sam_name),
+      member_at(long_address("ann"), ann_name),
+      member_at(long_address("bo"), bo_name),
+      member_at(long_address("cy"), longest("Cy", filler, 100)),
+    )
+
+    id = sam.send(Server.queues.create("America/Argentina/Buenos_Aires", longest("Q", filler, 60)))
+    for manager in [copy ann, copy bo, copy cy] { manager.send(Server.team.ask_to_join(id)) }
+    for name in [ann_name, bo_name] { sam.send(Server.team.let_in(id, member_id(sam, id, name))) }
+    office = Office { id, sam, ann, bo, cy }
+
+    // The first is done, the second is on hold, the third is in hand, and the rest are in swaps.
+    titles = List.filled_by(6, i => longest("{i}", filler, 120))
+    note = longest("", filler, 1000)
+    for i, title in titles {
+      details = Details { title, hours: 199.75, needed_by: Date.of(2027, 8, 25), note }
+      _ = (if i < 4 { office.ann } else { office.bo }).send(Server.places.add(office.id, details))
+    }
+
+    _ = office.propose(office.bo, titles[4], titles[3])
+    office.start(titles[0])
+    office.finish(titles[0])
+    office.hold(titles[1], longest("", filler, 200))
+    office.start(titles[2])
+    declined = office.propose(office.bo, titles[5], titles[3])
+    office.ann.send(Server.swaps.decline(office.id, declined, note))
+    preview = Server.swap_lists.preview(office.id, office.id_of(titles[3]), office.id_of(titles[5]))
+    _ = office.bo.send(
+      Server.swaps.propose(office.id, Seen.of(office.bo.send(preview).effect), note)
+    )
+
+    queue = "/queues/{office.id}"
+    for person in [copy office.sam, copy office.ann, copy office.bo] {
+      tab = person.open_tab("/")
+      expect_all_whole(tab)
+      for section in ["", "/swaps", "/history", "/team", "/hours"] {
+        tab.visit("{queue}{section}")
+        expect_all_whole(tab)
+      }
+
+      tab.close()
+    }
+
+    expect_all_whole(office.cy.open_tab("/join/{office.id}"))
+    expect_all_whole(signed_in("admin").open_tab("/people"))
+
+    manager = office.bo.open_tab(queue)
+    expect_whole_dialog(manager, ["Options for {titles[4]}", "Withdraw"])
+    expect_whole_dialog(manager, ["Options for {titles[4]}", "Edit"])
+    manager.click("Ask for place 3")
+    expect_all_whole(manager)
+
+    desk = office.sam.open_tab(queue)
+    for label in ["Finish", "Put on hold"] { expect_whole_dialog(desk, [label]) }
+    desk.click("Team")
+    expect_whole_dialog(desk, ["Remove {ann_name}"])
+    desk.click("Hours")
+    for field in ["First day off", "Last day off"] { desk.type(field, "2027-03-01") }
+    desk.click("Add days off")
+    expect desk.is_visible("Update time left")
+    expect_all_whole(desk)
+  })
+}
+
+fn longest(start: Str, filler: Str, size: Int) -> Text {
+  "{"{start}{filler.repeat(size)}".first_bytes(size - 1)}."
+}
+
+fn long_address(name: Str) -> Text { "{name}{"w".repeat(60)}@{"m".repeat(60)}.example.com" }
