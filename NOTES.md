@@ -30,6 +30,9 @@ The list:
 - Whenever another manager's edit, drag or swap, or the release of their task, puts me back, and I wasn't a party to it, Activity says so truly. I'm never told of a delay that didn't happen.
 - What has happened is never rewritten.
 
+The screen:
+- Nothing that I need for a decision is hidden or cut off without a plain way to read it.
+
 The day's limit:
 - No account makes more than 1,000 counted changes in a UTC day, and nobody else's doings use up mine.
 
@@ -67,6 +70,7 @@ Finishing days:
 - Everyone in a queue sees its swaps, with their reasons and replies. The last 20 that closed are listed.
 - A new queue works Monday to Friday, 9 to 5. Every working day has the same hours, and at least one. Days off are added up to a year at a time, and a queue holds 100 such stretches that aren't over yet. Each change to the hours shows under Activity.
 - When the assistant adds or removes days off whose first day is today or earlier, while a task is being worked on, the screen says that its time left hasn't changed, and points to "Update time left".
+- Names, addresses, titles, notes, reasons and replies wrap, from 320 pixels wide up. Only the queue's name and your own are shortened, in the bar at the top.
 - History is kept for good. It lists the last 500 finished tasks, and all of the activity.
 - A holder is mailed when they're asked for a place, and a proposer when someone else ends their swap. No mail about a swap, a hold or being put back names a task, gives a reason, or is written to a disabled account. One person's doings send another at most 20 of them in an hour, and any more only show under Swaps or Activity. An accepted swap is its holder's doing.
 - These count toward the day's limit, across all queues: making a queue, asking to join, adding, editing, rearranging, proposing, putting a task on hold, saying how much is left, and changing working hours or days off. Nothing else counts or is refused by it.

@@ -3,6 +3,15 @@
 @palette { color: #3b4a9e; gray: warm }
 :root { --font-heading: Charter, "Bitstream Charter", Georgia, serif }
 
+/* What people wrote wraps, even within a word. The look would cut a list's small print to a line. */
+:is(h1, h2, p, blockquote, small, .person, .wrap) { overflow-wrap: anywhere }
+.list small, .change { white-space: normal }
+
+/* The bar has just one line, so a long name is shortened there. */
+.brand { min-width: 0 }
+.shortened { overflow: hidden; white-space: nowrap; text-overflow: ellipsis }
+button .shortened { max-width: 10rem }
+
 .welcome { display: grid; justify-items: center; gap: .75rem; max-width: 26rem; margin: 6vh auto 1rem; text-align: center }
 .sign-in { width: 100%; max-width: 24rem; margin-inline: auto }
 .signed-out { visibility: hidden }
@@ -77,7 +86,7 @@ main > .alert { max-width: none }
   margin-bottom: .25rem; font: 600 .75rem/1.5 var(--font-sans); letter-spacing: .06em;
   text-transform: uppercase; color: var(--muted-foreground);
 }
-.headline { font: 600 1.25rem/1.3 var(--font-heading); overflow-wrap: anywhere }
+.headline { font: 600 1.25rem/1.3 var(--font-heading) }
 .desk { border-top: 3px solid var(--primary) }
 .finish { overflow-wrap: anywhere }
 .finish button { max-width: 100%; height: auto; padding-block: .3125rem; white-space: normal }
@@ -92,6 +101,11 @@ main > .alert { max-width: none }
   .when { grid-area: 2 / 2; display: flex; flex-wrap: wrap; align-items: baseline; column-gap: .5rem }
   .entries:has(.actions > *) .actions { width: auto }
   .entries-heading { display: none }
+
+  /* Two buttons would leave a row's text too little room, so they go below it. */
+  .list > li:has(> :nth-child(3)) { flex-wrap: wrap }
+  .list > li:has(> :nth-child(3)) > div { flex-basis: 100% }
+
   nav a:has(.count) { position: relative }
   .count { position: absolute; top: .125rem; inset-inline-start: calc(50% + .5rem) }
 }
@@ -104,7 +118,6 @@ main.medium { max-width: 58rem }
   border-radius: var(--radius); background: var(--muted);
 }
 .impacts .person { font-weight: 600 }
-.swap blockquote { overflow-wrap: anywhere }
 
 /* The days ahead */
 .agenda { display: flex; gap: .5rem; margin-bottom: 1.5rem; padding: 0; list-style: none; overflow-x: auto }

@@ -8,6 +8,8 @@ import ./office { Office, busy_office, member_id, open_office }
 import ./account { signed_in }
 import ./work { Details }
 import ./people { member_at }
+import ./hours
+import ./schedule { TimeOff }
 import ./swaps
 import ./team
 import ./queues
@@ -73,12 +75,16 @@ test "a proposer can read the whole of a reply, and of why a swap lapsed" {
 // ahead, which scrolls sideways; the queue's name and your own in the bar; and text for a screen
 // reader.
 const may_be_cut = "input, select, textarea, .agenda, .agenda *, .shortened, .sr-only"
-const has_no_box = "body > div, .board > aside, .table-toolbar-end"
+const has_no_box = "option, body > div, .board > aside, .table-toolbar-end"
+
+// History's table is a little wider than its section, and has a scroll bar if it needs one.
+const around_history = ".table-layout, :has(.table-layout), .table-layout .data-table"
 
 fn expect_all_whole(tab: BrowserTab) {
   for width in [320, 390, 660, 900, 1440] {
     tab.resize(width, 800)
-    expect not tab.overflows_horizontally(css("html, body *:not({may_be_cut}, {has_no_box})"))
+    parts = css("html, body *:not({may_be_cut}, {has_no_box}, {around_history})")
+    expect not tab.overflows_horizontally(parts)
   }
 }
 
@@ -116,6 +122,10 @@ test "no screen or question cuts off a name, an address, a title, a note, a reas
       _ = (if i < 4 { office.ann } else { office.bo }).send(Server.places.add(office.id, details))
     }
 
+    // A long leave makes the swaps' effects as wordy as they get.
+    (some(first), some(last)) = (Date.of(2027, 5, 17), Date.of(2028, 5, 12)) else never
+    office.sam.send(Server.hours.add_time_off(office.id, TimeOff { first, last }))
+
     _ = office.propose(office.bo, titles[4], titles[3])
     office.start(titles[0])
     office.finish(titles[0])
@@ -147,11 +157,12 @@ test "no screen or question cuts off a name, an address, a title, a note, a reas
     expect_whole_dialog(manager, ["Options for {titles[4]}", "Withdraw"])
     expect_whole_dialog(manager, ["Options for {titles[4]}", "Edit"])
     manager.click("Ask for place 3")
+    expect manager.is_visible("Becomes late") and manager.is_visible("Back on time")
     expect_all_whole(manager)
 
     desk = office.sam.open_tab(queue)
     for label in ["Finish", "Put on hold"] { expect_whole_dialog(desk, [label]) }
-    desk.click("Team")
+    desk.visit("{queue}/team")
     expect_whole_dialog(desk, ["Remove {ann_name}"])
     desk.click("Hours")
     for field in ["First day off", "Last day off"] { desk.type(field, "2027-03-01") }

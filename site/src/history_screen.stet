@@ -49,7 +49,7 @@ view ShareTile(share: Share) {
 view FinishedTable(finished: List<DoneTask>) {
   live columns = [
     data_table.column("title", "Task", cell_class: "wrap"),
-    data_table.column("owner.name", "For", filter: true),
+    data_table.column("owner.name", "For", filter: true, cell_class: "wrap"),
     data_table.column("hours", "Estimate"),
     data_table.column("day", "Finished"),
   ]

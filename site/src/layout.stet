@@ -45,7 +45,7 @@ pub view AccountMenu(name: Str) {
   <div class="row end">
     <menus.Menu aria-label="Your account" class="ghost">
       view label() {
-        <Avatar name={name}/><span class="wide-only">{name}</span>
+        <Avatar name={name}/><span class="wide-only shortened">{name}</span>
       }
       <menus.MenuLink href="/">"Your queues"</menus.MenuLink>
       <menus.MenuLink href="/account">"Account settings"</menus.MenuLink>

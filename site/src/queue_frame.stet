@@ -23,7 +23,9 @@ pub view QueueFrame(queue_id: Text, children: view()) at "/queues/{queue_id}" in
   <title>{@queue.name}</title>
   <div class="shell">
     <header>
-      <a class="brand" href="/"><Icon name={icons.list_ordered}/>{@queue.name}</a>
+      <a class="brand" href="/">
+        <Icon name={icons.list_ordered}/><span class="shortened">{@queue.name}</span>
+      </a>
       <nav>
         <a href="/queues/{queue_id}" aria-current={if @section == "" { "page" }}>
           <Icon name={icons.rows_3}/>"Queue"
