@@ -2,10 +2,10 @@ import calls { Edit, Seen }
 import tasks
 import test_tabs { BrowserTab, css }
 import time
-import server/scenarios { anonymous, becomes_true, kill, start, wait }
+import server/scenarios { TestClient, anonymous, becomes_true, kill, start, wait }
 import ./account { joined, signed_in }
 import ./main { play }
-import ./office { Office, busy_office, member_id }
+import ./office { Office, busy_office, member_id, open_office }
 import ./board
 import ./team
 import ./swap_lists
@@ -155,14 +155,32 @@ test "a manager is only told that they hold one place if they do" with test_tabs
     if steps.contains("start") { office.start("Report") }
     if steps.contains("hold") { office.hold("Report") }
     if steps.contains("release") { office.sam.send(office.releasing("Report")) }
-    advice = [office.ann, office.bo, office.cy].map(manager => {
-      copy manager.open_tab("/queues/{office.id}").texts(css(".own-places p"))[0]
-    })
-
-    expect advice == [
+    expect [office.ann, office.bo, office.cy].map(it => advice_for(office, it)) == [
       "Only one of your tasks can move. To move it higher, ask for a swap.",
       "Drag your tasks into any order. The numbers stay yours, and nobody else moves.",
       "You hold one place. To move higher, ask for a swap.",
+    ]
+  })
+}
+
+fn advice_for(office: Office, manager: TestClient) -> Text {
+  copy manager.open_tab("/queues/{office.id}").texts(css(".own-places p"))[0]
+}
+
+test "a manager whose only task can't move isn't told that they have none" with test_tabs {
+  play(() => {
+    office = open_office()
+    office.add(office.ann, "A", 6)
+    office.add(office.bo, "B", 2)
+    office.start("A")
+    wait(1h)
+    office.hold("A")
+    office.start("B")
+    office.ann.send(office.releasing("A"))
+    expect [office.ann, office.bo, office.cy].map(it => advice_for(office, it)) == [
+      "None of your tasks can move. Each task that you add gets you a place.",
+      "None of your tasks can move. Each task that you add gets you a place.",
+      "You have no tasks waiting. Each one that you add gets you a place.",
     ]
   })
 }
