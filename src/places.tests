@@ -185,6 +185,44 @@ test "a manager whose only task can't move isn't told that they have none" with 
   })
 }
 
+// Ann gets up to two tasks that can move, after one in each state that stops a task from moving.
+test "whatever has become of a manager's tasks, what \"Your places\" says of them is true"
+    with test_tabs {
+  set_time_limit(2m)
+  steps = each(
+    "",
+    "add start",
+    "add hold",
+    "add start hold",
+    "add start hold release",
+    "add hold add start",
+  )
+  movable = each(0, 1, 2)
+  play(() => {
+    office = open_office()
+    var fixed = 0
+    for step in steps.words() {
+      if step == "add" { fixed += 1 }
+      title = "Fixed {fixed}"
+      match step {
+        "add" => office.add(office.ann, title, 1)
+        "start" => office.start(title)
+        "hold" => office.hold(title)
+        else => office.sam.send(office.releasing(title))
+      }
+    }
+
+    office.add(office.bo, "Other", 1)
+    for _ in 0..movable { office.add(office.ann, "Free", 1) }
+    advice = advice_for(office, office.ann)
+    expect advice.contains("no tasks") == (fixed + movable == 0)
+    expect advice.contains("None of your tasks can move") == (fixed > 0 and movable == 0)
+    expect advice.contains("You hold one place") == (fixed == 0 and movable == 1)
+    expect advice.contains("Only one of your tasks can move") == (fixed > 0 and movable == 1)
+    expect advice.contains("Drag") == (movable > 1)
+  })
+}
+
 test "a move goes back if the assistant starts the task while it's on its way" with test_tabs {
   play(() => {
     office = busy_office()
