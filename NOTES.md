@@ -60,7 +60,7 @@ Finishing days:
 - A task may have a day that it's needed by, which can't be set in the past. It only marks the task as late, and never moves it. A task on hold is late once that day has passed.
 - A drag is refused if the order of that manager's tasks has changed since they saw it. Starting, editing or withdrawing a task is refused if it's been edited since, and withdrawing also if its number has changed.
 - A manager can withdraw any task of theirs but the one being worked on. That gives up its place, and it doesn't go into History. Leaving or being removed withdraws all but that one, which then can't be put on hold unless they're let in again.
-- "Your places" only says that a manager holds one place if they have just one task in the list. If they have more, and only one can move, it says that.
+- "Your places" only says that a manager has no tasks waiting if they have none in the list, and that they hold one place if they have just one. Otherwise, if none of their tasks can move, or only one, it says that.
 - A swap asks for a higher place, and a task is offered in one swap at a time. Several managers may ask for the same place. Ask suggests the manager's nearest task, and only they change that choice. Until a new choice's effect has come, none is shown, and a press proposes nothing, says so and keeps the reason.
 - A place that was won by a swap is its winner's like any other. They may edit its task, or drag another into it.
 - An edit, a drag, an accepted swap or a release puts a manager back if any task of theirs has a later finishing day just after it than just before, both worked out at the same moment. That leaves out whoever made it, both parties to a swap, and the released task's manager. The assistant's other changes put nobody back.

@@ -7,7 +7,7 @@ import ./marks { Ticket }
 
 pub view OwnPlaces(queue_id: Text, entries: List<Entry>) {
   live saved = entries.filter(it => it.may_move)
-  live has_several = entries.count(it => it.owner.is_me) > 1
+  live own_count = entries.count(it => it.owner.is_me)
 
   // A move shows at once, and goes back if it's refused.
   live shown = in_order(@saved, Server.places.rearrange.pending_for(queue_id)?.order else [])
@@ -26,8 +26,13 @@ pub view OwnPlaces(queue_id: Text, entries: List<Entry>) {
       <h2 class="eyebrow">"Your places"</h2>
       <p class="muted">
         match @saved.size {
+          0
+            if @own_count
+              > 0 => "None of your tasks can move. Each task that you add gets you a place."
           0 => "You have no tasks waiting. Each one that you add gets you a place."
-          1 if @has_several => "Only one of your tasks can move. To move it higher, ask for a swap."
+          1
+            if @own_count
+              > 1 => "Only one of your tasks can move. To move it higher, ask for a swap."
           1 => "You hold one place. To move higher, ask for a swap."
           else => "Drag your tasks into any order. The numbers stay yours, and nobody else moves."
         }
