@@ -1,7 +1,7 @@
 # Notes
 
 ## Open questions
-- Should Finish offer to start a released task that waits above the one being worked on? The next task is meant to be the nearest below, but a task below mine is only started while mine is on hold. That rule wins, so today no task is offered then. The assistant presses "It's done", and then starts the released task.
+None.
 
 ## Rules that always hold
 Who may see and do what:
@@ -45,7 +45,7 @@ Finishing days:
 ## Other rules
 - The assistant is in charge. They make the queue, and it can't be handed over or deleted, so its work stops if their account is disabled.
 - The current task is the one being worked on or, if there's none, the highest that isn't on hold. Only it can be started or put on hold. Only the task being worked on can be finished, or have its time left changed.
-- The question that Finish asks has a button that also starts the next task, at the same moment. That's the nearest one below that isn't on hold. There's no such button if there's none, or while a task above isn't on hold. The plain "It's done" starts nothing. Activity gets the finish and then the start.
+- The question that Finish asks has a button that also starts the next task, at the same moment. That's the nearest one below that isn't on hold. There's no such button if there's none, or while a task above isn't on hold, as when one has been released. The plain "It's done" starts nothing. Activity gets the finish and then the start.
 - That button goes on naming the task that was next when the question opened. If that has since been edited or is no longer next, the press is refused, the question closes and the screen says why.
 - A start can't be undone. A task that's started by mistake, or called off, can be put on hold, and its manager can then withdraw it.
 - A hold needs a reason, of up to 200 characters. The list shows it, and when the hold began. Any number of tasks can be on hold. The task's manager gets one mail, with its number and a link to the list.
@@ -67,7 +67,7 @@ Finishing days:
 - Such a change's line under Activity names each manager who was put back, in the order of their highest places, and how many of their tasks. Each gets one mail, which links to the list. It says who did it, how many tasks finish later, how many of those weren't late and now are, and the highest one's number, old day and new day.
 - A swap's effect lists both tasks and each one between them, in full and above Accept or Propose, so that only the page scrolls.
 - A swap's effect is given in calendar days. It can move the days of the tasks between the two, whose managers see that but have no vote.
-- Everyone in a queue sees its swaps, with their reasons and replies. The last 20 that closed are listed.
+- Everyone in a queue sees its swaps. A swap's reason is only shown while it's open. The last 20 that closed are listed, with any reply.
 - A new queue works Monday to Friday, 9 to 5. Every working day has the same hours, and at least one. Days off are added up to a year at a time, and a queue holds 100 such stretches that aren't over yet. Each change to the hours shows under Activity.
 - When the assistant adds or removes days off whose first day is today or earlier, while a task is being worked on, the screen says that its time left hasn't changed, and points to "Update time left".
 - Names, addresses, titles, notes, reasons and replies wrap, from 320 pixels wide up. Only the queue's name and your own are shortened, in the bar at the top.
