@@ -25,6 +25,25 @@ export mutation propose(
   seen: Seen<Effect>,
   reason: Note,
 ) -> Text {
+  // Any swap that's new is of those two tasks, and that effect is true of it at this moment.
+  spec reader = private_rows.read_as(queue_id)
+  claim if succeeds {
+    (before, schedule) = ((old db).lineup(reader), access.queue(db, queue_id).schedule)
+    every swap in db.lineup(reader).proposals {
+      before.proposals.has(swap)
+        or (swap.rising.task_id == seen.value.rising.id
+          and swap.falling.task_id == seen.value.falling.id
+          and foretells(
+            seen.value,
+            before,
+            swap.rising.place,
+            swap.falling.place,
+            schedule,
+            old tx.now,
+          ))
+    }
+  }
+
   viewer = access.viewer(db, tx.user_id, queue_id, :hold_places)
   allowance.spend(edit db, tx)
   var lineup = viewer.lineup(db)
