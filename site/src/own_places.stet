@@ -24,19 +24,7 @@ pub view OwnPlaces(queue_id: Text, entries: List<Entry>) {
   <div class="card stack own-places">
     <div>
       <h2 class="eyebrow">"Your places"</h2>
-      <p class="muted">
-        match @saved.size {
-          0
-            if @own_count
-              > 0 => "None of your tasks can move. Each task that you add gets you a place."
-          0 => "You have no tasks waiting. Each one that you add gets you a place."
-          1
-            if @own_count
-              > 1 => "Only one of your tasks can move. To move it higher, ask for a swap."
-          1 => "You hold one place. To move higher, ask for a swap."
-          else => "Drag your tasks into any order. The numbers stay yours, and nobody else moves."
-        }
-      </p>
+      <p class="muted">{advice(@saved.size, @own_count)}</p>
       if entries.any(it => it.may_withdraw and not it.may_move) {
         <p class="muted">"A task that's on hold, or has been started, stays where it is."</p>
       }
@@ -58,6 +46,15 @@ pub view OwnPlaces(queue_id: Text, entries: List<Entry>) {
       </Sortable>
     }
   </div>
+}
+
+// `movable` is how many of the manager's `own` tasks can move.
+table advice(movable: Int, own: Int) -> Str {
+  _ | 0 => "You have no tasks waiting. Each one that you add gets you a place."
+  0 | _ => "None of your tasks can move. Each task that you add gets you a place."
+  1 | 1 => "You hold one place. To move higher, ask for a swap."
+  1 | _ => "Only one of your tasks can move. To move it higher, ask for a swap."
+  _ | _ => "Drag your tasks into any order. The numbers stay yours, and nobody else moves."
 }
 
 // The tasks change their order, and the numbers stay where they were.
