@@ -1,6 +1,5 @@
 // What any change to a list has to respect. `State.rules` asks these about each list that's saved.
 // They judge only the list before and after, and don't share the code that changed it.
-import ./finishing { work_left }
 import ./forecast { in_minutes, local_time, minutes_left }
 import ./lineup { Lineup, Progress, places_of }
 import ./schedule { Schedule }
@@ -169,13 +168,6 @@ pub fn keeps_work_done(
   new_hours: Schedule,
   now: Moment,
 ) -> Bool {
-  claim if result {
-    every place in 0..before.tasks.size {
-      place < after.tasks.size
-        and work_left(place, after, new_hours, now) == work_left(place, before, old_hours, now)
-    }
-  }
-
   if after.tasks != before.tasks or after.progress?.place != before.progress?.place { return false }
   (some(was), some(saved)) = (before.progress, after.progress) else return true
   minutes_left(new_hours, saved, local_time(new_hours, now))

@@ -2,6 +2,7 @@
 // day is right, and forecast.stet works the days out.
 import time { Date }
 import zone { LocalTime }
+import ./fairness { keeps_work_done }
 import ./forecast { in_minutes, time_in }
 import ./lineup { Lineup, Progress }
 import ./schedule { Schedule }
@@ -155,6 +156,21 @@ pub proof fn days_are_in_order(
 
   prove work_through(places.0, lineup, schedule, now)
     <= work_through(places.1, lineup, schedule, now)
+}
+
+// A change of hours or days off that can be saved leaves each task with the time left that it had.
+pub proof fn new_hours_keep_time_left(
+  before: Lineup,
+  after: Lineup,
+  old_hours: Schedule,
+  new_hours: Schedule,
+  now: Moment,
+  place: Int,
+) {
+  require keeps_work_done(before, after, old_hours, new_hours, now)
+  require 0 <= place < before.tasks.size
+  claim after.tasks == before.tasks
+  claim work_left(place, after, new_hours, now) == work_left(place, before, old_hours, now)
 }
 
 // When two waiting tasks change places, those above and below them keep their days.

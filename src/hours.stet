@@ -97,7 +97,6 @@ fn save_schedule(edit db: State, edit tx: Tx, viewer: Viewer, schedule: Schedule
   allowance.spend(edit db, tx)
   queue = access.queue(db, viewer.queue_id)
   if schedule == queue.schedule { return }
-  record(edit db, edit tx, viewer, activity)
 
   var lineup = viewer.lineup(db)
   if lineup.progress is some(progress) {
@@ -105,5 +104,6 @@ fn save_schedule(edit db: State, edit tx: Tx, viewer: Viewer, schedule: Schedule
     save(edit db, edit tx, viewer, lineup)
   }
 
+  record(edit db, edit tx, viewer, activity)
   db.queues.put(viewer.queue_id, Queue { ..queue, schedule })
 }
