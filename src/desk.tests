@@ -11,7 +11,7 @@ import ./schedule { TimeOff }
 import ./swap_lists
 import ./team
 import ./main { play }
-import ./office { Office, busy_office, inbox, member_id, open_office }
+import ./office { Office, busy_office, inbox, member_id, open_office, put_back_subject }
 import ./board
 
 with scenarios
@@ -63,7 +63,7 @@ test "a task on hold keeps its number and its time, and the assistant carries on
     expect office.last_line() == "Sam put “Flights” on hold: Need passport number"
 
     expect inbox("Ann", since)
-      == ["Sam has put your task at number 1 on hold. https://app.example/queues/{office.id}"]
+      == [office.mail("A task of yours is on hold", "Sam has put your task at number 1 on hold.")]
     expect inbox("Bo", since).is_empty() and inbox("Cy", since).is_empty()
     expect since.places_reached("Flights").is_empty()
       and since.places_reached("passport").is_empty()
@@ -130,12 +130,6 @@ test "any task but the one being worked on can go, and that can't be held once i
 
 // ## Releasing
 
-fn put_back_mail(office: Office, by: Str, days: Str) -> List<Text> {
-  [
-    "{by} has put you back. 1 of your tasks finishes later, and none has become late. Number 3 has gone {days}. https://app.example/queues/{office.id}",
-  ]
-}
-
 test "a released task waits for the one being worked on, and goes on from where it was" {
   play(() => {
     office = flights_office()
@@ -149,7 +143,12 @@ test "a released task waits for the one being worked on, and goes on from where 
     office.ann.send(office.releasing("Flights"))
     expect office.entry("Report").is_worked_on and office.days() == [2, 2, 3]
     expect office.last_line() == "Ann released “Flights”, which put back Cy (1 task)"
-    expect inbox("Cy", since) == put_back_mail(office, "Ann", "from 2 March to 3 March")
+    expect inbox("Cy", since) == [
+      office.mail(
+        put_back_subject,
+        "Ann has put you back. 1 of your tasks finishes later, and none has become late. Number 3 has gone from 2 March to 3 March.",
+      ),
+    ]
     expect ["Ann", "Bo", "Sam"].all(name => inbox(name, since).is_empty())
     expect office.start("Flights") fails e and e.message == "You're already working on “Report”."
 
@@ -174,7 +173,12 @@ test "the assistant's release puts a manager back, in the assistant's name" {
     office.sam.send(office.releasing("A"))
     expect office.days() == [3, 1, 3]
     expect office.last_line() == "Sam released “A”, which put back Cy (1 task)"
-    expect inbox("Cy", since) == put_back_mail(office, "Sam", "from 1 March to 3 March")
+    expect inbox("Cy", since) == [
+      office.mail(
+        put_back_subject,
+        "Sam has put you back. 1 of your tasks finishes later, and none has become late. Number 3 has gone from 1 March to 3 March.",
+      ),
+    ]
     expect inbox("Ann", since).size == 1 and inbox("Bo", since).is_empty()
 
     office.ann.send(office.withdrawing("A"))
@@ -332,8 +336,9 @@ test "the swaps lapse, and each proposer is mailed once" {
     office.move_on("A", "B")
     expect cy.send(Server.swap_lists.past(id)).map(it => (copy it.id, copy it.outcome))
       == [(swap_id, :lapsed)]
-    expect inbox("Cy", since)
-      == ["Your swap with Bo for place 2 has lapsed. https://app.example/queues/{id}/swaps"]
+    expect inbox("Cy", since) == [
+      office.mail("Your swap has lapsed", "Your swap with Bo for place 2 has lapsed.", "/swaps"),
+    ]
     expect bo.send(accepting) fails e and e.message.starts_with("That swap has lapsed")
     expect office.order() == "B C"
   })

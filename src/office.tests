@@ -142,11 +142,24 @@ pub fn Office.lines(self) -> List<Text> {
 
 pub fn Office.last_line(self) -> Text { @lines()[0] }
 
-// The text of each mail that someone has been sent, once any that's waiting has gone.
-pub fn inbox(name: Str, since: Checkpoint) -> List<Text> {
+// ## Mail
+
+pub data Mail { subject: Text, text: Text, link: Text }
+
+// Each mail that someone has been sent, once any that's waiting has gone.
+pub fn inbox(name: Str, since: Checkpoint) -> List<Mail> {
   wait(20s)
   to_them: Text = "MAIL {name}@example.com"
   since.outgoing_calls(to_them).map(call => {
-    last_as_reply([copy call]).body.lines().filter(line => not line.is_blank()).join(" ")
+    lines = last_as_reply([copy call]).body.lines().filter(line => not line.is_blank())
+    [text, link] = lines else panic("a mail is one paragraph and a link")
+    Mail { subject: call.header("subject"), text, link }
   })
 }
+
+// The mail to expect. Its link leads to the list, or to a `section` such as "/swaps".
+pub fn Office.mail(self, subject: Str, text: Str, section: Str = "") -> Mail {
+  Mail { subject, text, link: "https://app.example/queues/{@id}{section}" }
+}
+
+pub const put_back_subject = "You've been put back"

@@ -6,7 +6,7 @@ import server/scenarios { checkpoint, wait }
 import ./account { signed_in }
 import ./hours
 import ./main { play }
-import ./office { Office, inbox, member_id, open_office }
+import ./office { Office, inbox, member_id, open_office, put_back_subject }
 import ./people
 import ./places
 import ./schedule { TimeOff }
@@ -16,11 +16,6 @@ import ./work { Details }
 with scenarios
 
 fn march(day: Int) -> Date { Date.of(2027, 3, day) else panic("no such day") }
-
-// What an inbox holds if it has just this mail, which links to the list.
-fn one_mail(office: Office, text: Str) -> List<Text> {
-  ["{text} https://app.example/queues/{office.id}"]
-}
 
 test "a manager is told when a place that she gave up is filled with more work" with test_tabs {
   play(() => {
@@ -35,10 +30,12 @@ test "a manager is told when a place that she gave up is filled with more work" 
     since = checkpoint()
     _ = office.bo.send(office.resizing("Call", 200))
     expect office.entry("Call").details.hours == 200
-    expect inbox("Ann", since) == one_mail(
-      office,
-      "Bo has put you back. 1 of your tasks finishes later, and 1 has become late. Number 2 has gone from 1 March to 5 April.",
-    )
+    expect inbox("Ann", since) == [
+      office.mail(
+        put_back_subject,
+        "Bo has put you back. 1 of your tasks finishes later, and 1 has become late. Number 2 has gone from 1 March to 5 April.",
+      ),
+    ]
     expect since.places_reached("Board pack").is_empty() and since.places_reached("Call").is_empty()
     expect office.ann.open_tab("/queues/{office.id}/history").texts(css(".activity p")).first()
       == "Bo changed “Call” from 0.25 h to 200 h, which put back Ann (1 task)"
@@ -55,10 +52,12 @@ test "a task that finishes later on the same day isn't put back" {
 
     _ = office.bo.send(office.resizing("Call", 4.25))
     expect office.last_line() == "Bo changed “Call” from 4 h to 4.25 h, which put back Ann (1 task)"
-    expect inbox("Ann", since) == one_mail(
-      office,
-      "Bo has put you back. 1 of your tasks finishes later, and none has become late. Number 2 has gone from 1 March to 2 March.",
-    )
+    expect inbox("Ann", since) == [
+      office.mail(
+        put_back_subject,
+        "Bo has put you back. 1 of your tasks finishes later, and none has become late. Number 2 has gone from 1 March to 2 March.",
+      ),
+    ]
   })
 }
 
@@ -82,14 +81,18 @@ test "a drag tells each manager whom it puts back, once, and dragging back tells
     office.bo.send(office.rearranging(["A", "E"]))
     expect office.last_line() == "Bo rearranged their own places"
 
-    expect inbox("Ann", since) == one_mail(
-      office,
-      "Bo has put you back. 2 of your tasks finish later, and none has become late. The highest, number 2, has gone from 1 March to 3 March.",
-    )
-    expect inbox("Cy", since) == one_mail(
-      office,
-      "Bo has put you back. 1 of your tasks finishes later, and none has become late. Number 3 has gone from 1 March to 3 March.",
-    )
+    expect inbox("Ann", since) == [
+      office.mail(
+        put_back_subject,
+        "Bo has put you back. 2 of your tasks finish later, and none has become late. The highest, number 2, has gone from 1 March to 3 March.",
+      ),
+    ]
+    expect inbox("Cy", since) == [
+      office.mail(
+        put_back_subject,
+        "Bo has put you back. 1 of your tasks finishes later, and none has become late. Number 3 has gone from 1 March to 3 March.",
+      ),
+    ]
     expect inbox("Bo", since).is_empty()
   })
 }
@@ -106,14 +109,27 @@ test "a swap tells those between its tasks once it's accepted, and not its two p
     office.ann.send(office.accepting(office.ann, swap))
     expect office.last_line()
       == "Ann agreed to swap “C” (3) with “A” (1), which put back Cy (1 task)"
-    expect inbox("Cy", since) == one_mail(
-      office,
-      "A swap between Bo and Ann has put you back. 1 of your tasks finishes later, and none has become late. Number 2 has gone from 1 March to 3 March.",
-    )
+    expect inbox("Cy", since) == [
+      office.mail(
+        put_back_subject,
+        "A swap between Bo and Ann has put you back. 1 of your tasks finishes later, and none has become late. Number 2 has gone from 1 March to 3 March.",
+      ),
+    ]
 
-    link = "https://app.example/queues/{office.id}/swaps"
-    expect inbox("Ann", since) == ["Bo asks for your place 1, and offers place 3. {link}"]
-    expect inbox("Bo", since) == ["Your swap with Ann for place 1 was accepted. {link}"]
+    expect inbox("Ann", since) == [
+      office.mail(
+        "You have a swap to answer",
+        "Bo asks for your place 1, and offers place 3.",
+        "/swaps",
+      ),
+    ]
+    expect inbox("Bo", since) == [
+      office.mail(
+        "Your swap was accepted",
+        "Your swap with Ann for place 1 was accepted.",
+        "/swaps",
+      ),
+    ]
   })
 }
 
@@ -145,10 +161,12 @@ test "a mail counts only the tasks that this change made later, and late" {
     }
 
     _ = office.bo.send(office.resizing("Call", 9))
-    expect inbox("Ann", since) == one_mail(
-      office,
-      "Bo has put you back. 4 of your tasks finish later, and 2 have become late. The highest, number 3, has gone from 2 March to 3 March.",
-    )
+    expect inbox("Ann", since) == [
+      office.mail(
+        put_back_subject,
+        "Bo has put you back. 4 of your tasks finish later, and 2 have become late. The highest, number 3, has gone from 2 March to 3 March.",
+      ),
+    ]
   })
 }
 

@@ -1,41 +1,43 @@
-import server/scenarios { Checkpoint, checkpoint, last_as_reply, wait }
+import server/scenarios { checkpoint, wait }
 import ./main { play }
 import ./account { signed_in }
-import ./office { Office, busy_office, inbox, member_id, open_office }
+import ./office { Office, busy_office, inbox, member_id, open_office, put_back_subject }
 import ./people
 import ./swaps
 import ./team
 import ./work { Hours }
-
-fn last_mail_to(name: Str, since: Checkpoint) -> Text? {
-  wait(20s)
-  to_them: Text = "MAIL {name}@example.com"
-  sent = since.outgoing_calls(to_them)
-  if sent.is_empty() { none } else { Text(last_as_reply(sent).body.lines()[0]) }
-}
 
 test "the holder is mailed a swap, and the proposer how it ended" with scenarios {
   play(() => {
     office = busy_office()
     since = checkpoint()
     swap = office.propose(office.bo, "Venue", "Report")
-    expect last_mail_to("Ann", since) == "Bo asks for your place 1, and offers place 5."
-    expect last_mail_to("Bo", since) is none and last_mail_to("Cy", since) is none
+    expect inbox("Ann", since) == [
+      office.mail(
+        "You have a swap to answer",
+        "Bo asks for your place 1, and offers place 5.",
+        "/swaps",
+      ),
+    ]
+    expect inbox("Bo", since).is_empty() and inbox("Cy", since).is_empty()
 
     _ = office.propose(office.cy, "Survey", "Report")
     office.ann.send(office.accepting(office.ann, swap))
-    expect last_mail_to("Bo", since) == "Your swap with Ann for place 1 was accepted."
-    expect inbox("Cy", since).sorted() == [
-      "A swap between Bo and Ann has put you back. 1 of your tasks finishes later, and none has become late. Number 3 has gone from 3 March to 5 March. https://app.example/queues/{office.id}",
-      "Your swap with Ann for place 1 has lapsed. https://app.example/queues/{office.id}/swaps",
+    expect inbox("Bo", since) == [
+      office.mail(
+        "Your swap was accepted",
+        "Your swap with Ann for place 1 was accepted.",
+        "/swaps",
+      ),
+    ]
+    expect inbox("Cy", since).sorted_by(it => copy it.text) == [
+      office.mail(
+        put_back_subject,
+        "A swap between Bo and Ann has put you back. 1 of your tasks finishes later, and none has become late. Number 3 has gone from 3 March to 5 March.",
+      ),
+      office.mail("Your swap has lapsed", "Your swap with Ann for place 1 has lapsed.", "/swaps"),
     ]
   })
-}
-
-fn mails_to(name: Str, since: Checkpoint) -> Int {
-  wait(20s)
-  to_them: Text = "MAIL {name}@example.com"
-  since.outgoing_calls(to_them).size
 }
 
 test "asking over and over doesn't flood the holder, or keep out anyone else's mail"
@@ -48,12 +50,12 @@ test "asking over and over doesn't flood the holder, or keep out anyone else's m
       )
     }
 
-    expect mails_to("Ann", since) == 20
+    expect inbox("Ann", since).size == 20
     _ = office.propose(office.cy, "Survey", "Report")
-    expect mails_to("Ann", since) == 21
+    expect inbox("Ann", since).size == 21
     wait(2h)
     _ = office.propose(office.bo, "Venue", "Report")
-    expect mails_to("Ann", since) == 22
+    expect inbox("Ann", since).size == 22
   })
 }
 
@@ -63,7 +65,7 @@ test "someone whose account is disabled isn't mailed" with scenarios {
     signed_in("admin")
       .send(Server.people.set_disabled(member_id(office.sam, office.id, "Ann"), true))
     _ = office.propose(office.bo, "Venue", "Report")
-    expect mails_to("Ann", since) == 0
+    expect inbox("Ann", since).size == 0
   })
 }
 
@@ -90,7 +92,7 @@ test "one person causes at most 20 mails to another in an hour, of any kind" wit
   play(() => {
     (office, since, outcome) = (open_office(), checkpoint(), each_answer())
     for round in 0..22 { answer(office, round, ask(office, round), outcome) }
-    expect mails_to("Ann", since) == 20 and mails_to("Bo", since) == 20
+    expect inbox("Ann", since).size == 20 and inbox("Bo", since).size == 20
   })
 }
 
@@ -106,7 +108,7 @@ test "a proposer is only mailed while they can open the queue" with scenarios {
     }
 
     can_open = office.bo.post_call(Server.team.list(office.id)).status() == 200
-    expect mails_to("Bo", since) == if can_open { 1 } else { 0 }
+    expect inbox("Bo", since).size == if can_open { 1 } else { 0 }
   })
 }
 
@@ -125,14 +127,14 @@ test "being put back shares that limit, which for a swap is its holder's" with s
       _ = office.ann.send(office.resizing("A", Hours.units(day * 800)))
     }
 
-    expect mails_to("Cy", since) == 20
+    expect inbox("Cy", since).size == 20
 
     office.ann.send(office.accepting(office.ann, office.propose(office.bo, "C", "A")))
     expect office.last_line().ends_with("which put back Cy (1 task)")
-    expect mails_to("Cy", since) == 20
+    expect inbox("Cy", since).size == 20
 
     for hours in [Hours.units(100), 200] { _ = office.bo.send(office.resizing("C", hours)) }
-    expect mails_to("Cy", since) == 21
+    expect inbox("Cy", since).size == 21
   })
 }
 
@@ -147,7 +149,7 @@ test "a hold's mail shares that limit, and isn't written to a disabled account" 
       office.sam.send(office.releasing("A"))
     }
 
-    expect mails_to("Ann", since) == if is_disabled { 0 } else { 20 }
+    expect inbox("Ann", since).size == if is_disabled { 0 } else { 20 }
   })
 }
 
