@@ -113,8 +113,7 @@ fn set_up_queue(sam: TestClient, name: Str) -> List<TestClient> {
     office.add(if i < 4 { ann } else { bo }, title, 2)
   }
 
-  spare = office.entry(titles[3])
-  _ = ann.send(Server.places.revise(id, spare.id, Edit.of(spare.details, spare.details)))
+  _ = ann.send(office.revising(titles[3], _ => {}))
   ann.send(office.withdrawing(titles[3]))
   bo.send(office.rearranging([titles[4], titles[5]]))
   office.start(titles[0])

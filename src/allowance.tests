@@ -30,7 +30,8 @@ fn adding(office: Office, title: Str) -> ExportCall<Text> {
   Server.places.add(office.id, Details { title, hours: 1 })
 }
 
-// Bo makes this many counted changes to one of his tasks.
+// Bo makes this many counted changes to one of his tasks. `Office.revise` would fetch the list
+// twice for each, which is too slow for a thousand.
 fn edit_often(office: Office, title: Str, times: Int) {
   var entry = office.entry(title)
   for round in 0..times {
@@ -78,7 +79,7 @@ test "an account has 1,000 changes in a UTC day, across its queues and across a 
     (line, since) = (office.last_line(), checkpoint())
     for _ in 0..2 {
       expect is_over_limit(office.bo, adding(office, "Cake"))
-      expect is_over_limit(office.bo, office.resizing("Call", 200))
+      expect is_over_limit(office.bo, office.revising("Call", it => { it.hours = 200 }))
       expect is_over_limit(office.bo, office.rearranging(["Venue", "Call"]))
       expect is_over_limit(office.bo, office.proposing(office.bo, "Venue", "Report"))
       expect is_over_limit(office.bo, Server.queues.create("UTC", "Mine"))

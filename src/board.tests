@@ -289,7 +289,7 @@ test "a press is refused if its task was edited or is no longer next, and a fres
     office.start("A")
     desk = ask_to_finish(office)
     match change {
-      "edit" => { _ = office.bo.send(office.resizing("B", 5)) }
+      "edit" => office.revise("B", it => { it.hours = 5 })
       "drag" => office.bo.send(office.rearranging(["C", "B"]))
       else => office.bo.send(office.withdrawing("B"))
     }

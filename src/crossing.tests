@@ -8,7 +8,6 @@ import ./history
 import ./main { play }
 import ./office { Office, open_office }
 import ./places { move_last_up }
-import ./work { Details }
 
 type Press = drag | withdraw | save_edit | start | hold | move_on
 
@@ -67,19 +66,13 @@ fn happen(office: Office, meanwhile: Meanwhile) {
     :venue_wins_third => cy.send(office.accepting(cy, office.propose(bo, "Venue", "Survey")))
     :ann_rearranges => ann.send(office.rearranging(["Minutes", "Report"]))
     :bo_rearranges => bo.send(office.rearranging(["Venue", "Flights", "Badges"]))
-    :report_grows => grow(office, ann, "Report")
-    :venue_grows => grow(office, bo, "Venue")
+    :report_grows => office.revise("Report", it => { it.hours = 99 })
+    :venue_grows => office.revise("Venue", it => { it.hours = 99 })
     :survey_goes => cy.send(office.withdrawing("Survey"))
     :bo_adds => office.add(bo, "Cake", 1)
     :cy_adds => office.add(cy, "Cake", 1)
     :sam_holds_two => for entry in office.entries()[..2] { office.hold(entry.details.title) }
   }
-}
-
-fn grow(office: Office, manager: TestClient, title: Str) {
-  entry = office.entry(title)
-  change = Edit.of(entry.details, Details { ..entry.details, hours: 99 })
-  _ = manager.send(Server.places.revise(office.id, entry.id, change))
 }
 
 fn changes_made(office: Office) -> Int {

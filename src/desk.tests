@@ -222,7 +222,8 @@ test "a hold lapses its own task's swaps, and drags and other swaps pass over it
 }
 
 fn expect_fixed(office: Office) {
-  expect office.ann.send(office.resizing("A", 2)) fails e and e.message.contains("been started")
+  expect office.ann.send(office.revising("A", it => { it.hours = 2 })) fails e
+    and e.message.contains("been started")
   expect office.ann.send(office.rearranging(["C", "A"])) fails e and e.message == order_has_changed
   expect office.propose(office.bo, "B", "A") fails e and e.message.contains("been started")
 }
@@ -359,10 +360,11 @@ test "of two such requests at once, one finishes a task" {
 test "when it races an edit of the next task, just one of them is saved" {
   play(() => {
     office = abc_office()
-    (moving_on, resizing) = (office.moving_on("A", "B"), office.resizing("B", 5))
+    (moving_on, revising) =
+      (office.moving_on("A", "B"), office.revising("B", it => { it.hours = 5 }))
     simulate(only: [], () => {
       are_saved = tasks.map_index(2, i => {
-        reply = if i == 0 { office.sam.post_call(moving_on) } else { office.bo.post_call(resizing) }
+        reply = if i == 0 { office.sam.post_call(moving_on) } else { office.bo.post_call(revising) }
         reply.status() < 300
       })
 

@@ -4,8 +4,6 @@ import server/scenarios { wait }
 import ./account { signed_in }
 import ./main { play }
 import ./office { Office, busy_office, open_office }
-import ./work { Details }
-import ./places
 
 with scenarios, test_tabs
 
@@ -42,15 +40,13 @@ test "finished tasks are listed, and count toward their manager's share for 30 d
 test "everyone can see who changed the list, and how" {
   play(() => {
     office = busy_office()
-    (id, survey) = (copy office.id, office.entry("Survey"))
     office.bo.send(office.accepting(office.bo, office.propose(office.cy, "Survey", "Flights")))
-    longer = Details { ..survey.details, hours: 10.5 }
-    _ = office.cy.send(Server.places.revise(id, survey.id, Edit.of(survey.details, longer)))
+    office.revise("Survey", it => { it.hours = 10.5 })
     office.cy.send(office.withdrawing("Survey"))
     office.ann.send(office.rearranging(["Minutes", "Report"]))
     work_through(office, ["Minutes"])
 
-    expect office.bo.open_tab("/queues/{id}/history").texts(css(".activity p"))[..8] == [
+    expect office.bo.open_tab("/queues/{office.id}/history").texts(css(".activity p"))[..8] == [
       "Sam finished “Minutes”",
       "Sam started “Minutes”",
       "Ann rearranged their own places",

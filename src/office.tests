@@ -65,6 +65,17 @@ pub fn Office.order(self) -> Text { @entries().map(it => "{it.details.title}").j
 // Each task's day of the month, or 0 if it has none.
 pub fn Office.days(self) -> List<Int> { @entries().map(it => Int(it.finishes?.day else 0)) }
 
+// The task's own manager edits it.
+pub fn Office.revise(self, title: Str, change: fn(edit Details)) {
+  owner = match @entry(title).owner.name {
+    "Ann" => @ann
+    "Bo" => @bo
+    else => @cy
+  }
+
+  _ = owner.send(@revising(title, change))
+}
+
 pub fn Office.start(self, title: Str) { @sam.send(@starting(title)) }
 
 pub fn Office.hold(self, title: Str, reason: Reason = "Waiting") {
@@ -110,6 +121,13 @@ pub fn Office.releasing(self, title: Str) -> ExportCall<()> {
   Server.desk.release(@id, entry.id, entry.hold?.id else "")
 }
 
+pub fn Office.revising(self, title: Str, change: fn(edit Details)) -> ExportCall<Details> {
+  entry = @entry(title)
+  var details = copy entry.details
+  change(edit details)
+  Server.places.revise(@id, entry.id, Edit.of(entry.details, details))
+}
+
 pub fn Office.withdrawing(self, title: Str) -> ExportCall<()> {
   entry = @entry(title)
   Server.places.withdraw(@id, entry.id, entry.number, Seen.of(entry.details))
@@ -128,11 +146,6 @@ pub fn Office.accepting(self, manager: TestClient, swap_id: Str) -> ExportCall<(
 
 pub fn Office.propose(self, manager: TestClient, offered: Str, wanted: Str) -> Text {
   manager.send(@proposing(manager, offered, wanted))
-}
-
-pub fn Office.resizing(self, title: Str, hours: Hours) -> ExportCall<Details> {
-  entry = @entry(title)
-  Server.places.revise(@id, entry.id, Edit.of(entry.details, Details { ..entry.details, hours }))
 }
 
 // The latest lines under Activity, with the newest first.

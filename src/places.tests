@@ -27,16 +27,15 @@ test "managers who rearrange at the same time each get their own order" {
 test "nobody else can edit, withdraw or move a manager's task, not even the assistant" {
   play(() => {
     office = busy_office()
-    (id, report) = (copy office.id, office.entry("Report"))
-    change = Edit.of(report.details, Details { title: "Nothing", hours: 1 })
+    revising = office.revising("Report", it => { it = Details { title: "Nothing", hours: 1 } })
     for person in [copy office.bo, copy office.sam] {
-      expect person.send(Server.places.revise(id, report.id, change)) fails e
-        and e.kind is :forbidden
+      expect person.send(revising) fails e and e.kind is :forbidden
       expect person.send(office.withdrawing("Report")) fails e and e.kind is :forbidden
       expect person.send(office.rearranging(["Report"])) fails e and e.kind is :forbidden
     }
 
-    expect office.sam.send(Server.places.add(id, report.details)) fails e and e.kind is :forbidden
+    adding = Server.places.add(office.id, office.entry("Report").details)
+    expect office.sam.send(adding) fails e and e.kind is :forbidden
   })
 }
 
@@ -78,15 +77,15 @@ test "removing a manager withdraws their waiting tasks, but not one that's start
 
 test "an overdue task can still be edited, but not from a screen that's out of date" {
   play(() => {
-    Office { id, ann, .. } = busy_office()
+    office = busy_office()
+    Office { id, ann, .. } = office
     first = Details { title: "Badges", hours: 1, needed_by: time.Date.of(2027, 3, 1) }
     task_id = ann.send(Server.places.add(id, first))
     wait(48h)
-    _ = ann.send(Server.places.revise(id, task_id, Edit.of(first, Details { ..first, hours: 2 })))
+    stale = office.revising("Badges", it => { it.hours = 3 })
+    office.revise("Badges", it => { it.hours = 2 })
 
-    stale = Edit.of(first, Details { ..first, hours: 3 })
-    expect ann.send(Server.places.revise(id, task_id, stale)) fails e
-      and e.code == "changed_elsewhere"
+    expect ann.send(stale) fails e and e.code == "changed_elsewhere"
     expect ann.send(Server.places.withdraw(id, task_id, 6, Seen.of(first))) fails e
       and e.code == "changed_elsewhere"
   })
@@ -293,11 +292,10 @@ test "a manager who agrees to give up place 5 doesn't lose place 1" with test_ta
 test "the assistant doesn't start a task that has just been rewritten" with test_tabs {
   play(() => {
     office = busy_office()
-    (tab, report) = (office.sam.open_tab("/queues/{office.id}"), office.entry("Report"))
+    tab = office.sam.open_tab("/queues/{office.id}")
     tab.set_network(:late_request(2s))
     tab.click("Start")
-    rewriting = Edit.of(report.details, Details { title: "Audit", hours: 200 })
-    _ = office.ann.send(Server.places.revise(office.id, report.id, rewriting))
+    office.revise("Report", it => { it = Details { title: "Audit", hours: 200 } })
     wait(10s)
     expect not office.entry("Audit").is_worked_on
   })

@@ -28,7 +28,7 @@ test "a manager is told when a place that she gave up is filled with more work" 
     wait(20s)  // for the swap's own mail
 
     since = checkpoint()
-    _ = office.bo.send(office.resizing("Call", 200))
+    office.revise("Call", it => { it.hours = 200 })
     expect office.entry("Call").details.hours == 200
     expect inbox("Ann", since) == [
       office.mail(
@@ -47,10 +47,10 @@ test "a task that finishes later on the same day isn't put back" {
     (office, since) = (open_office(), checkpoint())
     office.add(office.bo, "Call", 1)
     office.add(office.ann, "Report", 4)
-    _ = office.bo.send(office.resizing("Call", 4))
+    office.revise("Call", it => { it.hours = 4 })
     expect office.last_line() == "Bo changed “Call” from 1 h to 4 h"
 
-    _ = office.bo.send(office.resizing("Call", 4.25))
+    office.revise("Call", it => { it.hours = 4.25 })
     expect office.last_line() == "Bo changed “Call” from 4 h to 4.25 h, which put back Ann (1 task)"
     expect inbox("Ann", since) == [
       office.mail(
@@ -160,7 +160,7 @@ test "a mail counts only the tasks that this change made later, and late" {
       _ = office.ann.send(Server.places.add(office.id, due))
     }
 
-    _ = office.bo.send(office.resizing("Call", 9))
+    office.revise("Call", it => { it.hours = 9 })
     expect inbox("Ann", since) == [
       office.mail(
         put_back_subject,
@@ -174,7 +174,7 @@ test "nobody is told of a delay that only came of time passing" {
   play(() => {
     (office, since) = (office_of_five_tasks(), checkpoint())
     wait(24h)
-    _ = signed_in("Bo").send(office.resizing("A", 2))
+    _ = signed_in("Bo").send(office.revising("A", it => { it.hours = 2 }))
     expect office.last_line() == "Bo changed “A” from 1 h to 2 h" and inbox("Ann", since).is_empty()
   })
 }

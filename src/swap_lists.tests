@@ -4,8 +4,6 @@ import test_tabs { BrowserTab, css }
 import server/scenarios { becomes_true, wait }
 import ./main { play }
 import ./office { Office, busy_office }
-import ./work { Details }
-import ./places
 import ./swaps
 
 with scenarios, test_tabs
@@ -15,9 +13,7 @@ with scenarios, test_tabs
 test "a manager previews a swap and proposes it, and its holder sees the same and accepts" {
   play(() => {
     office = busy_office()
-    survey = office.entry("Survey")
-    dated = Details { ..survey.details, needed_by: Date.of(2027, 3, 4) }
-    _ = office.cy.send(Server.places.revise(office.id, survey.id, Edit.of(survey.details, dated)))
+    office.revise("Survey", it => { it.needed_by = Date.of(2027, 3, 4) })
     wait(1h)
 
     asker = office.bo.open_tab("/queues/{office.id}")

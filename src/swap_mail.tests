@@ -124,7 +124,7 @@ test "being put back shares that limit, which for a swap is its holder's" with s
     }
 
     for day in 1..=11 {
-      _ = office.ann.send(office.resizing("A", Hours.units(day * 800)))
+      office.revise("A", it => { it.hours = Hours.units(day * 800) })
     }
 
     expect inbox("Cy", since).size == 20
@@ -133,7 +133,10 @@ test "being put back shares that limit, which for a swap is its holder's" with s
     expect office.last_line().ends_with("which put back Cy (1 task)")
     expect inbox("Cy", since).size == 20
 
-    for hours in [Hours.units(100), 200] { _ = office.bo.send(office.resizing("C", hours)) }
+    for hours in [Hours.units(100), 200] {
+      office.revise("C", it => { it.hours = hours })
+    }
+
     expect inbox("Cy", since).size == 21
   })
 }

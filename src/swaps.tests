@@ -7,7 +7,6 @@ import ./hours
 import ./schedule { TimeOff }
 import ./swap_lists
 import ./work { Details, Hours }
-import ./places
 import ./desk
 
 with scenarios
@@ -73,9 +72,8 @@ test "a swap isn't accepted if the offered task has grown since the holder looke
   play(() => {
     office = busy_office()
     swap = office.propose(office.ann, "Minutes", "Flights")
-    (accepting, minutes) = (office.accepting(office.bo, swap), office.entry("Minutes"))
-    growing = Edit.of(minutes.details, Details { ..minutes.details, hours: 40 })
-    _ = office.ann.send(Server.places.revise(office.id, minutes.id, growing))
+    accepting = office.accepting(office.bo, swap)
+    office.revise("Minutes", it => { it.hours = 40 })
     expect office.bo.send(accepting) fails e and e.message.contains("Have another look")
     office.bo.send(office.accepting(office.bo, swap))
   })
@@ -95,8 +93,8 @@ fn happen(office: Office, meanwhile: Meanwhile) {
   (id, sam) = (copy office.id, copy office.sam)
   shown = sam.send(Server.hours.show(id))
   match meanwhile {
-    :resized(title, size) => revise(office, title, details => { details.hours = size })
-    :due_today(title) => revise(office, title, details => { details.needed_by = shown.today })
+    :resized(title, size) => office.revise(title, it => { it.hours = size })
+    :due_today(title) => office.revise(title, it => { it.needed_by = shown.today })
     :needs_longer => {
       office.start("Report")
       sam.send(Server.desk.set_hours_left(id, office.id_of("Report"), 14))
@@ -110,19 +108,6 @@ fn happen(office: Office, meanwhile: Meanwhile) {
       sam.send(Server.hours.add_time_off(id, TimeOff { first: shown.today, last: shown.today }))
     :waited(duration) => wait(duration)
   }
-}
-
-fn revise(office: Office, title: Str, change: fn(edit Details)) {
-  entry = office.entry(title)
-  var details = copy entry.details
-  change(edit details)
-  owner = match entry.owner.name {
-    "Ann" => office.ann
-    "Bo" => office.bo
-    else => office.cy
-  }
-
-  _ = owner.send(Server.places.revise(office.id, entry.id, Edit.of(entry.details, details)))
 }
 
 fn each_change_of_effect() -> Meanwhile {
