@@ -69,6 +69,33 @@ test "a screen that's left open keeps up with the clock" {
   })
 }
 
+test "the questions for Put on hold and Finish only speak of swaps that would lapse" {
+  play(() => {
+    office = busy_office()
+    _ = office.propose(office.bo, "Venue", "Report")
+    desk = office.sam.open_tab("/queues/{office.id}")
+    expect question_for(desk, "Put on hold")
+      == "It keeps place 1, and you can carry on with the next task. Its swaps will lapse."
+    desk.click("Start")
+    expect question_for(desk, "Finish") == "The tasks behind it will move up one place."
+
+    _ = office.propose(office.bo, "Venue", "Survey")
+    desk.reload()
+    expect question_for(desk, "Finish")
+      == "The tasks behind it will move up one place, and their swaps will lapse."
+    expect question_for(desk, "Put on hold")
+      == "It keeps place 1, and you can carry on with the next task."
+  })
+}
+
+// Presses a button, reads what its question says will happen, and cancels.
+fn question_for(desk: BrowserTab, button: Str) -> Text {
+  desk.click(button)
+  [detail] = desk.texts(css("dialog hgroup p")) else never
+  desk.click("Cancel")
+  detail
+}
+
 // ## Holds
 
 test "the assistant holds a task and carries on, and its manager releases it" {

@@ -3,7 +3,11 @@ import test_tabs { css }
 import server/scenarios { wait }
 import ./account { signed_in }
 import ./main { play }
-import ./office { Office, busy_office, open_office }
+import ./office { Office, busy_office, let_in, member_id, open_office }
+import ./desk
+import ./hours
+import ./schedule { TimeOff, Week }
+import ./work { Details }
 
 with scenarios, test_tabs
 
@@ -37,6 +41,21 @@ test "finished tasks are listed, and count toward their manager's share for 30 d
   })
 }
 
+test "History dates a task by the assistant's zone" {
+  play(() => {
+    office = open_office()
+    office.add(office.ann, "Audit", 200)
+    week = office.sam.send(Server.hours.show(office.id)).week
+    in_tokyo = Week { ..week, zone: "Asia/Tokyo" }
+    _ = office.sam.send(Server.hours.set_week(office.id, Edit.of(week, in_tokyo)))
+    office.start("Audit")
+    wait(7h)
+    office.finish("Audit")
+    expect office.sam.open_tab("/queues/{office.id}/history").texts(css("tbody td"))
+      == ["Audit", "Ann", "200 h", "Mar 2, 2027"]
+  })
+}
+
 test "everyone can see who changed the list, and how" {
   play(() => {
     office = busy_office()
@@ -55,6 +74,56 @@ test "everyone can see who changed the list, and how" {
       "Bo (you) agreed to swap “Survey” (3) with “Flights” (2)",
       "Cy asked to swap “Survey” (3) with “Flights” (2)",
       "Bo (you) added “Venue”, of 20 h",
+    ]
+  })
+}
+
+test "an edit's line gives the old title and hours if they changed, and no change gets no line" {
+  play(() => {
+    office = open_office()
+    office.add(office.ann, "Report", 6)
+    office.revise("Report", it => { it.title = "Summary" })
+    expect office.last_line() == "Ann edited “Summary” (which was “Report”)"
+    office.revise("Summary", it => { it = Details { title: "Digest", hours: 2 } })
+    expect office.last_line() == "Ann changed “Digest” (which was “Summary”) from 6 h to 2 h"
+    office.revise("Digest", it => { it.note = "Keep it short." })
+    expect office.last_line() == "Ann edited “Digest”"
+
+    lines = office.lines()
+    office.revise("Digest", _ => {})
+    expect office.lines() == lines
+  })
+}
+
+test "changes to the team, the hours and the time left each get a line" {
+  play(() => {
+    office = open_office()
+    Office { id, sam, .. } = office
+    office.add(office.ann, "Report", 6)
+    earlier = office.lines().size
+
+    di = let_in(sam, id, "Di")
+    office.start("Report")
+    sam.send(Server.desk.set_hours_left(id, office.id_of("Report"), 1.5))
+    week = sam.send(Server.hours.show(id)).week
+    var mornings = copy week
+    mornings.ends_at.hour = 13
+    _ = sam.send(Server.hours.set_week(id, Edit.of(week, mornings)))
+    friday = Date.of(2027, 3, 5) else never
+    sam.send(Server.hours.add_time_off(id, TimeOff { first: friday, last: friday }))
+    sam.send(Server.hours.remove_time_off(id, TimeOff { first: friday, last: friday }))
+    di.send(Server.team.remove(id, member_id(sam, id, "Di")))
+    sam.send(Server.team.remove(id, member_id(sam, id, "Cy")))
+
+    expect office.lines().reversed()[earlier..] == [
+      "Sam let Di in",
+      "Sam started “Report”",
+      "Sam said that “Report” needs 1.5 h more",
+      "Sam changed their hours",
+      "Sam added days off",
+      "Sam removed days off",
+      "Di left",
+      "Sam removed Cy",
     ]
   })
 }

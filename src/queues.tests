@@ -1,6 +1,7 @@
 import test_tabs { css, open_tab }
 import server/scenarios
 import ./account { join_by_form, joined }
+import ./hours
 import ./main { play }
 import ./office { busy_office }
 
@@ -28,5 +29,14 @@ test "each person's first screen says what's waiting for them" with test_tabs {
     expect office.ann.open_tab("/").texts(css(".badge")) == ["1 swap to answer", "You're a manager"]
     expect office.bo.open_tab("/").texts(css(".badge")) == ["You're a manager"]
     expect di.open_tab("/").texts(css(".badge")) == ["Waiting to be let in"]
+  })
+}
+
+test "a queue gets the zone of its maker's browser, or UTC if that's unknown" {
+  (guess, zone) = each(("Asia/Tokyo", "Asia/Tokyo"), ("Mars/Olympus", "UTC"))
+  play(() => {
+    sam = joined("Sam")
+    id = sam.send(Server.queues.create(guess, "Front office"))
+    expect sam.send(Server.hours.show(id)).week.zone == zone
   })
 }

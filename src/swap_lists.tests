@@ -3,7 +3,7 @@ import test_server
 import test_tabs { BrowserTab, css }
 import server/scenarios { becomes_true, wait }
 import ./main { play }
-import ./office { Office, busy_office }
+import ./office { Office, busy_office, open_office }
 import ./swaps
 
 with scenarios, test_tabs
@@ -296,5 +296,56 @@ test "a swap's effect lists a task on hold that it passes over, with no day" {
     expect tab.texts(css(".after")) == ["Today", "On hold", "Tomorrow"]
     expect tab.texts(css(".impacts li")).sorted()
       == ["Ann 1 task later", "Bo no change", "Cy (you) 1 task sooner"]
+  })
+}
+
+test "a swap's effect says which tasks get back on time, and which are still late" {
+  play(() => {
+    office = open_office()
+    office.add(office.ann, "A", 8)
+    office.add(office.cy, "B", 8)
+    office.add(office.bo, "C", 8)
+    for title in ["B", "C"] {
+      office.revise(title, it => { it.needed_by = Date.of(2027, 3, 1) })
+    }
+
+    tab = office.bo.open_tab("/queues/{office.id}")
+    tab.click("Ask for place 1")
+    expect tab.texts(css(".shifts .title")) == ["C", "B", "A"]
+    expect tab.texts(css(".change"))
+      == ["2 days sooner Back on time", "Same day Still late", "2 days later"]
+  })
+}
+
+test "Lately has the last 20 swaps that closed, with the latest first" {
+  play(() => {
+    office = busy_office()
+    Office { id, ann, bo, .. } = office
+    ann.send(Server.swaps.decline(id, office.propose(bo, "Venue", "Report"), ""))
+    for times in 1..=20 {
+      wait(1s)
+      bo.send(Server.swaps.take_back(id, office.propose(bo, "Venue", "Report")))
+      if times < 19 { continue }
+
+      outcomes = bo.open_tab("/queues/{id}/swaps").texts(css(".past-swaps .badge"))
+      expect outcomes.size == 20 and outcomes[..19].all(it => it == "Taken back")
+      expect outcomes[19] == if times == 19 { "Declined" } else { "Taken back" }
+    }
+  })
+}
+
+test "open swaps are listed oldest first, after any that are yours to answer" {
+  play(() => {
+    office = busy_office()
+    _ = office.propose(office.cy, "Survey", "Flights")
+    _ = office.propose(office.bo, "Venue", "Report")
+    expect office.sam.open_tab("/queues/{office.id}/swaps").texts(css(".swap h2")) == [
+      "Cy asks Bo for place 2, and offers place 3",
+      "Bo asks Ann for place 1, and offers place 5",
+    ]
+    expect office.ann.open_tab("/queues/{office.id}/swaps").texts(css(".swap h2")) == [
+      "Bo asks you for place 1, and offers place 5",
+      "Cy asks Bo for place 2, and offers place 3",
+    ]
   })
 }

@@ -40,6 +40,38 @@ test "the holder is mailed a swap, and the proposer how it ended" with scenarios
   })
 }
 
+test "each mail has its subject, and only one about a swap links to Swaps" with scenarios {
+  play(() => {
+    (office, since) = (open_office(), checkpoint())
+    office.add(office.ann, "A", 16)
+    office.add(office.bo, "B", 2)
+    office.ann.send(Server.swaps.decline(office.id, office.propose(office.bo, "B", "A"), ""))
+    wait(20s)  // so that the mails arrive in order
+    office.hold("A")
+    office.ann.send(office.releasing("A"))
+
+    expect inbox("Ann", since) == [
+      office.mail(
+        "You have a swap to answer",
+        "Bo asks for your place 1, and offers place 2.",
+        "/swaps",
+      ),
+      office.mail("A task of yours is on hold", "Sam has put your task at number 1 on hold."),
+    ]
+    expect inbox("Bo", since) == [
+      office.mail(
+        "Your swap was declined",
+        "Your swap with Ann for place 1 was declined.",
+        "/swaps",
+      ),
+      office.mail(
+        "You've been put back",
+        "Ann has put you back. 1 of your tasks finishes later, and none has become late. Number 2 has gone from 1 March to 3 March.",
+      ),
+    ]
+  })
+}
+
 test "asking over and over doesn't flood the holder, or keep out anyone else's mail"
     with scenarios {
   play(() => {

@@ -1,8 +1,8 @@
 import calls { Edit }
 import tasks
-import server/scenarios { kill, start, wait }
+import server/scenarios { checkpoint, kill, start, wait }
 import ./main { play }
-import ./office { Office, busy_office }
+import ./office { Office, busy_office, inbox }
 import ./hours
 import ./schedule { TimeOff }
 import ./swap_lists
@@ -37,6 +37,29 @@ test "only the holder answers a swap, and only the proposer takes it back" {
     for person in [copy office.bo, copy office.cy, copy office.sam] {
       expect person.send(Server.swaps.take_back(office.id, swap)) fails e and e.kind is :forbidden
     }
+  })
+}
+
+test "a swap that's declined or taken back shows under Activity, and can't then be accepted" {
+  play(() => {
+    (office, since) = (busy_office(), checkpoint())
+    Office { id, ann, bo, .. } = office
+    first = office.propose(bo, "Venue", "Report")
+    accepting_first = office.accepting(ann, first)
+    ann.send(Server.swaps.decline(id, first, ""))
+    expect office.last_line() == "Ann declined to swap “Venue” (5) with “Report” (1)"
+    expect ann.send(accepting_first) fails e and e.message == "That swap has already been declined."
+
+    second = office.propose(bo, "Venue", "Report")
+    accepting_second = office.accepting(ann, second)
+    bo.send(Server.swaps.take_back(id, second))
+    expect office.last_line() == "Bo took back their request to swap “Venue” (5) with “Report” (1)"
+    expect ann.send(accepting_second) fails e and e.message == "That swap has been taken back."
+
+    request = "Bo asks for your place 1, and offers place 5."
+    expect inbox("Ann", since).map(it => copy it.text) == [request, request]
+    expect inbox("Bo", since).map(it => copy it.text)
+      == ["Your swap with Ann for place 1 was declined."]
   })
 }
 
