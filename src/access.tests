@@ -105,7 +105,7 @@ fn set_up_queue(sam: TestClient, name: Str) -> List<TestClient> {
   office = Office { id, sam, ann, bo, cy }
   for title in ["First of {name}", "Second of {name}"] { office.add(ann, title, 1) }
   office.start("First of {name}")
-  office.move_on("First of {name}", "Second of {name}")
+  office.finish_and_start("First of {name}", "Second of {name}")
   office.finish("Second of {name}")
 
   titles = List.filled_by(6, i => "Task {i} of {name}")

@@ -245,7 +245,7 @@ test "at the limit, one press still finishes a task and starts the next, once" w
     office = abc_office()
     dither(office, 999)
     expect is_over_limit(office.sam, office.holding("A"))
-    expect office.ann.send(office.moving_on("A", "B")) fails e and e.kind is :forbidden
+    expect office.ann.send(office.finishing_and_starting("A", "B")) fails e and e.kind is :forbidden
 
     tab = ask_to_finish(office)
     tab.set_network(:lost_reply(1))

@@ -336,7 +336,7 @@ test "a question that's left open doesn't go on to finish the next task" {
   play(() => {
     office = abc_office()
     desk = ask_to_finish(office)
-    office.move_on("A", "B")
+    office.finish_and_start("A", "B")
     expect becomes_true(15s, () => desk.count(css("dialog")) == 0)
     expect office.done() == ["A"] and desk.texts(css(".desk .headline")) == ["B"]
   })

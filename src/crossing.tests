@@ -9,7 +9,7 @@ import ./main { play }
 import ./office { Office, open_office }
 import ./places { move_last_up }
 
-type Press = drag | withdraw | save_edit | start | hold | move_on
+type Press = drag | withdraw | save_edit | start | hold | finish_and_start
 
 // What the person goes by when they press.
 fn grounds(press: Press, entries: [Entry]) -> Text {
@@ -24,7 +24,7 @@ fn grounds(press: Press, entries: [Entry]) -> Text {
     :save_edit => "{venue.details.hours}"
     :start => "{current.id} {current.details.hours}"
     :hold => current.id
-    :move_on => "{current.id} {entries[1].id} {entries[1].details.hours}"
+    :finish_and_start => "{current.id} {entries[1].id} {entries[1].details.hours}"
   }
 }
 
@@ -43,7 +43,7 @@ fn make(press: Press, tab: BrowserTab) {
       tab.type("What is it waiting for?", "A signature")
       tab.click("Hold it")
     }
-    :move_on => for label in ["Finish", "It's done, start “Report”"] { tab.click(label) }
+    :finish_and_start => for label in ["Finish", "It's done, start “Report”"] { tab.click(label) }
   }
 }
 
@@ -85,14 +85,14 @@ test "a press takes effect just if its grounds are unchanged" with scenarios, te
     (Press.all[each(0..Press.all.size)], Meanwhile.all[each(0..Meanwhile.all.size)])
   play(() => {
     office = open_office()
-    if press is :move_on {
+    if press is :finish_and_start {
       office.add(office.cy, "Call", 1)
       office.start("Call")
     }
 
     office.add_five_tasks()
     office.add(office.bo, "Badges", 1)
-    person = if press is :start | :hold | :move_on { office.sam } else { office.bo }
+    person = if press is :start | :hold | :finish_and_start { office.sam } else { office.bo }
     (tab, seen) = (person.open_tab("/queues/{office.id}"), grounds(press, office.entries()))
     tab.set_network(:late_request(2s))
     make(press, tab)
@@ -100,7 +100,7 @@ test "a press takes effect just if its grounds are unchanged" with scenarios, te
     happen(office, meanwhile)
     (still_holds, before) = (grounds(press, office.entries()) == seen, changes_made(office))
     wait(10s)
-    lines = if press is :move_on { 2 } else { 1 }
+    lines = if press is :finish_and_start { 2 } else { 1 }
     expect changes_made(office) - before == if still_holds { lines } else { 0 }
   })
 }

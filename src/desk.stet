@@ -4,7 +4,7 @@ import server/backend { Tx }
 import server/private_rows { Private }
 import ./access { Viewer }
 import ./allowance
-import ./lineup { goes_on }
+import ./lineup { is_finish_and_start }
 import ./saving { save }
 import ./setbacks
 import ./state { Finished, State }
@@ -91,7 +91,7 @@ export mutation finish_and_start(
   // Both things are saved, and the task that's started is the one that they saw.
   spec reader = private_rows.read_as(queue_id)
   claim if succeeds {
-    goes_on((old db).lineup(reader), db.lineup(reader), task_id, next_id, old tx.now)
+    is_finish_and_start((old db).lineup(reader), db.lineup(reader), task_id, next_id, old tx.now)
       and db.lineup(reader).worked_on()?.details == seen.value
   }
 

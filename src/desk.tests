@@ -290,7 +290,7 @@ test "one request finishes a task and starts the next, at the same moment" {
   play(() => {
     office = flights_office()
     move_clock(4h)
-    office.move_on("Flights", "Report")
+    office.finish_and_start("Flights", "Report")
     expect office.done() == ["Flights"] and office.worked_on() == "Report"
     expect office.order() == "Report Survey" and office.days() == [2, 3]
     expect office.lines()[..2] == ["Sam started “Report”", "Sam finished “Flights”"]
@@ -308,9 +308,10 @@ test "only the assistant can, and only from the task being worked on to the next
   play(() => {
     office = abc_office()
     (entries, lines) = (office.entries(), office.lines())
-    expect office.ann.send(office.moving_on("A", "B")) fails e and e.kind is :forbidden
-    expect office.move_on("A", each("A", "C")) fails e and e.message == no_longer_next
-    expect office.move_on("B", "C") fails e and e.message == "You aren't working on that task now."
+    expect office.ann.send(office.finishing_and_starting("A", "B")) fails e and e.kind is :forbidden
+    expect office.finish_and_start("A", each("A", "C")) fails e and e.message == no_longer_next
+    expect office.finish_and_start("B", "C") fails e
+      and e.message == "You aren't working on that task now."
     expect office.entries() == entries and office.lines() == lines and office.done().is_empty()
   })
 }
@@ -320,10 +321,10 @@ test "a released task above keeps its turn, so no task is started with the finis
     office = abc_office()
     office.hold("A")
     office.start("B")
-    from_old_screen = office.moving_on("B", "C")
+    from_old_screen = office.finishing_and_starting("B", "C")
     office.ann.send(office.releasing("A"))
     expect office.sam.send(from_old_screen) fails e and e.message == no_longer_next
-    expect office.move_on("B", "A") fails e and e.message == no_longer_next
+    expect office.finish_and_start("B", "A") fails e and e.message == no_longer_next
     expect office.worked_on() == "B" and office.done().is_empty()
   })
 }
@@ -334,7 +335,7 @@ test "the swaps lapse, and each proposer is mailed once" {
     Office { id, bo, cy, .. } = office
     swap_id = office.propose(cy, "C", "B")
     (accepting, since) = (office.accepting(bo, swap_id), checkpoint())
-    office.move_on("A", "B")
+    office.finish_and_start("A", "B")
     expect cy.send(Server.swap_lists.past(id)).map(it => (copy it.id, copy it.outcome))
       == [(swap_id, :lapsed)]
     expect inbox("Cy", since) == [
@@ -348,9 +349,10 @@ test "the swaps lapse, and each proposer is mailed once" {
 test "of two such requests at once, one finishes a task" {
   play(() => {
     office = abc_office()
-    moving_on = office.moving_on("A", "B")
+    finishing_and_starting = office.finishing_and_starting("A", "B")
     simulate(only: [], () => {
-      are_saved = tasks.map_index(2, _ => office.sam.post_call(moving_on).status() < 300)
+      are_saved =
+        tasks.map_index(2, _ => office.sam.post_call(finishing_and_starting).status() < 300)
       expect are_saved[0] != are_saved[1]
       expect office.done() == ["A"] and office.worked_on() == "B"
     })
@@ -360,11 +362,16 @@ test "of two such requests at once, one finishes a task" {
 test "when it races an edit of the next task, just one of them is saved" {
   play(() => {
     office = abc_office()
-    (moving_on, revising) =
-      (office.moving_on("A", "B"), office.revising("B", it => { it.hours = 5 }))
+    (finishing_and_starting, revising) =
+      (office.finishing_and_starting("A", "B"), office.revising("B", it => { it.hours = 5 }))
     simulate(only: [], () => {
       are_saved = tasks.map_index(2, i => {
-        reply = if i == 0 { office.sam.post_call(moving_on) } else { office.bo.post_call(revising) }
+        reply = if i == 0 {
+          office.sam.post_call(finishing_and_starting)
+        } else {
+          office.bo.post_call(revising)
+        }
+
         reply.status() < 300
       })
 
@@ -378,11 +385,11 @@ test "when it races an edit of the next task, just one of them is saved" {
 test "a crash leaves both things done or neither, and sending it again does them once" {
   play(() => {
     office = abc_office()
-    (same_call, moving_on) =
-      (office.sam.with_header("idempotency-key", "k1"), office.moving_on("A", "B"))
-    _ = simulate(() => same_call.post_call(moving_on))
+    (same_call, finishing_and_starting) =
+      (office.sam.with_header("idempotency-key", "k1"), office.finishing_and_starting("A", "B"))
+    _ = simulate(() => same_call.post_call(finishing_and_starting))
     expect (office.done().size, office.worked_on()) is (0, some("A")) | (1, some("B"))
-    same_call.send(moving_on)
+    same_call.send(finishing_and_starting)
     expect office.done() == ["A"] and office.worked_on() == "B"
   })
 }

@@ -8,7 +8,7 @@ import ./work { Task }
 
 // Each kind of change claims this, so that the proof of the rules needn't look inside it.
 pub fn is_fair(before: Lineup, after: Lineup, user_id: Str, is_assistant: Bool = false) -> Bool {
-  keeps_started_task(before, after, is_assistant)
+  keeps_task_worked_on(before, after, is_assistant)
     and starts_in_turn(before, after)
     and keeps_fixed_tasks(before, after)
     and holds_fairly(before, after, user_id, is_assistant)
@@ -19,19 +19,19 @@ pub fn is_fair(before: Lineup, after: Lineup, user_id: Str, is_assistant: Bool =
 }
 
 // Only the assistant starts a task, and it then stays as it is until they hold or finish it.
-pub fn keeps_started_task(before: Lineup, after: Lineup, is_assistant: Bool) -> Bool {
-  if not is_assistant { return has_same_work_in_hand(before, after) }
-  (some(progress), some(in_hand)) = (before.progress, task_in_hand(before)) else return true
-  if task_in_hand(after) == in_hand { return true }
+pub fn keeps_task_worked_on(before: Lineup, after: Lineup, is_assistant: Bool) -> Bool {
+  if not is_assistant { return works_on_same_task(before, after) }
+  (some(progress), some(worked_on)) = (before.progress, task_worked_on(before)) else return true
+  if task_worked_on(after) == worked_on { return true }
   if after.tasks.size >= before.tasks.size { return is_held_at(before, after, progress.place) }
-  after.tasks == before.tasks.filter(it => it != in_hand)
+  after.tasks == before.tasks.filter(it => it != worked_on)
 }
 
 // The same task is being worked on, if any is, and with the same time left. Its place may differ,
 // since the list can close up.
-pub fn has_same_work_in_hand(before: Lineup, after: Lineup) -> Bool {
+pub fn works_on_same_task(before: Lineup, after: Lineup) -> Bool {
   has_same_time(before.progress, after.progress)
-    and (task_in_hand(before) is none or task_in_hand(after) == task_in_hand(before))
+    and (task_worked_on(before) is none or task_worked_on(after) == task_worked_on(before))
 }
 
 pub fn has_same_time(before: Progress?, after: Progress?) -> Bool {
@@ -39,24 +39,25 @@ pub fn has_same_time(before: Progress?, after: Progress?) -> Bool {
   now == Progress { ..was, place: now.place }
 }
 
-pub fn task_in_hand(lineup: Lineup) -> Task? { lineup.tasks.get(try lineup.progress?.place) }
+pub fn task_worked_on(lineup: Lineup) -> Task? { lineup.tasks.get(try lineup.progress?.place) }
 
-// The task being worked on has left the list, and work has gone straight on to another.
-pub fn moves_on(before: Lineup, after: Lineup) -> Bool {
+// The task being worked on has left the list, and another has been started in the same change.
+pub fn finishes_and_starts(before: Lineup, after: Lineup) -> Bool {
   after.tasks.size < before.tasks.size
     and after.progress is not none
-    and task_in_hand(before) is some(in_hand)
-    and task_in_hand(after) != in_hand
+    and task_worked_on(before) is some(worked_on)
+    and task_worked_on(after) != worked_on
 }
 
-fn has_begun(lineup: Lineup, place: Size) -> Bool {
+// It's being worked on, or was until a hold stopped that.
+fn was_started(lineup: Lineup, place: Size) -> Bool {
   lineup.progress?.place == place or lineup.tasks.get(place)?.minutes_kept is not none
 }
 
 // A task is only started if it isn't on hold, and each one above it is.
 pub fn starts_in_turn(before: Lineup, after: Lineup) -> Bool {
   progress = after.progress else return true
-  if moves_on(before, after) { return is_first_not_held(after.tasks, progress.place) }
+  if finishes_and_starts(before, after) { return is_first_not_held(after.tasks, progress.place) }
   if before.progress is not none { return true }
   after.tasks == before.tasks and is_first_not_held(before.tasks, progress.place)
 }
@@ -71,7 +72,7 @@ pub fn keeps_fixed_tasks(before: Lineup, after: Lineup) -> Bool {
   if after.tasks.size < before.tasks.size { return true }
   for place, was in before.tasks {
     now = after.tasks[place]
-    if has_begun(before, place) and not is_same_work(was, now) { return false }
+    if was_started(before, place) and not is_same_work(was, now) { return false }
     if was.hold is not none and now.id != was.id { return false }
   }
 
@@ -136,7 +137,7 @@ pub fn puts_on_hold(before: [Task], after: [Task], such_that: fn(Str) -> Bool) -
 // A task that's stopped keeps the time that it had left, and one that's started goes on from the
 // time that it kept, or else from its estimate.
 pub fn carries_time_over(before: Lineup, after: Lineup, schedule: Schedule, now: Moment) -> Bool {
-  if moves_on(before, after) { return starts_from_its_time(after, schedule, now) }
+  if finishes_and_starts(before, after) { return starts_from_its_time(after, schedule, now) }
   if after.tasks.size < before.tasks.size { return true }
   match (before.progress, after.progress) {
     (some(progress), none) => {
@@ -150,7 +151,7 @@ pub fn carries_time_over(before: Lineup, after: Lineup, schedule: Schedule, now:
 }
 
 fn starts_from_its_time(lineup: Lineup, schedule: Schedule, now: Moment) -> Bool {
-  (some(progress), some(started)) = (lineup.progress, task_in_hand(lineup)) else return false
+  (some(progress), some(started)) = (lineup.progress, task_worked_on(lineup)) else return false
   minutes_left(schedule, progress, local_time(schedule, now))
     == (started.minutes_kept else in_minutes(started.details.hours))
 }
@@ -260,7 +261,7 @@ fn is_waiting_at(spot: Spot, lineup: Lineup) -> Bool {
   found.id == spot.task_id
     and found.owner_id == spot.owner_id
     and found.hold is none
-    and not has_begun(lineup, spot.place)
+    and not was_started(lineup, spot.place)
 }
 
 // When the list gets shorter, the rest are unchanged and keep their order.
@@ -270,16 +271,16 @@ pub fn closes_up_in_order(before: Lineup, after: Lineup) -> Bool {
 }
 
 // When the list gets shorter, each task that has gone belongs to someone who `may_lose` it. The one
-// being worked on is for `keeps_started_task` to judge.
+// being worked on is for `keeps_task_worked_on` to judge.
 pub fn loses_only(before: Lineup, after: Lineup, may_lose: fn(Str) -> Bool) -> Bool {
-  in_hand = task_in_hand(before)
+  worked_on = task_worked_on(before)
   after.tasks.size >= before.tasks.size
-    or before.tasks.all(it => in_hand == it or after.tasks.has(it) or may_lose(it.owner_id))
+    or before.tasks.all(it => worked_on == it or after.tasks.has(it) or may_lose(it.owner_id))
 }
 
-pub fn has_task_not_in_hand(lineup: Lineup, manager_id: Str) -> Bool {
-  in_hand = task_in_hand(lineup)
-  lineup.tasks.any(it => it.owner_id == manager_id and in_hand != it)
+pub fn has_task_not_worked_on(lineup: Lineup, manager_id: Str) -> Bool {
+  worked_on = task_worked_on(lineup)
+  lineup.tasks.any(it => it.owner_id == manager_id and worked_on != it)
 }
 
 pub fn has_each_task_once(lineup: Lineup) -> Bool {

@@ -45,28 +45,28 @@ pub spec fn finishes_on(
 pub spec fn work_through(place: Int, lineup: Lineup, schedule: Schedule, now: Moment) -> Int {
   require 0 <= place < lineup.tasks.size
 
-  first = work_in_hand(lineup.progress, schedule, now)
+  first = worked_on_needs(lineup.progress, schedule, now)
   if lineup.progress?.place == place {
     first
   } else {
-    first + work_waiting(lineup)[..place + 1].sum()
+    first + work_ready(lineup)[..place + 1].sum()
   }
 }
 
 // The minutes that the task being worked on still needs, if there is one.
-pub spec fn work_in_hand(progress: Progress?, schedule: Schedule, now: Moment) -> Int {
-  in_hand = progress else return 0
-  left = unspent(in_hand, schedule, now)
+pub spec fn worked_on_needs(progress: Progress?, schedule: Schedule, now: Moment) -> Int {
+  worked_on = progress else return 0
+  left = unspent(worked_on, schedule, now)
   if left > 0 { left } else { 15 }
 }
 
-// The minutes that wait at each place. A task that's on hold or being worked on has none here.
-pub spec fn work_waiting(lineup: Lineup) -> [Int] {
+// The minutes at each place whose task is ready, which it is unless it's on hold or being worked on.
+pub spec fn work_ready(lineup: Lineup) -> [Int] {
   claim result.size == lineup.tasks.size and result.all(it => it >= 0)
 
-  waiting = lineup.tasks.map(it => if it.hold is none { work_at_rest(it) } else { 0 })
-  progress = lineup.progress else return waiting
-  if progress.place < waiting.size { waiting.with_item_at(progress.place, 0) } else { waiting }
+  ready = lineup.tasks.map(it => if it.hold is none { work_at_rest(it) } else { 0 })
+  progress = lineup.progress else return ready
+  if progress.place < ready.size { ready.with_item_at(progress.place, 0) } else { ready }
 }
 
 // What a task needs while it isn't being worked on. Neither the time nor the hours come into it.
@@ -78,7 +78,7 @@ pub spec fn work_left(place: Int, lineup: Lineup, schedule: Schedule, now: Momen
   require 0 <= place < lineup.tasks.size
 
   if lineup.progress?.place != place { return work_at_rest(lineup.tasks[place]) }
-  work_in_hand(lineup.progress, schedule, now)
+  worked_on_needs(lineup.progress, schedule, now)
 }
 
 // A task is late if its day is after the one that it's needed by. One with no day is late once that
@@ -173,7 +173,7 @@ pub proof fn new_hours_keep_time_left(
   claim work_left(place, after, new_hours, now) == work_left(place, before, old_hours, now)
 }
 
-// When two waiting tasks change places, those above and below them keep their days.
+// When two tasks change places, those above and below them keep their days.
 pub proof fn swap_is_local(
   before: Lineup,
   after: Lineup,
@@ -189,12 +189,12 @@ pub proof fn swap_is_local(
   require finishes_on(day, place, before, schedule, now)
   claim finishes_on(day, place, after, schedule, now)
 
-  work = work_waiting(before)
-  prove work_waiting(after) == traded(work, from, to)
+  work = work_ready(before)
+  prove work_ready(after) == traded(work, from, to)
   swap_keeps_total(work, from, to, place + 1)
 }
 
-// Two waiting tasks have changed places, and nothing else has changed.
+// Two tasks that aren't being worked on have changed places, and nothing else has changed.
 pub spec fn is_trade(before: Lineup, after: Lineup, from: Int, to: Int) -> Bool {
   0 <= to < from < before.tasks.size
     and not before.is_worked_on(to)

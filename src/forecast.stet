@@ -3,7 +3,7 @@
 import time { Date }
 import tzdata
 import zone { LocalTime, Zone }
-import ./finishing { clock_at, has_day, minutes_before, unspent, work_in_hand, worked_between }
+import ./finishing { clock_at, has_day, minutes_before, unspent, worked_between, worked_on_needs }
 import ./lineup { Lineup, Progress }
 import ./schedule { Schedule }
 import ./work { Hours, Minutes, Task }
@@ -14,12 +14,12 @@ const overrun_minutes = 15
 // `ends_after` counts the working minutes from now to the end of this day.
 pub data WorkDay { date: Date, ends_after: Int }
 
-// This doesn't depend on the order of the waiting tasks, so one serves to compare several orders.
+// This doesn't depend on the order of the tasks, so one serves to compare several orders.
 pub type Forecast {
   pub readonly today: Date,
   pub readonly days: List<WorkDay>,  // just enough of them for the whole list
   pub readonly is_running_over: Bool,
-  minutes_in_hand: Size,  // what the task being worked on still needs, or 0 if there's none
+  worked_on_needs: Size,  // what the task being worked on still needs, or 0 if there's none
 }
 
 pub fn Forecast.new(schedule: Schedule, lineup: Lineup, now: Moment) -> Forecast {
@@ -33,17 +33,17 @@ pub fn Forecast.new(schedule: Schedule, lineup: Lineup, now: Moment) -> Forecast
     today: local_now.date,
     days: [],
     is_running_over: lineup.progress is not none and left <= 0,
-    minutes_in_hand: if lineup.progress is none { 0 } else { at_least_some(left) },
+    worked_on_needs: if lineup.progress is none { 0 } else { at_least_some(left) },
   }
 
-  total = forecast.minutes_in_hand + minutes_waiting(lineup).sum()
+  total = forecast.worked_on_needs + minutes_ready(lineup).sum()
   forecast.days = days_for(schedule, local_now, total)
   forecast
 }
 
 // What the task being worked on is taken to need.
 pub fn minutes_to_go(schedule: Schedule, progress: Progress, now: Moment) -> Minutes {
-  claim result == work_in_hand(progress, schedule, now)
+  claim result == worked_on_needs(progress, schedule, now)
 
   at_least_some(minutes_left(schedule, progress, local_time(schedule, now)))
 }
@@ -57,8 +57,10 @@ pub fn minutes_at_rest(listed: Task) -> Int {
   listed.minutes_kept else in_minutes(listed.details.hours)
 }
 
-fn minutes_waiting(lineup: Lineup) -> List<Int> {
-  claim result == finishing.work_waiting(lineup)
+// A task is ready unless it's on hold or being worked on. Unlike a waiting one, it may have been
+// started.
+fn minutes_ready(lineup: Lineup) -> List<Int> {
+  claim result == finishing.work_ready(lineup)
 
   List.filled_by(lineup.tasks.size, place => {
     listed = lineup.tasks[place]
@@ -79,7 +81,7 @@ pub fn Forecast.minutes_needed(self, lineup: Lineup) -> List<Int> {
 
   List.filled_by(lineup.tasks.size, place => {
     if lineup.is_worked_on(place) {
-      Int(@minutes_in_hand)
+      Int(@worked_on_needs)
     } else {
       minutes_at_rest(lineup.tasks[place])
     }
@@ -96,12 +98,12 @@ pub fn Forecast.finishing_days(self, lineup: Lineup) -> List<Date?> {
   }
 
   var dates = List<Date?>(), total = 0
-  waiting = minutes_waiting(lineup)
-  for place, minutes in waiting {
-    invariant dates.size == place and total == waiting[..place].sum()
+  ready = minutes_ready(lineup)
+  for place, minutes in ready {
+    invariant dates.size == place and total == ready[..place].sum()
 
     total += minutes
-    through = @minutes_in_hand + if lineup.is_worked_on(place) { 0 } else { total }
+    through = @worked_on_needs + if lineup.is_worked_on(place) { 0 } else { total }
     dates.push(if lineup.tasks[place].hold is none { @day_after(through) } else { none })
   }
 
@@ -219,7 +221,7 @@ pub fn in_minutes(hours: Hours) -> Int {
 pub spec fn Forecast.suits(self, lineup: Lineup, schedule: Schedule, now: Moment) -> Bool {
   are_days_ahead(@days, schedule, clock_at(schedule, now))
     and @today == clock_at(schedule, now).date
-    and @minutes_in_hand == work_in_hand(lineup.progress, schedule, now)
+    and @worked_on_needs == worked_on_needs(lineup.progress, schedule, now)
 }
 
 // These are the next working days, in order, and none that has time left in it is skipped.

@@ -38,7 +38,7 @@ test "the day is the assistant's, and not the server's" {
     == [1]
 }
 
-test "a started task is used up only in working hours, and may run over" {
+test "the task being worked on is used up only in working hours, and may run over" {
   var lineup = lineup_taking([10, 7])
   _ = lineup.start("a", march_at(5, 14))
   usual = nine_to_five("UTC")
@@ -48,7 +48,7 @@ test "a started task is used up only in working hours, and may run over" {
   expect days_of(lineup, march_at(10, 10)) == [10, 11]
 }
 
-test "a started task isn't used up by the clock going back, even past midnight" {
+test "the task being worked on isn't used up by the clock going back, even past midnight" {
   var lineup = lineup_taking([10])
   started_at = march_at(2, each(0, 12))
   _ = lineup.start("a", started_at)

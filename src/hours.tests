@@ -253,7 +253,7 @@ fn is_at_work(schedule: Schedule, at: Moment) -> Bool {
     and schedule.week.starts_at.hour <= clock.time.hour < schedule.week.ends_at.hour
 }
 
-test "however the hours change, a started task is used up by those that were worked" (
+test "however the hours change, the task being worked on is used up by those that were worked" (
   steps: List<Step>,
 ) {
   var db = sample_state(), now = march(1, 1).first.start_of_day(), hours_left = 30

@@ -45,6 +45,7 @@ pub fn Lineup.place_of(self, task_id: Str) -> Size {
     else fail calls.invalid("That task is no longer in the queue.")
 }
 
+// It's being worked on, or was until a hold stopped that.
 pub fn Lineup.was_started(self, place: Size) -> Bool {
   @is_worked_on(place) or @tasks.get(place)?.minutes_kept is not none
 }
@@ -66,10 +67,10 @@ pub fn Lineup.next_place(self) -> Size? {
   claim every place in 0..@tasks.size { (result == place) == is_next(self, place) }
   claim if result is some(place) { place < @tasks.size }
 
-  in_hand = try @progress?.place
+  progress = try @progress
   for place, listed in @tasks {
-    if place == in_hand or listed.hold is not none { continue }
-    return if place > in_hand { place } else { none }
+    if place == progress.place or listed.hold is not none { continue }
+    return if place > progress.place { place } else { none }
   }
 
   none
@@ -151,19 +152,19 @@ pub fn Lineup.withdraw(edit self, manager_id: Str, task_id: Str) -> Task {
     every was in old @tasks { @tasks.has(was) == (was != result) }
   }
 
-  (withdrawn, in_hand) = (copy @tasks[@own_place(manager_id, task_id)], @worked_on())
-  if in_hand == withdrawn {
+  (withdrawn, worked_on) = (copy @tasks[@own_place(manager_id, task_id)], @worked_on())
+  if worked_on == withdrawn {
     fail calls.invalid("That task has been started, and can't be withdrawn while it's worked on.")
   }
 
   @tasks.retain(it => it != withdrawn)
-  @follow(in_hand)
+  @follow(worked_on)
   withdrawn
 }
 
 // For a manager who is leaving. A task of theirs that's being worked on is still finished.
 pub fn Lineup.withdraw_all(edit self, manager_id: Str) {
-  claim fairness.has_same_work_in_hand(old self, self) and @proposals == old @proposals
+  claim fairness.works_on_same_task(old self, self) and @proposals == old @proposals
   claim @tasks.size < old @tasks.size or @tasks == old @tasks
   claim fairness.closes_up_in_order(old self, self)
 
@@ -172,14 +173,14 @@ pub fn Lineup.withdraw_all(edit self, manager_id: Str) {
     @tasks.has(was) == (was.owner_id != manager_id or old @worked_on() == was)
   }
 
-  in_hand = @worked_on()
-  @tasks.retain(it => it.owner_id != manager_id or in_hand == it)
-  @follow(in_hand)
+  worked_on = @worked_on()
+  @tasks.retain(it => it.owner_id != manager_id or worked_on == it)
+  @follow(worked_on)
 }
 
 // Keeps `progress` on the task being worked on, once the list has closed up.
-fn Lineup.follow(edit self, in_hand: Task?) {
-  (some(progress), some(listed)) = (@progress, in_hand) else return
+fn Lineup.follow(edit self, worked_on: Task?) {
+  (some(progress), some(listed)) = (@progress, worked_on) else return
   place = @tasks.find(listed) else panic("the task being worked on stays in the list")
   @progress = Progress { ..progress, place }
 }
@@ -256,7 +257,7 @@ pub fn Lineup.start(edit self, task_id: Str, now: Moment) -> Task {
       and needs(self, finishing.work_at_rest(result), now)
   }
 
-  if @worked_on() is some(busy) { fail already_busy(busy) }
+  if @worked_on() is some(worked_on) { fail already_working(worked_on) }
 
   place = @place_in_turn(task_id)
   minutes = forecast.minutes_at_rest(@tasks[place])
@@ -316,12 +317,12 @@ fn Lineup.place_in_turn(self, task_id: Str) -> Size {
   }
 
   if @is_on_hold(@place_of(task_id)) { fail calls.invalid("That task is on hold.") }
-  if @worked_on() is some(busy) { fail already_busy(busy) }
+  if @worked_on() is some(worked_on) { fail already_working(worked_on) }
   fail calls.invalid("That task isn't first in the queue now.")
 }
 
-fn already_busy(busy: Task) -> calls.CallError {
-  calls.invalid("You're already working on “{busy.details.title}”.")
+fn already_working(worked_on: Task) -> calls.CallError {
+  calls.invalid("You're already working on “{worked_on.details.title}”.")
 }
 
 pub fn Lineup.set_hours_left(edit self, task_id: Str, hours_left: Hours, now: Moment) {
@@ -357,7 +358,7 @@ pub fn Lineup.finish(edit self, task_id: Str) -> Task {
 pub fn Lineup.finish_and_start(edit self, task_id: Str, next_id: Str, now: Moment) -> (Task, Task) {
   claim if succeeds { is_fair(old self, self, "", is_assistant: true) }
   claim if succeeds {
-    goes_on(old self, self, task_id, next_id, now)
+    is_finish_and_start(old self, self, task_id, next_id, now)
       and old @worked_on() == result.0
       and @worked_on() == result.1
   }
@@ -370,7 +371,7 @@ pub fn Lineup.finish_and_start(edit self, task_id: Str, next_id: Str, now: Momen
 
 // The one task has left the list, and no other has. The one that was next is being worked on from
 // this moment, with the time that it needed.
-pub spec fn goes_on(
+pub spec fn is_finish_and_start(
   before: Lineup,
   after: Lineup,
   task_id: Str,

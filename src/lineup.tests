@@ -45,7 +45,7 @@ test "an order has to name each of your waiting tasks once, and no others" {
   expect lineup.rearrange("a", order) fails _
 }
 
-test "a started task can't be moved, edited or withdrawn, but those behind it can" {
+test "the task being worked on can't be moved, edited or withdrawn, but those behind it can" {
   var lineup = lineup_of("a1 a2 b1 a3")
   _ = lineup.start("a1", Moment.epoch())
   expect lineup.withdraw("a", "a1") fails e and e.message.contains("has been started")
@@ -75,7 +75,7 @@ test "only the highest task that isn't on hold can be started" {
 }
 
 test "the next task is the nearest below that isn't on hold, unless a released one waits above" {
-  (ids, in_hand, next): (Str, Size, Size?) = each(
+  (ids, place, next): (Str, Size, Size?) = each(
     ("a1 b1 c1", 0, 1),
     ("a1", 0, none),
     ("a1 b1? c1~?", 0, none),
@@ -90,7 +90,7 @@ test "the next task is the nearest below that isn't on hold, unless a released o
     started_at: Moment.epoch(),
     hours_left: 1,
     as_of: Moment.epoch(),
-    place: in_hand,
+    place,
   }
 
   expect lineup.next_place() == next

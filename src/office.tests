@@ -84,7 +84,7 @@ pub fn Office.hold(self, title: Str, reason: Reason = "Waiting") {
 
 pub fn Office.finish(self, title: Str) { @sam.send(Server.desk.finish(@id, @id_of(title))) }
 
-pub fn Office.move_on(self, title: Str, to: Str) { @sam.send(@moving_on(title, to)) }
+pub fn Office.finish_and_start(self, title: Str, to: Str) { @sam.send(@finishing_and_starting(title, to)) }
 
 // The titles in History, with the latest first.
 pub fn Office.done(self) -> List<Text> {
@@ -107,7 +107,7 @@ pub fn Office.starting(self, title: Str) -> ExportCall<()> {
   Server.desk.start(@id, entry.id, Seen.of(entry.details))
 }
 
-pub fn Office.moving_on(self, title: Str, to: Str) -> ExportCall<()> {
+pub fn Office.finishing_and_starting(self, title: Str, to: Str) -> ExportCall<()> {
   next = @entry(to)
   Server.desk.finish_and_start(@id, @id_of(title), next.id, Seen.of(next.details))
 }

@@ -66,7 +66,7 @@ test "a task is added once, even if it's sent again after a crash" {
   })
 }
 
-test "removing a manager withdraws their waiting tasks, but not one that's started" {
+test "removing a manager withdraws their tasks, but not one that's being worked on" {
   play(() => {
     office = busy_office()
     office.start("Report")

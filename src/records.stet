@@ -17,7 +17,7 @@ pub fn changes_work(before: Lineup, after: Lineup) -> Bool {
 // The task that this change finished, if it finished one.
 pub fn just_finished(before: Lineup, after: Lineup) -> Task? {
   has_left = after.progress is none and after.tasks.size < before.tasks.size
-  if has_left or fairness.moves_on(before, after) { fairness.task_in_hand(before) } else { none }
+  if has_left or fairness.finishes_and_starts(before, after) { fairness.task_worked_on(before) } else { none }
 }
 
 // An edit, a drag, a swap or a release.
@@ -129,7 +129,7 @@ pub fn asks_nothing_new(before: State, after: State, reader: Reader) -> Bool {
     and now.proposals.all(it => was.proposals.has(it))
     and (was.progress is none
       or now.progress is none
-      or fairness.moves_on(was, now)
+      or fairness.finishes_and_starts(was, now)
       or fairness.has_same_time(was.progress, now.progress))
 }
 

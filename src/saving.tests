@@ -36,7 +36,7 @@ data Swap { id: Text, from: Size, to: Size, offered: Item, wanted: Item, outcome
 data Model {
   managers: List<Text> = ["a", "b", "c"],
   items: List<Item> = [],
-  working_on: Text? = none,
+  worked_on: Text? = none,
   ever_started: Set<Text> = Set(),
   on_hold: Map<Text, Text> = Map(),  // the id of each such task's hold
   hold_ids: List<Text> = ["never used"],
@@ -46,7 +46,7 @@ data Model {
   put_back: List<List<PutBack>> = [],     // for each change that put anyone back
   tallies: Map<(Text, Date), Int> = Map(),
   restarts: Int = 0,
-  moves_on: Int = 0,
+  finishes_and_starts: Int = 0,
   delaying_releases: Int = 0,
 }
 
@@ -58,8 +58,8 @@ fn Model.may_move(self, user: Str, place: Int) -> Bool {
 
 // The ids of the tasks that aren't on hold, in the order that they'll be done.
 fn Model.turns(self) -> List<Text> {
-  var ids = @items.map(it => copy it.id).filter(id => not @on_hold.has(id) and @working_on != id)
-  if @working_on is some(id) { ids.insert(0, id) }
+  var ids = @items.map(it => copy it.id).filter(id => not @on_hold.has(id) and @worked_on != id)
+  if @worked_on is some(id) { ids.insert(0, id) }
   ids
 }
 
@@ -82,13 +82,13 @@ fn Model.allows(self, user: Str, request: Request, today: Date) -> Bool {
   match request {
     :add(_) | :rotate_own => @managers.has(user)
     :revise(place, _) => @items[place].owner == user and not @ever_started.has(@items[place].id)
-    :withdraw(place) => @items[place].owner == user and @working_on != @items[place].id
-    :start(place) => user == "sam" and @turns().first() == @items[place].id and @working_on is none
+    :withdraw(place) => @items[place].owner == user and @worked_on != @items[place].id
+    :start(place) => user == "sam" and @turns().first() == @items[place].id and @worked_on is none
     :hold(place) =>
       user == "sam" and @turns().first() == @items[place].id and @managers.has(@items[place].owner)
     :release(place, hold_id) =>
       (user == "sam" or user == @items[place].owner) and @on_hold.get(@items[place].id) == hold_id
-    :finish(place) => user == "sam" and @working_on == @items[place].id
+    :finish(place) => user == "sam" and @worked_on == @items[place].id
     :finish_and_start(place, next) =>
       @allows(user, :finish(place), today) and next > place and @turns().get(1) == @items[next].id
     :propose(from, to) => to < from
@@ -156,7 +156,7 @@ fn Model.apply(edit self, user: Str, request: Request, id: Str) {
       for i, place in own { @items[place] = order[i] }
     }
     :start(place) => {
-      @working_on = @items[place].id
+      @worked_on = @items[place].id
       if @ever_started.has(@items[place].id) { @restarts += 1 }
       _ = @ever_started.add(@items[place].id)
     }
@@ -165,17 +165,17 @@ fn Model.apply(edit self, user: Str, request: Request, id: Str) {
       @on_hold[held] = id
       @hold_ids.push(id)
       @quarters_left[held] = max(@quarters_left[held], 1)
-      @working_on = none
+      @worked_on = none
     }
     :release(place, _) => { _ = @on_hold.swap_remove(@items[place].id) }
     :finish(place) => {
       @done.push(@items.remove(place).id)
-      @working_on = none
+      @worked_on = none
     }
     :finish_and_start(place, next) => {
       @apply(user, :finish(place), id)
       @apply(user, :start(next - 1), id)
-      @moves_on += 1
+      @finishes_and_starts += 1
     }
     :propose(from, to) =>
       @swaps.push(Swap { id, from, to, offered: @items[from], wanted: @items[to] })
@@ -184,7 +184,7 @@ fn Model.apply(edit self, user: Str, request: Request, id: Str) {
       if outcome is :accepted { @items.swap(@swaps[at].from, @swaps[at].to) }
     }
     :remove(manager_id) => {
-      @items = @items.filter(it => it.owner != manager_id or @working_on == it.id)
+      @items = @items.filter(it => it.owner != manager_id or @worked_on == it.id)
       @managers.retain(it => it != manager_id)
     }
   }
@@ -263,7 +263,7 @@ fn expect_agreement(db: State, model: Model, now: Moment) {
   viewer = assistant(db)
   lineup = viewer.lineup(db)
   expect lineup.tasks.map(it => Item { id: it.id, owner: it.owner_id }) == model.items
-  expect lineup.worked_on()?.id == model.working_on
+  expect lineup.worked_on()?.id == model.worked_on
   (forecast, days) = (Forecast(viewer.schedule(db), lineup, now), model.days(now))
   for entry in entries_of(db, viewer, lineup, forecast) {
     expect entry.hold?.id == model.on_hold.get(entry.id) and entry.finishes == days.get(entry.id)
@@ -360,8 +360,8 @@ fn run(seed: u64, changes_left: Int = 1_000) -> Model {
       expect_agreement(db, model, now)
     }
 
-    if model.working_on is some(in_hand) and is_working_hour(now) {
-      model.quarters_left[in_hand] -= 4
+    if model.worked_on is some(worked_on) and is_working_hour(now) {
+      model.quarters_left[worked_on] -= 4
     }
   }
 
@@ -384,7 +384,7 @@ test "those runs get as far as each way that a swap, a task or a manager can go"
 
   expect models.any(it => it.done.size > 1) and models.any(it => it.managers.size < 3)
   expect models.sum(it => it.restarts) >= 3 and models.sum(it => it.delaying_releases) >= 3
-  expect models.sum(it => it.moves_on) >= 5
+  expect models.sum(it => it.finishes_and_starts) >= 5
   delays = models.flat_map(it => copy it.put_back)
   expect delays.any(it => it.size > 1) and delays.any(it => it[0].tasks > 1)
 }

@@ -150,7 +150,7 @@ pub State is saved_state.Stored {
     started_stays = lineups.all_changes(before.lineups, (id, was, now) => {
       (reader, is_assistant) =
         (private_rows.read_as(id), part_of(before, id, tx.user_id) is :assistant)
-      fairness.keeps_started_task(lineup_in(was, reader), lineup_in(now, reader), is_assistant)
+      fairness.keeps_task_worked_on(lineup_in(was, reader), lineup_in(now, reader), is_assistant)
     })
 
     kept_started = tx.keeps_rule("only the assistant starts or stops work", started_stays)
@@ -254,7 +254,7 @@ pub State is saved_state.Stored {
     none_left_behind = managers.all_changes(before.managers, ((id, manager_id), _, _) => {
       part_of(before, id, manager_id) is not :manager
         or part_of(after, id, manager_id) is :manager
-        or not fairness.has_task_not_in_hand(after.lineup(private_rows.read_as(id)), manager_id)
+        or not fairness.has_task_not_worked_on(after.lineup(private_rows.read_as(id)), manager_id)
     })
 
     kept_leavers =

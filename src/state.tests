@@ -95,7 +95,8 @@ fn put_record(edit db: State, proposal: Proposal, outcome: Outcome) {
   db.closed_swaps.put(("q", proposal.id), Private("q", closed))
 }
 
-fn started(ids: Str, place: Size = 0) -> Lineup {
+// The task at `place` is being worked on.
+fn working(ids: Str, place: Size = 0) -> Lineup {
   progress = Progress { started_at: Moment.epoch(), hours_left: 1, as_of: Moment.epoch(), place }
   Lineup { ..lineup_of(ids), progress }
 }
@@ -132,19 +133,19 @@ test "only a queue's own people can change its list" {
   expect not is_allowed("a", db => db.lineups.put("q", Private("other", lineup_of("b1"))))
 }
 
-test "a started task can't move" {
-  expect may_change("sam", lineup_of("a1 a2"), started("a1 a2"))
-  expect not may_change("a", lineup_of("a1 a2"), started("a1 a2"))
-  expect may_finish("sam", started("a1 a2"), lineup_of("a2"), recording: "a1")
-  expect not may_finish("a", started("a1 a2"), lineup_of("a2"), recording: "a1")
-  expect not may_change(each("a", "sam"), started("a1 a2"), started(each("a2 a1", "a2")))
-  expect not may_finish("sam", started("a1 a2"), lineup_of("a1 a2"), recording: each("", "a1"))
+test "only the assistant starts or stops work, and the task being worked on can't move" {
+  expect may_change("sam", lineup_of("a1 a2"), working("a1 a2"))
+  expect not may_change("a", lineup_of("a1 a2"), working("a1 a2"))
+  expect may_finish("sam", working("a1 a2"), lineup_of("a2"), recording: "a1")
+  expect not may_finish("a", working("a1 a2"), lineup_of("a2"), recording: "a1")
+  expect not may_change(each("a", "sam"), working("a1 a2"), working(each("a2 a1", "a2")))
+  expect not may_finish("sam", working("a1 a2"), lineup_of("a1 a2"), recording: each("", "a1"))
 }
 
 test "a task is only started while those above it are on hold" {
   (ids, place) = ("a1? b1~ c1? a2", Size(each(0..5)))
-  expect may_change("sam", lineup_of(ids), started(ids, place)) == (place == 1)
-  expect not may_change(each("sam", "a"), started(ids, 1), started(ids, 3))
+  expect may_change("sam", lineup_of(ids), working(ids, place)) == (place == 1)
+  expect not may_change(each("sam", "a"), working(ids, 1), working(ids, 3))
 }
 
 test "only the assistant holds a task, and only the current one" {
@@ -159,25 +160,25 @@ test "only the assistant holds a task, and only the current one" {
 }
 
 test "only the assistant or its manager releases a task, and nothing else changes with it" {
-  (was, user_id) = (started("a1~? b1 a2? a3 a4", 1), each("sam", "a", "b"))
-  expect may_change(user_id, was, started("a1~ b1 a2? a3 a4", 1)) == (user_id != "b")
-  expect not may_change(user_id, was, started(each("a1 b1 a2? a3 a4", "a1~ b1 a2? a4 a3"), 1))
+  (was, user_id) = (working("a1~? b1 a2? a3 a4", 1), each("sam", "a", "b"))
+  expect may_change(user_id, was, working("a1~ b1 a2? a3 a4", 1)) == (user_id != "b")
+  expect not may_change(user_id, was, working(each("a1 b1 a2? a3 a4", "a1~ b1 a2? a4 a3"), 1))
   expect not may_change(
     user_id,
     was,
-    each(started("a1~ b1 a2? a3 a4"), lineup_of("a1~ b1 a2? a3 a4")),
+    each(working("a1~ b1 a2? a3 a4"), lineup_of("a1~ b1 a2? a3 a4")),
   )
 }
 
 test "holding the task being worked on stops it, and it doesn't go into the history" {
-  (was, now) = (started("a1 b1", 1), lineup_of("a1 b1~?"))
+  (was, now) = (working("a1 b1", 1), lineup_of("a1 b1~?"))
   expect may_change("sam", was, now) and not may_finish("sam", was, now, recording: "b1")
   expect not may_change("sam", was, lineup_of(each("a1 b1?", "a1 b1~", "a1? b1", "a1? b1~?")))
-  expect not may_change("sam", was, started(each("a1 b1~?", "a1? b1"), 1))
+  expect not may_change("sam", was, working(each("a1 b1~?", "a1? b1"), 1))
 }
 
 test "no task is put on hold once its manager has gone" {
-  expect not may_change("sam", started("d1"), lineup_of("d1~?"))
+  expect not may_change("sam", working("d1"), lineup_of("d1~?"))
 }
 
 test "a task goes on from the time that it had left" {
@@ -185,8 +186,8 @@ test "a task goes on from the time that it had left" {
   kept = each(59, 60, 61)
   stopped.tasks[0].minutes_kept = kept
   released.tasks[0].minutes_kept = kept
-  expect may_change("sam", started("a1"), stopped) == (kept == 60)
-  expect may_change("sam", released, Lineup { ..started("a1"), tasks: released.tasks })
+  expect may_change("sam", working("a1"), stopped) == (kept == 60)
+  expect may_change("sam", released, Lineup { ..working("a1"), tasks: released.tasks })
     == (kept == 60)
   expect not may_change(each("a", "sam"), lineup_of("a1~"), lineup_of("a1"))
 }
@@ -196,7 +197,7 @@ test "no drag or swap moves a task that has been started or is on hold" {
   was = lineup_of("a2 {fixed} a3")
   expect may_change("a", was, lineup_of("a3 {fixed} a2"))
   expect not may_change("a", was, lineup_of("{fixed} a2 a3"))
-  expect not may_change("a", started("a2 a1 a3", 1), started("a1 a2 a3", each(0, 1)))
+  expect not may_change("a", working("a2 a1 a3", 1), working("a1 a2 a3", each(0, 1)))
 
   open = Lineup { ..asking("a1 b1", 1, 0), tasks: lineup_of("{fixed} b1").tasks }
   expect not may_close("a", open, lineup_of("b1 {fixed}"), :accepted)
@@ -208,18 +209,18 @@ test "a task that has ever been started isn't edited" {
 }
 
 test "work stays on its task as the list closes up, and only that task is finished" {
-  was = started("a1~? b1 c1", 1)
-  expect may_change("a", was, started("b1 c1")) and not may_change("a", was, started("b1 c1", 1))
-  expect not may_change("b", was, each(started("a1~? c1", 1), lineup_of("a1~? c1")))
+  was = working("a1~? b1 c1", 1)
+  expect may_change("a", was, working("b1 c1")) and not may_change("a", was, working("b1 c1", 1))
+  expect not may_change("b", was, each(working("a1~? c1", 1), lineup_of("a1~? c1")))
   expect may_finish("sam", was, lineup_of("a1~? c1"), recording: "b1")
   expect not may_finish("sam", was, lineup_of("b1 c1"), recording: each("a1~?", "b1"))
-  expect not may_change(each("sam", "b"), was, started("b1 c1"))
+  expect not may_change(each("sam", "b"), was, working("b1 c1"))
   expect not may_change_as_a_goes("sam", was, was)
 }
 
 test "new hours or days off don't change the work that's been done" {
   // The task was started a day ago, so eight hours have gone into it, and not four or none.
-  var lineup = started("a1"), queue = sample_state().queues.get("q") else never
+  var lineup = working("a1"), queue = sample_state().queues.get("q") else never
   progress = Progress {
     started_at: Moment.epoch() - 24h,
     hours_left: 20,
@@ -249,7 +250,7 @@ test "new hours or days off don't change the work that's been done" {
 test "new hours come with no other change that could alter a task's time left" {
   var queue = sample_state().queues.get("q") else never
   queue.schedule.week.ends_at.hour = 13
-  (was, now) = each((started("a1"), lineup_of("a1~?")), (lineup_of("a1"), started("a1")))
+  (was, now) = each((working("a1"), lineup_of("a1~?")), (lineup_of("a1"), working("a1")))
   expect may_change("sam", was, now)
   expect not passes(state_with(was), "sam", db => {
     db.queues.put("q", queue)
@@ -258,7 +259,7 @@ test "new hours come with no other change that could alter a task's time left" {
 }
 
 test "a finished task reaches the history, once, and nothing else does" {
-  (was, now) = (started("a1 a2"), lineup_of("a2"))
+  (was, now) = (working("a1 a2"), lineup_of("a2"))
   expect not may_finish("sam", was, now, recording: each("", "a2", "a1 a1", "a1 a2"))
   expect not may_finish("sam", was, was, recording: "a1")
   expect not may_finish("a", lineup_of("a1 a2"), now, recording: "a1")
@@ -273,31 +274,31 @@ test "a finished task reaches the history, once, and nothing else does" {
 
 test "as the assistant finishes a task, they may start the one whose turn it then is" {
   (user_id, place) = (each("sam", "b"), Size(each(0..5)))
-  (was, now) = (started("a1? b1 c1? a2~ c2", 1), started("a1? c1? a2~ c2", place))
+  (was, now) = (working("a1? b1 c1? a2~ c2", 1), working("a1? c1? a2~ c2", place))
   expect may_finish(user_id, was, now, recording: "b1") == (user_id == "sam" and place == 2)
   expect not may_finish(user_id, was, now, recording: each("", "a2~", "b1 b1", "b1 a2~"))
 }
 
 test "finishing a task is no way to start one below a released task" {
-  expect not may_finish("sam", started("a1 b1 c1", 1), started("a1 c1", 1), recording: "b1")
+  expect not may_finish("sam", working("a1 b1 c1", 1), working("a1 c1", 1), recording: "b1")
 }
 
 test "nothing else changes as one task is finished and the next is started" {
-  was = started("a1 b1 c1")
-  expect may_finish("sam", was, started("b1 c1"), recording: "a1")
+  was = working("a1 b1 c1")
+  expect may_finish("sam", was, working("b1 c1"), recording: "a1")
   now = each(
-    started("c1"),
-    started("c1 b1"),
-    started("b1 c1?"),
-    started("b1? c1", 1),
-    with_hours(started("b1 c1"), 1, 2),
+    working("c1"),
+    working("c1 b1"),
+    working("b1 c1?"),
+    working("b1? c1", 1),
+    with_hours(working("b1 c1"), 1, 2),
   )
 
   expect not may_finish("sam", was, now, recording: each("a1", "a1 b1"))
 }
 
 test "a task that's started as another is finished goes on from the time that it kept" {
-  var was = started("a1 b1~"), now = started("b1~")
+  var was = working("a1 b1~"), now = working("b1~")
   kept = each(59, 60, 61)
   was.tasks[1].minutes_kept = kept
   now.tasks[0].minutes_kept = kept
@@ -326,18 +327,18 @@ test "when tasks leave, the others keep their order" {
   expect not may_change("a", was, lineup_of(each("a2 b1", "a1 a2")))
 }
 
-test "a waiting task only goes by its manager's wish, or with them" {
+test "an unfinished task only goes by its manager's wish, or with them" {
   was = lineup_of("a1 b1 a2")
   expect not may_change(each("sam", "c"), was, lineup_of(each("b1 a2", "a1 a2", "b1", "")))
   expect may_change_as_a_goes(each("sam", "a"), was, lineup_of("b1"))
   expect not may_change_as_a_goes(each("sam", "a"), was, Lineup {})
-  expect not may_change("sam", started("a1 b1 a2"), started("a1 a2"))
+  expect not may_change("sam", working("a1 b1 a2"), working("a1 a2"))
 }
 
-test "a manager who goes leaves no waiting task" {
+test "a manager who goes leaves only a task being worked on" {
   (was, user_id) = (lineup_of("a1 b1 a2"), each("sam", "a"))
   expect not may_change_as_a_goes(user_id, was, lineup_of(each("a1 b1 a2", "a1 b1", "b1 a2")))
-  expect may_change_as_a_goes(user_id, started("a1 b1 a2"), started("a1 b1"))
+  expect may_change_as_a_goes(user_id, working("a1 b1 a2"), working("a1 b1"))
 }
 
 test "no task is listed twice" {
@@ -365,7 +366,7 @@ test "a swap closes as soon as either task changes position" {
   was = asking("a1 a2 b1", 2, 0)
   expect may_close("a", was, lineup_of("a2 a1 b1"), :lapsed)
   expect not may_change("a", was, Lineup { ..lineup_of("a2 a1 b1"), proposals: was.proposals })
-  expect not may_change("sam", was, Lineup { ..started("a1 a2 b1"), proposals: was.proposals })
+  expect not may_change("sam", was, Lineup { ..working("a1 a2 b1"), proposals: was.proposals })
 }
 
 test "a swap asks for a higher place" {
@@ -431,7 +432,7 @@ test "nobody proposes a swap in another's name" {
 
 test "each change to the tasks shows under Activity, with who really made it and when" {
   before = state_with(lineup_of("a1 a2"))
-  (user_id, now) = each(("a", lineup_of("a2 a1")), ("sam", started("a1 a2")))
+  (user_id, now) = each(("a", lineup_of("a2 a1")), ("sam", working("a1 a2")))
   expect not passes_unlisted(before, user_id, db => put_lineup(edit db, now))
 
   (actor_id, at) = (each("a", "b", "sam"), Moment.epoch() + each(0h, 24h))
@@ -553,7 +554,7 @@ test "adding, editing, rearranging, proposing, holding and saying how much is le
   expect has_to_count(state_with(was), "sam", db => put_lineup(edit db, lineup_of("b1? a1 a2")))
 
   progress = Progress { started_at: Moment.epoch(), hours_left: 2, as_of: Moment.epoch() }
-  expect has_to_count(state_with(started("a1")), "sam", db => {
-    put_lineup(edit db, Lineup { ..started("a1"), progress })
+  expect has_to_count(state_with(working("a1")), "sam", db => {
+    put_lineup(edit db, Lineup { ..working("a1"), progress })
   })
 }

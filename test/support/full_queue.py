@@ -117,7 +117,7 @@ def hold_full_queue(sam, ann, bo, queue, order):
     assert all(it["hold"] and not it.get("finishes") for it in entries)
 
 
-def move_on_in_full_queue(sam, ann, bo):
+def finish_and_start_in_full_queue(sam, ann, bo):
     queue = open_queue(sam, ann, bo)
     first, *rest = [it.call("places/add", **queue, details=LARGEST) for it in [bo] * 2 + [ann] * 198]
     sam.call("desk/start", **queue, task_id=first, seen=LARGEST)
@@ -149,7 +149,7 @@ def main():
             with open(output.name) as log:
                 people = [Person(port, log, name) for name in ("sam", "ann", "bo")]
             fill_queue(*people)
-            move_on_in_full_queue(*people)
+            finish_and_start_in_full_queue(*people)
         finally:
             server.kill()
             server.wait()
