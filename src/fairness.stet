@@ -18,12 +18,18 @@ pub fn is_fair(before: Lineup, after: Lineup, user_id: Str, is_assistant: Bool =
     and (not is_assistant or fills_no_place(before, after))
 }
 
+// A task has been finished or withdrawn, and the list has closed up. Places can't be compared one
+// for one then, so most checks leave such a change to `closes_up_in_order` and `loses_only`.
+pub inline fn a_task_has_left(before: Lineup, after: Lineup) -> Bool {
+  after.tasks.size < before.tasks.size
+}
+
 // Only the assistant starts a task, and it then stays as it is until they hold or finish it.
 pub fn keeps_task_worked_on(before: Lineup, after: Lineup, is_assistant: Bool) -> Bool {
   if not is_assistant { return works_on_same_task(before, after) }
   (some(progress), some(worked_on)) = (before.progress, task_worked_on(before)) else return true
   if task_worked_on(after) == worked_on { return true }
-  if after.tasks.size >= before.tasks.size { return is_held_at(before, after, progress.place) }
+  if not a_task_has_left(before, after) { return is_held_at(before, after, progress.place) }
   after.tasks == before.tasks.filter(it => it != worked_on)
 }
 
@@ -43,7 +49,7 @@ pub fn task_worked_on(lineup: Lineup) -> Task? { lineup.tasks.get(try lineup.pro
 
 // The task being worked on has left the list, and another has been started in the same change.
 pub fn finishes_and_starts(before: Lineup, after: Lineup) -> Bool {
-  after.tasks.size < before.tasks.size
+  a_task_has_left(before, after)
     and after.progress is not none
     and task_worked_on(before) is some(worked_on)
     and task_worked_on(after) != worked_on
@@ -66,10 +72,10 @@ fn is_first_not_held(tasks: [Task], place: Size) -> Bool {
   place < tasks.size and tasks[place].hold is none and tasks[..place].all(it => it.hold is not none)
 }
 
-// Unless the list gets shorter, a task that has been started or is on hold stays at its place. One
-// that has been started isn't edited either.
+// Unless a task has left, each that has been started or is on hold stays at its place. One that has
+// been started isn't edited either.
 pub fn keeps_fixed_tasks(before: Lineup, after: Lineup) -> Bool {
-  if after.tasks.size < before.tasks.size { return true }
+  if a_task_has_left(before, after) { return true }
   for place, was in before.tasks {
     now = after.tasks[place]
     if was_started(before, place) and not is_same_work(was, now) { return false }
@@ -82,7 +88,7 @@ pub fn keeps_fixed_tasks(before: Lineup, after: Lineup) -> Bool {
 // A task's hold, or the time that it keeps, only changes as the assistant puts it on hold, or as
 // they or its manager release it.
 pub fn holds_fairly(before: Lineup, after: Lineup, user_id: Str, is_assistant: Bool) -> Bool {
-  if after.tasks.size < before.tasks.size { return true }
+  if a_task_has_left(before, after) { return true }
   for place, now in after.tasks {
     was = before.tasks.get(place)
     if now.hold == was?.hold and now.minutes_kept == was?.minutes_kept { continue }
@@ -138,7 +144,7 @@ pub fn puts_on_hold(before: [Task], after: [Task], such_that: fn(Str) -> Bool) -
 // time that it kept, or else from its estimate.
 pub fn carries_time_over(before: Lineup, after: Lineup, schedule: Schedule, now: Moment) -> Bool {
   if finishes_and_starts(before, after) { return starts_from_its_time(after, schedule, now) }
-  if after.tasks.size < before.tasks.size { return true }
+  if a_task_has_left(before, after) { return true }
   match (before.progress, after.progress) {
     (some(progress), none) => {
       stopped = after.tasks.get(progress.place) else return false
@@ -175,10 +181,10 @@ pub fn keeps_work_done(
     == minutes_left(old_hours, was, local_time(old_hours, now))
 }
 
-// Unless the list gets shorter, a place only changes if the user holds it before and after, or
-// has accepted a swap for it. A shorter list is for `closes_up_in_order` and `loses_only` to judge.
+// Unless a task has left, a place only changes if the user holds it before and after, or has
+// accepted a swap for it.
 pub fn keeps_others_in_place(before: Lineup, after: Lineup, user_id: Str) -> Bool {
-  if after.tasks.size < before.tasks.size { return true }
+  if a_task_has_left(before, after) { return true }
   for place in 0..after.tasks.size {
     if not is_fairly_filled(before, after, user_id, place) { return false }
   }
@@ -211,7 +217,7 @@ fn is_accepted(before: Lineup, after: Lineup, user_id: Str, swap: Proposal) -> B
 
 // Whether a place has gone from one manager to another, other than by the list closing up.
 pub fn changes_hands(before: Lineup, after: Lineup) -> Bool {
-  if after.tasks.size < before.tasks.size { return false }
+  if a_task_has_left(before, after) { return false }
   for place, was in before.tasks {
     if after.tasks[place].owner_id != was.owner_id { return true }
   }
@@ -236,9 +242,9 @@ pub fn may_close(
   }
 }
 
-// No task is added, edited or moved. `closes_up_in_order` sees to that if the list gets shorter.
+// No task is added, edited or moved. `closes_up_in_order` sees to that if a task has left.
 pub fn fills_no_place(before: Lineup, after: Lineup) -> Bool {
-  after.tasks.size < before.tasks.size or has_same_work(before.tasks, after.tasks)
+  a_task_has_left(before, after) or has_same_work(before.tasks, after.tasks)
 }
 
 // An open swap asks for a higher place, and both of its tasks are waiting where they were.
@@ -264,17 +270,17 @@ fn is_waiting_at(spot: Spot, lineup: Lineup) -> Bool {
     and not was_started(lineup, spot.place)
 }
 
-// When the list gets shorter, the rest are unchanged and keep their order.
+// When a task has left, the rest are unchanged and keep their order.
 pub fn closes_up_in_order(before: Lineup, after: Lineup) -> Bool {
-  after.tasks.size >= before.tasks.size
+  not a_task_has_left(before, after)
     or after.tasks == before.tasks.filter(it => after.tasks.has(it))
 }
 
-// When the list gets shorter, each task that has gone belongs to someone who `may_lose` it. The one
-// being worked on is for `keeps_task_worked_on` to judge.
+// When tasks have left, each belongs to someone who `may_lose` it. The one being worked on is
+// for `keeps_task_worked_on` to judge.
 pub fn loses_only(before: Lineup, after: Lineup, may_lose: fn(Str) -> Bool) -> Bool {
   worked_on = task_worked_on(before)
-  after.tasks.size >= before.tasks.size
+  not a_task_has_left(before, after)
     or before.tasks.all(it => worked_on == it or after.tasks.has(it) or may_lose(it.owner_id))
 }
 

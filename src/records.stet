@@ -16,8 +16,9 @@ pub fn changes_work(before: Lineup, after: Lineup) -> Bool {
 
 // The task that this change finished, if it finished one.
 pub fn just_finished(before: Lineup, after: Lineup) -> Task? {
-  has_left = after.progress is none and after.tasks.size < before.tasks.size
-  if has_left or fairness.finishes_and_starts(before, after) { fairness.task_worked_on(before) } else { none }
+  is_plain_finish = after.progress is none and fairness.a_task_has_left(before, after)
+  if not is_plain_finish and not fairness.finishes_and_starts(before, after) { return none }
+  fairness.task_worked_on(before)
 }
 
 // An edit, a drag, a swap or a release.
