@@ -8,7 +8,7 @@ import ./lineup { is_finish_and_start }
 import ./saving { save }
 import ./setbacks
 import ./state { Finished, State }
-import ./swap_mail
+import ./queue_mail
 import ./work { Details, Hold, Hours, Reason, Task, hours_text }
 import ./history { record }
 
@@ -37,7 +37,7 @@ export mutation hold(edit db: State, edit tx: Tx, queue_id: Text, task_id: Text,
     fail calls.invalid("That task's manager has left, so it can't be put on hold.")
   }
 
-  swap_mail.tell_held(db, edit tx, queue_id, held.owner_id, place)
+  queue_mail.tell_put_on_hold(db, edit tx, queue_id, held.owner_id, place)
   record(edit db, edit tx, viewer, "put “{held.details.title}” on hold: {reason}")
   save(edit db, edit tx, viewer, lineup)
 }

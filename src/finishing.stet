@@ -60,7 +60,8 @@ pub spec fn worked_on_needs(progress: Progress?, schedule: Schedule, now: Moment
   if left > 0 { left } else { 15 }
 }
 
-// The minutes at each place whose task is ready, which it is unless it's on hold or being worked on.
+// The minutes at each place whose task is ready, which it is unless it's on hold or being worked
+// on.
 pub spec fn work_ready(lineup: Lineup) -> [Int] {
   claim result.size == lineup.tasks.size and result.all(it => it >= 0)
 

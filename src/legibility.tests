@@ -114,7 +114,8 @@ test "no screen or question cuts off a name, an address, a title, a note, a reas
     for name in [ann_name, bo_name] { sam.send(Server.team.let_in(id, member_id(sam, id, name))) }
     office = Office { id, sam, ann, bo, cy }
 
-    // The first is done, the second is on hold, the third is being worked on, and the rest are in swaps.
+    // The first is done, the second is on hold, the third is being worked on, and the rest are in
+    // swaps.
     titles = List.filled_by(6, i => longest("{i}", filler, 120))
     note = longest("", filler, 1000)
     for i, title in titles {

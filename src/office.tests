@@ -84,7 +84,9 @@ pub fn Office.hold(self, title: Str, reason: Reason = "Waiting") {
 
 pub fn Office.finish(self, title: Str) { @sam.send(Server.desk.finish(@id, @id_of(title))) }
 
-pub fn Office.finish_and_start(self, title: Str, to: Str) { @sam.send(@finishing_and_starting(title, to)) }
+pub fn Office.finish_and_start(self, title: Str, to: Str) {
+  @sam.send(@finishing_and_starting(title, to))
+}
 
 // The titles in History, with the latest first.
 pub fn Office.done(self) -> List<Text> {

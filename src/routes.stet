@@ -15,7 +15,7 @@ import ./swap_lists
 import ./swaps
 import ./hours
 import ./history
-import ./swap_mail
+import ./queue_mail
 
 pub fn config() -> http.Config {
   http.Config {
@@ -40,7 +40,7 @@ pub fn add(edit router: backend.Router) {
   backend.add_sign_out(edit router, database)
   router.background(() => account_mail.send_codes(database))
   router.background(() => account_mail.send_links(database))
-  router.background(() => swap_mail.send_letters())
+  router.background(() => queue_mail.send_letters())
 }
 
 // Says who sent each request.

@@ -6,7 +6,7 @@ import ./fairness { changes_hands, has_no_stale_swap, is_current, is_fair, may_c
 import ./lineup { Lineup }
 import ./records
 import ./state { InQueue, State }
-import ./swap_mail
+import ./queue_mail
 import ./trading { ClosedSwap, Outcome, Proposal }
 
 // A swap that the user has taken off the list, and why.
@@ -72,7 +72,7 @@ pub fn save(
 fn close(edit db: State, edit tx: Tx, viewer: Viewer, proposal: Proposal, outcome: Outcome) {
   closed = ClosedSwap { proposal, outcome, closed_at: tx.now }
   db.closed_swaps.insert((viewer.queue_id, proposal.id), Private(viewer.queue_id, closed))
-  swap_mail.tell_proposer(db, edit tx, viewer.queue_id, proposal, outcome)
+  queue_mail.tell_swap_closed(db, edit tx, viewer.queue_id, proposal, outcome)
 }
 
 // No swap has gone but the one that the user was free to end, and no new one is already stale.

@@ -8,7 +8,7 @@ import ./lineup { Lineup, places_of }
 import ./records
 import ./schedule { Schedule }
 import ./state { PutBack, State }
-import ./swap_mail
+import ./queue_mail
 import ./work { Task }
 
 // What one change has done to one manager. The highest of their tasks that finish later is at
@@ -28,7 +28,7 @@ pub fn announce(db: State, edit tx: Tx, viewer: Viewer, after: Lineup) -> List<P
   spec was = viewer.lineup(db)
   proved require after.tasks.size == was.tasks.size and after.progress == was.progress
   proved require not records.adds_hold(was.tasks, after.tasks)
-  claim before swap_mail.tell_put_back(_, _, _, _, setback, _) {
+  claim before queue_mail.tell_put_back(_, _, _, _, setback, _) {
     has_happened(setback, was, after, access.queue(db, viewer.queue_id).schedule, old tx.now)
   }
 
@@ -43,7 +43,7 @@ pub fn announce(db: State, edit tx: Tx, viewer: Viewer, after: Lineup) -> List<P
   setbacks = find(before, after, schedule, tx.now)
   (parties, today) = (parties_to(before, after), forecast.local_time(schedule, tx.now).date)
   for setback in setbacks {
-    swap_mail.tell_put_back(db, edit tx, viewer.queue_id, parties, setback, today)
+    queue_mail.tell_put_back(db, edit tx, viewer.queue_id, parties, setback, today)
   }
 
   setbacks.map(put_back)

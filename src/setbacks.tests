@@ -199,5 +199,5 @@ test "one edit can put back 199 managers, and each gets a letter" {
   }))
 
   saved_state.run_rules(db, after, edit tx)
-  expect tx.broken_rule is none and swap_mail.letters_added(tx, "q") == 199
+  expect tx.broken_rule is none and queue_mail.letters_added(tx, "q") == 199
 }

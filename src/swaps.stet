@@ -12,7 +12,7 @@ import ./state { State }
 import ./trading { Outcome, Proposal }
 import ./work { Note }
 import ./history { record }
-import ./swap_mail
+import ./queue_mail
 import ./fairness
 import ./finishing
 import ./records
@@ -51,7 +51,7 @@ export mutation propose(
   id = tx.new_id()
   proposal = trading.propose(edit lineup, id, viewer.id, from, to, reason, tx.now)
   check_effect(db, viewer, proposal, seen, tx.now)
-  swap_mail.tell_holder(db, edit tx, queue_id, proposal)
+  queue_mail.tell_swap_proposed(db, edit tx, queue_id, proposal)
   record(edit db, edit tx, viewer, "asked to {proposal.describe()}")
   save(edit db, edit tx, viewer, lineup)
   id

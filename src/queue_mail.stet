@@ -1,6 +1,6 @@
-// Mail that tells a manager of a swap or a hold, or that they've been put back. None can wait for
-// them to open the page. It names no task, since a mail may arrive after its reader has left the
-// queue.
+// A queue's mail to its managers: that a swap was proposed or has closed, that a task was put on
+// hold, or that they've been put back. None can wait for them to open the page. It names no task,
+// since a mail may arrive after its reader has left the queue.
 import error
 import json { Json }
 import smtp
@@ -25,6 +25,8 @@ type Screen = swaps | list
 
 Screen is Json
 
+// A letter is saved until it's sent, so an earlier release may have left one that lacks the last
+// two fields. Their defaults are only for reading those, which were all about swaps.
 data Letter {
   to: Text,
   queue_id: Text,
@@ -39,17 +41,26 @@ Letter is Json { is_saved = true }
 data Letters {}
 
 Letters is jobs.Queue {
+  // Waiting letters are saved under this name, so a new one would leave them unsent.
   name = "swap_mail"
   Value = Letter
 }
 
-pub fn tell_holder(db: State, edit tx: Tx, queue_id: Str, proposal: Proposal) {
+// This goes to the manager whose place is asked for.
+pub fn tell_swap_proposed(db: State, edit tx: Tx, queue_id: Str, proposal: Proposal) {
   (wanted, offered) = (proposal.falling.place + 1, proposal.rising.place + 1)
   text = "{name_of(db, proposal.rising.owner_id)} asks for your place {wanted}, and offers place {offered}."
-  post(db, edit tx, queue_id, proposal.falling.owner_id, "You have a swap to answer", text)
+  post(db, edit tx, queue_id, proposal.falling.owner_id, "You have a swap to answer", text, :swaps)
 }
 
-pub fn tell_proposer(db: State, edit tx: Tx, queue_id: Str, proposal: Proposal, outcome: Outcome) {
+// This goes to the proposer, unless it was their own doing.
+pub fn tell_swap_closed(
+  db: State,
+  edit tx: Tx,
+  queue_id: Str,
+  proposal: Proposal,
+  outcome: Outcome,
+) {
   if proposal.rising.owner_id == tx.user_id { return }
   ending = match outcome {
     :accepted => "was accepted"
@@ -60,10 +71,11 @@ pub fn tell_proposer(db: State, edit tx: Tx, queue_id: Str, proposal: Proposal, 
 
   holder = name_of(db, proposal.falling.owner_id)
   text = "Your swap with {holder} for place {proposal.falling.place + 1} {ending}."
-  post(db, edit tx, queue_id, proposal.rising.owner_id, "Your swap {ending}", text)
+  post(db, edit tx, queue_id, proposal.rising.owner_id, "Your swap {ending}", text, :swaps)
 }
 
-pub fn tell_held(db: State, edit tx: Tx, queue_id: Str, manager_id: Str, place: Size) {
+// This goes to the task's manager.
+pub fn tell_put_on_hold(db: State, edit tx: Tx, queue_id: Str, manager_id: Str, place: Size) {
   text = "{name_of(db, tx.user_id)} has put your task at number {place + 1} on hold."
   post(db, edit tx, queue_id, manager_id, "A task of yours is on hold", text, :list)
 }
@@ -108,7 +120,7 @@ fn post(
   manager_id: Str,
   subject: Str,
   text: Str,
-  screen: Screen = :swaps,
+  screen: Screen,
 ) {
   to = db.managers.get((queue_id, manager_id))?.email else return
   if tx.members.get(manager_id)?.disabled == true { return }

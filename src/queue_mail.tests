@@ -101,6 +101,13 @@ test "someone whose account is disabled isn't mailed" with scenarios {
   })
 }
 
+test "a letter that an earlier release left waiting is still found and read" {
+  expect Letters.name == "swap_mail"
+  saved = `{"to": "ann@example.com", "queue_id": "q", "subject": "A swap", "text": "Hello."}`
+  letter = json.decode_saved<Letter>(saved)
+  expect letter.text == "Hello." and letter.actor_id == "" and letter.screen is :swaps
+}
+
 // ## Each kind of letter
 
 fn each_answer() -> Outcome { each(Outcome.accepted, :declined(""), :lapsed) }
