@@ -1,5 +1,10 @@
 // What any change to a list has to respect. `State.rules` asks these about each list that's saved.
-// They judge only the list before and after, and don't share the code that changed it.
+// They judge only the list before and after, so they repeat what lineup.stet and trading.stet say
+// and never call their rules. One slip there would otherwise get past both.
+//
+// They do share forecast.stet's sums with that code. That's safe because a slip there fails a
+// proof: `local_time` and `minutes_left` claim to match finishing.stet, and `in_minutes` claims how
+// it rounds. `places_of` has a claim too.
 import ./forecast { in_minutes, local_time, minutes_left }
 import ./lineup { Lineup, Progress, places_of }
 import ./schedule { Schedule }
@@ -167,7 +172,9 @@ fn is_same_work(was: Task, now: Task) -> Bool {
   now.id == was.id and now.owner_id == was.owner_id and now.details == was.details
 }
 
-// New hours and days off only count from `now`, so every task has as much time left as it had.
+// New hours and days off only count from `now`, so the task being worked on has as much time left
+// as it had. No task may change along with them, nor may work start or stop, since that could alter
+// a task's time left too.
 pub fn keeps_work_done(
   before: Lineup,
   after: Lineup,

@@ -104,6 +104,8 @@ fn save_schedule(edit db: State, edit tx: Tx, viewer: Viewer, schedule: Schedule
     save(edit db, edit tx, viewer, lineup)
   }
 
+  // Everywhere else `record` comes before `save`. The same rows are saved either way, but in that
+  // order the proof of the rules for `add_time_off` has run out of search.
   record(edit db, edit tx, viewer, activity)
   db.queues.put(viewer.queue_id, Queue { ..queue, schedule })
 }

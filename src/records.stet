@@ -1,5 +1,9 @@
 // What any change has to leave on record. `State.rules` asks these about each queue that changes.
-// Like fairness.stet, they don't share the code that made the change.
+// Like fairness.stet, they're kept apart from the code that made the change.
+//
+// They do get finishing days from `forecast.days_for_tasks`, as setbacks.stet does. That's safe
+// because it's proved to give the days that finishing.stet defines. Who was put back is worked out
+// afresh here.
 import time { Date }
 import server/private_rows { Reader }
 import ./forecast { days_for_tasks }
