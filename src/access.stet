@@ -21,7 +21,7 @@ table refusal(part: Part, action: Action) -> Str? {
 }
 
 pub fn part_of(db: State, queue_id: Str, user_id: Str) -> Part {
-  // The rules in state.stet call this too, so only these claims would notice a mistake in it.
+  // The rules in rules.stet call this too, so only these claims would notice a mistake in it.
   claim (result is :assistant) == (db.queues.get(queue_id)?.assistant_id == user_id)
   claim if result is :manager { db.managers.get((queue_id, user_id))?.is_let_in == true }
 

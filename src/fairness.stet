@@ -1,4 +1,4 @@
-// What any change to a list has to respect. `State.rules` asks these about each list that's saved.
+// What any change to a list has to respect. rules.stet asks these about each list that's saved.
 // They judge only the list before and after, so they repeat what lineup.stet and trading.stet say
 // and never call their rules. One slip there would otherwise get past both.
 //
@@ -291,9 +291,10 @@ pub fn loses_only(before: Lineup, after: Lineup, may_lose: fn(Str) -> Bool) -> B
     or before.tasks.all(it => worked_on == it or after.tasks.has(it) or may_lose(it.owner_id))
 }
 
-pub fn has_task_not_worked_on(lineup: Lineup, manager_id: Str) -> Bool {
+// The manager has no task in the list, unless it's the one being worked on.
+pub fn leaves_no_task_behind(lineup: Lineup, manager_id: Str) -> Bool {
   worked_on = task_worked_on(lineup)
-  lineup.tasks.any(it => it.owner_id == manager_id and worked_on != it)
+  not lineup.tasks.any(it => it.owner_id == manager_id and worked_on != it)
 }
 
 pub fn has_each_task_once(lineup: Lineup) -> Bool {

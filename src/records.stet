@@ -1,4 +1,4 @@
-// What any change has to leave on record. `State.rules` asks these about each queue that changes.
+// What any change has to leave on record. rules.stet asks these about each queue that changes.
 // Like fairness.stet, they're kept apart from the code that made the change.
 //
 // They do get finishing days from `forecast.days_for_tasks`, as setbacks.stet does. That's safe
