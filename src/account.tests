@@ -33,9 +33,10 @@ pub fn code_mailed_to(email: Str, since: Checkpoint) -> Text {
 }
 
 // The settings in `play` add an admin, who is `signed_in("admin")`.
-pub fn signed_in(name: Str) -> TestClient {
-  signing_in = Server.account.sign_in("{name}@example.com", "a-password")
-  as_user(name).with_login(anonymous().post_call(signing_in))
+pub fn signed_in(name: Str) -> TestClient { signed_in_at("{name}@example.com") }
+
+pub fn signed_in_at(email: Str) -> TestClient {
+  as_user(email).with_login(anonymous().post_call(Server.account.sign_in(email, "a-password")))
 }
 
 pub fn join_by_form(tab: BrowserTab, name: Str) {

@@ -1,5 +1,4 @@
 import test_tabs { BrowserTab, css }
-import time { Date }
 import server/scenarios { becomes_true, checkpoint, move_clock, wait }
 import ./account { signed_in }
 import ./desk { abc_office, flights_office }
@@ -8,6 +7,7 @@ import ./team
 import ./work { Details }
 import ./main { play }
 import ./office { Office, busy_office, inbox, member_id, open_office }
+import ./schedule { march }
 
 with scenarios, test_tabs
 
@@ -156,7 +156,7 @@ test "the day by which all is done is the latest, and not the last task's" {
 test "with everything on hold there's no day, and a task is late once its day has passed" {
   play(() => {
     var office = open_office()
-    due = Details { title: "A", hours: 4, needed_by: Date.of(2027, 3, 2) }
+    due = Details { title: "A", hours: 4, needed_by: march(2) }
     _ = office.ann.send(Server.places.add(office.id, due))
     office.hold("A")
     move_clock(38h)

@@ -1,10 +1,8 @@
 // A press on the page crosses another change on its way to the server. It should take effect just
 // if what it was about is still as the screen showed it. swaps.tests does the same for swaps.
-import calls { Edit }
 import test_tabs { BrowserTab }
 import server/scenarios { TestClient, wait }
 import ./board { Entry }
-import ./history
 import ./main { play }
 import ./office { Office, open_office }
 import ./places { move_last_up }
@@ -75,10 +73,6 @@ fn happen(office: Office, meanwhile: Meanwhile) {
   }
 }
 
-fn changes_made(office: Office) -> Int {
-  office.sam.send(Server.history.activity(office.id, "")).happenings.size
-}
-
 test "a press takes effect just if its grounds are unchanged" with scenarios, test_tabs {
   set_time_limit(10m)
   (press, meanwhile) =
@@ -98,9 +92,9 @@ test "a press takes effect just if its grounds are unchanged" with scenarios, te
     make(press, tab)
 
     happen(office, meanwhile)
-    (still_holds, before) = (grounds(press, office.entries()) == seen, changes_made(office))
+    (still_holds, before) = (grounds(press, office.entries()) == seen, office.lines().size)
     wait(10s)
     lines = if press is :finish_and_start { 2 } else { 1 }
-    expect changes_made(office) - before == if still_holds { lines } else { 0 }
+    expect office.lines().size - before == if still_holds { lines } else { 0 }
   })
 }

@@ -1,13 +1,12 @@
 import calls { Edit }
 import json
 import tasks
-import time { Date }
 import server/scenarios { checkpoint, kill, move_clock, wait }
 import ./account { signed_in }
 import ./history
 import ./hours
 import ./lineup { no_longer_next, order_has_changed }
-import ./schedule { TimeOff }
+import ./schedule { off_in_march }
 import ./swap_lists
 import ./team
 import ./main { play }
@@ -240,12 +239,8 @@ test "a task on hold keeps its time through new hours, days off and a restart, a
     office.hold("A")
 
     move_clock(1h)
-    week = office.sam.send(Server.hours.show(office.id)).week
-    var mornings = copy week
-    mornings.ends_at.hour = 13
-    _ = office.sam.send(Server.hours.set_week(office.id, Edit.of(week, mornings)))
-    monday = Date.of(2027, 3, 1) else never
-    office.sam.send(Server.hours.add_time_off(office.id, TimeOff { first: monday, last: monday }))
+    office.change_week(it => { it.ends_at.hour = 13 })
+    office.sam.send(Server.hours.add_time_off(office.id, off_in_march(1, 1)))
     kill()
     scenarios.start([])
 

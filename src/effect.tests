@@ -3,6 +3,7 @@ import test_tabs { BrowserTab, css }
 import server/scenarios
 import ./main { play }
 import ./office { Office, open_office }
+import ./schedule { march }
 import ./places
 import ./swap_lists
 import ./work { Details }
@@ -12,7 +13,7 @@ with scenarios, test_tabs
 // Bo could offer Venue, which is last, for Ann's Board report, which is first.
 fn office_with(between: [Hours], venue: Hours) -> Office {
   office = open_office()
-  report = Details { title: "Board report", hours: 4, needed_by: Date.of(2027, 3, 2) }
+  report = Details { title: "Board report", hours: 4, needed_by: march(2) }
   _ = office.ann.send(Server.places.add(office.id, report))
   for i, hours in between { office.add(office.cy, "Task {i + 1}", hours) }
   office.add(office.bo, "Venue", venue)

@@ -1,5 +1,5 @@
 import ./lineup { hold_named, max_tasks, task_named }
-import ./schedule { TimeOff, Weekdays, nine_to_five }
+import ./schedule { Weekdays, march, nine_to_five, off_in_march }
 import ./work { Details, Task }
 
 fn lineup_taking(estimates: [Hours]) -> Lineup {
@@ -11,8 +11,6 @@ fn lineup_taking(estimates: [Hours]) -> Lineup {
   }
 }
 
-// March 1, 2027 is a Monday.
-fn march(day: Int) -> Date { Date.of(2027, 3, day) else panic("no such day") }
 fn march_at(day: Int, hour: Int) -> Moment { march(day).start_of_day() + 1h * hour }
 
 // A task with no day gets 0.
@@ -82,7 +80,7 @@ test "it agrees with working through the list a quarter of an hour at a time" (
   off_for: u8,
 ) {
   var hours = nine_to_five("UTC")
-  off = TimeOff { first: march(1 + off_from % 20), last: march(1 + off_from % 20 + off_for % 10) }
+  off = off_in_march(1 + off_from % 20, 1 + off_from % 20 + off_for % 10)
   hours.week.days = days
   hours.time_off = [copy off]
 

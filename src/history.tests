@@ -6,7 +6,7 @@ import ./main { play }
 import ./office { Office, busy_office, let_in, member_id, open_office }
 import ./desk
 import ./hours
-import ./schedule { TimeOff, Week }
+import ./schedule { off_in_march }
 import ./work { Details }
 
 with scenarios, test_tabs
@@ -45,9 +45,7 @@ test "History dates a task by the assistant's zone" {
   play(() => {
     office = open_office()
     office.add(office.ann, "Audit", 200)
-    week = office.sam.send(Server.hours.show(office.id)).week
-    in_tokyo = Week { ..week, zone: "Asia/Tokyo" }
-    _ = office.sam.send(Server.hours.set_week(office.id, Edit.of(week, in_tokyo)))
+    office.change_week(it => { it.zone = "Asia/Tokyo" })
     office.start("Audit")
     wait(7h)
     office.finish("Audit")
@@ -105,13 +103,9 @@ test "changes to the team, the hours and the time left each get a line" {
     di = let_in(sam, id, "Di")
     office.start("Report")
     sam.send(Server.desk.set_hours_left(id, office.id_of("Report"), 1.5))
-    week = sam.send(Server.hours.show(id)).week
-    var mornings = copy week
-    mornings.ends_at.hour = 13
-    _ = sam.send(Server.hours.set_week(id, Edit.of(week, mornings)))
-    friday = Date.of(2027, 3, 5) else never
-    sam.send(Server.hours.add_time_off(id, TimeOff { first: friday, last: friday }))
-    sam.send(Server.hours.remove_time_off(id, TimeOff { first: friday, last: friday }))
+    office.change_week(it => { it.ends_at.hour = 13 })
+    sam.send(Server.hours.add_time_off(id, off_in_march(5, 5)))
+    sam.send(Server.hours.remove_time_off(id, off_in_march(5, 5)))
     di.send(Server.team.remove(id, member_id(sam, id, "Di")))
     sam.send(Server.team.remove(id, member_id(sam, id, "Cy")))
 

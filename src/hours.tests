@@ -4,17 +4,13 @@ import server/scenarios { wait }
 import ./desk
 import ./forecast { Forecast }
 import ./places
-import ./schedule { Weekdays }
+import ./schedule { Weekdays, march, off_in_march }
 import ./state { sample_state }
 import ./work { Details }
 import ./main { play }
 import ./office { Office, busy_office, open_office }
 
 with scenarios
-
-fn finishing_days(office: Office) -> List<Int> {
-  office.entries().map(it => Int((it.finishes else never).day))
-}
 
 // At five hours a day, the tasks end on working days 2, 4, 5, 5 and 9.
 test "the finishing days follow the assistant's week and days off" with test_tabs {
@@ -25,14 +21,14 @@ test "the finishing days follow the assistant's week and days off" with test_tab
     tab.type("Until", "14:00")
     tab.click("Save hours")
     expect tab.has_text(css(".headline"), "Mon, Tue, Thu, Fri · 9:00 AM to 2:00 PM · UTC")
-    expect finishing_days(office) == [2, 5, 8, 8, 15]
+    expect office.days() == [2, 5, 8, 8, 15]
 
     tab.type("First day off", "2027-03-05")
     tab.type("Last day off", "2027-03-08")
     tab.click("Add days off")
-    expect finishing_days(office) == [2, 9, 11, 11, 18]
+    expect office.days() == [2, 9, 11, 11, 18]
     tab.click("Remove Fri, Mar 5 to Mon, Mar 8")
-    expect finishing_days(office) == [2, 5, 8, 8, 15]
+    expect office.days() == [2, 5, 8, 8, 15]
   })
 }
 
@@ -44,31 +40,24 @@ fn working_office() -> Office {
   office
 }
 
-fn march(first: Int, last: Int) -> TimeOff {
-  TimeOff { first: Date.of(2027, 3, first) else never, last: Date.of(2027, 3, last) else never }
-}
-
 test "going over to half days doesn't undo work that's been done" {
   play(() => {
     office = working_office()
     wait(70h)
-    was = office.sam.send(Server.hours.show(office.id)).week
-    var half_days = copy was
-    half_days.ends_at.hour = 13
-    _ = office.sam.send(Server.hours.set_week(office.id, Edit.of(was, half_days)))
+    office.change_week(it => { it.ends_at.hour = 13 })
     expect office.entry("Audit").minutes_left == 16 * 60
-    expect finishing_days(office) == [9]
+    expect office.days() == [9]
   })
 }
 
 test "coming back early doesn't count the days away as work" {
   play(() => {
     office = working_office()
-    office.sam.send(Server.hours.add_time_off(office.id, march(2, 12)))
+    office.sam.send(Server.hours.add_time_off(office.id, off_in_march(2, 12)))
     wait(94h)
-    office.sam.send(Server.hours.remove_time_off(office.id, march(2, 12)))
+    office.sam.send(Server.hours.remove_time_off(office.id, off_in_march(2, 12)))
     expect office.entry("Audit").minutes_left == 32 * 60
-    expect finishing_days(office) == [10]
+    expect office.days() == [10]
   })
 }
 
@@ -86,17 +75,17 @@ fn audit(office: Office) -> (Int, Int) { (office.entry("Audit").minutes_left, of
 test "days off that are added by mistake and removed leave things as they were" {
   play(() => {
     office = thursday_office()
-    office.sam.send(Server.hours.add_time_off(office.id, march(1, 12)))
+    office.sam.send(Server.hours.add_time_off(office.id, off_in_march(1, 12)))
     expect audit(office) == (10 * 60, 16)
     expect office.last_line() == "Sam added days off"
 
-    office.sam.send(Server.hours.remove_time_off(office.id, march(1, 12)))
+    office.sam.send(Server.hours.remove_time_off(office.id, off_in_march(1, 12)))
     expect audit(office) == (10 * 60, 5)
   })
 }
 
 test "after an illness the time left is as it was, until the assistant says otherwise" {
-  (illness, holiday) = (march(2, 4), march(22, 23))
+  (illness, holiday) = (off_in_march(2, 4), off_in_march(22, 23))
   stretches = each([copy illness, copy holiday], [copy holiday, copy illness])
   play(() => {
     office = thursday_office()
@@ -121,10 +110,10 @@ test "the assistant is told that the time left hasn't changed, and where to chan
   play(() => {
     office = thursday_office()
     tab = office.sam.open_tab("/queues/{office.id}/hours")
-    add_by_form(tab, march(1, 12))
+    add_by_form(tab, off_in_march(1, 12))
     wait(1m)
     expect tab.has_text(css("main"), unchanged)
-    add_by_form(tab, march(22, 23))
+    add_by_form(tab, off_in_march(22, 23))
     expect not tab.has_text(css("main"), unchanged)
     tab.click("Remove Mon, Mar 1 to Fri, Mar 12")
     expect tab.has_text(css("main"), unchanged)
@@ -143,7 +132,7 @@ test "that's only said of days that have begun, while a task is being worked on"
     office = thursday_office()
     tab = office.sam.open_tab("/queues/{office.id}/hours")
     if is_held { office.hold("Audit") }
-    add_by_form(tab, march(first, 8))
+    add_by_form(tab, off_in_march(first, 8))
     expect tab.count(css(".days-off li")) == 1
     expect tab.has_text(css("main"), unchanged) == (first <= 4 and not is_held)
   })
@@ -152,7 +141,7 @@ test "that's only said of days that have begun, while a task is being worked on"
 test "days off that are over leave room for more" {
   var db = sample_state()
   for days in 0..=max_time_off {
-    day = march(1, 1).first.plus_days(days) else never
+    day = march(1).plus_days(days) else never
     var tx = saved_state.fake_tx("sam", day.start_of_day())
     add_time_off(edit db, edit tx, "q", TimeOff { first: day, last: day })
     expect access.queue(db, "q").schedule.time_off.size == 1
@@ -256,7 +245,7 @@ fn is_at_work(schedule: Schedule, at: Moment) -> Bool {
 test "however the hours change, the task being worked on is used up by those that were worked" (
   steps: List<Step>,
 ) {
-  var db = sample_state(), now = march(1, 1).first.start_of_day(), hours_left = 30
+  var db = sample_state(), now = march(1).start_of_day(), hours_left = 30
   var tx = saved_state.fake_tx("a", now - 1m)
   details = Details { title: "Audit", hours: 30 }
   task_id = places.add(edit db, edit tx, "q", details)

@@ -7,7 +7,7 @@ import ./main { play }
 import ./office { Office, busy_office, member_id, open_office }
 import ./account { signed_in }
 import ./work { Details }
-import ./people { member_at }
+import ./people { invited }
 import ./hours
 import ./schedule { TimeOff }
 import ./swaps
@@ -34,7 +34,7 @@ test "the assistant can read each address to its end, before and after letting s
   play(() => {
     office = open_office()
     for address in addresses {
-      member_at(address, "Deborah Jones").send(Server.team.ask_to_join(office.id))
+      invited("Deborah Jones", at: address).0.send(Server.team.ask_to_join(office.id))
     }
 
     tab = office.sam.open_tab("/queues/{office.id}/team")
@@ -103,10 +103,10 @@ test "no screen or question cuts off a name, an address, a title, a note, a reas
     (sam_name, ann_name, bo_name) =
       (longest("Sam", filler, 100), longest("Ann", filler, 100), longest("Bo", filler, 100))
     (sam, ann, bo, cy) = (
-      member_at(long_address("sam"), sam_name),
-      member_at(long_address("ann"), ann_name),
-      member_at(long_address("bo"), bo_name),
-      member_at(long_address("cy"), longest("Cy", filler, 100)),
+      invited(sam_name, at: long_address("sam")).0,
+      invited(ann_name, at: long_address("ann")).0,
+      invited(bo_name, at: long_address("bo")).0,
+      invited(longest("Cy", filler, 100), at: long_address("cy")).0,
     )
 
     id = sam.send(Server.queues.create("America/Argentina/Buenos_Aires", longest("Q", filler, 60)))

@@ -11,6 +11,8 @@ import ./desk
 import ./swap_lists
 import ./swaps
 import ./history
+import ./hours
+import ./schedule { Week }
 
 // Sam is the assistant, the others are managers, and `id` is their queue's.
 pub data Office { id: Text, sam: TestClient, ann: TestClient, bo: TestClient, cy: TestClient }
@@ -74,6 +76,13 @@ pub fn Office.revise(self, title: Str, change: fn(edit Details)) {
   }
 
   _ = owner.send(@revising(title, change))
+}
+
+pub fn Office.change_week(self, change: fn(edit Week)) {
+  was = @sam.send(Server.hours.show(@id)).week
+  var week = copy was
+  change(edit week)
+  _ = @sam.send(Server.hours.set_week(@id, Edit.of(was, week)))
 }
 
 pub fn Office.start(self, title: Str) { @sam.send(@starting(title)) }

@@ -1,30 +1,24 @@
 import test_tabs { open_tab }
-import server/scenarios { TestClient, anonymous, as_user, checkpoint }
-import ./account { code_mailed_to, mailed_code, signed_in }
+import server/scenarios { TestClient, anonymous, checkpoint }
+import ./account { code_mailed_to, mailed_code, signed_in, signed_in_at }
 import ./main { play }
 import ./people
 import ./reset
 import ./roles { Role }
 
-// Returns someone whom the admin has invited, and their account's id.
-pub fn invited(name: Str, role: Role = :member) -> (TestClient, Text) {
+// Returns someone whom the admin has invited, and their account's id. Unless an address is given,
+// it's made from their name.
+pub fn invited(name: Str, role: Role = :member, at: Str? = none) -> (TestClient, Text) {
+  email: Text = at else "{name}@example.com"
   (admin, since) = (signed_in("admin"), checkpoint())
-  admin.send(Server.people.invite(name, "{name}@example.com", role))
-  anonymous().send(Server.reset.set_password(mailed_code(name, since), "a-password"))
-  (signed_in(name), id_of(admin, name))
-}
-
-// Returns a member whose address isn't made from their name.
-pub fn member_at(email: Str, name: Str) -> TestClient {
-  (admin, since) = (signed_in("admin"), checkpoint())
-  admin.send(Server.people.invite(name, email, :member))
+  admin.send(Server.people.invite(name, email, role))
   anonymous().send(Server.reset.set_password(code_mailed_to(email, since), "a-password"))
-  as_user(email).with_login(anonymous().post_call(Server.account.sign_in(email, "a-password")))
+  (signed_in_at(email), id_of(admin, email))
 }
 
-fn id_of(staff: TestClient, name: Str) -> Text {
+fn id_of(staff: TestClient, email: Str) -> Text {
   everyone = staff.send(Server.people.list())
-  copy (everyone.first_where(it => it.email == "{name}@example.com") else panic("not listed")).id
+  copy (everyone.first_where(it => it.email == email) else panic("not listed")).id
 }
 
 test "an admin invites someone as staff, demotes them, and disables them"
@@ -61,7 +55,7 @@ test "staff can't give a role, or change their equals or an admin" with scenario
 test "an admin can disable another, even the first, but not themselves" with scenarios {
   play(() => {
     ((ann, ann_id), first) = (invited("ann", :admin), signed_in("admin"))
-    ann.send(Server.people.set_disabled(id_of(ann, "admin"), true))
+    ann.send(Server.people.set_disabled(id_of(ann, "admin@example.com"), true))
     expect first.send(Server.people.list()) fails e and e.kind is :signed_out
     expect ann.send(Server.people.set_disabled(ann_id, true)) fails e and e.kind is :forbidden
   })

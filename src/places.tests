@@ -1,11 +1,11 @@
 import calls { Edit, Seen }
 import tasks
 import test_tabs { BrowserTab, css }
-import time
 import server/scenarios { TestClient, anonymous, becomes_true, kill, start, wait }
 import ./account { joined, signed_in }
 import ./main { play }
 import ./office { Office, busy_office, member_id, open_office }
+import ./schedule { march }
 import ./board
 import ./team
 import ./swap_lists
@@ -79,7 +79,7 @@ test "an overdue task can still be edited, but not from a screen that's out of d
   play(() => {
     office = busy_office()
     Office { id, ann, .. } = office
-    first = Details { title: "Badges", hours: 1, needed_by: time.Date.of(2027, 3, 1) }
+    first = Details { title: "Badges", hours: 1, needed_by: march(1) }
     task_id = ann.send(Server.places.add(id, first))
     wait(48h)
     stale = office.revising("Badges", it => { it.hours = 3 })

@@ -36,8 +36,8 @@ inline fn all_list_readers(before: State, after: State, holds: fn(Reader) -> Boo
 // ## People: who may change what
 
 pub fn about_people(before: State, after: State, edit tx: Tx) {
-  // Only checked at run time: it's the starter's rule about accounts, kept as it came. No rule about
-  // a queue rests on it.
+  // Only checked at run time: it's the starter's rule about accounts, kept as it came. No rule
+  // about a queue rests on it.
   sets_only_own_name = after.names.all_changes(before.names, (id, _, _) => id == tx.user_id)
   tx.guard_rule(
     "only staff can set someone else's name",

@@ -9,13 +9,11 @@ import ./main { play }
 import ./office { Office, inbox, member_id, open_office, put_back_subject }
 import ./people
 import ./places
-import ./schedule { TimeOff }
+import ./schedule { march, off_in_march }
 import ./state { Manager, sample_state }
 import ./work { Details }
 
 with scenarios
-
-fn march(day: Int) -> Date { Date.of(2027, 3, day) else panic("no such day") }
 
 test "a manager is told when a place that she gave up is filled with more work" with test_tabs {
   play(() => {
@@ -141,8 +139,7 @@ test "a disabled manager is named but not mailed, and a day off tells nobody" {
     office.bo.send(office.rearranging(["E", "A"]))
     expect office.last_line() == line_for_drag
 
-    day_off = TimeOff { first: march(2), last: march(2) }
-    office.sam.send(Server.hours.add_time_off(office.id, day_off))
+    office.sam.send(Server.hours.add_time_off(office.id, off_in_march(2, 2)))
     expect office.last_line() == "Sam added days off"
     expect ["Ann", "Bo", "Cy"].map(name => inbox(name, since).size) == [1, 0, 0]
   })

@@ -4,6 +4,7 @@ import test_tabs { BrowserTab, css }
 import server/scenarios { becomes_true, wait }
 import ./main { play }
 import ./office { Office, busy_office, open_office }
+import ./schedule { march }
 import ./swaps
 
 with scenarios, test_tabs
@@ -13,7 +14,7 @@ with scenarios, test_tabs
 test "a manager previews a swap and proposes it, and its holder sees the same and accepts" {
   play(() => {
     office = busy_office()
-    office.revise("Survey", it => { it.needed_by = Date.of(2027, 3, 4) })
+    office.revise("Survey", it => { it.needed_by = march(4) })
     wait(1h)
 
     asker = office.bo.open_tab("/queues/{office.id}")
@@ -306,7 +307,7 @@ test "a swap's effect says which tasks get back on time, and which are still lat
     office.add(office.cy, "B", 8)
     office.add(office.bo, "C", 8)
     for title in ["B", "C"] {
-      office.revise(title, it => { it.needed_by = Date.of(2027, 3, 1) })
+      office.revise(title, it => { it.needed_by = march(1) })
     }
 
     tab = office.bo.open_tab("/queues/{office.id}")

@@ -122,11 +122,8 @@ fn happen(office: Office, meanwhile: Meanwhile) {
       office.start("Report")
       sam.send(Server.desk.set_hours_left(id, office.id_of("Report"), 14))
     }
-    :shorter_days | :other_zone => {
-      var week = copy shown.week
-      if meanwhile is :shorter_days { week.ends_at.hour = 13 } else { week.zone = "Asia/Tokyo" }
-      _ = sam.send(Server.hours.set_week(id, Edit.of(shown.week, week)))
-    }
+    :shorter_days => office.change_week(it => { it.ends_at.hour = 13 })
+    :other_zone => office.change_week(it => { it.zone = "Asia/Tokyo" })
     :day_off =>
       sam.send(Server.hours.add_time_off(id, TimeOff { first: shown.today, last: shown.today }))
     :waited(duration) => wait(duration)
