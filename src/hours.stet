@@ -59,7 +59,8 @@ export mutation add_time_off(edit db: State, edit tx: Tx, queue_id: Text, off: T
   save_schedule(edit db, edit tx, viewer, schedule, "added days off")
 }
 
-// Its claim spares the proof of the rules from looking inside it.
+// No rule rests on what its claim says, now that days off give no time back. But having one spares
+// the proof of the rules from looking inside, and without it that runs out of search for Activity.
 fn with_time_off(take schedule: Schedule, off: TimeOff, now: Moment) -> Schedule {
   claim if succeeds {
     result.week == old schedule.week and result.time_off.has(off)
