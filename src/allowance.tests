@@ -5,12 +5,11 @@ import test_tabs { BrowserTab, css }
 import time
 import server/scenarios { TestClient, checkpoint, kill, move_clock, start, wait }
 import ./account { joined }
-import ./board { ask_to_finish }
-import ./desk { abc_office }
+import ./desk
 import ./hours
 import ./main { play }
-import ./office { Office, inbox, member_id, open_office }
-import ./places { move_last_up }
+import ./office { Office, abc_office, ask_to_finish, inbox, member_id, move_last_up, open_office }
+import ./places
 import ./queues
 import ./schedule { TimeOff }
 import ./swaps

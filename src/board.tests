@@ -1,12 +1,13 @@
 import test_tabs { BrowserTab, css }
 import server/scenarios { becomes_true, checkpoint, move_clock, wait }
 import ./account { signed_in }
-import ./desk { abc_office, flights_office }
 import ./places
 import ./team
 import ./work { Details }
 import ./main { play }
-import ./office { Office, busy_office, inbox, member_id, open_office }
+import ./office {
+  Office, abc_office, ask_to_finish, busy_office, flights_office, inbox, member_id, open_office,
+}
 import ./schedule { march }
 
 with scenarios, test_tabs
@@ -199,13 +200,6 @@ test "a release from a screen that shows an earlier hold is refused" {
 }
 
 // ## Finishing one task and starting the next
-
-// Opens Sam's screen, and the question that Finish asks.
-pub fn ask_to_finish(office: Office) -> BrowserTab {
-  desk = office.sam.open_tab("/queues/{office.id}")
-  desk.click("Finish")
-  desk
-}
 
 fn answers(desk: BrowserTab) -> List<Text> { desk.texts(css("dialog button")) }
 

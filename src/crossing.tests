@@ -4,8 +4,7 @@ import test_tabs { BrowserTab }
 import server/scenarios { TestClient, wait }
 import ./board { Entry }
 import ./main { play }
-import ./office { Office, open_office }
-import ./places { move_last_up }
+import ./office { Office, move_last_up, open_office }
 
 type Press = drag | withdraw | save_edit | start | hold | finish_and_start
 

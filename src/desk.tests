@@ -10,7 +10,9 @@ import ./schedule { off_in_march }
 import ./swap_lists
 import ./team
 import ./main { play }
-import ./office { Office, busy_office, inbox, member_id, open_office, put_back_subject }
+import ./office {
+  Office, abc_office, busy_office, flights_office, inbox, member_id, open_office, put_back_subject,
+}
 import ./board
 
 with scenarios
@@ -40,17 +42,6 @@ test "a manager can't do the assistant's part, even for their own task" {
 }
 
 // ## Holding
-
-// It's 11:00, and Sam has worked on Flights since 09:00.
-pub fn flights_office() -> Office {
-  office = open_office()
-  office.add(office.ann, "Flights", 6)
-  office.add(office.bo, "Report", 8)
-  office.add(office.cy, "Survey", 3)
-  office.start("Flights")
-  move_clock(2h)
-  office
-}
 
 test "a task on hold keeps its number and its time, and the assistant carries on" {
   play(() => {
@@ -270,16 +261,6 @@ test "when the assistant and its manager release a task at once, it's released o
 }
 
 // ## Finishing one task and starting the next
-
-// Sam is working on A.
-pub fn abc_office() -> Office {
-  office = open_office()
-  office.add(office.ann, "A", 1)
-  office.add(office.bo, "B", 1)
-  office.add(office.cy, "C", 1)
-  office.start("A")
-  office
-}
 
 test "one request finishes a task and starts the next, at the same moment" {
   play(() => {

@@ -1,6 +1,7 @@
-// The people whom most scenes begin with.
+// What the scenes share: the people and lists that they begin with, and ways to act and look.
 import calls { Edit, ExportCall, Seen }
-import server/scenarios { Checkpoint, TestClient, last_as_reply, wait }
+import test_tabs { BrowserTab, css }
+import server/scenarios { Checkpoint, TestClient, last_as_reply, move_clock, wait }
 import ./account { joined }
 import ./queues
 import ./team
@@ -17,6 +18,8 @@ import ./schedule { Week }
 // Sam is the assistant, the others are managers, and `id` is their queue's.
 pub data Office { id: Text, sam: TestClient, ann: TestClient, bo: TestClient, cy: TestClient }
 
+// ## Setups
+
 pub fn open_office() -> Office {
   sam = joined("Sam")
   id = sam.send(Server.queues.create("UTC", "Front office"))
@@ -24,22 +27,30 @@ pub fn open_office() -> Office {
   Office { id, sam, ann, bo, cy }
 }
 
-pub fn let_in(assistant: TestClient, id: Str, name: Str) -> TestClient {
-  manager = joined(name)
-  manager.send(Server.team.ask_to_join(id))
-  assistant.send(Server.team.let_in(id, member_id(assistant, id, name)))
-  manager
-}
-
-pub fn member_id(assistant: TestClient, id: Str, name: Str) -> Text {
-  listed = assistant.send(Server.team.list(id))
-  everyone = listed.managers + listed.waiting
-  everyone.first_where(it => it.badge.name == name)?.id else panic("they aren't listed")
-}
-
 pub fn busy_office() -> Office {
   office = open_office()
   office.add_five_tasks()
+  office
+}
+
+// It's 11:00, and Sam has worked on Flights since 09:00.
+pub fn flights_office() -> Office {
+  office = open_office()
+  office.add(office.ann, "Flights", 6)
+  office.add(office.bo, "Report", 8)
+  office.add(office.cy, "Survey", 3)
+  office.start("Flights")
+  move_clock(2h)
+  office
+}
+
+// Sam is working on A.
+pub fn abc_office() -> Office {
+  office = open_office()
+  office.add(office.ann, "A", 1)
+  office.add(office.bo, "B", 1)
+  office.add(office.cy, "C", 1)
+  office.start("A")
   office
 }
 
@@ -51,8 +62,19 @@ pub fn Office.add_five_tasks(self) {
   @add(@bo, "Venue", 20)
 }
 
-pub fn Office.add(self, manager: TestClient, title: Str, hours: Hours) {
-  _ = manager.send(Server.places.add(@id, Details { title, hours }))
+pub fn let_in(assistant: TestClient, id: Str, name: Str) -> TestClient {
+  manager = joined(name)
+  manager.send(Server.team.ask_to_join(id))
+  assistant.send(Server.team.let_in(id, member_id(assistant, id, name)))
+  manager
+}
+
+// ## Looking
+
+pub fn member_id(assistant: TestClient, id: Str, name: Str) -> Text {
+  listed = assistant.send(Server.team.list(id))
+  everyone = listed.managers + listed.waiting
+  everyone.first_where(it => it.badge.name == name)?.id else panic("they aren't listed")
 }
 
 pub fn Office.entries(self) -> List<Entry> { @sam.send(Server.board.show(@id)).entries }
@@ -62,10 +84,33 @@ pub fn Office.entry(self, title: Str) -> Entry {
 }
 
 pub fn Office.id_of(self, title: Str) -> Text { @entry(title).id }
+
 pub fn Office.order(self) -> Text { @entries().map(it => "{it.details.title}").join(" ") }
 
 // Each task's day of the month, or 0 if it has none.
 pub fn Office.days(self) -> List<Int> { @entries().map(it => Int(it.finishes?.day else 0)) }
+
+pub fn Office.worked_on(self) -> Text? {
+  @entries().first_where(it => it.is_worked_on).map(it => "{it.details.title}")
+}
+
+// The titles in History, with the latest first.
+pub fn Office.done(self) -> List<Text> {
+  @sam.send(Server.history.finished(@id)).map(it => copy it.title)
+}
+
+// The latest lines under Activity, with the newest first.
+pub fn Office.lines(self) -> List<Text> {
+  @sam.send(Server.history.activity(@id, "")).happenings.map(it => "{it.actor.name} {it.text}")
+}
+
+pub fn Office.last_line(self) -> Text { @lines()[0] }
+
+// ## Acting
+
+pub fn Office.add(self, manager: TestClient, title: Str, hours: Hours) {
+  _ = manager.send(Server.places.add(@id, Details { title, hours }))
+}
 
 // The task's own manager edits it.
 pub fn Office.revise(self, title: Str, change: fn(edit Details)) {
@@ -78,11 +123,8 @@ pub fn Office.revise(self, title: Str, change: fn(edit Details)) {
   _ = owner.send(@revising(title, change))
 }
 
-pub fn Office.change_week(self, change: fn(edit Week)) {
-  was = @sam.send(Server.hours.show(@id)).week
-  var week = copy was
-  change(edit week)
-  _ = @sam.send(Server.hours.set_week(@id, Edit.of(was, week)))
+pub fn Office.propose(self, manager: TestClient, offered: Str, wanted: Str) -> Text {
+  manager.send(@proposing(manager, offered, wanted))
 }
 
 pub fn Office.start(self, title: Str) { @sam.send(@starting(title)) }
@@ -97,16 +139,16 @@ pub fn Office.finish_and_start(self, title: Str, to: Str) {
   @sam.send(@finishing_and_starting(title, to))
 }
 
-// The titles in History, with the latest first.
-pub fn Office.done(self) -> List<Text> {
-  @sam.send(Server.history.finished(@id)).map(it => copy it.title)
+pub fn Office.change_week(self, change: fn(edit Week)) {
+  was = @sam.send(Server.hours.show(@id)).week
+  var week = copy was
+  change(edit week)
+  _ = @sam.send(Server.hours.set_week(@id, Edit.of(was, week)))
 }
 
-pub fn Office.worked_on(self) -> Text? {
-  @entries().first_where(it => it.is_worked_on).map(it => "{it.details.title}")
-}
+// ## Calls to send later
+// Each of these makes the call that a screen would as it is now.
 
-// Each of these makes the call that a screen would as it is now, to send later.
 pub fn Office.rearranging(self, titles: [Str]) -> ExportCall<()> {
   order = titles.map(title => @id_of(title))
   seen = @entries().map(it => copy it.id).filter(id => order.has(id))
@@ -155,16 +197,21 @@ pub fn Office.accepting(self, manager: TestClient, swap_id: Str) -> ExportCall<(
   Server.swaps.accept(@id, swap_id, Seen.of(swap.effect))
 }
 
-pub fn Office.propose(self, manager: TestClient, offered: Str, wanted: Str) -> Text {
-  manager.send(@proposing(manager, offered, wanted))
+// ## On the page
+
+// Opens Sam's screen, and the question that Finish asks.
+pub fn ask_to_finish(office: Office) -> BrowserTab {
+  desk = office.sam.open_tab("/queues/{office.id}")
+  desk.click("Finish")
+  desk
 }
 
-// The latest lines under Activity, with the newest first.
-pub fn Office.lines(self) -> List<Text> {
-  @sam.send(Server.history.activity(@id, "")).happenings.map(it => "{it.actor.name} {it.text}")
+// The manager drags their last task up one of their places.
+pub fn move_last_up(tab: BrowserTab) {
+  tab.press_in(css(".own-places li:last-child button"), "enter")
+  tab.press("up")
+  tab.press("enter")
 }
-
-pub fn Office.last_line(self) -> Text { @lines()[0] }
 
 // ## Mail
 

@@ -1,10 +1,10 @@
 import calls { Edit, Seen }
 import tasks
-import test_tabs { BrowserTab, css }
+import test_tabs { css }
 import server/scenarios { TestClient, anonymous, becomes_true, kill, start, wait }
 import ./account { joined, signed_in }
 import ./main { play }
-import ./office { Office, busy_office, member_id, open_office }
+import ./office { Office, busy_office, member_id, move_last_up, open_office }
 import ./schedule { march }
 import ./board
 import ./team
@@ -299,10 +299,4 @@ test "the assistant doesn't start a task that has just been rewritten" with test
     wait(10s)
     expect not office.entry("Audit").is_worked_on
   })
-}
-
-pub fn move_last_up(tab: BrowserTab) {
-  tab.press_in(css(".own-places li:last-child button"), "enter")
-  tab.press("up")
-  tab.press("enter")
 }
