@@ -71,6 +71,16 @@ pub fn let_in(assistant: TestClient, id: Str, name: Str) -> TestClient {
 
 // ## Looking
 
+pub fn Office.person(self, name: Str) -> TestClient {
+  match name {
+    "Sam" => @sam
+    "Ann" => @ann
+    "Bo" => @bo
+    "Cy" => @cy
+    else => panic("they aren't in the office")
+  }
+}
+
 pub fn member_id(assistant: TestClient, id: Str, name: Str) -> Text {
   listed = assistant.send(Server.team.list(id))
   everyone = listed.managers + listed.waiting
@@ -114,13 +124,7 @@ pub fn Office.add(self, manager: TestClient, title: Str, hours: Hours) {
 
 // The task's own manager edits it.
 pub fn Office.revise(self, title: Str, change: fn(edit Details)) {
-  owner = match @entry(title).owner.name {
-    "Ann" => @ann
-    "Bo" => @bo
-    else => @cy
-  }
-
-  _ = owner.send(@revising(title, change))
+  _ = @person(@entry(title).owner.name).send(@revising(title, change))
 }
 
 pub fn Office.propose(self, manager: TestClient, offered: Str, wanted: Str) -> Text {

@@ -9,6 +9,7 @@ import ./schedule { march }
 import ./board
 import ./team
 import ./swap_lists
+import ./work { Hours }
 
 with scenarios
 
@@ -147,81 +148,6 @@ test "a manager moves a task up among their own places" with test_tabs {
   })
 }
 
-test "a manager is only told that they hold one place if they do" with test_tabs {
-  steps = each("start", "hold", "start hold release")
-  play(() => {
-    office = busy_office()
-    if steps.contains("start") { office.start("Report") }
-    if steps.contains("hold") { office.hold("Report") }
-    if steps.contains("release") { office.sam.send(office.releasing("Report")) }
-    expect [office.ann, office.bo, office.cy].map(it => advice_for(office, it)) == [
-      "Only one of your tasks can move. To move it higher, ask for a swap.",
-      "Drag your tasks into any order. The numbers stay yours, and nobody else moves.",
-      "You hold one place. To move higher, ask for a swap.",
-    ]
-  })
-}
-
-fn advice_for(office: Office, manager: TestClient) -> Text {
-  copy manager.open_tab("/queues/{office.id}").texts(css(".own-places p"))[0]
-}
-
-test "a manager whose only task can't move isn't told that they have none" with test_tabs {
-  play(() => {
-    office = open_office()
-    office.add(office.ann, "A", 6)
-    office.add(office.bo, "B", 2)
-    office.start("A")
-    wait(1h)
-    office.hold("A")
-    office.start("B")
-    office.ann.send(office.releasing("A"))
-    expect [office.ann, office.bo, office.cy].map(it => advice_for(office, it)) == [
-      "None of your tasks can move. Each task that you add gets you a place.",
-      "None of your tasks can move. Each task that you add gets you a place.",
-      "You have no tasks waiting. Each one that you add gets you a place.",
-    ]
-  })
-}
-
-// Ann gets up to two tasks that can move, after one in each state that stops a task from moving.
-test "whatever has become of a manager's tasks, what \"Your places\" says of them is true"
-    with test_tabs {
-  set_time_limit(2m)
-  steps = each(
-    "",
-    "add start",
-    "add hold",
-    "add start hold",
-    "add start hold release",
-    "add hold add start",
-  )
-  movable = each(0, 1, 2)
-  play(() => {
-    office = open_office()
-    var fixed = 0
-    for step in steps.words() {
-      if step == "add" { fixed += 1 }
-      title = "Fixed {fixed}"
-      match step {
-        "add" => office.add(office.ann, title, 1)
-        "start" => office.start(title)
-        "hold" => office.hold(title)
-        else => office.sam.send(office.releasing(title))
-      }
-    }
-
-    office.add(office.bo, "Other", 1)
-    for _ in 0..movable { office.add(office.ann, "Free", 1) }
-    advice = advice_for(office, office.ann)
-    expect advice.contains("no tasks") == (fixed + movable == 0)
-    expect advice.contains("None of your tasks can move") == (fixed > 0 and movable == 0)
-    expect advice.contains("You hold one place") == (fixed == 0 and movable == 1)
-    expect advice.contains("Only one of your tasks can move") == (fixed > 0 and movable == 1)
-    expect advice.contains("Drag") == (movable > 1)
-  })
-}
-
 test "a move goes back if the assistant starts the task while it's on its way" with test_tabs {
   play(() => {
     office = busy_office()
@@ -298,5 +224,90 @@ test "the assistant doesn't start a task that has just been rewritten" with test
     office.revise("Report", it => { it = Details { title: "Audit", hours: 200 } })
     wait(10s)
     expect not office.entry("Audit").is_worked_on
+  })
+}
+
+// ## What "Your places" says
+
+const no_tasks = "You have no tasks waiting. Each one that you add gets you a place."
+const none_can_move = "None of your tasks can move. Each task that you add gets you a place."
+const one_place = "You hold one place. To move higher, ask for a swap."
+const one_can_move = "Only one of your tasks can move. To move it higher, ask for a swap."
+const drag_them = "Drag your tasks into any order. The numbers stay yours, and nobody else moves."
+
+// Plays steps such as "Ann adds A 6, Sam starts A", where 6 is the task's hours.
+fn act_out(office: Office, story: Str) {
+  for step in story.split(',') {
+    match step.words().list() {
+      [] => {}
+      ["five", "tasks"] => office.add_five_tasks()
+      ["an", "hour", "passes"] => wait(1h)
+      [name, "adds", title, hours] =>
+        office.add(office.person(name), title, Hours.units(100 * (hours.to_int() else never)))
+      ["Sam", "starts", title] => office.start(title)
+      ["Sam", "holds", title] => office.hold(title)
+      [name, "releases", title] => office.person(name).send(office.releasing(title))
+      else => panic("there's no such step")
+    }
+  }
+}
+
+// A story, and then what Ann, Bo and Cy should be told.
+fn each_story() -> (Text, [Str; 3]) {
+  match each(0, 1, 2) {
+    // Each manager has a different number of tasks that can move.
+    0 => {
+      steps = each(
+        "Sam starts Report",
+        "Sam holds Report",
+        "Sam starts Report, Sam holds Report, Sam releases Report",
+      )
+
+      ("five tasks, {steps}", [one_can_move, drag_them, one_place])
+    }
+
+    // Ann's only task was stopped and released, and Bo's is being worked on.
+    1 => (
+      "Ann adds A 6, Bo adds B 2, Sam starts A, an hour passes, Sam holds A, Sam starts B, Ann releases A",
+      [none_can_move, none_can_move, no_tasks],
+    )
+
+    // Ann gets up to two tasks that can move, after one in each state that stops a task from
+    // moving.
+    else => {
+      fixed = each(
+        "",
+        "Ann adds A 1, Sam starts A",
+        "Ann adds A 1, Sam holds A",
+        "Ann adds A 1, Sam starts A, Sam holds A",
+        "Ann adds A 1, Sam starts A, Sam holds A, Sam releases A",
+        "Ann adds A 1, Sam holds A, Ann adds B 1, Sam starts B",
+      )
+
+      movable = each(0, 1, 2)
+      for_ann = if fixed == "" {
+        [no_tasks, one_place, drag_them]
+      } else {
+        [none_can_move, one_can_move, drag_them]
+      }
+
+      (
+        "{fixed}, Bo adds Other 1{", Ann adds Free 1".repeat(movable)}",
+        [for_ann[movable], one_place, no_tasks],
+      )
+    }
+  }
+}
+
+test "whatever has become of a manager's tasks, what \"Your places\" says of them is true"
+    with test_tabs {
+  set_time_limit(4m)
+  (story, expected) = each_story()
+  play(() => {
+    office = open_office()
+    act_out(office, story)
+    for i, manager in [office.ann, office.bo, office.cy] {
+      expect manager.open_tab("/queues/{office.id}").texts(css(".own-places p"))[0] == expected[i]
+    }
   })
 }
