@@ -194,7 +194,7 @@ test "a hold lapses its own task's swaps, and drags and other swaps pass over it
     expect office.propose(bo, "F", "A") fails e and e.message.contains("on hold")
     expect office.propose(cy, "C", "A") fails e and e.message.contains("on hold")
 
-    [still_open] = bo.send(Server.swap_lists.open(id)).open else never
+    [still_open] = office.open_swaps(bo) else never
     expect [still_open.effect.falling, still_open.effect.rising].map(
       it => "{it.title} {it.before.finishes?.day else 0} {it.after.finishes?.day else 0}"
     ) == ["B 1 2", "C 2 1"]

@@ -9,7 +9,7 @@ import ./board { Entry }
 import ./work { Details, Hours, Reason }
 import ./places
 import ./desk
-import ./swap_lists
+import ./swap_lists { OpenSwap }
 import ./swaps
 import ./history
 import ./hours
@@ -104,6 +104,10 @@ pub fn Office.worked_on(self) -> Text? {
   @entries().first_where(it => it.is_worked_on).map(it => "{it.details.title}")
 }
 
+pub fn Office.open_swaps(self, viewer: TestClient) -> List<OpenSwap> {
+  viewer.send(Server.swap_lists.open(@id)).open
+}
+
 // The titles in History, with the latest first.
 pub fn Office.done(self) -> List<Text> {
   @sam.send(Server.history.finished(@id)).map(it => copy it.title)
@@ -196,8 +200,7 @@ pub fn Office.proposing(self, manager: TestClient, offered: Str, wanted: Str) ->
 }
 
 pub fn Office.accepting(self, manager: TestClient, swap_id: Str) -> ExportCall<()> {
-  listed = manager.send(Server.swap_lists.open(@id)).open
-  swap = listed.first_where(it => it.id == swap_id) else panic("it isn't open")
+  swap = @open_swaps(manager).first_where(it => it.id == swap_id) else panic("it isn't open")
   Server.swaps.accept(@id, swap_id, Seen.of(swap.effect))
 }
 

@@ -5,7 +5,6 @@ import ./main { play }
 import ./office { Office, busy_office, inbox }
 import ./hours
 import ./schedule { TimeOff }
-import ./swap_lists
 import ./work { Details, Hours }
 import ./desk
 
@@ -153,8 +152,7 @@ test "whatever has changed a swap's effect, its holder has to look again, and ge
     expect office.bo.send(accepting) fails e and e.message.contains("Have another look")
     expect office.order() == "Report Flights Survey Minutes Venue"
 
-    (before, seen) =
-      (office.entries(), office.bo.send(Server.swap_lists.open(office.id)).open[0].effect)
+    (before, seen) = (office.entries(), office.open_swaps(office.bo)[0].effect)
     office.bo.send(Server.swaps.accept(office.id, swap, Seen.of(seen)))
     expect office.entries().map(it => it.finishes) == [
       before[0].finishes,
@@ -172,7 +170,7 @@ test "a swap isn't proposed if its effect has changed since the preview" {
     proposing = office.proposing(office.ann, "Minutes", "Flights")
     happen(office, each_change_of_effect())
     expect office.ann.send(proposing) fails e and e.message.contains("Have another look")
-    expect office.ann.send(Server.swap_lists.open(office.id)).open.is_empty()
+    expect office.open_swaps(office.ann).is_empty()
   })
 }
 
