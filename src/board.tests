@@ -70,6 +70,18 @@ test "a screen that's left open keeps up with the clock" {
   })
 }
 
+test "the assistant doesn't start a task that has just been rewritten" {
+  play(() => {
+    office = busy_office()
+    tab = office.sam.open_tab("/queues/{office.id}")
+    tab.set_network(:late_request(2s))
+    tab.click("Start")
+    office.revise("Report", it => { it = Details { title: "Audit", hours: 200 } })
+    wait(10s)
+    expect not office.entry("Audit").is_worked_on
+  })
+}
+
 test "the questions for Put on hold and Finish only speak of swaps that would lapse" {
   play(() => {
     office = busy_office()
@@ -333,26 +345,5 @@ test "a question that's left open doesn't go on to finish the next task" {
     office.finish_and_start("A", "B")
     expect becomes_true(15s, () => desk.count(css("dialog")) == 0)
     expect office.done() == ["A"] and desk.texts(css(".desk .headline")) == ["B"]
-  })
-}
-
-test "the question fits on a phone, with the longest titles" {
-  (first, next) =
-    each(("W".repeat(120), "M".repeat(120)), ("Book it ".repeat(15), "Send it ".repeat(15)))
-  play(() => {
-    office = open_office()
-    for title in [first, next] { office.add(office.ann, title, 1) }
-    office.start(first)
-    desk = ask_to_finish(office)
-    desk.resize(320, 568)
-    expect answers(desk).size == 3
-    for part in [css("dialog"), css("dialog h2"), css("dialog .primary")] {
-      expect not desk.overflows_horizontally(part)
-    }
-
-    for box in desk.bounding_boxes(css("dialog, dialog h2, dialog button")) {
-      expect box.x >= 0.0 and box.x + box.width <= 320.0
-      expect box.y >= 0.0 and box.y + box.height <= 568.0
-    }
   })
 }

@@ -215,18 +215,6 @@ test "a manager who agrees to give up place 5 doesn't lose place 1" with test_ta
   })
 }
 
-test "the assistant doesn't start a task that has just been rewritten" with test_tabs {
-  play(() => {
-    office = busy_office()
-    tab = office.sam.open_tab("/queues/{office.id}")
-    tab.set_network(:late_request(2s))
-    tab.click("Start")
-    office.revise("Report", it => { it = Details { title: "Audit", hours: 200 } })
-    wait(10s)
-    expect not office.entry("Audit").is_worked_on
-  })
-}
-
 // ## What "Your places" says
 
 const no_tasks = "You have no tasks waiting. Each one that you add gets you a place."
